@@ -1,0 +1,43 @@
+# Notes
+
+## Open questions
+The brief leaves these open. Each says what the app does today.
+
+- **Which word replaces which?** Words are paired from the left. A word that's dropped from the end is painted out, which counts as a patch. An added word has no old one to cover, so its line is repainted.
+- **What does "by the letter" count?** There's one rate for each new letter, and one for each old letter that's painted out, so that clearing a line isn't free. A patch counts its whole word, even if one digit differs. Spaces take room, and cost nothing.
+- **Is a request that has no quote yet voided too?** Yes, and so is an approved quote. Either would put the old words back if it were painted. "Ask again" carries its changes over to the new wording.
+- **Can a painter approve for a customer who is at the counter?** No. The customer signs in and approves, so each needs an email address.
+
+## Rules that always hold
+Who may see and do what:
+- A customer sees only their own signs and alterations. They ask for a change, correct it, approve its quote or cancel it.
+- A painter sees every sign and alteration. They record signs, take down requests, quote, paint, cancel, and invite customers.
+- An owner is a painter who also sets the prices and gives out roles.
+- A visitor sees nothing until they sign in.
+
+The wording:
+- A word is patched only if its replacement is no longer. Otherwise its whole line is repainted.
+- No line is recorded, asked for or quoted with more characters than it has room for.
+- A line that doesn't change is never charged for, and a patch never costs more than repainting its line.
+
+An alteration:
+- Only a painter sends a quote, and no quote comes to less than nothing.
+- Only the customer approves, and they approve just the spelling and the price that they were shown.
+- Work never begins without that approval. A change to the spelling or the price takes the approval away.
+- A sign has only one alteration being painted at a time.
+- Finishing puts exactly the approved wording on the sign, and voids the sign's other open alterations.
+- No open alteration is based on wording that the sign no longer has.
+- An alteration that's finished, cancelled or void never changes again, and none is ever deleted.
+
+## Other rules
+- A character is what a reader sees as one, so Ɛ, ₵ and a letter with a tone mark each count once. Capitals and small letters differ.
+- Extra spaces and invisible characters, which come with pasted phone numbers, are dropped.
+- A sign has 1 to 8 lines, each with room for 1 to 60 characters. A line may be blank. An alteration can't add a line or change its room.
+- A word is measured as it reads today. The gap that a shorter patch left isn't remembered.
+- When quoting, a painter may fix the wording, repaint a line that could be patched, and add or take off an amount, for which they give a reason.
+- A quote keeps the prices that it was sent with, and doesn't expire. A new shop charges GH₵ 4.00 to paint a letter and GH₵ 1.00 to paint one out.
+- Either side can cancel until painting begins. A painter who began by mistake can put the job back.
+- Correcting a sign's recorded lines, or moving it to another customer, voids its open alterations, and is refused while it's being painted. Earlier alterations stay with the customer that they were for.
+- A sign can be removed only if it has never had an alteration, and an invitation only if its customer has no sign or alteration.
+- A sign has at most 5 open alterations, and one with 50 steps in its history takes no more corrections.
+- The customer gets an email when a quote is sent, when the work is finished, and when an alteration is voided.
