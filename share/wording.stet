@@ -1,0 +1,34 @@
+// The lines of a sign, and how their text is measured.
+import unicode
+
+pub const max_lines = 8
+
+// How many characters a line has room for, counting its spaces.
+pub type Room = Int where 1 <= it <= 60, "Enter a number from 1 to 60."
+
+// A line as someone typed it. One character can be any number of bytes, so those are limited too.
+pub type Typed = Text where it.size <= 600, "That's far too long for a sign."
+
+pub data Line { text: Text, room: Room } where width(text) <= room
+
+// How much room a text takes. A letter and its tone marks take the room of one character.
+pub fn width(text: Str) -> Int { unicode.grapheme_count(text) }
+
+pub fn words(text: Str) -> List<Text> { unicode.words(text).map(word => Text(word)) }
+
+// Leaves only what a painter could paint, so that texts which look the same compare as the same.
+pub fn tidy(typed: Str) -> Text {
+  visible_words = words(typed).map(word => visible_part(word)).filter(word => not word.is_empty())
+  unicode.nfc(visible_words.join(" "))
+}
+
+fn visible_part(word: Str) -> Text {
+  var visible = ""
+  for character in word.chars {
+    if unicode.is_printable(character) and not unicode.is_default_ignorable(character) {
+      visible.push_char(character)
+    }
+  }
+
+  visible
+}

@@ -1,0 +1,26 @@
+// The shop's record of each sign.
+import server/backend { User }
+import ../share/paint { Paint }
+import ../share/wording { Line }
+import ./access
+import ./account
+import ./sign { Sign }
+import ./state { State }
+
+pub data ShownSign {
+  key id: Text,
+  name: Text,
+  place: Text,
+  customer: Text,
+  paint: Paint,
+  lines: List<Line>,
+}
+
+fn shown(db: State, id: Str, saved: Sign) -> ShownSign {
+  Sign { customer_id, name, place, paint, lines } = saved
+  ShownSign { id, name, place, customer: account.name_of(db, customer_id), paint, lines }
+}
+
+export query list(user: User, db: State) -> List<ShownSign> {
+  access.signs(db, user).map(((id, saved)) => shown(db, id, saved))
+}
