@@ -1,0 +1,57 @@
+// Compares a line's old wording with its new, to decide what has to be painted. The page uses this
+// for its preview, and the server for the quote.
+import ./wording { width, words }
+
+// A word that's painted over where it stands. `after` is empty if the word is only painted out.
+pub data Patch { position: Int, before: Text, after: Text } where width(after) <= width(before)
+
+// What's done to one line.
+pub type Work = keep | patch(List<Patch>) | repaint(before: Text, after: Text)
+
+// The least work that makes a line read `after`. Both texts have been tidied.
+pub fn least_work(before: Str, after: Str) -> Work {
+  claim (result is :keep) == (before == after)
+  claim if result is :patch(found) { patches(words(before), words(after)) == some(found) }
+  claim if result is :repaint(from, to) {
+    from == before and to == after and patches(words(before), words(after)) is none
+  }
+
+  if before == after { return :keep }
+  needed = patches(words(before), words(after)) else return :repaint(before, after)
+  :patch(needed)
+}
+
+// Pairs the words from the left. Returns none if a new word is longer than the one it would cover.
+fn patches(old_words: [Text], new_words: [Text]) -> List<Patch>? {
+  spec places = max(old_words.size, new_words.size)
+  claim (result is none)
+    == any i in 0..places { width(word_at(new_words, i)) > width(word_at(old_words, i)) }
+
+  // No wrong word is left on the sign.
+  claim if result is some(found) {
+    every i in 0..places {
+      word_at(old_words, i) == word_at(new_words, i) or any patch in found { patch.position == i }
+    }
+  }
+
+  // Each patch paints the right word, and nobody pays to have a word painted as it already is.
+  claim if result is some(found) {
+    every patch in found {
+      patch.before == word_at(old_words, patch.position)
+        and patch.after == word_at(new_words, patch.position)
+        and patch.before != patch.after
+    }
+  }
+
+  var needed = List<Patch>()
+  for position in 0..max(old_words.size, new_words.size) {
+    (before, after) = (word_at(old_words, position), word_at(new_words, position))
+    if width(after) > width(before) { return none }
+    if after != before { needed.push(Patch { position, before, after }) }
+  }
+
+  needed
+}
+
+// Past a line's last word there's only bare board.
+fn word_at(line_words: [Text], position: Int) -> Text { line_words.get(position) else "" }
