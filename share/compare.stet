@@ -1,6 +1,6 @@
 // Compares a line's old wording with its new, to decide what has to be painted. The page uses this
 // for its preview, and the server for the quote.
-import ./wording { width, words }
+import ./wording { Line, width, words }
 
 // A word that's painted over where it stands. `after` is empty if the word is only painted out.
 pub data Patch { position: Int, before: Text, after: Text } where width(after) <= width(before)
@@ -43,8 +43,17 @@ fn patches(old_words: [Text], new_words: [Text]) -> List<Patch>? {
     }
   }
 
+  // Patching never takes more letters than the whole line has.
+  claim if result is some(found) {
+    found.sum(patch => width(patch.before)) <= old_words.sum(word => width(word))
+      and found.sum(patch => width(patch.after)) <= new_words.sum(word => width(word))
+  }
+
   var needed = List<Patch>()
   for position in 0..max(old_words.size, new_words.size) {
+    invariant needed.sum(patch => width(patch.before)) <= letters_before(old_words, position)
+    invariant needed.sum(patch => width(patch.after)) <= letters_before(new_words, position)
+
     (before, after) = (word_at(old_words, position), word_at(new_words, position))
     if width(after) > width(before) { return none }
     if after != before { needed.push(Patch { position, before, after }) }
@@ -53,5 +62,27 @@ fn patches(old_words: [Text], new_words: [Text]) -> List<Patch>? {
   needed
 }
 
+spec fn letters_before(line_words: [Text], position: Int) -> Int {
+  line_words[..position.clamp(0, line_words.size)].sum(word => width(word))
+}
+
 // Past a line's last word there's only bare board.
 fn word_at(line_words: [Text], position: Int) -> Text { line_words.get(position) else "" }
+
+// The work for each line of a sign. `repainted` has the positions of the lines that the painter
+// would rather repaint than patch.
+pub fn plan(current: [Line], wanted: [Line], repainted: [Int]) -> List<Work> {
+  require wanted.size == current.size
+  claim result.size == current.size
+  claim every i in 0..result.size { (result[i] is :keep) == (current[i].text == wanted[i].text) }
+
+  List.filled_by(current.size, i => line_work(current[i].text, wanted[i].text, repainted.has(i)))
+}
+
+pub fn line_work(before: Str, after: Str, prefers_repaint: Bool) -> Work {
+  if prefers_repaint and before != after {
+    :repaint(before, after)
+  } else {
+    least_work(before, after)
+  }
+}

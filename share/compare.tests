@@ -48,3 +48,10 @@ test "doing the work leaves the new wording on the board" (was: List<Dish>, now:
 
   expect board.join(" ").trim() == menu(now)
 }
+
+test "a painter may repaint a line that could be patched, but not one that doesn't change" {
+  current = ["A 1", "B 1", "C 1"].map(text => Line { text, room: 9 })
+  wanted = ["A 2", "B 2", "C 1"].map(text => Line { text, room: 9 })
+  expect plan(current, wanted, [1, 2])
+    == [:patch([patch(1, "1", "2")]), :repaint("B 1", "B 2"), :keep]
+}

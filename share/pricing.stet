@@ -1,0 +1,50 @@
+// Prices work by the letter.
+import ./compare { Work }
+import ./wording { width, words }
+
+pub type Cedis = Decimal(2)
+pub type Rate = Cedis where 0 <= it <= 1_000, "Enter a price from 0 to 1,000 cedis."
+
+// What it costs to paint one new letter, and to paint out one old one.
+pub data Rates { paint: Rate, cover: Rate }
+
+pub const first_rates = Rates { paint: 4.00, cover: 1.00 }
+
+// Spaces aren't painted, so they don't count.
+fn letters_in(text: Str) -> Int { words(text).sum(word => width(word)) }
+
+pub fn letters_painted(work: Work) -> Int {
+  match work {
+    :keep => 0
+    :patch(patches) => patches.sum(patch => width(patch.after))
+    :repaint(_, after) => letters_in(after)
+  }
+}
+
+pub fn letters_covered(work: Work) -> Int {
+  match work {
+    :keep => 0
+    :patch(patches) => patches.sum(patch => width(patch.before))
+    :repaint(before, _) => letters_in(before)
+  }
+}
+
+pub fn price(work: Work, rates: Rates) -> Cedis {
+  claim result >= 0
+  claim if work is :keep { result == 0 }
+
+  rates.paint * letters_painted(work) + rates.cover * letters_covered(work)
+}
+
+pub fn price_of_all(plan: [Work], rates: Rates) -> Cedis { plan.sum(work => price(work, rates)) }
+
+pub proof fn a_patch_never_costs_more(before: Str, after: Str, rates: Rates) {
+  claim price(compare.least_work(before, after), rates) <= price(:repaint(before, after), rates)
+}
+
+// Writes an amount as it's written in Ghana, whatever the reader's device is set to.
+pub fn in_cedis(amount: Cedis) -> Text {
+  pesewas = amount.units.abs()
+  minus = if amount < 0 { "−" } else { "" }
+  "{minus}GH₵ {(pesewas / 100).with_commas()}.{(pesewas % 100).zero_pad(2)}"
+}
