@@ -32,3 +32,13 @@ fn visible_part(word: Str) -> Text {
 
   visible
 }
+
+// Returns none if the text doesn't fit.
+pub fn fitted(typed: Str, room: Room) -> Line? {
+  text = tidy(typed)
+  if width(text) <= room { Line { text, room } } else { none }
+}
+
+pub fn why_it_does_not_fit(position: Int, typed: Str, room: Int) -> Text {
+  "Line {position + 1} has {width(tidy(typed))} characters, and only has room for {room}."
+}

@@ -1,4 +1,4 @@
-// The shop's record of each sign.
+// The signs that someone may look at. records.stet changes them.
 import server/backend { User }
 import ../share/paint { Paint }
 import ../share/wording { Line }
@@ -23,4 +23,8 @@ fn shown(db: State, id: Str, saved: Sign) -> ShownSign {
 
 export query list(user: User, db: State) -> List<ShownSign> {
   access.signs(db, user).map(((id, saved)) => shown(db, id, saved))
+}
+
+export query one(user: User, db: State, id: Text) -> ShownSign {
+  shown(db, id, access.sign(db, user, id))
 }

@@ -1,0 +1,85 @@
+// How a painter keeps the record of each sign: whose it is, what it says, and its lines' room.
+import calls { Edit, Seen }
+import server/backend { Staff, Tx }
+import ../share/paint { Paint }
+import ../share/wording { Line, Room, Typed, max_lines }
+import ./access
+import ./roles
+import ./sign { Place, Sign, SignName }
+import ./state { State }
+
+pub data LineEntry { text: Typed = "", room: Room = 20 }
+
+pub data SignRecord {
+  customer_id: Text?,
+  name: SignName,
+  place: Place = "",
+  paint: Paint = :yellow,
+  lines: List<LineEntry> = [LineEntry {}, LineEntry {}, LineEntry {}],
+}
+
+fn SignRecord.new(saved: Sign) -> SignRecord {
+  Sign { customer_id, name, place, paint, lines } = saved
+  entries = lines.map(line => LineEntry { text: line.text, room: line.room })
+  SignRecord { customer_id, name, place, paint, lines: entries }
+}
+
+export query get(painter: Staff, db: State, id: Text) -> SignRecord {
+  SignRecord(access.sign_to_keep(db, painter, id))
+}
+
+export mutation add(_painter: Staff, edit db: State, edit tx: Tx, record: SignRecord) -> Text {
+  added = to_sign(record)
+  check_is_customer(tx, added.customer_id)
+  id = tx.new_id()
+  db.signs.insert(id, added)
+  id
+}
+
+export mutation correct(
+  painter: Staff,
+  edit db: State,
+  edit tx: Tx,
+  id: Text,
+  record: Edit<SignRecord>,
+) -> SignRecord {
+  saved = access.sign_to_keep(db, painter, id)
+  corrected = to_sign(record.over(SignRecord(saved)))
+  if corrected.customer_id != saved.customer_id { check_is_customer(tx, corrected.customer_id) }
+  db.signs.put(id, corrected)
+  SignRecord(corrected)
+}
+
+export mutation remove(painter: Staff, edit db: State, id: Text, seen: Seen<SignRecord>) {
+  seen.check_unchanged(SignRecord(access.sign_to_keep(db, painter, id)))
+  db.signs.remove(id)
+}
+
+const choose_customer = "Choose one of the shop's customers."
+
+fn check_is_customer(tx: Tx, id: Str) {
+  is_customer = tx.members.get(id) is some(member) and roles.with_rank(member.role) is :customer
+  if not is_customer { fail calls.invalid(choose_customer, field: "customer_id") }
+}
+
+fn to_sign(record: SignRecord) -> Sign {
+  customer_id = record.customer_id else fail calls.invalid(choose_customer, field: "customer_id")
+  lines = to_lines(record.lines)
+  Sign { customer_id, name: record.name, place: record.place, paint: record.paint, lines }
+}
+
+fn to_lines(entries: [LineEntry]) -> List<Line> {
+  if not (1 <= entries.size <= max_lines) {
+    fail calls.invalid("A sign has 1 to {max_lines} lines.")
+  }
+
+  var lines = List<Line>()
+  for i, entry in entries {
+    LineEntry { text, room } = entry
+    line = wording.fitted(text, room)
+      else fail calls.invalid(wording.why_it_does_not_fit(i, text, room), field: "lines[{i}].text")
+    lines.push(line)
+  }
+
+  lines
+}

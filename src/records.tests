@@ -1,0 +1,50 @@
+import server/scenarios
+import ./main { play }
+import ./people { invited }
+import ./shop { chop_bar, open_shop }
+import ./signs
+
+with scenarios
+
+test "a sign is seen by its customer and the painters, and by nobody else" {
+  play(() => {
+    (shop, (yaw, _)) = (open_shop(), invited("yaw"))
+    expect shop.sign_says() == ["AMA CHOP BAR", "FUFU GH₵9", "CALL 024 555 0192"]
+    expect shop.ama.send(Server.signs.list()).map(it => copy it.id) == [shop.sign_id]
+    expect yaw.send(Server.signs.list()).is_empty()
+    expect yaw.send(Server.signs.one(shop.sign_id)) fails e and e.kind is :not_found
+  })
+}
+
+test "a customer can't add, correct or remove a record, even their own" {
+  play(() => {
+    shop = open_shop()
+    (id, record) = (shop.sign_id, chop_bar(shop.ama_id))
+    expect shop.ama.send(Server.records.add(record)) fails e and e.kind is :forbidden
+    expect shop.ama.send(Server.records.correct(id, Edit.of(record, record))) fails e
+      and e.kind is :forbidden
+    expect shop.ama.send(Server.records.remove(id, Seen.of(record))) fails e
+      and e.kind is :forbidden
+  })
+}
+
+test "a sign has to belong to a customer" {
+  play(() => {
+    (kwame, kwame_id) = invited("kwame", :painter)
+    for id in [kwame_id, "nobody"] {
+      expect kwame.send(Server.records.add(chop_bar(id))) fails e and e.message == choose_customer
+    }
+  })
+}
+
+test "a line may fill its room, but not go over it" {
+  expect to_lines([LineEntry { text: " YƐ  YIE ", room: 6 }]) == [Line { text: "YƐ YIE", room: 6 }]
+  expect to_lines([LineEntry { text: "YƐ YIE", room: 5 }]) fails e
+    and e.message == "Line 1 has 6 characters, and only has room for 5."
+}
+
+test "a sign has one to eight lines" {
+  expect to_lines(List.filled(8, LineEntry {})).size == 8
+  expect to_lines(List.filled(each(0, 9), LineEntry {})) fails e
+    and e.message == "A sign has 1 to 8 lines."
+}
