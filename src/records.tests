@@ -1,3 +1,4 @@
+import test_tabs { css }
 import server/scenarios
 import ./main { play }
 import ./people { invited }
@@ -47,4 +48,43 @@ test "a sign has one to eight lines" {
   expect to_lines(List.filled(8, LineEntry {})).size == 8
   expect to_lines(List.filled(each(0, 9), LineEntry {})) fails e
     and e.message == "A sign has 1 to 8 lines."
+}
+
+// ## Through the page
+
+test "a painter records a sign, and is stopped at a line that doesn't fit" with test_tabs {
+  play(() => {
+    tab = open_shop().kwame.open_tab("/signs")
+    tab.click("Record a sign")
+    tab.type("Customer", "ama")
+    tab.click("ama (ama@example.com)")
+    tab.type("Name of the sign", "Kiosk")
+    tab.type("Line 1", "MOMO  HERE")
+    tab.type("Room on line 1", "8")
+    tab.click("Remove the last line")
+    tab.click("Save the sign")
+    expect tab.is_visible("Line 1 has 9 characters, and only has room for 8.")
+
+    tab.type("Room on line 1", "10")
+    tab.click("Save the sign")
+    expect tab.texts(css("h1")) == ["Kiosk"] and tab.texts(css(".board p")) == ["MOMO HERE", ""]
+    expect tab.texts(css(".line-room small"))
+      == ["Line 1 uses 9 of 10 characters", "Line 2 uses 0 of 20 characters"]
+  })
+}
+
+test "a painter corrects a record, and then removes it" with test_tabs {
+  play(() => {
+    shop = open_shop()
+    tab = shop.kwame.open_tab("/signs/{shop.sign_id}")
+    tab.click("Correct the record")
+    tab.type("Line 1", "AMA'S CHOP BAR")
+    tab.click("Save the sign")
+    expect tab.texts(css(".board p")) == ["AMA'S CHOP BAR", "FUFU GH₵9", "CALL 024 555 0192"]
+
+    tab.click("Correct the record")
+    tab.click("Remove the sign")
+    tab.click("Remove")
+    expect tab.is_visible("No signs are on record yet.")
+  })
 }

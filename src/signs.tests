@@ -1,12 +1,30 @@
 import test_tabs { css, open_tab }
-import server/scenarios
+import server/scenarios { becomes_true }
 import ./account { join_by_form }
 import ./main { play }
+import ./people { invited }
+import ./records { LineEntry, SignRecord }
+import ./shop { open_shop }
 
 test "someone who has just joined is told how a sign gets here" with scenarios, test_tabs {
   play(() => {
     tab = open_tab("/")
     join_by_form(tab, "ama")
     expect tab.has_text(css(".empty"), "No signs are on record yet")
+  })
+}
+
+test "a painter finds a sign by a painted word, or by its customer" with scenarios, test_tabs {
+  play(() => {
+    (shop, (_, yaw_id)) = (open_shop(), invited("yaw"))
+    barber = SignRecord { customer_id: yaw_id, name: "Barber", lines: [LineEntry { text: "CUTS" }] }
+    _ = shop.kwame.send(Server.records.add(barber))
+    tab = shop.kwame.open_tab("/signs")
+    names = css(".sign-card strong")
+    expect tab.texts(names) == ["Barber", "Chop bar"]
+    tab.type("Search signs", "0192")
+    expect becomes_true(2s, () => tab.texts(names) == ["Chop bar"])
+    tab.type("Search signs", "yaw")
+    expect becomes_true(2s, () => tab.texts(names) == ["Barber"])
   })
 }

@@ -4,8 +4,11 @@ import calls { CallError }
 import site
 import ./layout { Layout }
 import ./account_screen
+import ./home_screen
 import ./people_screen
+import ./record_screens
 import ./reset_screens
+import ./sign_screen
 import ./signs_screen
 import ./welcome { Welcome }
 

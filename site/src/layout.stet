@@ -2,6 +2,7 @@
 import avatar { Avatar }
 import icons { Icon }
 import router
+import widgets/dialog
 import ../../src/account
 import ./sign_in { SignInAgain }
 
@@ -29,8 +30,9 @@ pub view Shell(children: view()) in Layout {
     <header>
       <a class="brand" href="/"><Icon name={icons.paintbrush}/>"Just Change the Number"</a>
       <nav>
-        <NavLink section=""><Icon name={icons.signpost}/>"Signs"</NavLink>
+        <NavLink section=""><Icon name={icons.store}/>"Your signs"</NavLink>
         if @is_painter {
+          <NavLink section="signs"><Icon name={icons.signpost}/>"Signs"</NavLink>
           <NavLink section="people"><Icon name={icons.users}/>"People"</NavLink>
         }
       </nav>
@@ -47,6 +49,7 @@ pub view Shell(children: view()) in Layout {
       </div>
     </header>
     <main class="flow">children()</main>
+    <dialog.ConfirmDialog/>
   </div>
 }
 

@@ -1,0 +1,1 @@
+meter { flex: none; width: 6rem }

@@ -1,0 +1,42 @@
+// One sign, as it reads today.
+import ../../share/wording { width }
+import ../../src/account
+import ../../src/signs
+import ./board { Board }
+import ./layout { Shell }
+import ./signs_screen { whose_and_where }
+
+view SignScreen(id: Text) at "/signs/{id}" in Shell {
+  live sign = await Server.signs.one(id)
+  live is_painter = await Server.account.is_painter()
+
+  <title>{@sign.name}</title>
+  <header>
+    <hgroup><h1>{@sign.name}</h1><p>{whose_and_where(@sign)}</p></hgroup>
+    if @is_painter {
+      <a class="button" href="/signs/{id}/record">"Correct the record"</a>
+    }
+  </header>
+  <div class="halves">
+    <Board paint={@sign.paint} lines={@sign.lines}/>
+    <ul class="list" aria-label="Room on each line">
+      for i, line in @sign.lines key i {
+        <li class="line-room">
+          <div>
+            if line.text.is_empty() {
+              <em class="muted">"Blank"</em>
+            } else {
+              <strong>{line.text}</strong>
+            }
+            <small>"Line {i + 1} uses {width(line.text)} of {line.room} characters"</small>
+          </div>
+          <meter
+            aria-label="Room used on line {i + 1}"
+            max={line.room}
+            value={width(line.text)}
+          ></meter>
+        </li>
+      }
+    </ul>
+  </div>
+}
