@@ -4,6 +4,7 @@
 @palette { color: #b8261a; gray: warm }
 
 :root {
+  --font-size: 15px;
   --font-sign: "Arial Rounded MT Bold", Arial, "Liberation Sans", Roboto, sans-serif;
   --font-heading: Rockwell, "Roboto Slab", Georgia, "DejaVu Serif", serif;
 }
@@ -12,6 +13,8 @@
 .account-links { --gap: 0.25rem; flex-wrap: nowrap }
 .account-links a { text-decoration: none }
 .short-form { max-width: 30rem }
+form:has(.halves) { max-width: none }
+label [role=combobox] { width: 100% }
 .lettering { font-family: var(--font-sign); font-weight: 700; letter-spacing: 0.04em }
 
 .halves, .sign-wall { display: grid; gap: 1.5rem }
