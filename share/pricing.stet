@@ -1,4 +1,5 @@
 // Prices work by the letter.
+import json { Json }
 import ./compare { Work }
 import ./wording { width, words }
 
@@ -7,6 +8,8 @@ pub type Rate = Cedis where 0 <= it <= 1_000, "Enter a price from 0 to 1,000 ced
 
 // What it costs to paint one new letter, and to paint out one old one.
 pub data Rates { paint: Rate, cover: Rate }
+
+pub Rates is Json
 
 pub const first_rates = Rates { paint: 4.00, cover: 1.00 }
 

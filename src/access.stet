@@ -27,3 +27,7 @@ pub fn sign(db: State, user: User, id: Str) -> Sign {
 pub fn sign_to_keep(db: State, _painter: Staff, id: Str) -> Sign {
   db.signs.get(id) else fail calls.not_found(no_such_sign)
 }
+
+pub fn check_may_set_prices(painter: Staff) {
+  if painter.role < Role.owner.rank() { fail calls.forbidden("Only an owner can set the prices.") }
+}

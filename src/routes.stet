@@ -4,6 +4,7 @@ import server/http
 import ./account
 import ./account_mail
 import ./people
+import ./prices
 import ./records
 import ./reset
 import ./signs
@@ -20,6 +21,7 @@ pub fn config() -> http.Config {
 pub fn add(edit router: backend.Router) {
   account.add_routes(edit router)
   people.add_routes(edit router)
+  prices.add_routes(edit router)
   records.add_routes(edit router)
   reset.add_routes(edit router)
   signs.add_routes(edit router)

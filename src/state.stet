@@ -3,6 +3,7 @@
 import server/members
 import server/saved_state
 import server/store
+import ../share/pricing { Rates }
 import ./roles { Role }
 import ./sign { Sign, SignIndexes }
 
@@ -14,6 +15,7 @@ pub type State {
   // By user id. Show these to others, and not email addresses.
   pub names: store.Table<Text, UserName> = store.Table(),
   pub signs: store.Table<Text, Sign, store.InMemory, SignIndexes> = store.Table(),  // by id
+  pub rates: Rates = pricing.first_rates,
 }
 
 pub State is store.Tables
@@ -39,7 +41,7 @@ pub State is saved_state.Stored {
   // This runs after every change, whichever mutation, job or sign-up made it. If a rule is broken,
   // nothing is saved.
   fn rules(before: State, after: State, edit tx: saved_state.Tx) {
-    State { names, signs } = after
+    State { names, signs, rates } = after
     is_painter = tx.role >= Role.painter.rank()
 
     only_own_name = names.all_changes(before.names, (member_id, _, _) => member_id == tx.user_id)
@@ -47,5 +49,10 @@ pub State is saved_state.Stored {
 
     signs_unchanged = signs.all_changes(before.signs, (_, _, _) => false)
     tx.guard_rule("only a painter keeps the record of a sign", signs_unchanged or is_painter)
+
+    tx.guard_rule(
+      "only an owner sets the prices",
+      rates == before.rates or tx.role >= Role.owner.rank(),
+    )
   }
 }

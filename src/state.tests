@@ -35,3 +35,8 @@ test "only a painter keeps the record of a sign" {
   expect not is_allowed("ama", db => db.signs.put(each("sign", "new"), amas_sign("BANKU")))
   expect not is_allowed("ama", db => db.signs.remove("sign"))
 }
+
+test "only an owner sets the prices" {
+  expect is_allowed("owner", db => { db.rates.paint = 9 })
+  expect not is_allowed(each("kwame", "ama"), db => { db.rates.paint = 9 })
+}

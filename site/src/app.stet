@@ -6,6 +6,7 @@ import ./layout { Layout }
 import ./account_screen
 import ./home_screen
 import ./people_screen
+import ./prices_screen
 import ./record_screens
 import ./reset_screens
 import ./sign_screen

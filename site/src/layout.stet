@@ -3,6 +3,7 @@ import avatar { Avatar }
 import icons { Icon }
 import router
 import widgets/dialog
+import widgets/toasts
 import ../../src/account
 import ./sign_in { SignInAgain }
 
@@ -35,6 +36,7 @@ pub view Shell(children: view()) in Layout {
           <NavLink section="signs"><Icon name={icons.signpost}/>"Signs"</NavLink>
           <NavLink section="people"><Icon name={icons.users}/>"People"</NavLink>
         }
+        <NavLink section="prices"><Icon name={icons.tag}/>"Prices"</NavLink>
       </nav>
       <div class="row account-links">
         <a href="/account" aria-label="Your account" title={@name}><Avatar name={@name}/></a>
@@ -50,6 +52,7 @@ pub view Shell(children: view()) in Layout {
     </header>
     <main class="flow">children()</main>
     <dialog.ConfirmDialog/>
+    <toasts.ToastList/>
   </div>
 }
 
