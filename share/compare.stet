@@ -73,10 +73,20 @@ fn word_at(line_words: [Text], position: Int) -> Text { line_words.get(position)
 // would rather repaint than patch.
 pub fn plan(current: [Line], wanted: [Line], repainted: [Int]) -> List<Work> {
   require wanted.size == current.size
-  claim result.size == current.size
+  claim is_plan_for(result, current, wanted)
   claim every i in 0..result.size { (result[i] is :keep) == (current[i].text == wanted[i].text) }
 
   List.filled_by(current.size, i => line_work(current[i].text, wanted[i].text, repainted.has(i)))
+}
+
+// Whether each line gets the least work that it needs, or else a repaint.
+pub fn is_plan_for(work: [Work], current: [Line], wanted: [Line]) -> Bool {
+  if work.size != current.size or wanted.size != current.size { return false }
+  for i, line in current {
+    if work[i] != line_work(line.text, wanted[i].text, work[i] is :repaint(_, _)) { return false }
+  }
+
+  true
 }
 
 pub fn line_work(before: Str, after: Str, prefers_repaint: Bool) -> Work {

@@ -45,6 +45,14 @@ pub proof fn a_patch_never_costs_more(before: Str, after: Str, rates: Rates) {
   claim price(compare.least_work(before, after), rates) <= price(:repaint(before, after), rates)
 }
 
+pub type Adjustment = Cedis
+  where -100_000 <= it <= 100_000, "Enter an amount of up to 100,000 cedis."
+
+// A quote keeps its own work and rates, so that nothing which changes later can change its total.
+pub data Quote { plan: List<Work>, rates: Rates, adjustment: Adjustment = 0, reason: Text = "" }
+
+pub fn Quote.total(self) -> Cedis { price_of_all(@plan, @rates) + @adjustment }
+
 // Writes an amount as it's written in Ghana, whatever the reader's device is set to.
 pub fn in_cedis(amount: Cedis) -> Text {
   pesewas = amount.units.abs()

@@ -1,9 +1,12 @@
 // What the server saves, and the rules that it follows. Rows are held in memory, and each change is
 // synced to a log on disk before the reply is sent.
 import server/members
+import server/private_rows { Private }
 import server/saved_state
 import server/store
 import ../share/pricing { Rates }
+import ./alteration { Alteration, AlterationIndexes }
+import ./alteration_rules
 import ./roles { Role }
 import ./sign { Sign, SignIndexes }
 
@@ -15,6 +18,8 @@ pub type State {
   // By user id. Show these to others, and not email addresses.
   pub names: store.Table<Text, UserName> = store.Table(),
   pub signs: store.Table<Text, Sign, store.InMemory, SignIndexes> = store.Table(),  // by id
+  pub alterations: store.Table<Text, Private<Alteration>, store.InMemory, AlterationIndexes> =
+    store.Table(),
   pub rates: Rates = pricing.first_rates,
 }
 
@@ -41,7 +46,7 @@ pub State is saved_state.Stored {
   // This runs after every change, whichever mutation, job or sign-up made it. If a rule is broken,
   // nothing is saved.
   fn rules(before: State, after: State, edit tx: saved_state.Tx) {
-    State { names, signs, rates } = after
+    State { names, signs, alterations: _, rates } = after
     is_painter = tx.role >= Role.painter.rank()
 
     only_own_name = names.all_changes(before.names, (member_id, _, _) => member_id == tx.user_id)
@@ -54,5 +59,7 @@ pub State is saved_state.Stored {
       "only an owner sets the prices",
       rates == before.rates or tx.role >= Role.owner.rank(),
     )
+
+    alteration_rules.check_all(before, after, edit tx)
   }
 }

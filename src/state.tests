@@ -2,9 +2,9 @@
 // would notice if a rule were weakened or removed.
 import ../share/wording { Line }
 
-fn saying(text: Str) -> List<Line> { [Line { text, room: 20 }] }
+pub fn saying(text: Str) -> List<Line> { [Line { text, room: 20 }] }
 
-fn amas_sign(text: Str) -> Sign {
+pub fn amas_sign(text: Str) -> Sign {
   Sign { customer_id: "ama", name: "Chop bar", place: "", paint: :yellow, lines: saying(text) }
 }
 
@@ -14,15 +14,23 @@ table role_of(user_id: Str) -> Role {
   else    => :customer
 }
 
-// Returns whether the rules let `user_id` make this edit, in a shop where Ama has one sign.
+pub fn shop_with_one_sign() -> State {
+  var db = State {}
+  db.signs.insert("sign", amas_sign("FUFU 20"))
+  db
+}
+
 fn is_allowed(user_id: Str, make_edit: fn(edit State)) -> Bool {
-  var before = State {}
-  before.signs.insert("sign", amas_sign("FUFU 20"))
+  broken_rule(shop_with_one_sign(), user_id, make_edit) is none
+}
+
+// The first rule that `user_id` would break by making this edit.
+pub fn broken_rule(before: State, user_id: Str, make_edit: fn(edit State)) -> Text? {
   var after = copy before
   var tx = saved_state.fake_tx(user_id, Moment.epoch(), role_of(user_id).rank())
   make_edit(edit after)
   saved_state.run_rules(before, after, edit tx)
-  tx.broken_rule is none
+  tx.broken_rule.map(rule => "{rule.text()}")
 }
 
 test "only a painter sets someone else's name" {

@@ -1,0 +1,44 @@
+// One change to a sign's wording, from the request to the finished work. Each is saved as a private
+// row, whose owner is the customer.
+import server/private_rows { Private }
+import server/store
+import ../share/paint { Paint }
+import ../share/pricing { Cedis, Quote }
+import ../share/stage { Stage }
+import ../share/wording { Line }
+
+pub type Note = Text where it.char_count() <= 500, "Keep the note to 500 characters."
+
+// An entry in an alteration's history. `total` is its quote's at that time.
+pub data Step { stage: Stage, at: Moment, by_id: Text, note: Text = "", total: Cedis? = none }
+
+// The sign as it was when the change was asked for.
+pub data Basis { name: Text, place: Text, paint: Paint, lines: List<Line> }
+
+pub data Alteration {
+  number: Int,
+  sign_id: Text,
+  basis: Basis,
+  wanted: List<Line>,
+  stage: Stage = :requested,
+  quote: Quote? = none,
+  history: List<Step> = [],
+}
+
+// The last three are by the sign's id.
+pub data AlterationIndexes {
+  customer: store.Index<Text>,
+  sign: store.Index<Text>,
+  open: store.Index<Text>,
+  painting: store.Index<Text>,
+}
+
+pub AlterationIndexes is store.Indexes<Text, Private<Alteration>> {
+  fn add_keys(edit self, _id: Text, row: Private<Alteration>) {
+    saved = row.read_for_index(@sign)
+    @customer.add(row.owner)
+    @sign.add(saved.sign_id)
+    if saved.stage.is_open() { @open.add(saved.sign_id) }
+    if saved.stage is :painting { @painting.add(saved.sign_id) }
+  }
+}

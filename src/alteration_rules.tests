@@ -1,0 +1,92 @@
+// Like state.tests, these break each rule on purpose.
+import ../share/stage { Stage }
+import ./alteration { Basis }
+import ./state { amas_sign, broken_rule, saying, shop_with_one_sign }
+
+// Ama's change from "FUFU 20" to `text`.
+fn at(stage: Stage, text: Str = "FUFU 25") -> Alteration {
+  basis = Basis { name: "Chop bar", place: "", paint: :yellow, lines: saying("FUFU 20") }
+  priced = Quote { plan: compare.plan(basis.lines, saying(text), []), rates: pricing.first_rates }
+  quote = if stage is :requested { none } else { some(priced) }
+  Alteration { number: 1, sign_id: "sign", basis, wanted: saying(text), stage, quote }
+}
+
+fn shop_with(saved: Alteration) -> State {
+  var db = shop_with_one_sign()
+  db.alterations.insert("1", Private("ama", saved))
+  db
+}
+
+fn refusal(user_id: Str, was: Alteration, now: Alteration, id: Str = "1") -> Text? {
+  broken_rule(shop_with(was), user_id, db => db.alterations.put(id, Private("ama", now)))
+}
+
+test "an alteration stays its customer's, and a closed one never changes" {
+  rule = "an alteration stays its customer's, and a closed one never changes"
+  expect refusal("kwame", at(each(:finished, :cancelled, :voided)), at(:requested)) == rule
+  shop = shop_with(at(:quoted))
+  expect broken_rule(shop, "owner", db => db.alterations.remove("1")) == rule
+  expect broken_rule(shop, "owner", db => db.alterations.put("1", Private("yaw", at(:quoted))))
+    == rule
+}
+
+test "only a painter quotes or paints" {
+  (was, now): (Stage, Stage) =
+    each((:requested, :quoted), (:approved, :painting), (:painting, :approved))
+  expect refusal("kwame", at(was), at(now)) is none
+  expect refusal("ama", at(was), at(now)) == "only a painter quotes or paints"
+}
+
+test "a quote is for the work that its wording needs, and isn't below zero" {
+  below_zero = at(:quoted).quote.map(quote => Quote { ..quote, adjustment: -10.01 })
+  unfair = Alteration {
+    ..at(:quoted),
+    quote: each(none, below_zero, at(:quoted, "BANKU 25").quote),
+  }
+
+  expect refusal("kwame", at(:requested), unfair)
+    == "a quote is for the work that its wording needs, and isn't below zero"
+}
+
+test "only what the customer approved is painted" {
+  rule = "only what the customer approved is painted"
+  expect refusal("ama", at(:quoted), at(:approved)) is none
+  expect refusal(each("kwame", "owner", "yaw"), at(:quoted), at(:approved)) == rule
+  expect refusal("kwame", at(:quoted), at(:painting)) == rule
+  expect refusal("kwame", at(:approved), at(:approved), id: "2") == rule
+  expect refusal("kwame", at(:approved), at(:painting, "FUFU 26")) == rule
+
+  dearer = at(:approved).quote.map(quote => Quote { ..quote, adjustment: 5 })
+  expect refusal("kwame", at(:approved), Alteration { ..at(:approved), quote: dearer }) == rule
+}
+
+test "a sign has one alteration being painted at a time" {
+  var shop = shop_with(at(:painting))
+  shop.alterations.insert("2", Private("ama", at(:approved)))
+  expect broken_rule(shop, "kwame", db => db.alterations.put("2", Private("ama", at(:painting))))
+    == "a sign has one alteration being painted at a time"
+}
+
+fn finish(edit db: State, painted: Str) {
+  db.alterations.put("1", Private("ama", at(:finished)))
+  db.signs.put("sign", amas_sign(painted))
+}
+
+test "an alteration starts from its sign's wording, and ends by replacing it" {
+  rule = "an alteration starts from its sign's wording, and ends by replacing it"
+  var stale = at(:requested)
+  stale.basis.lines = saying("FUFU 15")
+  expect refusal("ama", at(:requested), stale, id: "2") == rule
+
+  shop = shop_with(at(:painting))
+  expect broken_rule(shop, "kwame", db => finish(edit db, "FUFU 25")) is none
+  expect broken_rule(shop, "kwame", db => finish(edit db, each("FUFU 20", "FUFU 26"))) == rule
+}
+
+test "a change of wording leaves no alteration open" {
+  rule = "a change of wording leaves no alteration open"
+  var shop = shop_with(at(:painting))
+  shop.alterations.insert("2", Private("ama", at(each(:requested, :quoted, :approved))))
+  expect broken_rule(shop, "kwame", db => finish(edit db, "FUFU 25")) == rule
+  expect broken_rule(shop, "kwame", db => db.signs.remove("sign")) == rule
+}
