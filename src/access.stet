@@ -2,11 +2,16 @@
 // test the user themselves.
 import calls
 import server/backend { Staff, User }
+import server/private_rows { Private }
+import ../share/stage { Stage }
+import ./alteration { Alteration }
 import ./roles { Role }
 import ./sign { Sign }
 import ./state { State }
 
 pub fn is_painter(user: User) -> Bool { user.role >= Role.painter.rank() }
+
+// ## Signs
 
 // The signs that the user may see, with their ids.
 pub fn signs(db: State, user: User) -> List<(Text, Sign)> {
@@ -28,6 +33,71 @@ pub fn sign_to_keep(db: State, _painter: Staff, id: Str) -> Sign {
   db.signs.get(id) else fail calls.not_found(no_such_sign)
 }
 
+// ## Prices
+
 pub fn check_may_set_prices(painter: Staff) {
   if painter.role < Role.owner.rank() { fail calls.forbidden("Only an owner can set the prices.") }
+}
+
+// ## Alterations
+
+// An alteration that the user may see.
+pub data Found { id: Text, customer_id: Text, alteration: Alteration }
+
+// Apart from the store's rules, this is the only way into a saved alteration.
+pub fn look_inside(user: User, id: Str, row: Private<Alteration>) -> Found? {
+  claim (result is not none) == (user.role >= Role.painter.rank() or row.owner == user.id)
+
+  reader = private_rows.read_as(if is_painter(user) { row.owner } else { user.id })
+  Found { id, customer_id: row.owner, alteration: try row.read(reader) }
+}
+
+pub fn one_alteration(db: State, user: User, id: Str) -> Found {
+  if db.alterations.get(id) is some(row) and look_inside(user, id, row) is some(found) {
+    return found
+  }
+
+  fail calls.not_found("There's no such alteration.")
+}
+
+pub fn alterations(db: State, user: User) -> List<Found> {
+  if is_painter(user) { return visible(user, db.alterations.all().to_list()) }
+  visible(user, db.alterations.all_with_key(it => it.customer, user.id).to_list())
+}
+
+pub fn alterations_of_sign(db: State, user: User, sign_id: Str) -> List<Found> {
+  visible(user, db.alterations.all_with_key(it => it.sign, sign_id).to_list())
+}
+
+fn visible(user: User, rows: [(Text, Private<Alteration>)]) -> List<Found> {
+  rows.filter_map(((id, row)) => look_inside(user, id, row))
+}
+
+pub type Action = correct | quote | approve | start | put_back | finish | cancel
+
+// Why the user can't do `action` now, or none if they can. The page's buttons come from this too.
+pub fn refusal(user: User, found: Found, action: Action) -> Str? {
+  is_customer = found.customer_id == user.id
+  if wrong_person(action, is_customer, is_painter(user)) is some(reason) { return reason }
+  wrong_time(action, found.alteration.stage)
+}
+
+table wrong_person(action: Action, is_customer: Bool, paints: Bool) -> Str? {
+  :approve                                 | false | _     => "Only the customer can approve the spelling."
+  :correct                                 | false | _     => "Only the customer can correct their request."
+  :quote or :start or :put_back or :finish | _     | false => "Only a painter can do that."
+  _                                        | _     | _     => none
+}
+
+table wrong_time(action: Action, now_at: Stage) -> Str? {
+  _                    | :voided               => "This alteration is void, since the sign has changed."
+  _                    | :cancelled            => "This alteration has been cancelled."
+  _                    | :finished             => "This alteration is already finished."
+  :finish or :put_back | :painting             => none
+  :finish or :put_back | _                     => "Painting hasn't begun."
+  _                    | :painting             => "Painting has already begun."
+  :approve             | :requested            => "There's no quote to approve yet."
+  :approve             | :approved             => "You've already approved this."
+  :start               | :requested or :quoted => "The customer hasn't approved the spelling."
+  _                    | _                     => none
 }

@@ -12,12 +12,13 @@ import server/earlier_pages
 import server/http
 import server/private_rows
 import server/saved_state
+import ./access
 import ./people
 import ./routes
 import ./state { database }
 
 // Nothing else can look inside a saved alteration.
-claim never uses private_rows.read_as except [state.State.rules]
+claim never uses private_rows.read_as except [access.look_inside, state.State.rules]
 
 fn main() {
   system.private_file_modes()  // so that this machine's other users can't read what it saves

@@ -3,9 +3,11 @@ import server/backend
 import server/http
 import ./account
 import ./account_mail
+import ./alterations
 import ./people
 import ./prices
 import ./records
+import ./requests
 import ./reset
 import ./signs
 import ./state { database }
@@ -20,9 +22,11 @@ pub fn config() -> http.Config {
 // A file's add_routes serves its queries and mutations.
 pub fn add(edit router: backend.Router) {
   account.add_routes(edit router)
+  alterations.add_routes(edit router)
   people.add_routes(edit router)
   prices.add_routes(edit router)
   records.add_routes(edit router)
+  requests.add_routes(edit router)
   reset.add_routes(edit router)
   signs.add_routes(edit router)
   backend.add_sign_out(edit router, database)

@@ -1,8 +1,13 @@
 // The people and the sign that most scenes begin with.
+import calls { Seen }
 import server/scenarios { TestClient }
+import ../share/wording { Typed }
+import ./alterations { ShownAlteration }
 import ./people { invited }
 import ./records { LineEntry, SignRecord }
+import ./requests { Request }
 import ./signs
+import ./steps { Version }
 
 // Kwame is a painter, and Ama is a customer who has one sign.
 pub data Shop { kwame: TestClient, ama: TestClient, ama_id: Text, sign_id: Text }
@@ -29,3 +34,22 @@ pub fn open_shop() -> Shop {
 pub fn Shop.sign_says(self) -> List<Text> {
   @kwame.send(Server.signs.one(@sign_id)).lines.map(line => copy line.text)
 }
+
+pub const old_wording: List<Text> = ["AMA CHOP BAR", "FUFU GH₵9", "CALL 024 555 0192"]
+
+// This patches four letters, for GH₵ 20.
+pub const new_number: List<Text> = ["AMA CHOP BAR", "FUFU GH₵9", "CALL 024 555 7788"]
+
+// This repaints a line of eight letters with nine, for GH₵ 44.
+pub const new_price: List<Text> = ["AMA CHOP BAR", "FUFU GH₵12", "CALL 024 555 0192"]
+
+pub fn request_for(lines: [Text]) -> Request { Request { lines: lines.map(line => Typed(line)) } }
+
+// Ama asks for a change. This returns the alteration's id.
+pub fn Shop.ask(self, lines: [Text]) -> Text {
+  seen = Seen.of(@ama.send(Server.signs.one(@sign_id)).lines)
+  @ama.send(Server.requests.ask(@sign_id, seen, request_for(lines)))
+}
+
+pub fn Shop.shown(self, id: Str) -> ShownAlteration { @kwame.send(Server.alterations.one(id)) }
+pub fn Shop.seen(self, id: Str) -> Seen<Version> { Seen.of(@shown(id).version) }

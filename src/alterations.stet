@@ -1,0 +1,98 @@
+// What the page shows of alterations.
+import server/backend { User }
+import ../share/pricing { Cedis, Quote }
+import ../share/stage { Stage }
+import ../share/wording { Line }
+import ./access { Action, Found }
+import ./account
+import ./alteration { Basis, Step }
+import ./state { State }
+import ./steps { Version }
+
+pub data ShownStep { stage: Stage, at: Moment, by_name: Text, note: Text, total: Cedis? }
+
+pub data ShownAlteration {
+  version: Version,
+  number: Int,
+  sign_id: Text,
+  customer: Text,
+  basis: Basis,
+  wanted: List<Line>,
+  stage: Stage,
+  quote: Quote?,
+  history: List<ShownStep>,
+  actions: List<Action>,  // what this user can do now
+}
+
+export query one(user: User, db: State, id: Text) -> ShownAlteration {
+  found = access.one_alteration(db, user, id)
+  saved = found.alteration
+  ShownAlteration {
+    version: Version(found),
+    number: saved.number,
+    sign_id: saved.sign_id,
+    customer: account.name_of(db, found.customer_id),
+    basis: saved.basis,
+    wanted: saved.wanted,
+    stage: saved.stage,
+    quote: saved.quote,
+    history: saved.history.map(step => shown_step(db, step)),
+    actions: Action.all.filter(action => access.refusal(user, found, action) is none),
+  }
+}
+
+fn shown_step(db: State, step: Step) -> ShownStep {
+  by_name = account.name_of(db, step.by_id)
+  ShownStep { stage: step.stage, at: step.at, by_name, note: step.note, total: step.total }
+}
+
+// An alteration in a list. `new_wording` has just the lines that change.
+pub data Summary {
+  key id: Text,
+  number: Int,
+  sign: Text,
+  customer: Text,
+  new_wording: Text,
+  stage: Stage,
+  total: Cedis?,
+  updated: Moment,
+}
+
+export query list(user: User, db: State) -> List<Summary> {
+  summaries(db, access.alterations(db, user))
+}
+
+export query of_sign(user: User, db: State, sign_id: Text) -> List<Summary> {
+  summaries(db, access.alterations_of_sign(db, user, sign_id))
+}
+
+// The newest comes first.
+fn summaries(db: State, all_found: [Found]) -> List<Summary> {
+  all_found.map(found => summary(db, found)).sorted_by(row => -row.number)
+}
+
+fn summary(db: State, found: Found) -> Summary {
+  saved = found.alteration
+  latest = saved.history.last() else panic("asking is the first step")
+  Summary {
+    id: found.id,
+    number: saved.number,
+    sign: saved.basis.name,
+    customer: account.name_of(db, found.customer_id),
+    new_wording: changed_lines(saved.basis.lines, saved.wanted).join(" / "),
+    stage: saved.stage,
+    total: latest.total,
+    updated: latest.at,
+  }
+}
+
+fn changed_lines(current: [Line], wanted: [Line]) -> List<Text> {
+  var changed = List<Text>()
+  for i, line in wanted {
+    if line != current[i] {
+      changed.push(if line.text.is_empty() { "(blank)" } else { line.text })
+    }
+  }
+
+  changed
+}

@@ -1,0 +1,71 @@
+// Asking for an alteration, correcting what was asked for, and calling it off.
+import calls { Seen }
+import server/backend { Tx, User }
+import ../share/wording { Line, Typed }
+import ./access { Found }
+import ./alteration { Alteration, Basis, Note }
+import ./state { State }
+import ./steps { Version }
+
+// These keep one customer from burying the painter's desk.
+const max_open = 5
+const max_steps = 50
+
+pub data Request { lines: List<Typed>, note: Note = "" }
+
+// A painter may call this too, for a customer who has phoned or walked in.
+export mutation ask(
+  user: User,
+  edit db: State,
+  edit tx: Tx,
+  sign_id: Text,
+  seen: Seen<List<Line>>,
+  request: Request,
+) -> Text {
+  sign = access.sign(db, user, sign_id)
+
+  // A request from an old screen would put the old words back on the lines that it left alone.
+  seen.check_unchanged(sign.lines, "The sign's wording has just changed. Please check it again.")
+  if db.alterations.count_by(it => it.open, sign_id) >= max_open {
+    fail calls.invalid("This sign already has {max_open} open alterations. Cancel one first.")
+  }
+
+  alteration = Alteration {
+    number: db.alterations.size() + 1,
+    sign_id,
+    basis: Basis { name: sign.name, place: sign.place, paint: sign.paint, lines: sign.lines },
+    wanted: steps.wanted_lines(sign.lines, request.lines),
+  }
+
+  id = tx.new_id()
+  steps.save(
+    edit db,
+    tx,
+    Found { id, customer_id: sign.customer_id, alteration },
+    :requested,
+    request.note,
+  )
+  id
+}
+
+// This sends the alteration back to the painter, without any quote or approval that it had.
+export mutation correct(
+  user: User,
+  edit db: State,
+  edit tx: Tx,
+  seen: Seen<Version>,
+  request: Request,
+) {
+  var found = steps.begin(db, user, seen, :correct)
+  if found.alteration.history.size >= max_steps {
+    fail calls.invalid("This has been corrected too many times. Cancel it, and ask afresh.")
+  }
+
+  found.alteration.wanted = steps.wanted_lines(found.alteration.basis.lines, request.lines)
+  found.alteration.quote = none
+  steps.save(edit db, tx, found, :requested, request.note)
+}
+
+export mutation cancel(user: User, edit db: State, edit tx: Tx, seen: Seen<Version>, note: Note) {
+  steps.save(edit db, tx, steps.begin(db, user, seen, :cancel), :cancelled, note)
+}

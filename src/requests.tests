@@ -1,0 +1,78 @@
+import server/scenarios { anonymous, kill, start }
+import ./alterations
+import ./main { play }
+import ./people { invited }
+import ./shop { new_number, new_price, old_wording, open_shop, request_for }
+
+with scenarios
+
+test "a customer asks, corrects and cancels, and the sign stays as it is" {
+  play(() => {
+    shop = open_shop()
+    id = shop.ask(new_number)
+    shop.ama.send(Server.requests.correct(shop.seen(id), request_for(new_price)))
+    expect shop.ama.send(Server.alterations.list()).map(it => copy it.new_wording) == ["FUFU GH₵12"]
+
+    shop.ama.send(Server.requests.cancel(shop.seen(id), "Next month"))
+    expect shop.shown(id).stage is :cancelled and shop.sign_says() == old_wording
+    expect shop.ama.send(Server.requests.correct(shop.seen(id), request_for(new_number))) fails e
+      and e.message == "This alteration has been cancelled."
+  })
+}
+
+test "a request has to change something, keep the sign's lines, and fit" {
+  play(() => {
+    shop = open_shop()
+    expect shop.ask(old_wording.map(line => " {line} ")) fails e
+      and e.message.contains("says already")
+    expect shop.ask(["AMA"]) fails e and e.message == "This sign has 3 lines."
+    expect shop.ask(["", "FUFU GH₵12.50", ""]) fails e
+      and e.message == "Line 2 has 13 characters, and only has room for 12."
+    _ = shop.ask(["", "FUFU GH₵12.5", ""])
+  })
+}
+
+test "a stranger can't see an alteration, change it, or ask for one" {
+  play(() => {
+    (shop, (yaw, _)) = (open_shop(), invited("yaw"))
+    id = shop.ask(new_number)
+    (lines, request) = (Seen.of(shop.shown(id).basis.lines), request_for(new_price))
+    expect anonymous().send(Server.alterations.one(id)) fails e and e.kind is :signed_out
+    expect yaw.send(Server.alterations.one(id)) fails e and e.kind is :not_found
+    expect yaw.send(Server.alterations.of_sign(shop.sign_id)).is_empty()
+    expect yaw.send(Server.requests.correct(shop.seen(id), request)) fails e
+      and e.kind is :not_found
+    expect yaw.send(Server.requests.cancel(shop.seen(id), "")) fails e and e.kind is :not_found
+    expect yaw.send(Server.requests.ask(shop.sign_id, lines, request)) fails e
+      and e.kind is :not_found
+  })
+}
+
+test "a request is saved once, even if it's sent again after a restart" {
+  play(() => {
+    var shop = open_shop()
+    shop.ama = shop.ama.with_header("idempotency-key", "k1")
+    id = shop.ask(new_number)
+    kill()
+    start([])
+    expect shop.ask(new_number) == id
+    expect shop.kwame.send(Server.alterations.list()).size == 1
+  })
+}
+
+test "a customer can't pile up requests or corrections without end" {
+  play(() => {
+    shop = open_shop()
+    ids = List.filled_by(5, _ => shop.ask(new_number))
+    expect shop.ask(new_number) fails e and e.message.contains("already has 5 open")
+    shop.ama.send(Server.requests.cancel(shop.seen(ids[0]), ""))
+
+    (id, request) = (shop.ask(new_number), request_for(new_price))
+    for _ in 1..50 {
+      shop.ama.send(Server.requests.correct(shop.seen(id), request))
+    }
+
+    expect shop.ama.send(Server.requests.correct(shop.seen(id), request)) fails e
+      and e.message.contains("too many times")
+  })
+}

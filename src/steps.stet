@@ -1,0 +1,58 @@
+// What every mutation of an alteration shares.
+import calls { Seen }
+import server/backend { Tx, User }
+import server/private_rows { Private }
+import ../share/stage { Stage }
+import ../share/wording { Line, Typed }
+import ./access { Action, Found }
+import ./alteration { Step }
+import ./state { State }
+
+// Every change adds a step to the history, so this says exactly what someone's screen showed.
+pub data Version { id: Text, steps: Int }
+
+pub fn Version.new(found: Found) -> Version {
+  Version { id: found.id, steps: found.alteration.history.size }
+}
+
+// Returns the alteration if the user may do `action` to it, and it's still as they saw it.
+pub fn begin(db: State, user: User, seen: Seen<Version>, action: Action) -> Found {
+  found = access.one_alteration(db, user, seen.value.id)
+  if access.refusal(user, found, action) is some(reason) { fail calls.forbidden(reason) }
+  seen.check_unchanged(Version(found), "This alteration has just changed. Please read it again.")
+  found
+}
+
+// Saves the alteration at its next stage, and adds that to its history.
+pub fn save(edit db: State, tx: Tx, found: Found, next: Stage, note: Str = "") {
+  var moved = copy found.alteration
+  total = moved.quote.map(quote => quote.total())
+  moved.stage = next
+  moved.history.push(Step { stage: next, at: tx.now, by_id: tx.user_id, note: note.trim(), total })
+  db.alterations.put(found.id, Private(found.customer_id, moved))
+}
+
+// Reads the wording that someone typed for a sign whose lines are `current`.
+pub fn wanted_lines(current: [Line], typed: [Typed]) -> List<Line> {
+  claim if succeeds {
+    result.size == current.size and every i in 0..result.size { result[i].room == current[i].room }
+  }
+
+  if typed.size != current.size {
+    fail calls.invalid("This sign has {current.size.with_noun("line", "lines")}.")
+  }
+
+  var wanted = List<Line>()
+  for i, line in current { wanted.push(fitted_line(i, typed[i], line.room)) }
+
+  if wanted == current {
+    fail calls.invalid("That's what the sign says already. Change a word first.")
+  }
+
+  wanted
+}
+
+fn fitted_line(position: Int, typed: Str, room: wording.Room) -> Line {
+  if wording.fitted(typed, room) is some(line) { return line }
+  fail calls.invalid(wording.why_it_does_not_fit(position, typed, room), field: "lines[{position}]")
+}
