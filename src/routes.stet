@@ -6,6 +6,7 @@ import ./account_mail
 import ./alterations
 import ./people
 import ./prices
+import ./quotes
 import ./records
 import ./requests
 import ./reset
@@ -25,6 +26,7 @@ pub fn add(edit router: backend.Router) {
   alterations.add_routes(edit router)
   people.add_routes(edit router)
   prices.add_routes(edit router)
+  quotes.add_routes(edit router)
   records.add_routes(edit router)
   requests.add_routes(edit router)
   reset.add_routes(edit router)

@@ -1,9 +1,11 @@
 // The people and the sign that most scenes begin with.
-import calls { Seen }
+import calls { ExportCall, Seen }
 import server/scenarios { TestClient }
+import ../share/pricing
 import ../share/wording { Typed }
 import ./alterations { ShownAlteration }
 import ./people { invited }
+import ./quotes { Offer }
 import ./records { LineEntry, SignRecord }
 import ./requests { Request }
 import ./signs
@@ -53,3 +55,22 @@ pub fn Shop.ask(self, lines: [Text]) -> Text {
 
 pub fn Shop.shown(self, id: Str) -> ShownAlteration { @kwame.send(Server.alterations.one(id)) }
 pub fn Shop.seen(self, id: Str) -> Seen<Version> { Seen.of(@shown(id).version) }
+
+pub fn offer_for(lines: [Text]) -> Offer { Offer { lines: request_for(lines).lines } }
+
+pub fn Shop.quoting(self, id: Str, offer: Offer) -> ExportCall<()> {
+  Server.quotes.send(@seen(id), Seen.of(pricing.first_rates), offer)
+}
+
+// Each of these takes a new alteration as far as its name says, and returns its id.
+pub fn Shop.quoted(self, lines: [Text]) -> Text {
+  id = @ask(lines)
+  @kwame.send(@quoting(id, offer_for(lines)))
+  id
+}
+
+pub fn Shop.approved(self, lines: [Text]) -> Text {
+  id = @quoted(lines)
+  @ama.send(Server.quotes.approve(@seen(id)))
+  id
+}

@@ -1,0 +1,71 @@
+import calls { Edit }
+import server/scenarios
+import ./account { signed_in }
+import ./main { play }
+import ./prices
+import ./requests
+import ./shop { new_number, new_price, offer_for, open_shop, request_for }
+
+with scenarios
+
+test "only a painter quotes, and only the customer approves or corrects" {
+  play(() => {
+    shop = open_shop()
+    id = shop.quoted(new_number)
+    expect shop.ama.send(shop.quoting(id, offer_for(new_number))) fails e
+      and e.message == "Only a painter can do that."
+    for painter in [copy shop.kwame, signed_in("admin")] {
+      expect painter.send(Server.quotes.approve(shop.seen(id))) fails e
+        and e.message == "Only the customer can approve the spelling."
+      expect painter.send(Server.requests.correct(shop.seen(id), request_for(new_price))) fails e
+        and e.message == "Only the customer can correct their request."
+    }
+  })
+}
+
+test "a customer can't approve a spelling or a price that they haven't seen" {
+  play(() => {
+    shop = open_shop()
+    id = shop.quoted(new_number)
+    approval = Server.quotes.approve(shop.seen(id))
+    dearer = Offer { ..offer_for(new_number), adjustment: 5, reason: "Ladder" }
+    shop.kwame.send(shop.quoting(id, each(dearer, offer_for(new_price))))
+    expect shop.ama.send(approval) fails e and e.code == "changed_elsewhere"
+    expect shop.shown(id).stage is :quoted
+  })
+}
+
+test "a new quote takes the approval away, and a correction takes the quote too" {
+  play(() => {
+    shop = open_shop()
+    (requoted, corrected) = (shop.approved(new_number), shop.approved(new_number))
+    shop.kwame.send(shop.quoting(requoted, offer_for(new_price)))
+    expect shop.shown(requoted).stage is :quoted
+
+    shop.ama.send(Server.requests.correct(shop.seen(corrected), request_for(new_price)))
+    expect shop.shown(corrected).quote is none
+    expect shop.ama.send(Server.quotes.approve(shop.seen(corrected))) fails e
+      and e.message == "There's no quote to approve yet."
+  })
+}
+
+test "new prices leave a sent quote alone, and stop one that was worked out at the old ones" {
+  play(() => {
+    shop = open_shop()
+    (id, dearer) = (shop.quoted(new_number), Rates { paint: 10, cover: 2 })
+    _ = signed_in("admin").send(Server.prices.set_rates(Edit.of(pricing.first_rates, dearer)))
+    expect shop.shown(id).quote?.total() == some(20.00)
+    expect shop.kwame.send(shop.quoting(id, offer_for(new_number))) fails e
+      and e.message.contains("prices have just changed")
+
+    shop.kwame.send(Server.quotes.send(shop.seen(id), Seen.of(dearer), offer_for(new_number)))
+    expect shop.shown(id).quote?.total() == some(48.00)
+  })
+}
+
+test "an adjustment needs a reason, and can make the work free but no cheaper" {
+  nine_cedis = Quote { plan: [:repaint("9", "10")], rates: pricing.first_rates }
+  expect adjusted(nine_cedis, -9, "A gift").total() == 0
+  expect adjusted(nine_cedis, -9.01, "A gift") fails e and e.message.contains("takes off more")
+  expect adjusted(nine_cedis, each(-1, 1), " ") fails e and e.message.contains("what this amount")
+}
