@@ -1,7 +1,7 @@
 // Who may see and do what. Queries and mutations get their rows from these functions, and don't
 // test the user themselves.
 import calls
-import server/backend { Staff, User }
+import server/backend { User }
 import server/private_rows { Private }
 import ../share/stage { Stage }
 import ./alteration { Alteration }
@@ -29,14 +29,21 @@ pub fn sign(db: State, user: User, id: Str) -> Sign {
   saved
 }
 
-pub fn sign_to_keep(db: State, _painter: Staff, id: Str) -> Sign {
-  db.signs.get(id) else fail calls.not_found(no_such_sign)
+pub fn check_may_keep_records(user: User) {
+  if not is_painter(user) {
+    fail calls.forbidden("Only a painter keeps the record of a sign.")
+  }
+}
+
+pub fn sign_to_keep(db: State, user: User, id: Str) -> Sign {
+  check_may_keep_records(user)
+  sign(db, user, id)
 }
 
 // ## Prices
 
-pub fn check_may_set_prices(painter: Staff) {
-  if painter.role < Role.owner.rank() { fail calls.forbidden("Only an owner can set the prices.") }
+pub fn check_may_set_prices(user: User) {
+  if user.role < Role.owner.rank() { fail calls.forbidden("Only an owner can set the prices.") }
 }
 
 // ## Alterations

@@ -1,12 +1,13 @@
 // How a painter keeps the record of each sign: whose it is, what it says, and its lines' room.
 import calls { Edit, Seen }
-import server/backend { Staff, Tx }
+import server/backend { Tx, User }
 import ../share/paint { Paint }
 import ../share/wording { Line, Room, Typed, max_lines }
 import ./access
 import ./roles
 import ./sign { Place, Sign, SignName }
 import ./state { State }
+import ./steps
 
 pub data LineEntry { text: Typed = "", room: Room = 20 }
 
@@ -24,11 +25,12 @@ fn SignRecord.new(saved: Sign) -> SignRecord {
   SignRecord { customer_id, name, place, paint, lines: entries }
 }
 
-export query get(painter: Staff, db: State, id: Text) -> SignRecord {
-  SignRecord(access.sign_to_keep(db, painter, id))
+export query get(user: User, db: State, id: Text) -> SignRecord {
+  SignRecord(access.sign_to_keep(db, user, id))
 }
 
-export mutation add(_painter: Staff, edit db: State, edit tx: Tx, record: SignRecord) -> Text {
+export mutation add(user: User, edit db: State, edit tx: Tx, record: SignRecord) -> Text {
+  access.check_may_keep_records(user)
   added = to_sign(record)
   check_is_customer(tx, added.customer_id)
   id = tx.new_id()
@@ -37,21 +39,31 @@ export mutation add(_painter: Staff, edit db: State, edit tx: Tx, record: SignRe
 }
 
 export mutation correct(
-  painter: Staff,
+  user: User,
   edit db: State,
   edit tx: Tx,
   id: Text,
   record: Edit<SignRecord>,
 ) -> SignRecord {
-  saved = access.sign_to_keep(db, painter, id)
+  saved = access.sign_to_keep(db, user, id)
   corrected = to_sign(record.over(SignRecord(saved)))
   if corrected.customer_id != saved.customer_id { check_is_customer(tx, corrected.customer_id) }
+
+  if corrected.lines != saved.lines or corrected.customer_id != saved.customer_id {
+    steps.check_not_being_painted(db, id)
+    steps.void_open(edit db, tx, user, id, "The sign's record was corrected.")
+  }
+
   db.signs.put(id, corrected)
   SignRecord(corrected)
 }
 
-export mutation remove(painter: Staff, edit db: State, id: Text, seen: Seen<SignRecord>) {
-  seen.check_unchanged(SignRecord(access.sign_to_keep(db, painter, id)))
+export mutation remove(user: User, edit db: State, id: Text, seen: Seen<SignRecord>) {
+  seen.check_unchanged(SignRecord(access.sign_to_keep(db, user, id)))
+  if db.alterations.count_by(it => it.sign, id) > 0 {
+    fail calls.invalid("This sign has had alterations, so its record has to stay.")
+  }
+
   db.signs.remove(id)
 }
 

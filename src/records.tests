@@ -1,8 +1,9 @@
 import test_tabs { css }
 import server/scenarios
+import ./alterations
 import ./main { play }
 import ./people { invited }
-import ./shop { chop_bar, open_shop }
+import ./shop { chop_bar, new_number, open_shop }
 import ./signs
 
 with scenarios
@@ -48,6 +49,44 @@ test "a sign has one to eight lines" {
   expect to_lines(List.filled(8, LineEntry {})).size == 8
   expect to_lines(List.filled(each(0, 9), LineEntry {})) fails e
     and e.message == "A sign has 1 to 8 lines."
+}
+
+test "correcting a line's room voids the open quotes, and correcting the place doesn't" {
+  play(() => {
+    shop = open_shop()
+    (id, first) = (shop.quoted(new_number), chop_bar(shop.ama_id))
+    moved = SignRecord { ..first, place: "Madina" }
+    _ = shop.kwame.send(Server.records.correct(shop.sign_id, Edit.of(first, moved)))
+    expect shop.shown(id).stage is :quoted
+
+    var measured = copy moved
+    measured.lines[2].room = 18
+    _ = shop.kwame.send(Server.records.correct(shop.sign_id, Edit.of(moved, measured)))
+    expect shop.shown(id).stage is :voided
+  })
+}
+
+test "a sign's new customer doesn't get the old one's alterations" {
+  play(() => {
+    (shop, (yaw, yaw_id)) = (open_shop(), invited("yaw"))
+    (id, sale) = (shop.approved(new_number), Edit.of(chop_bar(shop.ama_id), chop_bar(yaw_id)))
+    _ = shop.kwame.send(Server.records.correct(shop.sign_id, sale))
+    expect yaw.send(Server.alterations.of_sign(shop.sign_id)).is_empty()
+    expect shop.ama.send(Server.alterations.one(id)).stage is :voided
+    expect shop.ama.send(Server.signs.list()).is_empty()
+  })
+}
+
+test "a sign that's being painted can't be reworded on record, or removed" {
+  play(() => {
+    shop = open_shop()
+    (_, record) = (shop.being_painted(new_number), chop_bar(shop.ama_id))
+    blanked = Edit.of(record, SignRecord { ..record, lines: [LineEntry {}] })
+    expect shop.kwame.send(Server.records.correct(shop.sign_id, blanked)) fails e
+      and e.message.contains("is being painted")
+    expect shop.kwame.send(Server.records.remove(shop.sign_id, Seen.of(record))) fails e
+      and e.message.contains("has had alterations")
+  })
 }
 
 // ## Through the page

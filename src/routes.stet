@@ -4,6 +4,7 @@ import server/http
 import ./account
 import ./account_mail
 import ./alterations
+import ./painting
 import ./people
 import ./prices
 import ./quotes
@@ -24,6 +25,7 @@ pub fn config() -> http.Config {
 pub fn add(edit router: backend.Router) {
   account.add_routes(edit router)
   alterations.add_routes(edit router)
+  painting.add_routes(edit router)
   people.add_routes(edit router)
   prices.add_routes(edit router)
   quotes.add_routes(edit router)

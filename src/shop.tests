@@ -4,6 +4,7 @@ import server/scenarios { TestClient }
 import ../share/pricing
 import ../share/wording { Typed }
 import ./alterations { ShownAlteration }
+import ./painting
 import ./people { invited }
 import ./quotes { Offer }
 import ./records { LineEntry, SignRecord }
@@ -72,5 +73,17 @@ pub fn Shop.quoted(self, lines: [Text]) -> Text {
 pub fn Shop.approved(self, lines: [Text]) -> Text {
   id = @quoted(lines)
   @ama.send(Server.quotes.approve(@seen(id)))
+  id
+}
+
+pub fn Shop.being_painted(self, lines: [Text]) -> Text {
+  id = @approved(lines)
+  @kwame.send(Server.painting.start(@seen(id)))
+  id
+}
+
+pub fn Shop.finished(self, lines: [Text]) -> Text {
+  id = @being_painted(lines)
+  @kwame.send(Server.painting.finish(@seen(id)))
   id
 }

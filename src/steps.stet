@@ -32,6 +32,19 @@ pub fn save(edit db: State, tx: Tx, found: Found, next: Stage, note: Str = "") {
   db.alterations.put(found.id, Private(found.customer_id, moved))
 }
 
+// Voids each of the sign's open alterations. `painter` can see them all.
+pub fn void_open(edit db: State, tx: Tx, painter: User, sign_id: Str, why: Str) {
+  for id in db.alterations.all_with_key(it => it.open, sign_id).keys() {
+    save(edit db, tx, access.one_alteration(db, painter, id), :voided, why)
+  }
+}
+
+pub fn check_not_being_painted(db: State, sign_id: Str) {
+  if db.alterations.count_by(it => it.painting, sign_id) > 0 {
+    fail calls.invalid("This sign is being painted. Finish that alteration first, or put it back.")
+  }
+}
+
 // Reads the wording that someone typed for a sign whose lines are `current`.
 pub fn wanted_lines(current: [Line], typed: [Typed]) -> List<Line> {
   claim if succeeds {

@@ -41,7 +41,9 @@ view RecordScreen(id: Text) at "/signs/{id}/record" in Shell {
   <header>
     <hgroup>
       <h1>"Correct the record"</h1>
-      <p>"For a record that doesn't match the real sign."</p>
+      <p>
+        "For a record that doesn't match the real sign. Changing its lines or its customer voids its open alterations."
+      </p>
     </hgroup>
     <button
       class="ghost"

@@ -1,0 +1,29 @@
+// Doing the work that a customer has approved.
+import calls { Seen }
+import server/backend { Tx, User }
+import ./access
+import ./sign { Sign }
+import ./state { State }
+import ./steps { Version }
+
+// If two were painted at once, finishing one would void work that's already on the board.
+export mutation start(user: User, edit db: State, edit tx: Tx, seen: Seen<Version>) {
+  found = steps.begin(db, user, seen, :start)
+  steps.check_not_being_painted(db, found.alteration.sign_id)
+  steps.save(edit db, tx, found, :painting)
+}
+
+// For work that was marked as begun by mistake.
+export mutation put_back(user: User, edit db: State, edit tx: Tx, seen: Seen<Version>) {
+  steps.save(edit db, tx, steps.begin(db, user, seen, :put_back), :approved)
+}
+
+export mutation finish(user: User, edit db: State, edit tx: Tx, seen: Seen<Version>) {
+  found = steps.begin(db, user, seen, :finish)
+  done = found.alteration
+  repainted = Sign { ..access.sign(db, user, done.sign_id), lines: done.wanted }
+
+  db.signs.put(done.sign_id, repainted)
+  steps.save(edit db, tx, found, :finished)
+  steps.void_open(edit db, tx, user, done.sign_id, "Alteration {done.number} changed the wording.")
+}
