@@ -8,6 +8,10 @@ pub data Patch { position: Int, before: Text, after: Text } where width(after) <
 // What's done to one line.
 pub type Work = keep | patch(List<Patch>) | repaint(before: Text, after: Text)
 
+pub fn Work.patches_word(self, position: Int) -> Bool {
+  self is :patch(found) and found.any(patch => patch.position == position)
+}
+
 // The least work that makes a line read `after`. Both texts have been tidied.
 pub fn least_work(before: Str, after: Str) -> Work {
   claim (result is :keep) == (before == after)

@@ -39,3 +39,11 @@ p {
 }
 
 p:first-child { color: var(--lead); text-shadow: 0.05em 0.06em 0 var(--shade) }
+
+/* A patch is boxed, and a repainted line is marked out with dashes, as with chalk. */
+mark, .repainted { border-radius: 0.1em; background: color-mix(in srgb, var(--ground) 84%, white) }
+mark { color: inherit; box-shadow: 0 0 0 0.05em var(--ground), 0 0 0 calc(0.05em + 2px) currentColor }
+.repainted { outline: 2px dashed; outline-offset: -2px }
+
+figure { display: grid; gap: 0.4rem; margin: 0 }
+figcaption { margin: 0; color: var(--muted-foreground); font-size: 0.8rem; font-weight: 700; letter-spacing: 0.08em; text-transform: uppercase }

@@ -2,10 +2,11 @@
 import editing { Draft }
 import widgets/toasts
 import ../../share/compare
-import ../../share/pricing { Rates, in_cedis, letters_covered, letters_painted }
+import ../../share/pricing { Rates, in_cedis }
 import ../../share/wording { Line }
 import ../../src/account
 import ../../src/prices
+import ./bill { letter_counts }
 import ./board { Board }
 import ./layout { Field, Shell }
 
@@ -38,13 +39,11 @@ view Example(title: Str, after: Line, rates: Rates, children: view()) {
     <h2>{title}</h2>
     <p>children()</p>
     <div class="pair">
-      <Board paint={:green} lines={[@before]}/>
-      <Board paint={:green} lines={[after]}/>
+      <Board paint={:green} lines={[@before]} plan={[@work]}/>
+      <Board paint={:green} lines={[after]} plan={[@work]}/>
     </div>
     <p class="row">
-      <span class="muted">
-        "{letters_painted(@work)} to paint, {letters_covered(@work)} to paint out"
-      </span>
+      <span class="muted">{letter_counts(@work)}</span>
       <strong class="end">{in_cedis(pricing.price(@work, rates))}</strong>
     </p>
   </article>

@@ -1,13 +1,16 @@
-// One sign, as it reads today.
+// One sign, as it reads today, and its alterations.
 import ../../share/wording { width }
 import ../../src/account
+import ../../src/alterations
 import ../../src/signs
+import ./alteration_list { AlterationList }
 import ./board { Board }
 import ./layout { Shell }
 import ./signs_screen { whose_and_where }
 
 view SignScreen(id: Text) at "/signs/{id}" in Shell {
   live sign = await Server.signs.one(id)
+  live past = await Server.alterations.of_sign(id)
   live is_painter = await Server.account.is_painter()
 
   <title>{@sign.name}</title>
@@ -39,4 +42,11 @@ view SignScreen(id: Text) at "/signs/{id}" in Shell {
       }
     </ul>
   </div>
+  <section>
+    <h2>"Alterations"</h2>
+    if @past.is_empty() {
+      <p class="empty">"Nobody has asked to change this sign yet."</p>
+    }
+    <AlterationList rows={@past}/>
+  </section>
 }

@@ -1,0 +1,24 @@
+// Alterations in a list.
+import widgets/relative_time { RelativeTime }
+import ../../share/pricing { in_cedis }
+import ../../share/stage { Stage }
+import ../../src/alterations { Summary }
+
+pub view StageBadge(of: Stage) { <span class="badge {of.tone}">{of.label}</span> }
+
+pub view AlterationList(rows: [Summary]) {
+  <ul class="list alterations">
+    for row in rows {
+      <li>
+        <div>
+          <a class="lettering" href="/alterations/{row.id}">{row.new_wording}</a>
+          <small>
+            "No. {row.number} · {row.sign} · " <RelativeTime at={row.updated} is_past={true}/>
+          </small>
+        </div>
+        if row.total is some(total) { <span class="number">{in_cedis(total)}</span> }
+        <StageBadge of={row.stage}/>
+      </li>
+    }
+  </ul>
+}

@@ -1,0 +1,71 @@
+// One alteration. It's the customer's quote and the painter's work sheet, and it prints as either.
+import ../../share/compare { Work }
+import ../../share/pricing { Quote, Rates }
+import ../../src/alterations { ShownAlteration }
+import ../../src/prices
+import ./alteration_list { StageBadge }
+import ./bill { Bill }
+import ./board { CaptionedBoard }
+import ./history { History }
+import ./layout { Shell }
+import ./spelling { Spelling }
+
+view AlterationScreen(id: Text) at "/alterations/{id}" in Shell {
+  live shown = await Server.alterations.one(id)
+  live rates = await Server.prices.rates()
+  live quote = @shown.quote else estimate(@shown, @rates)
+  live basis = @shown.basis
+
+  <title>"Alteration {@shown.number}"</title>
+  <header>
+    <hgroup>
+      <h1>"Alteration {@shown.number}"</h1>
+      <p>
+        <a href="/signs/{@shown.sign_id}">{@basis.name}</a>
+        " · {@shown.customer}"
+        if not @basis.place.is_blank() { " · {@basis.place}" }
+      </p>
+    </hgroup>
+    <StageBadge of={@shown.stage}/>
+  </header>
+  <div class="halves">
+    <CaptionedBoard
+      id="before"
+      caption="Before"
+      paint={@basis.paint}
+      lines={@basis.lines}
+      plan={@quote.plan}
+    />
+    <CaptionedBoard
+      id="after"
+      caption="After"
+      paint={@basis.paint}
+      lines={@shown.wanted}
+      plan={@quote.plan}
+    />
+    if @shown.quote is not none {
+      <article class="card stack"><h2>"The quote"</h2><Bill quote={@quote}/></article>
+    } else if @shown.stage.is_open() {
+      <article class="card stack">
+        <h2>"Not quoted yet"</h2><Bill quote={@quote} total_label="Estimate"/>
+      </article>
+    }
+    <ExactSpelling shown={@shown} plan={@quote.plan}/>
+  </div>
+  <section><h2>"History"</h2><History steps={@shown.history}/></section>
+}
+
+fn estimate(shown: ShownAlteration, rates: Rates) -> Quote {
+  Quote { plan: compare.plan(shown.basis.lines, shown.wanted, []), rates }
+}
+
+view ExactSpelling(shown: ShownAlteration, plan: [Work]) {
+  <article class="card stack">
+    <h2>"The exact spelling"</h2>
+    for i, work in plan key i {
+      if work is :keep { continue }
+      <small class="muted">"Line {i + 1}"</small>
+      <Spelling text={shown.wanted[i].text} work={work}/>
+    }
+  </article>
+}

@@ -1,0 +1,48 @@
+// The work that a quote covers, line by line, and what it comes to.
+import ../../share/compare { Patch, Work }
+import ../../share/pricing { Quote, Rates, in_cedis, letters_covered, letters_painted }
+
+pub view Bill(quote: Quote, total_label: Str = "Total") {
+  <ul class="list bill">
+    for i, work in quote.plan key i {
+      if work is not :keep {
+        <BilledLine number={i + 1} work={work} rates={quote.rates}/>
+      }
+    }
+    if quote.adjustment != 0 {
+      <li><div>{quote.reason}</div><span class="amount">{in_cedis(quote.adjustment)}</span></li>
+    }
+    <li class="total">
+      <div>{total_label}</div><span class="amount">{in_cedis(quote.total())}</span>
+    </li>
+  </ul>
+  <small class="muted rates">
+    "{in_cedis(quote.rates.paint)} to paint a letter, and {in_cedis(quote.rates.cover)} to paint one out."
+  </small>
+}
+
+view BilledLine(number: Int, work: Work, rates: Rates) {
+  <li>
+    <div>
+      <p>"Line {number}: " <strong>{describe(work)}</strong></p>
+      <small>{letter_counts(work)}</small>
+    </div>
+    <span class="amount">{in_cedis(pricing.price(work, rates))}</span>
+  </li>
+}
+
+pub fn letter_counts(work: Work) -> Text {
+  "{letters_painted(work).with_noun("letter", "letters")} to paint, {letters_covered(work)} to paint out"
+}
+
+fn describe(work: Work) -> Text {
+  match work {
+    :keep => "No change"
+    :patch(patches) => "Patch {patches.map(patch => describe_patch(patch)).join(", ")}"
+    :repaint(_, _) => "Repaint the whole line"
+  }
+}
+
+fn describe_patch(patch: Patch) -> Text {
+  "{patch.before} → {if patch.after.is_empty() { "(blank)" } else { patch.after }}"
+}

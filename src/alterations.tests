@@ -1,0 +1,55 @@
+// These read back what the page shows, and compare it with figures that were worked out by hand.
+import test_tabs { css }
+import server/scenarios
+import ./main { play }
+import ./quotes { Offer }
+import ./shop { new_number, new_price, offer_for, old_wording, open_shop }
+
+with scenarios
+
+test "a quote marks the work on both boards, spells it out, and adds it up" with test_tabs {
+  play(() => {
+    shop = open_shop()
+    both: List<Text> = ["AMA CHOP BAR", "FUFU GH₵12", "CALL 055 555 77"]
+    id = shop.ask(both)
+    offer = Offer { ..offer_for(both), adjustment: -6.50, reason: "Old friend", note: "Friday?" }
+    shop.kwame.send(shop.quoting(id, offer))
+
+    tab = shop.ama.open_tab("/alterations/{id}")
+    expect tab.texts(css("#before p")) == old_wording and tab.texts(css("#after p")) == both
+    expect tab.texts(css("#before mark")) == ["024", "0192"]
+    expect tab.texts(css("#after mark")) == ["055", "77"]
+    expect tab.texts(css(".repainted")) == ["FUFU GH₵9", "FUFU GH₵12"]
+    expect tab.texts(css(".tile")).join("") == "FUFUGH₵12CALL05555577"
+    expect tab.texts(css(".fresh .tile")).join("") == "FUFUGH₵1205577"
+    expect tab.texts(css(".bill p"))
+      == ["Line 2: Repaint the whole line", "Line 3: Patch 024 → 055, 0192 → 77"]
+    expect tab.texts(css(".bill small"))
+      == ["9 letters to paint, 8 to paint out", "5 letters to paint, 7 to paint out"]
+    expect tab.texts(css(".amount")) == ["GH₵ 44.00", "GH₵ 27.00", "−GH₵ 6.50", "GH₵ 64.50"]
+    expect tab.is_visible("GH₵ 4.00 to paint a letter, and GH₵ 1.00 to paint one out.")
+    expect tab.texts(css(".history blockquote")) == ["Friday?"]
+  })
+}
+
+test "a sign lists its alterations, and each says who did what" with test_tabs {
+  play(() => {
+    shop = open_shop()
+    _ = (shop.quoted(new_price), shop.finished(new_number))
+    tab = shop.ama.open_tab("/signs/{shop.sign_id}")
+    expect tab.texts(css(".board p")) == new_number
+    expect tab.texts(css(".alterations a")) == ["CALL 024 555 7788", "FUFU GH₵12"]
+    expect tab.texts(css(".alterations .number")) == ["GH₵ 20.00", "GH₵ 44.00"]
+    expect tab.texts(css(".alterations .badge")) == ["Finished", "Void"]
+
+    tab.click(css("a", text: "CALL 024 555 7788"))
+    expect tab.texts(css("#before p")) == old_wording
+    expect tab.texts(css(".history p")) == [
+      "ama asked for the change",
+      "kwame quoted GH₵ 20.00",
+      "ama approved the spelling and GH₵ 20.00",
+      "kwame began painting",
+      "kwame finished the work",
+    ]
+  })
+}
