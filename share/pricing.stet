@@ -48,8 +48,10 @@ pub proof fn a_patch_never_costs_more(before: Str, after: Str, rates: Rates) {
 pub type Adjustment = Cedis
   where -100_000 <= it <= 100_000, "Enter an amount of up to 100,000 cedis."
 
+pub type Reason = Text where it.char_count() <= 80, "Keep the reason to 80 characters."
+
 // A quote keeps its own work and rates, so that nothing which changes later can change its total.
-pub data Quote { plan: List<Work>, rates: Rates, adjustment: Adjustment = 0, reason: Text = "" }
+pub data Quote { plan: List<Work>, rates: Rates, adjustment: Adjustment = 0, reason: Reason = "" }
 
 pub fn Quote.total(self) -> Cedis { price_of_all(@plan, @rates) + @adjustment }
 

@@ -6,10 +6,10 @@ pub const max_lines = 8
 // How many characters a line has room for, counting its spaces.
 pub type Room = Int where 1 <= it <= 60, "Enter a number from 1 to 60."
 
-// A line as someone typed it. One character can be any number of bytes, so those are limited too.
-pub type Typed = Text where it.size <= 600, "That's far too long for a sign."
+// A line's text. One character can be any number of bytes, so those are limited too.
+pub type LineText = Text where it.size <= 600, "That's far too long for a sign."
 
-pub data Line { text: Text, room: Room } where width(text) <= room
+pub data Line { text: LineText, room: Room } where width(text) <= room
 
 // How much room a text takes. A letter and its tone marks take the room of one character.
 pub fn width(text: Str) -> Int { unicode.grapheme_count(text) }
@@ -35,7 +35,7 @@ fn visible_part(word: Str) -> Text {
 
 // Returns none if the text doesn't fit.
 pub fn fitted(typed: Str, room: Room) -> Line? {
-  text = tidy(typed)
+  text = try LineText.of(tidy(typed))
   if width(text) <= room { Line { text, room } } else { none }
 }
 

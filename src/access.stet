@@ -82,6 +82,13 @@ fn visible(user: User, rows: [(Text, Private<Alteration>)]) -> List<Found> {
 
 pub type Action = correct | quote | approve | start | put_back | finish | cancel
 
+// Returns the alteration if the user may do `action` to it now.
+pub fn alteration_for(db: State, user: User, id: Str, action: Action) -> Found {
+  found = one_alteration(db, user, id)
+  if refusal(user, found, action) is some(reason) { fail calls.forbidden(reason) }
+  found
+}
+
 // Why the user can't do `action` now, or none if they can. The page's buttons come from this too.
 pub fn refusal(user: User, found: Found, action: Action) -> Str? {
   is_customer = found.customer_id == user.id

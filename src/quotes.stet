@@ -2,21 +2,32 @@
 import calls { Seen }
 import server/backend { Tx, User }
 import ../share/compare
-import ../share/pricing { Adjustment, Quote, Rates }
-import ../share/wording { Typed }
+import ../share/pricing { Adjustment, Quote, Rates, Reason }
+import ../share/wording { LineText }
+import ./access
 import ./alteration { Note }
 import ./state { State }
 import ./steps { Version }
 
-pub type Reason = Text where it.char_count() <= 80, "Keep the reason to 80 characters."
-
 // What a painter chooses. The server works out the rest of the quote.
 pub data Offer {
-  lines: List<Typed>,
+  lines: List<LineText>,
   repainted: List<Int> = [],
   adjustment: Adjustment? = none,
   reason: Reason = "",
   note: Note = "",
+}
+
+// What the painter's form begins with: the wording that's wanted, and the last quote's choices.
+export query starting_offer(user: User, db: State, id: Text) -> Offer {
+  saved = access.alteration_for(db, user, id, :quote).alteration
+  lines = saved.wanted.map(line => line.text)
+  quote = saved.quote else return Offer { lines }
+
+  least = compare.plan(saved.basis.lines, saved.wanted, [])
+  repainted = List.filled_by(least.size, i => Int(i)).filter(i => quote.plan[i] != least[i])
+  adjustment = if quote.adjustment == 0 { none } else { some(quote.adjustment) }
+  Offer { lines, repainted, adjustment, reason: quote.reason }
 }
 
 // This replaces any earlier quote, and with it any approval.
@@ -43,12 +54,12 @@ export mutation send(
   steps.save(edit db, tx, found, :quoted, offer.note)
 }
 
-fn adjusted(by_the_letter: Quote, adjustment: Adjustment, reason: Str) -> Quote {
+fn adjusted(by_the_letter: Quote, adjustment: Adjustment, reason: Reason) -> Quote {
   if adjustment != 0 and reason.is_blank() {
     fail calls.invalid("Tell the customer what this amount is for.", field: "reason")
   }
 
-  quote = Quote { ..by_the_letter, adjustment, reason: reason.trim() }
+  quote = Quote { ..by_the_letter, adjustment, reason }
   if quote.total() < 0 {
     fail calls.invalid("That takes off more than the work costs.", field: "adjustment")
   }

@@ -1,4 +1,5 @@
 import calls { Edit }
+import test_tabs { css }
 import server/scenarios
 import ./account { signed_in }
 import ./main { play }
@@ -68,4 +69,30 @@ test "an adjustment needs a reason, and can make the work free but no cheaper" {
   expect adjusted(nine_cedis, -9, "A gift").total() == 0
   expect adjusted(nine_cedis, -9.01, "A gift") fails e and e.message.contains("takes off more")
   expect adjusted(nine_cedis, each(-1, 1), " ") fails e and e.message.contains("what this amount")
+}
+
+// ## Through the page
+
+test "a painter takes down a request, adjusts its quote, and can reopen it as it was"
+    with test_tabs {
+  play(() => {
+    shop = open_shop()
+    tab = shop.kwame.open_tab("/signs/{shop.sign_id}/alter")
+    tab.type("Line 3", "CALL 024 555 7788")
+    tab.click("Go on to the quote")
+    expect tab.texts(css(".amount")) == ["GH₵ 20.00", "GH₵ 20.00"]
+
+    tab.click("Repaint instead, on line 3")
+    tab.type("Extra or discount (GH₵)", "12.50")
+    tab.click("Send the quote")
+    expect tab.is_visible("Tell the customer what this amount is for.")
+    tab.type("What it's for", "Ladder")
+    amounts: List<Text> = ["GH₵ 70.00", "GH₵ 12.50", "GH₵ 82.50"]
+    expect tab.texts(css(".amount")) == amounts
+    tab.click("Send the quote")
+    expect tab.is_visible("Awaiting approval") and tab.texts(css(".amount")) == amounts
+
+    again = shop.kwame.open_tab("{tab.address()}/quote", browser: "phone")
+    expect again.is_checked("Repaint instead, on line 3") and again.texts(css(".amount")) == amounts
+  })
 }

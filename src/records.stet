@@ -2,14 +2,14 @@
 import calls { Edit, Seen }
 import server/backend { Tx, User }
 import ../share/paint { Paint }
-import ../share/wording { Line, Room, Typed, max_lines }
+import ../share/wording { Line, Room, LineText, max_lines }
 import ./access
 import ./roles
 import ./sign { Place, Sign, SignName }
 import ./state { State }
 import ./steps
 
-pub data LineEntry { text: Typed = "", room: Room = 20 }
+pub data LineEntry { text: LineText = "", room: Room = 20 }
 
 pub data SignRecord {
   customer_id: Text?,

@@ -1,7 +1,7 @@
 // Asking for an alteration, correcting what was asked for, and calling it off.
 import calls { Seen }
 import server/backend { Tx, User }
-import ../share/wording { Line, Typed }
+import ../share/wording { Line, LineText }
 import ./access { Found }
 import ./alteration { Alteration, Basis, Note }
 import ./state { State }
@@ -11,7 +11,7 @@ import ./steps { Version }
 const max_open = 5
 const max_steps = 50
 
-pub data Request { lines: List<Typed>, note: Note = "" }
+pub data Request { lines: List<LineText>, note: Note = "" }
 
 // A painter may call this too, for a customer who has phoned or walked in.
 export mutation ask(

@@ -1,3 +1,4 @@
+import test_tabs { css }
 import server/scenarios { anonymous, kill, start }
 import ./alterations
 import ./main { play }
@@ -74,5 +75,41 @@ test "a customer can't pile up requests or corrections without end" {
 
     expect shop.ama.send(Server.requests.correct(shop.seen(id), request)) fails e
       and e.message.contains("too many times")
+  })
+}
+
+// ## Through the page
+
+test "a customer sees each line's work and the estimate as they type" with test_tabs {
+  play(() => {
+    shop = open_shop()
+    tab = shop.ama.open_tab("/signs/{shop.sign_id}")
+    tab.click("Change the wording")
+    tab.type("Line 3", "CALL 055  555 77 ")
+    tab.type("Line 2", "FUFU GH₵120.50")
+    expect tab.texts(css(".verdict")) == ["No change", "Too long by 2", "Patch 2 words"]
+    expect tab.texts(css(".room")) == ["12 of 16", "14 of 12", "15 of 20"]
+    expect tab.count(css(".gauge .used")) == 12 + 12 + 15 and tab.count(css(".amount")) == 0
+    tab.click("Ask for a quote")
+    expect tab.is_visible("Line 2 has 14 characters, and only has room for 12.")
+
+    tab.type("Line 2", "FUFU GH₵12.5")
+    expect tab.texts(css(".verdict")) == ["No change", "Repaint the line", "Patch 2 words"]
+    expect tab.texts(css(".board mark")) == ["055", "77"]
+    expect tab.texts(css(".amount")) == ["GH₵ 52.00", "GH₵ 27.00", "GH₵ 79.00"]
+    tab.click("Ask for a quote")
+    expect tab.is_visible("Needs a quote") and tab.texts(css(".total .amount")) == ["GH₵ 79.00"]
+  })
+}
+
+test "a request is made once, whatever the network does" with test_tabs {
+  play(() => {
+    shop = open_shop()
+    tab = shop.ama.open_tab("/signs/{shop.sign_id}/alter")
+    tab.type("Line 2", "FUFU GH₵12")
+    tab.set_network(each(:lost_request(1), :lost_reply(1), :repeat(5s)))
+    tab.click("Ask for a quote")
+    scenarios.wait(45s)
+    expect shop.ama.send(Server.alterations.list()).size == 1 and tab.is_visible("Alteration 1")
   })
 }

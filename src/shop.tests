@@ -2,7 +2,7 @@
 import calls { ExportCall, Seen }
 import server/scenarios { TestClient }
 import ../share/pricing
-import ../share/wording { Typed }
+import ../share/wording { LineText }
 import ./alterations { ShownAlteration }
 import ./painting
 import ./people { invited }
@@ -46,7 +46,9 @@ pub const new_number: List<Text> = ["AMA CHOP BAR", "FUFU GH₵9", "CALL 024 555
 // This repaints a line of eight letters with nine, for GH₵ 44.
 pub const new_price: List<Text> = ["AMA CHOP BAR", "FUFU GH₵12", "CALL 024 555 0192"]
 
-pub fn request_for(lines: [Text]) -> Request { Request { lines: lines.map(line => Typed(line)) } }
+pub fn request_for(lines: [Text]) -> Request {
+  Request { lines: lines.map(line => LineText(line)) }
+}
 
 // Ama asks for a change. This returns the alteration's id.
 pub fn Shop.ask(self, lines: [Text]) -> Text {

@@ -3,7 +3,7 @@ import calls { Seen }
 import server/backend { Tx, User }
 import server/private_rows { Private }
 import ../share/stage { Stage }
-import ../share/wording { Line, Typed }
+import ../share/wording { Line, LineText }
 import ./access { Action, Found }
 import ./alteration { Step }
 import ./state { State }
@@ -17,8 +17,7 @@ pub fn Version.new(found: Found) -> Version {
 
 // Returns the alteration if the user may do `action` to it, and it's still as they saw it.
 pub fn begin(db: State, user: User, seen: Seen<Version>, action: Action) -> Found {
-  found = access.one_alteration(db, user, seen.value.id)
-  if access.refusal(user, found, action) is some(reason) { fail calls.forbidden(reason) }
+  found = access.alteration_for(db, user, seen.value.id, action)
   seen.check_unchanged(Version(found), "This alteration has just changed. Please read it again.")
   found
 }
@@ -46,7 +45,7 @@ pub fn check_not_being_painted(db: State, sign_id: Str) {
 }
 
 // Reads the wording that someone typed for a sign whose lines are `current`.
-pub fn wanted_lines(current: [Line], typed: [Typed]) -> List<Line> {
+pub fn wanted_lines(current: [Line], typed: [LineText]) -> List<Line> {
   claim if succeeds {
     result.size == current.size and every i in 0..result.size { result[i].room == current[i].room }
   }

@@ -8,7 +8,9 @@ import ./alteration_screen
 import ./home_screen
 import ./people_screen
 import ./prices_screen
+import ./quote_screen
 import ./record_screens
+import ./request_screens
 import ./reset_screens
 import ./sign_screen
 import ./signs_screen

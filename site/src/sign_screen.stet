@@ -19,6 +19,7 @@ view SignScreen(id: Text) at "/signs/{id}" in Shell {
     if @is_painter {
       <a class="button" href="/signs/{id}/record">"Correct the record"</a>
     }
+    <a class="button primary" href="/signs/{id}/alter">"Change the wording"</a>
   </header>
   <div class="halves">
     <Board paint={@sign.paint} lines={@sign.lines}/>

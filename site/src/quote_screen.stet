@@ -1,0 +1,94 @@
+// Where a painter adjusts the work and the price, and sends the quote.
+import calls
+import editing { Draft }
+import router
+import ../../share/pricing { Rates }
+import ../../src/alterations { ShownAlteration }
+import ../../src/prices
+import ../../src/quotes { Offer }
+import ./layout { Field, Shell }
+import ./wording_fields { LineField, Preview }
+
+view QuoteScreen(id: Text) at "/alterations/{id}/quote" in Shell {
+  live shown = await Server.alterations.one(id)
+  live offer = await Server.quotes.starting_offer(id)
+  live rates = await Server.prices.rates()
+  live decision = calls.deciding_on(@shown.version)
+  live priced_at = calls.deciding_on(@rates)
+  var draft = Draft.of(@offer)
+
+  <title>"Quote alteration {@shown.number}"</title>
+  <hgroup>
+    <h1>"Quote alteration {@shown.number}"</h1>
+    <p>"{@shown.basis.name} · {@shown.customer}"</p>
+  </hgroup>
+  if @shown.stage is :approved {
+    <p class="alert warning">
+      "{@shown.customer} has approved the last quote, and would have to approve this one."
+    </p>
+  } else if @shown.history.last() is some(latest) and not latest.note.is_empty() {
+    <p class="alert">"{latest.by_name}: “{latest.note}”"</p>
+  }
+  <form
+    edits={edit @draft}
+    key={id}
+    on.submit={
+      await Server.quotes.send(@decision.seen, @priced_at.seen, form)
+      router.push("/alterations/{id}")
+    }
+  >
+    <OfferFields offer={edit @draft} shown={@shown} rates={@rates}/>
+    <footer>
+      <button class="primary">"Send the quote"</button>
+      <button type="button" on.click={router.push("/alterations/{id}")}>"Back"</button>
+    </footer>
+  </form>
+}
+
+view OfferFields(edit offer: Draft<Offer>, shown: ShownAlteration, rates: Rates) {
+  live repainted = @offer.repainted.value() else []
+
+  <div class="halves">
+    <div class="stack">
+      for i, line in shown.basis.lines key i {
+        <LineField
+          position={i}
+          current={line}
+          typed={edit @offer.lines[i]}
+          prefers_repaint={@repainted.has(i)}
+        >
+          <label>
+            <input
+              type="checkbox"
+              aria-label="Repaint instead, on line {i + 1}"
+              value={i}
+              checked={edit @offer.repainted}
+            />
+            "Repaint instead"
+          </label>
+        </LineField>
+      }
+      <div class="columns" style.--column-width="11rem">
+        <Field
+          label="Extra or discount (GH₵)"
+          placeholder="15, or -5"
+          value={edit @offer.adjustment}
+        />
+        <Field label="What it's for" placeholder="Transport" value={edit @offer.reason}/>
+      </div>
+      <div>
+        <label>"Note (optional)" <textarea value={edit @offer.note}></textarea></label>
+      </div>
+    </div>
+    <Preview
+      paint={shown.basis.paint}
+      current={shown.basis.lines}
+      typed={@offer.lines.map(line => Text(line.text()))}
+      rates={rates}
+      total_label="Total"
+      repainted={@repainted}
+      adjustment={@offer.adjustment.value() else 0}
+      reason={@offer.reason.text()}
+    />
+  </div>
+}
