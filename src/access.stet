@@ -80,7 +80,8 @@ fn visible(user: User, rows: [(Text, Private<Alteration>)]) -> List<Found> {
   rows.filter_map(((id, row)) => look_inside(user, id, row))
 }
 
-pub type Action = correct | quote | approve | start | put_back | finish | cancel
+// The page draws its buttons in this order.
+pub type Action = cancel | correct | quote | approve | start | put_back | finish
 
 // Returns the alteration if the user may do `action` to it now.
 pub fn alteration_for(db: State, user: User, id: Str, action: Action) -> Found {

@@ -1,18 +1,21 @@
 // One alteration. It's the customer's quote and the painter's work sheet, and it prints as either.
-import ../../share/compare { Work }
+import ../../share/compare
 import ../../share/pricing { Quote, Rates }
+import ../../src/account
 import ../../src/alterations { ShownAlteration }
 import ../../src/prices
 import ./alteration_list { StageBadge }
+import ./approval { Approval, ExactSpelling }
 import ./bill { Bill }
 import ./board { CaptionedBoard }
 import ./history { History }
 import ./layout { Shell }
-import ./spelling { Spelling }
+import ./next_step { NextStep }
 
 view AlterationScreen(id: Text) at "/alterations/{id}" in Shell {
   live shown = await Server.alterations.one(id)
   live rates = await Server.prices.rates()
+  live is_painter = await Server.account.is_painter()
   live quote = @shown.quote else estimate(@shown, @rates)
   live basis = @shown.basis
 
@@ -28,6 +31,7 @@ view AlterationScreen(id: Text) at "/alterations/{id}" in Shell {
     </hgroup>
     <StageBadge of={@shown.stage}/>
   </header>
+  <NextStep shown={@shown} is_painter={@is_painter}/>
   <div class="halves">
     <CaptionedBoard
       id="before"
@@ -50,22 +54,15 @@ view AlterationScreen(id: Text) at "/alterations/{id}" in Shell {
         <h2>"Not quoted yet"</h2><Bill quote={@quote} total_label="Estimate"/>
       </article>
     }
-    <ExactSpelling shown={@shown} plan={@quote.plan}/>
+    if @shown.actions.has(:approve) {
+      <Approval key={@shown.version.steps} shown={@shown} quote={@quote}/>
+    } else {
+      <ExactSpelling shown={@shown} plan={@quote.plan}/>
+    }
   </div>
   <section><h2>"History"</h2><History steps={@shown.history}/></section>
 }
 
 fn estimate(shown: ShownAlteration, rates: Rates) -> Quote {
   Quote { plan: compare.plan(shown.basis.lines, shown.wanted, []), rates }
-}
-
-view ExactSpelling(shown: ShownAlteration, plan: [Work]) {
-  <article class="card stack">
-    <h2>"The exact spelling"</h2>
-    for i, work in plan key i {
-      if work is :keep { continue }
-      <small class="muted">"Line {i + 1}"</small>
-      <Spelling text={shown.wanted[i].text} work={work}/>
-    }
-  </article>
 }
