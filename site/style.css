@@ -28,3 +28,8 @@ label [role=combobox] { width: 100% }
 .sign-in-again > .row { order: -1 }
 .sign-in-again::backdrop { background: var(--background) }
 fieldset[name=code] { display: contents }
+
+.card.next-step { padding-block: 0.8rem; background: color-mix(in srgb, #f9c823 12%, var(--card)) }
+.next-step p { flex: 1 1 20rem; margin: 0; font-weight: 500 }
+
+@media print { .next-step :is(button, .button) { display: none } }

@@ -72,6 +72,10 @@ pub fn alterations(db: State, user: User) -> List<Found> {
   visible(user, db.alterations.all_with_key(it => it.customer, user.id).to_list())
 }
 
+pub fn open_alterations(db: State, user: User) -> List<Found> {
+  visible(user, db.alterations.all_by(it => it.open).to_list())
+}
+
 pub fn alterations_of_sign(db: State, user: User, sign_id: Str) -> List<Found> {
   visible(user, db.alterations.all_with_key(it => it.sign, sign_id).to_list())
 }

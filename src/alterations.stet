@@ -1,4 +1,5 @@
 // What the page shows of alterations.
+import fields
 import server/backend { User }
 import ../share/pricing { Cedis, Quote }
 import ../share/stage { Stage }
@@ -58,8 +59,14 @@ pub data Summary {
   updated: Moment,
 }
 
+pub Summary is fields.Fields
+
 export query list(user: User, db: State) -> List<Summary> {
   summaries(db, access.alterations(db, user))
+}
+
+export query open(user: User, db: State) -> List<Summary> {
+  summaries(db, access.open_alterations(db, user))
 }
 
 export query of_sign(user: User, db: State, sign_id: Text) -> List<Summary> {

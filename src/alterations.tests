@@ -3,6 +3,7 @@ import test_tabs { css }
 import server/scenarios
 import ./main { play }
 import ./quotes { Offer }
+import ./requests
 import ./shop { new_number, new_price, offer_for, old_wording, open_shop }
 
 with scenarios
@@ -51,5 +52,52 @@ test "a sign lists its alterations, and each says who did what" with test_tabs {
       "kwame began painting",
       "kwame finished the work",
     ]
+  })
+}
+
+test "the desk sorts the open work by stage and by wait, and adds up each stage" with test_tabs {
+  play(() => {
+    shop = open_shop()
+    tab = shop.kwame.open_tab("/")
+    expect tab.texts(css(".tally")) == List.filled(4, Text("None right now"))
+
+    shop.ama.send(Server.requests.cancel(shop.seen(shop.quoted(new_price)), ""))
+    _ = (
+      shop.ask(new_price),
+      shop.quoted(new_price),
+      shop.quoted(new_number),
+      shop.being_painted(new_number),
+    )
+    tab.reload()
+    expect tab.texts(css(".tally"))
+      == ["1 alteration", "2 alterations · GH₵ 64.00", "None right now", "1 alteration · GH₵ 20.00"]
+    expect tab.texts(css(".lane-quoted strong")) == ["FUFU GH₵12", "CALL 024 555 7788"]
+    expect tab.texts(css(".lane-quoted b")) == ["GH₵ 44.00", "GH₵ 20.00"]
+  })
+}
+
+test "a customer's first screen leads to the quote that's waiting for them" with test_tabs {
+  play(() => {
+    shop = open_shop()
+    (_, id) = (shop.approved(new_number), shop.quoted(new_price))
+    tab = shop.ama.open_tab("/")
+    expect tab.texts(css(".next-step p")) == ["Your quote for FUFU GH₵12 is ready."]
+    expect tab.texts(css(".alterations .badge")) == ["Awaiting approval", "Ready to paint"]
+    expect tab.texts(css(".board p")) == old_wording
+    tab.click("Check the spelling")
+    expect tab.address() == "/alterations/{id}"
+  })
+}
+
+test "the ledger lists everything, and adds up only finished work" with test_tabs {
+  play(() => {
+    shop = open_shop()
+    _ = (shop.approved(new_price), shop.finished(new_number), shop.ask(old_wording))
+    tab = shop.kwame.open_tab("/alterations")
+    expect tab.is_visible("1 finished so far, worth GH₵ 20.00.")
+    expect tab.texts(css(".row-link")) == ["CALL 024 555 0192", "CALL 024 555 7788", "FUFU GH₵12"]
+    expect tab.texts(css("tbody .badge")) == ["Needs a quote", "Finished", "Void"]
+    expect tab.texts(css("td")).filter(cell => cell.starts_with("GH₵"))
+      == ["GH₵ 20.00", "GH₵ 44.00"]
   })
 }

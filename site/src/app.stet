@@ -6,6 +6,7 @@ import ./layout { Layout }
 import ./account_screen
 import ./alteration_screen
 import ./home_screen
+import ./ledger_screen
 import ./people_screen
 import ./prices_screen
 import ./quote_screen

@@ -31,12 +31,17 @@ pub view Shell(children: view()) in Layout {
     <header>
       <a class="brand" href="/"><Icon name={icons.paintbrush}/>"Just Change the Number"</a>
       <nav>
-        <NavLink section=""><Icon name={icons.store}/>"Your signs"</NavLink>
         if @is_painter {
+          <NavLink section=""><Icon name={icons.paint_roller}/>"Desk"</NavLink>
           <NavLink section="signs"><Icon name={icons.signpost}/>"Signs"</NavLink>
+        } else {
+          <NavLink section=""><Icon name={icons.signpost}/>"Your signs"</NavLink>
+        }
+        <NavLink section="alterations"><Icon name={icons.notebook_text}/>"Alterations"</NavLink>
+        <NavLink section="prices"><Icon name={icons.tag}/>"Prices"</NavLink>
+        if @is_painter {
           <NavLink section="people"><Icon name={icons.users}/>"People"</NavLink>
         }
-        <NavLink section="prices"><Icon name={icons.tag}/>"Prices"</NavLink>
       </nav>
       <div class="row account-links">
         <a href="/account" aria-label="Your account" title={@name}><Avatar name={@name}/></a>
