@@ -19,14 +19,15 @@ pub fn signs(db: State, user: User) -> List<(Text, Sign)> {
   db.signs.all_with_key(it => it.customer, user.id).to_list()
 }
 
-const no_such_sign = "There's no such sign."
+pub fn find_sign(db: State, user: User, id: Str) -> Sign? {
+  saved = try db.signs.get(id)
+  if is_painter(user) or saved.customer_id == user.id { saved } else { none }
+}
 
 pub fn sign(db: State, user: User, id: Str) -> Sign {
   claim if succeeds { is_painter(user) or result.customer_id == user.id }
 
-  saved = db.signs.get(id) else fail calls.not_found(no_such_sign)
-  if not is_painter(user) and saved.customer_id != user.id { fail calls.not_found(no_such_sign) }
-  saved
+  find_sign(db, user, id) else fail calls.not_found("There's no such sign.")
 }
 
 pub fn check_may_keep_records(user: User) {

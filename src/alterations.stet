@@ -16,6 +16,7 @@ pub data ShownAlteration {
   version: Version,
   number: Int,
   sign_id: Text,
+  can_see_sign: Bool,  // false once the sign has gone to another customer
   customer: Text,
   basis: Basis,
   wanted: List<Line>,
@@ -32,6 +33,7 @@ export query one(user: User, db: State, id: Text) -> ShownAlteration {
     version: Version(found),
     number: saved.number,
     sign_id: saved.sign_id,
+    can_see_sign: access.find_sign(db, user, saved.sign_id) is not none,
     customer: account.name_of(db, found.customer_id),
     basis: saved.basis,
     wanted: saved.wanted,

@@ -97,3 +97,32 @@ test "a painter's open form doesn't silently undo a customer's correction" with 
     expect comes_to(ama, "Awaiting approval") and ama.texts(css("#after mark")) == ["7789"]
   })
 }
+
+test "a voided quote is asked for again, on top of the sign's new wording" with test_tabs {
+  play(() => {
+    shop = open_shop()
+    ama = shop.ama.open_tab("/alterations/{shop.quoted(new_price)}")
+    _ = shop.finished(new_number)
+    expect comes_to(ama, "Alteration 2 changed the wording.") and offered(ama) == ["Ask again"]
+
+    ama.click("Ask again")
+    ama.click("Ask for a quote")
+    expect ama.texts(css("#before p")) == new_number
+    expect ama.texts(css("#after p")) == ["AMA CHOP BAR", "FUFU GH₵12", "CALL 024 555 7788"]
+  })
+}
+
+test "a request that's being typed follows the sign when other work is finished" with test_tabs {
+  play(() => {
+    shop = open_shop()
+    ama = shop.ama.open_tab("/signs/{shop.sign_id}/alter")
+    ama.type("Line 2", "FUFU GH₵12")
+    _ = shop.finished(new_number)
+    expect comes_to(ama, "CALL 024 555 7788")
+
+    ama.click("Ask for a quote")
+    expect ama.has_text(css("body"), "changed")
+    ama.click("Ask for a quote")
+    expect ama.texts(css("#after p")) == ["AMA CHOP BAR", "FUFU GH₵12", "CALL 024 555 7788"]
+  })
+}

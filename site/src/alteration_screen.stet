@@ -24,7 +24,11 @@ view AlterationScreen(id: Text) at "/alterations/{id}" in Shell {
     <hgroup>
       <h1>"Alteration {@shown.number}"</h1>
       <p>
-        <a href="/signs/{@shown.sign_id}">{@basis.name}</a>
+        if @shown.can_see_sign {
+          <a href="/signs/{@shown.sign_id}">{@basis.name}</a>
+        } else {
+          {@basis.name}
+        }
         " · {@shown.customer}"
         if not @basis.place.is_blank() { " · {@basis.place}" }
       </p>

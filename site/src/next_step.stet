@@ -57,6 +57,9 @@ pub view NextStep(shown: ShownAlteration, is_painter: Bool) {
         :approve => {}  // Its button is under the spelling.
       }
     }
+    if shown.can_see_sign and shown.stage is :voided | :cancelled {
+      <a class="button primary" href="/signs/{shown.sign_id}/alter/{@id}">"Ask again"</a>
+    }
   </div>
   if @is_cancelling {
     <CancelDialog seen={@decision.seen} on.close={@is_cancelling = false}/>

@@ -2,40 +2,85 @@
 import calls
 import editing { Draft }
 import router
+import ../../share/carry_over
 import ../../share/paint { Paint }
 import ../../share/pricing { Rates }
-import ../../share/wording { Line }
+import ../../share/wording { Line, LineText }
 import ../../src/account
 import ../../src/alterations
 import ../../src/prices
 import ../../src/requests { Request }
-import ../../src/signs
+import ../../src/signs { ShownSign }
 import ./layout { Shell }
-import ./wording_fields { LineField, Preview, as_typed }
+import ./wording_fields { LineField, Preview }
 
 view AskScreen(id: Text) at "/signs/{id}/alter" in Shell {
   live sign = await Server.signs.one(id)
   live rates = await Server.prices.rates()
   live is_painter = await Server.account.is_painter()
-  live decision = calls.deciding_on(@sign.lines)
-  var draft = Draft.of(Request { lines: as_typed(@sign.lines) })
+
+  <AskForm
+    key={id}
+    sign={@sign}
+    start={as_typed(@sign.lines)}
+    rates={@rates}
+    is_painter={@is_painter}
+  />
+}
+
+// This starts from the changes that a voided or cancelled alteration asked for.
+view AskAgainScreen(id: Text, earlier_id: Text) at "/signs/{id}/alter/{earlier_id}" in Shell {
+  live sign = await Server.signs.one(id)
+  live earlier = await Server.alterations.one(earlier_id)
+  live rates = await Server.prices.rates()
+  live is_painter = await Server.account.is_painter()
+  live start = carried(@earlier.basis.lines, texts(@earlier.wanted), @sign.lines)
+
+  <AskForm key={id} sign={@sign} start={@start} rates={@rates} is_painter={@is_painter}/>
+}
+
+fn as_typed(lines: [Line]) -> List<LineText> { lines.map(line => line.text) }
+fn texts(lines: [Line]) -> List<Text> { lines.map(line => Text(line.text)) }
+
+fn carried(was: [Line], wanted: [Text], now: [Line]) -> List<LineText> {
+  suggested = carry_over.onto(texts(was), wanted, texts(now))
+  List.filled_by(now.size, i => LineText.of(suggested[i]) else now[i].text)
+}
+
+view AskForm(sign: ShownSign, start: [LineText], rates: Rates, is_painter: Bool) {
+  live decision = calls.deciding_on(sign.lines)
+  var typed_over = sign.lines
+
+  // A draft follows its value, but treats a list as one part. So it gets a value that stays still,
+  // and the task below merges the lines.
+  var first_lines: List<LineText> = start
+  var draft = Draft.of(Request { lines: @first_lines })
+
+  // If the sign is repainted meanwhile, what has been typed mustn't ask for the old words back.
+  task follow_sign {
+    restart on sign.lines
+
+    typed = @draft.lines.map(line => Text(line.text()))
+    if @typed_over != sign.lines { @draft.lines.set(carried(@typed_over, typed, sign.lines)) }
+    @typed_over = sign.lines
+  }
 
   <title>"Change the wording"</title>
-  <hgroup><h1>"What should it say?"</h1><p>"{@sign.name} · {@sign.customer}"</p></hgroup>
+  <hgroup><h1>"What should it say?"</h1><p>"{sign.name} · {sign.customer}"</p></hgroup>
   <form
     edits={edit @draft}
-    key={id}
+    key={sign.id}
     on.submit={
-      added = await Server.requests.ask(id, @decision.seen, form)
-      router.push(if @is_painter { "/alterations/{added}/quote" } else { "/alterations/{added}" })
+      added = await Server.requests.ask(sign.id, @decision.seen, form)
+      router.push(if is_painter { "/alterations/{added}/quote" } else { "/alterations/{added}" })
     }
   >
-    <RequestFields request={edit @draft} paint={@sign.paint} current={@sign.lines} rates={@rates}/>
+    <RequestFields request={edit @draft} paint={sign.paint} current={sign.lines} rates={rates}/>
     <footer>
       <button class="primary">
-        if @is_painter { "Go on to the quote" } else { "Ask for a quote" }
+        if is_painter { "Go on to the quote" } else { "Ask for a quote" }
       </button>
-      <button type="button" on.click={router.push("/signs/{id}")}>"Back"</button>
+      <button type="button" on.click={router.push("/signs/{sign.id}")}>"Back"</button>
     </footer>
   </form>
 }

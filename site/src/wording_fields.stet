@@ -7,8 +7,6 @@ import ../../share/wording { Line, LineText, fitted, tidy, width }
 import ./bill { Bill }
 import ./board { Board }
 
-pub fn as_typed(lines: [Line]) -> List<LineText> { lines.map(line => line.text) }
-
 // `children` is offered beside a line that could be patched.
 pub view LineField(
   position: Int,
