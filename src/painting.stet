@@ -10,12 +10,12 @@ import ./steps { Version }
 export mutation start(user: User, edit db: State, edit tx: Tx, seen: Seen<Version>) {
   found = steps.begin(db, user, seen, :start)
   steps.check_not_being_painted(db, found.alteration.sign_id)
-  steps.save(edit db, tx, found, :painting)
+  steps.save(edit db, edit tx, found, :painting)
 }
 
 // For work that was marked as begun by mistake.
 export mutation put_back(user: User, edit db: State, edit tx: Tx, seen: Seen<Version>) {
-  steps.save(edit db, tx, steps.begin(db, user, seen, :put_back), :approved)
+  steps.save(edit db, edit tx, steps.begin(db, user, seen, :put_back), :approved)
 }
 
 export mutation finish(user: User, edit db: State, edit tx: Tx, seen: Seen<Version>) {
@@ -24,6 +24,12 @@ export mutation finish(user: User, edit db: State, edit tx: Tx, seen: Seen<Versi
   repainted = Sign { ..access.sign(db, user, done.sign_id), lines: done.wanted }
 
   db.signs.put(done.sign_id, repainted)
-  steps.save(edit db, tx, found, :finished)
-  steps.void_open(edit db, tx, user, done.sign_id, "Alteration {done.number} changed the wording.")
+  steps.save(edit db, edit tx, found, :finished)
+  steps.void_open(
+    edit db,
+    edit tx,
+    user,
+    done.sign_id,
+    "Alteration {done.number} changed the wording.",
+  )
 }

@@ -51,7 +51,7 @@ export mutation send(
 
   found.alteration.quote = adjusted(by_the_letter, offer.adjustment else 0, offer.reason)
   found.alteration.wanted = wanted
-  steps.save(edit db, tx, found, :quoted, offer.note)
+  steps.save(edit db, edit tx, found, :quoted, offer.note)
 }
 
 fn adjusted(by_the_letter: Quote, adjustment: Adjustment, reason: Reason) -> Quote {
@@ -68,5 +68,5 @@ fn adjusted(by_the_letter: Quote, adjustment: Adjustment, reason: Reason) -> Quo
 }
 
 export mutation approve(user: User, edit db: State, edit tx: Tx, seen: Seen<Version>) {
-  steps.save(edit db, tx, steps.begin(db, user, seen, :approve), :approved)
+  steps.save(edit db, edit tx, steps.begin(db, user, seen, :approve), :approved)
 }

@@ -51,7 +51,7 @@ export mutation correct(
 
   if corrected.lines != saved.lines or corrected.customer_id != saved.customer_id {
     steps.check_not_being_painted(db, id)
-    steps.void_open(edit db, tx, user, id, "The sign's record was corrected.")
+    steps.void_open(edit db, edit tx, user, id, "The sign's record was corrected.")
   }
 
   db.signs.put(id, corrected)

@@ -37,15 +37,9 @@ export mutation ask(
     wanted: steps.wanted_lines(sign.lines, request.lines),
   }
 
-  id = tx.new_id()
-  steps.save(
-    edit db,
-    tx,
-    Found { id, customer_id: sign.customer_id, alteration },
-    :requested,
-    request.note,
-  )
-  id
+  added = Found { id: tx.new_id(), customer_id: sign.customer_id, alteration }
+  steps.save(edit db, edit tx, added, :requested, request.note)
+  added.id
 }
 
 // This sends the alteration back to the painter, without any quote or approval that it had.
@@ -63,9 +57,9 @@ export mutation correct(
 
   found.alteration.wanted = steps.wanted_lines(found.alteration.basis.lines, request.lines)
   found.alteration.quote = none
-  steps.save(edit db, tx, found, :requested, request.note)
+  steps.save(edit db, edit tx, found, :requested, request.note)
 }
 
 export mutation cancel(user: User, edit db: State, edit tx: Tx, seen: Seen<Version>, note: Note) {
-  steps.save(edit db, tx, steps.begin(db, user, seen, :cancel), :cancelled, note)
+  steps.save(edit db, edit tx, steps.begin(db, user, seen, :cancel), :cancelled, note)
 }

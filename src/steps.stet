@@ -6,6 +6,7 @@ import ../share/stage { Stage }
 import ../share/wording { Line, LineText }
 import ./access { Action, Found }
 import ./alteration { Step }
+import ./notices
 import ./state { State }
 
 // Every change adds a step to the history, so this says exactly what someone's screen showed.
@@ -22,19 +23,20 @@ pub fn begin(db: State, user: User, seen: Seen<Version>, action: Action) -> Foun
   found
 }
 
-// Saves the alteration at its next stage, and adds that to its history.
-pub fn save(edit db: State, tx: Tx, found: Found, next: Stage, note: Str = "") {
+// Saves the alteration at its next stage, adds that to its history, and tells the customer.
+pub fn save(edit db: State, edit tx: Tx, found: Found, next: Stage, note: Str = "") {
   var moved = copy found.alteration
   total = moved.quote.map(quote => quote.total())
   moved.stage = next
   moved.history.push(Step { stage: next, at: tx.now, by_id: tx.user_id, note: note.trim(), total })
   db.alterations.put(found.id, Private(found.customer_id, moved))
+  notices.queue(edit tx, found, next)
 }
 
 // Voids each of the sign's open alterations. `painter` can see them all.
-pub fn void_open(edit db: State, tx: Tx, painter: User, sign_id: Str, why: Str) {
+pub fn void_open(edit db: State, edit tx: Tx, painter: User, sign_id: Str, why: Str) {
   for id in db.alterations.all_with_key(it => it.open, sign_id).keys() {
-    save(edit db, tx, access.one_alteration(db, painter, id), :voided, why)
+    save(edit db, edit tx, access.one_alteration(db, painter, id), :voided, why)
   }
 }
 
