@@ -10,6 +10,7 @@ import ./sign { Sign }
 import ./state { State }
 
 pub fn is_painter(user: User) -> Bool { user.role >= Role.painter.rank() }
+pub fn is_owner(user: User) -> Bool { user.role >= Role.owner.rank() }
 
 // ## Signs
 
@@ -44,7 +45,7 @@ pub fn sign_to_keep(db: State, user: User, id: Str) -> Sign {
 // ## Prices
 
 pub fn check_may_set_prices(user: User) {
-  if user.role < Role.owner.rank() { fail calls.forbidden("Only an owner can set the prices.") }
+  if not is_owner(user) { fail calls.forbidden("Only an owner can set the prices.") }
 }
 
 // ## Alterations

@@ -1,19 +1,29 @@
 // Joining, signing in, and a user's own account.
-import calls
+import calls { Edit }
 import server/backend { Password, Session, User }
 import ../share/joining { anyone_may_join }
+import ./access
 import ./account_mail
-import ./roles { Role }
 import ./state { database, State }
 
 pub type UserName = state.UserName
 
 pub fn name_of(db: State, user_id: Str) -> Text { db.names.get(user_id) else "" }
 
-export query my_name(user: User, db: State) -> Text { name_of(db, user.id) }
+fn own_name(db: State, user: User) -> UserName {
+  db.names.get(user.id) else panic("every account has a name")
+}
 
-export query is_painter(user: User) -> Bool { user.role >= Role.painter.rank() }
-export query is_owner(user: User) -> Bool { user.role >= Role.owner.rank() }
+export query my_name(user: User, db: State) -> UserName { own_name(db, user) }
+
+export mutation rename(user: User, edit db: State, name: Edit<UserName>) -> UserName {
+  new_name = name.over(own_name(db, user))
+  db.names.put(user.id, new_name)
+  new_name
+}
+
+export query is_painter(user: User) -> Bool { access.is_painter(user) }
+export query is_owner(user: User) -> Bool { access.is_owner(user) }
 
 // The page calls this twice: the first call mails a code, and the second brings it. Without that, a
 // stranger could take someone's address, and be given their records by staff who go by it. The

@@ -3,10 +3,12 @@ import server/scenarios { TestClient, anonymous, checkpoint }
 import ./account { mailed_code, signed_in }
 import ./main { play }
 import ./people
+import ./records
 import ./reset
 import ./roles { Role }
+import ./shop { chop_bar }
 
-// Returns someone whom the admin has invited, and their account's id.
+// Returns someone whom the owner has invited, and their account's id.
 pub fn invited(name: Str, role: Role = :customer) -> (TestClient, Text) {
   (admin, since) = (signed_in("admin"), checkpoint())
   admin.send(Server.people.invite(name, "{name}@example.com", role))
@@ -19,11 +21,12 @@ fn id_of(staff: TestClient, name: Str) -> Text {
   copy (everyone.first_where(it => it.email == "{name}@example.com") else panic("not listed")).id
 }
 
-test "an admin invites someone as staff, demotes them, and disables them"
+test "an owner invites someone as a painter, demotes them, and disables them"
     with scenarios, test_tabs {
   play(() => {
     (office, since) = (signed_in("admin").open_tab("/account"), checkpoint())
     office.click("People")
+    office.click("Invite someone")
     office.type("Their name", "ann")
     office.type("Their email", "ann@example.com")
     office.type("Their role", "painter")
@@ -32,14 +35,16 @@ test "an admin invites someone as staff, demotes them, and disables them"
 
     ann = signed_in("ann")
     expect ann.send(Server.people.list()).size == 2
-    office.click("Make ann@example.com customer")
+    office.click("Change ann@example.com")
+    office.click("Make customer")
     expect ann.send(Server.people.list()) fails e and e.kind is :forbidden
-    office.click("Disable ann@example.com")
+    office.click("Change ann@example.com")
+    office.click("Disable")
     expect ann.send(Server.people.list()) fails e and e.kind is :signed_out
   })
 }
 
-test "staff can't give a role, or change their equals or an admin" with scenarios {
+test "painters can't give a role, or change their equals or an owner" with scenarios {
   play(() => {
     ((ann, _), _) = (invited("ann", :painter), invited("bo", :painter))
     inviting = Server.people.invite("cy", "cy@example.com", :painter)
@@ -50,11 +55,25 @@ test "staff can't give a role, or change their equals or an admin" with scenario
   })
 }
 
-test "an admin can disable another, even the first, but not themselves" with scenarios {
+test "an owner can disable another, even the first, but not themselves" with scenarios {
   play(() => {
     ((ann, ann_id), first) = (invited("ann", :owner), signed_in("admin"))
     ann.send(Server.people.set_disabled(id_of(ann, "admin"), true))
     expect first.send(Server.people.list()) fails e and e.kind is :signed_out
     expect ann.send(Server.people.set_disabled(ann_id, true)) fails e and e.kind is :forbidden
+  })
+}
+
+test "an invitation can't be withdrawn from under a sign" with scenarios {
+  play(() => {
+    owner = signed_in("admin")
+    for name in ["ama", "yaw"] {
+      owner.send(Server.people.invite(name, "{name}@example.com", :customer))
+    }
+
+    _ = owner.send(Server.records.add(chop_bar(id_of(owner, "ama"))))
+    expect owner.send(Server.people.withdraw(id_of(owner, "ama"))) fails e
+      and e.message.contains("have a sign")
+    owner.send(Server.people.withdraw(id_of(owner, "yaw")))
   })
 }
