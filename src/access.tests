@@ -1,11 +1,15 @@
+import calls { Seen }
 import server/access_test { Customer }
-import server/scenarios { anonymous }
+import server/scenarios { TestClient, anonymous }
 import server/two_worlds
 import ./account { joined, signed_in }
 import ./main { play }
+import ./painting
 import ./people { invited }
+import ./quotes { Offer }
 import ./records { SignRecord }
-import ./shop { chop_bar }
+import ./requests
+import ./shop { Shop, chop_bar, new_number, new_price, offer_for, open_shop, request_for }
 
 // This fails if a user can see or change what's another's, or use what's only for staff. It finds
 // each export by itself. What the app is meant to share is listed here.
@@ -20,7 +24,7 @@ test "each route keeps users apart" with scenarios {
 
 // The test above lets a `:shared` route send anything. This one plays a scene twice, changing only
 // a secret, and fails if any route then sends an outsider something different.
-test "only staff can tell what a member's email address is" with scenarios {
+test "only painters can tell what a customer's email address is" with scenarios {
   set_time_limit(5m)
   two_worlds.run(play, worlds => {
     (admin, (bo, _)) = (signed_in("admin"), invited("bo"))
@@ -30,6 +34,29 @@ test "only staff can tell what a member's email address is" with scenarios {
       () => admin.post_call(Server.people.invite("Ann", "ann@example.com", :customer)),
       () => admin.post_call(Server.people.invite("Ann", "amy@example.com", :customer)),
     )
+
+    for outsider in [copy bo, anonymous()] {
+      _ = outsider.post_call(Server.records.add(chop_bar("ann@example.com")))
+      _ = outsider.post_call(Server.requests.ask("ann@example.com", Seen.of([]), request_for([])))
+    }
+  })
+}
+
+test "a rival can't tell what a customer is having painted, or for how much" with scenarios {
+  set_time_limit(5m)
+  two_worlds.run(play, worlds => {
+    (shop, (yaw, yaw_id)) = (open_shop(), invited("yaw"))
+    id = shop.ask(new_number)
+    discounted = Offer { ..offer_for(new_price), adjustment: -5, reason: "Old friend" }
+    _ = worlds.secretly_either(
+      owner: shop.ama,
+      outsiders: [copy yaw, anonymous()],
+      () => shop.kwame.post_call(shop.quoting(id, offer_for(new_number))),
+      () => shop.kwame.post_call(shop.quoting(id, discounted)),
+    )
+
+    yaws_sign = shop.kwame.send(Server.records.add(chop_bar(yaw_id)))
+    _ = Shop { ..shop, ama: yaw, ama_id: yaw_id, sign_id: yaws_sign }.approved(new_number)
   })
 }
 
@@ -47,12 +74,31 @@ fn set_up_users(name: Str) -> Customer {
   expect signed_out.post("/_calls/sign_out", "").status() == 204
   ((clerk, _), (leaver, leaver_id)) =
     (invited("clerk-{name}", :painter), invited("left-{name}", :painter))
-  _ = clerk.send(Server.records.add(SignRecord { ..chop_bar(user_id), name: "{name}'s sign" }))
+  use_the_shop(name, clerk, user, user_id)
   Customer {
     people: [user],
     staff: [copy admin, copy clerk],  // They may see every user's data.
-    staff_only: ["/_calls/people/*", "/_calls/prices/set_rates", "/_calls/records/*"],
+    staff_only: [
+      "/_calls/people/*", "/_calls/prices/set_rates", "/_calls/records/*", "/_calls/painting/*",
+      "/_calls/quotes/send", "/_calls/quotes/starting_offer",
+    ],
     refused: [(signed_out, "/_calls/account/my_name"), (clerk, only_for_owners)],
     leavers: [(leaver, admin.new_call(Server.people.set_disabled(leaver_id, true)))],
   }
+}
+
+// Sends each of the shop's calls once, and leaves a quote open for the other customer to attack.
+fn use_the_shop(name: Str, painter: TestClient, customer: TestClient, customer_id: Str) {
+  record = SignRecord { ..chop_bar(customer_id), name: "{name}'s sign" }
+  sign_id = painter.send(Server.records.add(record))
+  shop = Shop { kwame: painter, ama: customer, ama_id: customer_id, sign_id }
+  painter.send(Server.painting.put_back(shop.seen(shop.being_painted(new_price))))
+  _ = shop.finished(new_number)
+
+  id = shop.ask(new_price)
+  customer.send(Server.requests.correct(shop.seen(id), request_for([Text(name), "", ""])))
+  customer.send(Server.requests.cancel(shop.seen(id), "{name} has no money"))
+
+  offer = Offer { ..offer_for(new_price), adjustment: 5, reason: "{name}'s ladder" }
+  painter.send(shop.quoting(shop.ask(new_price), offer))
 }
