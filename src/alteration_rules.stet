@@ -7,43 +7,63 @@ import ./alteration { Alteration }
 import ./roles { Role }
 import ./state { State }
 
-pub fn check_all(before: State, after: State, edit tx: Tx) {
-  (user_id, is_painter) = (Text(tx.user_id), tx.role >= Role.painter.rank())
+pub fn check_people(before: State, after: State, edit tx: Tx) {
+  by_painter = tx.role >= Role.painter.rank()
+    or each_change(before, after, (was, now, _) => not needs_painter(was, now))
+  kept_by_painter = tx.keeps_rule("only a painter quotes or paints", by_painter)
+  proved require kept_by_painter
 
+  is_approved = each_change(before, after, (was, now, customer_id) => {
+    not now.stage.has_approval() or keeps_approval(was, now, is_customer: customer_id == tx.user_id)
+  })
+
+  kept_approved = tx.keeps_rule("only what the customer approved is painted", is_approved)
+  proved require kept_approved
+}
+
+pub fn check_terms(before: State, after: State, edit tx: Tx) {
   is_final = after.alterations.all_changes(before.alterations, (_, was, now) => {
     was is not some(row) or (inside(row).stage.is_open() and now?.owner == row.owner)
   })
 
-  tx.guard_rule("an alteration stays its customer's, and a closed one never changes", is_final)
-
-  by_painter =
-    is_painter or each_change(before, after, (was, now, _) => not needs_painter(was, now))
-  tx.guard_rule("only a painter quotes or paints", by_painter)
+  kept_final =
+    tx.keeps_rule("an alteration stays its customer's, and a closed one never changes", is_final)
+  proved require kept_final
 
   is_fair = each_change(before, after, (was, now, _) => {
     has_fair_quote(now) or (now.stage is not :quoted and has_same_terms(was, now))
   })
 
-  tx.guard_rule("a quote is for the work that its wording needs, and isn't below zero", is_fair)
+  kept_fair =
+    tx.keeps_rule("a quote is for the work that its wording needs, and isn't below zero", is_fair)
+  proved require kept_fair
+}
 
-  is_approved = each_change(before, after, (was, now, customer_id) => {
-    not now.stage.has_approval() or keeps_approval(was, now, is_customer: customer_id == user_id)
+pub fn check_signs(before: State, after: State, edit tx: Tx) {
+  is_current = each_change(before, after, (was, now, customer_id) => {
+    has_same_basis(was, now)
+      or (after.signs.get(now.sign_id) is some(sign)
+        and sign.customer_id == customer_id
+        and sign.lines == now.basis.lines)
   })
 
-  tx.guard_rule("only what the customer approved is painted", is_approved)
+  kept_current =
+    tx.keeps_rule("an alteration starts from what its customer's sign says", is_current)
+  proved require kept_current
 
   is_alone = each_change(before, after, (_, now, _) => {
     now.stage is not :painting or after.alterations.count_by(it => it.painting, now.sign_id) <= 1
   })
 
-  tx.guard_rule("a sign has one alteration being painted at a time", is_alone)
+  kept_alone = tx.keeps_rule("a sign has one alteration being painted at a time", is_alone)
+  proved require kept_alone
 
-  matches_sign =
-    each_change(before, after, (_, now, customer_id) => agrees_with_sign(after, now, customer_id))
-  tx.guard_rule(
-    "an alteration starts from its sign's wording, and ends by replacing it",
-    matches_sign,
-  )
+  is_recorded = each_change(before, after, (_, now, _) => {
+    now.stage is not :finished or after.signs.get(now.sign_id)?.lines == now.wanted
+  })
+
+  kept_recorded = tx.keeps_rule("finishing puts the new wording on the sign", is_recorded)
+  proved require kept_recorded
 
   none_left_open = after.signs.all_changes(before.signs, (id, was, now) => {
     was is none
@@ -51,7 +71,9 @@ pub fn check_all(before: State, after: State, edit tx: Tx) {
       or after.alterations.count_by(it => it.open, id) == 0
   })
 
-  tx.guard_rule("a change of wording leaves no alteration open", none_left_open)
+  kept_none_left_open =
+    tx.keeps_rule("a change of wording leaves no alteration open", none_left_open)
+  proved require kept_none_left_open
 }
 
 // Tests each alteration that was added or edited. `holds` gets it as it was, as it is now, and its
@@ -70,12 +92,13 @@ fn inside(row: Private<Alteration>) -> Alteration {
   row.read(private_rows.read_as(row.owner)) else panic("a row's owner can read it")
 }
 
+fn has_same_basis(was: Alteration?, now: Alteration) -> Bool {
+  was is some(earlier) and earlier.sign_id == now.sign_id and earlier.basis == now.basis
+}
+
 fn has_same_terms(was: Alteration?, now: Alteration) -> Bool {
   earlier = was else return false
-  earlier.sign_id == now.sign_id
-    and earlier.basis == now.basis
-    and earlier.wanted == now.wanted
-    and earlier.quote == now.quote
+  has_same_basis(was, now) and earlier.wanted == now.wanted and earlier.quote == now.quote
 }
 
 fn needs_painter(was: Alteration?, now: Alteration) -> Bool {
@@ -92,11 +115,4 @@ fn keeps_approval(was: Alteration?, now: Alteration, is_customer: Bool) -> Bool 
   earlier = was?.stage else return false
   is_approving = is_customer and earlier is :quoted and now.stage is :approved
   has_same_terms(was, now) and (earlier.has_approval() or is_approving)
-}
-
-fn agrees_with_sign(db: State, now: Alteration, customer_id: Str) -> Bool {
-  if now.stage is :cancelled | :voided { return true }
-  sign = db.signs.get(now.sign_id) else return false
-  expected = if now.stage is :finished { now.wanted } else { now.basis.lines }
-  sign.customer_id == customer_id and sign.lines == expected
 }

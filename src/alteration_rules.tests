@@ -72,12 +72,20 @@ fn finish(edit db: State, painted: Str) {
   db.signs.put("sign", amas_sign(painted))
 }
 
-test "an alteration starts from its sign's wording, and ends by replacing it" {
-  rule = "an alteration starts from its sign's wording, and ends by replacing it"
+test "an alteration starts from what its customer's sign says" {
+  rule = "an alteration starts from what its customer's sign says"
   var stale = at(:requested)
   stale.basis.lines = saying("FUFU 15")
   expect refusal("ama", at(:requested), stale, id: "2") == rule
+  expect broken_rule(
+    shop_with_one_sign(),
+    "yaw",
+    db => db.alterations.put("1", Private("yaw", at(:requested))),
+  ) == rule
+}
 
+test "finishing puts the new wording on the sign" {
+  rule = "finishing puts the new wording on the sign"
   shop = shop_with(at(:painting))
   expect broken_rule(shop, "kwame", db => finish(edit db, "FUFU 25")) is none
   expect broken_rule(shop, "kwame", db => finish(edit db, each("FUFU 20", "FUFU 26"))) == rule

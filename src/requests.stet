@@ -38,6 +38,7 @@ export mutation ask(
   }
 
   added = Found { id: tx.new_id(), customer_id: sign.customer_id, alteration }
+  if db.alterations.has(added.id) { panic("a new id isn't in use") }
   steps.save(edit db, edit tx, added, :requested, request.note)
   added.id
 }

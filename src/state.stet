@@ -43,22 +43,27 @@ pub State is saved_state.Stored {
   staff_role = Role.painter.rank()  // The lowest rank for an export that takes `Staff`.
 
   // This runs after every change, whichever mutation, job or sign-up made it. If a rule is broken,
-  // nothing is saved.
+  // nothing is saved. Each `proved require` has `stet prove` show that no mutation breaks it.
   fn rules(before: State, after: State, edit tx: saved_state.Tx) {
     State { names, signs, alterations: _, rates } = after
     is_painter = tx.role >= Role.painter.rank()
 
     only_own_name = names.all_changes(before.names, (member_id, _, _) => member_id == tx.user_id)
-    tx.guard_rule("only a painter sets someone else's name", only_own_name or is_painter)
+    kept_names =
+      tx.keeps_rule("only a painter sets someone else's name", only_own_name or is_painter)
+    proved require kept_names
 
-    signs_unchanged = signs.all_changes(before.signs, (_, _, _) => false)
-    tx.guard_rule("only a painter keeps the record of a sign", signs_unchanged or is_painter)
+    same_signs = signs.all_changes(before.signs, (_, _, _) => false)
+    kept_signs =
+      tx.keeps_rule("only a painter keeps the record of a sign", same_signs or is_painter)
+    proved require kept_signs
 
-    tx.guard_rule(
-      "only an owner sets the prices",
-      rates == before.rates or tx.role >= Role.owner.rank(),
-    )
+    is_owner = tx.role >= Role.owner.rank()
+    kept_rates = tx.keeps_rule("only an owner sets the prices", rates == before.rates or is_owner)
+    proved require kept_rates
 
-    alteration_rules.check_all(before, after, edit tx)
+    alteration_rules.check_terms(before, after, edit tx)
+    alteration_rules.check_people(before, after, edit tx)
+    alteration_rules.check_signs(before, after, edit tx)
   }
 }

@@ -5,7 +5,7 @@ import server/private_rows { Private }
 import ../share/stage { Stage }
 import ../share/wording { Line, LineText }
 import ./access { Action, Found }
-import ./alteration { Step }
+import ./alteration { Alteration, Step }
 import ./notices
 import ./state { State }
 
@@ -35,9 +35,41 @@ pub fn save(edit db: State, edit tx: Tx, found: Found, next: Stage, note: Str = 
 
 // Voids each of the sign's open alterations. `painter` can see them all.
 pub fn void_open(edit db: State, edit tx: Tx, painter: User, sign_id: Str, why: Str) {
-  for id in db.alterations.all_with_key(it => it.open, sign_id).keys() {
-    save(edit db, edit tx, access.one_alteration(db, painter, id), :voided, why)
+  claim if succeeds { db.alterations.count_by(it => it.open, sign_id) == 0 }
+  claim every key: Text {
+    is_same_or_voided((old db).alterations.row(key), db.alterations.row(key))
   }
+
+  spec at_first = db.alterations
+  for id in db.alterations.all_with_key(it => it.open, sign_id).keys() {
+    invariant every key: Text {
+      is_same_or_voided(at_first.row(key), db.alterations.row(key))
+    }
+
+    found = access.one_alteration(db, painter, id)
+    if not found.alteration.stage.is_open() { panic("the index has only open alterations") }
+    prove identical(at_first.row(id), db.alterations.row(id))
+    spec so_far = db.alterations
+    save(edit db, edit tx, found, :voided, why)
+    prove is_same_or_voided(so_far.row(id), db.alterations.row(id))
+    prove db.alterations.differs_only_at(so_far, id)
+  }
+
+  if db.alterations.count_by(it => it.open, sign_id) > 0 { panic("each has just been voided") }
+}
+
+spec fn is_same_or_voided(was: Private<Alteration>?, now: Private<Alteration>?) -> Bool {
+  if identical(was, now) { return true }
+  (some(old_row), some(new_row)) = (was, now) else return false
+  reader = private_rows.read_as(old_row.owner)
+  earlier = old_row.read(reader) else return false
+  later = new_row.read(reader) else return false
+  earlier.stage.is_open()
+    and later.stage is :voided
+    and later.sign_id == earlier.sign_id
+    and later.basis == earlier.basis
+    and later.wanted == earlier.wanted
+    and later.quote == earlier.quote
 }
 
 pub fn check_not_being_painted(db: State, sign_id: Str) {

@@ -22,6 +22,9 @@ pub view ExactSpelling(shown: ShownAlteration, plan: [Work]) {
 // Give this the alteration's version as its key, so that a new quote clears the ticks.
 pub view Approval(shown: ShownAlteration, quote: Quote) {
   var ticks = List.filled(quote.plan.size, false)
+
+  // allow(unchecked-edit): A change clears the ticks, so it has to be read.
+  live seen = Seen.of(shown.version)
   live is_all_checked = @ticks.count(tick => tick) == quote.plan.count(work => work is not :keep)
 
   <article class="card stack approval">
@@ -42,7 +45,7 @@ pub view Approval(shown: ShownAlteration, quote: Quote) {
     <button
       class="primary"
       disabled={not @is_all_checked}
-      on.click={await Server.quotes.approve(Seen.of(shown.version))}
+      on.click={await Server.quotes.approve(@seen)}
     >
       "Approve for {in_cedis(quote.total())}"
     </button>

@@ -15,6 +15,8 @@ view QuoteScreen(id: Text) at "/alterations/{id}/quote" in Shell {
   live rates = await Server.prices.rates()
   live decision = calls.deciding_on(@shown.version)
   live priced_at = calls.deciding_on(@rates)
+
+  // allow(unchecked-edit): The call takes the version that was seen.
   var draft = Draft.of(@offer)
 
   <title>"Quote alteration {@shown.number}"</title>

@@ -54,6 +54,8 @@ view AskForm(sign: ShownSign, start: [LineText], rates: Rates, is_painter: Bool)
   // A draft follows its value, but treats a list as one part. So it gets a value that stays still,
   // and the task below merges the lines.
   var first_lines: List<LineText> = start
+
+  // allow(unchecked-edit): The call takes what was seen, and refuses if that has changed.
   var draft = Draft.of(Request { lines: @first_lines })
 
   // If the sign is repainted meanwhile, what has been typed mustn't ask for the old words back.
@@ -89,6 +91,8 @@ view CorrectionScreen(id: Text) at "/alterations/{id}/correct" in Shell {
   live shown = await Server.alterations.one(id)
   live rates = await Server.prices.rates()
   live decision = calls.deciding_on(@shown.version)
+
+  // allow(unchecked-edit): The call takes what was seen, and refuses if that has changed.
   var draft = Draft.of(Request { lines: as_typed(@shown.wanted) })
 
   <title>"Correct alteration {@shown.number}"</title>
