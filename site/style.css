@@ -18,7 +18,7 @@ label [role=combobox] { width: 100% }
 .lettering { font-family: var(--font-sign); font-weight: 700; letter-spacing: 0.04em }
 
 .halves, .sign-wall { display: grid; gap: 1.5rem }
-.halves { grid-template-columns: repeat(auto-fit, minmax(min(22rem, 100%), 1fr)); align-items: start; column-gap: 2rem }
+.halves { grid-template-columns: repeat(auto-fit, minmax(clamp(40%, 22rem, 100%), 1fr)); align-items: start; column-gap: 2rem }
 .sign-wall { grid-template-columns: repeat(auto-fill, minmax(min(18rem, 100%), 1fr)); padding: 0; list-style: none }
 
 .sign-in { width: 100%; max-width: 24rem; margin-inline: auto }
@@ -30,6 +30,6 @@ label [role=combobox] { width: 100% }
 fieldset[name=code] { display: contents }
 
 .card.next-step { padding-block: 0.8rem; background: color-mix(in srgb, #f9c823 12%, var(--card)) }
-.next-step p { flex: 1 1 20rem; margin: 0; font-weight: 500 }
+.next-step p { flex: 1 1 20rem; max-width: none; margin: 0; font-weight: 500 }
 
 @media print { .next-step :is(button, .button) { display: none } }

@@ -1,4 +1,4 @@
-// One alteration. It's the customer's quote and the painter's work sheet, and it prints as either.
+// One alteration. It's the customer's quote and the painter's work sheet.
 import ../../share/compare
 import ../../share/pricing { Quote, Rates }
 import ../../src/account

@@ -35,6 +35,7 @@ p {
   font-weight: 800;
   line-height: 1.2;
   text-align: center;
+  word-spacing: 0.12em;
   overflow-wrap: anywhere;
 }
 

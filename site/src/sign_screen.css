@@ -1,1 +1,1 @@
-meter { flex: none; width: 6rem }
+meter { flex: none; align-self: center; width: 6rem }
