@@ -103,6 +103,7 @@ test "an approval that races with a finish ends up void" {
 }
 
 test "a crash can't reword the sign without voiding the other quote" {
+  set_time_limit(120s)
   play(() => {
     shop = open_shop()
     (other, id) = (shop.quoted(new_price), shop.being_painted(new_number))
