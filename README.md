@@ -10,12 +10,14 @@ Open http://127.0.0.1:8081 and sign in as that owner. Invite a customer under Pe
 `stet prove` shows these for every mutation. The server also checks them at each change.
 - Only a painter records a sign, quotes or paints, and only an owner sets the prices.
 - Nothing is painted until its own customer has approved it, and the wording and the quote can't change while that approval stands.
-- A quote lists the work that its wording needs, or a repaint of a line that changes, and isn't below zero.
+- A quote isn't below zero, and has work for just the lines that change. That it repaints a patchable line only when the painter asks is only tested.
 - An alteration starts from what its sign says, and a sign has only one being painted at a time.
-- Finishing puts the approved wording on the sign, and a change of wording leaves no alteration open.
+- Finishing puts the approved wording on the sign.
 - A closed alteration never changes, and none is deleted.
 
-It also shows that a line can be patched just when no new word is longer than the one that it covers, that the patches are for just the words that differ, that a patch never costs more than a repaint, and that an unchanged line costs nothing. The one function by which a query can read an alteration opens it only for its customer or a painter.
+That a change of wording leaves no alteration open is checked on every call, by counting them after they're voided.
+
+`stet prove` also shows that a line can be patched just when no new word is longer than the one that it covers, that the patches are for just the words that differ, that a patch never costs more than a repaint, and that an unchanged line costs nothing. The one function by which a query can read an alteration opens it only for its customer or a painter.
 
 ## What's only tested
 - Counting characters, splitting words and tidying text, which those proofs rely on, and the exact prices.
