@@ -1,23 +1,36 @@
-// Moves a change that was asked of a sign's old wording onto its new wording. The result is only
-// a suggestion, which the person reads before they send it.
-import ./wording { words }
+// Moves a change that was asked of some old wording onto the new wording. The result is only a
+// suggestion, which the person reads before they send it.
+//
+// `was` is the old wording, `wanted` is what was asked of it, and `now` is the new wording.
+import ./wording { tidy }
 
-// `was` is what the sign said, `wanted` is what was asked of it, and `now` is what it says today.
+// A line is carried whole, since mixing the words of two could make up a phone number, or put a
+// price on the wrong dish.
 pub fn onto(was: [Text], wanted: [Text], now: [Text]) -> List<Text> {
-  // If a line has been added to the record or taken from it, there's no telling which is which.
-  if was.size != now.size or wanted.size != now.size { return now }
-  List.filled_by(now.size, i => onto_line(was[i], wanted[i], now[i]))
+  claim result.size == now.size
+  claim every i in 0..now.size { result[i] == now[i] or wanted.get(i) == result[i] }
+
+  if not lines_match_up(was, wanted, now) { return now }
+  List.filled_by(now.size, i => if tidy(wanted[i]) == was[i] {
+    copy now[i]
+  } else {
+    copy wanted[i]
+  })
 }
 
-fn onto_line(was: Str, wanted: Str, now: Str) -> Text {
-  (old_words, wanted_words, new_words) = (words(was), words(wanted), words(now))
-  if wanted_words == old_words { return now }
-  if old_words.size != wanted_words.size or old_words.size != new_words.size { return wanted }
-
-  var merged = new_words
-  for i, word in wanted_words {
-    if word != old_words[i] { merged[i] = word }
+// The positions of the lines where `onto` would undo the newer change.
+pub fn clashes(was: [Text], wanted: [Text], now: [Text]) -> List<Int> {
+  if not lines_match_up(was, wanted, now) { return [] }
+  var positions = List<Int>()
+  for i, line in now {
+    asked = tidy(wanted[i])
+    if line != was[i] and asked != was[i] and asked != line { positions.push(i) }
   }
 
-  merged.join(" ")
+  positions
+}
+
+// If a line has been added to the record or taken from it, there's no telling which is which.
+fn lines_match_up(was: [Text], wanted: [Text], now: [Text]) -> Bool {
+  was.size == now.size and wanted.size == now.size
 }

@@ -126,3 +126,22 @@ test "a request that's being typed follows the sign when other work is finished"
     expect ama.texts(css("#after p")) == ["AMA CHOP BAR", "FUFU GH₵12", "CALL 024 555 7788"]
   })
 }
+
+test "a line that was repainted meanwhile is pointed out, and isn't mixed with the request"
+    with test_tabs {
+  play(() => {
+    shop = open_shop()
+    earlier = shop.ask(["AMA CHOP BAR", "FUFU GH₵9", "CALL 055 555 0192"])
+    typing = shop.ama.open_tab("/signs/{shop.sign_id}/alter")
+    typing.type("Line 3", "CALL 055 555 0192")
+    _ = shop.finished(new_number)
+
+    again = shop.ama.open_tab("/signs/{shop.sign_id}/alter/{earlier}")
+    warning =
+      "Line 3 has been changed to “CALL 024 555 7788” meanwhile. Check that yours is still right."
+    for tab in [typing, again] {
+      expect comes_to(tab, warning) and tab.count(css(".clash")) == 1
+      expect tab.value("Line 3") == "CALL 055 555 0192"
+    }
+  })
+}

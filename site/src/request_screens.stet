@@ -2,15 +2,15 @@
 import calls
 import editing { Draft }
 import router
-import ../../share/carry_over
 import ../../share/paint { Paint }
 import ../../share/pricing { Rates }
-import ../../share/wording { Line, LineText }
+import ../../share/wording { Line }
 import ../../src/account
 import ../../src/alterations
 import ../../src/prices
 import ../../src/requests { Request }
 import ../../src/signs { ShownSign }
+import ./follow_wording { Carried, FollowWording, as_typed, carried, texts }
 import ./layout { Shell }
 import ./wording_fields { LineField, Preview }
 
@@ -22,7 +22,7 @@ view AskScreen(id: Text) at "/signs/{id}/alter" in Shell {
   <AskForm
     key={id}
     sign={@sign}
-    start={as_typed(@sign.lines)}
+    start={Carried { lines: as_typed(@sign.lines) }}
     rates={@rates}
     is_painter={@is_painter}
   />
@@ -39,33 +39,12 @@ view AskAgainScreen(id: Text, earlier_id: Text) at "/signs/{id}/alter/{earlier_i
   <AskForm key={id} sign={@sign} start={@start} rates={@rates} is_painter={@is_painter}/>
 }
 
-fn as_typed(lines: [Line]) -> List<LineText> { lines.map(line => line.text) }
-fn texts(lines: [Line]) -> List<Text> { lines.map(line => Text(line.text)) }
-
-fn carried(was: [Line], wanted: [Text], now: [Line]) -> List<LineText> {
-  suggested = carry_over.onto(texts(was), wanted, texts(now))
-  List.filled_by(now.size, i => LineText.of(suggested[i]) else now[i].text)
-}
-
-view AskForm(sign: ShownSign, start: [LineText], rates: Rates, is_painter: Bool) {
+view AskForm(sign: ShownSign, start: Carried, rates: Rates, is_painter: Bool) {
   live decision = calls.deciding_on(sign.lines)
-  var typed_over = sign.lines
-
-  // A draft follows its value, but treats a list as one part. So it gets a value that stays still,
-  // and the task below merges the lines.
-  var first_lines: List<LineText> = start
+  var first_lines = start.lines
 
   // allow(unchecked-edit): The call takes what was seen, and refuses if that has changed.
   var draft = Draft.of(Request { lines: @first_lines })
-
-  // If the sign is repainted meanwhile, what has been typed mustn't ask for the old words back.
-  task follow_sign {
-    restart on sign.lines
-
-    typed = @draft.lines.map(line => Text(line.text()))
-    if @typed_over != sign.lines { @draft.lines.set(carried(@typed_over, typed, sign.lines)) }
-    @typed_over = sign.lines
-  }
 
   <title>"Change the wording"</title>
   <hgroup><h1>"What should it say?"</h1><p>"{sign.name} · {sign.customer}"</p></hgroup>
@@ -77,6 +56,7 @@ view AskForm(sign: ShownSign, start: [LineText], rates: Rates, is_painter: Bool)
       router.push(if is_painter { "/alterations/{added}/quote" } else { "/alterations/{added}" })
     }
   >
+    <FollowWording base={sign.lines} typed={edit @draft.lines} first_clashes={start.clashes}/>
     <RequestFields request={edit @draft} paint={sign.paint} current={sign.lines} rates={rates}/>
     <footer>
       <button class="primary">
