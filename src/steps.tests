@@ -98,6 +98,42 @@ test "a painter's open form doesn't silently undo a customer's correction" with 
   })
 }
 
+test "a painter who is fixing one line gets the customer's correction of another" with test_tabs {
+  play(() => {
+    shop = open_shop()
+    (ama, kwame) = both_tabs(shop, shop.ask(new_number))
+    kwame.click("Prepare the quote")
+    kwame.type("Line 1", "AMA'S CHOP BAR")
+    ama.click("Correct the wording")
+    ama.type("Line 3", "CALL 024 555 7789")
+    ama.click("Send the correction")
+
+    expect comes_to(kwame, "CALL 024 555 7789") and kwame.count(css(".clash")) == 0
+    kwame.click("Send the quote")
+    expect kwame.has_text(css("body"), "changed")
+    kwame.click("Send the quote")
+    expect kwame.texts(css("#after p")) == ["AMA'S CHOP BAR", "FUFU GH₵9", "CALL 024 555 7789"]
+  })
+}
+
+test "a customer who is correcting one line gets the painter's fix of another" with test_tabs {
+  play(() => {
+    shop = open_shop()
+    (ama, kwame) = both_tabs(shop, shop.ask(new_number))
+    ama.click("Correct the wording")
+    ama.type("Line 3", "CALL 024 555 7789")
+    kwame.click("Prepare the quote")
+    kwame.type("Line 1", "AMA'S CHOP BAR")
+    kwame.click("Send the quote")
+
+    expect comes_to(ama, "AMA'S CHOP BAR")
+    ama.click("Send the correction")
+    expect ama.has_text(css("body"), "changed")
+    ama.click("Send the correction")
+    expect ama.texts(css("#after p")) == ["AMA'S CHOP BAR", "FUFU GH₵9", "CALL 024 555 7789"]
+  })
+}
+
 test "a voided quote is asked for again, on top of the sign's new wording" with test_tabs {
   play(() => {
     shop = open_shop()

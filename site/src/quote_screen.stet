@@ -6,6 +6,7 @@ import ../../share/pricing { Rates }
 import ../../src/alterations { ShownAlteration }
 import ../../src/prices
 import ../../src/quotes { Offer }
+import ./follow_wording { FollowWording }
 import ./layout { Field, Shell }
 import ./wording_fields { LineField, Preview }
 
@@ -15,9 +16,10 @@ view QuoteScreen(id: Text) at "/alterations/{id}/quote" in Shell {
   live rates = await Server.prices.rates()
   live decision = calls.deciding_on(@shown.version)
   live priced_at = calls.deciding_on(@rates)
+  var first_lines = @offer.lines
 
   // allow(unchecked-edit): The call takes the version that was seen.
-  var draft = Draft.of(@offer)
+  var draft = Draft.of(Offer { ..@offer, lines: @first_lines })
 
   <title>"Quote alteration {@shown.number}"</title>
   <hgroup>
@@ -39,6 +41,7 @@ view QuoteScreen(id: Text) at "/alterations/{id}/quote" in Shell {
       router.push("/alterations/{id}")
     }
   >
+    <FollowWording base={@shown.wanted} typed={edit @draft.lines}/>
     <OfferFields offer={edit @draft} shown={@shown} rates={@rates}/>
     <footer>
       <button class="primary">"Send the quote"</button>

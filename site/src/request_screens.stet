@@ -71,9 +71,10 @@ view CorrectionScreen(id: Text) at "/alterations/{id}/correct" in Shell {
   live shown = await Server.alterations.one(id)
   live rates = await Server.prices.rates()
   live decision = calls.deciding_on(@shown.version)
+  var first_lines = as_typed(@shown.wanted)
 
   // allow(unchecked-edit): The call takes what was seen, and refuses if that has changed.
-  var draft = Draft.of(Request { lines: as_typed(@shown.wanted) })
+  var draft = Draft.of(Request { lines: @first_lines })
 
   <title>"Correct alteration {@shown.number}"</title>
   <hgroup>
@@ -88,6 +89,7 @@ view CorrectionScreen(id: Text) at "/alterations/{id}/correct" in Shell {
       router.push("/alterations/{id}")
     }
   >
+    <FollowWording base={@shown.wanted} typed={edit @draft.lines}/>
     <RequestFields
       request={edit @draft}
       paint={@shown.basis.paint}
