@@ -101,3 +101,23 @@ test "the ledger lists everything, and adds up only finished work" with test_tab
       == ["GH₵ 20.00", "GH₵ 44.00"]
   })
 }
+
+test "people are told of the sign's other open alterations, and of no closed one" with test_tabs {
+  play(() => {
+    shop = open_shop()
+    cancelled = shop.ask(new_number)
+    shop.ama.send(Server.requests.cancel(shop.seen(cancelled), ""))
+    first = shop.quoted(new_price)
+    for id in [cancelled, first] {
+      expect shop.ama.open_tab("/alterations/{id}").count(css(".others")) == 0
+    }
+
+    tab = shop.ama.open_tab("/signs/{shop.sign_id}/alter")
+    expect tab.texts(css(".others a")) == ["No. 2 (FUFU GH₵12)"]
+    tab.type("Line 3", "CALL 024 555 7788")
+    tab.click("Ask for a quote")
+    tab.click("No. 2 (FUFU GH₵12)")
+    expect tab.address() == "/alterations/{first}"
+    expect tab.texts(css(".others a")) == ["No. 3 (CALL 024 555 7788)"]
+  })
+}

@@ -11,6 +11,7 @@ import ./board { CaptionedBoard }
 import ./history { History }
 import ./layout { Shell }
 import ./next_step { NextStep }
+import ./other_alterations { OtherAlterations }
 
 view AlterationScreen(id: Text) at "/alterations/{id}" in Shell {
   live shown = await Server.alterations.one(id)
@@ -36,6 +37,9 @@ view AlterationScreen(id: Text) at "/alterations/{id}" in Shell {
     <StageBadge of={@shown.stage}/>
   </header>
   <NextStep shown={@shown} is_painter={@is_painter}/>
+  if @shown.stage.is_open() {
+    <OtherAlterations sign_id={@shown.sign_id} apart_from={id}/>
+  }
   <div class="halves">
     <CaptionedBoard
       id="before"

@@ -12,6 +12,7 @@ import ../../src/requests { Request }
 import ../../src/signs { ShownSign }
 import ./follow_wording { Carried, FollowWording, as_typed, carried, texts }
 import ./layout { Shell }
+import ./other_alterations { OtherAlterations }
 import ./wording_fields { LineField, Preview }
 
 view AskScreen(id: Text) at "/signs/{id}/alter" in Shell {
@@ -48,6 +49,7 @@ view AskForm(sign: ShownSign, start: Carried, rates: Rates, is_painter: Bool) {
 
   <title>"Change the wording"</title>
   <hgroup><h1>"What should it say?"</h1><p>"{sign.name} · {sign.customer}"</p></hgroup>
+  <OtherAlterations sign_id={sign.id}/>
   <form
     edits={edit @draft}
     key={sign.id}
