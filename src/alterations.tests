@@ -30,6 +30,7 @@ test "a quote marks the work on both boards, spells it out, and adds it up" with
     expect tab.texts(css(".amount")) == ["GH₵ 44.00", "GH₵ 27.00", "−GH₵ 6.50", "GH₵ 64.50"]
     expect tab.is_visible("GH₵ 4.00 to paint a letter, and GH₵ 1.00 to paint one out.")
     expect tab.texts(css(".history blockquote")) == ["Friday?"]
+    expect tab.texts(css(".latest-note")) == ["kwame: “Friday?”"]
   })
 }
 

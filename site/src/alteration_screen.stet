@@ -8,7 +8,7 @@ import ./alteration_list { StageBadge }
 import ./approval { Approval, ExactSpelling }
 import ./bill { Bill }
 import ./board { CaptionedBoard }
-import ./history { History }
+import ./history { History, LatestNote }
 import ./layout { Shell }
 import ./next_step { NextStep }
 import ./other_alterations { OtherAlterations }
@@ -38,6 +38,7 @@ view AlterationScreen(id: Text) at "/alterations/{id}" in Shell {
   </header>
   <NextStep shown={@shown} is_painter={@is_painter}/>
   if @shown.stage.is_open() {
+    <LatestNote steps={@shown.history}/>
     <OtherAlterations sign_id={@shown.sign_id} apart_from={id}/>
   }
   <div class="halves">

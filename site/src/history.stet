@@ -16,6 +16,13 @@ pub view History(steps: [ShownStep]) {
   </ol>
 }
 
+// What was said with the last step, for whoever has to take the next.
+pub view LatestNote(steps: [ShownStep]) {
+  if steps.last() is some(latest) and not latest.note.is_empty() {
+    <p class="alert latest-note">"{latest.by_name}: “{latest.note}”"</p>
+  }
+}
+
 fn what_happened(step: ShownStep, previous: Stage?) -> Text {
   total = step.total.map(amount => in_cedis(amount)) else ""
   match step.stage {

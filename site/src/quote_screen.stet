@@ -7,6 +7,7 @@ import ../../src/alterations { ShownAlteration }
 import ../../src/prices
 import ../../src/quotes { Offer }
 import ./follow_wording { FollowWording }
+import ./history { LatestNote }
 import ./layout { Field, Shell }
 import ./wording_fields { LineField, Preview }
 
@@ -30,9 +31,8 @@ view QuoteScreen(id: Text) at "/alterations/{id}/quote" in Shell {
     <p class="alert warning">
       "{@shown.customer} has approved the last quote, and would have to approve this one."
     </p>
-  } else if @shown.history.last() is some(latest) and not latest.note.is_empty() {
-    <p class="alert">"{latest.by_name}: “{latest.note}”"</p>
   }
+  <LatestNote steps={@shown.history}/>
   <form
     edits={edit @draft}
     key={id}
