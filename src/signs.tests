@@ -26,5 +26,7 @@ test "a painter finds a sign by a painted word, or by its customer" with scenari
     expect becomes_true(2s, () => tab.texts(names) == ["Chop bar"])
     tab.type("Search signs", "yaw")
     expect becomes_true(2s, () => tab.texts(names) == ["Barber"])
+    tab.type("Search signs", "0245550192")
+    expect becomes_true(2s, () => tab.texts(names) == ["Chop bar"])
   })
 }

@@ -8,13 +8,15 @@ import ./board { Board }
 import ./layout { Shell }
 
 // A painter may remember nothing of a sign but its phone number, so its wording is searched too.
+// A phone shows that number with no spaces, so the wording is also there without them.
 data Findable { sign: ShownSign, text: Text }
 
 Findable is fields.Fields
 
 fn Findable.new(sign: ShownSign) -> Findable {
   painted = sign.lines.map(line => copy line.text).join(" ")
-  Findable { sign, text: "{sign.name} {whose_and_where(sign)} {painted}" }
+  run_together = painted.replace(" ", "").replace("-", "")
+  Findable { sign, text: "{sign.name} {whose_and_where(sign)} {painted} {run_together}" }
 }
 
 view SignsScreen() at "/signs" in Shell {
