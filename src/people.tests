@@ -6,7 +6,7 @@ import ./people
 import ./records
 import ./reset
 import ./roles { Role }
-import ./shop { chop_bar }
+import ./shop { chop_bar, new_number, open_shop }
 
 // Returns someone whom the owner has invited, and their account's id.
 pub fn invited(name: Str, role: Role = :customer) -> (TestClient, Text) {
@@ -75,5 +75,26 @@ test "an invitation can't be withdrawn from under a sign" with scenarios {
     expect owner.send(Server.people.withdraw(id_of(owner, "ama"))) fails e
       and e.message.contains("have a sign")
     owner.send(Server.people.withdraw(id_of(owner, "yaw")))
+  })
+}
+
+test "a customer who becomes a painter keeps their sign, and still approves its quotes"
+    with scenarios, test_tabs {
+  play(() => {
+    shop = open_shop()
+    id = shop.quoted(new_number)
+    signed_in("admin").send(Server.people.set_role(shop.ama_id, :painter))
+
+    kwame = shop.kwame.open_tab("/signs/{shop.sign_id}/record")
+    expect kwame.value("Customer") == "ama (ama@example.com)"
+    kwame.type("Where it hangs", "Madina")
+    kwame.click("Save the sign")
+    expect kwame.is_visible("ama · Madina")
+
+    ama = signed_in("ama").open_tab("/alterations/{id}")
+    expect ama.is_visible("Your quote is ready. Check the spelling below, and approve it.")
+    ama.click("Line 3 is right")
+    ama.click("Approve for GH₵ 20.00")
+    expect shop.shown(id).stage is :approved
   })
 }

@@ -24,6 +24,9 @@ table standing(now_at: Stage, is_painter: Bool) -> Str {
 pub view NextStep(shown: ShownAlteration, is_painter: Bool) {
   live id = shown.version.id
   live decision = calls.deciding_on(shown.version)
+
+  // A painter who has a sign of their own approves its quotes, as any customer does.
+  live acts_as_painter = is_painter and not shown.actions.has(:approve)
   var is_cancelling = false
 
   fn finish() {
@@ -35,7 +38,7 @@ pub view NextStep(shown: ShownAlteration, is_painter: Bool) {
   }
 
   <div class="card row next-step">
-    <p role="status">{standing(shown.stage, is_painter)}</p>
+    <p role="status">{standing(shown.stage, @acts_as_painter)}</p>
     for action in shown.actions {
       match action {
         :cancel => <button class="ghost" on.click={@is_cancelling = true}>"Call it off"</button>

@@ -74,7 +74,10 @@ view RecordScreen(id: Text) at "/signs/{id}/record" in Shell {
 }
 
 view RecordFields(edit record: Draft<SignRecord>, everyone: [Person]) {
-  live customers = everyone.filter(person => person.role is :customer).map(person => {
+  // The sign's own customer may have become a painter since it was recorded.
+  live chosen_id = @record.customer_id.text()
+  live customers = everyone.filter(person => person.role is :customer or person.id == @chosen_id)
+  live options = @customers.map(person => {
     combobox.Option { value: person.id, label: "{person.name} ({person.email})" }
   })
 
@@ -85,7 +88,7 @@ view RecordFields(edit record: Draft<SignRecord>, everyone: [Person]) {
         <combobox.SelectField
           aria-label="Customer"
           value={edit @record.customer_id}
-          options={@customers}
+          options={@options}
         />
         <small>"Someone new? " <a href="/people">"Invite them"</a> " first."</small>
       </label>
