@@ -12,13 +12,13 @@
 .brand { font-family: var(--font-heading) }
 .account-links { --gap: 0.25rem; flex-wrap: nowrap }
 .account-links a { text-decoration: none }
-.short-form { max-width: 30rem }
-form:has(.halves) { max-width: none }
+form:has(.halves), main .alert { max-width: none }
 label [role=combobox] { width: 100% }
 .lettering { font-family: var(--font-sign); font-weight: 700; letter-spacing: 0.04em }
 
 .halves, .sign-wall { display: grid; gap: 1.5rem }
 .halves { grid-template-columns: repeat(auto-fit, minmax(clamp(40%, 22rem, 100%), 1fr)); align-items: start; column-gap: 2rem }
+.halves > .preview { position: sticky; top: 4.5rem }
 .sign-wall { grid-template-columns: repeat(auto-fill, minmax(min(18rem, 100%), 1fr)); padding: 0; list-style: none }
 
 .sign-in { width: 100%; max-width: 24rem; margin-inline: auto }

@@ -16,8 +16,10 @@ pub view AlterationList(rows: [Summary]) {
             "No. {row.number} · {row.sign} · " <RelativeTime at={row.updated} is_past={true}/>
           </small>
         </div>
-        if row.total is some(total) { <span class="number">{in_cedis(total)}</span> }
-        <StageBadge of={row.stage}/>
+        <span class="standing">
+          <StageBadge of={row.stage}/>
+          if row.total is some(total) { <span class="number">{in_cedis(total)}</span> }
+        </span>
       </li>
     }
   </ul>

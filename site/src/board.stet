@@ -1,7 +1,7 @@
 // A drawing of a sign.
 import ../../share/compare { Work }
 import ../../share/paint { Paint }
-import ../../share/wording { Line, words }
+import ../../share/wording { Line, width, words }
 
 // With a `plan`, this marks the words to patch and the lines to repaint.
 pub view Board(paint: Paint, lines: [Line], plan: [Work] = []) {
@@ -15,7 +15,7 @@ pub view Board(paint: Paint, lines: [Line], plan: [Work] = []) {
 }
 
 view PaintedLine(line: Line, work: Work) {
-  <p style.font-size="{letter_size(line.room)}cqw" class.repainted={work is :repaint(_, _)}>
+  <p style.font-size="{letter_size(line)}cqw" class.repainted={work is :repaint(_, _)}>
     for position, word in words(line.text) key position {
       if position > 0 { " " }
       if work.patches_word(position) { <mark>{word}</mark> } else { {word} }
@@ -30,6 +30,10 @@ pub view CaptionedBoard(caption: Str, paint: Paint, lines: [Line], plan: [Work],
   </figure>
 }
 
-// A line with room for few characters has large ones. The size is in hundredths of the board's
-// width.
-fn letter_size(room: Int) -> F64 { 125.0 / F64(max(room, 11)) }
+// A line with room for few characters has large ones. A line that's nearly full is drawn a little
+// smaller, so that wide capitals don't wrap. The size is in hundredths of the board's width.
+fn letter_size(line: Line) -> F64 {
+  widest_letters = line.text.bytes.count(letter => letter is 'M' | 'W')
+  needed = F64(width(line.text)) * 1.05 + F64(widest_letters) * 0.3
+  125.0 / max(F64(max(line.room, 11)), needed)
+}

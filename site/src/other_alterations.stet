@@ -14,7 +14,7 @@ pub view OtherAlterations(sign_id: Str, apart_from: Str = "") {
           if i > 0 { ", " }
           <a href="/alterations/{row.id}">"No. {row.number} ({row.new_wording})"</a>
         }
-        ". Finishing one voids the rest, so changes that are all wanted belong in one alteration."
+        ". Finishing one voids the rest, so put all the changes that you want in one alteration."
       </span>
     </p>
   }

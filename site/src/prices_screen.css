@@ -1,3 +1,3 @@
-.pair { display: grid; grid-template-columns: 1fr 1fr; gap: 1rem }
-.example { align-self: stretch; align-content: space-between }
+.pair { display: grid; grid-template-columns: 1fr 1fr; gap: 1rem; margin-top: auto }
+.example { align-self: stretch }
 .example > p { margin: 0 }

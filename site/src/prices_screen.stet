@@ -27,8 +27,8 @@ view PricesScreen() at "/prices" in Shell {
     <Example title="Repainting a line" after={Line { text: "WAAKYE ₵10", room: 11 }} rates={@rates}>
       "A longer word or an extra one needs the whole line done again, and has to fit."
     </Example>
+    if @is_owner { <RatesForm rates={@rates}/> }
   </div>
-  if @is_owner { <RatesForm rates={@rates}/> }
 }
 
 view Example(title: Str, after: Line, rates: Rates, children: view()) {
@@ -53,7 +53,7 @@ view RatesForm(rates: Rates) {
   var draft = Draft.of(rates)
 
   <form
-    class="card short-form"
+    class="card"
     edits={edit @draft}
     key={1}
     on.submit={

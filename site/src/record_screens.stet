@@ -106,10 +106,12 @@ view RecordFields(edit record: Draft<SignRecord>, everyone: [Person]) {
       </label>
       <LineEntries entries={edit @record.lines}/>
     </div>
-    <Board
-      paint={@record.paint.value() else :yellow}
-      lines={@record.lines.filter_map(entry => preview(try entry.value()))}
-    />
+    <div class="preview">
+      <Board
+        paint={@record.paint.value() else :yellow}
+        lines={@record.lines.filter_map(entry => preview(try entry.value()))}
+      />
+    </div>
   </div>
 }
 
