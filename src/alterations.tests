@@ -122,3 +122,35 @@ test "people are told of the sign's other open alterations, and of no closed one
     expect tab.texts(css(".others a")) == ["No. 3 (CALL 024 555 7788)"]
   })
 }
+
+test "the painter's work sheet spells out what was approved, with any line to clear"
+    with test_tabs {
+  play(() => {
+    shop = open_shop()
+    _ = shop.being_painted(["AMA CHOP", "", "CALL 024 555 7788"])
+    tab = shop.kwame.open_tab("/alterations")
+    expect tab.is_visible("0 finished so far, worth GH₵ 0.00.")
+
+    tab.click("AMA CHOP / (blank) / CALL 024 555 7788")
+    expect tab.texts(css(".tile")).join("") == "AMACHOPCALL0245557788"
+    expect tab.texts(css(".fresh .tile")).join("") == "7788" and tab.is_visible("Left blank")
+    expect tab.texts(css("#before mark")) == ["BAR", "FUFU", "GH₵9", "0192"]
+    expect tab.texts(css(".amount")) == ["GH₵ 3.00", "GH₵ 8.00", "GH₵ 20.00", "GH₵ 31.00"]
+  })
+}
+
+test "a wait is counted from the last step, and each step has its own time" with test_tabs {
+  play(() => {
+    shop = open_shop()
+    (first, _) = (shop.ask(new_price), shop.quoted(new_number))
+    scenarios.wait(2h)
+    shop.kwame.send(shop.quoting(first, offer_for(new_price)))
+
+    tab = shop.kwame.open_tab("/")
+    expect tab.texts(css(".ticket strong")) == ["CALL 024 555 7788", "FUFU GH₵12"]
+    expect tab.texts(css(".ticket > span")) == ["Chop bar · ama", "Chop bar · ama"]
+    expect tab.texts(css(".ticket time")) == ["2 hours ago", "now"]
+    tab.visit("/alterations/{first}")
+    expect tab.texts(css(".history small")) == ["Mar 1, 2027, 9:00 AM", "Mar 1, 2027, 11:00 AM"]
+  })
+}

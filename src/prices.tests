@@ -2,7 +2,7 @@ import test_tabs { css }
 import server/scenarios
 import ./account { signed_in }
 import ./main { play }
-import ./shop { open_shop }
+import ./shop { new_number, open_shop }
 
 with scenarios
 
@@ -32,5 +32,23 @@ test "nobody else is offered that, or can do it" with test_tabs {
       expect not person.open_tab("/prices").is_visible("Save the prices")
       expect person.send(for_free) fails e and e.kind is :forbidden
     }
+  })
+}
+
+test "estimates and new quotes use new prices, and a sent quote shows its own" with test_tabs {
+  play(() => {
+    shop = open_shop()
+    (sent, total) = (shop.quoted(new_number), css(".total .amount"))
+    rise = Edit.of(pricing.first_rates, Rates { paint: 10, cover: 2 })
+    _ = signed_in("admin").send(Server.prices.set_rates(rise))
+
+    ama = shop.ama.open_tab("/alterations/{sent}")
+    expect ama.texts(total) == ["GH₵ 20.00"] and ama.is_visible("Approve for GH₵ 20.00")
+    ama.visit("/signs/{shop.sign_id}/alter")
+    ama.type("Line 3", "CALL 024 555 7788")
+    expect ama.texts(total) == ["GH₵ 48.00"]
+    ama.click("Ask for a quote")
+    expect ama.is_visible("Not quoted yet") and ama.texts(total) == ["GH₵ 48.00"]
+    expect shop.kwame.open_tab("/alterations/{sent}/quote").texts(total) == ["GH₵ 48.00"]
   })
 }

@@ -83,6 +83,8 @@ test "a painter takes down a request, adjusts its quote, and can reopen it as it
     expect tab.texts(css(".amount")) == ["GH₵ 20.00", "GH₵ 20.00"]
 
     tab.click("Repaint instead, on line 3")
+    expect tab.texts(css(".verdict")) == ["No change", "No change", "Repaint the line"]
+    expect tab.is_visible("Now: CALL 024 555 0192")
     tab.type("Extra or discount (GH₵)", "12.50")
     tab.click("Send the quote")
     expect tab.is_visible("Tell the customer what this amount is for.")

@@ -72,7 +72,8 @@ test "a sign's new customer doesn't get the old one's alterations" {
     (id, sale) = (shop.approved(new_number), Edit.of(chop_bar(shop.ama_id), chop_bar(yaw_id)))
     _ = shop.kwame.send(Server.records.correct(shop.sign_id, sale))
     expect yaw.send(Server.alterations.of_sign(shop.sign_id)).is_empty()
-    expect shop.ama.send(Server.alterations.one(id)).stage is :voided
+    left_with_ama = shop.ama.send(Server.alterations.one(id))
+    expect left_with_ama.stage is :voided and not left_with_ama.can_see_sign
     expect shop.ama.send(Server.signs.list()).is_empty()
   })
 }

@@ -30,3 +30,16 @@ test "a painter finds a sign by a painted word, or by its customer" with scenari
     expect becomes_true(2s, () => tab.texts(names) == ["Chop bar"])
   })
 }
+
+test "a sign is drawn in its own colours, and measured in characters" with scenarios, test_tabs {
+  play(() => {
+    shop = open_shop()
+    lines: List<LineEntry> = [LineEntry { text: "NYAME YƐ", room: 10 }]
+    kiosk = SignRecord { customer_id: shop.ama_id, name: "Kiosk", paint: :green, lines }
+    tab = shop.ama.open_tab("/signs/{shop.kwame.send(Server.records.add(kiosk))}")
+    expect tab.texts(css(".paint-green p")) == ["NYAME YƐ"]
+    expect tab.attribute(css("meter"), "value") == "8"
+      and tab.attribute(css("meter"), "max") == "10"
+    expect not tab.is_visible("Correct the record")
+  })
+}
