@@ -23,6 +23,7 @@ That a change of wording leaves no alteration open is checked on every call, by 
 - Counting characters, splitting words and tidying text, which those proofs rely on, and the exact prices.
 - That text which doesn't fit is refused. A line's type also checks that it fits, whenever one is made.
 - That what should be allowed is allowed, and that a decision from an out-of-date screen is refused.
+- That a half-typed form follows a change to the wording. All that's proved is that the function which merges them takes each line whole, from one or the other.
 - That no route shows or changes another customer's data.
 - Races, lost replies, crashes, the emails, and what the screens show.
 
