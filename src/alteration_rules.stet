@@ -76,6 +76,17 @@ pub fn check_signs(before: State, after: State, edit tx: Tx) {
   proved require kept_none_left_open
 }
 
+// An out-of-date screen is known only by its count of steps, so a change that added none would have
+// a customer approve what they weren't shown.
+pub fn check_history(before: State, after: State, edit tx: Tx) {
+  is_told = each_change(before, after, (was, now, _) => {
+    adds_a_step(was, now) and has_true_last_step(now, tx.user_id, tx.now)
+  })
+
+  kept_told = tx.keeps_rule("each change adds one true step to the history", is_told)
+  proved require kept_told
+}
+
 // Tests each alteration that was added or edited. `holds` gets it as it was, as it is now, and its
 // customer's id.
 fn each_change(
@@ -115,4 +126,18 @@ fn keeps_approval(was: Alteration?, now: Alteration, is_customer: Bool) -> Bool 
   earlier = was?.stage else return false
   is_approving = is_customer and earlier is :quoted and now.stage is :approved
   has_same_terms(was, now) and (earlier.has_approval() or is_approving)
+}
+
+pub fn adds_a_step(was: Alteration?, now: Alteration) -> Bool {
+  earlier = was else return now.history.size == 1
+  count = earlier.history.size
+  now.history.size == count + 1 and now.history[..count] == earlier.history
+}
+
+pub fn has_true_last_step(now: Alteration, user_id: Str, time: Moment) -> Bool {
+  step = now.history.last() else return false
+  step.stage == now.stage
+    and step.by_id == user_id
+    and step.at == time
+    and step.total == now.quote.map(quote => quote.total())
 }

@@ -1,6 +1,6 @@
 // Like state.tests, these break each rule on purpose.
 import ../share/stage { Stage }
-import ./alteration { Basis }
+import ./alteration { Basis, Step }
 import ./state { amas_sign, broken_rule, saying, shop_with_one_sign }
 
 // Ama's change from "FUFU 20" to `text`.
@@ -17,8 +17,19 @@ fn shop_with(saved: Alteration) -> State {
   db
 }
 
-fn refusal(user_id: Str, was: Alteration, now: Alteration, id: Str = "1") -> Text? {
+fn with_step(now: Alteration, by_id: Str) -> Alteration {
+  total = now.quote.map(quote => quote.total())
+  step = Step { stage: now.stage, at: Moment.epoch(), by_id, total }
+  Alteration { ..now, history: now.history + [step] }
+}
+
+fn refusal_as_given(user_id: Str, was: Alteration, now: Alteration, id: Str = "1") -> Text? {
   broken_rule(shop_with(was), user_id, db => db.alterations.put(id, Private("ama", now)))
+}
+
+// This adds the step to the history, so that only the change itself can break a rule.
+fn refusal(user_id: Str, was: Alteration, now: Alteration, id: Str = "1") -> Text? {
+  refusal_as_given(user_id, was, with_step(now, user_id), id: id)
 }
 
 test "an alteration stays its customer's, and a closed one never changes" {
@@ -68,7 +79,7 @@ test "a sign has one alteration being painted at a time" {
 }
 
 fn finish(edit db: State, painted: Str) {
-  db.alterations.put("1", Private("ama", at(:finished)))
+  db.alterations.put("1", Private("ama", with_step(at(:finished), "kwame")))
   db.signs.put("sign", amas_sign(painted))
 }
 
@@ -97,4 +108,39 @@ test "a change of wording leaves no alteration open" {
   shop.alterations.insert("2", Private("ama", at(each(:requested, :quoted, :approved))))
   expect broken_rule(shop, "kwame", db => finish(edit db, "FUFU 25")) == rule
   expect broken_rule(shop, "kwame", db => db.signs.remove("sign")) == rule
+}
+
+const history_rule = "each change adds one true step to the history"
+
+test "a quote's spelling or price can't change without a step in its history" {
+  sent = with_step(at(:quoted), "kwame")
+  changed = Alteration { ..at(:quoted, each("FUFU 26", "FUFU 250")), history: sent.history }
+  expect refusal("kwame", sent, changed) is none
+  expect refusal_as_given("kwame", sent, changed) == history_rule
+}
+
+type Forgery = person | stage | time | total | earlier_step | dropped_step | extra_step
+
+test "a history can't be forged" {
+  sent = with_step(at(:quoted), "kwame")
+  var approved = with_step(Alteration { ..sent, stage: :approved }, "ama")
+  expect refusal_as_given("ama", sent, approved) is none
+
+  match each(Forgery.all) {
+    :person => approved.history[1].by_id = "kwame"
+    :stage => approved.history[1].stage = :cancelled
+    :time => approved.history[1].at += 1h
+    :total => approved.history[1].total = some(1.00)
+    :earlier_step => approved.history[0].note = "It's free."
+    :dropped_step => _ = approved.history.remove(0)
+    :extra_step => approved = with_step(approved, "ama")
+  }
+
+  expect refusal_as_given("ama", sent, approved) == history_rule
+}
+
+test "a new request has no past" {
+  expect refusal("ama", at(:requested), at(:requested), id: "2") is none
+  expect refusal_as_given("ama", at(:requested), at(:requested), id: "2") == history_rule
+  expect refusal("ama", at(:requested), with_step(at(:requested), "ama"), id: "2") == history_rule
 }

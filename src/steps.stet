@@ -6,6 +6,7 @@ import ../share/stage { Stage }
 import ../share/wording { Line, LineText }
 import ./access { Action, Found }
 import ./alteration { Alteration, Step }
+import ./alteration_rules
 import ./notices
 import ./state { State }
 
@@ -36,29 +37,35 @@ pub fn save(edit db: State, edit tx: Tx, found: Found, next: Stage, note: Str = 
 // Voids each of the sign's open alterations. `painter` can see them all.
 pub fn void_open(edit db: State, edit tx: Tx, painter: User, sign_id: Str, why: Str) {
   claim if succeeds { db.alterations.count_by(it => it.open, sign_id) == 0 }
+  claim tx.user_id == old tx.user_id and tx.now == old tx.now
   claim every key: Text {
-    is_same_or_voided((old db).alterations.row(key), db.alterations.row(key))
+    is_same_or_voided((old db).alterations.row(key), db.alterations.row(key), tx)
   }
 
   spec at_first = db.alterations
   for id in db.alterations.all_with_key(it => it.open, sign_id).keys() {
     invariant every key: Text {
-      is_same_or_voided(at_first.row(key), db.alterations.row(key))
+      is_same_or_voided(at_first.row(key), db.alterations.row(key), tx)
     }
 
-    found = access.one_alteration(db, painter, id)
-    if not found.alteration.stage.is_open() { panic("the index has only open alterations") }
     prove identical(at_first.row(id), db.alterations.row(id))
-    spec so_far = db.alterations
-    save(edit db, edit tx, found, :voided, why)
-    prove is_same_or_voided(so_far.row(id), db.alterations.row(id))
-    prove db.alterations.differs_only_at(so_far, id)
+    void_one(edit db, edit tx, painter, id, why)
   }
 
   if db.alterations.count_by(it => it.open, sign_id) > 0 { panic("each has just been voided") }
 }
 
-spec fn is_same_or_voided(was: Private<Alteration>?, now: Private<Alteration>?) -> Bool {
+fn void_one(edit db: State, edit tx: Tx, painter: User, id: Str, why: Str) {
+  claim tx.user_id == old tx.user_id and tx.now == old tx.now
+  claim db.alterations.differs_only_at((old db).alterations, id)
+  claim is_same_or_voided((old db).alterations.row(id), db.alterations.row(id), tx)
+
+  found = access.one_alteration(db, painter, id)
+  if not found.alteration.stage.is_open() { panic("the index has only open alterations") }
+  save(edit db, edit tx, found, :voided, why)
+}
+
+spec fn is_same_or_voided(was: Private<Alteration>?, now: Private<Alteration>?, tx: Tx) -> Bool {
   if identical(was, now) { return true }
   (some(old_row), some(new_row)) = (was, now) else return false
   reader = private_rows.read_as(old_row.owner)
@@ -70,6 +77,8 @@ spec fn is_same_or_voided(was: Private<Alteration>?, now: Private<Alteration>?) 
     and later.basis == earlier.basis
     and later.wanted == earlier.wanted
     and later.quote == earlier.quote
+    and alteration_rules.adds_a_step(earlier, later)
+    and alteration_rules.has_true_last_step(later, tx.user_id, tx.now)
 }
 
 pub fn check_not_being_painted(db: State, sign_id: Str) {
