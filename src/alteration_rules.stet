@@ -19,6 +19,27 @@ pub fn check_people(before: State, after: State, edit tx: Tx) {
 
   kept_approved = tx.keeps_rule("only what the customer approved is painted", is_approved)
   proved require kept_approved
+
+  is_own = tx.role >= Role.painter.rank()
+    or each_change(before, after, (_, _, customer_id) => customer_id == tx.user_id)
+  kept_own = tx.keeps_rule("only its customer or a painter changes an alteration", is_own)
+  proved require kept_own
+
+  by_customer = each_change(before, after, (was, now, customer_id) => {
+    was is none or now.stage is not :requested or customer_id == tx.user_id
+  })
+
+  kept_by_customer = tx.keeps_rule("only the customer corrects their request", by_customer)
+  proved require kept_by_customer
+}
+
+pub fn check_stages(before: State, after: State, edit tx: Tx) {
+  was_begun = each_change(before, after, (was, now, _) => {
+    now.stage is not :finished or was?.stage == :painting
+  })
+
+  kept_begun = tx.keeps_rule("only work that has begun is finished", was_begun)
+  proved require kept_begun
 }
 
 pub fn check_terms(before: State, after: State, edit tx: Tx) {

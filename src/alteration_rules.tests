@@ -48,6 +48,21 @@ test "only a painter quotes or paints" {
   expect refusal("ama", at(was), at(now)) == "only a painter quotes or paints"
 }
 
+test "only its customer or a painter changes an alteration" {
+  rule = "only its customer or a painter changes an alteration"
+  cancelled = Alteration { ..at(:approved), stage: :cancelled }
+  expect refusal(each("ama", "kwame"), at(:approved), cancelled) is none
+  expect refusal("yaw", at(:approved), each(cancelled, at(:requested, "FUFU 26"))) == rule
+  expect refusal("yaw", at(:approved), at(:requested), id: "2") == rule
+}
+
+test "only the customer corrects their request" {
+  (was, corrected) = (at(each(:requested, :quoted, :approved)), at(:requested, "FUFU 26"))
+  expect refusal("ama", was, corrected) is none
+  expect refusal("kwame", was, corrected, id: "2") is none
+  expect refusal("kwame", was, corrected) == "only the customer corrects their request"
+}
+
 test "a quote is for the work that its wording needs, and isn't below zero" {
   below_zero = at(:quoted).quote.map(quote => Quote { ..quote, adjustment: -10.01 })
   unfair = Alteration {
@@ -100,6 +115,11 @@ test "finishing puts the new wording on the sign" {
   shop = shop_with(at(:painting))
   expect broken_rule(shop, "kwame", db => finish(edit db, "FUFU 25")) is none
   expect broken_rule(shop, "kwame", db => finish(edit db, each("FUFU 20", "FUFU 26"))) == rule
+}
+
+test "only work that has begun is finished" {
+  expect broken_rule(shop_with(at(:approved)), "kwame", db => finish(edit db, "FUFU 25"))
+    == "only work that has begun is finished"
 }
 
 test "a change of wording leaves no alteration open" {
