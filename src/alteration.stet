@@ -25,6 +25,11 @@ pub data Alteration {
   history: List<Step> = [],
 }
 
+// For rules and proofs. The claim in main.stet stops a query or a mutation from calling this.
+pub fn inside(row: Private<Alteration>) -> Alteration {
+  row.read(private_rows.read_as(row.owner)) else panic("a row's owner can read it")
+}
+
 // The last three are by the sign's id.
 pub data AlterationIndexes {
   customer: store.Index<Text>,

@@ -1,9 +1,8 @@
 // The part of `State.rules` that's about alterations. No mutation can skip these.
-import server/private_rows { Private }
 import server/saved_state { Tx }
 import ../share/compare
 import ../share/pricing { Quote }
-import ./alteration { Alteration }
+import ./alteration { Alteration, inside }
 import ./roles { Role }
 import ./state { State }
 
@@ -118,10 +117,6 @@ fn each_change(
   after.alterations.all_changes(before.alterations, (_, was, now) => {
     now is not some(row) or holds(was.map(old_row => inside(old_row)), inside(row), row.owner)
   })
-}
-
-fn inside(row: Private<Alteration>) -> Alteration {
-  row.read(private_rows.read_as(row.owner)) else panic("a row's owner can read it")
 }
 
 fn has_same_basis(was: Alteration?, now: Alteration) -> Bool {

@@ -1,17 +1,18 @@
 // Like state.tests, these break each rule on purpose.
+import server/private_rows { Private }
 import ../share/stage { Stage }
 import ./alteration { Basis, Step }
 import ./state { amas_sign, broken_rule, saying, shop_with_one_sign }
 
 // Ama's change from "FUFU 20" to `text`.
-fn at(stage: Stage, text: Str = "FUFU 25") -> Alteration {
+pub fn at(stage: Stage, text: Str = "FUFU 25") -> Alteration {
   basis = Basis { name: "Chop bar", place: "", paint: :yellow, lines: saying("FUFU 20") }
   priced = Quote { plan: compare.plan(basis.lines, saying(text), []), rates: pricing.first_rates }
   quote = if stage is :requested { none } else { some(priced) }
   Alteration { number: 1, sign_id: "sign", basis, wanted: saying(text), stage, quote }
 }
 
-fn shop_with(saved: Alteration) -> State {
+pub fn shop_with(saved: Alteration) -> State {
   var db = shop_with_one_sign()
   db.alterations.insert("1", Private("ama", saved))
   db

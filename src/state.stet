@@ -7,6 +7,7 @@ import server/store
 import ../share/pricing { Rates }
 import ./alteration { Alteration, AlterationIndexes }
 import ./alteration_rules
+import ./invariants
 import ./roles { Role }
 import ./sign { Sign, SignIndexes }
 
@@ -67,5 +68,14 @@ pub State is saved_state.Stored {
     alteration_rules.check_signs(before, after, edit tx)
     alteration_rules.check_stages(before, after, edit tx)
     alteration_rules.check_history(before, after, edit tx)
+  }
+
+  fn invariants(before: State, after: State, edit checks: saved_state.Checks) {
+    // At a start, `before` is empty.
+    is_sound = before.alterations.size() > 0 or invariants.has_valid_rows(after)
+    checks.guard_rule("the saved alterations agree with their signs", is_sound)
+    proved require if invariants.is_valid(before) and checks.have_passed() {
+      invariants.is_valid(after)
+    }
   }
 }

@@ -5,8 +5,9 @@ import server/private_rows { Private }
 import ../share/stage { Stage }
 import ../share/wording { Line, LineText }
 import ./access { Action, Found }
-import ./alteration { Alteration, Step }
+import ./alteration { Alteration, Step, inside }
 import ./alteration_rules
+import ./invariants { is_open_on, is_painted_on }
 import ./notices
 import ./state { State }
 
@@ -26,6 +27,12 @@ pub fn begin(db: State, user: User, seen: Seen<Version>, action: Action) -> Foun
 
 // Saves the alteration at its next stage, adds that to its history, and tells the customer.
 pub fn save(edit db: State, edit tx: Tx, found: Found, next: Stage, note: Str = "") {
+  claim tx.user_id == old tx.user_id and tx.now == old tx.now
+  claim db.alterations.differs_only_at((old db).alterations, found.id)
+  claim db.alterations.row(found.id) is some(row)
+    and row.owner == found.customer_id
+    and is_moved_on(found.alteration, inside(row), next, tx)
+
   var moved = copy found.alteration
   total = moved.quote.map(quote => quote.total())
   moved.stage = next
@@ -36,52 +43,55 @@ pub fn save(edit db: State, edit tx: Tx, found: Found, next: Stage, note: Str = 
 
 // Voids each of the sign's open alterations. `painter` can see them all.
 pub fn void_open(edit db: State, edit tx: Tx, painter: User, sign_id: Str, why: Str) {
+  claim tx.user_id == old tx.user_id and tx.now == old tx.now
   claim if succeeds { db.alterations.count_by(it => it.open, sign_id) == 0 }
-  claim tx.user_id == old tx.user_id and tx.now == old tx.now
-  claim every key: Text {
-    is_same_or_voided((old db).alterations.row(key), db.alterations.row(key), tx)
+  claim if succeeds {
+    every id: Text { not is_open_on(db, id, sign_id) }
   }
 
-  spec at_first = db.alterations
-  for id in db.alterations.all_with_key(it => it.open, sign_id).keys() {
-    invariant every key: Text {
-      is_same_or_voided(at_first.row(key), db.alterations.row(key), tx)
-    }
+  claim only_voids(old db, db, sign_id, tx)
 
-    prove identical(at_first.row(id), db.alterations.row(id))
-    void_one(edit db, edit tx, painter, id, why)
+  spec at_first = db
+  ids = db.alterations.all_with_key(it => it.open, sign_id).keys()
+  prove every id: Text { is_open_on(db, id, sign_id) == ids.has(id) }
+  for done, id in ids {
+    invariant every key: Text { is_open_on(db, key, sign_id) == ids[done..].has(key) }
+    invariant only_voids(at_first, db, sign_id, tx)
+
+    prove is_open_on(db, id, sign_id)
+    prove identical(at_first.alterations.row(id), db.alterations.row(id))
+    save(edit db, edit tx, access.one_alteration(db, painter, id), :voided, why)
+    prove is_voided(at_first.alterations.row(id), db.alterations.row(id), tx)
   }
 
-  if db.alterations.count_by(it => it.open, sign_id) > 0 { panic("each has just been voided") }
+  proof invariants.none_open_counts_zero(db, sign_id)
 }
 
-fn void_one(edit db: State, edit tx: Tx, painter: User, id: Str, why: Str) {
-  claim tx.user_id == old tx.user_id and tx.now == old tx.now
-  claim db.alterations.differs_only_at((old db).alterations, id)
-  claim is_same_or_voided((old db).alterations.row(id), db.alterations.row(id), tx)
-
-  found = access.one_alteration(db, painter, id)
-  if not found.alteration.stage.is_open() { panic("the index has only open alterations") }
-  save(edit db, edit tx, found, :voided, why)
+// Each alteration is as it was, or else it was open on this sign and has been voided.
+spec fn only_voids(before: State, after: State, sign_id: Str, tx: Tx) -> Bool {
+  every id: Text {
+    identical(before.alterations.row(id), after.alterations.row(id))
+      or (is_open_on(before, id, sign_id)
+        and is_voided(before.alterations.row(id), after.alterations.row(id), tx))
+  }
 }
 
-spec fn is_same_or_voided(was: Private<Alteration>?, now: Private<Alteration>?, tx: Tx) -> Bool {
-  if identical(was, now) { return true }
+spec fn is_voided(was: Private<Alteration>?, now: Private<Alteration>?, tx: Tx) -> Bool {
   (some(old_row), some(new_row)) = (was, now) else return false
-  reader = private_rows.read_as(old_row.owner)
-  earlier = old_row.read(reader) else return false
-  later = new_row.read(reader) else return false
-  earlier.stage.is_open()
-    and later.stage is :voided
-    and later.sign_id == earlier.sign_id
-    and later.basis == earlier.basis
-    and later.wanted == earlier.wanted
-    and later.quote == earlier.quote
+  new_row.owner == old_row.owner and is_moved_on(inside(old_row), inside(new_row), :voided, tx)
+}
+
+spec fn is_moved_on(earlier: Alteration, later: Alteration, next: Stage, tx: Tx) -> Bool {
+  identical(later, Alteration { ..earlier, stage: next, history: later.history })
     and alteration_rules.adds_a_step(earlier, later)
     and alteration_rules.has_true_last_step(later, tx.user_id, tx.now)
 }
 
 pub fn check_not_being_painted(db: State, sign_id: Str) {
+  claim if succeeds {
+    every id: Text { not is_painted_on(db, id, sign_id) }
+  }
+
   if db.alterations.count_by(it => it.painting, sign_id) > 0 {
     fail calls.invalid("This sign is being painted. Finish that alteration first, or put it back.")
   }
