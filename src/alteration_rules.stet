@@ -3,7 +3,9 @@ import server/saved_state { Tx }
 import ../share/compare
 import ../share/pricing { Quote }
 import ./alteration { Alteration, inside }
+import ./invariants
 import ./roles { Role }
+import ./sign { Sign }
 import ./state { State }
 
 pub fn check_people(before: State, after: State, edit tx: Tx) {
@@ -39,6 +41,25 @@ pub fn check_stages(before: State, after: State, edit tx: Tx) {
 
   kept_begun = tx.keeps_rule("only work that has begun is finished", was_begun)
   proved require kept_begun
+
+  is_left_to_paint = each_change(before, after, (was, now, _) => {
+    was?.stage != :painting or now.stage is :painting | :approved | :finished
+  })
+
+  tx.guard_rule("work that has begun can only be finished or put back", is_left_to_paint)
+
+  is_void_for_cause = each_change(before, after, (_, now, _) => {
+    is_outdated = is_reworded(before.signs.get(now.sign_id), after.signs.get(now.sign_id))
+    now.stage is :finished or (now.stage is :voided) == is_outdated
+  })
+
+  tx.guard_rule("an alteration is voided just when its sign changes under it", is_void_for_cause)
+
+  // These two proofs need what's true of all the rows.
+  if not tx.skips_proof {
+    proved require if invariants.is_valid(before) { is_left_to_paint }
+    proved require if invariants.is_valid(before) { is_void_for_cause }
+  }
 }
 
 pub fn check_terms(before: State, after: State, edit tx: Tx) {
@@ -86,9 +107,7 @@ pub fn check_signs(before: State, after: State, edit tx: Tx) {
   proved require kept_recorded
 
   none_left_open = after.signs.all_changes(before.signs, (id, was, now) => {
-    was is none
-      or (was?.lines == now?.lines and was?.customer_id == now?.customer_id)
-      or after.alterations.count_by(it => it.open, id) == 0
+    not is_reworded(was, now) or after.alterations.count_by(it => it.open, id) == 0
   })
 
   kept_none_left_open =
@@ -117,6 +136,11 @@ fn each_change(
   after.alterations.all_changes(before.alterations, (_, was, now) => {
     now is not some(row) or holds(was.map(old_row => inside(old_row)), inside(row), row.owner)
   })
+}
+
+// Removing a sign counts, and so does moving it to another customer.
+fn is_reworded(was: Sign?, now: Sign?) -> Bool {
+  was is not none and (was?.lines != now?.lines or was?.customer_id != now?.customer_id)
 }
 
 fn has_same_basis(was: Alteration?, now: Alteration) -> Bool {

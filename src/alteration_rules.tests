@@ -123,6 +123,31 @@ test "only work that has begun is finished" {
     == "only work that has begun is finished"
 }
 
+test "work that has begun can only be finished or put back" {
+  rule = "work that has begun can only be finished or put back"
+  expect refusal("kwame", at(:painting), at(each(:quoted, :cancelled, :voided))) == rule
+  expect reword(at(:painting), :voided, amas_sign("FUFU 15")) == rule
+}
+
+// Kwame corrects the sign's record, and closes its alteration.
+fn reword(was: Alteration, closed_as: Stage, corrected: Sign) -> Text? {
+  closed = with_step(Alteration { ..was, stage: closed_as }, "kwame")
+  broken_rule(shop_with(was), "kwame", db => {
+    db.alterations.put("1", Private("ama", closed))
+    db.signs.put("sign", corrected)
+  })
+}
+
+test "an alteration is voided just when its sign changes under it" {
+  rule = "an alteration is voided just when its sign changes under it"
+  (was, sign) = (at(each(:requested, :quoted, :approved)), amas_sign("FUFU 20"))
+  changed = each(amas_sign("FUFU 15"), Sign { ..sign, customer_id: "yaw" })
+  expect reword(was, :voided, changed) is none
+  expect reword(was, :cancelled, changed) == rule
+  expect reword(was, :voided, sign) == rule
+  expect reword(was, :voided, Sign { ..sign, place: "Madina" }) == rule
+}
+
 test "a change of wording leaves no alteration open" {
   rule = "a change of wording leaves no alteration open"
   var shop = shop_with(at(:painting))
