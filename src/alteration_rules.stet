@@ -1,7 +1,8 @@
 // The part of `State.rules` that's about alterations. No mutation can skip these.
 import server/saved_state { Tx }
 import ../share/compare
-import ../share/pricing { Quote }
+import ../share/pricing { Quote, Rates }
+import ../share/wording { Line }
 import ./alteration { Alteration, inside }
 import ./invariants
 import ./roles { Role }
@@ -35,6 +36,14 @@ pub fn check_people(before: State, after: State, edit tx: Tx) {
 }
 
 pub fn check_stages(before: State, after: State, edit tx: Tx) {
+  is_settled = each_change(before, after, (was, now, _) => {
+    (was is none or has_same_basis(was, now))
+      and (now.stage is :requested | :quoted or has_same_terms(was, now))
+  })
+
+  kept_settled = tx.keeps_rule("only a correction or a quote changes what's asked for", is_settled)
+  proved require kept_settled
+
   was_begun = each_change(before, after, (was, now, _) => {
     now.stage is not :finished or was?.stage == :painting
   })
@@ -78,6 +87,28 @@ pub fn check_terms(before: State, after: State, edit tx: Tx) {
   kept_fair =
     tx.keeps_rule("a quote is for the work that its wording needs, and isn't below zero", is_fair)
   proved require kept_fair
+
+  has_room = each_change(before, after, (was, now, _) => {
+    has_same_terms(was, now) or has_same_room(now.basis.lines, now.wanted)
+  })
+
+  kept_room = tx.keeps_rule("new wording has just the sign's lines and their room", has_room)
+  proved require kept_room
+
+  is_unquoted =
+    each_change(before, after, (_, now, _) => now.stage is not :requested or now.quote is none)
+  kept_unquoted = tx.keeps_rule("a request has no quote", is_unquoted)
+  proved require kept_unquoted
+
+  is_by_the_book = each_change(before, after, (_, now, _) => {
+    now.stage is not :quoted or (now.quote is some(quote) and is_priced_at(quote, after.rates))
+  })
+
+  kept_by_the_book = tx.keeps_rule(
+    "a quote is sent at the shop's rates, with a reason for any other amount",
+    is_by_the_book,
+  )
+  proved require kept_by_the_book
 }
 
 pub fn check_signs(before: State, after: State, edit tx: Tx) {
@@ -113,6 +144,13 @@ pub fn check_signs(before: State, after: State, edit tx: Tx) {
   kept_none_left_open =
     tx.keeps_rule("a change of wording leaves no alteration open", none_left_open)
   proved require kept_none_left_open
+
+  is_on_record = after.signs.all_changes(before.signs, (id, _, now) => {
+    now is not none or after.alterations.count_by(it => it.sign, id) == 0
+  })
+
+  kept_on_record = tx.keeps_rule("a sign that has had an alteration isn't removed", is_on_record)
+  proved require kept_on_record
 }
 
 // An out-of-date screen is known only by its count of steps, so a change that added none would have
@@ -150,6 +188,15 @@ fn has_same_basis(was: Alteration?, now: Alteration) -> Bool {
 fn has_same_terms(was: Alteration?, now: Alteration) -> Bool {
   earlier = was else return false
   has_same_basis(was, now) and earlier.wanted == now.wanted and earlier.quote == now.quote
+}
+
+// A Line's type says that its text fits its room, so this is what makes it fit the sign.
+fn has_same_room(current: [Line], wanted: [Line]) -> Bool {
+  wanted.map(line => line.room) == current.map(line => line.room)
+}
+
+fn is_priced_at(quote: Quote, rates: Rates) -> Bool {
+  quote.rates == rates and (quote.adjustment == 0 or not quote.reason.is_blank())
 }
 
 fn needs_painter(was: Alteration?, now: Alteration) -> Bool {

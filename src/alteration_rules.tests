@@ -75,6 +75,57 @@ test "a quote is for the work that its wording needs, and isn't below zero" {
     == "a quote is for the work that its wording needs, and isn't below zero"
 }
 
+test "only a correction or a quote changes what's asked for" {
+  rule = "only a correction or a quote changes what's asked for"
+  expect refusal("kwame", at(:approved), at(:cancelled)) is none
+  expect refusal("kwame", at(:approved), at(:cancelled, "FUFU 26")) == rule
+  expect refusal("kwame", at(:approved), Alteration { ..at(:cancelled), quote: none }) == rule
+
+  var renamed = at(:requested)
+  renamed.basis.name = "Kiosk"
+  expect refusal("ama", at(:requested), renamed) == rule
+}
+
+test "new wording has just the sign's lines and their room" {
+  wanted: List<Line> = each(
+    [Line { text: "FUFU AND LIGHT SOUP 25", room: 22 }],
+    [Line { text: "FUFU 25", room: 19 }],
+    saying("FUFU 25") + saying("BANKU 9"),
+    [],
+  )
+
+  expect refusal("ama", at(:requested), Alteration { ..at(:requested), wanted }, id: each("1", "2"))
+    == "new wording has just the sign's lines and their room"
+}
+
+fn quoted(change: fn(edit Quote)) -> Alteration {
+  var sent = at(:quoted)
+  if edit sent.quote is some(quote) { change(edit quote) }
+  sent
+}
+
+test "a quote is sent at the shop's rates, with a reason for any other amount" {
+  rule = "a quote is sent at the shop's rates, with a reason for any other amount"
+  was = at(each(:requested, :quoted, :approved))
+  expect refusal("kwame", was, quoted(quote => { quote.rates.paint = 9 })) == rule
+  expect refusal("kwame", was, quoted(quote => { quote.rates.cover = 0 })) == rule
+  expect refusal("kwame", was, quoted(quote => { quote.adjustment = 5 })) == rule
+  expect refusal("kwame", was, quoted(quote => {
+    quote.adjustment = 5
+    quote.reason = "Ladder"
+  })) is none
+}
+
+test "a quote that was sent at older rates can still be approved" {
+  sent = quoted(quote => { quote.rates.paint = 3 })
+  expect refusal("ama", sent, Alteration { ..sent, stage: :approved }) is none
+}
+
+test "a correction takes the quote away" {
+  expect refusal("ama", at(:approved), Alteration { ..at(:approved), stage: :requested })
+    == "a request has no quote"
+}
+
 test "only what the customer approved is painted" {
   rule = "only what the customer approved is painted"
   expect refusal("ama", at(:quoted), at(:approved)) is none
@@ -146,6 +197,12 @@ test "an alteration is voided just when its sign changes under it" {
   expect reword(was, :cancelled, changed) == rule
   expect reword(was, :voided, sign) == rule
   expect reword(was, :voided, Sign { ..sign, place: "Madina" }) == rule
+}
+
+test "a sign that has had an alteration isn't removed" {
+  expect broken_rule(shop_with_one_sign(), "kwame", db => db.signs.remove("sign")) is none
+  expect broken_rule(shop_with(at(:cancelled)), "kwame", db => db.signs.remove("sign"))
+    == "a sign that has had an alteration isn't removed"
 }
 
 test "a change of wording leaves no alteration open" {
