@@ -1,5 +1,6 @@
 // Compares a line's old wording with its new, to decide what has to be painted. The page uses this
 // for its preview, and the server for the quote.
+import ./price_rule { changed_letters }
 import ./wording { Line, width, words }
 
 // A word that's painted over where it stands. `after` is empty if the word is only painted out.
@@ -53,10 +54,20 @@ fn patches(old_words: [Text], new_words: [Text]) -> List<Patch>? {
       and found.sum(patch => width(patch.after)) <= new_words.sum(word => width(word))
   }
 
+  // Each word that differs is patched once.
+  claim if result is some(found) {
+    found.sum(patch => width(patch.before)) == changed_letters(old_words, new_words, places)
+      and found.sum(patch => width(patch.after)) == changed_letters(new_words, old_words, places)
+  }
+
   var needed = List<Patch>()
   for position in 0..max(old_words.size, new_words.size) {
     invariant needed.sum(patch => width(patch.before)) <= letters_before(old_words, position)
     invariant needed.sum(patch => width(patch.after)) <= letters_before(new_words, position)
+    invariant needed.sum(patch => width(patch.before))
+      == changed_letters(old_words, new_words, position)
+    invariant needed.sum(patch => width(patch.after))
+      == changed_letters(new_words, old_words, position)
 
     (before, after) = (word_at(old_words, position), word_at(new_words, position))
     if width(after) > width(before) { return none }
@@ -79,6 +90,13 @@ pub fn plan(current: [Line], wanted: [Line], repainted: [Int]) -> List<Work> {
   require wanted.size == current.size
   claim is_plan_for(result, current, wanted)
   claim every i in 0..result.size { (result[i] is :keep) == (current[i].text == wanted[i].text) }
+
+  // A line that could be patched is repainted just when the painter asks.
+  claim every i in 0..result.size {
+    (result[i] is :repaint(_, _))
+      == (least_work(current[i].text, wanted[i].text) is :repaint(_, _)
+        or (repainted.has(i) and current[i].text != wanted[i].text))
+  }
 
   List.filled_by(current.size, i => line_work(current[i].text, wanted[i].text, repainted.has(i)))
 }

@@ -1,7 +1,8 @@
 // Prices work by the letter.
 import json { Json }
 import ./compare { Work }
-import ./wording { width, words }
+import ./price_rule { cost_of_line, cost_of_sign }
+import ./wording { Line, width, words }
 
 pub type Cedis = Decimal(2)
 pub type Rate = Cedis where 0 <= it <= 1_000, "Enter a price from 0 to 1,000 cedis."
@@ -43,6 +44,22 @@ pub fn price_of_all(plan: [Work], rates: Rates) -> Cedis { plan.sum(work => pric
 
 pub proof fn a_patch_never_costs_more(before: Str, after: Str, rates: Rates) {
   claim price(compare.least_work(before, after), rates) <= price(:repaint(before, after), rates)
+}
+
+pub proof fn a_line_has_its_exact_price(before: Str, after: Str, is_repainted: Bool, rates: Rates) {
+  claim price(compare.line_work(before, after, is_repainted), rates).units
+    == cost_of_line(before, after, is_repainted, rates)
+}
+
+pub proof fn a_sign_has_its_exact_price(
+  current: [Line],
+  wanted: [Line],
+  repainted: [Int],
+  rates: Rates,
+) {
+  require wanted.size == current.size
+  claim price_of_all(compare.plan(current, wanted, repainted), rates).units
+    == cost_of_sign(current, wanted, repainted, rates)
 }
 
 pub type Adjustment = Cedis

@@ -19,6 +19,52 @@ test "clearing a line isn't free, and leaving it alone is" {
   expect price_to_change("NYAME YƐ", "NYAME YƐ") == 0
 }
 
+// The proofs take `width` and `words` on trust. So this builds text from letters whose count is
+// known, types it untidily, and prices it without them.
+table Letter | typed: Str {
+  plain      | "A"
+  digit      | "7"
+  open_e     | "Ɛ"
+  cedi       | "₵"
+  nasal      | "ɔ\u{303}"
+  accented   | "E\u{301}"
+}
+
+type Word = List<Letter> where 1 <= it.size <= 3
+type Words = List<Word> where it.size <= 4
+
+fn as_typed(line: [Word], gap: Str) -> Text {
+  typed_words = line.map(word => word.map(letter => Text(letter.typed)).join(""))
+  "{gap}{typed_words.join(gap)}{gap}"
+}
+
+fn letter_count(line: [Word], position: Int) -> Int { line.get(position)?.size else 0 }
+
+test "any change is priced by its letters, however it was typed" (was: Words, now: Words) {
+  places = max(was.size, now.size)
+  var needs_repaint = false
+  for i in 0..places {
+    if letter_count(now, i) > letter_count(was, i) { needs_repaint = true }
+  }
+
+  var pesewas = 0
+  for i in 0..places {
+    if needs_repaint or was.get(i) != now.get(i) {
+      pesewas += 350 * letter_count(now, i) + 25 * letter_count(was, i)
+    }
+  }
+
+  before = wording.tidy(as_typed(was, " "))
+  after = wording.tidy(as_typed(now, each(" ", "\t  ", "\u{a0}", "\u{202c} \u{200b}")))
+  expect price_to_change(before, after).units == pesewas
+  expect width(after) == now.sum(word => Int(word.size)) + max(now.size - 1, 0)
+}
+
+test "an amount that's written out reads back as itself" (amount: Adjustment) {
+  digits = in_cedis(amount).replace("GH₵ ", "").replace(",", "").replace("−", "-")
+  expect Cedis.read(digits) == some(Cedis(amount))
+}
+
 test "amounts are written in cedis and pesewas" {
   expect in_cedis(0) == "GH₵ 0.00"
   expect in_cedis(1234.05) == "GH₵ 1,234.05"

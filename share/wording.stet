@@ -35,6 +35,9 @@ fn visible_part(word: Str) -> Text {
 
 // Returns none if the text doesn't fit.
 pub fn fitted(typed: Str, room: Room) -> Line? {
+  claim (result is none) == (width(tidy(typed)) > room or tidy(typed).size > 600)
+  claim if result is some(line) { line.text == tidy(typed) and line.room == room }
+
   text = try LineText.of(tidy(typed))
   if width(text) <= room { Line { text, room } } else { none }
 }

@@ -103,6 +103,11 @@ pub fn wanted_lines(current: [Line], typed: [LineText]) -> List<Line> {
     result.size == current.size and every i in 0..result.size { result[i].room == current[i].room }
   }
 
+  claim if succeeds {
+    typed.size == current.size
+      and every i in 0..result.size { result[i].text == wording.tidy(typed[i]) }
+  }
+
   if typed.size != current.size {
     fail calls.invalid("This sign has {current.size.with_noun("line", "lines")}.")
   }
