@@ -5,6 +5,8 @@ import ./wording { Line, width, words }
 
 // `repainted` has the positions of the lines that the painter chose to repaint.
 pub spec fn cost_of_sign(current: [Line], wanted: [Line], repainted: [Int], rates: Rates) -> Int {
+  require wanted.size == current.size
+
   range_list(0, current.size)
     .sum(i => cost_of_line(current[i].text, wanted[i].text, repainted.has(i), rates))
 }

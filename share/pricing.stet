@@ -60,6 +60,14 @@ pub proof fn a_sign_has_its_exact_price(
   require wanted.size == current.size
   claim price_of_all(compare.plan(current, wanted, repainted), rates).units
     == cost_of_sign(current, wanted, repainted, rates)
+
+  spec work = compare.plan(current, wanted, repainted)
+  prove every i in 0..current.size {
+    price(work[i], rates).units
+      == cost_of_line(current[i].text, wanted[i].text, repainted.has(i), rates)
+  } by {
+    a_line_has_its_exact_price(current[i].text, wanted[i].text, repainted.has(i), rates)
+  }
 }
 
 pub type Adjustment = Cedis

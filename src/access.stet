@@ -4,7 +4,7 @@ import calls
 import server/backend { User }
 import server/private_rows { Private }
 import ../share/stage { Stage }
-import ./alteration { Alteration }
+import ./alteration { Alteration, inside }
 import ./roles { Role }
 import ./sign { Sign }
 import ./state { State }
@@ -91,9 +91,27 @@ pub type Action = cancel | correct | quote | approve | start | put_back | finish
 
 // Returns the alteration if the user may do `action` to it now.
 pub fn alteration_for(db: State, user: User, id: Str, action: Action) -> Found {
+  claim succeeds
+    == (db.alterations.row(id) is some(row) and may(user, row.owner, inside(row).stage, action))
+
   found = one_alteration(db, user, id)
   if refusal(user, found, action) is some(reason) { fail calls.forbidden(reason) }
   found
+}
+
+// Who may take each step, and when, as NOTES.md has it. This is written apart from the tables
+// below, so that a slip in them doesn't change it too.
+spec fn may(user: User, customer_id: Str, now_at: Stage, action: Action) -> Bool {
+  (is_customer, paints) = (user.id == customer_id, user.role >= Role.painter.rank())
+  is_waiting = now_at is :requested | :quoted | :approved
+  match action {
+    :cancel => (is_customer or paints) and is_waiting
+    :correct => is_customer and is_waiting
+    :quote => paints and is_waiting
+    :approve => is_customer and now_at is :quoted
+    :start => paints and now_at is :approved
+    :put_back | :finish => paints and now_at is :painting
+  }
 }
 
 // Why the user can't do `action` now, or none if they can. The page's buttons come from this too.

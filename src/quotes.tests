@@ -1,6 +1,9 @@
 import calls { Edit }
+import tasks
 import test_tabs { css }
 import server/scenarios
+import ../share/pricing { Cedis }
+import ../share/stage { Stage }
 import ./account { signed_in }
 import ./main { play }
 import ./prices
@@ -33,6 +36,28 @@ test "a customer can't approve a spelling or a price that they haven't seen" {
     shop.kwame.send(shop.quoting(id, each(dearer, offer_for(new_price))))
     expect shop.ama.send(approval) fails e and e.code == "changed_elsewhere"
     expect shop.shown(id).stage is :quoted
+  })
+}
+
+test "an approval that races with a dearer quote is never taken for that quote" {
+  play(() => {
+    shop = open_shop()
+    id = shop.quoted(new_number)
+    racers = [
+      (copy shop.ama, Server.quotes.approve(shop.seen(id))),
+      (copy shop.kwame, shop.quoting(id, offer_for(new_price))),
+    ]
+    replies = simulate(only: [], () => tasks.map_index(2, i => racers[i].0.post_call(racers[i].1)))
+    expect replies.count(reply => reply.status() == 200) == 1
+
+    shown = shop.shown(id)
+    expected: (Stage, Cedis?) = if replies[0].status() == 200 {
+      (:approved, some(20.00))
+    } else {
+      (:quoted, some(44.00))
+    }
+
+    expect (shown.stage, shown.quote?.total()) == expected and shown.history.size == 3
   })
 }
 

@@ -1,0 +1,123 @@
+// What `State.rules` can't see: that each mutation saves what was typed or shown, and that it
+// accepts what it should. Nothing calls these functions. Each makes the calls that a page would,
+// and `stet prove` shows that it returns true for any user and any data.
+import calls { Seen }
+import server/backend { Tx, User }
+import ../share/price_rule { cost_of_sign }
+import ../share/pricing { Rates }
+import ../share/wording { Line, LineText, tidy }
+import ./alteration { Alteration, inside }
+import ./alterations
+import ./painting
+import ./quotes { Offer }
+import ./requests { Request }
+import ./state { State }
+import ./steps { Version }
+
+// `earlier` is the data that the customer's screen was drawn from, however long ago.
+pub fn approves_what_was_shown(
+  user: User,
+  earlier: State,
+  edit db: State,
+  edit tx: Tx,
+  id: Text,
+) -> ProofOnly<Bool> fails nothing {
+  claim result
+
+  shown = alterations.one(user, earlier, id) catch _ { return proof_only(true) }
+  spec could_follow = is_same_or_has_more_steps(saved(earlier, id), saved(db, id))
+  quotes.approve(user, edit db, edit tx, Seen.of(shown.version)) catch _ { return proof_only(true) }
+  proof_only(
+    if could_follow {
+      saved(db, id) is some(approved)
+        and approved.stage is :approved
+        and approved.wanted == shown.wanted
+        and approved.quote == shown.quote
+    }
+  )
+}
+
+// The rule about the history makes this true of one change, and so of any number.
+spec fn is_same_or_has_more_steps(was: Alteration?, now: Alteration?) -> Bool {
+  was == now
+    or (was is some(earlier) and now is some(later) and later.history.size > earlier.history.size)
+}
+
+pub fn quotes_the_exact_price(
+  user: User,
+  edit db: State,
+  edit tx: Tx,
+  seen: Seen<Version>,
+  seen_rates: Seen<Rates>,
+  offer: Offer,
+) -> ProofOnly<Bool> fails nothing {
+  claim result
+
+  quotes.send(user, edit db, edit tx, seen, seen_rates, offer) catch _ { return proof_only(true) }
+  sent = saved(db, seen.value.id) else return proof_only(false)
+  quote = sent.quote else return proof_only(false)
+  total = quote.total()
+  (current, rates) = (sent.basis.lines, seen_rates.value)
+  proof pricing.a_sign_has_its_exact_price(current, sent.wanted, offer.repainted, rates)
+  proof_only(
+    total.units
+      == cost_of_sign(current, sent.wanted, offer.repainted, rates)
+        + (offer.adjustment else 0).units
+  )
+}
+
+pub fn quotes_what_was_typed(
+  user: User,
+  edit db: State,
+  edit tx: Tx,
+  seen: Seen<Version>,
+  seen_rates: Seen<Rates>,
+  offer: Offer,
+) -> ProofOnly<Bool> fails nothing {
+  claim result
+
+  quotes.send(user, edit db, edit tx, seen, seen_rates, offer) catch _ { return proof_only(true) }
+  proof_only(saved(db, seen.value.id) is some(sent) and reads_as(sent.wanted, offer.lines))
+}
+
+pub fn asks_for_what_was_typed(
+  user: User,
+  edit db: State,
+  edit tx: Tx,
+  sign_id: Text,
+  seen: Seen<List<Line>>,
+  request: Request,
+) -> ProofOnly<Bool> fails nothing {
+  claim result
+
+  id = requests.ask(user, edit db, edit tx, sign_id, seen, request) catch _ {
+    return proof_only(true)
+  }
+
+  shown = alterations.one(user, db, id) catch _ { return proof_only(false) }
+  proof_only(
+    shown.sign_id == sign_id
+      and shown.basis.lines == seen.value
+      and reads_as(shown.wanted, request.lines)
+  )
+}
+
+pub fn corrects_to_what_was_typed(
+  user: User,
+  edit db: State,
+  edit tx: Tx,
+  seen: Seen<Version>,
+  request: Request,
+) -> ProofOnly<Bool> fails nothing {
+  claim result
+
+  requests.correct(user, edit db, edit tx, seen, request) catch _ { return proof_only(true) }
+  shown = alterations.one(user, db, seen.value.id) catch _ { return proof_only(false) }
+  proof_only(reads_as(shown.wanted, request.lines))
+}
+
+spec fn reads_as(lines: [Line], typed: [LineText]) -> Bool {
+  lines.size == typed.size and every i in 0..lines.size { lines[i].text == tidy(typed[i]) }
+}
+
+fn saved(db: State, id: Str) -> Alteration? { db.alterations.get(id).map(row => inside(row)) }
