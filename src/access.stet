@@ -1,7 +1,7 @@
 // Who may see and do what. Queries and mutations get their rows from these functions, and don't
 // test the user themselves.
 import calls
-import server/backend { User }
+import server/backend { Staff, User }
 import server/private_rows { Private }
 import ../share/stage { Stage }
 import ./alteration { Alteration, inside }
@@ -12,16 +12,37 @@ import ./state { State }
 pub fn is_painter(user: User) -> Bool { user.role >= Role.painter.rank() }
 pub fn is_owner(user: User) -> Bool { user.role >= Role.owner.rank() }
 
+// What's a customer's is seen by them and by the painters, and by nobody else.
+spec fn is_seen_by(user: User, customer_id: Str) -> Bool {
+  user.id == customer_id or user.role >= Role.painter.rank()
+}
+
 // ## Signs
 
 // The signs that the user may see, with their ids.
 pub fn signs(db: State, user: User) -> List<(Text, Sign)> {
-  if is_painter(user) { return db.signs.all().to_list() }
-  db.signs.all_with_key(it => it.customer, user.id).to_list()
+  claim every (id, saved) in result {
+    db.all_signs().row(id) == some(saved) and is_seen_by(user, saved.customer_id)
+  }
+
+  claim every id: Text {
+    if db.all_signs().row(id) is some(saved) and is_seen_by(user, saved.customer_id) {
+      any found in result { found.0 == id }
+    }
+  }
+
+  if is_painter(user) { return db.all_signs().all().to_list() }
+  db.all_signs().all_with_key(it => it.customer, user.id).to_list()
 }
 
 pub fn find_sign(db: State, user: User, id: Str) -> Sign? {
-  saved = try db.signs.get(id)
+  spec on_record = db.all_signs().row(id)
+  claim identical(
+    result,
+    if on_record is some(row) and is_seen_by(user, row.customer_id) { on_record } else { none },
+  )
+
+  saved = try db.all_signs().get(id)
   if is_painter(user) or saved.customer_id == user.id { saved } else { none }
 }
 
@@ -29,6 +50,10 @@ pub fn sign(db: State, user: User, id: Str) -> Sign {
   claim if succeeds { is_painter(user) or result.customer_id == user.id }
 
   find_sign(db, user, id) else fail calls.not_found("There's no such sign.")
+}
+
+pub fn has_a_sign(db: State, _: Staff, customer_id: Str) -> Bool {
+  db.all_signs().count_by(it => it.customer, customer_id) > 0
 }
 
 pub fn check_may_keep_records(user: User) {

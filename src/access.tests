@@ -60,6 +60,20 @@ test "a rival can't tell what a customer is having painted, or for how much" wit
   })
 }
 
+test "a rival can't tell that a sign has been recorded" with scenarios {
+  set_time_limit(5m)
+  two_worlds.run(play, worlds => {
+    (shop, (yaw, yaw_id)) = (open_shop(), invited("yaw"))
+    _ = shop.kwame.send(Server.records.add(chop_bar(yaw_id)))
+    kiosk = SignRecord { ..chop_bar(shop.ama_id), name: "Kiosk" }
+    _ = worlds.secretly(
+      owner: shop.ama,
+      outsiders: [copy yaw, anonymous()],
+      () => shop.kwame.post_call(Server.records.add(kiosk)),
+    )
+  })
+}
+
 // List what a lower role may use after `except`, so that a route that's added later is refused too.
 const only_for_owners = """
   /_calls/prices/set_rates

@@ -58,7 +58,8 @@ pub fn check_stages(before: State, after: State, edit tx: Tx) {
   tx.guard_rule("work that has begun can only be finished or put back", is_left_to_paint)
 
   is_void_for_cause = each_change(before, after, (_, now, _) => {
-    is_outdated = is_reworded(before.signs.get(now.sign_id), after.signs.get(now.sign_id))
+    is_outdated =
+      is_reworded(before.all_signs().get(now.sign_id), after.all_signs().get(now.sign_id))
     now.stage is :finished or (now.stage is :voided) == is_outdated
   })
 
@@ -114,7 +115,7 @@ pub fn check_terms(before: State, after: State, edit tx: Tx) {
 pub fn check_signs(before: State, after: State, edit tx: Tx) {
   is_current = each_change(before, after, (was, now, customer_id) => {
     has_same_basis(was, now)
-      or (after.signs.get(now.sign_id) is some(sign)
+      or (after.all_signs().get(now.sign_id) is some(sign)
         and sign.customer_id == customer_id
         and sign.lines == now.basis.lines)
   })
@@ -131,13 +132,13 @@ pub fn check_signs(before: State, after: State, edit tx: Tx) {
   proved require kept_alone
 
   is_recorded = each_change(before, after, (_, now, _) => {
-    now.stage is not :finished or after.signs.get(now.sign_id)?.lines == now.wanted
+    now.stage is not :finished or after.all_signs().get(now.sign_id)?.lines == now.wanted
   })
 
   kept_recorded = tx.keeps_rule("finishing puts the new wording on the sign", is_recorded)
   proved require kept_recorded
 
-  none_left_open = after.signs.all_changes(before.signs, (id, was, now) => {
+  none_left_open = after.all_signs().all_changes(before.all_signs(), (id, was, now) => {
     not is_reworded(was, now) or after.alterations.count_by(it => it.open, id) == 0
   })
 
@@ -145,7 +146,7 @@ pub fn check_signs(before: State, after: State, edit tx: Tx) {
     tx.keeps_rule("a change of wording leaves no alteration open", none_left_open)
   proved require kept_none_left_open
 
-  is_on_record = after.signs.all_changes(before.signs, (id, _, now) => {
+  is_on_record = after.all_signs().all_changes(before.all_signs(), (id, _, now) => {
     now is not none or after.alterations.count_by(it => it.sign, id) == 0
   })
 

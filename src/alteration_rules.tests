@@ -147,7 +147,7 @@ test "a sign has one alteration being painted at a time" {
 
 fn finish(edit db: State, painted: Str) {
   db.alterations.put("1", Private("ama", with_step(at(:finished), "kwame")))
-  db.signs.put("sign", amas_sign(painted))
+  db.put_sign("sign", amas_sign(painted))
 }
 
 test "an alteration starts from what its customer's sign says" {
@@ -185,7 +185,7 @@ fn reword(was: Alteration, closed_as: Stage, corrected: Sign) -> Text? {
   closed = with_step(Alteration { ..was, stage: closed_as }, "kwame")
   broken_rule(shop_with(was), "kwame", db => {
     db.alterations.put("1", Private("ama", closed))
-    db.signs.put("sign", corrected)
+    db.put_sign("sign", corrected)
   })
 }
 
@@ -200,8 +200,8 @@ test "an alteration is voided just when its sign changes under it" {
 }
 
 test "a sign that has had an alteration isn't removed" {
-  expect broken_rule(shop_with_one_sign(), "kwame", db => db.signs.remove("sign")) is none
-  expect broken_rule(shop_with(at(:cancelled)), "kwame", db => db.signs.remove("sign"))
+  expect broken_rule(shop_with_one_sign(), "kwame", db => db.remove_sign("sign")) is none
+  expect broken_rule(shop_with(at(:cancelled)), "kwame", db => db.remove_sign("sign"))
     == "a sign that has had an alteration isn't removed"
 }
 
@@ -210,7 +210,7 @@ test "a change of wording leaves no alteration open" {
   var shop = shop_with(at(:painting))
   shop.alterations.insert("2", Private("ama", at(each(:requested, :quoted, :approved))))
   expect broken_rule(shop, "kwame", db => finish(edit db, "FUFU 25")) == rule
-  expect broken_rule(shop, "kwame", db => db.signs.remove("sign")) == rule
+  expect broken_rule(shop, "kwame", db => db.remove_sign("sign")) == rule
 }
 
 const history_rule = "each change adds one true step to the history"

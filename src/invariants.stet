@@ -7,12 +7,10 @@ import ./state { State }
 
 pub spec fn is_valid(db: State) -> Bool { open_ones_are_current(db) and one_painted_at_a_time(db) }
 
-pub proof fn a_new_shop_is_valid() { claim is_valid(State {}) }
-
 spec fn open_ones_are_current(db: State) -> Bool {
   every id: Text {
     if db.alterations.row(id) is some(row) {
-      is_closed_or_current(row, db.signs.row(inside(row).sign_id))
+      is_closed_or_current(row, db.all_signs().row(inside(row).sign_id))
     }
   }
 }
@@ -59,7 +57,7 @@ fn is_valid_row(db: State, id: Str) -> Bool {
 
   row = db.alterations.get(id) else return true
   saved = inside(row)
-  if not is_closed_or_current(row, db.signs.get(saved.sign_id)) { return false }
+  if not is_closed_or_current(row, db.all_signs().get(saved.sign_id)) { return false }
   if saved.stage is not :painting { return true }
   painted = db.alterations.all_with_key(it => it.painting, saved.sign_id).keys()
   prove every other_id: Text {
@@ -71,7 +69,7 @@ fn is_valid_row(db: State, id: Str) -> Bool {
 
 spec fn is_valid_at(db: State, id: Str) -> Bool {
   row = db.alterations.row(id) else return true
-  is_closed_or_current(row, db.signs.row(inside(row).sign_id)) and every other_id: Text {
+  is_closed_or_current(row, db.all_signs().row(inside(row).sign_id)) and every other_id: Text {
     other_id == id or not are_painted_together(row, db.alterations.row(other_id))
   }
 }

@@ -8,26 +8,26 @@ test "a release doesn't start if an open alteration is out of step with its sign
   var db = shop_with(at(stage))
   expect has_valid_rows(db)
 
-  db.signs.put("sign", each(amas_sign("FUFU 15"), Sign {
+  db.put_sign("sign", each(amas_sign("FUFU 15"), Sign {
     ..amas_sign("FUFU 20"),
     customer_id: "yaw",
   }))
 
   expect not has_valid_rows(db)
-  db.signs.remove("sign")
+  db.remove_sign("sign")
   expect not has_valid_rows(db)
   expect not has_valid_rows(shop_with(at(stage, "FUFU 20")))
 }
 
 test "a closed alteration may be of wording that has gone" {
   var db = shop_with(at(each(:finished, :cancelled, :voided)))
-  db.signs.put("sign", amas_sign("BANKU 9"))
+  db.put_sign("sign", amas_sign("BANKU 9"))
   expect has_valid_rows(db)
 }
 
 test "a release doesn't start if a sign has two alterations being painted" {
   var db = shop_with(at(:painting))
-  db.signs.put("twin", amas_sign("FUFU 20"))
+  db.put_sign("twin", amas_sign("FUFU 20"))
   db.alterations.put("2", Private("ama", Alteration { ..at(:painting), sign_id: "twin" }))
   expect has_valid_rows(db)
   db.alterations.put("2", Private("ama", at(:painting)))

@@ -14,6 +14,7 @@ import server/private_rows
 import server/saved_state
 import ./access
 import ./people
+import ./privacy   // so that it is proved
 import ./promises  // so that it is proved
 import ./routes
 import ./state { database }
@@ -21,6 +22,15 @@ import ./state { database }
 // Nothing else can look inside a saved alteration.
 claim never uses private_rows.read_as except [
   access.look_inside,
+  state.State.rules,
+  state.State.invariants,
+]
+
+// Nothing else can read a sign.
+claim never uses state.State.all_signs except [
+  access.signs,
+  access.find_sign,
+  access.has_a_sign,
   state.State.rules,
   state.State.invariants,
 ]

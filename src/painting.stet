@@ -23,7 +23,7 @@ export mutation finish(user: User, edit db: State, edit tx: Tx, seen: Seen<Versi
   done = found.alteration
   repainted = Sign { ..access.sign(db, user, done.sign_id), lines: done.wanted }
 
-  db.signs.put(done.sign_id, repainted)
+  db.put_sign(done.sign_id, repainted)
   steps.save(edit db, edit tx, found, :finished)
   steps.void_open(
     edit db,

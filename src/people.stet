@@ -9,6 +9,7 @@ import fields
 import server/backend { After, Staff, Tx }
 import server/members
 import server/password_reset
+import ./access
 import ./account
 import ./account { UserName }
 import ./account_mail
@@ -74,8 +75,7 @@ Invitation is backend.Change {
 
 // Removes someone who hasn't accepted, which ends their link and frees their address.
 export mutation withdraw(staff: Staff, edit db: State, edit tx: Tx, id: Text) {
-  if db.signs.count_by(it => it.customer, id) > 0
-      or db.alterations.count_by(it => it.customer, id) > 0 {
+  if access.has_a_sign(db, staff, id) or db.alterations.count_by(it => it.customer, id) > 0 {
     fail calls.invalid("They have a sign or an alteration on record, so disable them instead.")
   }
 

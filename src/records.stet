@@ -34,7 +34,7 @@ export mutation add(user: User, edit db: State, edit tx: Tx, record: SignRecord)
   added = to_sign(record)
   check_is_customer(tx, added.customer_id)
   id = tx.new_id()
-  db.signs.insert(id, added)
+  db.add_sign(id, added)
   id
 }
 
@@ -54,7 +54,7 @@ export mutation correct(
     steps.void_open(edit db, edit tx, user, id, "The sign's record was corrected.")
   }
 
-  db.signs.put(id, corrected)
+  db.put_sign(id, corrected)
   SignRecord(corrected)
 }
 
@@ -64,7 +64,7 @@ export mutation remove(user: User, edit db: State, id: Text, seen: Seen<SignReco
     fail calls.invalid("This sign has had alterations, so its record has to stay.")
   }
 
-  db.signs.remove(id)
+  db.remove_sign(id)
 }
 
 const choose_customer = "Choose one of the shop's customers."

@@ -18,13 +18,20 @@ pub type UserName = Text
 pub type State {
   // By user id. Show these to others, and not email addresses.
   pub names: store.Table<Text, UserName> = store.Table(),
-  pub signs: store.Table<Text, Sign, store.InMemory, SignIndexes> = store.Table(),  // by id
+  signs: store.Table<Text, Sign, store.InMemory, SignIndexes> = store.Table(),  // by id
   pub alterations: store.Table<Text, Private<Alteration>, store.InMemory, AlterationIndexes> =
     store.Table(),
   pub rates: Rates = pricing.first_rates,
 }
 
 pub State is store.Tables
+
+// The only way to read a sign. The claim in main.stet lists the functions that may call it.
+pub fn State.all_signs(self) -> read store.Table<Text, Sign, store.InMemory, SignIndexes> { @signs }
+
+pub fn State.add_sign(edit self, id: Str, take sign: Sign) { @signs.insert(id, sign) }
+pub fn State.put_sign(edit self, id: Str, take sign: Sign) { @signs.put(id, sign) }
+pub fn State.remove_sign(edit self, id: Str) { @signs.remove(id) }
 
 pub const database = saved_state.Database<State>.new()
 
@@ -79,3 +86,5 @@ pub State is saved_state.Stored {
     }
   }
 }
+
+pub proof fn a_new_shop_is_valid() { claim invariants.is_valid(State {}) }

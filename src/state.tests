@@ -16,7 +16,7 @@ table role_of(user_id: Str) -> Role {
 
 pub fn shop_with_one_sign() -> State {
   var db = State {}
-  db.signs.insert("sign", amas_sign("FUFU 20"))
+  db.add_sign("sign", amas_sign("FUFU 20"))
   db
 }
 
@@ -39,9 +39,9 @@ test "only a painter sets someone else's name" {
 }
 
 test "only a painter keeps the record of a sign" {
-  expect is_allowed("kwame", db => db.signs.put("sign", amas_sign("BANKU")))
-  expect not is_allowed("ama", db => db.signs.put(each("sign", "new"), amas_sign("BANKU")))
-  expect not is_allowed("ama", db => db.signs.remove("sign"))
+  expect is_allowed("kwame", db => db.put_sign("sign", amas_sign("BANKU")))
+  expect not is_allowed("ama", db => db.put_sign(each("sign", "new"), amas_sign("BANKU")))
+  expect not is_allowed("ama", db => db.remove_sign("sign"))
 }
 
 test "only an owner sets the prices" {

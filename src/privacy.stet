@@ -1,0 +1,78 @@
+// Proves that a reply gives away nothing about another customer's sign or alteration, even by how
+// it refuses. Nothing calls these functions. Each asks, then adds, changes or removes a row that
+// the user may not see, and asks again.
+import server/backend { User }
+import server/private_rows { Private }
+import ./alteration { Alteration }
+import ./alterations
+import ./quotes
+import ./records
+import ./roles { Role }
+import ./sign { Sign }
+import ./signs
+import ./state { State }
+
+type Outcome<T, E> = replied(T) | refused(E)
+
+fn outcome<T, E>(ask: fn() -> T fails E) -> Outcome<T, E> {
+  :replied(ask() catch refusal { return :refused(refusal) })
+}
+
+// Calls each query that takes the id of a sign or an alteration. Add each new one here.
+fn same_replies(user: User, one: State, other: State, id: Text) -> ProofOnly<Bool> {
+  sign = (outcome(() => signs.one(user, one, id)), outcome(() => signs.one(user, other, id)))
+  record = (outcome(() => records.get(user, one, id)), outcome(() => records.get(user, other, id)))
+  alteration =
+    (outcome(() => alterations.one(user, one, id)), outcome(() => alterations.one(user, other, id)))
+  offer = (
+    outcome(() => quotes.starting_offer(user, one, id)),
+    outcome(() => quotes.starting_offer(user, other, id)),
+  )
+  proof_only(
+    identical(sign.0, sign.1)
+      and identical(record.0, record.1)
+      and identical(alteration.0, alteration.1)
+      and identical(offer.0, offer.1)
+  )
+}
+
+pub fn hides_a_sign(
+  user: User,
+  edit db: State,
+  asked_id: Text,
+  id: Text,
+  other: Sign?,
+) -> ProofOnly<Bool> fails nothing {
+  claim result
+
+  if is_painter(user)
+      or db.all_signs().get(id)?.customer_id == user.id
+      or other?.customer_id == user.id {
+    return proof_only(true)
+  }
+
+  before = copy db
+  if other is some(sign) { db.put_sign(id, sign) } else { db.remove_sign(id) }
+  same_replies(user, before, db, asked_id)
+}
+
+pub fn hides_an_alteration(
+  user: User,
+  edit db: State,
+  asked_id: Text,
+  id: Text,
+  other: Private<Alteration>?,
+) -> ProofOnly<Bool> fails nothing {
+  claim result
+
+  if is_painter(user) or db.alterations.get(id)?.owner == user.id or other?.owner == user.id {
+    return proof_only(true)
+  }
+
+  before = copy db
+  if other is some(row) { db.alterations.put(id, row) } else { db.alterations.remove(id) }
+  same_replies(user, before, db, asked_id)
+}
+
+// This doesn't call access.is_painter, or a slip there would change the rule along with the code.
+fn is_painter(user: User) -> Bool { user.role >= Role.painter.rank() }
