@@ -69,9 +69,11 @@ fn is_valid_row(db: State, id: Str) -> Bool {
 
 spec fn is_valid_at(db: State, id: Str) -> Bool {
   row = db.alterations.row(id) else return true
-  is_closed_or_current(row, db.all_signs().row(inside(row).sign_id)) and every other_id: Text {
+  is_alone = every other_id: Text {
     other_id == id or not are_painted_together(row, db.alterations.row(other_id))
   }
+
+  is_alone and is_closed_or_current(row, db.all_signs().row(inside(row).sign_id))
 }
 
 // ## For other files' claims

@@ -1,6 +1,6 @@
-// Proves that a reply gives away nothing about another customer's sign or alteration, even by how
-// it refuses. Nothing calls these functions. Each asks, then adds, changes or removes a row that
-// the user may not see, and asks again.
+// Proves that a query for one row gives away nothing about another customer's, even by how it
+// refuses. Nothing calls these functions. Each adds, changes or removes a row that the user may not
+// see, and compares the replies from before and after.
 import server/backend { User }
 import server/private_rows { Private }
 import ./alteration { Alteration }
@@ -18,7 +18,7 @@ fn outcome<T, E>(ask: fn() -> T fails E) -> Outcome<T, E> {
   :replied(ask() catch refusal { return :refused(refusal) })
 }
 
-// Calls each query that takes the id of a sign or an alteration. Add each new one here.
+// Calls each query that returns one sign or one alteration. Add each new one here.
 fn same_replies(user: User, one: State, other: State, id: Text) -> ProofOnly<Bool> {
   sign = (outcome(() => signs.one(user, one, id)), outcome(() => signs.one(user, other, id)))
   record = (outcome(() => records.get(user, one, id)), outcome(() => records.get(user, other, id)))

@@ -1,6 +1,6 @@
-// What `State.rules` can't see: that each mutation saves what was typed or shown, and that it
-// accepts what it should. Nothing calls these functions. Each makes the calls that a page would,
-// and `stet prove` shows that it returns true for any user and any data.
+// What `State.rules` can't see: that a mutation which succeeds saves what was typed or shown.
+// Nothing calls these functions. Each makes the calls that a page would, and `stet prove` shows
+// that it returns true for any user and any data.
 import calls { Seen }
 import server/backend { Tx, User }
 import ../share/price_rule { cost_of_sign }
@@ -8,7 +8,6 @@ import ../share/pricing { Rates }
 import ../share/wording { Line, LineText, tidy }
 import ./alteration { Alteration, inside }
 import ./alterations
-import ./painting
 import ./quotes { Offer }
 import ./requests { Request }
 import ./state { State }
