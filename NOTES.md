@@ -7,6 +7,7 @@ The brief leaves these open. Each says what the app does today.
 - **What does "by the letter" count?** There's one rate for each new letter, and one for each old letter that's painted out, so that clearing a line isn't free. A patch counts its whole word, even if one digit differs. Spaces take room, and cost nothing.
 - **Is a request that has no quote yet voided too?** Yes, and so is an approved quote. Either would put the old words back if it were painted. "Ask again" carries its changes over to the new wording.
 - **Can a painter approve for a customer who is at the counter?** No. The customer signs in and approves, so each needs an email address.
+- **May a customer know how busy the shop is?** Alterations are numbered across the whole shop, as in a receipt book. So a customer can tell from their own numbers how many others there have been, though not whose or what.
 
 ## Rules that always hold
 Who may see and do what:
@@ -21,12 +22,13 @@ The wording:
 - A line that doesn't change is never charged for, and a patch never costs more than repainting its line.
 
 An alteration:
-- Only a painter sends a quote, and no quote comes to less than nothing.
+- Only a painter sends a quote. It's sent at the shop's rates, and never comes to less than nothing.
 - Only the customer approves, and they approve just the spelling and the price that they were shown.
 - Work never begins without that approval. A change to the spelling or the price takes the approval away.
-- A sign has only one alteration being painted at a time.
+- A sign has only one alteration being painted at a time. That work can only be finished or put back, and no other work can be finished.
 - Finishing puts exactly the approved wording on the sign, and voids the sign's other open alterations.
-- No open alteration is based on wording that the sign no longer has.
+- No open alteration is based on wording that the sign no longer has, and none is voided unless its sign changes.
+- Every change to an alteration adds one true step to its history, and no step is ever edited.
 - An alteration that's finished, cancelled or void never changes again, and none is ever deleted.
 
 ## Other rules

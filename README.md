@@ -7,28 +7,52 @@ The alterations desk of a Ghanaian sign shop. A shopkeeper types their new numbe
 Open http://127.0.0.1:8081 and sign in as that owner. Invite a customer under People, and record their sign. `stet run` prints the mail that it would send, and needs Node 22.15 or later. Anyone can also join as a customer. Owners give out roles, and can demote or disable each other.
 
 ## What's proved
-`stet prove` shows these for every mutation. The server also checks them at each change.
+### Of every mutation
+`stet prove` shows these for every mutation, including any that's added later. The server also checks them at each change.
 - Only a painter records a sign, quotes or paints, and only an owner sets the prices.
-- Nothing is painted until its own customer has approved it, and the wording and the quote can't change while that approval stands.
-- A quote isn't below zero, and has work for just the lines that change. That it repaints a patchable line only when the painter asks is only tested.
-- An alteration starts from what its sign says, and a sign has only one being painted at a time.
+- Only its customer or a painter changes an alteration, and only the customer corrects it.
+- Nothing is painted until its own customer has approved it, and the wording and the quote can't change while that approval stands. Only a correction or a new quote ever changes them.
+- Each change to an alteration adds one step to its history, with the true stage, person, time and total. Earlier steps never change.
+- An alteration starts from what its sign says, and its new wording has just that sign's lines and their room. A line's type checks that its text fits that room, whenever one is made.
+- A quote is sent at the shop's rates, has work for just the lines that change, gives a reason for any other amount, and isn't below zero.
+- A sign has only one alteration being painted at a time. That work can only be finished or put back, and no other work can be finished.
 - Finishing puts the approved wording on the sign.
-- A closed alteration never changes, and none is deleted.
+- When a sign's lines or its customer change, its other open alterations are voided. Nothing is voided otherwise.
+- A closed alteration never changes. No alteration is deleted, and nor is a sign that has had one.
 
-That a change of wording leaves no alteration open is checked on every call, by counting them after they're voided.
+Some of those proofs rest on two facts about all the saved rows: each open alteration is a change to what its customer's sign says now, and no sign has two being painted. Every mutation is proved to keep them true, except that a shop's very first request is checked as it's saved. A new release checks them on the rows that it starts with, and doesn't start if they're false.
 
-`stet prove` also shows that a line can be patched just when no new word is longer than the one that it covers, that the patches are for just the words that differ, that a patch never costs more than a repaint, and that an unchanged line costs nothing. The one function by which a query can read an alteration opens it only for its customer or a painter.
+### Of today's routes
+These are proved of the routes that exist, so a new route would need proofs of its own.
+- An approval is of the spelling and the quote that the customer's page was sent, however old that page is. The proof takes it that an alteration which has changed since then has more steps, which follows from the rule about the history.
+- A request, a correction and a quote each save the lines that were typed, once they've been tidied.
+- A quote comes to exactly the price in share/price_rule.stet, at the rates that the painter saw, plus their adjustment.
+- The check that each step of an alteration begins with lets through just the people and the stages that NOTES.md gives.
+
+### Of who sees what
+- A route can only read a sign or an alteration through a function in src/access.stet, and those give one only to its customer or a painter. That covers any route that's added later, but not new code in src/state.stet, or a copy that a route has saved elsewhere.
+- The four queries for one sign or one alteration give a customer the same reply, or the same refusal, whether or not another customer's row exists, and whatever it holds.
+
+This doesn't hide everything. Any route could count the rows, and an alteration's number shows how many the shop has had.
+
+### Of the wording
+- A line can be patched just when no new word is longer than the one that it covers, and the patches are for just the words that differ. A line that could be patched is repainted just when the painter asks.
+- A patch never costs more than a repaint, and an unchanged line costs nothing.
+- A line is found too long just when its tidied text has more characters than its room, or over 600 bytes.
+
+The proofs take on trust the library code that stores the rows and says who is calling.
 
 ## What's only tested
-- Counting characters, splitting words and tidying text, which those proofs rely on, and the exact prices.
-- That text which doesn't fit is refused. A line's type also checks that it fits, whenever one is made.
-- That what should be allowed is allowed, and that a decision from an out-of-date screen is refused.
+- Counting characters, splitting words and tidying text, which the proofs rely on, and writing out an amount.
+- That what should be allowed succeeds, and that lists leave nothing out. src/model.tests compares the server with a plain model of the shop, on generated days.
+- That lists, and mutations' refusals, give away nothing about another customer, and that only painters see email addresses.
+- That an out-of-date screen is refused, for any step but an approval.
+- Who may invite people or give out roles, that a sign is recorded only for a customer, and the limits on lines, open alterations and corrections.
 - That a half-typed form follows a change to the wording. All that's proved is that the function which merges them takes each line whole, from one or the other.
-- That no route shows or changes another customer's data.
 - Races, lost replies, crashes, the emails, and what the screens show.
 
 ## Reading the code
-share/ compares and prices wording, for both the page and the server. In src/, state.stet and alteration_rules.stet have the rules, access.stet says who may do what, and requests, quotes and painting.stet take an alteration through its steps. site/src/ has the screens.
+share/ compares and prices wording, for both the page and the server. In src/, state.stet, alteration_rules.stet and invariants.stet have the rules, access.stet says who may do what, and requests, quotes and painting.stet take an alteration through its steps. promises.stet and privacy.stet are only proofs. site/src/ has the screens.
 
 Two of Stet's page parts might have fitted, and were left. extra/diff_view makes its own comparison, where the marks here have to be the patches that are charged for. extra/sortable isn't needed, since a sign's lines can't move.
 
