@@ -123,3 +123,19 @@ test "a painter takes down a request, adjusts its quote, and can reopen it as it
     expect again.is_checked("Repaint instead, on line 3") and again.texts(css(".amount")) == amounts
   })
 }
+
+test "a reason that's too long is refused at its field, and the price stays in view"
+    with test_tabs {
+  play(() => {
+    shop = open_shop()
+    tab = shop.kwame.open_tab("/alterations/{shop.ask(new_number)}/quote")
+    tab.type("Extra or discount (GH₵)", "35")
+    tab.type(
+      "What it's for",
+      "Two trotro fares to Kaneshie and back, and the hire of a long ladder for the whole day",
+    )
+    expect tab.texts(css(".amount")) == ["GH₵ 20.00", "GH₵ 35.00", "GH₵ 55.00"]
+    tab.click("Send the quote")
+    expect tab.is_visible("Keep the reason to 80 characters.")
+  })
+}
