@@ -93,7 +93,7 @@ view OfferFields(edit offer: Draft<Offer>, shown: ShownAlteration, rates: Rates)
       total_label="Total"
       repainted={@repainted}
       adjustment={@offer.adjustment.value() else 0}
-      reason={@offer.reason.text()}
+      reason={@offer.reason.value() else ""}
     />
   </div>
 }

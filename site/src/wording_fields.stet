@@ -2,7 +2,7 @@
 import editing { Draft }
 import ../../share/compare { Work }
 import ../../share/paint { Paint }
-import ../../share/pricing { Adjustment, Quote, Rates }
+import ../../share/pricing { Adjustment, Quote, Rates, Reason }
 import ../../share/wording { Line, LineText, fitted, tidy, width }
 import ./bill { Bill }
 import ./board { Board }
@@ -75,7 +75,7 @@ pub view Preview(
   total_label: Str,
   repainted: [Int] = [],
   adjustment: Adjustment = 0,
-  reason: Str = "",
+  reason: Reason = "",
 ) {
   live fitting = List.filled_by(current.size, i => fitted(try typed.get(i), current[i].room))
   live drawn = List.filled_by(current.size, i => copy (@fitting[i] else current[i]))
