@@ -42,3 +42,31 @@ test "a new number whose line has moved is quoted, and isn't put on another line
     }
   })
 }
+
+type Position = Int where 0 <= it < 3
+type Changed = List<Position> where 1 <= it.size <= 3
+
+// Each line of the corrected record is one of the old ones, or else a new one.
+type Record = List<Position?> where 1 <= it.size <= 4
+
+test "however a record is corrected, no change is lost and no old word comes back" (
+  changed: Changed,
+  record: Record,
+) {
+  set_time_limit(120s)
+  wanted = List.filled_by(3, i => if changed.has(i) { Text("NEW {i}") } else { old_wording[i] })
+  now = record.map(kept => if kept is some(i) { old_wording[i] } else { Text("OPEN DAILY") })
+  play(() => {
+    for tab in after_correction(open_shop(), wanted, now) {
+      fields = List.filled_by(now.size, i => tab.value("Line {i + 1}"))
+      quoted = tab.texts(css(".left-over")).join(" ")
+      for i in changed {
+        expect (fields.get(i) == wanted[i]) != quoted.contains(wanted[i])
+      }
+
+      for i, field in fields {
+        expect field == now[i] or (changed.has(i) and field == wanted[i])
+      }
+    }
+  })
+}
