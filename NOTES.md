@@ -38,7 +38,7 @@ An alteration:
 - A word is measured as it reads today. The gap that a shorter patch left isn't remembered.
 - When quoting, a painter may fix the wording, repaint a line that could be patched, and add or take off an amount, for which they give a reason.
 - A quote keeps the prices that it was sent with, and doesn't expire. A new shop charges GH₵ 4.00 to paint a letter and GH₵ 1.00 to paint one out.
-- If the wording changes under a request, a correction or a quote that's being typed, or before "Ask again", each line keeps whichever change it had. If both changed a line, it stays as it was typed, and the form points it out.
+- If the wording changes under a request, a correction or a quote that's being typed, or before "Ask again", each line keeps whichever change it had. If both changed a line, it stays as it was typed, and the form points it out. If the sign has gained or lost a line, a change stays only on a line that still reads as it did, and the form quotes any other.
 - Either side can cancel until painting begins. A painter who began by mistake can put the job back.
 - Correcting a sign's recorded lines, or moving it to another customer, voids its open alterations, and is refused while it's being painted. Earlier alterations stay with the customer that they were for.
 - A sign can only be recorded for a customer. One who later becomes a painter keeps their signs, and still approves those quotes.

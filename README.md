@@ -48,7 +48,7 @@ The proofs take on trust the library code that stores the rows and says who is c
 - That lists, and mutations' refusals, give away nothing about another customer, and that only painters see email addresses.
 - That an out-of-date screen is refused, for any step but an approval.
 - Who may invite people or give out roles, that a sign is recorded only for a customer, and the limits on lines, open alterations and corrections.
-- That a half-typed form follows a change to the wording. All that's proved is that the function which merges them takes each line whole, from one or the other.
+- That a half-typed form follows a change to the wording. All that's proved is of the functions which merge them: each line is taken whole, one that the person left alone gets the new wording, and each change is either kept or listed as left over.
 - Races, lost replies, crashes, the emails, and what the screens show.
 
 ## Reading the code

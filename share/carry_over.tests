@@ -15,8 +15,9 @@ test "where the two clash, the request is kept" {
   expect onto(["FUFU 9"], ["FUFU 12"], [each("FUFU 10", "HOT FUFU 9")]) == ["FUFU 12"]
 }
 
-test "nothing is carried onto a sign with another number of lines" {
+test "a change whose line may have moved is left over" {
   expect onto(["FUFU 9"], ["FUFU 12"], ["AMA", "FUFU 9"]) == ["AMA", "FUFU 9"]
+  expect left_over(["FUFU 9"], ["FUFU 12"], ["AMA", "FUFU 9"]) == ["FUFU 12"]
 }
 
 test "a new price isn't carried onto another dish" {

@@ -3,8 +3,10 @@ import editing { Draft }
 import ../../share/carry_over
 import ../../share/wording { Line, LineText }
 
-// `clashes` has the positions of the lines that the person should look at again.
-pub data Carried { lines: List<LineText>, clashes: List<Int> = [] }
+pub data Carried { lines: List<LineText>, doubts: Doubts = Doubts {} }
+
+// What the person should look at again. `clashes` has positions, and `left_over` has their words.
+pub data Doubts { clashes: List<Int> = [], left_over: List<Text> = [] }
 
 pub fn as_typed(lines: [Line]) -> List<LineText> { lines.map(line => line.text) }
 pub fn texts(lines: [Line]) -> List<Text> { lines.map(line => Text(line.text)) }
@@ -13,15 +15,18 @@ pub fn carried(was: [Line], wanted: [Text], now: [Line]) -> Carried {
   suggested = carry_over.onto(texts(was), wanted, texts(now))
   Carried {
     lines: List.filled_by(now.size, i => LineText.of(suggested[i]) else now[i].text),
-    clashes: carry_over.clashes(texts(was), wanted, texts(now)),
+    doubts: Doubts {
+      clashes: carry_over.clashes(texts(was), wanted, texts(now)),
+      left_over: carry_over.left_over(texts(was), wanted, texts(now)),
+    },
   }
 }
 
 // Carries what has been typed over to `base` whenever that changes. A draft would follow its own
 // value, but treats a list as one part. So make the draft from lines that stay still.
-pub view FollowWording(base: [Line], edit typed: Draft<List<LineText>>, first_clashes: [Int] = []) {
+pub view FollowWording(base: [Line], edit typed: Draft<List<LineText>>, first_doubts: Doubts = Doubts {}) {
   var typed_over: List<Line> = base
-  var clashes: List<Int> = first_clashes
+  var doubts = first_doubts
 
   task follow {
     restart on base
@@ -29,14 +34,25 @@ pub view FollowWording(base: [Line], edit typed: Draft<List<LineText>>, first_cl
     if @typed_over == base { return }
     moved = carried(@typed_over, @typed.map(line => Text(line.text())), base)
     @typed.set(moved.lines)
-    @clashes.extend(moved.clashes)
+    @doubts.clashes.extend(moved.doubts.clashes)
+    @doubts.left_over.extend(moved.doubts.left_over)
     @typed_over = base
   }
 
   for i, line in base key i {
-    if not @clashes.has(i) { continue }
+    if not @doubts.clashes.has(i) { continue }
     <p class="alert warning clash" role="status">
       "Line {i + 1} has been changed to “{line.text}” meanwhile. Check that yours is still right."
+    </p>
+  }
+  for i, line in @doubts.left_over key i {
+    <p class="alert warning left-over" role="status">
+      "The sign's lines have changed. "
+      if line.is_blank() {
+        "You had cleared a line, so clear that again."
+      } else {
+        "You had “{line}”, so type that where it belongs."
+      }
     </p>
   }
 }

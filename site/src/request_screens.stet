@@ -58,7 +58,7 @@ view AskForm(sign: ShownSign, start: Carried, rates: Rates, is_painter: Bool) {
       router.push(if is_painter { "/alterations/{added}/quote" } else { "/alterations/{added}" })
     }
   >
-    <FollowWording base={sign.lines} typed={edit @draft.lines} first_clashes={start.clashes}/>
+    <FollowWording base={sign.lines} typed={edit @draft.lines} first_doubts={start.doubts}/>
     <RequestFields request={edit @draft} paint={sign.paint} current={sign.lines} rates={rates}/>
     <footer>
       <button class="primary">
