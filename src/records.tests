@@ -128,3 +128,18 @@ test "a painter corrects a record, and then removes it" with test_tabs {
     expect tab.is_visible("No signs are on record yet.")
   })
 }
+
+test "a corrected name, place and colours reach the desk and the work sheet" with test_tabs {
+  play(() => {
+    shop = open_shop()
+    (id, first) = (shop.approved(new_number), chop_bar(shop.ama_id))
+    moved = SignRecord { ..first, name: "Kiosk", place: "Madina", paint: :blue }
+    _ = shop.kwame.send(Server.records.correct(shop.sign_id, Edit.of(first, moved)))
+
+    tab = shop.kwame.open_tab("/alterations/{id}")
+    expect tab.texts(css("h1 + p")) == ["Kiosk · ama · Madina"]
+    expect tab.count(css(".board.paint-blue")) == 2
+    tab.click("Desk")
+    expect tab.texts(css(".ticket > span")) == ["Kiosk · ama"]
+  })
+}
