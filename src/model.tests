@@ -2,6 +2,7 @@
 // would pass a server that refused too much or left a row out of a list, and this wouldn't.
 import calls { Edit, ExportCall, Seen }
 import server/scenarios { TestClient, kill, start }
+import ../share/paint { Paint }
 import ../share/pricing { Cedis, Rates }
 import ../share/stage { Stage }
 import ./access { Action }
@@ -22,6 +23,14 @@ type Person = ama | yaw | kwame
 type Board = chop_bar | kiosk
 type Wording = first | number | price
 
+// What a sign's record says, apart from its wording.
+table Details | title: Str | place: Str        | paint: Paint {
+  market      | "Chop bar" | "Kaneshie Market" | :yellow
+  renamed     | "Kiosk"    | "Kaneshie Market" | :yellow
+  moved       | "Chop bar" | "Madina"          | :yellow
+  blue        | "Chop bar" | "Kaneshie Market" | :blue
+}
+
 // Which alteration a move is about, counting back from the newest.
 type Pick = newest | second | third
 
@@ -30,6 +39,7 @@ type Move =
   | go_on(pick: Pick)  // The right person takes the next step.
   | attempt(by: Person, pick: Pick, action: Action, to: Wording, is_stale: Bool)
   | correct_record(board: Board, says: Wording, is_yaws: Bool)
+  | correct_details(board: Board, to: Details)
   | raise_prices
   | restart
 
@@ -52,13 +62,14 @@ table letters(from: Wording, to: Wording) -> (Int, Int) {
   _       | _       => (0, 0)
 }
 
-data ModelSign { id: Text, customer: Person, says: Wording = :first }
+data ModelSign { id: Text, customer: Person, says: Wording = :first, details: Details = :market }
 
 data Job {
   id: Text,
   board: Board,
   customer: Person,
   to: Wording,
+  asked_under: Details,
   stage: Stage = :requested,
   total: Cedis? = none,
   steps: Int = 1,
@@ -84,6 +95,8 @@ fn Day.client(self, person: Person) -> TestClient { @people[Int(person)].0 }
 
 fn Day.record(self, sign: ModelSign) -> SignRecord {
   var record = chop_bar(@people[Int(sign.customer)].1)
+  (record.name, record.place) = (sign.details.title, sign.details.place)
+  record.paint = sign.details.paint
   for i, line in lines_of(sign.says) { record.lines[i].text = line }
   record
 }
@@ -109,7 +122,8 @@ fn Day.ask(edit self, by: Person, board: Board, to: Wording) {
   call = Server.requests.ask(sign.id, seen, request_for(lines_of(to)))
   open = @jobs.count(job => job.board == board and job.is_open())
   if (by == sign.customer or by is :kwame) and to != sign.says and open < 5 {
-    @jobs.push(Job { id: @client(by).send(call), board, customer: sign.customer, to })
+    id = @client(by).send(call)
+    @jobs.push(Job { id, board, customer: sign.customer, to, asked_under: sign.details })
   } else {
     @expect_reply(by, call, false)
   }
@@ -188,6 +202,17 @@ fn Day.correct_record(edit self, board: Board, says: Wording, customer: Person) 
   }
 }
 
+fn Day.correct_details(edit self, board: Board, details: Details) {
+  was = copy @signs[Int(board)]
+  now = ModelSign { ..was, details }
+  _ = @client(:kwame).send(Server.records.correct(was.id, Edit.of(@record(was), @record(now))))
+  @signs[Int(board)] = now
+}
+
+fn Day.details_of(self, job: Job) -> Details {
+  if job.is_open() { @signs[Int(job.board)].details } else { job.asked_under }
+}
+
 fn Day.position(self, pick: Pick) -> Int? {
   if Int(pick) < @jobs.size { @jobs.size - 1 - Int(pick) } else { none }
 }
@@ -201,6 +226,7 @@ fn Day.make(edit self, move: Move) {
     }
     :correct_record(board, says, is_yaws) =>
       @correct_record(board, says, if is_yaws { :yaw } else { :ama })
+    :correct_details(board, to) => @correct_details(board, to)
     :raise_prices => {
       dearer = Rates { paint: @rates.paint + 1.50, cover: @rates.cover + 0.25 }
       _ = @owner.send(Server.prices.set_rates(Edit.of(@rates, dearer)))
@@ -221,10 +247,20 @@ fn Day.expect_same_as_server(self, person: Person) {
     == own_signs.map(sign => (copy sign.id, lines_of(sign.says)))
 
   own_jobs = @jobs.filter(job => person is :kwame or job.customer == person).reversed()
-  expect client.send(Server.alterations.list()).map(row => (copy row.id, row.stage, row.total))
-    == own_jobs.map(job => (copy job.id, job.stage, job.total))
+  listed = client.send(Server.alterations.list())
+  expect listed.map(row => (copy row.id, row.stage, row.total, copy row.sign))
+    == own_jobs.map(job => (copy job.id, job.stage, job.total, Text(@details_of(job).title)))
   expect client.send(Server.alterations.open()).map(row => copy row.id)
     == own_jobs.filter(job => job.is_open()).map(job => copy job.id)
+}
+
+fn Day.expect_work_sheets(self) {
+  for job in @jobs {
+    (shown, details) = (@client(:kwame).send(Server.alterations.one(job.id)), @details_of(job))
+    expect shown.basis.name == details.title and shown.basis.place == details.place
+    expect shown.basis.paint == details.paint
+    expect shown.wanted.map(line => Text(line.text)) == lines_of(job.to)
+  }
 }
 
 fn play_day(moves: [Move]) -> List<Stage> {
@@ -243,6 +279,7 @@ fn play_day(moves: [Move]) -> List<Stage> {
     for move in moves {
       day.make(move)
       for person in Person.all { day.expect_same_as_server(person) }
+      day.expect_work_sheets()
     }
 
     stages = day.jobs.map(job => job.stage)
@@ -267,6 +304,7 @@ test "the server agrees with a plain model of the shop" (afternoon: Afternoon) w
 
 test "the model reaches every stage" with scenarios {
   afternoon: List<Move> = [
+    :correct_details(:chop_bar, :moved),
     :go_on(:second),
     :go_on(:third),
     :attempt(:yaw, :newest, :cancel, :first, false),
@@ -278,6 +316,7 @@ test "the model reaches every stage" with scenarios {
     :ask(:yaw, :kiosk, :number),
     :go_on(:newest),
     :correct_record(:kiosk, :first, false),
+    :correct_details(:kiosk, :renamed),
   ]
 
   expect play_day(morning + afternoon) == [:finished, :voided, :cancelled, :requested, :voided]
