@@ -6,7 +6,7 @@ import ../share/stage { Stage }
 import ../share/wording { Line }
 import ./access { Action, Found }
 import ./account
-import ./alteration { Basis, Step }
+import ./alteration { Alteration, Basis, Step }
 import ./state { State }
 import ./steps { Version }
 
@@ -35,13 +35,20 @@ export query one(user: User, db: State, id: Text) -> ShownAlteration {
     sign_id: saved.sign_id,
     can_see_sign: access.find_sign(db, user, saved.sign_id) is not none,
     customer: account.name_of(db, found.customer_id),
-    basis: saved.basis,
+    basis: shown_basis(db, user, saved),
     wanted: saved.wanted,
     stage: saved.stage,
     quote: saved.quote,
     history: saved.history.map(step => shown_step(db, step)),
     actions: Action.all.filter(action => access.refusal(user, found, action) is none),
   }
+}
+
+// Correcting a sign's name, place or colours voids nothing, so open work has to go by the record.
+fn shown_basis(db: State, user: User, saved: Alteration) -> Basis {
+  if not saved.stage.is_open() { return saved.basis }
+  sign = access.find_sign(db, user, saved.sign_id) else panic("open work is on its customer's sign")
+  Basis { ..saved.basis, name: sign.name, place: sign.place, paint: sign.paint }
 }
 
 fn shown_step(db: State, step: Step) -> ShownStep {
@@ -64,29 +71,29 @@ pub data Summary {
 pub Summary is fields.Fields
 
 export query list(user: User, db: State) -> List<Summary> {
-  summaries(db, access.alterations(db, user))
+  summaries(db, user, access.alterations(db, user))
 }
 
 export query open(user: User, db: State) -> List<Summary> {
-  summaries(db, access.open_alterations(db, user))
+  summaries(db, user, access.open_alterations(db, user))
 }
 
 export query of_sign(user: User, db: State, sign_id: Text) -> List<Summary> {
-  summaries(db, access.alterations_of_sign(db, user, sign_id))
+  summaries(db, user, access.alterations_of_sign(db, user, sign_id))
 }
 
 // The newest comes first.
-fn summaries(db: State, all_found: [Found]) -> List<Summary> {
-  all_found.map(found => summary(db, found)).sorted_by(row => -row.number)
+fn summaries(db: State, user: User, all_found: [Found]) -> List<Summary> {
+  all_found.map(found => summary(db, user, found)).sorted_by(row => -row.number)
 }
 
-fn summary(db: State, found: Found) -> Summary {
+fn summary(db: State, user: User, found: Found) -> Summary {
   saved = found.alteration
   latest = saved.history.last() else panic("asking is the first step")
   Summary {
     id: found.id,
     number: saved.number,
-    sign: saved.basis.name,
+    sign: shown_basis(db, user, saved).name,
     customer: account.name_of(db, found.customer_id),
     new_wording: changed_lines(saved.basis.lines, saved.wanted).join(" / "),
     stage: saved.stage,

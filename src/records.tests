@@ -139,7 +139,7 @@ test "a corrected name, place and colours reach the desk and the work sheet" wit
     tab = shop.kwame.open_tab("/alterations/{id}")
     expect tab.texts(css("h1 + p")) == ["Kiosk · ama · Madina"]
     expect tab.count(css(".board.paint-blue")) == 2
-    tab.click("Desk")
+    tab.visit("/")
     expect tab.texts(css(".ticket > span")) == ["Kiosk · ama"]
   })
 }
