@@ -63,8 +63,9 @@ pub view Shell(children: view()) in Layout {
 
 view NavLink(section: Str, children: view()) {
   live is_current = (router.segments().first() else "") == section
+  live address: Href = if section.is_empty() { "/" } else { "/{section}" }  // No hole may be empty.
 
-  <a href="/{section}" aria-current={if @is_current { "page" }}>
+  <a href={@address} aria-current={if @is_current { "page" }}>
     children()
   </a>
 }
