@@ -1,4 +1,4 @@
-import test_tabs { css }
+import test_tabs { BrowserTab, css }
 import server/scenarios
 import ./alterations
 import ./main { play }
@@ -141,5 +141,27 @@ test "a corrected name, place and colours reach the desk and the work sheet" wit
     expect tab.count(css(".board.paint-blue")) == 2
     tab.visit("/")
     expect tab.texts(css(".ticket > span")) == ["Kiosk · ama"]
+  })
+}
+
+// Kwame has been warned that the record changed while he was correcting it, and saves anyway.
+fn insist_on_saving(tab: BrowserTab) {
+  tab.click("Save the sign")
+  if tab.is_visible("Keep mine") { tab.click("Keep mine") }
+  tab.click("Save the sign")
+  expect tab.is_visible("Change the wording")
+}
+
+test "correcting one line's room doesn't put back the number that was just painted out"
+    with test_tabs {
+  play(() => {
+    shop = open_shop()
+    tab = shop.kwame.open_tab("/signs/{shop.sign_id}/record")
+    tab.type("Room on line 1", "18")
+    _ = shop.finished(new_number)
+    scenarios.wait(15s)
+
+    insist_on_saving(tab)
+    expect shop.sign_says() == new_number and tab.is_visible("Line 1 uses 12 of 18 characters")
   })
 }
