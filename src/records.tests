@@ -3,7 +3,7 @@ import server/scenarios
 import ./alterations
 import ./main { play }
 import ./people { invited }
-import ./shop { chop_bar, new_number, open_shop }
+import ./shop { chop_bar, new_number, new_price, open_shop }
 import ./signs
 
 with scenarios
@@ -163,5 +163,42 @@ test "correcting one line's room doesn't put back the number that was just paint
 
     insist_on_saving(tab)
     expect shop.sign_says() == new_number and tab.is_visible("Line 1 uses 12 of 18 characters")
+  })
+}
+
+type Correction = text(line: Int) | room(line: Int) | added_line | removed_line
+
+test "a correction of a record changes only what the painter touched" with test_tabs {
+  set_time_limit(120s)
+  correction: Correction =
+    each(:text(0), :text(1), :text(2), :room(0), :room(1), :room(2), :added_line, :removed_line)
+  painted = each(new_price, new_number)
+  play(() => {
+    shop = open_shop()
+    tab = shop.kwame.open_tab("/signs/{shop.sign_id}/record")
+    var expected = List.filled_by(3, i => Line { text: painted[i], room: [16, 12, 20][i] })
+    match correction {
+      :text(i) => {
+        tab.type("Line {i + 1}", "MOMO")
+        expected[i] = Line { ..expected[i], text: "MOMO" }
+      }
+      :room(i) => {
+        tab.type("Room on line {i + 1}", "30")
+        expected[i] = Line { ..expected[i], room: 30 }
+      }
+      :added_line => {
+        tab.click("Add a line")
+        expected.push(Line { text: "", room: 20 })
+      }
+      :removed_line => {
+        tab.click("Remove the last line")
+        expected.truncate(2)
+      }
+    }
+
+    _ = shop.finished(painted)
+    scenarios.wait(15s)
+    insist_on_saving(tab)
+    expect shop.kwame.send(Server.signs.one(shop.sign_id)).lines == expected
   })
 }
