@@ -41,6 +41,7 @@ An alteration:
 - If the wording changes under a request, a correction or a quote that's being typed, or before "Ask again", each line keeps whichever change it had. If both changed a line, it stays as it was typed, and the form points it out. If the sign has gained or lost a line, a change stays only on a line that still reads as it did, and the form quotes any other.
 - Either side can cancel until painting begins. A painter who began by mistake can put the job back.
 - Correcting a sign's recorded lines, or moving it to another customer, voids its open alterations, and is refused while it's being painted. Earlier alterations stay with the customer that they were for.
+- If a sign changes while its record is being corrected, the form takes in that change, and asks only about a field that both have changed.
 - Correcting a sign's name, place or colours voids nothing, and shows on its open alterations. A closed one shows the sign as it was when the change was asked for.
 - A sign can only be recorded for a customer. One who later becomes a painter keeps their signs, and still approves those quotes.
 - A sign can be removed only if it has never had an alteration, and an invitation only if its customer has no sign or alteration.

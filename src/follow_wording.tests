@@ -16,7 +16,8 @@ fn after_correction(shop: Shop, wanted: [Text], now: [Text]) -> List<BrowserTab>
   for i, line in wanted { typing.type("Line {i + 1}", line) }
 
   was = chop_bar(shop.ama_id)
-  corrected = SignRecord { ..was, lines: now.map(text => LineEntry { text }) }
+  lines = List.filled_by(now.size, i => LineEntry { id: i, text: now[i] })
+  corrected = SignRecord { ..was, lines }
   _ = shop.kwame.send(Server.records.correct(shop.sign_id, Edit.of(was, corrected)))
   wait(15s)
   [typing, shop.ama.open_tab("/signs/{shop.sign_id}/alter/{earlier}", browser: "phone")]

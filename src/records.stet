@@ -9,19 +9,21 @@ import ./sign { Place, Sign, SignName }
 import ./state { State }
 import ./steps
 
-pub data LineEntry { text: LineText = "", room: Room = 20 }
+// `id` isn't saved. It lets the form take in a change to one line while another is being corrected.
+pub data LineEntry { key id: Int, text: LineText = "", room: Room = 20 }
 
 pub data SignRecord {
   customer_id: Text?,
   name: SignName,
   place: Place = "",
   paint: Paint = :yellow,
-  lines: List<LineEntry> = [LineEntry {}, LineEntry {}, LineEntry {}],
+  lines: List<LineEntry> = [LineEntry { id: 0 }, LineEntry { id: 1 }, LineEntry { id: 2 }],
 }
 
 fn SignRecord.new(saved: Sign) -> SignRecord {
   Sign { customer_id, name, place, paint, lines } = saved
-  entries = lines.map(line => LineEntry { text: line.text, room: line.room })
+  entries =
+    List.filled_by(lines.size, i => LineEntry { id: i, text: lines[i].text, room: lines[i].room })
   SignRecord { customer_id, name, place, paint, lines: entries }
 }
 
@@ -87,7 +89,7 @@ fn to_lines(entries: [LineEntry]) -> List<Line> {
 
   var lines = List<Line>()
   for i, entry in entries {
-    LineEntry { text, room } = entry
+    LineEntry { id: _, text, room } = entry
     line = wording.fitted(text, room)
       else fail calls.invalid(wording.why_it_does_not_fit(i, text, room), field: "lines[{i}].text")
     lines.push(line)

@@ -21,9 +21,9 @@ pub fn chop_bar(customer_id: Str) -> SignRecord {
     name: "Chop bar",
     place: "Kaneshie Market",
     lines: [
-      LineEntry { text: "AMA CHOP BAR", room: 16 },
-      LineEntry { text: "FUFU GH₵9", room: 12 },
-      LineEntry { text: "CALL 024 555 0192", room: 20 },
+      LineEntry { id: 0, text: "AMA CHOP BAR", room: 16 },
+      LineEntry { id: 1, text: "FUFU GH₵9", room: 12 },
+      LineEntry { id: 2, text: "CALL 024 555 0192", room: 20 },
     ],
   }
 }

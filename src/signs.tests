@@ -17,7 +17,12 @@ test "someone who has just joined is told how a sign gets here" with scenarios, 
 test "a painter finds a sign by a painted word, or by its customer" with scenarios, test_tabs {
   play(() => {
     (shop, (_, yaw_id)) = (open_shop(), invited("yaw"))
-    barber = SignRecord { customer_id: yaw_id, name: "Barber", lines: [LineEntry { text: "CUTS" }] }
+    barber = SignRecord {
+      customer_id: yaw_id,
+      name: "Barber",
+      lines: [LineEntry { id: 0, text: "CUTS" }],
+    }
+
     _ = shop.kwame.send(Server.records.add(barber))
     tab = shop.kwame.open_tab("/signs")
     names = css(".sign-card strong")
@@ -34,7 +39,7 @@ test "a painter finds a sign by a painted word, or by its customer" with scenari
 test "a sign is drawn in its own colours, and measured in characters" with scenarios, test_tabs {
   play(() => {
     shop = open_shop()
-    lines: List<LineEntry> = [LineEntry { text: "NYAME YƐ", room: 10 }]
+    lines: List<LineEntry> = [LineEntry { id: 0, text: "NYAME YƐ", room: 10 }]
     kiosk = SignRecord { customer_id: shop.ama_id, name: "Kiosk", paint: :green, lines }
     tab = shop.ama.open_tab("/signs/{shop.kwame.send(Server.records.add(kiosk))}")
     expect tab.texts(css(".paint-green p")) == ["NYAME YƐ"]

@@ -24,7 +24,11 @@ pub fn carried(was: [Line], wanted: [Text], now: [Line]) -> Carried {
 
 // Carries what has been typed over to `base` whenever that changes. A draft would follow its own
 // value, but treats a list as one part. So make the draft from lines that stay still.
-pub view FollowWording(base: [Line], edit typed: Draft<List<LineText>>, first_doubts: Doubts = Doubts {}) {
+pub view FollowWording(
+  base: [Line],
+  edit typed: Draft<List<LineText>>,
+  first_doubts: Doubts = Doubts {},
+) {
   var typed_over: List<Line> = base
   var doubts = first_doubts
 

@@ -143,7 +143,7 @@ view LineEntries(edit entries: Draft<List<LineEntry>>) {
       type="button"
       class="small"
       disabled={@entries.size >= max_lines}
-      on.click={_ = @entries.add()}
+      on.click={@entries.add().id.set(Random.below(1 << 50))}
     >
       "Add a line"
     </button>
