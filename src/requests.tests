@@ -78,6 +78,17 @@ test "a customer can't pile up requests or corrections without end" {
   })
 }
 
+test "a customer can't pile up alterations by asking and cancelling" {
+  play(() => {
+    shop = open_shop()
+    for _ in 0..20 {
+      shop.ama.send(Server.requests.cancel(shop.seen(shop.ask(new_number)), ""))
+    }
+
+    expect shop.ask(new_number) fails e and e.message.contains("Ask the painter")
+  })
+}
+
 // ## Through the page
 
 test "a customer sees each line's work and the estimate as they type" with test_tabs {
