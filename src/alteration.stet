@@ -9,6 +9,11 @@ import ../share/wording { Line }
 
 pub type Note = Text where it.char_count() <= 500, "Keep the note to 500 characters."
 
+// Nothing is deleted, so these keep one customer from burying the desk or filling the store.
+pub const max_open = 5
+pub const max_steps = 50
+pub const max_cancelled = 20  // and one more for each that's finished
+
 // An entry in an alteration's history. `total` is its quote's at that time.
 pub data Step { stage: Stage, at: Moment, by_id: Text, note: Text = "", total: Cedis? = none }
 
@@ -30,12 +35,17 @@ pub fn inside(row: Private<Alteration>) -> Alteration {
   row.read(private_rows.read_as(row.owner)) else panic("a row's owner can read it")
 }
 
-// The last three are by the sign's id.
 pub data AlterationIndexes {
   customer: store.Index<Text>,
+
+  // By the sign's id.
   sign: store.Index<Text>,
   open: store.Index<Text>,
   painting: store.Index<Text>,
+
+  // By the customer's id and the sign's, since a sign can change hands.
+  cancelled: store.Index<(Text, Text)>,
+  finished: store.Index<(Text, Text)>,
 }
 
 pub AlterationIndexes is store.Indexes<Text, Private<Alteration>> {
@@ -45,5 +55,7 @@ pub AlterationIndexes is store.Indexes<Text, Private<Alteration>> {
     @sign.add(saved.sign_id)
     if saved.stage.is_open() { @open.add(saved.sign_id) }
     if saved.stage is :painting { @painting.add(saved.sign_id) }
+    if saved.stage is :cancelled { @cancelled.add((row.owner, saved.sign_id)) }
+    if saved.stage is :finished { @finished.add((row.owner, saved.sign_id)) }
   }
 }

@@ -3,7 +3,7 @@ import server/saved_state { Tx }
 import ../share/compare
 import ../share/pricing { Quote, Rates }
 import ../share/wording { Line }
-import ./alteration { Alteration, inside }
+import ./alteration { Alteration, inside, max_cancelled, max_open, max_steps }
 import ./invariants
 import ./roles { Role }
 import ./sign { Sign }
@@ -163,6 +163,27 @@ pub fn check_history(before: State, after: State, edit tx: Tx) {
 
   kept_told = tx.keeps_rule("each change adds one true step to the history", is_told)
   proved require kept_told
+}
+
+// Without a painter's help, a customer can only save so many alterations, of so many steps.
+pub fn check_growth(before: State, after: State, edit tx: Tx) {
+  is_bounded = tx.role >= Role.painter.rank()
+    or each_change(before, after, (was, now, customer_id) => {
+      earlier = was else return has_room_for_more(before, customer_id, now.sign_id)
+      now.history.size <= max_steps
+        or now.stage is :cancelled
+        or (earlier.stage is :quoted and now.stage is :approved)
+    })
+
+  kept_bounded = tx.keeps_rule("a customer can't pile up alterations or steps", is_bounded)
+  proved require kept_bounded
+}
+
+fn has_room_for_more(db: State, customer_id: Str, sign_id: Str) -> Bool {
+  cancelled = db.alterations.count_by(it => it.cancelled, (customer_id, sign_id))
+  finished = db.alterations.count_by(it => it.finished, (customer_id, sign_id))
+  db.alterations.count_by(it => it.open, sign_id) < max_open
+    and cancelled - finished < max_cancelled
 }
 
 // Tests each alteration that was added or edited. `holds` gets it as it was, as it is now, and its

@@ -247,3 +247,40 @@ test "a new request has no past" {
   expect refusal_as_given("ama", at(:requested), at(:requested), id: "2") == history_rule
   expect refusal("ama", at(:requested), with_step(at(:requested), "ama"), id: "2") == history_rule
 }
+
+const growth_rule = "a customer can't pile up alterations or steps"
+
+fn refusal_to_ask(user_id: Str, earlier: [Stage], earlier_customer: Str = "ama") -> Text? {
+  var shop = shop_with_one_sign()
+  for i, stage in earlier {
+    shop.alterations.insert("{i}", Private(earlier_customer, at(stage)))
+  }
+
+  asked = with_step(at(:requested), user_id)
+  broken_rule(shop, user_id, db => db.alterations.put("new", Private("ama", asked)))
+}
+
+test "a customer can't pile up alterations" {
+  (stage, limit): (Stage, Int) = each((:requested, 5), (:cancelled, 20))
+  expect refusal_to_ask("ama", List.filled(limit - 1, stage)) is none
+  expect refusal_to_ask("ama", List.filled(limit, stage)) == growth_rule
+  expect refusal_to_ask("kwame", List.filled(limit, stage)) is none
+}
+
+test "finished work earns a customer more requests, and another's cancellations cost none" {
+  cancelled = List.filled(20, Stage.cancelled)
+  expect refusal_to_ask("ama", cancelled + [:finished]) is none
+  expect refusal_to_ask("ama", cancelled + [:finished, :cancelled]) == growth_rule
+  expect refusal_to_ask("ama", cancelled, earlier_customer: "yaw") is none
+}
+
+test "a customer can't pile up steps, but can always answer a quote" {
+  var long = at(:quoted)
+  for _ in 0..50 { long = with_step(long, "kwame") }
+
+  corrected = Alteration { ..long, stage: :requested, quote: none }
+  approved = Alteration { ..long, stage: :approved }
+  expect refusal("ama", long, corrected) == growth_rule
+  expect refusal("ama", approved, approved) == growth_rule
+  expect refusal("ama", long, each(approved, Alteration { ..long, stage: :cancelled })) is none
+}

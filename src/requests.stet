@@ -3,13 +3,9 @@ import calls { Seen }
 import server/backend { Tx, User }
 import ../share/wording { Line, LineText }
 import ./access { Found }
-import ./alteration { Alteration, Basis, Note }
+import ./alteration { Alteration, Basis, Note, max_open, max_steps }
 import ./state { State }
 import ./steps { Version }
-
-// These keep one customer from burying the painter's desk.
-const max_open = 5
-const max_steps = 50
 
 pub data Request { lines: List<LineText>, note: Note = "" }
 

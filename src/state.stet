@@ -75,6 +75,7 @@ pub State is saved_state.Stored {
     alteration_rules.check_signs(before, after, edit tx)
     alteration_rules.check_stages(before, after, edit tx)
     alteration_rules.check_history(before, after, edit tx)
+    alteration_rules.check_growth(before, after, edit tx)
   }
 
   fn invariants(before: State, after: State, edit checks: saved_state.Checks) {
