@@ -45,5 +45,6 @@ An alteration:
 - Correcting a sign's name, place or colours voids nothing, and shows on its open alterations. A closed one shows the sign as it was when the change was asked for.
 - A sign can only be recorded for a customer. One who later becomes a painter keeps their signs, and still approves those quotes.
 - A sign can be removed only if it has never had an alteration, and an invitation only if its customer has no sign or alteration.
+- A customer can't ask for a change to a sign once 20 more of their alterations of it have been cancelled than finished. A painter can still take the request down.
 - A sign has at most 5 open alterations, and one with 50 steps in its history takes no more corrections.
 - The customer gets an email when a quote is sent, when the work is finished, and when an alteration is voided.

@@ -4,7 +4,7 @@ import calls
 import server/backend { Staff, User }
 import server/private_rows { Private }
 import ../share/stage { Stage }
-import ./alteration { Alteration, inside }
+import ./alteration { Alteration, inside, max_cancelled }
 import ./roles { Role }
 import ./sign { Sign }
 import ./state { State }
@@ -109,6 +109,15 @@ pub fn alterations_of_sign(db: State, user: User, sign_id: Str) -> List<Found> {
 
 fn visible(user: User, rows: [(Text, Private<Alteration>)]) -> List<Found> {
   rows.filter_map(((id, row)) => look_inside(user, id, row))
+}
+
+// A painter can still take down the request of a customer who has cancelled too many.
+pub fn check_may_ask(db: State, user: User, sign_id: Str) {
+  cancelled = db.alterations.count_by(it => it.cancelled, (user.id, sign_id))
+  finished = db.alterations.count_by(it => it.finished, (user.id, sign_id))
+  if not is_painter(user) and cancelled - finished >= max_cancelled {
+    fail calls.invalid("Too many of these have been cancelled. Ask the painter to take this one down.")
+  }
 }
 
 // The page draws its buttons in this order.

@@ -19,6 +19,7 @@ export mutation ask(
   request: Request,
 ) -> Text {
   sign = access.sign(db, user, sign_id)
+  access.check_may_ask(db, user, sign_id)
 
   // A request from an old screen would put the old words back on the lines that it left alone.
   seen.check_unchanged(sign.lines, "The sign's wording has just changed. Please check it again.")

@@ -3,7 +3,8 @@ import server/scenarios { anonymous, kill, start }
 import ./alterations
 import ./main { play }
 import ./people { invited }
-import ./shop { new_number, new_price, old_wording, open_shop, request_for }
+import ./records
+import ./shop { Shop, chop_bar, new_number, new_price, old_wording, open_shop, request_for }
 
 with scenarios
 
@@ -86,6 +87,24 @@ test "a customer can't pile up alterations by asking and cancelling" {
     }
 
     expect shop.ask(new_number) fails e and e.message.contains("Ask the painter")
+
+    // Her other signs aren't held up, and the painter can still take the request down.
+    twin = Shop { ..shop, sign_id: shop.kwame.send(Server.records.add(chop_bar(shop.ama_id))) }
+    _ = twin.ask(new_number)
+    _ = Shop { ..shop, ama: copy shop.kwame }.ask(new_number)
+  })
+}
+
+test "a customer who cancels one change for each that's painted is never stopped" {
+  play(() => {
+    shop = open_shop()
+    for round in 0..25 {
+      wanted = if round % 2 == 0 { new_number } else { old_wording }
+      shop.ama.send(Server.requests.cancel(shop.seen(shop.ask(new_price)), ""))
+      _ = (shop.ask(new_price), shop.finished(wanted))
+    }
+
+    expect shop.ama.send(Server.alterations.list()).size == 75
   })
 }
 
