@@ -94,21 +94,36 @@ pub fn one_alteration(db: State, user: User, id: Str) -> Found {
   fail calls.not_found("There's no such alteration.")
 }
 
-pub fn alterations(db: State, user: User) -> List<Found> {
-  if is_painter(user) { return visible(user, db.alterations.all().to_list()) }
-  visible(user, db.alterations.all_with_key(it => it.customer, user.id).to_list())
+// These lists keep only what `describe` makes of each alteration, since a whole shop's histories
+// needn't fit in one request's memory.
+pub fn alterations<T: Owned>(db: State, user: User, describe: fn(Found) -> T) -> List<T> {
+  ids = if is_painter(user) {
+    db.alterations.all().keys()
+  } else {
+    db.alterations.all_with_key(it => it.customer, user.id).keys()
+  }
+
+  visible(db, user, ids, describe)
 }
 
-pub fn open_alterations(db: State, user: User) -> List<Found> {
-  visible(user, db.alterations.all_by(it => it.open).to_list())
+pub fn open_alterations<T: Owned>(db: State, user: User, describe: fn(Found) -> T) -> List<T> {
+  visible(db, user, db.alterations.all_by(it => it.open).keys(), describe)
 }
 
-pub fn alterations_of_sign(db: State, user: User, sign_id: Str) -> List<Found> {
-  visible(user, db.alterations.all_with_key(it => it.sign, sign_id).to_list())
+pub fn alterations_of_sign<T: Owned>(
+  db: State,
+  user: User,
+  sign_id: Str,
+  describe: fn(Found) -> T,
+) -> List<T> {
+  visible(db, user, db.alterations.all_with_key(it => it.sign, sign_id).keys(), describe)
 }
 
-fn visible(user: User, rows: [(Text, Private<Alteration>)]) -> List<Found> {
-  rows.filter_map(((id, row)) => look_inside(user, id, row))
+fn visible<T: Owned>(db: State, user: User, ids: [Text], describe: fn(Found) -> T) -> List<T> {
+  ids.filter_map(id => {
+    row = db.alterations.get(id) else panic("the table gave this id")
+    describe(try look_inside(user, id, row))
+  })
 }
 
 // A painter can still take down the request of a customer who has cancelled too many.
@@ -116,7 +131,9 @@ pub fn check_may_ask(db: State, user: User, sign_id: Str) {
   cancelled = db.alterations.count_by(it => it.cancelled, (user.id, sign_id))
   finished = db.alterations.count_by(it => it.finished, (user.id, sign_id))
   if not is_painter(user) and cancelled - finished >= max_cancelled {
-    fail calls.invalid("Too many of these have been cancelled. Ask the painter to take this one down.")
+    fail calls.invalid(
+      "Too many of these have been cancelled. Ask the painter to take this one down."
+    )
   }
 }
 

@@ -71,21 +71,18 @@ pub data Summary {
 pub Summary is fields.Fields
 
 export query list(user: User, db: State) -> List<Summary> {
-  summaries(db, user, access.alterations(db, user))
+  newest_first(access.alterations(db, user, found => summary(db, user, found)))
 }
 
 export query open(user: User, db: State) -> List<Summary> {
-  summaries(db, user, access.open_alterations(db, user))
+  newest_first(access.open_alterations(db, user, found => summary(db, user, found)))
 }
 
 export query of_sign(user: User, db: State, sign_id: Text) -> List<Summary> {
-  summaries(db, user, access.alterations_of_sign(db, user, sign_id))
+  newest_first(access.alterations_of_sign(db, user, sign_id, found => summary(db, user, found)))
 }
 
-// The newest comes first.
-fn summaries(db: State, user: User, all_found: [Found]) -> List<Summary> {
-  all_found.map(found => summary(db, user, found)).sorted_by(row => -row.number)
-}
+fn newest_first(rows: [Summary]) -> List<Summary> { rows.sorted_by(row => -row.number) }
 
 fn summary(db: State, user: User, found: Found) -> Summary {
   saved = found.alteration
