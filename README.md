@@ -30,10 +30,10 @@ These are proved of the routes that exist, so a new route would need proofs of i
 - The check that each step of an alteration begins with lets through just the people and the stages that NOTES.md gives.
 
 ### Of who sees what
-- A route can only read a sign or an alteration through a function in src/access.stet, and those give one only to its customer or a painter. That covers any route that's added later, but not new code in src/state.stet, or a copy that a route has saved elsewhere.
+- A route can only read a sign or an alteration through a function in src/access.stet, and those give one only to its customer or a painter. That covers any route that's added later, but not new code in src/state.stet, what src/alteration.stet puts in an index, or a copy that a route has saved elsewhere.
 - The four queries for one sign or one alteration give a customer the same reply, or the same refusal, whether or not another customer's row exists, and whatever it holds.
 
-This doesn't hide everything. Any route could count the rows, and an alteration's number shows how many the shop has had.
+This doesn't hide everything. Any route could count the rows by their customer, sign or stage, and an alteration's number shows how many the shop has had.
 
 ### Of the wording
 - A line can be patched just when no new word is longer than the one that it covers, and the patches are for just the words that differ. A line that could be patched is repainted just when the painter asks.

@@ -13,6 +13,7 @@ import server/http
 import server/private_rows
 import server/saved_state
 import ./access
+import ./alteration
 import ./people
 import ./privacy   // so that it is proved
 import ./promises  // so that it is proved
@@ -25,6 +26,8 @@ claim never uses private_rows.read_as except [
   state.State.rules,
   state.State.invariants,
 ]
+
+claim never uses private_rows.Private.read_for_index except [alteration.AlterationIndexes.add_keys]
 
 // Nothing else can read a sign.
 claim never uses state.State.all_signs except [
