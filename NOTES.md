@@ -3,16 +3,21 @@
 ## Open questions
 The brief leaves these open. Each says what the app does today.
 
-- **Which word replaces which?** Words are paired from the left. A word that's dropped from the end is painted out, which counts as a patch. An added word has no old one to cover, so its line is repainted.
+- **Which word replaces which?** Words are paired from the left. A word that's dropped from the end is painted out, which counts as a patch. An added word has no old one to cover, so its line is repainted. Dropping a word from the middle moves the rest up: taking HOT out of AMA HOT CHOP BAR repaints the line for GH₵ 53, where painting it out and leaving a gap would cost GH₵ 3.
 - **What does "by the letter" count?** There's one rate for each new letter, and one for each old letter that's painted out, so that clearing a line isn't free. A patch counts its whole word, even if one digit differs. Spaces take room, and cost nothing.
 - **Is a request that has no quote yet voided too?** Yes, and so is an approved quote. Either would put the old words back if it were painted. "Ask again" carries its changes over to the new wording.
 - **Can a painter approve for a customer who is at the counter?** No. The customer signs in and approves, so each needs an email address.
 - **May a customer know how busy the shop is?** Alterations are numbered across the whole shop, as in a receipt book. So a customer can tell from their own numbers how many others there have been, though not whose or what.
+- **Should a customer be told when a painter cancels?** They get no email, though the page has promised one with the quote. They see it when they next open the app.
+- **May a painter price their own sign?** A customer who has become a painter can quote their own alteration, take off the whole price, and approve it. The history shows who did.
+- **May two people have the same name?** Yes, and anyone can change theirs. A history shows today's names, so a customer who takes a painter's name has their own notes shown under it.
+- **Is a disabled customer still a customer?** A painter can record a sign for them and quote it, and they're still sent its emails, but they can't sign in to approve.
+- **Does the shop paint Arabic?** It can be typed, and the drawing of the sign is right. But the tiles that spell a line out always run from left to right, so there it reads backwards.
 
 ## Rules that always hold
 Who may see and do what:
 - A customer sees only their own signs and alterations. They ask for a change, correct it, approve its quote or cancel it.
-- A painter sees every sign and alteration. They record signs, take down requests, quote, paint, cancel, and invite customers.
+- A painter sees every sign and alteration. They record signs, take down requests, quote, paint, cancel, and invite or disable customers.
 - An owner is a painter who also sets the prices and gives out roles.
 - A visitor sees nothing until they sign in.
 
@@ -29,6 +34,7 @@ An alteration:
 - Finishing puts exactly the approved wording on the sign, and voids the sign's other open alterations.
 - No open alteration is based on wording that the sign no longer has, and none is voided unless its sign changes.
 - Every change to an alteration adds one true step to its history, and no step is ever edited.
+- Without a painter's help, a customer can only save so many alterations and steps.
 - An alteration that's finished, cancelled or void never changes again, and none is ever deleted.
 
 ## Other rules

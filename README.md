@@ -19,6 +19,7 @@ Open http://127.0.0.1:8081 and sign in as that owner. Invite a customer under Pe
 - Finishing puts the approved wording on the sign.
 - When a sign's lines or its customer change, its other open alterations are voided. Nothing is voided otherwise.
 - A closed alteration never changes. No alteration is deleted, and nor is a sign that has had one.
+- A customer can't add an alteration to a sign that's at its limit of open or cancelled ones. Once a history is at its limit of steps, they can only approve a quote or cancel. That the limits are NOTES.md's, and that the right rows are counted, is only tested.
 
 Some of those proofs rest on two facts about all the saved rows: each open alteration is a change to what its customer's sign says now, and no sign has two being painted. Every mutation is proved to keep them true, except that a shop's very first request is checked as it's saved. A new release checks them on the rows that it starts with, and doesn't start if they're false.
 
@@ -47,7 +48,9 @@ The proofs take on trust the library code that stores the rows and says who is c
 - That what should be allowed succeeds, and that lists leave nothing out. src/model.tests compares the server with a plain model of the shop, on generated days.
 - That lists, and mutations' refusals, give away nothing about another customer, and that only painters see email addresses.
 - That an out-of-date screen is refused, for any step but an approval.
-- Who may invite people or give out roles, that a sign is recorded only for a customer, and the limits on lines, open alterations and corrections.
+- That each mutation takes the step that it's named for, and changes nothing else. The rules would count any of the customer's own calls as their approval, and would let finishing change a sign's place too.
+- That no two alterations have the same number, and that open work shows its sign's name, place and colours as they're recorded today.
+- Who may invite people or give out roles, that a sign is recorded only for a customer, the limit on lines, and the limits on open alterations and corrections for a painter.
 - That a half-typed form follows a change to the wording. All that's proved is of the functions which merge them: each line is taken whole, one that the person left alone gets the new wording, and each change is either kept or listed as left over.
 - Races, lost replies, crashes, the emails, and what the screens show.
 

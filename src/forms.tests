@@ -1,5 +1,5 @@
 // A form draws its preview from what's half typed, before any type has checked it. A panic there
-// blanks the preview, and fails these tests. Add each new field to `forms`.
+// blanks the preview, and fails these tests.
 import test_tabs { css }
 import server/scenarios
 import ./account { signed_in }
