@@ -1,18 +1,7 @@
 # Notes
 
 ## Open questions
-The brief leaves these open. Each says what the app does today.
-
-- **Which word replaces which?** Words are paired from the left. A word that's dropped from the end is painted out, which counts as a patch. An added word has no old one to cover, so its line is repainted. Dropping a word from the middle moves the rest up: taking HOT out of AMA HOT CHOP BAR repaints the line for GH₵ 53, where painting it out and leaving a gap would cost GH₵ 3.
-- **What does "by the letter" count?** There's one rate for each new letter, and one for each old letter that's painted out, so that clearing a line isn't free. A patch counts its whole word, even if one digit differs. Spaces take room, and cost nothing.
-- **Is a request that has no quote yet voided too?** Yes, and so is an approved quote. Either would put the old words back if it were painted. "Ask again" carries its changes over to the new wording.
-- **Can a painter approve for a customer who is at the counter?** No. The customer signs in and approves, so each needs an email address.
-- **May a customer know how busy the shop is?** Alterations are numbered across the whole shop, as in a receipt book. So a customer can tell from their own numbers how many others there have been, though not whose or what.
-- **Should a customer be told when a painter cancels?** They get no email, though the page has promised one with the quote. They see it when they next open the app.
-- **May a painter price their own sign?** A customer who has become a painter can quote their own alteration, take off the whole price, and approve it. The history shows who did.
-- **May two people have the same name?** Yes, and anyone can change theirs. A history shows today's names, so a customer who takes a painter's name has their own notes shown under it.
-- **Is a disabled customer still a customer?** A painter can record a sign for them and quote it, and they're still sent its emails, but they can't sign in to approve.
-- **Does the shop paint Arabic?** It can be typed, and the drawing of the sign is right. But the tiles that spell a line out always run from left to right, so there it reads backwards.
+There are none.
 
 ## Rules that always hold
 Who may see and do what:
@@ -22,12 +11,14 @@ Who may see and do what:
 - A visitor sees nothing until they sign in.
 
 The wording:
-- A word is patched only if its replacement is no longer. Otherwise its whole line is repainted.
+- No word is patched with a longer one, and doing the work on a quote leaves exactly the approved words, in order.
+- Unless the painter chooses to repaint or adjust, a line is quoted at the lowest price that the pairing of words allows. That's never more than pairing them from the left would cost.
 - No line is recorded, asked for or quoted with more characters than it has room for.
 - A line that doesn't change is never charged for, and a patch never costs more than repainting its line.
 
 An alteration:
 - Only a painter sends a quote. It's sent at the shop's rates, and never comes to less than nothing.
+- A quote that has been sent never changes its work or its price, unless it's corrected or quoted again.
 - Only the customer approves, and they approve just the spelling and the price that they were shown.
 - Work never begins without that approval. A change to the spelling or the price takes the approval away.
 - A sign has only one alteration being painted at a time. That work can only be finished or put back, and no other work can be finished.
@@ -41,8 +32,17 @@ An alteration:
 - A character is what a reader sees as one, so Ɛ, ₵ and a letter with a tone mark each count once. Capitals and small letters differ.
 - Extra spaces and invisible characters, which come with pasted phone numbers, are dropped.
 - A sign has 1 to 8 lines, each with room for 1 to 60 characters. A line may be blank. An alteration can't add a line or change its room.
-- A word is measured as it reads today. The gap that a shorter patch left isn't remembered.
+- Each new word takes the place of one old word that's at least as long, in the same order. Old words that are left over are painted out, which counts as a patch. If there's no way to do that, the line is repainted.
+- Of all the ways, the one whose untouched words have the most letters is taken. In a tie, the first new word goes as early in the line as it can, then the second, and so on.
+- A word is measured as it reads today. The gap that a shorter patch or a dropped word left isn't remembered.
+- There's one rate for each new letter, and one for each old letter that's painted out. A patch counts its whole word, even if one digit differs. Spaces take room, and cost nothing.
+- The preview, the bill, the drawings and the spelling tiles all show the same work, and mark just the words to be painted or painted out.
 - When quoting, a painter may fix the wording, repaint a line that could be patched, and add or take off an amount, for which they give a reason.
+- The form for quoting again works the words out afresh. It begins with "Repaint instead" ticked only where the painter chose that last time, and not where the line had to be repainted.
+- A painter may price their own sign, since the history shows it.
+- A painter can't approve for a customer, even one who is at the counter. So each customer needs an email address.
+- Alterations are numbered across the whole shop, so a customer can tell how many others there have been.
+- Requests and approved quotes are voided along with other quotes. "Ask again" carries their changes over to the new wording.
 - A quote keeps the prices that it was sent with, and doesn't expire. A new shop charges GH₵ 4.00 to paint a letter and GH₵ 1.00 to paint one out.
 - If the wording changes under a request, a correction or a quote that's being typed, or before "Ask again", each line keeps whichever change it had. If both changed a line, it stays as it was typed, and the form points it out. If the sign has gained or lost a line, a change stays only on a line that still reads as it did, and the form quotes any other.
 - Either side can cancel until painting begins. A painter who began by mistake can put the job back.
