@@ -34,6 +34,13 @@ pub fn open_shop() -> Shop {
   Shop { kwame, ama, ama_id, sign_id }
 }
 
+// Here Ama's sign has just one line.
+pub fn open_shop_saying(text: Str) -> Shop {
+  ((kwame, _), (ama, ama_id)) = (invited("kwame", :painter), invited("ama"))
+  record = SignRecord { ..chop_bar(ama_id), lines: [LineEntry { id: 0, text, room: 20 }] }
+  Shop { kwame, ama, ama_id, sign_id: kwame.send(Server.records.add(record)) }
+}
+
 pub fn Shop.sign_says(self) -> List<Text> {
   @kwame.send(Server.signs.one(@sign_id)).lines.map(line => copy line.text)
 }

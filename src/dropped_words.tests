@@ -1,0 +1,77 @@
+// A line that ends up with fewer words, from the request to the finished sign.
+import test_tabs { BrowserTab, css }
+import server/scenarios
+import ./main { play }
+import ./shop { open_shop_saying }
+
+with scenarios, test_tabs
+
+// What's marked on the old drawing, on the new one and in the tiles.
+fn marks(tab: BrowserTab) -> (List<Text>, List<Text>, Text) {
+  tiles = tab.texts(css(".fresh .tile")).join("")
+  (tab.texts(css("#before mark")), tab.texts(css("#after mark")), tiles)
+}
+
+test "a dropped word is painted out, and the words after it are left alone" {
+  play(() => {
+    shop = open_shop_saying("AMA HOT CHOP BAR")
+    id = shop.being_painted(["AMA CHOP BAR"])
+    tab = shop.kwame.open_tab("/alterations/{id}")
+    expect tab.texts(css(".amount")) == ["GH₵ 3.00", "GH₵ 3.00"]
+    expect tab.texts(css(".bill p")) == ["Line 1: Patch HOT → (blank)"]
+    expect marks(tab) == (["HOT"], [], "") and tab.count(css(".repainted")) == 0
+
+    tab.click("Mark as finished")
+    tab.click("Yes, it's done")
+    expect shop.sign_says() == ["AMA CHOP BAR"]
+  })
+}
+
+test "a painter may repaint instead of painting out, and the form remembers that" {
+  play(() => {
+    shop = open_shop_saying("AMA HOT CHOP BAR")
+    tab = shop.kwame.open_tab("/alterations/{shop.ask(["AMA CHOP BAR"])}/quote")
+    expect tab.texts(css(".total .amount")) == ["GH₵ 3.00"]
+    tab.click("Repaint instead, on line 1")
+    tab.click("Send the quote")
+    expect tab.is_visible("Awaiting approval") and tab.texts(css(".total .amount")) == ["GH₵ 53.00"]
+
+    again = shop.kwame.open_tab("{tab.address()}/quote", browser: "phone")
+    expect again.is_checked("Repaint instead, on line 1")
+    expect again.texts(css(".total .amount")) == ["GH₵ 53.00"]
+  })
+}
+
+test "a word that's patched after a dropped one is marked where it stands on each drawing" {
+  play(() => {
+    shop = open_shop_saying("HOT FUFU 20")
+    tab = shop.ama.open_tab("/signs/{shop.sign_id}/alter")
+    tab.type("Line 1", "FUFU 25")
+    expect tab.texts(css(".preview mark")) == ["25"]
+    expect tab.texts(css(".total .amount")) == ["GH₵ 13.00"]
+
+    tab.visit("/alterations/{shop.quoted(["FUFU 25"])}")
+    expect tab.texts(css(".bill p")) == ["Line 1: Patch HOT → (blank), 20 → 25"]
+    expect tab.texts(css(".total .amount")) == ["GH₵ 13.00"]
+    expect marks(tab) == (["HOT", "20"], ["25"], "25")
+  })
+}
+
+test "in a tie, a new word goes as early as it can" {
+  play(() => {
+    shop = open_shop_saying("CALL 024 055 0192")
+    tab = shop.ama.open_tab("/alterations/{shop.quoted(["CALL 020 0192"])}")
+    expect tab.texts(css(".bill p")) == ["Line 1: Patch 024 → 020, 055 → (blank)"]
+    expect tab.texts(css(".total .amount")) == ["GH₵ 18.00"]
+    expect marks(tab) == (["024", "055"], ["020"], "020")
+  })
+}
+
+test "a line is repainted if its new words can't all find a place" {
+  play(() => {
+    shop = open_shop_saying("BIG AMA CHOP")
+    tab = shop.ama.open_tab("/alterations/{shop.quoted(["KOFI CHOP"])}")
+    expect tab.texts(css(".bill p")) == ["Line 1: Repaint the whole line"]
+    expect tab.texts(css(".total .amount")) == ["GH₵ 42.00"]
+  })
+}
