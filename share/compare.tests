@@ -49,6 +49,85 @@ test "doing the work leaves the new wording on the board" (was: List<Dish>, now:
   expect board.join(" ").trim() == menu(now)
 }
 
+// Every way to choose `count` of the first `size` positions, with the earliest choices first.
+pub fn choices(size: Int, count: Int) -> List<List<Int>> {
+  var found: List<List<Int>> = [[]]
+  for _ in 0..count {
+    var longer = List<List<Int>>()
+    for chosen in found {
+      for next in (chosen.last() else -1) + 1..size { longer.push(chosen + [next]) }
+    }
+
+    found = longer
+  }
+
+  found
+}
+
+// The rule in NOTES.md, by trying every way. These words are ASCII, so a byte is a letter.
+fn best_work(was: [Text], now: [Text]) -> Work {
+  if was == now { return :keep }
+  var best = Work.repaint(was.join(" "), now.join(" ")), most = -1
+  for way in choices(was.size, now.size) {
+    var found = List<Patch>(), fits = true, untouched = 0
+    for position, before in was {
+      after: Str = if way.find(position) is some(i) { now[i] } else { "" }
+      if after.size > before.size {
+        fits = false
+      } else if after == before {
+        untouched += before.size
+      } else {
+        found.push(patch(position, before, after))
+      }
+    }
+
+    if fits and untouched > most { (best, most) = (:patch(found), untouched) }
+  }
+
+  best
+}
+
+// One long word can outweigh two short ones, tie with them, or lose to three.
+fn lines_of_up_to(size: Int) -> List<List<Text>> {
+  var lines: List<List<Text>> = [[]]
+  for _ in 0..size {
+    var longer: List<List<Text>> = [[]]
+    for line in lines {
+      for word in ["A", "B", "CC", "DDD"] { longer.push(line + [Text(word)]) }
+    }
+
+    lines = longer
+  }
+
+  lines
+}
+
+test "every short line gets the work that leaves the most letters untouched" {
+  set_time_limit(120s)
+  new_lines = lines_of_up_to(3)
+  for was in lines_of_up_to(4) {
+    for now in new_lines {
+      expect least_work(was.join(" "), now.join(" ")) == best_work(was, now)
+    }
+  }
+}
+
+type Menu = List<Dish> where it.size <= 10
+type Edit = keep | drop | change(Dish)
+
+test "so does a long line that loses and changes words" (was: Menu, edits: List<Edit>) {
+  var now = List<Dish>()
+  for i, dish in was {
+    match edits.get(i) else :keep {
+      :keep => now.push(dish)
+      :drop => {}
+      :change(to) => now.push(to)
+    }
+  }
+
+  expect least_work(menu(was), menu(now)) == best_work(words(menu(was)), words(menu(now)))
+}
+
 test "a painter may repaint a line that could be patched, but not one that doesn't change" {
   current = ["A 1", "B 1", "C 1"].map(text => Line { text, room: 9 })
   wanted = ["A 2", "B 2", "C 1"].map(text => Line { text, room: 9 })

@@ -1,3 +1,5 @@
+import ./compare { choices }
+
 const rates = Rates { paint: 3.50, cover: 0.25 }
 
 fn price_to_change(before: Str, after: Str) -> Cedis {
@@ -38,26 +40,24 @@ fn as_typed(line: [Word], gap: Str) -> Text {
   "{gap}{typed_words.join(gap)}{gap}"
 }
 
-fn letter_count(line: [Word], position: Int) -> Int { line.get(position)?.size else 0 }
+fn letter_count(line: [Word]) -> Int { line.sum(word => Int(word.size)) }
 
 test "any change is priced by its letters, however it was typed" (was: Words, now: Words) {
-  places = max(was.size, now.size)
-  var needs_repaint = false
-  for i in 0..places {
-    if letter_count(now, i) > letter_count(was, i) { needs_repaint = true }
-  }
-
-  var pesewas = 0
-  for i in 0..places {
-    if needs_repaint or was.get(i) != now.get(i) {
-      pesewas += 350 * letter_count(now, i) + 25 * letter_count(was, i)
+  var pesewas = 350 * letter_count(now) + 25 * letter_count(was)
+  for way in choices(was.size, now.size) {
+    var fits = true, painted = 0, covered = letter_count(was)
+    for i, word in now {
+      if word.size > was[way[i]].size { fits = false }
+      if word == was[way[i]] { covered -= word.size } else { painted += word.size }
     }
+
+    if fits { pesewas = min(pesewas, 350 * painted + 25 * covered) }
   }
 
   before = wording.tidy(as_typed(was, " "))
   after = wording.tidy(as_typed(now, each(" ", "\t  ", "\u{a0}", "\u{202c} \u{200b}")))
   expect price_to_change(before, after).units == pesewas
-  expect width(after) == now.sum(word => Int(word.size)) + max(now.size - 1, 0)
+  expect width(after) == letter_count(now) + max(now.size - 1, 0)
 }
 
 test "an amount that's written out reads back as itself" (amount: Adjustment) {
