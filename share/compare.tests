@@ -18,11 +18,10 @@ test "an added word has the line repainted" {
   expect least_work(each("FUFU", "FUFU&SOUP", ""), "FUFU 5") is :repaint(_, _)
 }
 
-test "a dropped word is painted out, and leaves no hole in the line" {
+test "a dropped word is painted out where it stands" {
   expect least_work("FUFU BANKU", "FUFU") == :patch([patch(1, "BANKU", "")])
-  expect least_work("FUFU BANKU RICE", "FUFU RICE")
-    == :patch([patch(1, "BANKU", "RICE"), patch(2, "RICE", "")])
-  expect least_work("FUFU RICE BANKU", "FUFU BANKU") is :repaint(_, _)
+  expect least_work("FUFU BANKU RICE", "FUFU RICE") == :patch([patch(1, "BANKU", "")])
+  expect least_work("FUFU RICE BANKU", "FUFU BANKU") == :patch([patch(1, "RICE", "")])
 }
 
 test "length is counted in characters, and not in bytes" {
@@ -46,7 +45,7 @@ test "doing the work leaves the new wording on the board" (was: List<Dish>, now:
     :repaint(_, after) => board = words(after)
   }
 
-  expect board.join(" ").trim() == menu(now)
+  expect board.filter(word => not word.is_empty()).join(" ") == menu(now)
 }
 
 // Every way to choose `count` of the first `size` positions, with the earliest choices first.
@@ -102,13 +101,31 @@ fn lines_of_up_to(size: Int) -> List<List<Text>> {
   lines
 }
 
+// The words of `line` that a drawing of that side of the work marks.
+fn marked(work: Work, side: Side, line: [Text]) -> List<Text> {
+  var found = List<Text>()
+  for i, word in line {
+    if work.patches_word(side, i) { found.push(word) }
+  }
+
+  found
+}
+
+fn expect_best_work(was: [Text], now: [Text]) {
+  work = least_work(was.join(" "), now.join(" "))
+  expect work == best_work(was, now)
+  if work is :patch(found) {
+    expect marked(work, :before, was) == found.map(one => copy one.before)
+    expect marked(work, :after, now)
+      == found.map(one => copy one.after).filter(word => not word.is_empty())
+  }
+}
+
 test "every short line gets the work that leaves the most letters untouched" {
   set_time_limit(120s)
   new_lines = lines_of_up_to(3)
   for was in lines_of_up_to(4) {
-    for now in new_lines {
-      expect least_work(was.join(" "), now.join(" ")) == best_work(was, now)
-    }
+    for now in new_lines { expect_best_work(was, now) }
   }
 }
 
@@ -125,7 +142,7 @@ test "so does a long line that loses and changes words" (was: Menu, edits: List<
     }
   }
 
-  expect least_work(menu(was), menu(now)) == best_work(words(menu(was)), words(menu(now)))
+  expect_best_work(words(menu(was)), words(menu(now)))
 }
 
 test "a painter may repaint a line that could be patched, but not one that doesn't change" {

@@ -48,6 +48,7 @@ view AlterationScreen(id: Text) at "/alterations/{id}" in Shell {
       paint={@basis.paint}
       lines={@basis.lines}
       plan={@quote.plan}
+      side={:before}
     />
     <CaptionedBoard
       id="after"
@@ -55,6 +56,7 @@ view AlterationScreen(id: Text) at "/alterations/{id}" in Shell {
       paint={@basis.paint}
       lines={@shown.wanted}
       plan={@quote.plan}
+      side={:after}
     />
     if @shown.quote is not none {
       <article class="card stack"><h2>"The quote"</h2><Bill quote={@quote}/></article>

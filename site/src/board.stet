@@ -1,32 +1,40 @@
 // A drawing of a sign.
-import ../../share/compare { Work }
+import ../../share/compare { Side, Work }
 import ../../share/paint { Paint }
 import ../../share/wording { Line, width, words }
 
-// With a `plan`, this marks the words to patch and the lines to repaint.
-pub view Board(paint: Paint, lines: [Line], plan: [Work] = []) {
+// With a `plan`, this marks the words to patch and the lines to repaint. `side` says whether
+// `lines` are the old wording or the new.
+pub view Board(paint: Paint, lines: [Line], plan: [Work] = [], side: Side = :after) {
   <div class="board paint-{paint.name}">
     <div class="face">
       for i, line in lines key i {
-        <PaintedLine line={line} work={plan.get(i) else :keep}/>
+        <PaintedLine line={line} work={plan.get(i) else :keep} side={side}/>
       }
     </div>
   </div>
 }
 
-view PaintedLine(line: Line, work: Work) {
+view PaintedLine(line: Line, work: Work, side: Side) {
   <p style.font-size="{letter_size(line)}cqw" class.repainted={work is :repaint(_, _)}>
     for position, word in words(line.text) key position {
       if position > 0 { " " }
-      if work.patches_word(position) { <mark>{word}</mark> } else { {word} }
+      if work.patches_word(side, position) { <mark>{word}</mark> } else { {word} }
     }
   </p>
 }
 
-pub view CaptionedBoard(caption: Str, paint: Paint, lines: [Line], plan: [Work], ...figure) {
+pub view CaptionedBoard(
+  caption: Str,
+  paint: Paint,
+  lines: [Line],
+  plan: [Work],
+  side: Side,
+  ...figure,
+) {
   <figure ...>
     <figcaption>{caption}</figcaption>
-    <Board paint={paint} lines={lines} plan={plan}/>
+    <Board paint={paint} lines={lines} plan={plan} side={side}/>
   </figure>
 }
 

@@ -39,7 +39,7 @@ view Example(title: Str, after: Line, rates: Rates, children: view()) {
     <h2>{title}</h2>
     <p>children()</p>
     <div class="pair">
-      <Board paint={:green} lines={[@before]} plan={[@work]}/>
+      <Board paint={:green} lines={[@before]} plan={[@work]} side={:before}/>
       <Board paint={:green} lines={[after]} plan={[@work]}/>
     </div>
     <p class="row">
