@@ -111,6 +111,12 @@ fn marked(work: Work, side: Side, line: [Text]) -> List<Text> {
   found
 }
 
+test "work that was planned from the left is still marked where it was" {
+  work = Work.patch([patch(1, "HOT", "BAR"), patch(2, "BAR", "")])
+  expect marked(work, :before, ["AMA", "HOT", "BAR"]) == ["HOT", "BAR"]
+  expect marked(work, :after, ["AMA", "BAR"]) == ["BAR"]
+}
+
 fn expect_best_work(was: [Text], now: [Text]) {
   work = least_work(was.join(" "), now.join(" "))
   expect work == best_work(was, now)

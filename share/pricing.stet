@@ -76,7 +76,15 @@ pub type Adjustment = Cedis
 pub type Reason = Text where it.char_count() <= 80, "Keep the reason to 80 characters."
 
 // A quote keeps its own work and rates, so that nothing which changes later can change its total.
-pub data Quote { plan: List<Work>, rates: Rates, adjustment: Adjustment = 0, reason: Reason = "" }
+pub data Quote {
+  plan: List<Work>,
+  rates: Rates,
+  adjustment: Adjustment = 0,
+  reason: Reason = "",
+
+  // The lines that the painter chose to repaint. Quotes from before words could be skipped lack it.
+  repainted: List<Int> = [],
+}
 
 pub fn Quote.total(self) -> Cedis { price_of_all(@plan, @rates) + @adjustment }
 

@@ -1,5 +1,6 @@
 // Like state.tests, these break each rule on purpose.
 import server/private_rows { Private }
+import ../share/compare { Patch, Work }
 import ../share/stage { Stage }
 import ./alteration { Basis, Step }
 import ./state { amas_sign, broken_rule, saying, shop_with_one_sign }
@@ -119,6 +120,43 @@ test "a quote is sent at the shop's rates, with a reason for any other amount" {
 test "a quote that was sent at older rates can still be approved" {
   sent = quoted(quote => { quote.rates.paint = 3 })
   expect refusal("ama", sent, Alteration { ..sent, stage: :approved }) is none
+}
+
+// A quote from when words were paired from the left. With no patches, it repaints the line.
+pub fn quoted_earlier(before: Str, after: Str, patches: List<Patch>?) -> Alteration {
+  work: Work = if patches is some(found) { :patch(found) } else { :repaint(before, after) }
+  var sent = quoted(quote => { quote.plan = [work] })
+  (sent.basis.lines, sent.wanted) = (saying(before), saying(after))
+  sent
+}
+
+pub fn moving_up() -> Alteration {
+  patches: List<Patch> = [
+    Patch { position: 1, before: "HOT", after: "BAR" },
+    Patch { position: 2, before: "BAR", after: "" },
+  ]
+
+  quoted_earlier("AMA HOT BAR", "AMA BAR", patches)
+}
+
+test "a quote whose words were paired from the left can be finished, but not sent afresh" {
+  sent = moving_up()
+  (approved, begun) =
+    (Alteration { ..sent, stage: :approved }, Alteration { ..sent, stage: :painting })
+  expect refusal("ama", sent, approved) is none and refusal("kwame", approved, begun) is none
+
+  var shop = shop_with(begun)
+  shop.put_sign("sign", amas_sign("AMA HOT BAR"))
+  expect broken_rule(shop, "kwame", db => {
+    db.alterations.put(
+      "1",
+      Private("ama", with_step(Alteration { ..sent, stage: :finished }, "kwame")),
+    )
+    db.put_sign("sign", amas_sign("AMA BAR"))
+  }) is none
+
+  expect refusal("kwame", approved, sent)
+    == "a quote is for the work that its wording needs, and isn't below zero"
 }
 
 test "a correction takes the quote away" {

@@ -1,11 +1,11 @@
 // A painter's quote, and the customer's approval of it.
 import calls { Seen }
 import server/backend { Tx, User }
-import ../share/compare
+import ../share/compare { Work }
 import ../share/pricing { Adjustment, Quote, Rates, Reason }
-import ../share/wording { LineText }
+import ../share/wording { LineText, width, words }
 import ./access
-import ./alteration { Note }
+import ./alteration { Alteration, Note }
 import ./state { State }
 import ./steps { Version }
 
@@ -20,15 +20,33 @@ pub data Offer {
 
 // What the painter's form begins with: the wording that's wanted, and the last quote's choices.
 export query starting_offer(user: User, db: State, id: Text) -> Offer {
-  saved = access.alteration_for(db, user, id, :quote).alteration
+  last_offer(access.alteration_for(db, user, id, :quote).alteration)
+}
+
+fn last_offer(saved: Alteration) -> Offer {
   lines = saved.wanted.map(line => line.text)
   quote = saved.quote else return Offer { lines }
 
-  least = compare.plan(saved.basis.lines, saved.wanted, [])
-  repainted = List.filled_by(least.size, i => Int(i)).filter(i => quote.plan[i] != least[i])
+  repainted = positions(quote.plan)
+    .filter(i => quote.repainted.has(i) or is_repaint_that_fits_from_left(quote.plan[i]))
   adjustment = if quote.adjustment == 0 { none } else { some(quote.adjustment) }
   Offer { lines, repainted, adjustment, reason: quote.reason }
 }
+
+// An earlier quote doesn't list the painter's choices. Its words were paired from the left, so a
+// line was repainted by choice just if they fit that way.
+fn is_repaint_that_fits_from_left(work: Work) -> Bool {
+  :repaint(before, after) = work else return false
+  (was, now) = (words(before), words(after))
+  if now.size > was.size { return false }
+  for i, word in now {
+    if width(word) > width(was[i]) { return false }
+  }
+
+  true
+}
+
+fn positions(plan: [Work]) -> List<Int> { List.filled_by(plan.size, i => Int(i)) }
 
 // This replaces any earlier quote, and with it any approval.
 // allow(mass-assignment): The rates that are sent are only compared.
@@ -47,7 +65,10 @@ export mutation send(
   )
   current = found.alteration.basis.lines
   wanted = steps.wanted_lines(current, offer.lines)
-  by_the_letter = Quote { plan: compare.plan(current, wanted, offer.repainted), rates: db.rates }
+  (plan, least) =
+    (compare.plan(current, wanted, offer.repainted), compare.plan(current, wanted, []))
+  repainted = positions(plan).filter(i => plan[i] != least[i])
+  by_the_letter = Quote { plan, rates: db.rates, repainted }
 
   found.alteration.quote = adjusted(by_the_letter, offer.adjustment else 0, offer.reason)
   found.alteration.wanted = wanted

@@ -2,9 +2,11 @@ import calls { Edit }
 import tasks
 import test_tabs { css }
 import server/scenarios
+import ../share/compare { Patch }
 import ../share/pricing { Cedis }
 import ../share/stage { Stage }
 import ./account { signed_in }
+import ./alteration_rules { moving_up, quoted_earlier }
 import ./main { play }
 import ./prices
 import ./requests
@@ -94,6 +96,29 @@ test "an adjustment needs a reason, and can make the work free but no cheaper" {
   expect adjusted(nine_cedis, -9, "A gift").total() == 0
   expect adjusted(nine_cedis, -9.01, "A gift") fails e and e.message.contains("takes off more")
   expect adjusted(nine_cedis, each(-1, 1), " ") fails e and e.message.contains("what this amount")
+}
+
+// ## Quotes that were sent when words were paired from the left
+
+test "quoting an earlier quote again, with the form left alone, paints out the dropped word" {
+  (sent, total): (Alteration, Cedis) =
+    each((moving_up(), 18), (quoted_earlier("AMA HOT CHOP BAR", "AMA CHOP BAR", none), 53))
+
+  expect sent.quote?.total() == some(total)
+  offer = last_offer(sent)
+  expect offer == offer_for([sent.wanted[0].text])
+  expect compare.plan(sent.basis.lines, sent.wanted, offer.repainted)
+    == [:patch([Patch { position: 1, before: "HOT", after: "" }])]
+}
+
+test "a repaint that the painter chose on an earlier quote is still ticked" {
+  sent = quoted_earlier("AMA HOT BAR", each("AMA BAR", "AMA HOT PUB", ""), none)
+  expect last_offer(sent).repainted == [0]
+}
+
+test "a repaint that was needed isn't ticked" {
+  sent = quoted_earlier("AMA HOT BAR", each("KOFI BAR", "AMA HOT BAR 2"), none)
+  expect last_offer(sent).repainted.is_empty()
 }
 
 // ## Through the page
