@@ -1,7 +1,7 @@
 // Prices work by the letter.
 import json { Json }
 import ./compare { Work }
-import ./price_rule { cost_of_line, cost_of_sign }
+import ./price_rule { all_letters, cost_of_line, cost_of_sign, is_way, untouched_letters }
 import ./wording { Line, width, words }
 
 pub type Cedis = Decimal(2)
@@ -44,6 +44,22 @@ pub fn price_of_all(plan: [Work], rates: Rates) -> Cedis { plan.sum(work => pric
 
 pub proof fn a_patch_never_costs_more(before: Str, after: Str, rates: Rates) {
   claim price(compare.least_work(before, after), rates) <= price(:repaint(before, after), rates)
+}
+
+// `placed` is any way at all to pair the words, such as from the left.
+pub proof fn no_way_is_cheaper(before: Str, after: Str, placed: [Text], rates: Rates) {
+  spec was = words(before)
+  spec now = words(after)
+
+  require is_way(was, now, placed)
+
+  spec untouched = untouched_letters(was, placed, was.size)
+  claim compare.least_work(before, after) is not :repaint(_, _)
+  claim price(compare.least_work(before, after), rates).units
+    <= rates.paint.units * (all_letters(now) - untouched)
+      + rates.cover.units * (all_letters(was) - untouched)
+
+  price_rule.no_way_leaves_more(was, now, placed)
 }
 
 pub proof fn a_line_has_its_exact_price(before: Str, after: Str, is_repainted: Bool, rates: Rates) {
