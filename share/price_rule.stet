@@ -96,14 +96,5 @@ proof fn no_start_leaves_more(was: [Text], now: [Text], placed: [Text], places: 
       <= most_untouched(was, now, 0, 0)
   }
 
-  prove placed == placed[..places] + placed[places..]
-  prove now == painted_words(placed[..places]) + painted_words(placed[places..])
-  if places > 0 {
-    no_start_leaves_more(was, now, placed, places - 1)
-    prove placed == placed[..places - 1] + [placed[places - 1]] + placed[places..]
-    prove now
-      == painted_words(placed[..places - 1])
-        + painted_words([placed[places - 1]])
-        + painted_words(placed[places..])
-  }
+  if places > 0 { no_start_leaves_more(was, now, placed, places - 1) }
 }
