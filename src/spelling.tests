@@ -2,7 +2,8 @@
 import test_tabs { BrowserTab, css }
 import server/scenarios
 import ./main { play }
-import ./shop { open_shop_saying }
+import ./records { LineEntry, SignRecord }
+import ./shop { Shop, chop_bar, offer_for, open_shop, open_shop_saying }
 
 with scenarios, test_tabs
 
@@ -31,6 +32,52 @@ test "a line with no Arabic is spelled from left to right" {
     shop = open_shop_saying("AMA")
     tab = shop.ama.open_tab("/alterations/{shop.quoted(["CALL 024 555 7788"])}")
     expect from_left(tab, ".tile").join("") == "CALL0245557788"
-    tab.screenshot("latin")
+  })
+}
+
+table Word      | typed: Str | from_left: Str {
+  latin         | "AB"       | "AB"
+  arabic        | "بس"       | "سب"
+  hebrew        | "של"       | "לש"
+  digits        | "12"       | "12"
+  arabic_digits | "١٢"       | "١٢"
+  star          | "★"        | "★"
+}
+
+fn every_three_words() -> List<Text> {
+  var lines = List<Text>()
+  for first in Word.all {
+    for second in Word.all {
+      for third in Word.all { lines.push("{first.typed} {second.typed} {third.typed}") }
+    }
+  }
+
+  lines
+}
+
+fn letters_from_left(typed: Str) -> Text {
+  Text(Word.all.first_where(word => word.typed == typed)?.from_left else panic("it's in the table"))
+}
+
+// Each word is patched, so that the drawing has a mark to measure it by.
+test "the tiles run as the drawing does, in any mix of scripts" {
+  set_time_limit(5m)
+  play(() => {
+    var shop = open_shop()
+    lines = List.filled_by(8, i => LineEntry { id: i, text: "XX XX XX" })
+    shop.sign_id =
+      shop.kwame.send(Server.records.add(SignRecord { ..chop_bar(shop.ama_id), lines }))
+    id = shop.ask(List.filled(8, Text("")))
+    tab = shop.ama.open_tab("/alterations/{id}")
+    for wording in every_three_words().chunks(8) {
+      shop.kwame.send(shop.quoting(id, offer_for(wording)))
+      tab.reload()
+      for i in 1..=8 {
+        drawn = from_left(tab, "#after p:nth-of-type({i}) mark")
+        expect drawn.size == 3
+        expect from_left(tab, ".spelled-line:nth-of-type({i}) .tile").join("")
+          == drawn.map(word => letters_from_left(word)).join("")
+      }
+    }
   })
 }
