@@ -7,6 +7,7 @@ pub view Spelling(text: Str, work: Work) {
   <div class="spelling" role="img" aria-label={if text.is_empty() { "Left blank" } else { text }}>
     if text.is_empty() { <em class="muted">"Left blank"</em> }
     for position, word in words(text) key position {
+      if position > 0 { " " }
       <span
         class="word"
         class.fresh={work is :repaint(_, _) or work.patches_word(:after, position)}
