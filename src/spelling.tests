@@ -4,6 +4,7 @@ import server/scenarios
 import ./main { play }
 import ./records { LineEntry, SignRecord }
 import ./shop { Shop, chop_bar, offer_for, open_shop, open_shop_saying }
+import ./alterations
 
 with scenarios, test_tabs
 
@@ -79,5 +80,22 @@ test "the tiles run as the drawing does, in any mix of scripts" {
           == drawn.map(word => letters_from_left(word)).join("")
       }
     }
+  })
+}
+
+test "each arrow on the bill points from the old word to the new" {
+  play(() => {
+    shop = open_shop_saying("رحمن رحيم 055")
+    tab = shop.ama.open_tab("/alterations/{shop.quoted(["بسم الله 024"])}")
+    expect from_left(tab, ".bill bdi") == ["رحمن", "بسم", "رحيم", "الله", "055", "024"]
+  })
+}
+
+test "in a list, an Arabic line doesn't turn round the number on the next" {
+  play(() => {
+    shop = open_shop()
+    _ = shop.ask(["بسم الله", "FUFU GH₵9", "024 555 7788"])
+    expect shop.ama.send(Server.alterations.list())[0].new_wording
+      == "بسم الله\u{200e} / 024 555 7788"
   })
 }
