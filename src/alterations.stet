@@ -1,5 +1,6 @@
 // What the page shows of alterations.
 import fields
+import unicode
 import server/backend { User }
 import ../share/pricing { Cedis, Quote }
 import ../share/stage { Stage }
@@ -92,7 +93,7 @@ fn summary(db: State, user: User, found: Found) -> Summary {
     number: saved.number,
     sign: shown_basis(db, user, saved).name,
     customer: account.name_of(db, found.customer_id),
-    new_wording: changed_lines(saved.basis.lines, saved.wanted).join(" / "),
+    new_wording: in_one_row(changed_lines(saved.basis.lines, saved.wanted)),
     stage: saved.stage,
     total: latest.total,
     updated: latest.at,
@@ -108,4 +109,17 @@ fn changed_lines(current: [Line], wanted: [Line]) -> List<Text> {
   }
 
   changed
+}
+
+// A left-to-right mark stops an Arabic line from turning round a number that follows it.
+fn in_one_row(lines: [Text]) -> Text {
+  lines.join(if lines.all(line => is_latin(line)) { " / " } else { "\u{200e} / " })
+}
+
+fn is_latin(line: Str) -> Bool {
+  for character in line.chars {
+    if unicode.script(character) is not :latin | :common | :inherited { return false }
+  }
+
+  true
 }

@@ -1,5 +1,5 @@
 // The work that a quote covers, line by line, and what it comes to.
-import ../../share/compare { Patch, Work }
+import ../../share/compare { Work }
 import ../../share/pricing { Quote, Rates, in_cedis, letters_covered, letters_painted }
 
 pub view Bill(quote: Quote, total_label: Str = "Total") {
@@ -24,7 +24,7 @@ pub view Bill(quote: Quote, total_label: Str = "Total") {
 view BilledLine(number: Int, work: Work, rates: Rates) {
   <li>
     <div>
-      <p>"Line {number}: " <strong>{describe(work)}</strong></p>
+      <p>"Line {number}: " <strong><Description work={work}/></strong></p>
       <small>{letter_counts(work)}</small>
     </div>
     <span class="amount">{in_cedis(pricing.price(work, rates))}</span>
@@ -35,14 +35,18 @@ pub fn letter_counts(work: Work) -> Text {
   "{letters_painted(work).with_noun("letter", "letters")} to paint, {letters_covered(work)} to paint out"
 }
 
-fn describe(work: Work) -> Text {
+view Description(work: Work) {
   match work {
     :keep => "No change"
-    :patch(patches) => "Patch {patches.map(patch => describe_patch(patch)).join(", ")}"
+    :patch(patches) => for i, patch in patches key i {
+      if i == 0 { "Patch " } else { ", " }
+      <Word text={patch.before}/>
+      " → "
+      if patch.after.is_empty() { "(blank)" } else { <Word text={patch.after}/> }
+    }
     :repaint(_, _) => "Repaint the whole line"
   }
 }
 
-fn describe_patch(patch: Patch) -> Text {
-  "{patch.before} → {if patch.after.is_empty() { "(blank)" } else { patch.after }}"
-}
+// Set apart, so that an Arabic word can't swap the two ends of an arrow.
+view Word(text: Str) { <bdi dir="ltr">{text}</bdi> }
