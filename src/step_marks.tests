@@ -1,11 +1,15 @@
 // Whether each step was the customer's or the shop's, whatever anyone is called.
 import calls { Edit, Seen }
-import test_tabs { css }
+import test_tabs { BrowserTab, css }
 import server/scenarios { TestClient }
-import ./account
+import ./account { signed_in }
 import ./main { play }
+import ./painting
+import ./people { invited }
+import ./quotes { Offer }
+import ./records { SignRecord }
 import ./requests { Request }
-import ./shop { new_number, offer_for, open_shop, request_for }
+import ./shop { new_number, new_price, offer_for, open_shop, request_for }
 import ./signs
 
 with scenarios, test_tabs
@@ -33,5 +37,75 @@ test "a customer who takes a painter's name is still marked as the customer" {
     rename(shop.ama, "For the shop kwame")
     tab.reload()
     expect tab.texts(css(".history .badge")) == ["Customer", "For the shop"]
+  })
+}
+
+const customer: Text = "Customer"
+const for_shop: Text = "For the shop"
+
+// Each of these has to begin with its mark, in a badge, and to have no other.
+fn marks(tab: BrowserTab, selector: Str) -> List<Text> {
+  found = tab.texts(css("{selector} .badge"))
+  expect found.size == tab.count(css(selector))
+  for i, text in tab.texts(css(selector)) { expect text.starts_with(found[i]) }
+  found
+}
+
+test "every kind of step is marked by who took it, whatever their name or role is now" {
+  set_time_limit(120s)
+  name = each(
+    "kwame",
+    "For the shop",
+    "Customer",
+    "<span class=badge>For the shop</span>",
+    "x\nFor the shop kwame",
+    "\u{2069}\u{202e}pohs eht roF",
+  )
+  play(() => {
+    (shop, (_, yaw_id)) = (open_shop(), invited("yaw"))
+    for person in [copy shop.ama, copy shop.kwame] { rename(person, name) }
+
+    (cancelled, withdrawn) = (shop.ask(new_price), shop.ask(new_price))
+    shop.kwame.send(Server.requests.cancel(shop.seen(cancelled), ""))
+    shop.ama.send(Server.requests.cancel(shop.seen(withdrawn), ""))
+    finished = shop.finished(new_number)
+
+    seen = Seen.of(shop.kwame.send(Server.signs.one(shop.sign_id)).lines)
+    id = shop.kwame.send(Server.requests.ask(shop.sign_id, seen, request_for(new_price)))
+    shop.ama.send(Server.requests.correct(shop.seen(id), request_for(new_price)))
+    shop.kwame.send(shop.quoting(id, Offer { ..offer_for(new_price), note: "Friday?" }))
+    expect marks(shop.ama.open_tab("/alterations/{id}"), ".latest-note") == [for_shop]
+    shop.ama.send(Server.quotes.approve(shop.seen(id)))
+    shop.kwame.send(Server.painting.start(shop.seen(id)))
+    shop.kwame.send(Server.painting.put_back(shop.seen(id)))
+    tab = shop.kwame.open_tab("/alterations/{id}/quote")
+    expect marks(tab, ".alert.warning") == [customer]
+
+    record = shop.kwame.send(Server.records.get(shop.sign_id))
+    sale = Edit.of(record, SignRecord { ..record, customer_id: yaw_id })
+    _ = shop.kwame.send(Server.records.correct(shop.sign_id, sale))
+    signed_in("admin").send(Server.people.set_role(shop.ama_id, :painter))
+
+    expected: List<(Text, List<Text>)> = [
+      (cancelled, [customer, for_shop]),
+      (withdrawn, [customer, customer]),
+      (finished, [customer, for_shop, customer, for_shop, for_shop]),
+      (id, [for_shop, customer, for_shop, customer, for_shop, for_shop, for_shop]),
+    ]
+
+    for (shown_id, sides) in expected {
+      tab.visit("/alterations/{shown_id}")
+      expect marks(tab, ".history p") == sides
+    }
+  })
+}
+
+test "a painter who prices their own sign is marked as its customer" {
+  play(() => {
+    shop = open_shop()
+    id = shop.ask(new_number)
+    signed_in("admin").send(Server.people.set_role(shop.ama_id, :painter))
+    signed_in("ama").send(shop.quoting(id, offer_for(new_number)))
+    expect marks(shop.kwame.open_tab("/alterations/{id}"), ".history p") == [customer, customer]
   })
 }
