@@ -25,6 +25,7 @@ An alteration:
 - Finishing puts exactly the approved wording on the sign, and voids the sign's other open alterations.
 - No open alteration is based on wording that the sign no longer has, and none is voided unless its sign changes.
 - Every change to an alteration adds one true step to its history, and no step is ever edited.
+- Wherever a step or its note is shown with a name, a badge before the name says "Customer" or "For the shop". No choice of name changes or imitates it.
 - Without a painter's help, a customer can only save so many alterations and steps.
 - An alteration that's finished, cancelled or void never changes again, and none is ever deleted.
 
@@ -37,9 +38,11 @@ An alteration:
 - A word is measured as it reads today. The gap that a shorter patch or a dropped word left isn't remembered.
 - There's one rate for each new letter, and one for each old letter that's painted out. A patch counts its whole word, even if one digit differs. Spaces take room, and cost nothing.
 - The preview, the bill, the drawings and the spelling tiles all show the same work, and mark just the words to be painted or painted out.
+- A line's words and letters run the same way in the tiles as in the drawing, so Arabic runs from right to left. Digits and Latin letters always run from left to right.
 - When quoting, a painter may fix the wording, repaint a line that could be patched, and add or take off an amount, for which they give a reason.
 - The form for quoting again works the words out afresh. It begins with "Repaint instead" ticked only where the painter chose that last time, and not where the line had to be repainted.
-- A painter may price their own sign, since the history shows it.
+- Names may be shared and changed, and a history shows today's. A step is marked as the customer's if the alteration's own customer took it, whatever their role, and otherwise as the shop's.
+- A painter may price their own sign, since the history shows it: their quote is marked as the customer's.
 - A painter can't approve for a customer, even one who is at the counter. So each customer needs an email address.
 - Alterations are numbered across the whole shop, so a customer can tell how many others there have been.
 - Requests and approved quotes are voided along with other quotes. "Ask again" carries their changes over to the new wording.

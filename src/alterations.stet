@@ -11,7 +11,10 @@ import ./alteration { Alteration, Basis, Step }
 import ./state { State }
 import ./steps { Version }
 
-pub data ShownStep { stage: Stage, at: Moment, by_name: Text, note: Text, total: Cedis? }
+// Who took a step. Anyone can have any name, so it's never shown without the side.
+pub type Taker = customer(name: Text) | shop(name: Text)
+
+pub data ShownStep { stage: Stage, at: Moment, by: Taker, note: Text, total: Cedis? }
 
 pub data ShownAlteration {
   version: Version,
@@ -40,7 +43,7 @@ export query one(user: User, db: State, id: Text) -> ShownAlteration {
     wanted: saved.wanted,
     stage: saved.stage,
     quote: saved.quote,
-    history: saved.history.map(step => shown_step(db, step)),
+    history: saved.history.map(step => shown_step(db, step, found.customer_id)),
     actions: Action.all.filter(action => access.refusal(user, found, action) is none),
   }
 }
@@ -52,9 +55,10 @@ fn shown_basis(db: State, user: User, saved: Alteration) -> Basis {
   Basis { ..saved.basis, name: sign.name, place: sign.place, paint: sign.paint }
 }
 
-fn shown_step(db: State, step: Step) -> ShownStep {
-  by_name = account.name_of(db, step.by_id)
-  ShownStep { stage: step.stage, at: step.at, by_name, note: step.note, total: step.total }
+fn shown_step(db: State, step: Step, customer_id: Str) -> ShownStep {
+  name = account.name_of(db, step.by_id)
+  by: Taker = if step.by_id == customer_id { :customer(name) } else { :shop(name) }
+  ShownStep { stage: step.stage, at: step.at, by, note: step.note, total: step.total }
 }
 
 // An alteration in a list. `new_wording` has just the lines that change.

@@ -30,7 +30,7 @@ test "a quote marks the work on both boards, spells it out, and adds it up" with
     expect tab.texts(css(".amount")) == ["GH₵ 44.00", "GH₵ 27.00", "−GH₵ 6.50", "GH₵ 64.50"]
     expect tab.is_visible("GH₵ 4.00 to paint a letter, and GH₵ 1.00 to paint one out.")
     expect tab.texts(css(".history blockquote")) == ["Friday?"]
-    expect tab.texts(css(".latest-note")) == ["kwame: “Friday?”"]
+    expect tab.texts(css(".latest-note")) == ["For the shop kwame: “Friday?”"]
   })
 }
 
@@ -47,11 +47,11 @@ test "a sign lists its alterations, and each says who did what" with test_tabs {
     tab.click(css("a", text: "CALL 024 555 7788"))
     expect tab.texts(css("#before p")) == old_wording
     expect tab.texts(css(".history p")) == [
-      "ama asked for the change",
-      "kwame quoted GH₵ 20.00",
-      "ama approved the spelling and GH₵ 20.00",
-      "kwame began painting",
-      "kwame finished the work",
+      "Customer ama asked for the change",
+      "For the shop kwame quoted GH₵ 20.00",
+      "Customer ama approved the spelling and GH₵ 20.00",
+      "For the shop kwame began painting",
+      "For the shop kwame finished the work",
     ]
   })
 }

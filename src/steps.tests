@@ -34,7 +34,7 @@ test "an alteration goes from request to finish, and offers each person just the
     expect comes_to(kwame, "Ready to paint")
     kwame.click("Start painting")
     kwame.click("Put it back")
-    expect kwame.is_visible("kwame put the work back")
+    expect kwame.is_visible("For the shop kwame put the work back")
     kwame.click("Start painting")
     expect comes_to(ama, "Being painted") and offered(ama).is_empty()
     kwame.click("Mark as finished")

@@ -7,3 +7,4 @@ li p { position: relative; top: -0.2rem; margin: 0; line-height: 1.25 }
 small { display: block }
 blockquote { margin: 0.4rem 0 0; padding: 0.5rem 0.75rem; border: 0; border-radius: var(--radius); background: var(--muted); color: inherit; white-space: pre-line }
 .latest-note { overflow-wrap: anywhere; white-space: pre-line }
+bdi { white-space: normal }

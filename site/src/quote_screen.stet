@@ -7,7 +7,7 @@ import ../../src/alterations { ShownAlteration }
 import ../../src/prices
 import ../../src/quotes { Offer }
 import ./follow_wording { FollowWording }
-import ./history { LatestNote }
+import ./history { LatestNote, MarkedName }
 import ./layout { Field, Shell }
 import ./wording_fields { LineField, Preview }
 
@@ -29,7 +29,10 @@ view QuoteScreen(id: Text) at "/alterations/{id}/quote" in Shell {
   </hgroup>
   if @shown.stage is :approved {
     <p class="alert warning">
-      "{@shown.customer} has approved the last quote, and would have to approve this one."
+      <span>
+        <MarkedName of={:customer(@shown.customer)}/>
+        " has approved the last quote, and would have to approve this one."
+      </span>
     </p>
   }
   <LatestNote steps={@shown.history}/>
