@@ -1,5 +1,6 @@
 import server/scenarios { checkpoint, last_as_reply, wait }
 import ./main { play }
+import ./requests
 import ./shop { new_number, new_price, open_shop }
 
 with scenarios
@@ -30,5 +31,20 @@ test "a customer is told of finished work, and of each quote that it voids" {
       "Alteration 2: your quote is ready to approve.",
       "Alteration 2: your sign is done.",
     ]
+  })
+}
+
+test "a customer is told when a painter cancels, and not when they do" {
+  play(() => {
+    shop = open_shop()
+    (first, second) = (shop.ask(new_price), shop.ask(new_number))
+    since = checkpoint()
+    shop.kwame.send(Server.requests.cancel(shop.seen(first), ""))
+    shop.ama.send(Server.requests.cancel(shop.seen(second), ""))
+    wait(1m)
+    mails = since.outgoing_calls("MAIL ama@example.com")
+    expect mails.size == 1
+    expect last_as_reply(mails).body.contains("Alteration 1: cancelled by the shop.")
+    expect last_as_reply(mails).body.contains("https://app.example/alterations/{first}")
   })
 }
