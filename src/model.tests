@@ -1,7 +1,7 @@
 // Plays generated days at the shop on the real server and on a plain model of NOTES.md. The proofs
 // would pass a server that refused too much or left a row out of a list, and this wouldn't.
 import calls { Edit, ExportCall, Seen }
-import server/scenarios { TestClient, kill, start }
+import server/scenarios { Checkpoint, TestClient, checkpoint, kill, last_as_reply, start, wait }
 import ../share/paint { Paint }
 import ../share/pricing { Cedis, Rates }
 import ../share/stage { Stage }
@@ -73,13 +73,15 @@ data Job {
   stage: Stage = :requested,
   total: Cedis? = none,
   steps: Int = 1,
+  last_by: Person,
 }
 
 fn Job.is_waiting(self) -> Bool { @stage is :requested | :quoted | :approved }
 fn Job.is_open(self) -> Bool { @is_waiting() or @stage is :painting }
 
-fn Job.move_to(edit self, next: Stage) {
+fn Job.move_to(edit self, next: Stage, by: Person) {
   @stage = next
+  @last_by = by
   @steps += 1
 }
 
@@ -112,7 +114,7 @@ fn Day.is_being_painted(self, board: Board) -> Bool {
 
 fn Day.void_the_rest(edit self, board: Board) {
   for edit job in @jobs {
-    if job.board == board and job.is_waiting() { job.move_to(:voided) }
+    if job.board == board and job.is_waiting() { job.move_to(:voided, :kwame) }
   }
 }
 
@@ -123,7 +125,14 @@ fn Day.ask(edit self, by: Person, board: Board, to: Wording) {
   open = @jobs.count(job => job.board == board and job.is_open())
   if (by == sign.customer or by is :kwame) and to != sign.says and open < 5 {
     id = @client(by).send(call)
-    @jobs.push(Job { id, board, customer: sign.customer, to, asked_under: sign.details })
+    @jobs.push(Job {
+      id,
+      board,
+      customer: sign.customer,
+      to,
+      asked_under: sign.details,
+      last_by: by,
+    })
   } else {
     @expect_reply(by, call, false)
   }
@@ -160,7 +169,7 @@ fn Day.attempt(edit self, by: Person, at: Int, action: Action, to: Wording, is_s
   @expect_reply(by, call, is_allowed and not is_stale)
   if is_stale or not is_allowed { return }
 
-  job.move_to(next)
+  job.move_to(next, by)
   (painted, covered) = letters(says, to)
   match action {
     :correct => (job.to, job.total) = (to, none)
@@ -215,6 +224,34 @@ fn Day.details_of(self, job: Job) -> Details {
 
 fn Day.position(self, pick: Pick) -> Int? {
   if Int(pick) < @jobs.size { @jobs.size - 1 - Int(pick) } else { none }
+}
+
+// What a customer is told when someone else takes their alteration to a stage.
+table news(stage: Stage) -> Str? {
+  :quoted    => "your quote is ready to approve"
+  :finished  => "your sign is done"
+  :voided    => "void, since the sign has changed"
+  :cancelled => "cancelled by the shop"
+  else       => none
+}
+
+// `earlier` has the jobs as they were before the last move.
+fn Day.expect_mail(self, earlier: [Job], since: Checkpoint) {
+  wait(5s)
+  for person in Person.all {
+    var expected = List<Text>()
+    for i, job in @jobs {
+      if job.customer != person or job.last_by == person or job.steps == earlier.get(i)?.steps {
+        continue
+      }
+
+      if news(job.stage) is some(told) { expected.push("Alteration {i + 1}: {told}.") }
+    }
+
+    mails = since.outgoing_calls("MAIL {person.name}@example.com")
+    expect mails.map(one => Text(last_as_reply([one]).body.lines()[0])).sorted()
+      == expected.sorted()
+  }
 }
 
 fn Day.make(edit self, move: Move) {
@@ -277,7 +314,9 @@ fn play_day(moves: [Move]) -> List<Stage> {
     }
 
     for move in moves {
+      (earlier, since) = (copy day.jobs, checkpoint())
       day.make(move)
+      day.expect_mail(earlier, since)
       for person in Person.all { day.expect_same_as_server(person) }
       day.expect_work_sheets()
     }
@@ -317,7 +356,10 @@ test "the model reaches every stage" with scenarios {
     :go_on(:newest),
     :correct_record(:kiosk, :first, false),
     :correct_details(:kiosk, :renamed),
+    :ask(:ama, :kiosk, :price),
+    :attempt(:kwame, :newest, :cancel, :first, false),
   ]
 
-  expect play_day(morning + afternoon) == [:finished, :voided, :cancelled, :requested, :voided]
+  expect play_day(morning + afternoon)
+    == [:finished, :voided, :cancelled, :requested, :voided, :cancelled]
 }
