@@ -56,4 +56,4 @@ An alteration:
 - A sign can be removed only if it has never had an alteration, and an invitation only if its customer has no sign or alteration.
 - A customer can't ask for a change to a sign once 20 more of their alterations of it have been cancelled than finished. A painter can still take the request down.
 - A sign has at most 5 open alterations, and one with 50 steps in its history takes no more corrections.
-- The customer gets an email when a quote is sent, when the work is finished, and when an alteration is voided.
+- The customer gets an email when a quote is sent, when the work is finished, when an alteration is voided, and when anyone else cancels it.

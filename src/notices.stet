@@ -21,15 +21,16 @@ Notices is jobs.Queue {
   Value = Notice
 }
 
-table news_of(reached: Stage) -> Str? {
-  :quoted   => "your quote is ready to approve"
-  :finished => "your sign is done"
-  :voided   => "void, since the sign has changed"
-  else      => none
+table news_of(reached: Stage, is_by_customer: Bool) -> Str? {
+  :quoted    | _     => "your quote is ready to approve"
+  :finished  | _     => "your sign is done"
+  :voided    | _     => "void, since the sign has changed"
+  :cancelled | false => "cancelled by the shop"
+  _          | _     => none
 }
 
 pub fn queue(edit tx: Tx, found: Found, reached: Stage) {
-  news = news_of(reached) else return
+  news = news_of(reached, tx.user_id == found.customer_id) else return
   subject: Text = "Alteration {found.alteration.number}: {news}"
   notice = Notice { customer_id: found.customer_id, alteration_id: found.id, subject }
   Notices {}.add(edit tx, found.customer_id, notice)
