@@ -40,6 +40,7 @@ type Move =
   | attempt(by: Person, pick: Pick, action: Action, to: Wording, is_stale: Bool)
   | correct_record(board: Board, says: Wording, is_yaws: Bool)
   | correct_details(board: Board, to: Details)
+  | disable_or_enable(is_yaw: Bool)
   | raise_prices
   | restart
 
@@ -90,6 +91,7 @@ data Day {
   owner: TestClient,
   signs: List<ModelSign> = [],
   jobs: List<Job> = [],
+  disabled: List<Person> = [],
   rates: Rates = Rates { paint: 4, cover: 1 },
 }
 
@@ -123,7 +125,8 @@ fn Day.ask(edit self, by: Person, board: Board, to: Wording) {
   seen = Seen.of(@client(:kwame).send(Server.signs.one(sign.id)).lines)
   call = Server.requests.ask(sign.id, seen, request_for(lines_of(to)))
   open = @jobs.count(job => job.board == board and job.is_open())
-  if (by == sign.customer or by is :kwame) and to != sign.says and open < 5 {
+  may_ask = (by == sign.customer or by is :kwame) and not @disabled.has(by)
+  if may_ask and to != sign.says and open < 5 {
     id = @client(by).send(call)
     @jobs.push(Job {
       id,
@@ -142,7 +145,7 @@ fn Day.attempt(edit self, by: Person, at: Int, action: Action, to: Wording, is_s
   var job = copy @jobs[at]
   says = @signs[Int(job.board)].says
   seen = Seen.of(Version { id: job.id, steps: if is_stale { job.steps - 1 } else { job.steps } })
-  (is_customer, paints) = (by == job.customer, by is :kwame)
+  (is_customer, paints) = (by == job.customer and not @disabled.has(by), by is :kwame)
   (call, is_allowed, next): (ExportCall<()>, Bool, Stage) = match action {
     :cancel =>
       (Server.requests.cancel(seen, ""), (is_customer or paints) and job.is_waiting(), :cancelled)
@@ -199,7 +202,8 @@ fn Day.go_on(edit self, at: Int) {
 fn Day.correct_record(edit self, board: Board, says: Wording, customer: Person) {
   was = copy @signs[Int(board)]
   now = ModelSign { ..was, says, customer }
-  is_allowed = now == was or not @is_being_painted(board)
+  may_have_it = customer == was.customer or not @disabled.has(customer)
+  is_allowed = may_have_it and (now == was or not @is_being_painted(board))
   @expect_reply(
     :kwame,
     Server.records.correct(was.id, Edit.of(@record(was), @record(now))),
@@ -216,6 +220,17 @@ fn Day.correct_details(edit self, board: Board, details: Details) {
   now = ModelSign { ..was, details }
   _ = @client(:kwame).send(Server.records.correct(was.id, Edit.of(@record(was), @record(now))))
   @signs[Int(board)] = now
+}
+
+fn Day.disable_or_enable(edit self, person: Person) {
+  was_disabled = @disabled.has(person)
+  @client(:kwame).send(Server.people.set_disabled(@people[Int(person)].1, not was_disabled))
+  if was_disabled {
+    @disabled.retain(other => other != person)
+    @people[Int(person)].0 = signed_in(person.name)
+  } else {
+    @disabled.push(person)
+  }
 }
 
 fn Day.details_of(self, job: Job) -> Details {
@@ -245,7 +260,9 @@ fn Day.expect_mail(self, earlier: [Job], since: Checkpoint) {
         continue
       }
 
-      if news(job.stage) is some(told) { expected.push("Alteration {i + 1}: {told}.") }
+      if not @disabled.has(person) and news(job.stage) is some(told) {
+        expected.push("Alteration {i + 1}: {told}.")
+      }
     }
 
     mails = since.outgoing_calls("MAIL {person.name}@example.com")
@@ -264,6 +281,7 @@ fn Day.make(edit self, move: Move) {
     :correct_record(board, says, is_yaws) =>
       @correct_record(board, says, if is_yaws { :yaw } else { :ama })
     :correct_details(board, to) => @correct_details(board, to)
+    :disable_or_enable(is_yaw) => @disable_or_enable(if is_yaw { :yaw } else { :ama })
     :raise_prices => {
       dearer = Rates { paint: @rates.paint + 1.50, cover: @rates.cover + 0.25 }
       _ = @owner.send(Server.prices.set_rates(Edit.of(@rates, dearer)))
@@ -317,7 +335,10 @@ fn play_day(moves: [Move]) -> List<Stage> {
       (earlier, since) = (copy day.jobs, checkpoint())
       day.make(move)
       day.expect_mail(earlier, since)
-      for person in Person.all { day.expect_same_as_server(person) }
+      for person in Person.all {
+        if not day.disabled.has(person) { day.expect_same_as_server(person) }
+      }
+
       day.expect_work_sheets()
     }
 
@@ -362,4 +383,20 @@ test "the model reaches every stage" with scenarios {
 
   expect play_day(morning + afternoon)
     == [:finished, :voided, :cancelled, :requested, :voided, :cancelled]
+}
+
+test "the model takes a disabled customer's work to every stage that sends mail" with scenarios {
+  afternoon: List<Move> = [
+    :disable_or_enable(false),
+    :go_on(:third),
+    :ask(:kwame, :chop_bar, :price),
+    :go_on(:newest),
+    :attempt(:kwame, :newest, :cancel, :first, false),
+    :correct_record(:kiosk, :first, false),
+    :correct_record(:chop_bar, :first, false),
+    :disable_or_enable(false),
+    :correct_record(:kiosk, :first, false),
+  ]
+
+  expect play_day(morning + afternoon) == [:finished, :voided, :voided, :cancelled]
 }

@@ -66,6 +66,15 @@ pub State is saved_state.Stored {
       tx.keeps_rule("only a painter keeps the record of a sign", same_signs or is_painter)
     proved require kept_signs
 
+    to_enabled = signs.all_changes(before.signs, (_, was, now) => {
+      now is not some(sign)
+        or was?.customer_id == sign.customer_id
+        or tx.members.get(sign.customer_id)?.disabled != true
+    })
+
+    kept_enabled = tx.keeps_rule("a disabled customer isn't given a sign", to_enabled)
+    proved require kept_enabled
+
     is_owner = tx.role >= Role.owner.rank()
     kept_rates = tx.keeps_rule("only an owner sets the prices", rates == before.rates or is_owner)
     proved require kept_rates
