@@ -31,10 +31,13 @@ table news_of(reached: Stage, is_by_customer: Bool) -> Str? {
 
 pub fn queue(edit tx: Tx, found: Found, reached: Stage) {
   news = news_of(reached, tx.user_id == found.customer_id) else return
+  if tx.members.get(found.customer_id)?.disabled == true { return }
   subject: Text = "Alteration {found.alteration.number}: {news}"
   notice = Notice { customer_id: found.customer_id, alteration_id: found.id, subject }
   Notices {}.add(edit tx, found.customer_id, notice)
 }
+
+pub fn drop_waiting(edit tx: Tx, customer_id: Str) { Notices {}.remove_for(edit tx, customer_id) }
 
 // Runs until the server stops. account_mail logs what's wrong with the settings.
 pub fn send_all() {
@@ -44,6 +47,7 @@ pub fn send_all() {
 
 fn send(mailer: Mailer, site_url: Href, job: jobs.Job<Notice>) {
   customer = database.members().get(job.value.customer_id) else return
+  if customer.disabled { return }  // They may have been disabled while this waited.
   address = smtp.Address.parse_international(customer.name)
     else fail jobs.give_up(error.other("bad address"))
 

@@ -13,6 +13,7 @@ import ./access
 import ./account
 import ./account { UserName }
 import ./account_mail
+import ./notices
 import ./roles
 import ./roles { Role }
 import ./state { database, State }
@@ -99,6 +100,8 @@ export mutation set_disabled(
   if is_disabled {
     members.disable(edit tx, id, members.as_staff(staff), database)
   } else {
+    // An email that waited for the relay all the while that they were disabled would come late.
+    if tx.members.get(id)?.disabled == true { notices.drop_waiting(edit tx, id) }
     members.enable(edit tx, id, members.as_staff(staff), database)
   }
 }

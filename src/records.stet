@@ -34,7 +34,7 @@ export query get(user: User, db: State, id: Text) -> SignRecord {
 export mutation add(user: User, edit db: State, edit tx: Tx, record: SignRecord) -> Text {
   access.check_may_keep_records(user)
   added = to_sign(record)
-  check_is_customer(tx, added.customer_id)
+  check_may_have_a_sign(tx, added.customer_id)
   id = tx.new_id()
   db.add_sign(id, added)
   id
@@ -49,7 +49,7 @@ export mutation correct(
 ) -> SignRecord {
   saved = access.sign_to_keep(db, user, id)
   corrected = to_sign(record.over(SignRecord(saved)))
-  if corrected.customer_id != saved.customer_id { check_is_customer(tx, corrected.customer_id) }
+  if corrected.customer_id != saved.customer_id { check_may_have_a_sign(tx, corrected.customer_id) }
 
   if corrected.lines != saved.lines or corrected.customer_id != saved.customer_id {
     steps.check_not_being_painted(db, id)
@@ -71,9 +71,15 @@ export mutation remove(user: User, edit db: State, id: Text, seen: Seen<SignReco
 
 const choose_customer = "Choose one of the shop's customers."
 
-fn check_is_customer(tx: Tx, id: Str) {
+fn check_may_have_a_sign(tx: Tx, id: Str) {
   is_customer = tx.members.get(id) is some(member) and roles.with_rank(member.role) is :customer
   if not is_customer { fail calls.invalid(choose_customer, field: "customer_id") }
+  if tx.members.get(id)?.disabled == true {
+    fail calls.invalid(
+      "This customer is disabled. Enable them under People first.",
+      field: "customer_id",
+    )
+  }
 }
 
 fn to_sign(record: SignRecord) -> Sign {

@@ -44,6 +44,18 @@ test "only a painter keeps the record of a sign" {
   expect not is_allowed("ama", db => db.remove_sign("sign"))
 }
 
+test "a disabled customer isn't given a sign" {
+  var tx = saved_state.fake_tx("kwame", Moment.epoch(), Role.painter.rank())
+  yaw = members.add_account(edit tx, "yaw@example.com", members.no_password(), database)
+  members.disable(edit tx, yaw.id, members.allowed_by_app(), database)
+
+  before = shop_with_one_sign()
+  var after = copy before
+  after.put_sign(each("sign", "new"), Sign { ..amas_sign("FUFU 20"), customer_id: yaw.id })
+  saved_state.run_rules(before, after, edit tx)
+  expect tx.broken_rule.map(rule => "{rule.text()}") == "a disabled customer isn't given a sign"
+}
+
 test "only an owner sets the prices" {
   expect is_allowed("owner", db => { db.rates.paint = 9 })
   expect not is_allowed(each("kwame", "ama"), db => { db.rates.paint = 9 })
