@@ -1,7 +1,7 @@
 # Notes
 
 ## Open questions
-There are none.
+- **How is a painter marked when they work on their own sign?** They're its customer and act for the shop too. Today each of their steps is marked "Customer", so that the history shows that they priced it themselves.
 
 ## Rules that always hold
 Who may see and do what:
@@ -43,7 +43,7 @@ An alteration:
 - When quoting, a painter may fix the wording, repaint a line that could be patched, and add or take off an amount, for which they give a reason.
 - The form for quoting again works the words out afresh. It begins with "Repaint instead" ticked only where the painter chose that last time, and not where the line had to be repainted.
 - Names may be shared and changed, and a history shows today's. A step is marked as the customer's if the alteration's own customer took it, whatever their role, and otherwise as the shop's.
-- A painter may price their own sign, since the history shows it: their quote is marked as the customer's.
+- A painter may price their own sign, since the history shows it.
 - A painter can't approve for a customer, even one who is at the counter. So each customer needs an email address.
 - Alterations are numbered across the whole shop, so a customer can tell how many others there have been.
 - Requests and approved quotes are voided along with other quotes. "Ask again" carries their changes over to the new wording.

@@ -10,6 +10,7 @@ Open http://127.0.0.1:8081 and sign in as that owner. Invite a customer under Pe
 ### Of every mutation
 `stet prove` shows these for every mutation, including any that's added later. The server also checks them at each change.
 - Only a painter records a sign, quotes or paints, and only an owner sets the prices.
+- A sign is never recorded for a disabled customer, or moved to one.
 - Only its customer or a painter changes an alteration, and only the customer corrects it.
 - Nothing is painted until its own customer has approved it, and the wording and the quote can't change while that approval stands. Only a correction or a new quote ever changes them.
 - Each change to an alteration adds one step to its history, with the true stage, person, time and total. Earlier steps never change.
@@ -37,7 +38,9 @@ These are proved of the routes that exist, so a new route would need proofs of i
 This doesn't hide everything. Any route could count the rows by their customer, sign or stage, and an alteration's number shows how many the shop has had.
 
 ### Of the wording
-- A line can be patched just when no new word is longer than the one that it covers, and the patches are for just the words that differ. A line that could be patched is repainted just when the painter asks.
+- A line can be patched just when each new word can take the place of an old one that's at least as long, in order. A line that could be patched is repainted just when the painter asks.
+- A line's patches leave exactly its new words, in order. None is longer than the word that it covers, or the same as it.
+- No other way of pairing the words is cheaper, and that includes pairing them from the left. In a tie, each new word takes the earliest place that loses nothing.
 - A patch never costs more than a repaint, and an unchanged line costs nothing.
 - A line is found too long just when its tidied text has more characters than its room, or over 600 bytes.
 
@@ -52,10 +55,13 @@ The proofs take on trust the library code that stores the rows and says who is c
 - That no two alterations have the same number, and that open work shows its sign's name, place and colours as they're recorded today.
 - Who may invite people or give out roles, that a sign is recorded only for a customer, the limit on lines, and the limits on open alterations and corrections for a painter.
 - That a half-typed form follows a change to the wording. All that's proved is of the functions which merge them: each line is taken whole, one that the person left alone gets the new wording, and each change is either kept or listed as left over.
-- Races, lost replies, crashes, the emails, and what the screens show.
+- That quoting again ticks "Repaint instead" only where the painter chose it, and that a quote from when words were paired from the left can still be finished.
+- Which emails are sent, and that a disabled customer gets none. One that's already being handed to the relay when they're disabled may still go.
+- What the screens show, including the words that are marked, and whether a step was the customer's or the shop's. The order of the tiles is measured against the drawing's in Chromium, which those tests need, and in no other browser.
+- Races, lost replies and crashes.
 
 ## Reading the code
-share/ compares and prices wording, for both the page and the server. In src/, state.stet, alteration_rules.stet and invariants.stet have the rules, access.stet says who may do what, and requests, quotes and painting.stet take an alteration through its steps. promises.stet and privacy.stet are only proofs. site/src/ has the screens.
+share/ pairs words, and compares and prices wording, for both the page and the server. In src/, state.stet, alteration_rules.stet and invariants.stet have the rules, access.stet says who may do what, and requests, quotes and painting.stet take an alteration through its steps. promises.stet and privacy.stet are only proofs. site/src/ has the screens.
 
 Two of Stet's page parts might have fitted, and were left. extra/diff_view makes its own comparison, where the marks here have to be the patches that are charged for. extra/sortable isn't needed, since a sign's lines can't move.
 

@@ -98,7 +98,7 @@ pub data Quote {
   adjustment: Adjustment = 0,
   reason: Reason = "",
 
-  // The lines that the painter chose to repaint. Quotes from before words could be skipped lack it.
+  // The lines that the painter chose to repaint. It's empty if words were paired from the left.
   repainted: List<Int> = [],
 }
 
