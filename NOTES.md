@@ -1,13 +1,13 @@
 # Notes
 
 ## Open questions
-- **How is a painter marked when they work on their own sign?** They're its customer and act for the shop too. Today each of their steps is marked "Customer", so that the history shows that they priced it themselves.
+- **Which day's takings does a reversal change?** The ticket leaves out reversed entries, so today it's the day of the mistake. A day's takings can therefore change after it has been cashed up.
 
 ## Rules that always hold
 Who may see and do what:
 - A customer sees only their own signs and alterations. They ask for a change, correct it, approve its quote or cancel it.
-- A painter sees every sign and alteration. They record signs, take down requests, quote, paint, cancel, and invite or disable customers.
-- An owner is a painter who also sets the prices and gives out roles.
+- A painter sees every sign and alteration. They record signs, take down requests, quote, paint, cancel, enter money, and invite or disable customers.
+- An owner is a painter who also sets the prices, gives out roles and reverses entries.
 - A disabled customer is never given a sign, whether it's new or moved, and is sent no email about an alteration.
 - A visitor sees nothing until they sign in.
 
@@ -26,9 +26,15 @@ An alteration:
 - Finishing puts exactly the approved wording on the sign, and voids the sign's other open alterations.
 - No open alteration is based on wording that the sign no longer has, and none is voided unless its sign changes.
 - Every change to an alteration adds one true step to its history, and no step is ever edited.
-- Wherever a step or its note is shown with a name, a badge before the name says "Customer" or "For the shop". No choice of name changes or imitates it.
+- Wherever a step, its note or an entry is shown with a name, a badge before the name says "Customer" or "For the shop". No choice of name changes or imitates it.
 - Without a painter's help, a customer can only save so many alterations and steps.
-- An alteration that's finished, cancelled or void never changes again, and none is ever deleted.
+- An alteration that's finished, cancelled or void never changes again, and none is ever deleted. Entries of money are kept beside it, and aren't changes to it.
+
+Money:
+- Money never appears or vanishes. Together, a customer's alterations hold exactly their payments less their refunds, leaving out those reversed. None holds less than nothing.
+- Painting never begins until the deposit that the customer approved is held.
+- No entry is ever edited or deleted. Only painters make them, and only painters and that customer see them.
+- Entries are numbered from 1 across the shop, without gaps. They leave an alteration's stage, approval and history alone.
 
 ## Other rules
 - A character is what a reader sees as one, so Ɛ, ₵ and a letter with a tone mark each count once. Capitals and small letters differ.
@@ -39,11 +45,12 @@ An alteration:
 - A word is measured as it reads today. The gap that a shorter patch or a dropped word left isn't remembered.
 - There's one rate for each new letter, and one for each old letter that's painted out. A patch counts its whole word, even if one digit differs. Spaces take room, and cost nothing.
 - The preview, the bill, the drawings and the spelling tiles all show the same work, and mark just the words to be painted or painted out.
+- The bill says "Patch 20 → 25", or "Paint out HOT" for a word that's dropped. It doesn't split a patch that would fit on one line.
 - A line's words and letters run the same way in the tiles as in the drawing, so Arabic runs from right to left. Digits and Latin letters always run from left to right.
 - When quoting, a painter may fix the wording, repaint a line that could be patched, and add or take off an amount, for which they give a reason.
 - The form for quoting again works the words out afresh. It begins with "Repaint instead" ticked only where the painter chose that last time, and not where the line had to be repainted.
-- Names may be shared and changed, and a history shows today's. A step is marked as the customer's if the alteration's own customer took it, whatever their role, and otherwise as the shop's.
-- A painter may price their own sign, since the history shows it.
+- Names may be shared and changed, and a history shows today's. A step or an entry is marked as the customer's if the alteration's own customer took it, whatever their role, and otherwise as the shop's.
+- A painter may price their own sign and enter its money. They stay marked "Customer", so the page shows it.
 - A painter can't approve for a customer, even one who is at the counter. So each customer needs an email address.
 - Alterations are numbered across the whole shop, so a customer can tell how many others there have been.
 - Requests and approved quotes are voided along with other quotes. "Ask again" carries their changes over to the new wording.
@@ -59,3 +66,19 @@ An alteration:
 - A customer can't ask for a change to a sign once 20 more of their alterations of it have been cancelled than finished. A painter can still take the request down.
 - A sign has at most 5 open alterations, and one with 50 steps in its history takes no more corrections.
 - The customer gets an email when a quote is sent, when the work is finished, when an alteration is voided, and when anyone else cancels it.
+
+### Money
+- A quote may ask for a deposit, from nothing up to its total. The customer sees it where they approve, and the form for quoting again begins with it. A correction takes it away with the rest of the quote.
+- While approved work holds less than its deposit, the refusal to begin, the desk's card and the alteration's page say how much is missing. Work that's put back needs its deposit again.
+- The app only records money. An amount is above zero, in whole pesewas. An alteration *holds* what has come in, less what has gone out.
+- A payment or a refund is in cash or mobile money, with an optional reference of up to 40 characters.
+- A payment is taken on work that's approved, being painted or finished, and can't take it above its total.
+- *Spare* money is all that a cancelled or void alteration holds, or what any other holds above its approved total. After a correction or a new quote the money stays, and none is spare until there's an approval.
+- Only spare money is refunded or moved. It moves to another alteration of the same customer, which must be able to take a payment of that much.
+- An owner can reverse a payment, a refund or a move once, giving a reason, which the customer sees too. That's a new entry, and can't itself be reversed. It's refused if an alteration would hold less than nothing. It may leave one above its total or below its deposit, and painting that has begun carries on.
+- An entry is refused from a page that didn't show the alteration's latest entries and steps. A move is also refused if the alteration that it goes to has changed since the page listed it. A move can be reversed from the page of either.
+- When a sign changes hands, money stays with the customer who paid it.
+- Each payment or refund emails the customer "Alteration N: receipt R", where R is the entry's number. A move or a reversal sends nothing.
+- A customer *owes* what's left to pay on their finished work. The Money page shows painters each customer who owes or has spare money, with both amounts, never netted. The largest debt comes first, and ties go by name, whatever its capitals. A customer sees only their own two amounts and links.
+- A day's takings are its payments less its refunds, with cash and mobile money apart, so they can be below zero. Moves, reversals and reversed entries don't count. The day is Ghana's, though an entry's time is shown by the reader's clock, as a step's is.
+- Work that was finished before the app recorded money counts as settled. It owes nothing, and takes no entries.
