@@ -18,7 +18,7 @@ test "a dropped word is painted out, and the words after it are left alone" {
     id = shop.being_painted(["AMA CHOP BAR"])
     tab = shop.kwame.open_tab("/alterations/{id}")
     expect tab.texts(css(".amount")) == ["GH₵ 3.00", "GH₵ 3.00"]
-    expect tab.texts(css(".bill p")) == ["Line 1: Patch HOT → (blank)"]
+    expect tab.texts(css(".bill p")) == ["Line 1: Paint out HOT"]
     expect marks(tab) == (["HOT"], [], "") and tab.count(css(".repainted")) == 0
 
     tab.click("Mark as finished")
@@ -51,7 +51,7 @@ test "a word that's patched after a dropped one is marked where it stands on eac
     expect tab.texts(css(".total .amount")) == ["GH₵ 13.00"]
 
     tab.visit("/alterations/{shop.quoted(["FUFU 25"])}")
-    expect tab.texts(css(".bill p")) == ["Line 1: Patch HOT → (blank), 20 → 25"]
+    expect tab.texts(css(".bill p")) == ["Line 1: Paint out HOT, Patch 20 → 25"]
     expect tab.texts(css(".total .amount")) == ["GH₵ 13.00"]
     expect marks(tab) == (["HOT", "20"], ["25"], "25")
   })
@@ -61,7 +61,7 @@ test "in a tie, a new word goes as early as it can" {
   play(() => {
     shop = open_shop_saying("CALL 024 055 0192")
     tab = shop.ama.open_tab("/alterations/{shop.quoted(["CALL 020 0192"])}")
-    expect tab.texts(css(".bill p")) == ["Line 1: Patch 024 → 020, 055 → (blank)"]
+    expect tab.texts(css(".bill p")) == ["Line 1: Patch 024 → 020, Paint out 055"]
     expect tab.texts(css(".total .amount")) == ["GH₵ 18.00"]
     expect marks(tab) == (["024", "055"], ["020"], "020")
   })

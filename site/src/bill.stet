@@ -1,5 +1,5 @@
 // The work that a quote covers, line by line, and what it comes to.
-import ../../share/compare { Work }
+import ../../share/compare { Patch, Work }
 import ../../share/pricing { Quote, Rates, in_cedis, letters_covered, letters_painted }
 
 pub view Bill(quote: Quote, total_label: Str = "Total") {
@@ -39,13 +39,28 @@ view Description(work: Work) {
   match work {
     :keep => "No change"
     :patch(patches) => for i, patch in patches key i {
-      if i == 0 { "Patch " } else { ", " }
-      <Word text={patch.before}/>
-      " → "
-      if patch.after.is_empty() { "(blank)" } else { <Word text={patch.after}/> }
+      if i > 0 { " " }
+      <BilledPatch patch={patch} previous={patches.get(i - 1)} is_last={i == patches.size - 1}/>
     }
     :repaint(_, _) => "Repaint the whole line"
   }
+}
+
+// A patch goes on to the next line whole, and takes its verb along if there's room for both.
+view BilledPatch(patch: Patch, previous: Patch?, is_last: Bool) {
+  live follows_a_patch = previous is some(earlier) and not earlier.after.is_empty()
+
+  <span class="unbroken">
+    if patch.after.is_empty() { "Paint out " } else if not @follows_a_patch { "Patch " }
+    <span class="unbroken">
+      <Word text={patch.before}/>
+      if not patch.after.is_empty() {
+        " → "
+        <Word text={patch.after}/>
+      }
+      if not is_last { "," }
+    </span>
+  </span>
 }
 
 // Set apart, so that an Arabic word can't swap the two ends of an arrow.
