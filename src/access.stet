@@ -5,6 +5,7 @@ import server/backend { Staff, User }
 import server/private_rows { Private }
 import ../share/stage { Stage }
 import ./alteration { Alteration, inside, max_cancelled }
+import ./entry { Entry, Held }
 import ./roles { Role }
 import ./sign { Sign }
 import ./state { State }
@@ -15,6 +16,15 @@ pub fn is_owner(user: User) -> Bool { user.role >= Role.owner.rank() }
 // What's a customer's is seen by them and by the painters, and by nobody else.
 spec fn is_seen_by(user: User, customer_id: Str) -> Bool {
   user.id == customer_id or user.role >= Role.painter.rank()
+}
+
+// Apart from the store's rules, this is the only way into a saved alteration or its money.
+pub fn if_seen_by<T>(user: User, row: Private<T>) -> read T? {
+  from row
+
+  claim (result is not none) == (user.role >= Role.painter.rank() or row.owner == user.id)
+
+  row.read(private_rows.read_as(if is_painter(user) { row.owner } else { user.id }))
 }
 
 // ## Signs
@@ -78,12 +88,10 @@ pub fn check_may_set_prices(user: User) {
 // An alteration that the user may see.
 pub data Found { id: Text, customer_id: Text, alteration: Alteration }
 
-// Apart from the store's rules, this is the only way into a saved alteration.
 pub fn look_inside(user: User, id: Str, row: Private<Alteration>) -> Found? {
   claim (result is not none) == (user.role >= Role.painter.rank() or row.owner == user.id)
 
-  reader = private_rows.read_as(if is_painter(user) { row.owner } else { user.id })
-  Found { id, customer_id: row.owner, alteration: try row.read(reader) }
+  Found { id, customer_id: row.owner, alteration: try if_seen_by(user, row) }
 }
 
 pub fn one_alteration(db: State, user: User, id: Str) -> Found {
@@ -190,4 +198,24 @@ table wrong_time(action: Action, now_at: Stage) -> Str? {
   :approve             | :approved             => "You've already approved this."
   :start               | :requested or :quoted => "The customer hasn't approved the spelling."
   _                    | _                     => none
+}
+
+// ## Money
+
+pub fn check_may_enter_money(user: User) {
+  if not is_painter(user) { fail calls.forbidden("Only a painter enters money.") }
+}
+
+pub fn held(db: State, user: User, found: Found) -> Held {
+  row = db.holdings.get(found.id) else return 0
+  if row.owner != found.customer_id { panic("what an alteration holds is its customer's") }
+  if_seen_by(user, row)?.amount else panic("they can see the alteration")
+}
+
+// The alteration's entries, oldest first, with their numbers.
+pub fn entries_of(db: State, user: User, found: Found) -> List<(Int, Entry)> {
+  db.entries
+    .all_with_key(it => it.alteration, (found.customer_id, found.id))
+    .to_list()
+    .filter_map(((number, row)) => (number, try if_seen_by(user, row)))
 }

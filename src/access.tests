@@ -94,7 +94,7 @@ fn set_up_users(name: Str) -> Customer {
     staff: [copy admin, copy clerk],  // They may see every user's data.
     staff_only: [
       "/_calls/people/*", "/_calls/prices/set_rates", "/_calls/records/*", "/_calls/painting/*",
-      "/_calls/quotes/send", "/_calls/quotes/starting_offer",
+      "/_calls/quotes/send", "/_calls/quotes/starting_offer", "/_calls/entries/*",
     ],
     refused: [(signed_out, "/_calls/account/my_name"), (clerk, only_for_owners)],
     leavers: [(leaver, admin.new_call(Server.people.set_disabled(leaver_id, true)))],
@@ -107,7 +107,8 @@ fn use_the_shop(name: Str, painter: TestClient, customer: TestClient, customer_i
   sign_id = painter.send(Server.records.add(record))
   shop = Shop { kwame: painter, ama: customer, ama_id: customer_id, sign_id }
   painter.send(Server.painting.put_back(shop.seen(shop.being_painted(new_price))))
-  _ = shop.finished(new_number)
+  done = shop.finished(new_number)
+  shop.pay(done, 5)
 
   id = shop.ask(new_price)
   customer.send(Server.requests.correct(shop.seen(id), request_for([Text(name), "", ""])))

@@ -28,10 +28,13 @@ pub data Alteration {
   stage: Stage = :requested,
   quote: Quote? = none,
   history: List<Step> = [],
+  is_billed: Bool = false,  // Finishing sets this, but didn't before the app recorded money.
 }
 
+pub fn Alteration.was_settled_earlier(self) -> Bool { @stage is :finished and not @is_billed }
+
 // For rules and proofs. The claim in main.stet stops a query or a mutation from calling this.
-pub fn inside(row: Private<Alteration>) -> Alteration {
+pub fn inside<T: Copy + Owned>(row: Private<T>) -> T {
   row.read(private_rows.read_as(row.owner)) else panic("a row's owner can read it")
 }
 

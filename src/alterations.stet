@@ -11,8 +11,13 @@ import ./alteration { Alteration, Basis, Step }
 import ./state { State }
 import ./steps { Version }
 
-// Who took a step. Anyone can have any name, so it's never shown without the side.
+// Who took a step or made an entry. Anyone can have any name, so it's never shown without the side.
 pub type Taker = customer(name: Text) | shop(name: Text)
+
+pub fn taker(db: State, by_id: Str, customer_id: Str) -> Taker {
+  name = account.name_of(db, by_id)
+  if by_id == customer_id { :customer(name) } else { :shop(name) }
+}
 
 pub data ShownStep { stage: Stage, at: Moment, by: Taker, note: Text, total: Cedis? }
 
@@ -56,8 +61,7 @@ fn shown_basis(db: State, user: User, saved: Alteration) -> Basis {
 }
 
 fn shown_step(db: State, step: Step, customer_id: Str) -> ShownStep {
-  name = account.name_of(db, step.by_id)
-  by: Taker = if step.by_id == customer_id { :customer(name) } else { :shop(name) }
+  by = taker(db, step.by_id, customer_id)
   ShownStep { stage: step.stage, at: step.at, by, note: step.note, total: step.total }
 }
 

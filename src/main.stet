@@ -14,20 +14,24 @@ import server/private_rows
 import server/saved_state
 import ./access
 import ./alteration
+import ./entry
 import ./people
 import ./privacy   // so that it is proved
 import ./promises  // so that it is proved
 import ./routes
 import ./state { database }
 
-// Nothing else can look inside a saved alteration.
+// Nothing else can look inside a saved alteration or its money.
 claim never uses private_rows.read_as except [
-  access.look_inside,
+  access.if_seen_by,
   state.State.rules,
   state.State.invariants,
 ]
 
-claim never uses private_rows.Private.read_for_index except [alteration.AlterationIndexes.add_keys]
+claim never uses private_rows.Private.read_for_index except [
+  alteration.AlterationIndexes.add_keys,
+  entry.EntryIndexes.add_keys,
+]
 
 // Nothing else can read a sign.
 claim never uses state.State.all_signs except [

@@ -31,6 +31,14 @@ table news_of(reached: Stage, is_by_customer: Bool) -> Str? {
 
 pub fn queue(edit tx: Tx, found: Found, reached: Stage) {
   news = news_of(reached, tx.user_id == found.customer_id) else return
+  tell(edit tx, found, news)
+}
+
+pub fn queue_receipt(edit tx: Tx, found: Found, entry_number: Int) {
+  tell(edit tx, found, "receipt {entry_number}")
+}
+
+fn tell(edit tx: Tx, found: Found, news: Str) {
   if tx.members.get(found.customer_id)?.disabled == true { return }
   subject: Text = "Alteration {found.alteration.number}: {news}"
   notice = Notice { customer_id: found.customer_id, alteration_id: found.id, subject }

@@ -19,7 +19,8 @@ export mutation put_back(user: User, edit db: State, edit tx: Tx, seen: Seen<Ver
 }
 
 export mutation finish(user: User, edit db: State, edit tx: Tx, seen: Seen<Version>) {
-  found = steps.begin(db, user, seen, :finish)
+  var found = steps.begin(db, user, seen, :finish)
+  found.alteration.is_billed = true
   done = found.alteration
   repainted = Sign { ..access.sign(db, user, done.sign_id), lines: done.wanted }
 

@@ -4,6 +4,8 @@ import server/http
 import ./account
 import ./account_mail
 import ./alterations
+import ./entries
+import ./money
 import ./notices
 import ./painting
 import ./people
@@ -26,6 +28,8 @@ pub fn config() -> http.Config {
 pub fn add(edit router: backend.Router) {
   account.add_routes(edit router)
   alterations.add_routes(edit router)
+  entries.add_routes(edit router)
+  money.add_routes(edit router)
   painting.add_routes(edit router)
   people.add_routes(edit router)
   prices.add_routes(edit router)

@@ -1,9 +1,12 @@
 // The people and the sign that most scenes begin with.
 import calls { ExportCall, Seen }
 import server/scenarios { TestClient }
-import ../share/pricing
+import ../share/cash { Amount, Details, Method }
+import ../share/pricing { Cedis }
 import ../share/wording { LineText }
 import ./alterations { ShownAlteration }
+import ./entries { PageVersion }
+import ./money { ShownMoney }
 import ./painting
 import ./people { invited }
 import ./quotes { Offer }
@@ -96,3 +99,19 @@ pub fn Shop.finished(self, lines: [Text]) -> Text {
   @kwame.send(Server.painting.finish(@seen(id)))
   id
 }
+
+// ## Money
+
+pub fn Shop.money(self, id: Str) -> ShownMoney { @kwame.send(Server.money.of_alteration(id)) }
+pub fn Shop.held(self, id: Str) -> Cedis { @money(id).funds.held }
+
+// What the alteration's page would show now.
+pub fn Shop.page(self, id: Str) -> Seen<PageVersion> {
+  Seen.of(PageVersion { alteration: @shown(id).version, entries: @money(id).entries.size })
+}
+
+pub fn Shop.paying(self, id: Str, amount: Amount, method: Method = :cash) -> ExportCall<()> {
+  Server.entries.pay(@page(id), amount, Details { method })
+}
+
+pub fn Shop.pay(self, id: Str, amount: Amount) { @kwame.send(@paying(id, amount)) }

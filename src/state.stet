@@ -7,6 +7,7 @@ import server/store
 import ../share/pricing { Rates }
 import ./alteration { Alteration, AlterationIndexes }
 import ./alteration_rules
+import ./entry { Entry, EntryIndexes, Holding }
 import ./invariants
 import ./roles { Role }
 import ./sign { Sign, SignIndexes }
@@ -22,6 +23,10 @@ pub type State {
   pub alterations: store.Table<Text, Private<Alteration>, store.InMemory, AlterationIndexes> =
     store.Table(),
   pub rates: Rates = pricing.first_rates,
+
+  // By number.
+  pub entries: store.Table<Int, Private<Entry>, store.InMemory, EntryIndexes> = store.Table(),
+  pub holdings: store.Table<Text, Private<Holding>> = store.Table(),  // by the alteration's id
 }
 
 pub State is store.Tables
@@ -53,7 +58,7 @@ pub State is saved_state.Stored {
   // This runs after every change, whichever mutation, job or sign-up made it. If a rule is broken,
   // nothing is saved. Each `proved require` has `stet prove` show that no mutation breaks it.
   fn rules(before: State, after: State, edit tx: saved_state.Tx) {
-    State { names, signs, alterations: _, rates } = after
+    State { names, signs, alterations: _, rates, entries: _, holdings: _ } = after
     is_painter = tx.role >= Role.painter.rank()
 
     only_own_name = names.all_changes(before.names, (member_id, _, _) => member_id == tx.user_id)

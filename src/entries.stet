@@ -1,0 +1,79 @@
+// How a painter records money. The app only keeps the record, and never moves any itself.
+import calls { Seen }
+import server/backend { Tx, User }
+import server/private_rows { Private }
+import ../share/cash { Amount, Details }
+import ../share/pricing { Cedis, in_cedis }
+import ./access { Found }
+import ./entry { Entry, Held, Holding }
+import ./funds { Funds }
+import ./notices
+import ./state { State }
+import ./steps { Version }
+
+// Steps and entries are only ever added, so this says exactly what someone's page showed.
+pub data PageVersion { alteration: Version, entries: Int }
+
+pub fn PageVersion.new(db: State, found: Found) -> PageVersion {
+  entries = db.entries.count_by(it => it.alteration, (found.customer_id, found.id))
+  PageVersion { alteration: Version(found), entries }
+}
+
+export mutation pay(
+  user: User,
+  edit db: State,
+  edit tx: Tx,
+  seen: Seen<PageVersion>,
+  amount: Amount,
+  details: Details,
+) {
+  found = begin(db, user, seen)
+  check_can_take(db, user, found, amount)
+  change_held(edit db, user, found, amount)
+  paid = Entry { kind: :payment(details), amount, to_id: found.id, at: tx.now, by_id: tx.user_id }
+  notices.queue_receipt(edit tx, found, record(edit db, found.customer_id, paid))
+}
+
+// Returns the alteration if the user may enter its money, and it's still as they saw it.
+fn begin(db: State, user: User, seen: Seen<PageVersion>) -> Found {
+  access.check_may_enter_money(user)
+  found = access.one_alteration(db, user, seen.value.alteration.id)
+  seen.check_unchanged(
+    PageVersion(db, found),
+    "Alteration {found.alteration.number} has a new entry or step. Please read it again.",
+  )
+  found
+}
+
+fn check_can_take(db: State, user: User, found: Found, amount: Amount) {
+  saved = found.alteration
+  left = Funds(saved, access.held(db, user, found)).left_to_pay
+    else fail calls.invalid("Alteration {saved.number} {why_no_payment(found)}.")
+  if amount > left {
+    fail calls.invalid(
+      "Alteration {saved.number} has {in_cedis(left)} left to pay.",
+      field: "amount",
+    )
+  }
+}
+
+fn why_no_payment(found: Found) -> Str {
+  match found.alteration.stage {
+    :requested | :quoted => "takes no payment until the customer approves its quote"
+    :finished => "was settled before the app recorded money"
+    else => "is cancelled or void, so there's nothing to pay"
+  }
+}
+
+fn change_held(edit db: State, user: User, found: Found, by: Cedis) {
+  amount = Held.of(access.held(db, user, found) + by)
+    else fail calls.invalid("Alteration {found.alteration.number} would hold less than nothing.")
+  db.holdings.put(found.id, Private(found.customer_id, Holding { amount }))
+}
+
+// Returns the entry's number.
+fn record(edit db: State, customer_id: Str, take made: Entry) -> Int {
+  number = db.entries.size() + 1
+  db.entries.insert(number, Private(customer_id, made))
+  number
+}

@@ -1,0 +1,36 @@
+// The shop's record of money. Each entry, and what each alteration holds, is saved as a private
+// row, whose owner is the customer. They're kept beside the alterations, since they aren't steps.
+import server/private_rows { Private }
+import server/store
+import ../share/cash { Amount, Details }
+import ../share/pricing { Cedis }
+
+pub type Kind = payment(Details)
+
+// It takes its amount from one alteration and adds it to another. An end that's none is outside the
+// shop, so a payment comes from none.
+pub data Entry {
+  kind: Kind,
+  amount: Amount,
+  from_id: Text? = none,
+  to_id: Text? = none,
+  at: Moment,
+  by_id: Text,
+}
+
+pub type Held = Cedis where it >= 0
+
+// An alteration has none of these until its first entry.
+pub data Holding { amount: Held }
+
+pub data EntryIndexes {
+  alteration: store.Index<(Text, Text)>,  // by the customer's id and the alteration's
+}
+
+pub EntryIndexes is store.Indexes<Int, Private<Entry>> {
+  fn add_keys(edit self, _number: Int, row: Private<Entry>) {
+    saved = row.read_for_index(@alteration)
+    if saved.from_id is some(id) { @alteration.add((row.owner, id)) }
+    if saved.to_id is some(id) { @alteration.add((row.owner, id)) }
+  }
+}

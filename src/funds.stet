@@ -1,0 +1,16 @@
+// What an alteration's money comes to, given how far the work has got.
+import ../share/pricing { Cedis }
+import ./alteration { Alteration }
+import ./entry { Held }
+
+// `left_to_pay` is none if the alteration takes no payment at its stage.
+pub data Funds { held: Held, left_to_pay: Cedis? = none, spare: Cedis = 0 }
+
+pub fn Funds.new(saved: Alteration, held: Held) -> Funds {
+  if saved.stage is :cancelled | :voided { return Funds { held, spare: held } }
+  if not saved.stage.has_approval() or saved.was_settled_earlier() { return Funds { held } }
+
+  total = saved.quote?.total() else panic("what's approved is a quote")
+  if held > total { return Funds { held, left_to_pay: 0, spare: held - total } }
+  Funds { held, left_to_pay: total - held }
+}
