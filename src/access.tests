@@ -107,8 +107,9 @@ fn use_the_shop(name: Str, painter: TestClient, customer: TestClient, customer_i
   sign_id = painter.send(Server.records.add(record))
   shop = Shop { kwame: painter, ama: customer, ama_id: customer_id, sign_id }
   painter.send(Server.painting.put_back(shop.seen(shop.being_painted(new_price))))
-  done = shop.finished(new_number)
-  shop.pay(done, 5)
+  (done, voided) = shop.owing_and_spare()
+  shop.move(voided, done, 5)
+  shop.refund(voided, 5)
 
   id = shop.ask(new_price)
   customer.send(Server.requests.correct(shop.seen(id), request_for([Text(name), "", ""])))

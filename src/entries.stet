@@ -34,6 +34,51 @@ export mutation pay(
   notices.queue_receipt(edit tx, found, record(edit db, found.customer_id, paid))
 }
 
+export mutation refund(
+  user: User,
+  edit db: State,
+  edit tx: Tx,
+  seen: Seen<PageVersion>,
+  amount: Amount,
+  details: Details,
+) {
+  found = begin(db, user, seen)
+  check_is_spare(db, user, found, amount)
+  change_held(edit db, user, found, -amount)
+  given = Entry { kind: :refund(details), amount, from_id: found.id, at: tx.now, by_id: tx.user_id }
+  notices.queue_receipt(edit tx, found, record(edit db, found.customer_id, given))
+}
+
+// It's an entry on both alterations, so each has to be as it was seen.
+export mutation move(
+  user: User,
+  edit db: State,
+  edit tx: Tx,
+  seen: Seen<PageVersion>,
+  seen_to: Seen<PageVersion>,
+  amount: Amount,
+) {
+  (from, to) = (begin(db, user, seen), begin(db, user, seen_to))
+  if to.id == from.id or to.customer_id != from.customer_id {
+    fail calls.invalid("Money can only be moved to another alteration of the same customer.")
+  }
+
+  check_is_spare(db, user, from, amount)
+  check_can_take(db, user, to, amount)
+  change_held(edit db, user, from, -amount)
+  change_held(edit db, user, to, amount)
+  moved = Entry {
+    kind: :move,
+    amount,
+    from_id: from.id,
+    to_id: to.id,
+    at: tx.now,
+    by_id: tx.user_id,
+  }
+
+  _ = record(edit db, from.customer_id, moved)
+}
+
 // Returns the alteration if the user may enter its money, and it's still as they saw it.
 fn begin(db: State, user: User, seen: Seen<PageVersion>) -> Found {
   access.check_may_enter_money(user)
@@ -62,6 +107,16 @@ fn why_no_payment(found: Found) -> Str {
     :requested | :quoted => "takes no payment until the customer approves its quote"
     :finished => "was settled before the app recorded money"
     else => "is cancelled or void, so there's nothing to pay"
+  }
+}
+
+fn check_is_spare(db: State, user: User, found: Found, amount: Amount) {
+  spare = Funds(found.alteration, access.held(db, user, found)).spare
+  if amount > spare {
+    fail calls.invalid(
+      "Alteration {found.alteration.number} has {in_cedis(spare)} spare.",
+      field: "amount",
+    )
   }
 }
 

@@ -1,11 +1,15 @@
+import calls { Edit }
 import tasks
 import server/scenarios { checkpoint, kill, last_as_reply, start, wait }
 import ./account { signed_in }
 import ./main { play }
 import ./painting
+import ./money
+import ./people { invited }
 import ./quotes
+import ./records
 import ./requests
-import ./shop { new_number, new_price, open_shop }
+import ./shop { Shop, chop_bar, new_number, new_price, offer_for, open_shop, request_for }
 
 with scenarios
 
@@ -101,5 +105,96 @@ test "a page that missed a step can't enter a payment, but an entry doesn't hold
     for call in [paying, late] {
       expect shop.kwame.send(call) fails e and e.message.contains("has a new entry or step")
     }
+  })
+}
+
+// ## Spare money
+
+test "only spare money is refunded or moved, and only as much as the other can take" {
+  play(() => {
+    shop = open_shop()
+    (number, price) = (shop.being_painted(new_number), shop.approved(new_price))
+    shop.pay(price, 30)
+    expect shop.refund(price, 1) fails e and e.message == "Alteration 2 has GH₵ 0.00 spare."
+    expect shop.move(price, number, 1) fails e and e.message == "Alteration 2 has GH₵ 0.00 spare."
+
+    shop.kwame.send(Server.painting.finish(shop.seen(number)))
+    expect shop.money(price).funds == Funds { held: 30, spare: 30 }
+    expect shop.move(price, number, 25) fails e
+      and e.message == "Alteration 1 has GH₵ 20.00 left to pay."
+    expect shop.move(price, price, 1) fails e and e.message.contains("another alteration")
+    wait(1m)
+    since = checkpoint()
+    shop.move(price, number, 20)
+    expect shop.money(number).entries.map(made => (made.number, made.change)) == [(2, 20.00)]
+
+    expect shop.refund(price, 10.01) fails e and e.message == "Alteration 2 has GH₵ 10.00 spare."
+    shop.refund(price, 10)
+    expect shop.money(price).entries.map(made => made.change) == [30.00, -20.00, -10.00]
+    expect shop.held(price) == 0 and shop.held(number) == 20
+    wait(1m)
+    mails = since.outgoing_calls("MAIL ama@example.com")
+    expect mails.size == 1 and last_as_reply(mails).body.contains("Alteration 2: receipt 3.")
+  })
+}
+
+test "money stays through a correction and a new quote, and none is spare until that's approved" {
+  play(() => {
+    shop = open_shop()
+    (id, cheaper): (Text, List<Text>) =
+      (shop.approved(new_price), ["AMA CHOP BAR", "FUFU GH₵8", "CALL 024 555 0192"])
+    shop.pay(id, 44)
+    shop.ama.send(Server.requests.correct(shop.seen(id), request_for(cheaper)))
+    expect_money_waits(shop, id)
+    shop.kwame.send(shop.quoting(id, offer_for(cheaper)))
+    expect_money_waits(shop, id)
+
+    shop.ama.send(Server.quotes.approve(shop.seen(id)))
+    expect shop.money(id).funds == Funds { held: 44, left_to_pay: 0, spare: 24 }
+    shop.kwame.send(Server.painting.start(shop.seen(id)))
+    expect shop.refund(id, 24.01) fails e and e.message.contains("GH₵ 24.00 spare")
+    shop.refund(id, 24)
+  })
+}
+
+fn expect_money_waits(shop: Shop, id: Str) {
+  expect shop.money(id).funds == Funds { held: 44 }
+  expect shop.pay(id, 1) fails e and e.message.contains("until the customer approves")
+  expect shop.refund(id, 1) fails e and e.message.contains("GH₵ 0.00 spare")
+}
+
+test "a move is refused if either alteration has had an entry since it was seen" {
+  play(() => {
+    shop = open_shop()
+    (number, price) = shop.owing_and_spare()
+    moving = Server.entries.move(shop.page(price), shop.page(number), 5)
+    if each(true, false) { shop.pay(number, 1) } else { shop.refund(price, 1) }
+    expect shop.kwame.send(moving) fails e and e.message.contains("has a new entry or step")
+  })
+}
+
+test "when a sign changes hands, its money stays with the customer who paid it" {
+  play(() => {
+    (shop, (yaw, yaw_id)) = (open_shop(), invited("yaw"))
+    amas = shop.approved(new_number)
+    shop.pay(amas, 10)
+    handed_over = Edit.of(chop_bar(shop.ama_id), chop_bar(yaw_id))
+    _ = shop.kwame.send(Server.records.correct(shop.sign_id, handed_over))
+    yaws = Shop { ..shop, ama: yaw, ama_id: yaw_id }.approved(new_number)
+
+    expect shop.move(amas, yaws, 10) fails e and e.message.contains("of the same customer")
+    expect yaw.send(Server.money.of_alteration(amas)) fails e and e.kind is :not_found
+    expect yaw.send(Server.money.of_alteration(yaws)).entries.is_empty()
+    expect shop.ama.send(Server.money.of_alteration(amas)).funds == Funds { held: 10, spare: 10 }
+    refunding = Server.entries.refund(shop.page(amas), 10, Details { method: :cash })
+    expect shop.ama.send(refunding) fails e and e.kind is :forbidden
+
+    wait(1m)
+    since = checkpoint()
+    shop.kwame.send(Server.people.set_disabled(shop.ama_id, true))
+    shop.kwame.send(refunding)
+    shop.kwame.send(Server.people.set_disabled(shop.ama_id, false))
+    wait(1h)
+    expect shop.held(amas) == 0 and since.outgoing_calls("MAIL").is_empty()
   })
 }

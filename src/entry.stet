@@ -5,10 +5,10 @@ import server/store
 import ../share/cash { Amount, Details }
 import ../share/pricing { Cedis }
 
-pub type Kind = payment(Details)
+pub type Kind = payment(Details) | refund(Details) | move
 
 // It takes its amount from one alteration and adds it to another. An end that's none is outside the
-// shop, so a payment comes from none.
+// shop, so a payment comes from none, and a refund goes to none.
 pub data Entry {
   kind: Kind,
   amount: Amount,

@@ -1,13 +1,25 @@
 // What the page shows of money. entries.stet changes it.
 import server/backend { User }
-import ../share/cash { Amount }
-import ./access
+import ../share/pricing { Cedis }
+import ./access { Found }
 import ./alterations { Taker }
 import ./entry { Entry, Kind }
 import ./funds { Funds }
 import ./state { State }
 
-pub data ShownEntry { key number: Int, kind: Kind, amount: Amount, at: Moment, by: Taker }
+pub data Link { id: Text, number: Int }
+
+fn Link.new(found: Found) -> Link { Link { id: found.id, number: found.alteration.number } }
+
+// An entry, as one alteration has it.
+pub data ShownEntry {
+  key number: Int,
+  kind: Kind,
+  change: Cedis,  // below zero if the money went out
+  other: Link?,  // the alteration at a move's other end
+  at: Moment,
+  by: Taker,
+}
 
 pub data ShownMoney { funds: Funds, entries: List<ShownEntry> }
 
@@ -17,11 +29,19 @@ export query of_alteration(user: User, db: State, id: Text) -> ShownMoney {
     funds: Funds(found.alteration, access.held(db, user, found)),
     entries: access
       .entries_of(db, user, found)
-      .map(((number, saved)) => shown_entry(db, number, saved, found.customer_id)),
+      .map(((number, saved)) => shown_entry(db, user, found, number, saved)),
   }
 }
 
-fn shown_entry(db: State, number: Int, saved: Entry, customer_id: Str) -> ShownEntry {
-  by = alterations.taker(db, saved.by_id, customer_id)
-  ShownEntry { number, kind: saved.kind, amount: saved.amount, at: saved.at, by }
+fn shown_entry(db: State, user: User, found: Found, number: Int, saved: Entry) -> ShownEntry {
+  came_in = saved.to_id == found.id
+  other_id = if came_in { saved.from_id } else { saved.to_id }
+  ShownEntry {
+    number,
+    kind: saved.kind,
+    change: if came_in { saved.amount } else { -saved.amount },
+    other: other_id.map(id => Link(access.one_alteration(db, user, id))),
+    at: saved.at,
+    by: alterations.taker(db, saved.by_id, found.customer_id),
+  }
 }

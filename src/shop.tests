@@ -115,3 +115,20 @@ pub fn Shop.paying(self, id: Str, amount: Amount, method: Method = :cash) -> Exp
 }
 
 pub fn Shop.pay(self, id: Str, amount: Amount) { @kwame.send(@paying(id, amount)) }
+
+pub fn Shop.refund(self, id: Str, amount: Amount, method: Method = :cash) {
+  @kwame.send(Server.entries.refund(@page(id), amount, Details { method }))
+}
+
+pub fn Shop.move(self, from_id: Str, to_id: Str, amount: Amount) {
+  @kwame.send(Server.entries.move(@page(from_id), @page(to_id), amount))
+}
+
+// Ama pays GH₵ 30 on the price, which is voided when the number is finished unpaid. This returns the
+// number's id, and then the price's.
+pub fn Shop.owing_and_spare(self) -> (Text, Text) {
+  (number, price) = (@being_painted(new_number), @approved(new_price))
+  @pay(price, 30)
+  @kwame.send(Server.painting.finish(@seen(number)))
+  (number, price)
+}
