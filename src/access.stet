@@ -206,6 +206,10 @@ pub fn check_may_enter_money(user: User) {
   if not is_painter(user) { fail calls.forbidden("Only a painter enters money.") }
 }
 
+pub fn check_may_reverse(user: User) {
+  if not is_owner(user) { fail calls.forbidden("Only an owner can reverse an entry.") }
+}
+
 pub fn held(db: State, user: User, found: Found) -> Held {
   row = db.holdings.get(found.id) else return 0
   if row.owner != found.customer_id { panic("what an alteration holds is its customer's") }
@@ -218,4 +222,15 @@ pub fn entries_of(db: State, user: User, found: Found) -> List<(Int, Entry)> {
     .all_with_key(it => it.alteration, (found.customer_id, found.id))
     .to_list()
     .filter_map(((number, row)) => (number, try if_seen_by(user, row)))
+}
+
+pub fn one_entry_of(db: State, user: User, found: Found, number: Int) -> Entry {
+  if db.entries.get(number) is some(row)
+      and row.owner == found.customer_id
+      and if_seen_by(user, row) is some(saved)
+      and (saved.from_id == found.id or saved.to_id == found.id) {
+    return saved
+  }
+
+  fail calls.not_found("This alteration has no such entry.")
 }

@@ -76,7 +76,7 @@ test "a rival can't tell that a sign has been recorded" with scenarios {
 
 // List what a lower role may use after `except`, so that a route that's added later is refused too.
 const only_for_owners = """
-  /_calls/prices/set_rates
+  /_calls/prices/set_rates /_calls/entries/reverse
   /_calls/people/* except /_calls/people/list /_calls/people/invite /_calls/people/withdraw
   /_calls/people/set_disabled
   """
@@ -88,7 +88,7 @@ fn set_up_users(name: Str) -> Customer {
   expect signed_out.post("/_calls/sign_out", "").status() == 204
   ((clerk, _), (leaver, leaver_id)) =
     (invited("clerk-{name}", :painter), invited("left-{name}", :painter))
-  use_the_shop(name, clerk, user, user_id)
+  use_the_shop(name, admin, clerk, user, user_id)
   Customer {
     people: [user],
     staff: [copy admin, copy clerk],  // They may see every user's data.
@@ -102,7 +102,13 @@ fn set_up_users(name: Str) -> Customer {
 }
 
 // Sends each of the shop's calls once, and leaves a quote open for the other customer to attack.
-fn use_the_shop(name: Str, painter: TestClient, customer: TestClient, customer_id: Str) {
+fn use_the_shop(
+  name: Str,
+  owner: TestClient,
+  painter: TestClient,
+  customer: TestClient,
+  customer_id: Str,
+) {
   record = SignRecord { ..chop_bar(customer_id), name: "{name}'s sign" }
   sign_id = painter.send(Server.records.add(record))
   shop = Shop { kwame: painter, ama: customer, ama_id: customer_id, sign_id }
@@ -117,4 +123,5 @@ fn use_the_shop(name: Str, painter: TestClient, customer: TestClient, customer_i
 
   offer = Offer { ..offer_for(new_price), adjustment: 5, reason: "{name}'s ladder" }
   painter.send(shop.quoting(shop.ask(new_price), offer))
+  owner.send(shop.reversing(done, shop.money(done).entries[0].number, "{name}'s slip"))
 }

@@ -4,6 +4,7 @@ import server/backend { Tx, User }
 import server/private_rows { Private }
 import ../share/cash { Amount, Details }
 import ../share/pricing { Cedis, in_cedis }
+import ../share/wording
 import ./access { Found }
 import ./entry { Entry, Held, Holding }
 import ./funds { Funds }
@@ -77,6 +78,58 @@ export mutation move(
   }
 
   _ = record(edit db, from.customer_id, moved)
+}
+
+export mutation reverse(
+  user: User,
+  edit db: State,
+  edit tx: Tx,
+  seen: Seen<PageVersion>,
+  number: Int,
+  reason: Text,
+) {
+  access.check_may_reverse(user)
+  found = begin(db, user, seen)
+  mistake = access.one_entry_of(db, user, found, number)
+  if mistake.kind is :reversal(_, _) { fail calls.invalid("A reversal can't be reversed.") }
+  if is_reversed(db, number) {
+    fail calls.invalid("Entry {number} has already been reversed.")
+  }
+
+  if wording.tidy(reason).is_empty() {
+    fail calls.invalid("Say why it's being reversed.", field: "reason")
+  }
+
+  Entry { amount, from_id, to_id, .. } = mistake
+  if to_id is some(id) {
+    change_held(edit db, user, end_of(db, user, found, id), -amount)
+  }
+
+  if from_id is some(id) {
+    change_held(edit db, user, end_of(db, user, found, id), amount)
+  }
+
+  undone = Entry {
+    kind: :reversal(number, reason.trim()),
+    amount,
+    from_id: to_id,
+    to_id: from_id,
+    at: tx.now,
+    by_id: tx.user_id,
+  }
+
+  _ = record(edit db, found.customer_id, undone)
+}
+
+pub fn is_reversed(db: State, number: Int) -> Bool {
+  db.entries.count_by(it => it.reverses, number) > 0
+}
+
+// The alteration at one end of an entry of `found`.
+fn end_of(db: State, user: User, found: Found, id: Str) -> Found {
+  reached = access.one_alteration(db, user, id)
+  if reached.customer_id != found.customer_id { panic("an entry has just one customer") }
+  reached
 }
 
 // Returns the alteration if the user may enter its money, and it's still as they saw it.

@@ -198,3 +198,78 @@ test "when a sign changes hands, its money stays with the customer who paid it" 
     expect shop.held(amas) == 0 and since.outgoing_calls("MAIL").is_empty()
   })
 }
+
+// ## Reversals
+
+test "only an owner reverses an entry, just once, and with a reason" {
+  play(() => {
+    (shop, owner) = (open_shop(), signed_in("admin"))
+    (id, other) = (shop.being_painted(new_number), shop.approved(new_price))
+    shop.pay(id, 15)
+    expect shop.kwame.send(shop.reversing(id, 1)) fails e and e.kind is :forbidden
+    for blank in ["", " ", "\u{a0}\u{200b}"] {
+      expect owner.send(shop.reversing(id, 1, blank)) fails e and e.message.contains("Say why")
+    }
+
+    expect owner.send(shop.reversing(other, 1)) fails e and e.kind is :not_found
+    wait(1m)
+    since = checkpoint()
+    owner.send(shop.reversing(id, 1, "Wrong customer"))
+    expect shop.money(id).entries.map(made => made.change) == [15.00, -15.00]
+    expect shop.money(id).entries[1].kind == :reversal(1, "Wrong customer") and shop.held(id) == 0
+    wait(1m)
+    expect since.outgoing_calls("MAIL").is_empty() and shop.shown(id).stage is :painting
+
+    // There's enough to take out again, so only the rule about reversing once stops it.
+    shop.pay(id, 15)
+    expect owner.send(shop.reversing(id, 1)) fails e and e.message.contains("already been reversed")
+    expect owner.send(shop.reversing(id, 2)) fails e and e.message.contains("can't be reversed")
+  })
+}
+
+test "a payment that has been moved and refunded is reversed only after those are" {
+  play(() => {
+    (shop, owner) = (open_shop(), signed_in("admin"))
+    (number, price) = shop.owing_and_spare()
+    shop.move(price, number, 20)
+    shop.refund(price, 10)
+    for (id, later) in [(each(copy number, copy price), 2), (copy price, 3)] {
+      expect owner.send(shop.reversing(price, 1)) fails e
+        and e.message == "Alteration 2 would hold less than nothing."
+      owner.send(shop.reversing(id, later))
+    }
+
+    expect shop.held(price) == 30 and shop.held(number) == 0
+    owner.send(shop.reversing(price, 1))
+    expect shop.held(price) == 0 and shop.money(price).entries.last()?.number == 6
+  })
+}
+
+test "a move isn't reversed once its money has gone from the other end" {
+  play(() => {
+    (shop, owner) = (open_shop(), signed_in("admin"))
+    (_, price) = shop.owing_and_spare()
+    again = shop.approved(new_price)
+    shop.move(price, again, 20)
+    shop.ama.send(Server.requests.cancel(shop.seen(again), ""))
+    shop.refund(again, 0.01)
+    expect owner.send(shop.reversing(price, 2)) fails e
+      and e.message == "Alteration 3 would hold less than nothing."
+    expect shop.held(price) == 10 and shop.held(again) == 19.99
+  })
+}
+
+test "a crash can't move money out of one alteration without putting it in the other" {
+  set_time_limit(120s)
+  play(() => {
+    shop = open_shop()
+    (number, price) = shop.owing_and_spare()
+    kwame = shop.kwame.with_header("idempotency-key", "k1")
+    moving = Server.entries.move(shop.page(price), shop.page(number), 20)
+    _ = simulate(() => kwame.post_call(moving))
+    expect shop.held(price) + shop.held(number) == 30
+
+    kwame.send(moving)
+    expect shop.held(price) == 10 and shop.money(number).entries.map(made => made.number) == [2]
+  })
+}

@@ -5,10 +5,10 @@ import server/store
 import ../share/cash { Amount, Details }
 import ../share/pricing { Cedis }
 
-pub type Kind = payment(Details) | refund(Details) | move
+pub type Kind = payment(Details) | refund(Details) | move | reversal(of: Int, reason: Text)
 
 // It takes its amount from one alteration and adds it to another. An end that's none is outside the
-// shop, so a payment comes from none, and a refund goes to none.
+// shop, so a payment comes from none, and a refund goes to none. A reversal runs backwards.
 pub data Entry {
   kind: Kind,
   amount: Amount,
@@ -25,6 +25,7 @@ pub data Holding { amount: Held }
 
 pub data EntryIndexes {
   alteration: store.Index<(Text, Text)>,  // by the customer's id and the alteration's
+  reverses: store.Index<Int>,
 }
 
 pub EntryIndexes is store.Indexes<Int, Private<Entry>> {
@@ -32,5 +33,6 @@ pub EntryIndexes is store.Indexes<Int, Private<Entry>> {
     saved = row.read_for_index(@alteration)
     if saved.from_id is some(id) { @alteration.add((row.owner, id)) }
     if saved.to_id is some(id) { @alteration.add((row.owner, id)) }
+    if saved.kind is :reversal(of, _) { @reverses.add(of) }
   }
 }

@@ -124,6 +124,10 @@ pub fn Shop.move(self, from_id: Str, to_id: Str, amount: Amount) {
   @kwame.send(Server.entries.move(@page(from_id), @page(to_id), amount))
 }
 
+pub fn Shop.reversing(self, id: Str, number: Int, reason: Str = "A slip") -> ExportCall<()> {
+  Server.entries.reverse(@page(id), number, reason)
+}
+
 // Ama pays GH₵ 30 on the price, which is voided when the number is finished unpaid. This returns the
 // number's id, and then the price's.
 pub fn Shop.owing_and_spare(self) -> (Text, Text) {
