@@ -91,6 +91,8 @@ pub type Adjustment = Cedis
 
 pub type Reason = Text where it.char_count() <= 80, "Keep the reason to 80 characters."
 
+pub type Deposit = Cedis where it >= 0, "A deposit can't be below zero."
+
 // A quote keeps its own work and rates, so that nothing which changes later can change its total.
 pub data Quote {
   plan: List<Work>,
@@ -100,6 +102,7 @@ pub data Quote {
 
   // The lines that the painter chose to repaint. It's empty if words were paired from the left.
   repainted: List<Int> = [],
+  deposit: Deposit = 0,  // what has to be held before painting begins
 }
 
 pub fn Quote.total(self) -> Cedis { price_of_all(@plan, @rates) + @adjustment }

@@ -89,6 +89,13 @@ pub fn check_terms(before: State, after: State, edit tx: Tx) {
     tx.keeps_rule("a quote is for the work that its wording needs, and isn't below zero", is_fair)
   proved require kept_fair
 
+  is_within_total = each_change(before, after, (_, now, _) => {
+    now.stage is not :quoted or (now.quote is some(quote) and quote.deposit <= quote.total())
+  })
+
+  kept_within_total = tx.keeps_rule("a deposit isn't more than its quote's total", is_within_total)
+  proved require kept_within_total
+
   has_room = each_change(before, after, (was, now, _) => {
     has_same_terms(was, now) or has_same_room(now.basis.lines, now.wanted)
   })

@@ -117,6 +117,12 @@ test "a quote is sent at the shop's rates, with a reason for any other amount" {
   })) is none
 }
 
+test "a deposit isn't more than its quote's total" {
+  expect refusal("kwame", at(:requested), quoted(quote => { quote.deposit = 10 })) is none
+  expect refusal("kwame", at(:requested), quoted(quote => { quote.deposit = 10.01 }))
+    == "a deposit isn't more than its quote's total"
+}
+
 test "a quote that was sent at older rates can still be approved" {
   sent = quoted(quote => { quote.rates.paint = 3 })
   expect refusal("ama", sent, Alteration { ..sent, stage: :approved }) is none
@@ -174,6 +180,9 @@ test "only what the customer approved is painted" {
 
   dearer = at(:approved).quote.map(quote => Quote { ..quote, adjustment: 5 })
   expect refusal("kwame", at(:approved), Alteration { ..at(:approved), quote: dearer }) == rule
+
+  with_deposit = Alteration { ..quoted(quote => { quote.deposit = 5 }), stage: :approved }
+  expect refusal("kwame", with_deposit, at(each(:approved, :painting))) == rule
 }
 
 test "a sign has one alteration being painted at a time" {

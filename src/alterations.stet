@@ -8,6 +8,7 @@ import ../share/wording { Line }
 import ./access { Action, Found }
 import ./account
 import ./alteration { Alteration, Basis, Step }
+import ./funds
 import ./state { State }
 import ./steps { Version }
 
@@ -74,6 +75,7 @@ pub data Summary {
   new_wording: Text,
   stage: Stage,
   total: Cedis?,
+  missing_deposit: Cedis,
   updated: Moment,
 }
 
@@ -104,6 +106,7 @@ fn summary(db: State, user: User, found: Found) -> Summary {
     new_wording: in_one_row(changed_lines(saved.basis.lines, saved.wanted)),
     stage: saved.stage,
     total: latest.total,
+    missing_deposit: funds.missing_deposit(saved, access.held(db, user, found)),
     updated: latest.at,
   }
 }

@@ -6,7 +6,7 @@ import ./main { play }
 import ./painting
 import ./money
 import ./people { invited }
-import ./quotes
+import ./quotes { Offer }
 import ./records
 import ./requests
 import ./shop { Shop, chop_bar, new_number, new_price, offer_for, open_shop, request_for }
@@ -146,7 +146,9 @@ test "money stays through a correction and a new quote, and none is spare until 
     shop.pay(id, 44)
     shop.ama.send(Server.requests.correct(shop.seen(id), request_for(cheaper)))
     expect_money_waits(shop, id)
-    shop.kwame.send(shop.quoting(id, offer_for(cheaper)))
+    offer = Offer { ..offer_for(cheaper), deposit: 10 }
+    shop.kwame.send(shop.quoting(id, offer))
+    expect shop.kwame.send(Server.quotes.starting_offer(id)) == offer
     expect_money_waits(shop, id)
 
     shop.ama.send(Server.quotes.approve(shop.seen(id)))

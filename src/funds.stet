@@ -14,3 +14,10 @@ pub fn Funds.new(saved: Alteration, held: Held) -> Funds {
   if held > total { return Funds { held, left_to_pay: 0, spare: held - total } }
   Funds { held, left_to_pay: total - held }
 }
+
+// How much more approved work has to hold before it can begin. It's 0 at any other stage.
+pub fn missing_deposit(saved: Alteration, held: Held) -> Cedis {
+  if saved.stage is not :approved { return 0 }
+  deposit = saved.quote?.deposit else panic("what's approved is a quote")
+  if held < deposit { deposit - held } else { 0 }
+}

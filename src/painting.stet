@@ -1,7 +1,9 @@
 // Doing the work that a customer has approved.
 import calls { Seen }
 import server/backend { Tx, User }
+import ../share/pricing { in_cedis }
 import ./access
+import ./funds
 import ./sign { Sign }
 import ./state { State }
 import ./steps { Version }
@@ -10,6 +12,11 @@ import ./steps { Version }
 export mutation start(user: User, edit db: State, edit tx: Tx, seen: Seen<Version>) {
   found = steps.begin(db, user, seen, :start)
   steps.check_not_being_painted(db, found.alteration.sign_id)
+  missing = funds.missing_deposit(found.alteration, access.held(db, user, found))
+  if missing > 0 {
+    fail calls.invalid("Painting can't begin yet. {in_cedis(missing)} of the deposit is missing.")
+  }
+
   steps.save(edit db, edit tx, found, :painting)
 }
 

@@ -2,7 +2,7 @@
 import calls { Seen }
 import server/backend { Tx, User }
 import ../share/compare { Work }
-import ../share/pricing { Adjustment, Quote, Rates, Reason }
+import ../share/pricing { Adjustment, Deposit, Quote, Rates, Reason, in_cedis }
 import ../share/wording { LineText, width, words }
 import ./access
 import ./alteration { Alteration, Note }
@@ -15,6 +15,7 @@ pub data Offer {
   repainted: List<Int> = [],
   adjustment: Adjustment? = none,
   reason: Reason = "",
+  deposit: Deposit? = none,
   note: Note = "",
 }
 
@@ -30,7 +31,8 @@ fn last_offer(saved: Alteration) -> Offer {
   repainted = positions(quote.plan)
     .filter(i => quote.repainted.has(i) or is_repaint_that_fits_from_left(quote.plan[i]))
   adjustment = if quote.adjustment == 0 { none } else { some(quote.adjustment) }
-  Offer { lines, repainted, adjustment, reason: quote.reason }
+  deposit = if quote.deposit == 0 { none } else { some(quote.deposit) }
+  Offer { lines, repainted, adjustment, reason: quote.reason, deposit }
 }
 
 // An earlier quote doesn't list the painter's choices. Its words were paired from the left, so a
@@ -69,8 +71,9 @@ export mutation send(
     (compare.plan(current, wanted, offer.repainted), compare.plan(current, wanted, []))
   repainted = positions(plan).filter(i => plan[i] != least[i])
   by_the_letter = Quote { plan, rates: db.rates, repainted }
+  priced = adjusted(by_the_letter, offer.adjustment else 0, offer.reason)
 
-  found.alteration.quote = adjusted(by_the_letter, offer.adjustment else 0, offer.reason)
+  found.alteration.quote = with_deposit(priced, offer.deposit else 0)
   found.alteration.wanted = wanted
   steps.save(edit db, edit tx, found, :quoted, offer.note)
 }
@@ -86,6 +89,18 @@ fn adjusted(by_the_letter: Quote, adjustment: Adjustment, reason: Reason) -> Quo
   }
 
   quote
+}
+
+fn with_deposit(priced: Quote, deposit: Deposit) -> Quote {
+  total = priced.total()
+  if deposit > total {
+    fail calls.invalid(
+      "A deposit can't be more than the total, {in_cedis(total)}.",
+      field: "deposit",
+    )
+  }
+
+  Quote { ..priced, deposit }
 }
 
 export mutation approve(user: User, edit db: State, edit tx: Tx, seen: Seen<Version>) {

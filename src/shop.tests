@@ -2,7 +2,7 @@
 import calls { ExportCall, Seen }
 import server/scenarios { TestClient }
 import ../share/cash { Amount, Details, Method }
-import ../share/pricing { Cedis }
+import ../share/pricing { Cedis, Deposit }
 import ../share/wording { LineText }
 import ./alterations { ShownAlteration }
 import ./entries { PageVersion }
@@ -76,14 +76,14 @@ pub fn Shop.quoting(self, id: Str, offer: Offer) -> ExportCall<()> {
 }
 
 // Each of these takes a new alteration as far as its name says, and returns its id.
-pub fn Shop.quoted(self, lines: [Text]) -> Text {
+pub fn Shop.quoted(self, lines: [Text], deposit: Deposit? = none) -> Text {
   id = @ask(lines)
-  @kwame.send(@quoting(id, offer_for(lines)))
+  @kwame.send(@quoting(id, Offer { ..offer_for(lines), deposit }))
   id
 }
 
-pub fn Shop.approved(self, lines: [Text]) -> Text {
-  id = @quoted(lines)
+pub fn Shop.approved(self, lines: [Text], deposit: Deposit? = none) -> Text {
+  id = @quoted(lines, deposit: deposit)
   @ama.send(Server.quotes.approve(@seen(id)))
   id
 }

@@ -42,6 +42,11 @@ pub view Approval(shown: ShownAlteration, quote: Quote) {
         </label>
       </div>
     }
+    if quote.deposit > 0 {
+      <p class="deposit">
+        "Painting begins once a deposit of " <strong>{in_cedis(quote.deposit)}</strong> " is paid."
+      </p>
+    }
     <button
       class="primary"
       disabled={not @is_all_checked}

@@ -15,6 +15,12 @@ pub view Bill(quote: Quote, total_label: Str = "Total") {
     <li class="total">
       <div>{total_label}</div><span class="amount">{in_cedis(quote.total())}</span>
     </li>
+    if quote.deposit > 0 {
+      <li class="deposit">
+        <div>"Deposit, before painting begins"</div>
+        <span class="amount">{in_cedis(quote.deposit)}</span>
+      </li>
+    }
   </ul>
   <small class="muted rates">
     "{in_cedis(quote.rates.paint)} to paint a letter, and {in_cedis(quote.rates.cover)} to paint one out."

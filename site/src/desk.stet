@@ -46,6 +46,9 @@ view Ticket(row: Summary) {
   <a class="card ticket" href="/alterations/{row.id}">
     <strong class="lettering">{row.new_wording}</strong>
     <span>"{row.sign} · {row.customer}"</span>
+    if row.missing_deposit > 0 {
+      <span class="warning missing">"{in_cedis(row.missing_deposit)} of the deposit is missing"</span>
+    }
     <small class="row muted">
       <span>"No. {row.number} · " <RelativeTime at={row.updated} is_past={true}/></span>
       if row.total is some(total) { <b class="end">{in_cedis(total)}</b> }

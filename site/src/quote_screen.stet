@@ -84,6 +84,12 @@ view OfferFields(edit offer: Draft<Offer>, shown: ShownAlteration, rates: Rates)
         />
         <Field label="What it's for" placeholder="Transport" value={edit @offer.reason}/>
       </div>
+      <Field
+        label="Deposit (GH₵)"
+        placeholder="None"
+        inputmode="decimal"
+        value={edit @offer.deposit}
+      />
       <div>
         <label>"Note (optional)" <textarea value={edit @offer.note}></textarea></label>
       </div>
@@ -97,6 +103,7 @@ view OfferFields(edit offer: Draft<Offer>, shown: ShownAlteration, rates: Rates)
       repainted={@repainted}
       adjustment={@offer.adjustment.value() else 0}
       reason={@offer.reason.value() else ""}
+      deposit={@offer.deposit.value() else 0}
     />
   </div>
 }

@@ -2,7 +2,7 @@
 import editing { Draft }
 import ../../share/compare { Work }
 import ../../share/paint { Paint }
-import ../../share/pricing { Adjustment, Quote, Rates, Reason }
+import ../../share/pricing { Adjustment, Deposit, Quote, Rates, Reason }
 import ../../share/wording { Line, LineText, fitted, tidy, width }
 import ./bill { Bill }
 import ./board { Board }
@@ -76,6 +76,7 @@ pub view Preview(
   repainted: [Int] = [],
   adjustment: Adjustment = 0,
   reason: Reason = "",
+  deposit: Deposit = 0,
 ) {
   live fitting = List.filled_by(current.size, i => fitted(try typed.get(i), current[i].room))
   live drawn = List.filled_by(current.size, i => copy (@fitting[i] else current[i]))
@@ -89,7 +90,7 @@ pub view Preview(
       <p class="empty">"Change a word to see the price."</p>
     } else {
       <div class="card stack">
-        <Bill quote={Quote { plan: @plan, rates, adjustment, reason }} total_label={total_label}/>
+        <Bill quote={Quote { plan: @plan, rates, adjustment, reason, deposit }} total_label={total_label}/>
       </div>
     }
   </div>

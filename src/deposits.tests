@@ -1,0 +1,111 @@
+// A deposit, from the quote that asks for it to the painting that waits for it.
+import tasks
+import test_tabs { css }
+import server/scenarios
+import ./account { signed_in }
+import ./main { play }
+import ./painting
+import ./quotes { Offer }
+import ./shop { Shop, new_number, offer_for, open_shop }
+
+with scenarios
+
+fn begin(shop: Shop, id: Str) { shop.kwame.send(Server.painting.start(shop.seen(id))) }
+
+test "a deposit is from nothing up to the total, after any discount" {
+  play(() => {
+    shop = open_shop()
+    (id, offer) = (shop.ask(new_number), offer_for(new_number))
+    expect shop.kwame.send(shop.quoting(id, Offer { ..offer, deposit: 20.01 })) fails e
+      and e.message == "A deposit can't be more than the total, GH₵ 20.00."
+    discounted = Offer { ..offer, adjustment: -5, reason: "Old friend", deposit: 15.01 }
+    expect shop.kwame.send(shop.quoting(id, discounted)) fails e and e.message.contains("GH₵ 15.00")
+
+    shop.kwame.send(shop.quoting(id, Offer { ..offer, deposit: 20 }))
+    expect shop.shown(id).quote?.deposit == some(20.00)
+    shop.kwame.send(shop.quoting(id, offer))
+    expect shop.shown(id).quote?.deposit == some(0.00)
+  })
+}
+
+test "the customer sees the deposit where they approve, and quoting again begins with it"
+    with test_tabs {
+  play(() => {
+    shop = open_shop()
+    id = shop.ask(new_number)
+    tab = shop.kwame.open_tab("/alterations/{id}/quote")
+    expect tab.value("Deposit (GH₵)") == ""
+    for (typed, why) in [
+      ("-1", "A deposit can't be below zero."),
+      ("20.01", "A deposit can't be more than the total, GH₵ 20.00."),
+    ] {
+      tab.type("Deposit (GH₵)", typed)
+      tab.click("Send the quote")
+      expect tab.is_visible(why)
+    }
+
+    tab.type("Deposit (GH₵)", "10")
+    expect tab.texts(css(".deposit .amount")) == ["GH₵ 10.00"]
+    tab.click("Send the quote")
+
+    ama = shop.ama.open_tab("/alterations/{id}")
+    expect ama.texts(css(".amount")) == ["GH₵ 20.00", "GH₵ 20.00", "GH₵ 10.00"]
+    expect ama.texts(css(".approval .deposit"))
+      == ["Painting begins once a deposit of GH₵ 10.00 is paid."]
+    again = shop.kwame.open_tab("/alterations/{id}/quote", browser: "phone")
+    expect again.value("Deposit (GH₵)") == "10.00"
+  })
+}
+
+test "painting waits for the deposit, and the refusal and the desk say how much is missing"
+    with test_tabs {
+  play(() => {
+    shop = open_shop()
+    (id, _) = (shop.approved(new_number, deposit: 10), shop.quoted(new_number, deposit: 7))
+    shop.pay(id, 6)
+    expect begin(shop, id) fails e
+      and e.message == "Painting can't begin yet. GH₵ 4.00 of the deposit is missing."
+    desk = shop.kwame.open_tab("/")
+    expect desk.texts(css(".ticket .missing")) == ["GH₵ 4.00 of the deposit is missing"]
+
+    shop.pay(id, 3.99)
+    expect begin(shop, id) fails e and e.message.contains("GH₵ 0.01 of")
+    shop.pay(id, 0.01)
+    desk.reload()
+    expect desk.count(css(".ticket")) == 2 and desk.count(css(".missing")) == 0
+    begin(shop, id)
+  })
+}
+
+test "work whose deposit is reversed carries on, but can't begin again if it's put back" {
+  play(() => {
+    shop = open_shop()
+    id = shop.approved(new_number, deposit: 10)
+    shop.pay(id, 15)
+    begin(shop, id)
+    signed_in("admin").send(shop.reversing(id, 1, "Wrong customer"))
+    if each(true, false) {
+      shop.kwame.send(Server.painting.put_back(shop.seen(id)))
+      expect begin(shop, id) fails e and e.message.contains("GH₵ 10.00 of")
+      shop.pay(id, 10)
+      begin(shop, id)
+    }
+
+    shop.kwame.send(Server.painting.finish(shop.seen(id)))
+  })
+}
+
+test "a start that races with the deposit's reversal only wins by coming first" {
+  play(() => {
+    shop = open_shop()
+    id = shop.approved(new_number, deposit: 10)
+    shop.pay(id, 10)
+    racers = [
+      (copy shop.kwame, Server.painting.start(shop.seen(id))),
+      (signed_in("admin"), shop.reversing(id, 1)),
+    ]
+    replies = simulate(only: [], () => tasks.map_index(2, i => racers[i].0.post_call(racers[i].1)))
+    expect replies.count(reply => reply.status() == 200) == 1
+    expect (shop.shown(id).stage is :painting) == (shop.held(id) == 10)
+  })
+}
