@@ -195,7 +195,7 @@ fn has_room_for_more(db: State, customer_id: Str, sign_id: Str) -> Bool {
 
 // Tests each alteration that was added or edited. `holds` gets it as it was, as it is now, and its
 // customer's id.
-fn each_change(
+pub fn each_change(
   before: State,
   after: State,
   holds: fn(Alteration?, Alteration, Str) -> Bool,

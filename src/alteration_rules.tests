@@ -10,7 +10,8 @@ pub fn at(stage: Stage, text: Str = "FUFU 25") -> Alteration {
   basis = Basis { name: "Chop bar", place: "", paint: :yellow, lines: saying("FUFU 20") }
   priced = Quote { plan: compare.plan(basis.lines, saying(text), []), rates: pricing.first_rates }
   quote = if stage is :requested { none } else { some(priced) }
-  Alteration { number: 1, sign_id: "sign", basis, wanted: saying(text), stage, quote }
+  is_billed = stage is :finished
+  Alteration { number: 1, sign_id: "sign", basis, wanted: saying(text), stage, quote, is_billed }
 }
 
 pub fn shop_with(saved: Alteration) -> State {
@@ -19,7 +20,7 @@ pub fn shop_with(saved: Alteration) -> State {
   db
 }
 
-fn with_step(now: Alteration, by_id: Str) -> Alteration {
+pub fn with_step(now: Alteration, by_id: Str) -> Alteration {
   total = now.quote.map(quote => quote.total())
   step = Step { stage: now.stage, at: Moment.epoch(), by_id, total }
   Alteration { ..now, history: now.history + [step] }
@@ -99,7 +100,7 @@ test "new wording has just the sign's lines and their room" {
     == "new wording has just the sign's lines and their room"
 }
 
-fn quoted(change: fn(edit Quote)) -> Alteration {
+pub fn quoted(change: fn(edit Quote)) -> Alteration {
   var sent = at(:quoted)
   if edit sent.quote is some(quote) { change(edit quote) }
   sent
@@ -156,7 +157,7 @@ test "a quote whose words were paired from the left can be finished, but not sen
   expect broken_rule(shop, "kwame", db => {
     db.alterations.put(
       "1",
-      Private("ama", with_step(Alteration { ..sent, stage: :finished }, "kwame")),
+      Private("ama", with_step(Alteration { ..sent, stage: :finished, is_billed: true }, "kwame")),
     )
     db.put_sign("sign", amas_sign("AMA BAR"))
   }) is none

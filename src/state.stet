@@ -8,6 +8,7 @@ import ../share/pricing { Rates }
 import ./alteration { Alteration, AlterationIndexes }
 import ./alteration_rules
 import ./entry { Entry, EntryIndexes, Holding }
+import ./entry_rules
 import ./invariants
 import ./roles { Role }
 import ./sign { Sign, SignIndexes }
@@ -90,6 +91,10 @@ pub State is saved_state.Stored {
     alteration_rules.check_stages(before, after, edit tx)
     alteration_rules.check_history(before, after, edit tx)
     alteration_rules.check_growth(before, after, edit tx)
+    entry_rules.check_record(before, after, edit tx)
+    entry_rules.check_kinds(before, after, edit tx)
+    entry_rules.check_holdings(before, after, edit tx)
+    entry_rules.check_work(before, after, edit tx)
   }
 
   fn invariants(before: State, after: State, edit checks: saved_state.Checks) {
