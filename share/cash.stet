@@ -1,4 +1,4 @@
-// What a painter enters about money that changes hands.
+// What a painter enters about money.
 import ./pricing { Cedis }
 
 pub type Amount = Cedis where it > 0, "Enter an amount above zero."
@@ -10,3 +10,8 @@ pub table Method | label: Str {
 }
 
 pub data Details { method: Method, reference: Reference = "" }
+
+pub type Kind = payment(Details) | refund(Details) | move | reversal(of: Int, reason: Text)
+
+// The number of the entry that this undoes, if it's a reversal.
+pub fn Kind.reverses(self) -> Int? { if self is :reversal(of, _) { of } else { none } }

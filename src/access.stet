@@ -127,6 +127,15 @@ pub fn alterations_of_sign<T: Owned>(
   visible(db, user, db.alterations.all_with_key(it => it.sign, sign_id).keys(), describe)
 }
 
+pub fn alterations_of_customer<T: Owned>(
+  db: State,
+  user: User,
+  customer_id: Str,
+  describe: fn(Found) -> T,
+) -> List<T> {
+  visible(db, user, db.alterations.all_with_key(it => it.customer, customer_id).keys(), describe)
+}
+
 fn visible<T: Owned>(db: State, user: User, ids: [Text], describe: fn(Found) -> T) -> List<T> {
   ids.filter_map(id => {
     row = db.alterations.get(id) else panic("the table gave this id")

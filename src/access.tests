@@ -95,6 +95,7 @@ fn set_up_users(name: Str) -> Customer {
     staff_only: [
       "/_calls/people/*", "/_calls/prices/set_rates", "/_calls/records/*", "/_calls/painting/*",
       "/_calls/quotes/send", "/_calls/quotes/starting_offer", "/_calls/entries/*",
+      "/_calls/money/destinations",
     ],
     refused: [(signed_out, "/_calls/account/my_name"), (clerk, only_for_owners)],
     leavers: [(leaver, admin.new_call(Server.people.set_disabled(leaver_id, true)))],
@@ -121,7 +122,7 @@ fn use_the_shop(
   customer.send(Server.requests.correct(shop.seen(id), request_for([Text(name), "", ""])))
   customer.send(Server.requests.cancel(shop.seen(id), "{name} has no money"))
 
-  offer = Offer { ..offer_for(new_price), adjustment: 5, reason: "{name}'s ladder" }
+  offer = Offer { ..offer_for(new_price), adjustment: 5, reason: "{name}'s ladder", deposit: 5 }
   painter.send(shop.quoting(shop.ask(new_price), offer))
   owner.send(shop.reversing(done, shop.money(done).entries[0].number, "{name}'s slip"))
 }

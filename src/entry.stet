@@ -2,10 +2,8 @@
 // row, whose owner is the customer. They're kept beside the alterations, since they aren't steps.
 import server/private_rows { Private }
 import server/store
-import ../share/cash { Amount, Details }
+import ../share/cash { Amount, Kind }
 import ../share/pricing { Cedis }
-
-pub type Kind = payment(Details) | refund(Details) | move | reversal(of: Int, reason: Text)
 
 // It takes its amount from one alteration and adds it to another. An end that's none is outside the
 // shop, so a payment comes from none, and a refund goes to none. A reversal runs backwards.

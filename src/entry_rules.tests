@@ -1,9 +1,9 @@
 // Like state.tests, these break each rule on purpose. Each alteration's total is GH₵ 10.
 import server/private_rows { Private }
-import ../share/cash { Amount, Details }
+import ../share/cash { Amount, Details, Kind }
 import ../share/stage { Stage }
 import ./alteration_rules { at, quoted, shop_with, with_step }
-import ./entry { Held, Holding, Kind }
+import ./entry { Held, Holding }
 import ./state { amas_sign, broken_rule }
 
 const in_cash = Details { method: :cash }

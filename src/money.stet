@@ -1,9 +1,11 @@
 // What the page shows of money. entries.stet changes it.
 import server/backend { User }
+import ../share/cash { Kind }
 import ../share/pricing { Cedis }
 import ./access { Found }
 import ./alterations { Taker }
-import ./entry { Entry, Kind }
+import ./entries { PageVersion }
+import ./entry { Entry }
 import ./funds { Funds }
 import ./state { State }
 
@@ -21,12 +23,14 @@ pub data ShownEntry {
   by: Taker,
 }
 
-pub data ShownMoney { funds: Funds, entries: List<ShownEntry> }
+pub data ShownMoney { funds: Funds, missing_deposit: Cedis, entries: List<ShownEntry> }
 
 export query of_alteration(user: User, db: State, id: Text) -> ShownMoney {
   found = access.one_alteration(db, user, id)
+  held = access.held(db, user, found)
   ShownMoney {
-    funds: Funds(found.alteration, access.held(db, user, found)),
+    funds: Funds(found.alteration, held),
+    missing_deposit: funds.missing_deposit(found.alteration, held),
     entries: access
       .entries_of(db, user, found)
       .map(((number, saved)) => shown_entry(db, user, found, number, saved)),
@@ -44,4 +48,20 @@ fn shown_entry(db: State, user: User, found: Found, number: Int, saved: Entry) -
     at: saved.at,
     by: alterations.taker(db, saved.by_id, found.customer_id),
   }
+}
+
+pub data Destination { key id: Text, number: Int, left_to_pay: Cedis, version: PageVersion }
+
+// Where the alteration's spare money could be moved to.
+export query destinations(user: User, db: State, id: Text) -> List<Destination> {
+  access.check_may_enter_money(user)
+  customer_id = access.one_alteration(db, user, id).customer_id
+  access
+    .alterations_of_customer(db, user, customer_id, found => Destination {
+      id: found.id,
+      number: found.alteration.number,
+      left_to_pay: Funds(found.alteration, access.held(db, user, found)).left_to_pay else 0,
+      version: PageVersion(db, found),
+    })
+    .filter(to => to.id != id and to.left_to_pay > 0)
 }

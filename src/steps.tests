@@ -39,7 +39,8 @@ test "an alteration goes from request to finish, and offers each person just the
     expect comes_to(ama, "Being painted") and offered(ama).is_empty()
     kwame.click("Mark as finished")
     kwame.click("Yes, it's done")
-    expect comes_to(ama, "Finished") and offered(kwame).is_empty() and shop.sign_says() == both
+    expect comes_to(ama, "Finished") and offered(ama).is_empty() and shop.sign_says() == both
+    expect offered(kwame) == ["Record a payment"]
   })
 }
 

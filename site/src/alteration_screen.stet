@@ -3,6 +3,7 @@ import ../../share/compare
 import ../../share/pricing { Quote, Rates }
 import ../../src/account
 import ../../src/alterations { ShownAlteration }
+import ../../src/money
 import ../../src/prices
 import ./alteration_list { StageBadge }
 import ./approval { Approval, ExactSpelling }
@@ -10,13 +11,16 @@ import ./bill { Bill }
 import ./board { CaptionedBoard }
 import ./history { History, LatestNote }
 import ./layout { Shell }
+import ./money_card { MoneyCard }
 import ./next_step { NextStep }
 import ./other_alterations { OtherAlterations }
 
 view AlterationScreen(id: Text) at "/alterations/{id}" in Shell {
   live shown = await Server.alterations.one(id)
+  live money = await Server.money.of_alteration(id)
   live rates = await Server.prices.rates()
   live is_painter = await Server.account.is_painter()
+  live is_owner = await Server.account.is_owner()
   live quote = @shown.quote else estimate(@shown, @rates)
   live basis = @shown.basis
 
@@ -36,7 +40,7 @@ view AlterationScreen(id: Text) at "/alterations/{id}" in Shell {
     </hgroup>
     <StageBadge of={@shown.stage}/>
   </header>
-  <NextStep shown={@shown} is_painter={@is_painter}/>
+  <NextStep shown={@shown} is_painter={@is_painter} missing_deposit={@money.missing_deposit}/>
   if @shown.stage.is_open() {
     <LatestNote steps={@shown.history}/>
     <OtherAlterations sign_id={@shown.sign_id} apart_from={id}/>
@@ -71,6 +75,7 @@ view AlterationScreen(id: Text) at "/alterations/{id}" in Shell {
       <ExactSpelling shown={@shown} plan={@quote.plan}/>
     }
   </div>
+  <MoneyCard shown={@shown} money={@money} is_painter={@is_painter} is_owner={@is_owner}/>
   <section><h2>"History"</h2><History steps={@shown.history}/></section>
 }
 

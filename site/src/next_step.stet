@@ -1,6 +1,7 @@
 // Says where an alteration stands, and offers what this person can do about it.
 import calls { Seen }
 import widgets/dialog
+import ../../share/pricing { Cedis, in_cedis }
 import ../../share/stage { Stage }
 import ../../src/alterations { ShownAlteration }
 import ../../src/painting
@@ -21,7 +22,7 @@ table standing(now_at: Stage, is_painter: Bool) -> Str {
   :voided    | _     => "The sign has changed since this was asked for, so it's void, and there's nothing to pay."
 }
 
-pub view NextStep(shown: ShownAlteration, is_painter: Bool) {
+pub view NextStep(shown: ShownAlteration, is_painter: Bool, missing_deposit: Cedis) {
   live id = shown.version.id
   live decision = calls.deciding_on(shown.version)
 
@@ -38,7 +39,13 @@ pub view NextStep(shown: ShownAlteration, is_painter: Bool) {
   }
 
   <div class="card row next-step">
-    <p role="status">{standing(shown.stage, @acts_as_painter)}</p>
+    <p role="status">
+      if missing_deposit > 0 {
+        "This is approved, but painting waits for the deposit. {in_cedis(missing_deposit)} is missing."
+      } else {
+        {standing(shown.stage, @acts_as_painter)}
+      }
+    </p>
     for action in shown.actions {
       match action {
         :cancel => <button class="ghost" on.click={@is_cancelling = true}>"Call it off"</button>
