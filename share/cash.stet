@@ -1,4 +1,5 @@
 // What a painter enters about money.
+import time
 import ./pricing { Cedis }
 
 pub type Amount = Cedis where it > 0, "Enter an amount above zero."
@@ -15,3 +16,6 @@ pub type Kind = payment(Details) | refund(Details) | move | reversal(of: Int, re
 
 // The number of the entry that this undoes, if it's a reversal.
 pub fn Kind.reverses(self) -> Int? { if self is :reversal(of, _) { of } else { none } }
+
+// Ghana keeps UTC all year.
+pub fn day_in_ghana(at: Moment) -> time.Date { time.date(at) }

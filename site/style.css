@@ -32,4 +32,7 @@ fieldset[name=code] { display: contents }
 .card.next-step { padding-block: 0.8rem; background: color-mix(in srgb, #f9c823 12%, var(--card)) }
 .next-step p { flex: 1 1 20rem; max-width: none; margin: 0; font-weight: 500 }
 
+/* A tablet's header has no room for a painter's links with their icons. */
+@media (48rem < width < 62rem) { .shell > header nav svg { display: none } }
+
 @media print { .next-step :is(button, .button) { display: none } }

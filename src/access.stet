@@ -1,6 +1,7 @@
 // Who may see and do what. Queries and mutations get their rows from these functions, and don't
 // test the user themselves.
 import calls
+import time
 import server/backend { Staff, User }
 import server/private_rows { Private }
 import ../share/stage { Stage }
@@ -227,10 +228,19 @@ pub fn held(db: State, user: User, found: Found) -> Held {
 
 // The alteration's entries, oldest first, with their numbers.
 pub fn entries_of(db: State, user: User, found: Found) -> List<(Int, Entry)> {
-  db.entries
-    .all_with_key(it => it.alteration, (found.customer_id, found.id))
-    .to_list()
-    .filter_map(((number, row)) => (number, try if_seen_by(user, row)))
+  visible_entries(
+    user,
+    db.entries.all_with_key(it => it.alteration, (found.customer_id, found.id)).to_list(),
+  )
+}
+
+pub fn entries_on(db: State, user: User, day: time.Date) -> List<(Int, Entry)> {
+  if not is_painter(user) { fail calls.forbidden("Only a painter sees the takings.") }
+  visible_entries(user, db.entries.all_with_key(it => it.day, day).to_list())
+}
+
+fn visible_entries(user: User, rows: [(Int, Private<Entry>)]) -> List<(Int, Entry)> {
+  rows.filter_map(((number, row)) => (number, try if_seen_by(user, row)))
 }
 
 pub fn one_entry_of(db: State, user: User, found: Found, number: Int) -> Entry {

@@ -60,6 +60,23 @@ test "a rival can't tell what a customer is having painted, or for how much" wit
   })
 }
 
+test "a rival can't tell how much a customer has paid" with scenarios {
+  set_time_limit(5m)
+  two_worlds.run(play, worlds => {
+    (shop, (yaw, yaw_id)) = (open_shop(), invited("yaw"))
+    id = shop.finished(new_number)
+    _ = worlds.secretly_either(
+      owner: shop.ama,
+      outsiders: [copy yaw, anonymous()],
+      () => shop.kwame.post_call(shop.paying(id, 5)),
+      () => shop.kwame.post_call(shop.paying(id, 20, method: :mobile_money)),
+    )
+
+    yaws_sign = shop.kwame.send(Server.records.add(chop_bar(yaw_id)))
+    _ = Shop { ..shop, ama: yaw, ama_id: yaw_id, sign_id: yaws_sign }.owing_and_spare()
+  })
+}
+
 test "a rival can't tell that a sign has been recorded" with scenarios {
   set_time_limit(5m)
   two_worlds.run(play, worlds => {
@@ -95,7 +112,7 @@ fn set_up_users(name: Str) -> Customer {
     staff_only: [
       "/_calls/people/*", "/_calls/prices/set_rates", "/_calls/records/*", "/_calls/painting/*",
       "/_calls/quotes/send", "/_calls/quotes/starting_offer", "/_calls/entries/*",
-      "/_calls/money/destinations",
+      "/_calls/money/destinations", "/_calls/balances/takings",
     ],
     refused: [(signed_out, "/_calls/account/my_name"), (clerk, only_for_owners)],
     leavers: [(leaver, admin.new_call(Server.people.set_disabled(leaver_id, true)))],

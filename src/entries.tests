@@ -1,7 +1,11 @@
 import calls { Edit }
 import tasks
+import server/backend { fake_user }
 import server/scenarios { checkpoint, kill, last_as_reply, start, wait }
+import ../share/stage { Stage }
 import ./account { signed_in }
+import ./alteration { Alteration }
+import ./alteration_rules { at, shop_with }
 import ./main { play }
 import ./painting
 import ./money
@@ -41,6 +45,18 @@ test "cancelled or void work takes no payment" {
       expect shop.pay(id, 1) fails e and e.message.contains("nothing to pay")
     }
   })
+}
+
+test "work that was finished before the app recorded money takes no payment, but open work does" {
+  (ama, stage): (User, Stage) = (fake_user("ama"), each(:approved, :painting, :finished))
+  db = shop_with(Alteration { ..at(stage), is_billed: false })
+  found = access.one_alteration(db, ama, "1")
+  expect funds.missing_deposit(found.alteration, 0) == 0
+  if stage is :finished {
+    expect check_can_take(db, ama, found, 1) fails e and e.message.contains("was settled before")
+  } else {
+    check_can_take(db, ama, found, 10)
+  }
 }
 
 test "the server refuses an amount that isn't whole pesewas above zero, or a long reference" {

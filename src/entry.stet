@@ -1,8 +1,9 @@
 // The shop's record of money. Each entry, and what each alteration holds, is saved as a private
 // row, whose owner is the customer. They're kept beside the alterations, since they aren't steps.
+import time
 import server/private_rows { Private }
 import server/store
-import ../share/cash { Amount, Kind }
+import ../share/cash { Amount, Kind, day_in_ghana }
 import ../share/pricing { Cedis }
 
 // It takes its amount from one alteration and adds it to another. An end that's none is outside the
@@ -24,6 +25,7 @@ pub data Holding { amount: Held }
 pub data EntryIndexes {
   alteration: store.Index<(Text, Text)>,  // by the customer's id and the alteration's
   reverses: store.Index<Int>,
+  day: store.Index<time.Date>,
 }
 
 pub EntryIndexes is store.Indexes<Int, Private<Entry>> {
@@ -32,5 +34,6 @@ pub EntryIndexes is store.Indexes<Int, Private<Entry>> {
     if saved.from_id is some(id) { @alteration.add((row.owner, id)) }
     if saved.to_id is some(id) { @alteration.add((row.owner, id)) }
     if saved.kind is :reversal(of, _) { @reverses.add(of) }
+    @day.add(day_in_ghana(saved.at))
   }
 }

@@ -17,6 +17,17 @@ test "the first link in the header leads back to the first screen" {
   })
 }
 
+test "a painter's header fits a phone, a tablet and a laptop" {
+  play(() => {
+    tab = open_shop().kwame.open_tab("/prices")
+    for width in [390, 768, 769, 991, 992] {
+      tab.resize(width, 800)
+      expect not tab.overflows_horizontally(css(".shell > header"))
+      expect not tab.overflows_horizontally(css(".shell > header nav"))
+    }
+  })
+}
+
 test "every link on every screen has an address, at every stage" {
   play(() => {
     shop = open_shop()
@@ -25,7 +36,7 @@ test "every link on every screen has an address, at every stage" {
     (approved, painted) = (shop.approved(new_price), shop.being_painted(old_wording))
 
     sign: Text = "/signs/{shop.sign_id}"
-    var for_both: List<Text> = ["/", "/signs", "/alterations", "/prices", "/account"]
+    var for_both: List<Text> = ["/", "/signs", "/alterations", "/money", "/prices", "/account"]
     for_both.extend([copy sign, "{sign}/alter", "{sign}/alter/{voided}"])
     for id in [voided, finished, copy requested, quoted, approved, painted] {
       for_both.push("/alterations/{id}")

@@ -11,7 +11,7 @@ import ./state { State }
 
 pub data Link { id: Text, number: Int }
 
-fn Link.new(found: Found) -> Link { Link { id: found.id, number: found.alteration.number } }
+pub fn Link.new(found: Found) -> Link { Link { id: found.id, number: found.alteration.number } }
 
 // An entry, as one alteration has it.
 pub data ShownEntry {

@@ -4,6 +4,7 @@ import server/http
 import ./account
 import ./account_mail
 import ./alterations
+import ./balances
 import ./entries
 import ./money
 import ./notices
@@ -28,6 +29,7 @@ pub fn config() -> http.Config {
 pub fn add(edit router: backend.Router) {
   account.add_routes(edit router)
   alterations.add_routes(edit router)
+  balances.add_routes(edit router)
   entries.add_routes(edit router)
   money.add_routes(edit router)
   painting.add_routes(edit router)

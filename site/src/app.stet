@@ -7,6 +7,7 @@ import ./account_screen
 import ./alteration_screen
 import ./home_screen
 import ./ledger_screen
+import ./money_screen
 import ./people_screen
 import ./prices_screen
 import ./quote_screen

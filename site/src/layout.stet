@@ -38,6 +38,7 @@ pub view Shell(children: view()) in Layout {
           <NavLink section=""><Icon name={icons.signpost}/>"Your signs"</NavLink>
         }
         <NavLink section="alterations"><Icon name={icons.notebook_text}/>"Alterations"</NavLink>
+        <NavLink section="money"><Icon name={icons.banknote}/>"Money"</NavLink>
         <NavLink section="prices"><Icon name={icons.tag}/>"Prices"</NavLink>
         if @is_painter {
           <NavLink section="people"><Icon name={icons.users}/>"People"</NavLink>
