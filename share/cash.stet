@@ -15,7 +15,9 @@ pub data Details { method: Method, reference: Reference = "" }
 pub type Kind = payment(Details) | refund(Details) | move | reversal(of: Int, reason: Text)
 
 // The number of the entry that this undoes, if it's a reversal.
-pub fn Kind.reverses(self) -> Int? { if self is :reversal(of, _) { of } else { none } }
+pub fn Kind.reverses(self) -> Int? {
+  if self is :reversal(of, _) { of } else { none }
+}
 
 // Ghana keeps UTC all year.
 pub fn day_in_ghana(at: Moment) -> time.Date { time.date(at) }

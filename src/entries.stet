@@ -96,7 +96,8 @@ export mutation reverse(
     fail calls.invalid("Entry {number} has already been reversed.")
   }
 
-  if wording.tidy(reason).is_empty() {
+  why = reason.trim()
+  if wording.tidy(why).is_empty() {
     fail calls.invalid("Say why it's being reversed.", field: "reason")
   }
 
@@ -110,7 +111,7 @@ export mutation reverse(
   }
 
   undone = Entry {
-    kind: :reversal(number, reason.trim()),
+    kind: :reversal(number, why),
     amount,
     from_id: to_id,
     to_id: from_id,

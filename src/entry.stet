@@ -15,7 +15,7 @@ pub data Entry {
   to_id: Text? = none,
   at: Moment,
   by_id: Text,
-}
+} where from_id != to_id
 
 pub type Held = Cedis where it >= 0
 

@@ -2,6 +2,7 @@
 // from funds.stet, so that a slip there doesn't change them too.
 import server/saved_state { Tx }
 import ../share/pricing { Cedis }
+import ../share/wording
 import ./alteration { Alteration, inside }
 import ./alteration_rules { each_change }
 import ./entry { Entry }
@@ -57,7 +58,7 @@ pub fn check_kinds(before: State, after: State, edit tx: Tx) {
   is_undoing = each_entry(before, after, (_, made, customer_id) => {
     :reversal(of, reason) = made.kind else return true
     row = before.entries.get(of) else return false
-    not reason.is_blank()
+    not wording.tidy(reason).is_empty()
       and row.owner == customer_id
       and is_opposite(made, inside(row))
       and before.entries.count_by(it => it.reverses, of) == 0

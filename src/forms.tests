@@ -24,7 +24,13 @@ fn open(shop: Shop, form: Form) -> BrowserTab {
 fn fields_of(form: Form) -> List<Text> {
   match form {
     :request | :correction => ["Line 1", "Note (optional)"]
-    :quote => ["Line 1", "Extra or discount (GH₵)", "What it's for", "Deposit (GH₵)", "Note (optional)"]
+    :quote => [
+      "Line 1",
+      "Extra or discount (GH₵)",
+      "What it's for",
+      "Deposit (GH₵)",
+      "Note (optional)",
+    ]
     :record | :new_sign => ["Name of the sign", "Where it hangs", "Line 1", "Room on line 1"]
     :prices => ["To paint a letter (GH₵)", "To paint one out (GH₵)"]
   }

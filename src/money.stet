@@ -18,7 +18,7 @@ pub data ShownEntry {
   key number: Int,
   kind: Kind,
   change: Cedis,  // below zero if the money went out
-  other: Link?,  // the alteration at a move's other end
+  other: Link?,   // the alteration at a move's other end
   at: Moment,
   by: Taker,
 }
@@ -31,8 +31,7 @@ export query of_alteration(user: User, db: State, id: Text) -> ShownMoney {
   ShownMoney {
     funds: Funds(found.alteration, held),
     missing_deposit: funds.missing_deposit(found.alteration, held),
-    entries: access
-      .entries_of(db, user, found)
+    entries: access.entries_of(db, user, found)
       .map(((number, saved)) => shown_entry(db, user, found, number, saved)),
   }
 }

@@ -128,8 +128,8 @@ pub fn Shop.reversing(self, id: Str, number: Int, reason: Str = "A slip") -> Exp
   Server.entries.reverse(@page(id), number, reason)
 }
 
-// Ama pays GH₵ 30 on the price, which is voided when the number is finished unpaid. This returns the
-// number's id, and then the price's.
+// Ama pays GH₵ 30 on the price, which is voided when the number is finished unpaid. This returns
+// the number's id, and then the price's.
 pub fn Shop.owing_and_spare(self) -> (Text, Text) {
   (number, price) = (@being_painted(new_number), @approved(new_price))
   @pay(price, 30)

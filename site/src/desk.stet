@@ -47,7 +47,9 @@ view Ticket(row: Summary) {
     <strong class="lettering">{row.new_wording}</strong>
     <span>"{row.sign} · {row.customer}"</span>
     if row.missing_deposit > 0 {
-      <span class="warning missing">"{in_cedis(row.missing_deposit)} of the deposit is missing"</span>
+      <span class="warning missing">
+        "{in_cedis(row.missing_deposit)} of the deposit is missing"
+      </span>
     }
     <small class="row muted">
       <span>"No. {row.number} · " <RelativeTime at={row.updated} is_past={true}/></span>

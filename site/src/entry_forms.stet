@@ -1,5 +1,5 @@
-// The forms in which a painter enters money. None keeps its typing, or an amount that was left in one
-// could come back as if it were still to be entered.
+// The forms in which a painter enters money. None keeps its typing, or an amount that was left in
+// one could come back as if it were still to be entered.
 //
 // Each has its own decision, so only a change that comes while it's open stops it. An earlier one,
 // such as the approval that the painter was waiting for, was on the page when they opened it.
@@ -49,6 +49,7 @@ pub view MoveForm(version: PageVersion, on.close) {
   fn save(to_id: Text?, amount: Amount) {
     to = (@destinations else []).first_where(it => it.id == to_id)
       else fail calls.invalid("Choose the alteration to move it to.")
+
     // allow(unchecked-edit): The server refuses it if what this form lists is out of date.
     await Server.entries.move(@decision.seen, Seen.of(to.version), amount)
   }

@@ -90,7 +90,10 @@ pub view Preview(
       <p class="empty">"Change a word to see the price."</p>
     } else {
       <div class="card stack">
-        <Bill quote={Quote { plan: @plan, rates, adjustment, reason, deposit }} total_label={total_label}/>
+        <Bill
+          quote={Quote { plan: @plan, rates, adjustment, reason, deposit }}
+          total_label={total_label}
+        />
       </div>
     }
   </div>
