@@ -6,6 +6,7 @@ import ../share/cash { Amount, Details }
 import ../share/pricing { Cedis, in_cedis }
 import ../share/wording
 import ./access { Found }
+import ./books
 import ./entry { Entry, Held, Holding }
 import ./funds { Funds }
 import ./notices
@@ -123,7 +124,12 @@ export mutation reverse(
 }
 
 pub fn is_reversed(db: State, number: Int) -> Bool {
-  db.entries.count_by(it => it.reverses, number) > 0
+  claim result == books.is_reversed(db, number)
+
+  reversals = db.entries.all_with_key(it => it.reverses, number).keys()
+  prove every later: Int { reversals.has(later) == books.reverses(db, later, number) }
+  prove if reversals.size > 0 { reversals.has(reversals[0]) }
+  not reversals.is_empty()
 }
 
 // The alteration at one end of an entry of `found`.
@@ -175,6 +181,14 @@ fn check_is_spare(db: State, user: User, found: Found, amount: Amount) {
 }
 
 fn change_held(edit db: State, user: User, found: Found, by: Cedis) {
+  claim if succeeds {
+    every customer_id: Text {
+      books.held(db, customer_id)
+        == books.held(old db, customer_id)
+          + if customer_id == found.customer_id { by.units } else { 0 }
+    }
+  }
+
   amount = Held.of(access.held(db, user, found) + by)
     else fail calls.invalid("Alteration {found.alteration.number} would hold less than nothing.")
   db.holdings.put(found.id, Private(found.customer_id, Holding { amount }))

@@ -15,7 +15,16 @@ pub data Entry {
   to_id: Text? = none,
   at: Moment,
   by_id: Text,
-} where from_id != to_id
+} where has_ends_for(kind, from_id, to_id)
+
+fn has_ends_for(kind: Kind, from_id: Text?, to_id: Text?) -> Bool {
+  from_id != to_id and match kind {
+    :payment(_) => from_id is none
+    :refund(_) => to_id is none
+    :move => from_id is not none and to_id is not none
+    :reversal(_, _) => true
+  }
+}
 
 pub type Held = Cedis where it >= 0
 

@@ -44,8 +44,8 @@ pub fn check_kinds(before: State, after: State, edit tx: Tx) {
   proved require kept_own
 
   is_allowed = each_entry(before, after, (_, made, _) => match made.kind {
-    :payment(_) => made.from_id is none and can_take(before, made.to_id, made.amount)
-    :refund(_) => made.to_id is none and can_spare(before, made.from_id, made.amount)
+    :payment(_) => can_take(before, made.to_id, made.amount)
+    :refund(_) => can_spare(before, made.from_id, made.amount)
     :move =>
       can_spare(before, made.from_id, made.amount) and can_take(before, made.to_id, made.amount)
     :reversal(_, _) => true

@@ -101,13 +101,6 @@ test "money goes out if it's spare" {
   expect refusal(shop_holding(14, each(:requested, :quoted)), refund(1)) == amount_rule
 }
 
-test "an entry can't pass as another kind" {
-  kind: Kind = each(:payment(in_cash), :refund(in_cash))
-  shop = shop_holding(6, :voided)
-  expect refusal(shop, Entry { ..move(1, "2"), kind }) == amount_rule
-  expect refusal(shop, Entry { ..each(payment(1, "2"), refund(1)), kind: :move }) == amount_rule
-}
-
 test "a reversal undoes one entry, once, with a reason" {
   rule = "a reversal undoes one entry, once, with a reason"
   var shop = shop_holding(6)

@@ -7,6 +7,7 @@ import server/store
 import ../share/pricing { Rates }
 import ./alteration { Alteration, AlterationIndexes }
 import ./alteration_rules
+import ./books
 import ./entry { Entry, EntryIndexes, Holding }
 import ./entry_rules
 import ./invariants
@@ -95,6 +96,11 @@ pub State is saved_state.Stored {
     entry_rules.check_kinds(before, after, edit tx)
     entry_rules.check_holdings(before, after, edit tx)
     entry_rules.check_work(before, after, edit tx)
+
+    // books.stet shows that either keeps the money adding up.
+    if not tx.skips_proof {
+      proved require books.leaves_money_alone(before, after) or books.makes_one_entry(before, after)
+    }
   }
 
   fn invariants(before: State, after: State, edit checks: saved_state.Checks) {
@@ -108,3 +114,4 @@ pub State is saved_state.Stored {
 }
 
 pub proof fn a_new_shop_is_valid() { claim invariants.is_valid(State {}) }
+pub proof fn a_new_shops_money_adds_up() { claim books.add_up(State {}) }
