@@ -228,19 +228,20 @@ pub fn held(db: State, user: User, found: Found) -> Held {
 
 // The alteration's entries, oldest first, with their numbers.
 pub fn entries_of(db: State, user: User, found: Found) -> List<(Int, Entry)> {
-  visible_entries(
-    user,
-    db.entries.all_with_key(it => it.alteration, (found.customer_id, found.id)).to_list(),
-  )
+  key = (found.customer_id, found.id)
+  numbered_entries(db, user, db.entries.all_with_key(it => it.alteration, key).keys())
 }
 
 pub fn entries_on(db: State, user: User, day: time.Date) -> List<(Int, Entry)> {
   if not is_painter(user) { fail calls.forbidden("Only a painter sees the takings.") }
-  visible_entries(user, db.entries.all_with_key(it => it.day, day).to_list())
+  numbered_entries(db, user, db.entries.all_with_key(it => it.day, day).keys())
 }
 
-fn visible_entries(user: User, rows: [(Int, Private<Entry>)]) -> List<(Int, Entry)> {
-  rows.filter_map(((number, row)) => (number, try if_seen_by(user, row)))
+fn numbered_entries(db: State, user: User, numbers: [Int]) -> List<(Int, Entry)> {
+  numbers.map(number => {
+    row = db.entries.get(number) else panic("the table gave this number")
+    (number, if_seen_by(user, row) else panic("the callers ask for what the user may see"))
+  })
 }
 
 pub fn one_entry_of(db: State, user: User, found: Found, number: Int) -> Entry {

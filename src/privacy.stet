@@ -3,8 +3,11 @@
 // see, and compares the replies from before and after.
 import server/backend { User }
 import server/private_rows { Private }
+import ./access
 import ./alteration { Alteration }
 import ./alterations
+import ./entry { Entry, Holding }
+import ./money
 import ./quotes
 import ./records
 import ./roles { Role }
@@ -28,11 +31,16 @@ fn same_replies(user: User, one: State, other: State, id: Text) -> ProofOnly<Boo
     outcome(() => quotes.starting_offer(user, one, id)),
     outcome(() => quotes.starting_offer(user, other, id)),
   )
+  held = (
+    outcome(() => money.of_alteration(user, one, id)),
+    outcome(() => money.of_alteration(user, other, id)),
+  )
   proof_only(
     identical(sign.0, sign.1)
       and identical(record.0, record.1)
       and identical(alteration.0, alteration.1)
       and identical(offer.0, offer.1)
+      and identical(held.0, held.1)
   )
 }
 
@@ -71,6 +79,55 @@ pub fn hides_an_alteration(
 
   before = copy db
   if other is some(row) { db.alterations.put(id, row) } else { db.alterations.remove(id) }
+  same_replies(user, before, db, asked_id)
+}
+
+pub fn hides_an_entry(
+  user: User,
+  edit db: State,
+  asked_id: Text,
+  number: Int,
+  other: Private<Entry>?,
+) -> ProofOnly<Bool> fails nothing {
+  claim result
+
+  if is_painter(user) or db.entries.get(number)?.owner == user.id or other?.owner == user.id {
+    return proof_only(true)
+  }
+
+  before = copy db
+  if other is some(row) { db.entries.put(number, row) } else { db.entries.remove(number) }
+
+  // The user's own entries are the same ones, in the same order.
+  was = before.entries.all_with_key(it => it.alteration, (user.id, asked_id)).keys()
+  now = db.entries.all_with_key(it => it.alteration, (user.id, asked_id)).keys()
+  prove every key: Int { was.has(key) == now.has(key) }
+  proof same_members_sorted(was, now, (a, b) => a < b)
+  prove every key in was { identical(before.entries.row(key), db.entries.row(key)) }
+  found = access.one_alteration(db, user, asked_id) catch _ {
+    return same_replies(user, before, db, asked_id)
+  }
+
+  (mine, mine_now) = (access.entries_of(before, user, found), access.entries_of(db, user, found))
+  prove identical(mine, mine_now)
+  same_replies(user, before, db, asked_id)
+}
+
+pub fn hides_what_is_held(
+  user: User,
+  edit db: State,
+  asked_id: Text,
+  id: Text,
+  other: Private<Holding>?,
+) -> ProofOnly<Bool> fails nothing {
+  claim result
+
+  if is_painter(user) or db.holdings.get(id)?.owner == user.id or other?.owner == user.id {
+    return proof_only(true)
+  }
+
+  before = copy db
+  if other is some(row) { db.holdings.put(id, row) } else { db.holdings.remove(id) }
   same_replies(user, before, db, asked_id)
 }
 

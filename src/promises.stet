@@ -3,11 +3,13 @@
 // that it returns true for any user and any data.
 import calls { Seen }
 import server/backend { Tx, User }
+import ../share/cash { Amount, Kind }
 import ../share/price_rule { cost_of_sign }
 import ../share/pricing { Rates }
 import ../share/wording { Line, LineText, tidy }
 import ./alteration { Alteration, inside }
 import ./alterations
+import ./entries { PageVersion }
 import ./quotes { Offer }
 import ./requests { Request }
 import ./state { State }
@@ -76,7 +78,11 @@ pub fn quotes_what_was_typed(
   claim result
 
   quotes.send(user, edit db, edit tx, seen, seen_rates, offer) catch _ { return proof_only(true) }
-  proof_only(saved(db, seen.value.id) is some(sent) and reads_as(sent.wanted, offer.lines))
+  proof_only(
+    saved(db, seen.value.id) is some(sent)
+      and reads_as(sent.wanted, offer.lines)
+      and sent.quote?.deposit == some(offer.deposit else 0)
+  )
 }
 
 pub fn asks_for_what_was_typed(
@@ -113,6 +119,42 @@ pub fn corrects_to_what_was_typed(
   requests.correct(user, edit db, edit tx, seen, request) catch _ { return proof_only(true) }
   shown = alterations.one(user, db, seen.value.id) catch _ { return proof_only(false) }
   proof_only(reads_as(shown.wanted, request.lines))
+}
+
+// `seen_to` is only for a move.
+pub fn enters_what_was_typed(
+  user: User,
+  edit db: State,
+  edit tx: Tx,
+  seen: Seen<PageVersion>,
+  seen_to: Seen<PageVersion>,
+  kind: Kind,
+  amount: Amount,
+) -> ProofOnly<Bool> fails nothing {
+  claim result
+
+  (id, other_id) = (seen.value.alteration.id, seen_to.value.alteration.id)
+  {
+    match kind {
+      :payment(details) => entries.pay(user, edit db, edit tx, seen, amount, details)
+      :refund(details) => entries.refund(user, edit db, edit tx, seen, amount, details)
+      :move => entries.move(user, edit db, edit tx, seen, seen_to, amount)
+      :reversal(of, reason) => entries.reverse(user, edit db, edit tx, seen, of, reason)
+    }
+  } catch _ {
+    return proof_only(true)
+  }
+
+  made = inside(db.entries.get(db.entries.size()) else return proof_only(false))
+  is_as_typed = made.kind == kind and made.amount == amount
+  proof_only(
+    match kind {
+      :payment(_) => is_as_typed and made.to_id == id
+      :refund(_) => is_as_typed and made.from_id == id
+      :move => is_as_typed and made.from_id == id and made.to_id == other_id
+      :reversal(of, reason) => made.kind == :reversal(of, reason.trim())
+    }
+  )
 }
 
 spec fn reads_as(lines: [Line], typed: [LineText]) -> Bool {
