@@ -76,7 +76,7 @@ Money:
 - *Spare* money is all that a cancelled or void alteration holds, or what any other holds above its approved total. After a correction or a new quote the money stays, and none is spare until there's an approval.
 - Only spare money is refunded or moved. It moves to another alteration of the same customer, which must be able to take a payment of that much.
 - An owner can reverse a payment, a refund or a move once, giving a reason, which the customer sees too. That's a new entry, and can't itself be reversed. It's refused if an alteration would hold less than nothing. It may leave one above its total or below its deposit, and painting that has begun carries on.
-- An entry is refused from a page that didn't show the alteration's latest entries and steps. A move is also refused if the alteration that it goes to has changed since the page listed it. A move can be reversed from the page of either.
+- An entry is refused from a page that didn't show the alteration's latest entries and steps. A move is also refused if the alteration that it goes to has changed since the page listed it. A move can be reversed from the page of either. A change that arrives while an entry's form is open stops its next press, so that it's read first.
 - When a sign changes hands, money stays with the customer who paid it.
 - Each payment or refund emails the customer "Alteration N: receipt R", where R is the entry's number. A move or a reversal sends nothing.
 - A customer *owes* what's left to pay on their finished work. The Money page shows painters each customer who owes or has spare money, with both amounts, never netted. The largest debt comes first, and ties go by name, whatever its capitals. A customer sees only their own two amounts and links.

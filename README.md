@@ -1,6 +1,6 @@
 # Just Change the Number
 
-The alterations desk of a Ghanaian sign shop. A shopkeeper types their new number, price or name, and sees which words can be patched, which lines need repainting, and the price by the letter. The painter adjusts the quote and sends it, and the customer approves the exact spelling. Finishing the work updates the sign, and voids its other quotes. NOTES.md has the rules.
+The alterations desk of a Ghanaian sign shop. A shopkeeper types their new number, price or name, and sees which words can be patched, which lines need repainting, and the price by the letter. The painter adjusts the quote and sends it, and the customer approves the exact spelling. Finishing the work updates the sign, and voids its other quotes. Painters record deposits, payments and refunds, and the Money page shows who owes what. NOTES.md has the rules.
 
     ADMIN_EMAIL=you@example.com ADMIN_PASSWORD=a-long-password stet run --watch
 
@@ -15,27 +15,36 @@ Open http://127.0.0.1:8081 and sign in as that owner. Invite a customer under Pe
 - Nothing is painted until its own customer has approved it, and the wording and the quote can't change while that approval stands. Only a correction or a new quote ever changes them.
 - Each change to an alteration adds one step to its history, with the true stage, person, time and total. Earlier steps never change.
 - An alteration starts from what its sign says, and its new wording has just that sign's lines and their room. A line's type checks that its text fits that room, whenever one is made.
-- A quote is sent at the shop's rates, has work for just the lines that change, gives a reason for any other amount, and isn't below zero.
+- A quote is sent at the shop's rates, has work for just the lines that change, gives a reason for any other amount, and isn't below zero. Its deposit is no more than its total.
 - A sign has only one alteration being painted at a time. That work can only be finished or put back, and no other work can be finished.
 - Finishing puts the approved wording on the sign.
 - When a sign's lines or its customer change, its other open alterations are voided. Nothing is voided otherwise.
 - A closed alteration never changes. No alteration is deleted, and nor is a sign that has had one.
 - A customer can't add an alteration to a sign that's at its limit of open or cancelled ones. Once a history is at its limit of steps, they can only approve a quote or cancel. That the limits are NOTES.md's, and that the right rows are counted, is only tested.
 
+- Painting never begins until the deposit that the customer approved is held.
+- No entry is edited or deleted. Each has the next number, and its true person and time, and changes no alteration. Only a painter makes one, and only an owner a reversal.
+- Only an entry changes what an alteration holds, by exactly its amount, and only on its own customer's alterations. A holding's type checks that it isn't below zero, whenever one is made.
+- A payment or a move goes only to approved work, up to its total, and never to work that was settled earlier. Work that's finished from now on is never counted as that. A refund or a move takes only spare money.
+- A reversal is the exact opposite of one payment, refund or move that hadn't been reversed, and has a reason.
+
+It's also proved that a customer's alterations together hold exactly their payments less their refunds, leaving out those reversed, and that entries' numbers have no gaps. That's true before the first entry, and every mutation keeps it so. The server doesn't add the rows up again, at a change or at a start.
+
 Some of those proofs rest on two facts about all the saved rows: each open alteration is a change to what its customer's sign says now, and no sign has two being painted. Every mutation is proved to keep them true, except that a shop's very first request is checked as it's saved. A new release checks them on the rows that it starts with, and doesn't start if they're false.
 
 ### Of today's routes
 These are proved of the routes that exist, so a new route would need proofs of its own.
-- An approval is of the spelling and the quote that the customer's page was sent, however old that page is. The proof takes it that an alteration which has changed since then has more steps, which follows from the rule about the history.
-- A request, a correction and a quote each save the lines that were typed, once they've been tidied.
+- An approval is of the spelling and the quote, with its deposit, that the customer's page was sent, however old that page is. The proof takes it that an alteration which has changed since then has more steps, which follows from the rule about the history.
+- A request, a correction and a quote each save the lines that were typed, once they've been tidied. A quote saves the deposit that was typed.
+- A payment, a refund or a move saves the amount and the details that were typed, on the alterations that were named. A reversal saves the entry that was named, and the reason.
 - A quote comes to exactly the price in share/price_rule.stet, at the rates that the painter saw, plus their adjustment.
 - The check that each step of an alteration begins with lets through just the people and the stages that NOTES.md gives.
 
 ### Of who sees what
-- A route can only read a sign or an alteration through a function in src/access.stet, and those give one only to its customer or a painter. That covers any route that's added later, but not new code in src/state.stet, what src/alteration.stet puts in an index, or a copy that a route has saved elsewhere.
-- The four queries for one sign or one alteration give a customer the same reply, or the same refusal, whether or not another customer's row exists, and whatever it holds.
+- A route can only read a sign, an alteration, an entry or what's held through a function in src/access.stet, and those give one only to its customer or a painter. That covers any route that's added later, but not new code in src/state.stet, what src/alteration.stet or src/entry.stet puts in an index, or a copy that a route has saved elsewhere.
+- The five queries for one sign, one alteration or its money give a customer the same reply, or the same refusal, whether or not another customer's row exists, and whatever it holds.
 
-This doesn't hide everything. Any route could count the rows by their customer, sign or stage, and an alteration's number shows how many the shop has had.
+This doesn't hide everything. Any route could count the rows by their customer, sign, stage, alteration or day, and the number of an alteration or an entry shows how many the shop has had.
 
 ### Of the wording
 - A line can be patched just when each new word can take the place of an old one that's at least as long, in order. A line that could be patched is repainted just when the painter asks.
@@ -50,22 +59,26 @@ The proofs take on trust the library code that stores the rows and says who is c
 - Counting characters, splitting words and tidying text, which the proofs rely on, and writing out an amount.
 - That what should be allowed succeeds, and that lists leave nothing out. src/model.tests compares the server with a plain model of the shop, on generated days.
 - That lists, and mutations' refusals, give away nothing about another customer, and that only painters see email addresses.
-- That an out-of-date screen is refused, for any step but an approval.
+- That an out-of-date screen is refused, for any entry, and any step but an approval.
+- The sums that are shown: what's left to pay, spare or missing from a deposit, who owes what and in which order, and a day's takings, which only painters get.
+- That work which was finished before the app recorded money owes nothing.
 - That each mutation takes the step that it's named for, and changes nothing else. The rules would count any of the customer's own calls as their approval, and would let finishing change a sign's place too.
 - That no two alterations have the same number, and that open work shows its sign's name, place and colours as they're recorded today.
 - Who may invite people or give out roles, that a sign is recorded only for a customer, the limit on lines, and the limits on open alterations and corrections for a painter.
 - That a half-typed form follows a change to the wording. All that's proved is of the functions which merge them: each line is taken whole, one that the person left alone gets the new wording, and each change is either kept or listed as left over.
 - That quoting again ticks "Repaint instead" only where the painter chose it, and that a quote from when words were paired from the left can still be finished.
 - Which emails are sent, and that a disabled customer gets none. One that's already being handed to the relay when they're disabled may still go.
-- What the screens show, including the words that are marked, and whether a step was the customer's or the shop's. The order of the tiles is measured against the drawing's in Chromium, which those tests need, and in no other browser.
+- What the screens show, including the words that are marked, and whether a step was the customer's or the shop's. The order of the tiles, the bill's line breaks and the header's width are measured in Chromium, which those tests need, and in no other browser.
 - Races, lost replies and crashes.
 
 ## Reading the code
-share/ pairs words, and compares and prices wording, for both the page and the server. In src/, state.stet, alteration_rules.stet and invariants.stet have the rules, access.stet says who may do what, and requests, quotes and painting.stet take an alteration through its steps. promises.stet and privacy.stet are only proofs. site/src/ has the screens.
+share/ pairs words, and compares and prices wording, for both the page and the server. In src/, state.stet, alteration_rules.stet, entry_rules.stet and invariants.stet have the rules, access.stet says who may do what, and requests, quotes and painting.stet take an alteration through its steps. entries.stet records its money, and money.stet and balances.stet show that. promises.stet, privacy.stet and books.stet are only proofs. site/src/ has the screens.
 
-Two of Stet's page parts might have fitted, and were left. extra/diff_view makes its own comparison, where the marks here have to be the patches that are charged for. extra/sortable isn't needed, since a sign's lines can't move.
+Three of Stet's page parts might have fitted, and were left. extra/diff_view makes its own comparison, where the marks here have to be the patches that are charged for. extra/sortable isn't needed, since a sign's lines can't move. The forms for money aren't in widgets/dialog, which would cover an entry that another painter has just made.
 
 ## Putting it online
+A release from before the app recorded money can't start on data that has entries, deposits or newly finished work, so back up before you upgrade from one.
+
 Stet's pages are experimental, and `stet doc KNOWN.pages` lists their known bugs.
 
 For a hosting service, run `stet release --verify --target x86_64-linux-gnu` and then `stet deploy docker`, which adds a Dockerfile and out/backup. Ship everything in out/, and give it these settings. `stet doc DEPLOY BACKUPS` has the rest.
