@@ -1,7 +1,7 @@
 # Notes
 
 ## Open questions
-- **Which day's takings does a reversal change?** The ticket leaves out reversed entries, so today it's the day of the mistake. A day's takings can therefore change after it has been cashed up.
+- **What if a line's true room is too small for an open alteration?** The ticket has every open alteration carry on, but this one could only be finished by overfilling the line, changing the spelling or undoing the correction. So today the correction is refused, and names the alteration. The painter first quotes it again with shorter wording, or cancels it. If it's being painted, they put it back for that.
 
 ## Rules that always hold
 Who may see and do what:
@@ -14,7 +14,7 @@ Who may see and do what:
 The wording:
 - No word is patched with a longer one, and doing the work on a quote leaves exactly the approved words, in order.
 - Unless the painter chooses to repaint or adjust, a line is quoted at the lowest price that the pairing of words allows. That's never more than pairing them from the left would cost.
-- No line is recorded, asked for or quoted with more characters than it has room for.
+- No line is recorded, asked for or quoted with more characters than it has room for. So an open alteration always fits the room that's on record today.
 - A line that doesn't change is never charged for, and a patch never costs more than repainting its line.
 
 An alteration:
@@ -23,8 +23,9 @@ An alteration:
 - Only the customer approves, and they approve just the spelling and the price that they were shown.
 - Work never begins without that approval. A change to the spelling or the price takes the approval away.
 - A sign has only one alteration being painted at a time. That work can only be finished or put back, and no other work can be finished.
-- Finishing puts exactly the approved wording on the sign, and voids the sign's other open alterations.
-- No open alteration is based on wording that the sign no longer has, and none is voided unless its sign changes.
+- Finishing puts exactly the approved wording on the sign, and voids the sign's other open alterations. It never undoes a correction of the room.
+- No open alteration is based on wording that the sign no longer has, and none is voided unless its sign's wording or customer changes.
+- Correcting only the room never changes an alteration's spelling, price, approval or money.
 - Every change to an alteration adds one true step to its history, and no step is ever edited.
 - Wherever a step, its note or an entry is shown with a name, a badge before the name says "Customer" or "For the shop". No choice of name changes or imitates it.
 - Without a painter's help, a customer can only save so many alterations and steps.
@@ -57,7 +58,8 @@ Money:
 - A quote keeps the prices that it was sent with, and doesn't expire. A new shop charges GH₵ 4.00 to paint a letter and GH₵ 1.00 to paint one out.
 - If the wording changes under a request, a correction or a quote that's being typed, or before "Ask again", each line keeps whichever change it had. If both changed a line, it stays as it was typed, and the form points it out. If the sign has gained or lost a line, a change stays only on a line that still reads as it did, and the form quotes any other.
 - Either side can cancel until painting begins. A painter who began by mistake can put the job back.
-- Correcting a sign's recorded lines, or moving it to another customer, voids its open alterations, and is refused while it's being painted. Earlier alterations stay with the customer that they were for.
+- Correcting a line's text or the number of lines, or moving the sign to another customer, voids its open alterations, and is refused while it's being painted. Earlier alterations stay with the customer that they were for. The form says which corrections void.
+- Any other correction of a line's room voids nothing, adds no step and sends no email, and can be made during painting. A quote can still be approved from a page that was already open. Open alterations are then drawn, corrected and quoted by the new room. A closed one is drawn with the room that its old and new wording each had when they were saved.
 - If a sign changes while its record is being corrected, the form takes in that change, and asks only about a field that both have changed.
 - Correcting a sign's name, place or colours voids nothing, and shows on its open alterations. A closed one shows the sign as it was when the change was asked for.
 - A sign can only be recorded for a customer. One who later becomes a painter keeps their signs, and still approves those quotes.
@@ -69,7 +71,7 @@ Money:
 
 ### Money
 - A quote may ask for a deposit, from nothing up to its total. The customer sees it where they approve, and the form for quoting again begins with it. A correction takes it away with the rest of the quote.
-- While approved work holds less than its deposit, the refusal to begin, the desk's card and the alteration's page say how much is missing. Work that's put back needs its deposit again.
+- While approved work holds less than its deposit, the refusal to begin, the desk's card and the alteration's page say how much is missing. Its badge says "Awaiting deposit", on its page and in lists, though the desk's columns and the filter by stage count it as "Ready to paint". Work that's put back needs its deposit again.
 - The app only records money. An amount is above zero, in whole pesewas. An alteration *holds* what has come in, less what has gone out.
 - A payment or a refund is in cash or mobile money, with an optional reference of up to 40 characters.
 - A payment is taken on work that's approved, being painted or finished, and can't take it above its total.
@@ -79,6 +81,6 @@ Money:
 - An entry is refused from a page that didn't show the alteration's latest entries and steps. A move is also refused if the alteration that it goes to has changed since the page listed it. A move can be reversed from the page of either. A change that arrives while an entry's form is open stops its next press, so that it's read first.
 - When a sign changes hands, money stays with the customer who paid it.
 - Each payment or refund emails the customer "Alteration N: receipt R", where R is the entry's number. A move or a reversal sends nothing.
-- A customer *owes* what's left to pay on their finished work. The Money page shows painters each customer who owes or has spare money, with both amounts, never netted. The largest debt comes first, and ties go by name, whatever its capitals. A customer sees only their own two amounts and links.
-- A day's takings are its payments less its refunds, with cash and mobile money apart, so they can be below zero. Moves, reversals and reversed entries don't count. The day is Ghana's, though an entry's time is shown by the reader's clock, as a step's is.
+- A customer *owes* what's left to pay on their finished work, and the top of that work's page says how much, if anything. The Money page shows painters each customer who owes or has spare money, with both amounts, never netted. The largest debt comes first, and ties go by name, whatever its capitals. A customer sees only their own two amounts and links.
+- A day's takings are its payments less its refunds, with cash and mobile money apart, so they can be below zero. Moves, reversals and reversed entries don't count, so a reversal changes the day of the mistake, even once that has been cashed up. The day is Ghana's, though an entry's time is shown by the reader's clock, as a step's is.
 - Work that was finished before the app recorded money counts as settled. It owes nothing, and takes no entries.
