@@ -1,7 +1,7 @@
 // A deposit, from the quote that asks for it to the painting that waits for it.
 import tasks
 import test_tabs { css }
-import server/scenarios
+import server/scenarios { TestClient }
 import ./account { signed_in }
 import ./main { play }
 import ./painting
@@ -74,6 +74,45 @@ test "painting waits for the deposit, and the refusal and the desk say how much 
     desk.reload()
     expect desk.count(css(".ticket")) == 2 and desk.count(css(".missing")) == 0
     begin(shop, id)
+  })
+}
+
+// The badge on the alteration's page, on its sign's page and under Alterations.
+fn badges(shop: Shop, reader: TestClient, id: Str) -> List<Text> {
+  reader.open_tab("/alterations/{id}").texts(css("main > header .badge"))
+    + reader.open_tab("/signs/{shop.sign_id}").texts(css(".alterations .badge"))
+    + reader.open_tab("/alterations").texts(css("tbody .badge"))
+}
+
+test "approved work is badged as awaiting its deposit until all of that is held" with test_tabs {
+  play(() => {
+    shop = open_shop()
+    (id, reader) = (shop.quoted(new_number, deposit: 10), each(copy shop.ama, copy shop.kwame))
+    expect badges(shop, reader, id) == List.filled(3, Text("Awaiting approval"))
+
+    shop.ama.send(Server.quotes.approve(shop.seen(id)))
+    shop.pay(id, 6)
+    expect badges(shop, reader, id) == List.filled(3, Text("Awaiting deposit"))
+    expect shop.ama.open_tab("/").texts(css(".alterations .badge")) == ["Awaiting deposit"]
+
+    shop.pay(id, 4)
+    expect badges(shop, reader, id) == List.filled(3, Text("Ready to paint"))
+  })
+}
+
+test "the desk and the filter count work that awaits its deposit as ready to paint" with test_tabs {
+  play(() => {
+    shop = open_shop()
+    _ = (shop.approved(new_number, deposit: 10), shop.quoted(new_number))
+    tab = shop.kwame.open_tab("/")
+    expect tab.texts(css(".lane h2"))
+      == ["Needs a quote", "Awaiting approval", "Ready to paint", "Being painted"]
+    expect tab.count(css(".lane-approved .ticket")) == 1
+
+    tab.visit("/alterations")
+    tab.click("Filter by Stage")
+    tab.click("Ready to paint")
+    expect tab.texts(css("tbody .badge")) == ["Awaiting deposit"]
   })
 }
 

@@ -1,10 +1,16 @@
 // Alterations in a list.
 import widgets/relative_time { RelativeTime }
-import ../../share/pricing { in_cedis }
+import ../../share/pricing { Cedis, in_cedis }
 import ../../share/stage { Stage }
 import ../../src/alterations { Summary }
 
-pub view StageBadge(of: Stage) { <span class="badge {of.tone}">{of.label}</span> }
+pub view StageBadge(of: Stage, missing_deposit: Cedis) {
+  if missing_deposit > 0 {
+    <span class="badge warning">"Awaiting deposit"</span>
+  } else {
+    <span class="badge {of.tone}">{of.label}</span>
+  }
+}
 
 pub view AlterationList(rows: [Summary]) {
   <ul class="list alterations">
@@ -17,7 +23,7 @@ pub view AlterationList(rows: [Summary]) {
           </small>
         </div>
         <span class="standing">
-          <StageBadge of={row.stage}/>
+          <StageBadge of={row.stage} missing_deposit={row.missing_deposit}/>
           if row.total is some(total) { <span class="number">{in_cedis(total)}</span> }
         </span>
       </li>

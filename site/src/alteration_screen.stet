@@ -38,7 +38,7 @@ view AlterationScreen(id: Text) at "/alterations/{id}" in Shell {
         if not @basis.place.is_blank() { " · {@basis.place}" }
       </p>
     </hgroup>
-    <StageBadge of={@shown.stage}/>
+    <StageBadge of={@shown.stage} missing_deposit={@money.missing_deposit}/>
   </header>
   <NextStep shown={@shown} is_painter={@is_painter} missing_deposit={@money.missing_deposit}/>
   if @shown.stage.is_open() {

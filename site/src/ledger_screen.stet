@@ -37,7 +37,7 @@ view LedgerScreen() at "/alterations" in Shell {
         "new_wording" => <a class="row-link lettering" href="/alterations/{row.id}">
           {row.new_wording}
         </a>
-        "stage" => <StageBadge of={row.stage}/>
+        "stage" => <StageBadge of={row.stage} missing_deposit={row.missing_deposit}/>
         "total" => "{row.total.map(total => in_cedis(total)) else "–"}"
         "updated" => <RelativeTime at={row.updated} is_past={true}/>
         else => "{@table.cell_text(row, field)}"
