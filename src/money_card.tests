@@ -3,6 +3,7 @@ import test_tabs { BrowserTab, css }
 import server/scenarios { becomes_true }
 import ./account { signed_in }
 import ./main { play }
+import ./painting
 import ./people { invited }
 import ./quotes
 import ./shop { new_number, open_shop }
@@ -69,6 +70,25 @@ test "a painter takes a deposit and then the rest, and the customer sees each en
       expect reader.texts(css(".entries small"))[1].contains("Mar 1, 2027")
       expect reader.count(css(".history li")) == 5
     }
+  })
+}
+
+test "the top of finished work's page says what's left to pay, until that's paid" {
+  play(() => {
+    shop = open_shop()
+    id = shop.approved(new_number, deposit: 10)
+    shop.pay(id, 10)
+    shop.kwame.send(Server.painting.start(shop.seen(id)))
+    tab = each(copy shop.ama, copy shop.kwame).open_tab("/alterations/{id}")
+    expect not tab.has_text(css(".next-step"), "left to pay")
+
+    done: Text = "The work is done, and the sign's record has been updated."
+    shop.kwame.send(Server.painting.finish(shop.seen(id)))
+    tab.reload()
+    expect tab.texts(css(".next-step p")) == ["{done} GH₵ 10.00 is left to pay."]
+
+    shop.pay(id, 10)
+    expect becomes_true(15s, () => tab.texts(css(".next-step p")) == [done])
   })
 }
 

@@ -40,7 +40,7 @@ view AlterationScreen(id: Text) at "/alterations/{id}" in Shell {
     </hgroup>
     <StageBadge of={@shown.stage} missing_deposit={@money.missing_deposit}/>
   </header>
-  <NextStep shown={@shown} is_painter={@is_painter} missing_deposit={@money.missing_deposit}/>
+  <NextStep shown={@shown} is_painter={@is_painter} money={@money}/>
   if @shown.stage.is_open() {
     <LatestNote steps={@shown.history}/>
     <OtherAlterations sign_id={@shown.sign_id} apart_from={id}/>
