@@ -142,6 +142,21 @@ test "a refund counts on its own day, and a reversed entry on none" {
   })
 }
 
+test "a reversal changes the day of the mistake, and not its own" {
+  play(() => {
+    shop = open_shop()
+    id = shop.approved(new_number)
+    shop.pay(id, 15)
+    wait(24h)
+    expect shop.kwame.send(Server.balances.takings(monday())) == Takings { cash: 15 }
+
+    signed_in("admin").send(shop.reversing(id, 1))
+    for day in [monday(), monday().plus_days(1) else panic("it's a date")] {
+      expect shop.kwame.send(Server.balances.takings(day)) == Takings {}
+    }
+  })
+}
+
 test "work that was finished before the app recorded money owes nothing" {
   earlier = Alteration { ..at(:finished), is_billed: false }
   expect list(fake_user("ama"), shop_with(earlier)).is_empty()
