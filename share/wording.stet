@@ -45,3 +45,25 @@ pub fn fitted(typed: Str, room: Room) -> Line? {
 pub fn why_it_does_not_fit(position: Int, typed: Str, room: Int) -> Text {
   "Line {position + 1} has {width(tidy(typed))} characters, and only has room for {room}."
 }
+
+// Whether these have the same lines of text, whatever their room.
+pub fn reads_the_same(one: [Line], other: [Line]) -> Bool {
+  one.map(line => line.text) == other.map(line => line.text)
+}
+
+// Whether each of `lines` would fit the room that `measured` has for it.
+pub fn fits_room_of(lines: [Line], measured: [Line]) -> Bool {
+  if lines.size != measured.size { return false }
+  for i, line in lines {
+    if width(line.text) > measured[i].room { return false }
+  }
+
+  true
+}
+
+// The text of `lines`, with the room of `measured`.
+pub fn in_room_of(lines: [Line], measured: [Line]) -> List<Line> {
+  require fits_room_of(lines, measured)
+
+  List.filled_by(lines.size, i => Line { text: lines[i].text, room: measured[i].room })
+}

@@ -24,7 +24,7 @@ pub data Alteration {
   number: Int,
   sign_id: Text,
   basis: Basis,
-  wanted: List<Line>,
+  wanted: List<Line>,  // with the room that the sign had when this wording was saved
   stage: Stage = :requested,
   quote: Quote? = none,
   history: List<Step> = [],

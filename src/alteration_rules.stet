@@ -2,7 +2,7 @@
 import server/saved_state { Tx }
 import ../share/compare
 import ../share/pricing { Quote, Rates }
-import ../share/wording { Line }
+import ../share/wording { Line, reads_the_same }
 import ./alteration { Alteration, inside, max_cancelled, max_open, max_steps }
 import ./invariants
 import ./roles { Role }
@@ -97,7 +97,9 @@ pub fn check_terms(before: State, after: State, edit tx: Tx) {
   proved require kept_within_total
 
   has_room = each_change(before, after, (was, now, _) => {
-    has_same_terms(was, now) or has_same_room(now.basis.lines, now.wanted)
+    has_same_terms(was, now)
+      or (after.all_signs().get(now.sign_id) is some(sign)
+        and has_same_room(sign.lines, now.wanted))
   })
 
   kept_room = tx.keeps_rule("new wording has just the sign's lines and their room", has_room)
@@ -139,7 +141,9 @@ pub fn check_signs(before: State, after: State, edit tx: Tx) {
   proved require kept_alone
 
   is_recorded = each_change(before, after, (_, now, _) => {
-    now.stage is not :finished or after.all_signs().get(now.sign_id)?.lines == now.wanted
+    now.stage is not :finished
+      or (after.all_signs().get(now.sign_id) is some(sign)
+        and reads_the_same(sign.lines, now.wanted))
   })
 
   kept_recorded = tx.keeps_rule("finishing puts the new wording on the sign", is_recorded)
@@ -159,6 +163,28 @@ pub fn check_signs(before: State, after: State, edit tx: Tx) {
 
   kept_on_record = tx.keeps_rule("a sign that has had an alteration isn't removed", is_on_record)
   proved require kept_on_record
+}
+
+pub fn check_room(before: State, after: State, edit tx: Tx) {
+  is_left_alone = each_change(before, after, (_, now, _) => {
+    if now.stage is not :finished { return true }
+    (some(was), some(sign)) =
+      (before.all_signs().get(now.sign_id), after.all_signs().get(now.sign_id)) else return false
+    has_same_room(was.lines, sign.lines)
+  })
+
+  kept_left_alone = tx.keeps_rule("finishing leaves the sign's room as it is", is_left_alone)
+  proved require kept_left_alone
+
+  is_harmless = after.all_signs().all_changes(before.all_signs(), (_, was, now) => {
+    not is_only_remeasured(was, now)
+      or (after.alterations.all_changes(before.alterations, (_, _, _) => false)
+        and after.holdings.all_changes(before.holdings, (_, _, _) => false))
+  })
+
+  kept_harmless =
+    tx.keeps_rule("correcting only the room changes no alteration or money", is_harmless)
+  proved require kept_harmless
 }
 
 // An out-of-date screen is known only by its count of steps, so a change that added none would have
@@ -207,7 +233,13 @@ pub fn each_change(
 
 // Removing a sign counts, and so does moving it to another customer.
 fn is_reworded(was: Sign?, now: Sign?) -> Bool {
-  was is not none and (was?.lines != now?.lines or was?.customer_id != now?.customer_id)
+  earlier = was else return false
+  sign = now else return true
+  not reads_the_same(earlier.lines, sign.lines) or earlier.customer_id != sign.customer_id
+}
+
+fn is_only_remeasured(was: Sign?, now: Sign?) -> Bool {
+  was is not none and was?.lines != now?.lines and not is_reworded(was, now)
 }
 
 fn has_same_basis(was: Alteration?, now: Alteration) -> Bool {

@@ -2,7 +2,9 @@
 import server/private_rows { Private }
 import ../share/compare { Patch, Work }
 import ../share/stage { Stage }
+import ../share/wording { Room }
 import ./alteration { Basis, Step }
+import ./entry { Holding }
 import ./state { amas_sign, broken_rule, saying, shop_with_one_sign }
 
 // Ama's change from "FUFU 20" to `text`.
@@ -215,6 +217,43 @@ test "finishing puts the new wording on the sign" {
   shop = shop_with(at(:painting))
   expect broken_rule(shop, "kwame", db => finish(edit db, "FUFU 25")) is none
   expect broken_rule(shop, "kwame", db => finish(edit db, each("FUFU 20", "FUFU 26"))) == rule
+}
+
+pub fn with_room(text: Str, room: Room) -> Sign {
+  Sign { ..amas_sign(text), lines: [Line { text, room }] }
+}
+
+test "new wording goes by the room that's on record now" {
+  var shop = shop_with(at(:requested))
+  shop.put_sign("sign", with_room("FUFU 20", 9))
+  correcting = with_step(at(:requested, "FUFU 26"), "ama")
+  expect broken_rule(shop, "ama", db => db.alterations.put("1", Private("ama", correcting)))
+    == "new wording has just the sign's lines and their room"
+
+  fitted = Alteration { ..correcting, wanted: with_room("FUFU 26", 9).lines }
+  expect broken_rule(shop, "ama", db => db.alterations.put("1", Private("ama", fitted))) is none
+}
+
+test "finishing leaves the sign's room as it is" {
+  var shop = shop_with(at(:painting))
+  shop.put_sign("sign", with_room("FUFU 20", 9))
+  expect broken_rule(shop, "kwame", db => finish(edit db, "FUFU 25"))
+    == "finishing leaves the sign's room as it is"
+  expect broken_rule(shop, "kwame", db => {
+    finish(edit db, "FUFU 25")
+    db.put_sign("sign", with_room("FUFU 25", 9))
+  }) is none
+}
+
+test "correcting only the room changes no alteration or money" {
+  rule = "correcting only the room changes no alteration or money"
+  (was, measured) = (at(each(:requested, :quoted, :approved)), with_room("FUFU 20", 9))
+  expect broken_rule(shop_with(was), "kwame", db => db.put_sign("sign", measured)) is none
+  expect reword(was, each(:voided, :cancelled), measured) == rule
+  expect broken_rule(shop_with(was), "kwame", db => {
+    db.put_sign("sign", measured)
+    db.holdings.put("1", Private("ama", Holding { amount: 5 }))
+  }) == rule
 }
 
 test "only work that has begun is finished" {

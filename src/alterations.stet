@@ -4,7 +4,7 @@ import unicode
 import server/backend { User }
 import ../share/pricing { Cedis, Quote }
 import ../share/stage { Stage }
-import ../share/wording { Line }
+import ../share/wording { Line, in_room_of }
 import ./access { Action, Found }
 import ./account
 import ./alteration { Alteration, Basis, Step }
@@ -39,14 +39,19 @@ pub data ShownAlteration {
 export query one(user: User, db: State, id: Text) -> ShownAlteration {
   found = access.one_alteration(db, user, id)
   saved = found.alteration
+  basis = shown_basis(db, user, saved)
   ShownAlteration {
     version: Version(found),
     number: saved.number,
     sign_id: saved.sign_id,
     can_see_sign: access.find_sign(db, user, saved.sign_id) is not none,
     customer: account.name_of(db, found.customer_id),
-    basis: shown_basis(db, user, saved),
-    wanted: saved.wanted,
+    basis,
+    wanted: if saved.stage.is_open() {
+      in_room_of(saved.wanted, basis.lines)
+    } else {
+      saved.wanted
+    },
     stage: saved.stage,
     quote: saved.quote,
     history: saved.history.map(step => shown_step(db, step, found.customer_id)),
@@ -54,11 +59,11 @@ export query one(user: User, db: State, id: Text) -> ShownAlteration {
   }
 }
 
-// Correcting a sign's name, place or colours voids nothing, so open work has to go by the record.
+// Correcting a sign's name, place, colours or room voids nothing, so open work goes by the record.
 fn shown_basis(db: State, user: User, saved: Alteration) -> Basis {
   if not saved.stage.is_open() { return saved.basis }
   sign = access.find_sign(db, user, saved.sign_id) else panic("open work is on its customer's sign")
-  Basis { ..saved.basis, name: sign.name, place: sign.place, paint: sign.paint }
+  Basis { name: sign.name, place: sign.place, paint: sign.paint, lines: sign.lines }
 }
 
 fn shown_step(db: State, step: Step, customer_id: Str) -> ShownStep {
@@ -114,7 +119,7 @@ fn summary(db: State, user: User, found: Found) -> Summary {
 fn changed_lines(current: [Line], wanted: [Line]) -> List<Text> {
   var changed = List<Text>()
   for i, line in wanted {
-    if line != current[i] {
+    if line.text != current[i].text {
       changed.push(if line.text.is_empty() { "(blank)" } else { line.text })
     }
   }

@@ -1,6 +1,7 @@
 // What's true of all the saved rows. Every mutation is proved to keep it true, and a new release
 // tests it on the rows that it starts with. Some rules' proofs rest on it.
 import server/private_rows { Private }
+import ../share/wording { fits_room_of, reads_the_same }
 import ./alteration { Alteration, inside }
 import ./sign { Sign }
 import ./state { State }
@@ -15,12 +16,16 @@ spec fn open_ones_are_current(db: State) -> Bool {
   }
 }
 
-// An open alteration belongs to its sign's customer, and is a change to what that sign says now.
+// An open alteration belongs to its sign's customer, is a change to what that sign says now, and
+// fits the room that it has now.
 fn is_closed_or_current(row: Private<Alteration>, on_record: Sign?) -> Bool {
   saved = inside(row)
   if not saved.stage.is_open() { return true }
   sign = on_record else return false
-  sign.customer_id == row.owner and sign.lines == saved.basis.lines and sign.lines != saved.wanted
+  sign.customer_id == row.owner
+    and reads_the_same(sign.lines, saved.basis.lines)
+    and not reads_the_same(sign.lines, saved.wanted)
+    and fits_room_of(saved.wanted, sign.lines)
 }
 
 spec fn one_painted_at_a_time(db: State) -> Bool {

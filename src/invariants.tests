@@ -1,6 +1,6 @@
 // No mutation could save these, so only these tests would notice if `is_valid` were weakened.
 import ../share/stage { Stage }
-import ./alteration_rules { at, shop_with }
+import ./alteration_rules { at, shop_with, with_room }
 import ./state { amas_sign }
 
 test "a release doesn't start if an open alteration is out of step with its sign" {
@@ -17,6 +17,18 @@ test "a release doesn't start if an open alteration is out of step with its sign
   db.remove_sign("sign")
   expect not has_valid_rows(db)
   expect not has_valid_rows(shop_with(at(stage, "FUFU 20")))
+}
+
+test "an open alteration may be from before its sign's room was corrected, but has to fit" {
+  stage: Stage = each(:requested, :quoted, :approved, :painting)
+  var db = shop_with(at(stage, "FUFU 250"))
+  db.put_sign("sign", with_room("FUFU 20", 8))
+  expect has_valid_rows(db)
+  db.put_sign("sign", with_room("FUFU 20", 7))
+  expect not has_valid_rows(db)
+
+  db.alterations.put("1", Private("ama", at(stage, "FUFU 20")))
+  expect not has_valid_rows(db)
 }
 
 test "a closed alteration may be of wording that has gone" {

@@ -2,6 +2,7 @@
 import calls { Seen }
 import server/backend { Tx, User }
 import ../share/pricing { in_cedis }
+import ../share/wording
 import ./access
 import ./funds
 import ./sign { Sign }
@@ -29,7 +30,8 @@ export mutation finish(user: User, edit db: State, edit tx: Tx, seen: Seen<Versi
   var found = steps.begin(db, user, seen, :finish)
   found.alteration.is_billed = true
   done = found.alteration
-  repainted = Sign { ..access.sign(db, user, done.sign_id), lines: done.wanted }
+  on_record = access.sign(db, user, done.sign_id)
+  repainted = Sign { ..on_record, lines: wording.in_room_of(done.wanted, on_record.lines) }
 
   db.put_sign(done.sign_id, repainted)
   steps.save(edit db, edit tx, found, :finished)

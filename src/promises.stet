@@ -6,7 +6,7 @@ import server/backend { Tx, User }
 import ../share/cash { Amount, Kind }
 import ../share/price_rule { cost_of_sign }
 import ../share/pricing { Rates }
-import ../share/wording { Line, LineText, tidy }
+import ../share/wording { Line, LineText, reads_the_same, tidy }
 import ./alteration { Alteration, inside }
 import ./alterations
 import ./entries { PageVersion }
@@ -32,7 +32,7 @@ pub fn approves_what_was_shown(
     if could_follow {
       saved(db, id) is some(approved)
         and approved.stage is :approved
-        and approved.wanted == shown.wanted
+        and reads_the_same(approved.wanted, shown.wanted)
         and approved.quote == shown.quote
     }
   )

@@ -66,7 +66,7 @@ export mutation send(
     "The prices have just changed. Please check the total again.",
   )
   current = found.alteration.basis.lines
-  wanted = steps.wanted_lines(current, offer.lines)
+  wanted = steps.wanted_lines(access.sign(db, user, found.alteration.sign_id).lines, offer.lines)
   (plan, least) =
     (compare.plan(current, wanted, offer.repainted), compare.plan(current, wanted, []))
   repainted = positions(plan).filter(i => plan[i] != least[i])

@@ -51,9 +51,12 @@ export mutation correct(
   corrected = to_sign(record.over(SignRecord(saved)))
   if corrected.customer_id != saved.customer_id { check_may_have_a_sign(tx, corrected.customer_id) }
 
-  if corrected.lines != saved.lines or corrected.customer_id != saved.customer_id {
+  is_reworded = not wording.reads_the_same(corrected.lines, saved.lines)
+  if is_reworded or corrected.customer_id != saved.customer_id {
     steps.check_not_being_painted(db, id)
     steps.void_open(edit db, edit tx, user, id, "The sign's record was corrected.")
+  } else if corrected.lines != saved.lines {
+    check_open_work_fits(db, user, id, corrected.lines)
   }
 
   db.put_sign(id, corrected)
@@ -67,6 +70,22 @@ export mutation remove(user: User, edit db: State, id: Text, seen: Seen<SignReco
   }
 
   db.remove_sign(id)
+}
+
+// Work that didn't fit could only be finished by overfilling a line, or by undoing the correction.
+fn check_open_work_fits(db: State, painter: User, sign_id: Str, measured: [Line]) {
+  for id in db.alterations.all_with_key(it => it.open, sign_id).keys() {
+    open = access.one_alteration(db, painter, id).alteration
+    for i, line in open.wanted {
+      needed = wording.width(line.text)
+      if needed > measured[i].room {
+        fail calls.invalid(
+          "Alteration {open.number} needs room for {needed} on line {i + 1}. Shorten its wording or cancel it first.",
+          field: "lines[{i}].room",
+        )
+      }
+    }
+  }
 }
 
 const choose_customer = "Choose one of the shop's customers."

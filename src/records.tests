@@ -52,7 +52,7 @@ test "a sign has one to eight lines" {
     and e.message == "A sign has 1 to 8 lines."
 }
 
-test "correcting a line's room voids the open quotes, and correcting the place doesn't" {
+test "correcting a line's text voids the open quotes, and correcting its room or the place doesn't" {
   play(() => {
     shop = open_shop()
     (id, first) = (shop.quoted(new_number), chop_bar(shop.ama_id))
@@ -63,6 +63,11 @@ test "correcting a line's room voids the open quotes, and correcting the place d
     var measured = copy moved
     measured.lines[2].room = 18
     _ = shop.kwame.send(Server.records.correct(shop.sign_id, Edit.of(moved, measured)))
+    expect shop.shown(id).stage is :quoted
+
+    var reworded = copy measured
+    reworded.lines[0].text = "AMA CHOP SPOT"
+    _ = shop.kwame.send(Server.records.correct(shop.sign_id, Edit.of(measured, reworded)))
     expect shop.shown(id).stage is :voided
   })
 }

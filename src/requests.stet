@@ -53,7 +53,8 @@ export mutation correct(
     fail calls.invalid("This has been corrected too many times. Cancel it, and ask afresh.")
   }
 
-  found.alteration.wanted = steps.wanted_lines(found.alteration.basis.lines, request.lines)
+  sign = access.sign(db, user, found.alteration.sign_id)
+  found.alteration.wanted = steps.wanted_lines(sign.lines, request.lines)
   found.alteration.quote = none
   steps.save(edit db, edit tx, found, :requested, request.note)
 }

@@ -89,6 +89,7 @@ pub State is saved_state.Stored {
     alteration_rules.check_terms(before, after, edit tx)
     alteration_rules.check_people(before, after, edit tx)
     alteration_rules.check_signs(before, after, edit tx)
+    alteration_rules.check_room(before, after, edit tx)
     alteration_rules.check_stages(before, after, edit tx)
     alteration_rules.check_history(before, after, edit tx)
     alteration_rules.check_growth(before, after, edit tx)

@@ -42,7 +42,7 @@ view RecordScreen(id: Text) at "/signs/{id}/record" in Shell {
     <hgroup>
       <h1>"Correct the record"</h1>
       <p>
-        "For a record that doesn't match the real sign. Changing its lines or its customer voids its open alterations."
+        "For a record that doesn't match the real sign. Changing a line's text, the number of lines or the customer voids its open alterations. Changing the room, name, place or colours voids nothing."
       </p>
     </hgroup>
     <button
