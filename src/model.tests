@@ -7,6 +7,7 @@ import ../share/cash { Method }
 import ../share/paint { Paint }
 import ../share/pricing { Cedis, Rates }
 import ../share/stage { Stage }
+import ../share/wording { Room }
 import ./access { Action }
 import ./account { signed_in }
 import ./alterations
@@ -36,6 +37,16 @@ table Details | title: Str | place: Str        | paint: Paint {
   blue        | "Chop bar" | "Kaneshie Market" | :blue
 }
 
+// The room on a sign's second line. The new price has 10 characters there, and the others have 9.
+table Space | room: Room {
+  tight     | 9
+  exact     | 10
+  guessed   | 12
+}
+
+fn Space.fits(self, says: Wording) -> Bool { self is not :tight or says is not :price }
+fn Space.rooms(self) -> List<Room> { [16, @room, 20] }
+
 // Which alteration a move is about, counting back from the newest.
 type Pick = newest | second | third
 
@@ -64,6 +75,7 @@ type Move =
   | reverse(entry: Pick)
   | pay_amiss(by: Person, pick: Pick, missed: Missed)
   | correct_record(board: Board, says: Wording, is_yaws: Bool)
+  | correct_room(board: Board, to: Space, says: Wording?)
   | correct_details(board: Board, to: Details)
   | disable_or_enable(is_yaw: Bool)
   | raise_prices
@@ -88,7 +100,13 @@ table letters(from: Wording, to: Wording) -> (Int, Int) {
   _       | _       => (0, 0)
 }
 
-data ModelSign { id: Text, customer: Person, says: Wording = :first, details: Details = :market }
+data ModelSign {
+  id: Text,
+  customer: Person,
+  says: Wording = :first,
+  details: Details = :market,
+  space: Space = :guessed,
+}
 
 data Job {
   id: Text,
@@ -146,6 +164,7 @@ fn Day.record(self, sign: ModelSign) -> SignRecord {
   var record = chop_bar(@people[Int(sign.customer)].1)
   (record.name, record.place) = (sign.details.title, sign.details.place)
   record.paint = sign.details.paint
+  record.lines[1].room = sign.space.room
   for i, line in lines_of(sign.says) { record.lines[i].text = line }
   record
 }
@@ -171,7 +190,7 @@ fn Day.ask(edit self, by: Person, board: Board, to: Wording) {
   call = Server.requests.ask(sign.id, seen, request_for(lines_of(to)))
   open = @jobs.count(job => job.board == board and job.is_open())
   may_ask = (by == sign.customer or by is :kwame) and not @disabled.has(by)
-  if may_ask and to != sign.says and open < 5 {
+  if may_ask and to != sign.says and sign.space.fits(to) and open < 5 {
     id = @client(by).send(call)
     @jobs.push(Job {
       id,
@@ -197,6 +216,7 @@ fn Day.attempt(
 ) {
   var job = copy @jobs[at]
   says = @signs[Int(job.board)].says
+  can_be_painted = to != says and @signs[Int(job.board)].space.fits(to)
   (painted, covered) = letters(says, to)
   total = @rates.paint * painted + @rates.cover * covered
   deposit: Cedis = sum?.given(total) else 0
@@ -207,12 +227,12 @@ fn Day.attempt(
       (Server.requests.cancel(seen, ""), (is_customer or paints) and job.is_waiting(), :cancelled)
     :correct => (
       Server.requests.correct(seen, request_for(lines_of(to))),
-      is_customer and job.is_waiting() and to != says,
+      is_customer and job.is_waiting() and can_be_painted,
       :requested,
     )
     :quote => (
       Server.quotes.send(seen, Seen.of(@rates), Offer { ..offer_for(lines_of(to)), deposit }),
-      paints and job.is_waiting() and to != says and deposit <= total,
+      paints and job.is_waiting() and can_be_painted and deposit <= total,
       :quoted,
     )
     :approve => (Server.quotes.approve(seen), is_customer and job.stage is :quoted, :approved)
@@ -323,20 +343,23 @@ fn Day.reverse(edit self, number: Int) {
 
 fn Day.positions(self) -> List<Int> { List.filled_by(@jobs.size, i => Int(i)) }
 
-fn Day.correct_record(edit self, board: Board, says: Wording, customer: Person) {
+fn Day.correct_record(edit self, board: Board, says: Wording, customer: Person, space: Space) {
   was = copy @signs[Int(board)]
-  now = ModelSign { ..was, says, customer }
+  now = ModelSign { ..was, says, customer, space }
+  voids = says != was.says or customer != was.customer
+  work_fits = @jobs.all(job => job.board != board or not job.is_open() or space.fits(job.to))
   may_have_it = customer == was.customer or not @disabled.has(customer)
-  is_allowed = may_have_it and (now == was or not @is_being_painted(board))
+  is_allowed = may_have_it
+    and space.fits(says)
+    and if voids { not @is_being_painted(board) } else { work_fits }
   @expect_reply(
     :kwame,
     Server.records.correct(was.id, Edit.of(@record(was), @record(now))),
     is_allowed,
   )
-  if is_allowed and now != was {
-    @signs[Int(board)] = now
-    @void_the_rest(board)
-  }
+  if not is_allowed { return }
+  @signs[Int(board)] = now
+  if voids { @void_the_rest(board) }
 }
 
 fn Day.correct_details(edit self, board: Board, details: Details) {
@@ -424,7 +447,11 @@ fn Day.make(edit self, move: Move) {
       @pay(by, at, :limit, :cash, missed)
     }
     :correct_record(board, says, is_yaws) =>
-      @correct_record(board, says, if is_yaws { :yaw } else { :ama })
+      @correct_record(board, says, if is_yaws { :yaw } else { :ama }, @signs[Int(board)].space)
+    :correct_room(board, to, says) => {
+      sign = copy @signs[Int(board)]
+      @correct_record(board, says else sign.says, sign.customer, to)
+    }
     :correct_details(board, to) => @correct_details(board, to)
     :disable_or_enable(is_yaw) => @disable_or_enable(if is_yaw { :yaw } else { :ama })
     :raise_prices => {
@@ -445,6 +472,8 @@ fn Day.expect_same_as_server(self, person: Person) {
   expect client.send(Server.signs.list())
       .map(sign => (copy sign.id, sign.lines.map(line => Text(line.text))))
     == own_signs.map(sign => (copy sign.id, lines_of(sign.says)))
+  expect client.send(Server.signs.list()).map(sign => sign.lines.map(line => line.room))
+    == own_signs.map(sign => sign.space.rooms())
 
   own_jobs = @jobs.filter(job => person is :kwame or job.customer == person).reversed()
   listed = client.send(Server.alterations.list())
@@ -501,6 +530,12 @@ fn Day.expect_work_sheets(self) {
     expect shown.basis.name == details.title and shown.basis.place == details.place
     expect shown.basis.paint == details.paint
     expect shown.wanted.map(line => Text(line.text)) == lines_of(job.to)
+    expect shown.history.size == job.steps
+    if job.is_open() {
+      rooms = @signs[Int(job.board)].space.rooms()
+      expect shown.basis.lines.map(line => line.room) == rooms
+      expect shown.wanted.map(line => line.room) == rooms
+    }
   }
 }
 
@@ -621,4 +656,23 @@ test "the model takes a disabled customer's work to every stage that sends mail"
   ]
 
   expect play_day(morning + afternoon).0 == [:finished, :voided, :voided, :cancelled]
+}
+
+test "the model corrects the room under open work, and refuses what wouldn't fit" with scenarios {
+  afternoon: List<Move> = [
+    :correct_room(:chop_bar, :tight, none),
+    :correct_room(:chop_bar, :exact, none),
+    :correct_room(:chop_bar, :guessed, :number),
+    :attempt(:ama, :second, :correct, :number, false),
+    :correct_room(:chop_bar, :tight, none),
+    :attempt(:kwame, :second, :quote, :price, false),
+    :go_on(:third),
+    :ask(:ama, :chop_bar, :price),
+    :correct_room(:kiosk, :exact, none),
+    :go_on(:newest),
+    :ask(:ama, :chop_bar, :first),
+    :correct_room(:chop_bar, :guessed, :price),
+  ]
+
+  expect play_day(morning + afternoon).0 == [:finished, :voided, :approved, :voided]
 }
