@@ -48,11 +48,18 @@ pub fn why_it_does_not_fit(position: Int, typed: Str, room: Int) -> Text {
 
 // Whether these have the same lines of text, whatever their room.
 pub fn reads_the_same(one: [Line], other: [Line]) -> Bool {
+  claim result
+    == (one.size == other.size and every i in 0..one.size { one[i].text == other[i].text })
+
   one.map(line => line.text) == other.map(line => line.text)
 }
 
 // Whether each of `lines` would fit the room that `measured` has for it.
 pub fn fits_room_of(lines: [Line], measured: [Line]) -> Bool {
+  claim result
+    == (lines.size == measured.size
+      and every i in 0..lines.size { width(lines[i].text) <= measured[i].room })
+
   if lines.size != measured.size { return false }
   for i, line in lines {
     if width(line.text) > measured[i].room { return false }
@@ -64,6 +71,8 @@ pub fn fits_room_of(lines: [Line], measured: [Line]) -> Bool {
 // The text of `lines`, with the room of `measured`.
 pub fn in_room_of(lines: [Line], measured: [Line]) -> List<Line> {
   require fits_room_of(lines, measured)
+  claim reads_the_same(result, lines)
+  claim result.map(line => line.room) == measured.map(line => line.room)
 
   List.filled_by(lines.size, i => Line { text: lines[i].text, room: measured[i].room })
 }

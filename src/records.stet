@@ -2,8 +2,10 @@
 import calls { Edit, Seen }
 import server/backend { Tx, User }
 import ../share/paint { Paint }
-import ../share/wording { Line, Room, LineText, max_lines }
+import ../share/wording { Line, Room, LineText, fits_room_of, max_lines }
 import ./access
+import ./alteration { Alteration, inside }
+import ./invariants { is_open_on }
 import ./roles
 import ./sign { Place, Sign, SignName }
 import ./state { State }
@@ -74,16 +76,35 @@ export mutation remove(user: User, edit db: State, id: Text, seen: Seen<SignReco
 
 // Work that didn't fit could only be finished by overfilling a line, or by undoing the correction.
 fn check_open_work_fits(db: State, painter: User, sign_id: Str, measured: [Line]) {
-  for id in db.alterations.all_with_key(it => it.open, sign_id).keys() {
-    open = access.one_alteration(db, painter, id).alteration
-    for i, line in open.wanted {
-      needed = wording.width(line.text)
-      if needed > measured[i].room {
-        fail calls.invalid(
-          "Alteration {open.number} needs room for {needed} on line {i + 1}. Shorten its wording or cancel it first.",
-          field: "lines[{i}].room",
-        )
-      }
+  claim if succeeds {
+    every id: Text {
+      not is_open_on(db, id, sign_id) or would_fit(db, id, measured)
+    }
+  }
+
+  ids = db.alterations.all_with_key(it => it.open, sign_id).keys()
+  for done, id in ids {
+    invariant every i in 0..done { would_fit(db, ids[i], measured) }
+
+    check_fits(access.one_alteration(db, painter, id).alteration, measured)
+  }
+}
+
+spec fn would_fit(db: State, id: Str, measured: [Line]) -> Bool {
+  db.alterations.row(id) is some(row) and fits_room_of(inside(row).wanted, measured)
+}
+
+fn check_fits(work: Alteration, measured: [Line]) {
+  require work.wanted.size == measured.size
+  claim succeeds == fits_room_of(work.wanted, measured)
+
+  for i, line in work.wanted {
+    needed = wording.width(line.text)
+    if needed > measured[i].room {
+      fail calls.invalid(
+        "Alteration {work.number} needs room for {needed} on line {i + 1}. Shorten its wording or cancel it first.",
+        field: "lines[{i}].room",
+      )
     }
   }
 }
