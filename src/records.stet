@@ -102,8 +102,7 @@ fn check_fits(work: Alteration, measured: [Line]) {
     needed = wording.width(line.text)
     if needed > measured[i].room {
       fail calls.invalid(
-        "Alteration {work.number} needs room for {needed} on line {i + 1}. Shorten its wording or cancel it first.",
-        field: "lines[{i}].room",
+        "Alteration {work.number} needs room for {needed} on line {i + 1}. Shorten its wording or cancel it first."
       )
     }
   }

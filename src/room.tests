@@ -214,7 +214,7 @@ test "the form names the work that's in the way, and saves once that's shorter" 
     tab = shop.kwame.open_tab("/signs/{shop.sign_id}/record")
     tab.type("Room on line 2", "9")
     tab.click("Save the sign")
-    expect tab.has_text(css(".line-entry:has([aria-label='Room on line 2'])"), too_small)
+    expect tab.is_visible(too_small)
 
     shop.kwame.send(shop.quoting(id, offer_for(["AMA CHOP BAR", "FUFU ₵12", "CALL 024 555 0192"])))
     tab.click("Save the sign")
