@@ -14,11 +14,12 @@ Open http://127.0.0.1:8081 and sign in as that owner. Invite a customer under Pe
 - Only its customer or a painter changes an alteration, and only the customer corrects it.
 - Nothing is painted until its own customer has approved it, and the wording and the quote can't change while that approval stands. Only a correction or a new quote ever changes them.
 - Each change to an alteration adds one step to its history, with the true stage, person, time and total. Earlier steps never change.
-- An alteration starts from what its sign says, and its new wording has just that sign's lines and their room. A line's type checks that its text fits that room, whenever one is made.
+- An alteration starts from what its sign says, and its new wording has just that sign's lines, and the room that's on record when it's saved. A line's type checks that its text fits that room, whenever one is made.
 - A quote is sent at the shop's rates, has work for just the lines that change, gives a reason for any other amount, and isn't below zero. Its deposit is no more than its total.
 - A sign has only one alteration being painted at a time. That work can only be finished or put back, and no other work can be finished.
-- Finishing puts the approved wording on the sign.
-- When a sign's lines or its customer change, its other open alterations are voided. Nothing is voided otherwise.
+- Finishing puts the approved wording on the sign, and leaves the sign's room as it is.
+- When a sign's text, its number of lines or its customer changes, its other open alterations are voided. Nothing is voided otherwise.
+- Correcting only the room changes no saved alteration, and nothing that one holds.
 - A closed alteration never changes. No alteration is deleted, and nor is a sign that has had one.
 - A customer can't add an alteration to a sign that's at its limit of open or cancelled ones. Once a history is at its limit of steps, they can only approve a quote or cancel. That the limits are NOTES.md's, and that the right rows are counted, is only tested.
 
@@ -30,7 +31,7 @@ Open http://127.0.0.1:8081 and sign in as that owner. Invite a customer under Pe
 
 It's also proved that a customer's alterations together hold exactly their payments less their refunds, leaving out those reversed, and that entries' numbers have no gaps. That's true before the first entry, and every mutation keeps it so. The server doesn't add the rows up again, at a change or at a start.
 
-Some of those proofs rest on two facts about all the saved rows: each open alteration is a change to what its customer's sign says now, and no sign has two being painted. Every mutation is proved to keep them true, except that a shop's very first request is checked as it's saved. A new release checks them on the rows that it starts with, and doesn't start if they're false.
+Some of those proofs rest on two facts about all the saved rows: each open alteration is a change to what its customer's sign says now and fits the room that it has now, and no sign has two being painted. Every mutation is proved to keep them true, except that a shop's very first request is checked as it's saved. A new release checks them on the rows that it starts with, and doesn't start if they're false.
 
 ### Of today's routes
 These are proved of the routes that exist, so a new route would need proofs of its own.
@@ -63,7 +64,8 @@ The proofs take on trust the library code that stores the rows and says who is c
 - The sums that are shown: what's left to pay, spare or missing from a deposit, who owes what and in which order, and a day's takings, which only painters get.
 - That work which was finished before the app recorded money owes nothing.
 - That each mutation takes the step that it's named for, and changes nothing else. The rules would count any of the customer's own calls as their approval, and would let finishing change a sign's place too.
-- That no two alterations have the same number, and that open work shows its sign's name, place and colours as they're recorded today.
+- That no two alterations have the same number, and that open work shows its sign's name, place, colours and room as they're recorded today.
+- That a correction of the room saves what was typed, and is allowed whenever the sign and its open work fit.
 - Who may invite people or give out roles, that a sign is recorded only for a customer, the limit on lines, and the limits on open alterations and corrections for a painter.
 - That a half-typed form follows a change to the wording. All that's proved is of the functions which merge them: each line is taken whole, one that the person left alone gets the new wording, and each change is either kept or listed as left over.
 - That quoting again ticks "Repaint instead" only where the painter chose it, and that a quote from when words were paired from the left can still be finished.
@@ -77,7 +79,7 @@ share/ pairs words, and compares and prices wording, for both the page and the s
 Three of Stet's page parts might have fitted, and were left. extra/diff_view makes its own comparison, where the marks here have to be the patches that are charged for. extra/sortable isn't needed, since a sign's lines can't move. The forms for money aren't in widgets/dialog, which would cover an entry that another painter has just made.
 
 ## Putting it online
-A release from before the app recorded money can't start on data that has entries, deposits or newly finished work, so back up before you upgrade from one.
+A release from before the app recorded money can't start on data that has entries, deposits or newly finished work, so back up before you upgrade from one. One from when correcting the room voided work can't start while an alteration is open whose sign's room has since been corrected.
 
 Stet's pages are experimental, and `stet doc KNOWN.pages` lists their known bugs.
 
