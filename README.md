@@ -7,14 +7,18 @@ The alterations desk of a Ghanaian sign shop. A shopkeeper types their new numbe
 Open http://127.0.0.1:8081 and sign in as that owner. Invite a customer under People, and record their sign. `stet run` prints the mail that it would send, and needs Node 22.15 or later. Anyone can also join as a customer. Owners give out roles, and can demote or disable each other.
 
 ## What's proved
-### Of every mutation
-`stet prove` shows these for every mutation, including any that's added later. The server also checks them at each change.
+The proofs are about the server, and the code that it shares with the page. What a screen shows, and what a form is filled in with and sends, are only tested. REVIEWS.md has the known bugs.
+
+### Of every change
+`stet prove` shows these for every mutation, which is any call that saves something, including one that's added later. The server also checks them at each change.
+
+Signs and alterations:
 - Only a painter records a sign, quotes or paints, and only an owner sets the prices.
 - A sign is never recorded for a disabled customer, or moved to one.
 - Only its customer or a painter changes an alteration, and only the customer corrects it.
 - Nothing is painted until its own customer has approved it, and the wording and the quote can't change while that approval stands. Only a correction or a new quote ever changes them.
 - Each change to an alteration adds one step to its history, with the true stage, person, time and total. Earlier steps never change.
-- An alteration starts from what its sign says, and its new wording has just that sign's lines, and the room that's on record when it's saved. A line's type checks that its text fits that room, whenever one is made.
+- An alteration starts from what its sign says, and can't add a line or give one more room. Its wording fits the room that's on record when it's saved.
 - A quote is sent at the shop's rates, has work for just the lines that change, gives a reason for any other amount, and isn't below zero. Its deposit is no more than its total.
 - A sign has only one alteration being painted at a time. That work can only be finished or put back, and no other work can be finished.
 - Finishing puts the approved wording on the sign, and leaves the sign's room as it is.
@@ -23,22 +27,28 @@ Open http://127.0.0.1:8081 and sign in as that owner. Invite a customer under Pe
 - A closed alteration never changes. No alteration is deleted, and nor is a sign that has had one.
 - A customer can't add an alteration to a sign that's at its limit of open or cancelled ones. Once a history is at its limit of steps, they can only approve a quote or cancel. That the limits are NOTES.md's, and that the right rows are counted, is only tested.
 
+Money, where an *entry* is a payment, a refund, a move or a reversal:
 - Painting never begins until the deposit that the customer approved is held.
 - No entry is edited or deleted. Each has the next number, and its true person and time, and changes no alteration. Only a painter makes one, and only an owner a reversal.
-- Only an entry changes what an alteration holds, by exactly its amount, and only on its own customer's alterations. A holding's type checks that it isn't below zero, whenever one is made.
-- A payment or a move goes only to approved work, up to its total, and never to work that was settled earlier. Work that's finished from now on is never counted as that. A refund or a move takes only spare money.
+- Only an entry changes what an alteration holds, by exactly its amount, and only on its own customer's alterations. That none holds less than nothing is checked at every entry.
+- A payment or a move goes only to work that has been approved, up to its total, and never to work that was finished before the app recorded money. A refund or a move takes only spare money.
+- Finishing marks the work as having to be paid for. That it then shows as owed is only tested.
 - A reversal is the exact opposite of one payment, refund or move that hadn't been reversed, and has a reason.
 
 It's also proved that a customer's alterations together hold exactly their payments less their refunds, leaving out those reversed, and that entries' numbers have no gaps. That's true before the first entry, and every mutation keeps it so. The server doesn't add the rows up again, at a change or at a start.
 
-Some of those proofs rest on two facts about all the saved rows: each open alteration is a change to what its customer's sign says now and fits the room that it has now, and no sign has two being painted. Every mutation is proved to keep them true, except that a shop's very first request is checked as it's saved. A new release checks them on the rows that it starts with, and doesn't start if they're false.
+Two more things are proved to stay true, and some of the proofs above rest on them:
+- Each open alteration is a change to what its customer's sign says now, and fits the room that the sign has now.
+- No sign has two alterations being painted.
+
+For a shop's very first request, those two are checked as it's saved. A new release checks them on the rows that it starts with, and doesn't start if they're false.
 
 ### Of today's routes
 These are proved of the routes that exist, so a new route would need proofs of its own.
 - An approval is of the spelling and the quote, with its deposit, that the customer's page was sent, however old that page is. The proof takes it that an alteration which has changed since then has more steps, which follows from the rule about the history.
-- A request, a correction and a quote each save the lines that were typed, once they've been tidied. A quote saves the deposit that was typed.
-- A payment, a refund or a move saves the amount and the details that were typed, on the alterations that were named. A reversal saves the entry that was named, and the reason.
-- A quote comes to exactly the price in share/price_rule.stet, at the rates that the painter saw, plus their adjustment.
+- A request, a correction and a quote each save the lines that the form sent, once they've been tidied of extra spaces and invisible characters. A quote saves the deposit that was sent.
+- A payment, a refund or a move saves the amount and the details that were sent, on the alterations that were named. A reversal saves the entry that was named, and the reason.
+- A quote charges for exactly the letters to be painted and painted out, at the rates that the painter saw, plus their adjustment. share/price_rule.stet has that rule.
 - The check that each step of an alteration begins with lets through just the people and the stages that NOTES.md gives.
 
 ### Of who sees what
@@ -67,7 +77,7 @@ The proofs take on trust the library code that stores the rows and says who is c
 - That no two alterations have the same number, and that open work shows its sign's name, place, colours and room as they're recorded today.
 - That a correction of the room saves what was typed, and is allowed whenever the sign and its open work fit.
 - Who may invite people or give out roles, that a sign is recorded only for a customer, the limit on lines, and the limits on open alterations and corrections for a painter.
-- That a half-typed form follows a change to the wording. All that's proved is of the functions which merge them: each line is taken whole, one that the person left alone gets the new wording, and each change is either kept or listed as left over.
+- That a half-typed form follows a change to the wording, which the quote form can fail to do after Back (REVIEWS.md). All that's proved is of the functions which merge them: each line is taken whole, one that the person left alone gets the new wording, and each change is either kept or listed as left over.
 - That quoting again ticks "Repaint instead" only where the painter chose it, and that a quote from when words were paired from the left can still be finished.
 - Which emails are sent, and that a disabled customer gets none. One that's already being handed to the relay when they're disabled may still go.
 - What the screens show, including the words that are marked, and whether a step was the customer's or the shop's. The order of the tiles, the bill's line breaks and the header's width are measured in Chromium, which those tests need, and in no other browser.
