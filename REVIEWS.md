@@ -1,5 +1,40 @@
 # Reviews
 
+## 2027-01-09, a second review, of 9a69b61
+The code is the same as in the review below, so its two bugs stand. No separate bug was found, but its first one is wider than it and README.md say.
+
+### Bugs
+**1. The quote form can undo the customer's correction without Back, too.**
+- *Input.* Ama asks for CALL 024 555 7788. The painter presses "Prepare the quote" on a slow connection. While the form is loading, Ama corrects line 3 to CALL 024 555 7789. Two minutes later the painter presses "Send the quote", having typed nothing.
+- *Right answer.* Line 3 reads 7789, or the press is stopped. By NOTES.md, "each line keeps whichever change it had", and the painter didn't change this one.
+- *What it did.* The form showed no warning, and the first press saved a quote for 7788 over her correction. It did so with the reply to `starting_offer` 0.3, 1 or 1.5 s late. A correction that came before the press of "Prepare the quote" was taken in.
+
+This gives `("CALL 024 555 7788", quoted)`:
+
+```sh
+stet eval src/main.stet <<'END'
+s = open_shop(); a = s.ask(shop.new_number); tab = s.kwame.open_tab("/alterations/{a}")
+  tab.set_network(:late_reply(1s), only: "starting_offer"); tab.click("Prepare the quote")
+    s.ama.send(Server.requests.correct(s.seen(a), shop.request_for(["AMA CHOP BAR", "FUFU GH₵9", "CALL 024 555 7789"])))
+      wait(2m); tab.click("Send the quote"); (s.shown(a).wanted[2].text, s.shown(a).stage)
+END
+```
+
+### For the owner to decide
+- **The drawing hides the gap that a dropped word leaves.** For AMA CHOP BAR to AMA BAR, only CHOP is painted out, so the wall will have a hole between the two words. "After" and the tiles show them side by side, and the customer approves that under "We'll paint exactly this". NOTES.md only says that the gap isn't remembered.
+- **A request can go to a sign's new customer without a stop.** The painter was typing Ama's new number when the sign was moved to Yaw, and the first press saved it as Yaw's. After such a move, "Ask again" on Ama's void alteration also makes a request for Yaw, with her number. Only the name under the form's heading says so.
+- **A line that two painters both add is there twice.** Each adds OPEN DAILY to the record. The second one's form then has it as lines 4 and 5, and saves both at the second press. One painter's form also doubles the line if their save went through and all its replies were lost.
+- **Inviting an address that's already invited renames that customer.** With a sign on record for Yaw Barber, inviting Efua Salon at his address gave no warning, and his sign then showed her as its customer.
+- **An emoji that's made with joiners is taken apart, and each part is charged.** AMA CHOP 👩🏾‍🍳 is saved as AMA CHOP 👩🏾🍳. With 👨‍👩‍👧‍👦 in place of BAR, it's four characters and a repaint for GH₵ 54, where one would be a patch for GH₵ 7. The preview shows this. NOTES.md has both "a character is what a reader sees as one" and that invisible characters are dropped.
+- **Only the log says that the relay refused an email.** After a 550, a quote's email is given up at once. An invitation to ɛsi@example.com was accepted and given up too, since the relay took only ASCII addresses.
+
+### What was tried
+- **Earlier releases.** Each of 3ef1c9b, fcac99f and 2f7d8b5 saved 208 alterations, at every stage, and this build then started on that data. Wording, work and totals were unchanged. The open ones were approved, had their room corrected during painting, and were finished, and what was owed added up. The two releases from before money then refused to start, as README.md says, and lost nothing.
+- **A real SMTP relay,** on this machine. One customer's refused or deferred mail didn't delay another's. A deferred email came five minutes later, waiting mail survived a restart, and none came late to a customer who had been disabled.
+- **Accounts.** Two owners demoted each other at once 60 times, and one was always left. A restart didn't enable a disabled first owner, ADMIN_EMAIL didn't promote a customer, and joining with an invited address was refused with advice.
+- **Scenes.** Payments and refunds through lost replies, double presses and reloads; amounts in French, German, Arabic and Ghanaian English browsers; dialogs left open across a change or Back; takings past midnight; sorting and searching the tables; the page's price against the server's in Devanagari, Ge'ez and Thai; and the lists and the record form on a phone. A name of 100 letters with no space runs off a phone's screen.
+- **Not tried.** A relay with TLS or a login, backups, and any browser but Chromium.
+
 ## 2027-01-09, of 700a618
 Two bugs were seen, both in the page. None was found in the server's prices, money or access.
 
