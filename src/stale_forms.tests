@@ -1,9 +1,11 @@
 // A form for new wording is drawn from replies that may be late, or kept from an earlier visit.
-import test_tabs { BrowserTab }
+import calls { Edit }
+import test_tabs { BrowserTab, css }
 import server/scenarios { wait }
 import ./main { play }
+import ./records
 import ./requests
-import ./shop { Shop, new_number, open_shop, request_for }
+import ./shop { Shop, new_number, offer_for, old_wording, open_shop, request_for }
 
 with scenarios, test_tabs
 
@@ -54,4 +56,142 @@ test "a correction is quoted from a form that's reached by Back" {
     expect wanted(shop, id) == ["AMA CHOP BAR", "FUFU GH₵8", "CALL 024 555 7789"]
     expect shop.shown(id).quote?.total() == some(40.00)
   })
+}
+
+// ## Any form, however it's reached
+
+table Form   | button: Str {
+  request    | "Ask for a quote"
+  ask_again  | "Ask for a quote"
+  correction | "Send the correction"
+  quote      | "Send the quote"
+}
+
+// A form that's open in `tab`, and the wording that it's a change to.
+data Scene { shop: Shop, form: Form, id: Text, address: Text, tab: BrowserTab, latest: List<Text> }
+
+fn Scene.new(form: Form) -> Scene {
+  shop = open_shop()
+  id = shop.ask(new_number)
+  if form is :ask_again { shop.ama.send(Server.requests.cancel(shop.seen(id), "")) }
+  (address, latest): (Text, List<Text>) = match form {
+    :request => ("/signs/{shop.sign_id}/alter", old_wording)
+    :ask_again => ("/signs/{shop.sign_id}/alter/{id}", old_wording)
+    :correction => ("/alterations/{id}/correct", new_number)
+    :quote => ("/alterations/{id}/quote", new_number)
+  }
+
+  tab = (if form is :quote { copy shop.kwame } else { copy shop.ama }).open_tab(address)
+  Scene { shop, form, id, address, tab, latest }
+}
+
+// What the fields hold, and the warnings about lines that both have changed.
+fn Scene.read(self) -> (List<Text>, Text) {
+  (List.filled_by(3, i => @tab.value("Line {i + 1}")), @tab.texts(css(".clash")).join(" "))
+}
+
+type Position = Int where 0 <= it < 3
+
+// Whoever isn't at the form changes a line.
+fn Scene.change(edit self, line: Position, text: Str) {
+  @latest[line] = text
+  match @form {
+    :request | :ask_again => {
+      was = @shop.kwame.send(Server.records.get(@shop.sign_id))
+      var now = copy was
+      now.lines[line].text = text
+      _ = @shop.kwame.send(Server.records.correct(@shop.sign_id, Edit.of(was, now)))
+    }
+    :correction => @shop.kwame.send(@shop.quoting(@id, offer_for(@latest)))
+    :quote => correct(@shop, @id, @latest)
+  }
+}
+
+// Where the person is while a line is changed. For a slow form, the query at `path` replies late.
+table Away     | path: Str {
+  watching     | ""
+  offline      | ""
+  reloading    | ""
+  back         | ""
+  back_hidden  | ""
+  slow_wording | "/one"
+  slow_offer   | "starting_offer"
+  slow_rates   | "prices/rates"
+}
+
+fn Scene.change_while(edit self, away: Away, line: Position, text: Str) {
+  match away {
+    :watching | :reloading => {}
+    :offline => @tab.set_network(:offline)
+    :back => @tab.click("Prices")
+    :back_hidden => {
+      @tab.click("Prices")
+      @tab.hide()
+    }
+    :slow_wording | :slow_offer | :slow_rates => {
+      @tab.click("Money")
+      @tab.set_network(:late_reply(1s), only: away.path, optional: true)
+      @tab.back()
+    }
+  }
+
+  @change(line, text)
+  if away is :reloading { @tab.reload() } else { wait(1m) }
+  @tab.set_network(:ok)
+  if away is :back_hidden {
+    @tab.show()
+    wait(1s)
+  }
+
+  if away is :back | :back_hidden { @tab.back() }
+}
+
+data Spell { typed: Position?, away: Away, changed: Position }
+type Spells = List<Spell> where 1 <= it.size <= 3
+
+fn expect_nothing_is_put_back(form: Form, spells: [Spell]) {
+  play(() => {
+    var scene = Scene(form)
+
+    // What the person has on each line that they didn't leave alone, and whether it changed since.
+    var own = Map<Int, Text>(), is_overtaken = [false; 3]
+    if form is :ask_again { own[2] = new_number[2] }
+    for round, spell in spells {
+      if spell.typed is some(line) {
+        scene.tab.type("Line {line + 1}", "MINE {round}")
+        own[line] = "MINE {round}"
+        is_overtaken[line] = false
+      }
+
+      scene.change_while(spell.away, spell.changed, "THEIRS {round}")
+      is_overtaken[spell.changed] = true
+
+      // Typing that can't go back in its field is quoted.
+      if spell.typed is not none { expect scene.tab.screen().contains("MINE {round}") }
+    }
+
+    // The first press comes before the form has had time to catch up.
+    var (fields, warnings) = scene.read()
+    scene.tab.click(form.button)
+    wait(1m)
+    if scene.tab.address() == scene.address { (fields, warnings) = scene.read() }
+    for i, field in fields {
+      is_pointed_out = warnings.contains("Line {i + 1} has been changed to “{scene.latest[i]}”")
+      expect field == scene.latest[i] or (own.has(i) and (is_pointed_out or not is_overtaken[i]))
+    }
+  })
+}
+
+test "a line that's left alone takes the latest wording, and one that both change is pointed out" {
+  set_time_limit(5m)
+  typed: Position? = each(none, some(0), some(1))
+  expect_nothing_is_put_back(each(Form.all), [Spell { typed, away: each(Away.all), changed: 1 }])
+}
+
+test "no run of typing, changes and absences has a form put old wording back" (
+  form: Form,
+  spells: Spells,
+) {
+  set_time_limit(5m)
+  expect_nothing_is_put_back(form, spells)
 }
