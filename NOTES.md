@@ -15,6 +15,7 @@ The wording:
 - No word is patched with a longer one, and doing the work on a quote leaves exactly the approved words, in order.
 - Unless the painter chooses to repaint or adjust, a line is quoted at the lowest price that the pairing of words allows. That's never more than pairing them from the left would cost.
 - No line is recorded, asked for or quoted with more characters than it has room for. So an open alteration always fits the room that's on record today.
+- A form never silently puts back wording that someone else has changed. However it's reached, a line that was left alone takes the latest wording, or the press is stopped.
 - A line that doesn't change is never charged for, and a patch never costs more than repainting its line.
 
 An alteration:

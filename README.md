@@ -77,7 +77,7 @@ The proofs take on trust the library code that stores the rows and says who is c
 - That no two alterations have the same number, and that open work shows its sign's name, place, colours and room as they're recorded today.
 - That a correction of the room saves what was typed, and is allowed whenever the sign and its open work fit.
 - Who may invite people or give out roles, that a sign is recorded only for a customer, the limit on lines, and the limits on open alterations and corrections for a painter.
-- That a half-typed form follows a change to the wording, which the quote form can fail to do after Back (REVIEWS.md). All that's proved is of the functions which merge them: each line is taken whole, one that the person left alone gets the new wording, and each change is either kept or listed as left over.
+- That a half-typed form follows a change to the wording, whether it was open, loading or reached by Back. All that's proved is of the functions which merge them: each line is taken whole, one that the person left alone gets the new wording, and each change is either kept or listed as left over.
 - That quoting again ticks "Repaint instead" only where the painter chose it, and that a quote from when words were paired from the left can still be finished.
 - Which emails are sent, and that a disabled customer gets none. One that's already being handed to the relay when they're disabled may still go.
 - What the screens show, including the words that are marked, and whether a step was the customer's or the shop's. The order of the tiles, the bill's line breaks and the header's width are measured in Chromium, which those tests need, and in no other browser.

@@ -23,7 +23,8 @@ pub fn carried(was: [Line], wanted: [Text], now: [Line]) -> Carried {
 }
 
 // Carries what has been typed over to `base` whenever that changes. A draft would follow its own
-// value, but treats a list as one part. So make the draft from lines that stay still.
+// value, but treats a list as one part. So make the draft from lines that stay still. Take them
+// from the same reply as `base`, since any way in which they differ from it counts as typing.
 pub view FollowWording(
   base: [Line],
   edit typed: Draft<List<LineText>>,

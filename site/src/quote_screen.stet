@@ -6,7 +6,7 @@ import ../../share/pricing { Rates }
 import ../../src/alterations { ShownAlteration }
 import ../../src/prices
 import ../../src/quotes { Offer }
-import ./follow_wording { FollowWording }
+import ./follow_wording { FollowWording, as_typed }
 import ./history { LatestNote, MarkedName }
 import ./layout { Field, Shell }
 import ./wording_fields { LineField, Preview }
@@ -17,7 +17,9 @@ view QuoteScreen(id: Text) at "/alterations/{id}/quote" in Shell {
   live rates = await Server.prices.rates()
   live decision = calls.deciding_on(@shown.version)
   live priced_at = calls.deciding_on(@rates)
-  var first_lines = @offer.lines
+
+  // The offer has lines too, but it's another reply, and may be older than the version that's sent.
+  var first_lines = as_typed(@shown.wanted)
 
   // allow(unchecked-edit): The call takes the version that was seen.
   var draft = Draft.of(Offer { ..@offer, lines: @first_lines })
