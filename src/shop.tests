@@ -3,7 +3,7 @@ import calls { ExportCall, Seen }
 import server/scenarios { TestClient }
 import ../share/cash { Amount, Details, Method }
 import ../share/pricing { Cedis, Deposit }
-import ../share/wording { LineText }
+import ../share/wording { LineText, Room }
 import ./alterations { ShownAlteration }
 import ./entries { PageVersion }
 import ./money { ShownMoney }
@@ -38,9 +38,9 @@ pub fn open_shop() -> Shop {
 }
 
 // Here Ama's sign has just one line.
-pub fn open_shop_saying(text: Str) -> Shop {
+pub fn open_shop_saying(text: Str, room: Room = 20) -> Shop {
   ((kwame, _), (ama, ama_id)) = (invited("kwame", :painter), invited("ama"))
-  record = SignRecord { ..chop_bar(ama_id), lines: [LineEntry { id: 0, text, room: 20 }] }
+  record = SignRecord { ..chop_bar(ama_id), lines: [LineEntry { id: 0, text, room }] }
   Shop { kwame, ama, ama_id, sign_id: kwame.send(Server.records.add(record)) }
 }
 

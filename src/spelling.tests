@@ -120,3 +120,26 @@ test "in a list, an Arabic line doesn't turn round the number on the next" {
       == "بسم الله\u{200e} / 024 555 7788"
   })
 }
+
+// ## Numbers beside Arabic
+
+test "a phone number after an Arabic word reads from the left" {
+  play(() => {
+    shop = open_shop_saying("اتصل 024 555 0192", room: 24)
+    tab = shop.ama.open_tab("/alterations/{shop.quoted(["اتصل 024 555 7788"])}")
+    expect tab.texts(css(".bill p")) == ["Line 1: Patch 0192 → 7788"]
+    expect tab.texts(css(".total .amount")) == ["GH₵ 20.00"]
+    expect tab.texts(css("#after mark")) == ["7788"]
+    expect tab.texts(css(".fresh .tile")).join("") == "7788"
+    expect from_left(tab, ".tile").join("") == "0245557788لصتا"
+  })
+}
+
+test "so does one that has hyphens, or a plus" {
+  number = each("024-555-7788", "+233 24 555 7788")
+  play(() => {
+    shop = open_shop_saying("اتصل 024 555 0192", room: 24)
+    tab = shop.ama.open_tab("/alterations/{shop.quoted(["اتصل {number}"])}")
+    expect from_left(tab, ".tile").join("") == "{number.replace(" ", "")}لصتا"
+  })
+}
