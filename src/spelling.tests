@@ -3,6 +3,7 @@ import test_tabs { BrowserTab, css }
 import server/scenarios
 import ./main { play }
 import ./records { LineEntry, SignRecord }
+import ./requests
 import ./shop { Shop, chop_bar, offer_for, open_shop, open_shop_saying }
 import ./alterations
 
@@ -141,5 +142,101 @@ test "so does one that has hyphens, or a plus" {
     shop = open_shop_saying("اتصل 024 555 0192", room: 24)
     tab = shop.ama.open_tab("/alterations/{shop.quoted(["اتصل {number}"])}")
     expect from_left(tab, ".tile").join("") == "{number.replace(" ", "")}لصتا"
+  })
+}
+
+const numbers: List<Text> = [
+  "12 34 5",
+  "12-34",
+  "12 - 34",
+  "12\u{2011}34",
+  "+12 34",
+  "+12",
+  "١٢ ٣٤",
+  "+١٢-٣٤",
+  "۱۲ ۳۴",
+  "12 ٣٤",
+  "1 2.50",
+  "9:00-5:30",
+  "1+2 3",
+]
+
+// What stands before a number and after it, with how each reads from the left.
+table Setting | before: Str | after: Str | order: Str {
+  alone       | ""          | ""         | "#"
+  latin       | "AB "       | " CD"      | "AB#CD"
+  arabic      | "بس "       | ""         | "#سب"
+  hebrew      | "של "       | ""         | "#לש"
+  amid_arabic | "بس "       | " لم"      | "مل#سب"
+  star        | "بس ★ "     | " ★ لم"    | "مل★#★سب"
+  joined      | "بس:"       | "،لم"      | "مل،#:سب"
+  then_latin  | "بس "       | " AB"      | "#سبAB"
+  mixed       | "بس AB "    | ""         | "سبAB#"
+}
+
+// Each line is patched into a sign's `old_line`, eight at a time. `check` is given the page, the
+// line's number on it, and its position in `lines`.
+pub fn draw_each(old_line: Str, lines: [Text], check: fn(BrowserTab, Int, Int)) {
+  var shop = open_shop()
+  entries = List.filled_by(8, i => LineEntry { id: i, text: old_line, room: 60 })
+  record = SignRecord { ..chop_bar(shop.ama_id), lines: entries }
+  shop.sign_id = shop.kwame.send(Server.records.add(record))
+  id = shop.ask(List.filled(8, Text("")))
+  tab = shop.ama.open_tab("/alterations/{id}")
+  for first in 0..lines.size by 8 {
+    shop.kwame.send(
+      shop.quoting(id, offer_for(List.filled_by(8, i => lines.get(first + i) else "")))
+    )
+    tab.reload()
+    for at in first..min(first + 8, lines.size) { check(tab, at - first + 1, at) }
+  }
+}
+
+test "any number reads as it was typed, and the words around it keep their places" {
+  set_time_limit(5m)
+  setting = each(Setting.all)
+  lines = numbers.map(number => Text("{setting.before}{number}{setting.after}"))
+  play(() => draw_each("XXXXXXX ".repeat(6) + "X".repeat(12), lines, (tab, line, at) => {
+    expect from_left(tab, ".spelled-line:nth-of-type({line}) .tile").join("")
+      == setting.order.replace("#", numbers[at].replace(" ", ""))
+    expect from_left(tab, "#after p:nth-of-type({line}) mark")
+      .join("")
+      .contains(numbers[at].replace(" ", ""))
+  }))
+}
+
+fn times_in(texts: [Text], part: Str) -> Int { texts.join("|").split_text(part).list().size - 1 }
+
+// Only an element can be measured, so this asks that each copy is inside one that fixes its order.
+test "no screen leaves the order of such a number to the browser" {
+  play(() => {
+    shop = open_shop_saying("اتصل 024-555-0192")
+    cancelled = shop.ask(["اتصل 024-555-1111"])
+    shop.ama.send(Server.requests.cancel(shop.seen(cancelled), ""))
+    _ = shop.finished(["اتصل 024-555-2222"])
+    (id, _) = (shop.quoted(["اتصل 024-555-7788"]), shop.ask(["هاتف:024-555-3333"]))
+
+    sign: Text = "/signs/{shop.sign_id}"
+    for_both: List<Text> = [
+      "/",
+      "/signs",
+      "/alterations",
+      "/alterations/{id}",
+      copy sign,
+      "{sign}/alter",
+      "{sign}/alter/{cancelled}",
+    ]
+    for_ama: List<Text> = ["/alterations/{id}/correct"]
+    for_kwame: List<Text> = ["/alterations/{id}/quote", "{sign}/record"]
+    for (person, own) in [(copy shop.ama, for_ama), (copy shop.kwame, for_kwame)] {
+      for address in for_both + own {
+        tab = person.open_tab(address)
+        shown = times_in(tab.texts(css("main")), "024-555")
+        in_order = tab.texts(css("bdo[dir=ltr]"))
+          + tab.texts(css("bdi[dir=ltr]")).filter(word => word.starts_with("024"))
+        expect shown > 0 and times_in(in_order, "024-555") == shown
+        tab.close()
+      }
+    }
   })
 }
