@@ -48,7 +48,8 @@ Money:
 - There's one rate for each new letter, and one for each old letter that's painted out. A patch counts its whole word, even if one digit differs. Spaces take room, and cost nothing.
 - The preview, the bill, the drawings and the spelling tiles all show the same work, and mark just the words to be painted or painted out.
 - The bill says "Patch 20 → 25", or "Paint out HOT" for a word that's dropped. It doesn't split a patch that would fit on one line.
-- A line's words and letters run the same way in the tiles as in the drawing, so Arabic runs from right to left. Digits and Latin letters always run from left to right.
+- A line's words and letters run the same way in the tiles as in the drawing, so Arabic runs from right to left. Latin letters always run from left to right.
+- Groups of digits, Arabic ones included, with only spaces or hyphens between them are one number, with any + that's directly in front. It reads from left to right, as typed, in every drawing, list and row of tiles, though not in the boxes for typing. A point, comma, colon, slash or + that's directly between two digits doesn't end it, so 2.50 and 9:30 stay whole.
 - When quoting, a painter may fix the wording, repaint a line that could be patched, and add or take off an amount, for which they give a reason.
 - The form for quoting again works the words out afresh. It begins with "Repaint instead" ticked only where the painter chose that last time, and not where the line had to be repainted.
 - Names may be shared and changed, and a history shows today's. A step or an entry is marked as the customer's if the alteration's own customer took it, whatever their role, and otherwise as the shop's.

@@ -2,6 +2,8 @@
 
 The alterations desk of a Ghanaian sign shop. A shopkeeper types their new number, price or name, and sees which words can be patched, which lines need repainting, and the price by the letter. The painter adjusts the quote and sends it, and the customer approves the exact spelling. Finishing the work updates the sign, and voids its other quotes. Painters record deposits, payments and refunds, and the Money page shows who owes what. NOTES.md has the rules.
 
+Arabic words run from right to left, but a number always reads from left to right, as it was typed. Two numbers side by side count as one, so after an Arabic word the first is on the left. To keep them apart, put a word or a slash with spaces between them.
+
     ADMIN_EMAIL=you@example.com ADMIN_PASSWORD=a-long-password stet run --watch
 
 Open http://127.0.0.1:8081 and sign in as that owner. Invite a customer under People, and record their sign. `stet run` prints the mail that it would send, and needs Node 22.15 or later. Anyone can also join as a customer. Owners give out roles, and can demote or disable each other.
@@ -80,7 +82,7 @@ The proofs take on trust the library code that stores the rows and says who is c
 - That a half-typed form follows a change to the wording, whether it was open, loading or reached by Back. All that's proved is of the functions which merge them: each line is taken whole, one that the person left alone gets the new wording, and each change is either kept or listed as left over.
 - That quoting again ticks "Repaint instead" only where the painter chose it, and that a quote from when words were paired from the left can still be finished.
 - Which emails are sent, and that a disabled customer gets none. One that's already being handed to the relay when they're disabled may still go.
-- What the screens show, including the words that are marked, and whether a step was the customer's or the shop's. The order of the tiles, the bill's line breaks and the header's width are measured in Chromium, which those tests need, and in no other browser.
+- What the screens show, including the words that are marked, and whether a step was the customer's or the shop's. The order of the words and numbers in the drawings and the tiles, the bill's line breaks and the header's width are measured in Chromium, which those tests need, and in no other browser. For a number in a list, it's only tested that the page sets its direction.
 - Races, lost replies and crashes.
 
 ## Reading the code

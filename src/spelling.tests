@@ -157,7 +157,7 @@ const numbers: List<Text> = [
   "۱۲ ۳۴",
   "12 ٣٤",
   "1 2.50",
-  "9:00-5:30",
+  "9:1-5:3",
   "1+2 3",
 ]
 
@@ -196,7 +196,7 @@ test "any number reads as it was typed, and the words around it keep their place
   set_time_limit(5m)
   setting = each(Setting.all)
   lines = numbers.map(number => Text("{setting.before}{number}{setting.after}"))
-  play(() => draw_each("XXXXXXX ".repeat(6) + "X".repeat(12), lines, (tab, line, at) => {
+  play(() => draw_each("XXXXXXXXXXXXX" + " XXXXXXX".repeat(5) + " XX", lines, (tab, line, at) => {
     expect from_left(tab, ".spelled-line:nth-of-type({line}) .tile").join("")
       == setting.order.replace("#", numbers[at].replace(" ", ""))
     expect from_left(tab, "#after p:nth-of-type({line}) mark")

@@ -1,7 +1,9 @@
 // A drawing of a sign.
 import ../../share/compare { Side, Work }
 import ../../share/paint { Paint }
-import ../../share/wording { Line, width, words }
+import ../../share/wording { Line, width }
+import ./lettering { InOrder }
+import ./reading_order { runs }
 
 // With a `plan`, this marks the words to patch and the lines to repaint. `side` says whether
 // `lines` are the old wording or the new.
@@ -17,9 +19,16 @@ pub view Board(paint: Paint, lines: [Line], plan: [Work] = [], side: Side = :aft
 
 view PaintedLine(line: Line, work: Work, side: Side) {
   <p style.font-size="{letter_size(line)}cqw" class.repainted={work is :repaint(_, _)}>
-    for position, word in words(line.text) key position {
-      if position > 0 { " " }
-      if work.patches_word(side, position) { <mark>{word}</mark> } else { {word} }
+    for i, run in runs(line.text) key i {
+      <InOrder run={run}>
+        for j, piece in run.pieces key j {
+          if piece.word is some(position) and work.patches_word(side, position) {
+            <mark>{piece.text}</mark>
+          } else {
+            {piece.text}
+          }
+        }
+      </InOrder>
     }
   </p>
 }

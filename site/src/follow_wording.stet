@@ -1,7 +1,8 @@
 // Keeps a form from putting old words back, when the wording that it began from has changed.
 import editing { Draft }
 import ../../share/carry_over
-import ../../share/wording { Line, LineText }
+import ../../share/wording { Line, LineText, tidy }
+import ./lettering { Wording }
 
 pub data Carried { lines: List<LineText>, doubts: Doubts = Doubts {} }
 
@@ -47,17 +48,23 @@ pub view FollowWording(
   for i, line in base key i {
     if not @doubts.clashes.has(i) { continue }
     <p class="alert warning clash" role="status">
-      "Line {i + 1} has been changed to “{line.text}” meanwhile. Check that yours is still right."
+      <span>
+        "Line {i + 1} has been changed to “"
+        <Wording text={line.text}/>
+        "” meanwhile. Check that yours is still right."
+      </span>
     </p>
   }
   for i, line in @doubts.left_over key i {
     <p class="alert warning left-over" role="status">
-      "The sign's lines have changed. "
-      if line.is_blank() {
-        "You had cleared a line, so clear that again."
-      } else {
-        "You had “{line}”, so type that where it belongs."
-      }
+      <span>
+        "The sign's lines have changed. "
+        if line.is_blank() {
+          "You had cleared a line, so clear that again."
+        } else {
+          "You had “" <Wording text={tidy(line)}/> "”, so type that where it belongs."
+        }
+      </span>
     </p>
   }
 }

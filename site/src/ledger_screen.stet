@@ -7,6 +7,7 @@ import ../../src/account
 import ../../src/alterations
 import ./alteration_list { StageBadge }
 import ./layout { Shell }
+import ./lettering { Wording }
 
 view LedgerScreen() at "/alterations" in Shell {
   live rows = await Server.alterations.list()
@@ -35,7 +36,7 @@ view LedgerScreen() at "/alterations" in Shell {
     view cell(row, field) {
       match field {
         "new_wording" => <a class="row-link lettering" href="/alterations/{row.id}">
-          {row.new_wording}
+          <Wording text={row.new_wording}/>
         </a>
         "stage" => <StageBadge of={row.stage} missing_deposit={row.missing_deposit}/>
         "total" => "{row.total.map(total => in_cedis(total)) else "–"}"

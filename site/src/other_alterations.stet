@@ -1,5 +1,6 @@
 // Only one of a sign's open alterations can be finished, so people are told of the others early.
 import ../../src/alterations
+import ./lettering { Wording }
 
 // `apart_from` is the id of the alteration that's on the screen, if there is one.
 pub view OtherAlterations(sign_id: Str, apart_from: Str = "") {
@@ -12,7 +13,9 @@ pub view OtherAlterations(sign_id: Str, apart_from: Str = "") {
         "Also open for this sign: "
         for i, row in @others {
           if i > 0 { ", " }
-          <a href="/alterations/{row.id}">"No. {row.number} ({row.new_wording})"</a>
+          <a href="/alterations/{row.id}">
+            "No. {row.number} (" <Wording text={row.new_wording}/> ")"
+          </a>
         }
         ". Finishing one voids the rest, so put all the changes that you want in one alteration."
       </span>

@@ -6,6 +6,7 @@ import ../../src/signs
 import ./alteration_list { AlterationList }
 import ./board { Board }
 import ./layout { Shell }
+import ./lettering { Wording }
 import ./signs_screen { whose_and_where }
 
 view SignScreen(id: Text) at "/signs/{id}" in Shell {
@@ -30,7 +31,7 @@ view SignScreen(id: Text) at "/signs/{id}" in Shell {
             if line.text.is_empty() {
               <em class="muted">"Blank"</em>
             } else {
-              <strong>{line.text}</strong>
+              <strong><Wording text={line.text}/></strong>
             }
             <small>"Line {i + 1} uses {width(line.text)} of {line.room} characters"</small>
           </div>

@@ -1,21 +1,33 @@
 // A line spelled out in tiles, so that it's read letter by letter and not at a glance.
 import unicode
 import ../../share/compare { Work }
-import ../../share/wording { words }
+import ./lettering { InOrder }
+import ./reading_order { runs }
 
 pub view Spelling(text: Str, work: Work) {
   <div class="spelling" role="img" aria-label={if text.is_empty() { "Left blank" } else { text }}>
     if text.is_empty() { <em class="muted">"Left blank"</em> }
-    for position, word in words(text) key position {
-      if position > 0 { " " }
-      <span
-        class="word"
-        class.fresh={work is :repaint(_, _) or work.patches_word(:after, position)}
-      >
-        for i, letter in letters_of(word) key i { <span class="tile">{letter}</span> }
-      </span>
+    for i, run in runs(text) key i {
+      <InOrder run={run}>
+        for j, piece in run.pieces key j {
+          if piece.word is some(position) {
+            <Tiles
+              word={piece.text}
+              is_fresh={work is :repaint(_, _) or work.patches_word(:after, position)}
+            />
+          } else {
+            " "
+          }
+        }
+      </InOrder>
     }
   </div>
+}
+
+view Tiles(word: Str, is_fresh: Bool) {
+  <span class="word" class.fresh={is_fresh}>
+    for i, letter in letters_of(word) key i { <span class="tile">{letter}</span> }
+  </span>
 }
 
 fn letters_of(word: Str) -> List<Text> {

@@ -6,6 +6,7 @@ import ../../share/pricing { Adjustment, Deposit, Quote, Rates, Reason }
 import ../../share/wording { Line, LineText, fitted, tidy, width }
 import ./bill { Bill }
 import ./board { Board }
+import ./lettering { Wording }
 
 // `children` is offered beside a line that could be patched.
 pub view LineField(
@@ -24,7 +25,7 @@ pub view LineField(
       <span class="row">
         "Line {position + 1}"
         if @least is not :keep and not current.text.is_empty() {
-          <small class="end">"Now: {current.text}"</small>
+          <small class="end">"Now: " <Wording text={current.text}/></small>
         }
       </span>
       <input
