@@ -2,7 +2,9 @@
 import test_tabs { BrowserTab, css }
 import server/scenarios
 import ./main { play }
-import ./shop { open_shop_saying }
+import ./painting
+import ./quotes
+import ./shop { old_wording, open_shop, open_shop_saying }
 
 with scenarios, test_tabs
 
@@ -73,5 +75,63 @@ test "a line is repainted if its new words can't all find a place" {
     tab = shop.ama.open_tab("/alterations/{shop.quoted(["KOFI CHOP"])}")
     expect tab.texts(css(".bill p")) == ["Line 1: Repaint the whole line"]
     expect tab.texts(css(".total .amount")) == ["GH₵ 42.00"]
+  })
+}
+
+// ## The gap that's left
+
+// Where each match is, from the left edge of its drawing, and how wide.
+fn spans(tab: BrowserTab, drawing: Str, selector: Str) -> List<(F64, F64)> {
+  edge = tab.bounding_box(css("{drawing} .board")).x
+  tab.bounding_boxes(css("{drawing} {selector}")).map(box => (box.x - edge, box.width))
+}
+
+// Whether "After" has an empty space just where "Before" marks each word of the line.
+fn has_gaps_for_marks(tab: BrowserTab, line: Int) -> Bool {
+  (gap, mark) = ("p:nth-of-type({line}) .gap", "p:nth-of-type({line}) mark")
+  if tab.count(css("#after {gap}")) != tab.count(css("#before {mark}")) { return false }
+  (gaps, words) = (spans(tab, "#after", gap), spans(tab, "#before", mark))
+  tab.texts(css("#after {gap}")).all(text => text.is_empty())
+    and gaps.all(space => words.any(word => {
+      (space.0 - word.0).abs() < 2.0 and (space.1 - word.1).abs() < 2.0
+    }))
+}
+
+fn line_1_reading(text: Str) -> List<Text> { [Text(text)] + old_wording[1..] }
+
+test "a dropped word leaves a gap on the drawing, which the customer is told of" {
+  (wanted, dropped, total) = each(("AMA BAR", "CHOP", "GH₵ 4.00"), ("CHOP", "AMA, BAR", "GH₵ 6.00"))
+  play(() => {
+    shop = open_shop()
+    id = shop.quoted(line_1_reading(wanted))
+    for reader in [copy shop.ama, copy shop.kwame] {
+      tab = reader.open_tab("/alterations/{id}")
+      expect has_gaps_for_marks(tab, 1) and tab.texts(css("#after p"))[0] == wanted
+      expect tab.texts(css(".spelled-line .gaps")) == ["Leaves a gap in place of {dropped}."]
+      expect tab.texts(css(".total .amount")) == [Text(total)]
+    }
+  })
+}
+
+test "a repainted line has no gap, and the sign's record never has one" {
+  is_repainted = each(false, true)
+  play(() => {
+    shop = open_shop()
+    id = shop.ask(line_1_reading("AMA BAR"))
+    tab = shop.kwame.open_tab("/alterations/{id}/quote")
+    expect tab.count(css(".preview .gap")) == 1
+    if is_repainted { tab.click("Repaint instead, on line 1") }
+    (gaps, total) = if is_repainted { (0, "GH₵ 34.00") } else { (1, "GH₵ 4.00") }
+    expect tab.count(css(".preview .gap")) == gaps
+
+    tab.click("Send the quote")
+    expect tab.count(css("#after .gap")) == gaps and tab.count(css(".gaps")) == gaps
+    expect tab.texts(css(".total .amount")) == [Text(total)]
+
+    shop.ama.send(Server.quotes.approve(shop.seen(id)))
+    shop.kwame.send(Server.painting.start(shop.seen(id)))
+    shop.kwame.send(Server.painting.finish(shop.seen(id)))
+    tab.visit("/signs/{shop.sign_id}")
+    expect tab.texts(css(".board p"))[0] == "AMA BAR" and tab.count(css(".gap")) == 0
   })
 }
