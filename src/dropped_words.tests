@@ -5,6 +5,7 @@ import ./main { play }
 import ./painting
 import ./quotes
 import ./shop { old_wording, open_shop, open_shop_saying }
+import ./spelling { draw_each, from_left }
 
 with scenarios, test_tabs
 
@@ -134,4 +135,59 @@ test "a repainted line has no gap, and the sign's record never has one" {
     tab.visit("/signs/{shop.sign_id}")
     expect tab.texts(css(".board p"))[0] == "AMA BAR" and tab.count(css(".gap")) == 0
   })
+}
+
+// Each line of three words, with one of them dropped.
+fn every_drop() -> List<(Text, Text)> {
+  choices: List<Text> = ["AB", "بس", "12", "★"]
+  var changes = List<(Text, Text)>()
+  for first in choices {
+    for middle in choices {
+      for last in choices {
+        line: Text = "{first} {middle} {last}"
+        changes.extend([(copy line, "{middle} {last}"), (copy line, "{first} {middle}")])
+
+        // Two numbers that come to be side by side are drawn as one, which the next test has.
+        if first != "12" or last != "12" { changes.push((line, "{first} {last}")) }
+      }
+    }
+  }
+
+  changes
+}
+
+test "whichever words are dropped, in whatever script, the gaps are just where they stood" {
+  set_time_limit(5m)
+  longer: List<(Text, Text)> = [
+    ("اتصل 024 555 7788", "اتصل 555 7788"),
+    ("اتصل 024 555 7788", "اتصل 024 7788"),
+    ("اتصل 024 555 7788", "اتصل 024 555"),
+    ("اتصل +233 24 555", "+233 24 555"),
+    ("اتصل ٠٢٤ ٥٥٥ الآن", "اتصل الآن"),
+    ("مطعم CALL 024 555", "مطعم"),
+    ("بسم الله الرحمن الرحيم", "الله الرحيم"),
+    ("WWWWWWWWWWWWWWWWWWWW MMMMMMMMMMMMMMMMMMMM IIIIIIIIIIIIIIIIII", "IIIIIIIIIIIIIIIIII"),
+    ("AMA CHOP BAR", ""),
+  ]
+  changes = every_drop() + longer
+  play(() => draw_each(changes, (tab, line, at) => {
+    expect (changes[at], has_gaps_for_marks(tab, line)) == (changes[at], true)
+  }))
+}
+
+// Each word that stays is patched, so that the drawing has a mark to measure it by.
+test "a gap doesn't turn round a number or Arabic words, and the tiles run as the drawing does" {
+  set_time_limit(120s)
+  cases: List<(Text, Text, List<Text>, Text)> = [
+    ("اتصل 111 و 111", "دعوة 024 555", ["024", "555", "دعوة"], "024555ةوعد"),
+    ("XX 111 و 111 111", "AB 024 555 777", ["AB", "024", "555", "777"], "AB024555777"),
+    ("١١ X ١١", "١٢ ٣٤", ["١٢", "٣٤"], "١٢٣٤"),
+    ("من X من", "بس لم", ["لم", "بس"], "ملسب"),
+    ("و 111 111 من", "024 555 بس", ["بس", "024", "555"], "سب024555"),
+  ]
+  play(() => draw_each(cases.map(it => (copy it.0, copy it.1)), (tab, line, at) => {
+    expect tab.count(css("#after p:nth-of-type({line}) .gap")) == 1
+    expect from_left(tab, "#after p:nth-of-type({line}) mark") == cases[at].2
+    expect from_left(tab, ".spelled-line:nth-of-type({line}) .tile").join("") == cases[at].3
+  }))
 }

@@ -10,7 +10,7 @@ import ./alterations
 with scenarios, test_tabs
 
 // The text of each match, from the leftmost to the rightmost.
-fn from_left(tab: BrowserTab, selector: Str) -> List<Text> {
+pub fn from_left(tab: BrowserTab, selector: Str) -> List<Text> {
   (texts, boxes) = (tab.texts(css(selector)), tab.bounding_boxes(css(selector)))
   List
     .filled_by(texts.size, i => Int(i))
@@ -174,29 +174,27 @@ table Setting | before: Str | after: Str | order: Str {
   mixed       | "بس AB "    | ""         | "سبAB#"
 }
 
-// Each line is patched into a sign's `old_line`, eight at a time. `check` is given the page, the
-// line's number on it, and its position in `lines`.
-pub fn draw_each(old_line: Str, lines: [Text], check: fn(BrowserTab, Int, Int)) {
-  var shop = open_shop()
-  entries = List.filled_by(8, i => LineEntry { id: i, text: old_line, room: 60 })
-  record = SignRecord { ..chop_bar(shop.ama_id), lines: entries }
-  shop.sign_id = shop.kwame.send(Server.records.add(record))
-  id = shop.ask(List.filled(8, Text("")))
-  tab = shop.ama.open_tab("/alterations/{id}")
-  for first in 0..lines.size by 8 {
-    shop.kwame.send(
-      shop.quoting(id, offer_for(List.filled_by(8, i => lines.get(first + i) else "")))
-    )
-    tab.reload()
-    for at in first..min(first + 8, lines.size) { check(tab, at - first + 1, at) }
+// Quotes each change from an old line to a new one, eight to a sign. `check` is given the page, the
+// line's number on it, and its position in `changes`.
+pub fn draw_each(changes: [(Text, Text)], check: fn(BrowserTab, Int, Int)) {
+  var shop = open_shop(), first = 0
+  tab = shop.ama.open_tab("/")
+  for batch in changes.chunks(8) {
+    lines = List.filled_by(batch.size, i => LineEntry { id: i, text: batch[i].0, room: 60 })
+    shop.sign_id =
+      shop.kwame.send(Server.records.add(SignRecord { ..chop_bar(shop.ama_id), lines }))
+    tab.visit("/alterations/{shop.quoted(batch.map(change => copy change.1))}")
+    for i in 0..batch.size { check(tab, i + 1, first + i) }
+    first += batch.size
   }
 }
 
 test "any number reads as it was typed, and the words around it keep their places" {
   set_time_limit(5m)
   setting = each(Setting.all)
-  lines = numbers.map(number => Text("{setting.before}{number}{setting.after}"))
-  play(() => draw_each("XXXXXXXXXXXXX" + " XXXXXXX".repeat(5) + " XX", lines, (tab, line, at) => {
+  blanks: Text = "XXXXXXXXXXXXX XXXXXXX XXXXXXX XXXXXXX XXXXXXX XXXXXXX XX"
+  changes = numbers.map(number => (copy blanks, Text("{setting.before}{number}{setting.after}")))
+  play(() => draw_each(changes, (tab, line, at) => {
     expect from_left(tab, ".spelled-line:nth-of-type({line}) .tile").join("")
       == setting.order.replace("#", numbers[at].replace(" ", ""))
     expect from_left(tab, "#after p:nth-of-type({line}) mark")
