@@ -47,6 +47,7 @@ Money:
 - A word is measured as it reads today. The gap that a shorter patch or a dropped word left isn't remembered.
 - There's one rate for each new letter, and one for each old letter that's painted out. A patch counts its whole word, even if one digit differs. Spaces take room, and cost nothing.
 - The preview, the bill, the drawings and the spelling tiles all show the same work, and mark just the words to be painted or painted out.
+- In the preview and on an alteration's page, "After" has an empty, marked space where each dropped word stood, about as wide as that word, and under the line's tiles it says "Leaves a gap in place of AMA, BAR." A repainted line has no gap, and nor has a shorter patch. A gap never turns round a number or Arabic words, so digits on each side of one are drawn as one number.
 - The bill says "Patch 20 → 25", or "Paint out HOT" for a word that's dropped. It doesn't split a patch that would fit on one line.
 - A line's words and letters run the same way in the tiles as in the drawing, so Arabic runs from right to left. Latin letters always run from left to right.
 - Groups of digits, Arabic ones included, with only spaces or hyphens between them are one number, with any + that's directly in front. It reads from left to right, as typed, in every drawing, list and row of tiles, though not in the boxes for typing. A point, comma, colon, slash or + that's directly between two digits doesn't end it, so 2.50 and 9:30 stay whole.

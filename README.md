@@ -82,7 +82,7 @@ The proofs take on trust the library code that stores the rows and says who is c
 - That a half-typed form follows a change to the wording, whether it was open, loading or reached by Back. All that's proved is of the functions which merge them: each line is taken whole, one that the person left alone gets the new wording, and each change is either kept or listed as left over.
 - That quoting again ticks "Repaint instead" only where the painter chose it, and that a quote from when words were paired from the left can still be finished.
 - Which emails are sent, and that a disabled customer gets none. One that's already being handed to the relay when they're disabled may still go.
-- What the screens show, including the words that are marked, and whether a step was the customer's or the shop's. The order of the words and numbers in the drawings and the tiles, the bill's line breaks and the header's width are measured in Chromium, which those tests need, and in no other browser. For a number in a list, it's only tested that the page sets its direction.
+- What the screens show, including the words that are marked, the gaps that dropped words leave, and whether a step was the customer's or the shop's. The order of the words and numbers in the drawings and the tiles, where each gap stands, the bill's line breaks and the header's width are measured in Chromium, which those tests need, and in no other browser. For a number in a list, it's only tested that the page sets its direction.
 - Races, lost replies and crashes.
 
 ## Reading the code

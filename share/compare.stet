@@ -30,6 +30,12 @@ pub fn Work.patches_word(self, side: Side, position: Int) -> Bool {
   false
 }
 
+// The words that are painted out and leave a gap, in order. A repainted line has none.
+pub fn Work.gaps(self) -> List<Patch> {
+  :patch(found) = self else return []
+  found.filter(patch => patch.after.is_empty())
+}
+
 // The least work that makes a line read `after`. Both texts have been tidied.
 pub fn least_work(before: Str, after: Str) -> Work {
   spec was = words(before)

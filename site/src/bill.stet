@@ -1,7 +1,7 @@
 // The work that a quote covers, line by line, and what it comes to.
 import ../../share/compare { Patch, Work }
 import ../../share/pricing { Quote, Rates, in_cedis, letters_covered, letters_painted }
-import ./lettering { Wording }
+import ./lettering { Word }
 
 pub view Bill(quote: Quote, total_label: Str = "Total") {
   <ul class="list bill">
@@ -69,6 +69,3 @@ view BilledPatch(patch: Patch, previous: Patch?, is_last: Bool) {
     </span>
   </span>
 }
-
-// Set apart, so that an Arabic word can't swap the two ends of an arrow.
-view Word(text: Str) { <bdi dir="ltr"><Wording text={text}/></bdi> }

@@ -46,5 +46,9 @@ mark, .repainted { border-radius: 0.1em; background: color-mix(in srgb, var(--gr
 mark { color: inherit; box-shadow: 0 0 0 0.05em var(--ground), 0 0 0 calc(0.05em + 2px) currentColor }
 .repainted { outline: 2px dashed; outline-offset: -2px }
 
+/* A gap is dotted round, and takes its width from the dropped word, which isn't drawn. */
+.gap { display: inline-block; border-radius: 0.1em; outline: 2px dotted; outline-offset: -2px }
+.gap::before { content: attr(data-word); visibility: hidden }
+
 figure { display: grid; gap: 0.4rem; margin: 0 }
 figcaption { margin: 0; color: var(--muted-foreground); font-size: 0.8rem; font-weight: 700; letter-spacing: 0.08em; text-transform: uppercase }

@@ -5,8 +5,8 @@ import ../../share/wording { Line, width }
 import ./lettering { InOrder }
 import ./reading_order { runs }
 
-// With a `plan`, this marks the words to patch and the lines to repaint. `side` says whether
-// `lines` are the old wording or the new.
+// With a `plan`, this marks the words to patch, the lines to repaint and the gaps that are left.
+// `side` says whether `lines` are the old wording or the new.
 pub view Board(paint: Paint, lines: [Line], plan: [Work] = [], side: Side = :after) {
   <div class="board paint-{paint.name}">
     <div class="face">
@@ -18,14 +18,17 @@ pub view Board(paint: Paint, lines: [Line], plan: [Work] = [], side: Side = :aft
 }
 
 view PaintedLine(line: Line, work: Work, side: Side) {
-  <p style.font-size="{letter_size(line)}cqw" class.repainted={work is :repaint(_, _)}>
-    for i, run in runs(line.text) key i {
+  live parts = runs(line.text, gaps: if side is :after { work.gaps() } else { [] })
+  live size = letter_size(@parts.map(run => run.text()).join(""), line.room)
+
+  <p style.font-size="{@size}cqw" class.repainted={work is :repaint(_, _)}>
+    for i, run in @parts key i {
       <InOrder run={run}>
         for j, piece in run.pieces key j {
-          if piece.word is some(position) and work.patches_word(side, position) {
-            <mark>{piece.text}</mark>
-          } else {
-            {piece.text}
+          match piece.place {
+            :word(position) if work.patches_word(side, position) => <mark>{piece.text}</mark>
+            :word(_) | :space => "{piece.text}"
+            :gap => <span class="gap" role="img" aria-label="A gap" data-word={piece.text}></span>
           }
         }
       </InOrder>
@@ -49,8 +52,8 @@ pub view CaptionedBoard(
 
 // A line with room for few characters has large ones. A line that's nearly full is drawn a little
 // smaller, so that wide capitals don't wrap. The size is in hundredths of the board's width.
-fn letter_size(line: Line) -> F64 {
-  widest_letters = line.text.bytes.count(letter => letter is 'M' | 'W')
-  needed = F64(width(line.text)) * 1.05 + F64(widest_letters) * 0.3
-  125.0 / max(F64(max(line.room, 11)), needed)
+fn letter_size(text: Str, room: Int) -> F64 {
+  widest_letters = text.bytes.count(letter => letter is 'M' | 'W')
+  needed = F64(width(text)) * 1.05 + F64(widest_letters) * 0.3
+  125.0 / max(F64(max(room, 11)), needed)
 }

@@ -1,45 +1,82 @@
-// Finds the numbers that a browser would turn round. It runs each group of digits from left to
-// right, but after an Arabic word, or if the digits are Arabic, it puts the first group on the
-// right.
+// Splits a line into the stretches whose direction can't be left to the browser. It runs each group
+// of digits from left to right, but after an Arabic word, or if the digits are Arabic, it puts the
+// first group on the right. And it can't tell which way the word in a gap used to run.
 import unicode
+import ../../share/compare { Patch }
 import ../../share/wording { words }
 
-// A word, or the part of one that's in a run. `word` is its position, or none for a space.
-pub data Piece { text: Text, word: Int? }
+// `position` counts the line's words, and leaves out its gaps.
+pub type Place = word(position: Int) | space | gap
 
-// A stretch of a line, which is either one of those numbers or what's between them.
-pub data Run { pieces: List<Piece> = [], is_number: Bool = false }
+// As much of a place as is in one run. A gap's text is the word that was dropped.
+pub data Piece { text: Text, place: Place }
+
+// Which words a number or a gap has to stand among. Any other text is `free`.
+pub type Setting = free | arabic | latin
+
+pub data Run { setting: Setting, pieces: List<Piece> = [] }
 
 pub fn Run.text(self) -> Text { @pieces.map(piece => copy piece.text).join("") }
 
 // A `link` joins two groups of digits, and a `point` is inside one, as in 2.50 or 9:30.
 type Kind = digit | arabic_digit | plus | link | point | left_to_right | right_to_left | other
 
-data Letter { text: Text, word: Int?, kind: Kind }
+// A whole gap counts as one of these.
+data Letter { text: Text, place: Place, kind: Kind }
 
-pub fn runs(line: Str) -> List<Run> {
-  letters = letters_of(line)
-  var found = List<Run>(), is_among_arabic = false, at = 0
+pub fn runs(line: Str, gaps: [Patch] = []) -> List<Run> {
+  letters = letters_of(line, gaps)
+  var found = List<Run>(), follows_arabic = false, at = 0
   while at < letters.size {
-    part = letters[at..max(end_of_number(letters, at), at + 1)]
-    has_groups = part.size > 1 and part.any(it => it.kind is :plus | :link)
-    is_number = has_groups and (is_among_arabic or part.any(it => it.kind is :arabic_digit))
-    if is_number or found.last()?.is_number != false { found.push(Run { is_number }) }
-    for letter in part { found[found.size - 1].add(letter) }
+    end = max(end_of_number(letters, at), at + 1)
+    setting = setting_of(letters[at..end], follows_arabic, letters[end..])
+    if setting is not :free or found.last()?.setting != :free { found.push(Run { setting }) }
+    for letter in letters[at..end] { found[found.size - 1].add(letter) }
 
-    if is_number or part[0].kind is :right_to_left { is_among_arabic = true }
-    if part[0].kind is :left_to_right { is_among_arabic = false }
-    at += part.size
+    if setting is :arabic or letters[at].kind is :right_to_left {
+      follows_arabic = true
+    } else if letters[at].kind is :left_to_right {
+      follows_arabic = false
+    }
+
+    at = end
   }
 
   found
 }
 
+// `part` is a number, or else one letter.
+fn setting_of(part: [Letter], follows_arabic: Bool, rest: [Letter]) -> Setting {
+  has_gap = part.any(it => it.place is :gap)
+  match part[0].kind {
+    :right_to_left if has_gap => :arabic
+
+    // The Arabic words on each side of a gap still run from right to left.
+    :left_to_right if has_gap => if follows_arabic and begins_in_arabic(rest) {
+      :arabic
+    } else {
+      :latin
+    }
+    :digit | :arabic_digit | :plus => {
+      has_groups = part.size > 1 and part.any(it => it.kind is :plus | :link)
+      is_arabic = follows_arabic or part.any(it => it.kind is :arabic_digit)
+      if is_arabic and (has_groups or has_gap) { :arabic } else { :free }
+    }
+    else => :free
+  }
+}
+
+fn begins_in_arabic(letters: [Letter]) -> Bool {
+  first =
+    letters.first_where(it => it.place is not :gap and it.kind is :left_to_right | :right_to_left)
+  first?.kind == :right_to_left
+}
+
 fn Run.add(edit self, letter: Letter) {
-  if @pieces.last() is some(last) and last.word == letter.word {
+  if @pieces.last()?.place == letter.place {
     @pieces[@pieces.size - 1].text.add(letter.text)
   } else {
-    @pieces.push(Piece { text: letter.text, word: letter.word })
+    @pieces.push(Piece { text: letter.text, place: letter.place })
   }
 }
 
@@ -53,6 +90,7 @@ fn end_of_number(letters: [Letter], start: Int) -> Int {
       :link if end > start and letters[at - 1].kind is not :plus | :point => {}
       :plus if at == end => {}
       :point if at == end and end > start => {}
+      _ if end > start and letters[at].place is :gap => {}
       else => break
     }
   }
@@ -60,16 +98,36 @@ fn end_of_number(letters: [Letter], start: Int) -> Int {
   end
 }
 
-fn letters_of(line: Str) -> List<Letter> {
-  var letters = List<Letter>()
-  for position, word in words(line) {
-    if position > 0 { letters.push(Letter { text: " ", word: none, kind: :link }) }
-    for text in unicode.graphemes(word) {
-      letters.push(Letter { text, word: position, kind: kind_of(text) })
+fn letters_of(line: Str, gaps: [Patch]) -> List<Letter> {
+  var places = List<Piece>(), letters = List<Letter>()
+  for position, text in words(line) { places.push(Piece { text, place: :word(position) }) }
+  for gap in gaps {
+    places.insert(gap.position, Piece { text: gap.before, place: :gap })
+  }
+
+  for i, piece in places {
+    Piece { text, place } = piece
+    if i > 0 {
+      letters.push(Letter { text: " ", place: :space, kind: :link })
+    }
+
+    if place is :gap {
+      letters.push(Letter { text, place, kind: kind_of_word(text) })
+    } else {
+      for letter in unicode.graphemes(text) {
+        letters.push(Letter { text: letter, place, kind: kind_of(letter) })
+      }
     }
   }
 
   letters
+}
+
+fn kind_of_word(word: Str) -> Kind {
+  kinds = letters_of(word, []).map(letter => letter.kind)
+  kinds.first_where(kind => kind is :left_to_right | :right_to_left)
+    else kinds.first_where(kind => kind is :digit | :arabic_digit)
+    else :other
 }
 
 // A letter goes by its first character, since any others are marks on that.

@@ -20,3 +20,5 @@
 }
 
 .fresh .tile { border-color: #c79500; background: #fde68a; color: #1f1a14; print-color-adjust: exact }
+
+.gaps { margin: 0; overflow-wrap: anywhere }

@@ -1,27 +1,40 @@
 // A line spelled out in tiles, so that it's read letter by letter and not at a glance.
 import unicode
 import ../../share/compare { Work }
-import ./lettering { InOrder }
+import ./lettering { InOrder, Word }
 import ./reading_order { runs }
 
 pub view Spelling(text: Str, work: Work) {
+  live gaps = work.gaps()
+
+  // A gap has no tile, but is among the runs so that the words go in the drawing's order.
   <div class="spelling" role="img" aria-label={if text.is_empty() { "Left blank" } else { text }}>
     if text.is_empty() { <em class="muted">"Left blank"</em> }
-    for i, run in runs(text) key i {
+    for i, run in runs(text, gaps: @gaps) key i {
       <InOrder run={run}>
         for j, piece in run.pieces key j {
-          if piece.word is some(position) {
-            <Tiles
+          match piece.place {
+            :word(position) => <Tiles
               word={piece.text}
               is_fresh={work is :repaint(_, _) or work.patches_word(:after, position)}
             />
-          } else {
-            " "
+            :space => " "
+            :gap => {}
           }
         }
       </InOrder>
     }
   </div>
+  if not @gaps.is_empty() {
+    <p class="gaps">
+      "Leaves a gap in place of "
+      for i, gap in @gaps key i {
+        if i > 0 { ", " }
+        <Word text={gap.before}/>
+      }
+      "."
+    </p>
+  }
 }
 
 view Tiles(word: Str, is_fresh: Bool) {
