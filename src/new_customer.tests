@@ -1,0 +1,57 @@
+// What becomes of one customer's request when the sign is moved to another.
+import calls { Edit }
+import test_tabs { BrowserTab, css }
+import server/scenarios { wait }
+import ./alterations
+import ./main { play }
+import ./people { invited }
+import ./records { SignRecord }
+import ./shop { Shop, new_number, old_wording, open_shop }
+
+with scenarios, test_tabs
+
+fn move_sign(shop: Shop, customer_id: Str) {
+  was = shop.kwame.send(Server.records.get(shop.sign_id))
+  moved = SignRecord { ..was, customer_id: Text(customer_id) }
+  _ = shop.kwame.send(Server.records.correct(shop.sign_id, Edit.of(was, moved)))
+}
+
+test "a request that's being typed when the sign is moved is stopped once, and says whose it is" {
+  hears_in_time = each(true, false)
+  play(() => {
+    (shop, (yaw, yaw_id)) = (open_shop(), invited("yaw"))
+    tab = shop.kwame.open_tab("/signs/{shop.sign_id}/alter")
+    tab.type("Line 3", "CALL 024 555 7788")
+    if not hears_in_time {
+      tab.set_network(:late_request(2s))
+      tab.click("Go on to the quote")
+    }
+
+    move_sign(shop, yaw_id)
+    wait(15s)
+    if hears_in_time { tab.click("Go on to the quote") }
+    expect shop.kwame.send(Server.alterations.list()).is_empty()
+    expect tab.has_text(css("form"), "This sign now belongs to yaw")
+    expect tab.value("Line 3") == "CALL 024 555 7788"
+
+    tab.click("Go on to the quote")
+    expect yaw.send(Server.alterations.list()).map(it => copy it.new_wording) == new_number[2..]
+  })
+}
+
+test "an alteration is only asked for again while the sign is its customer's" {
+  play(() => {
+    (shop, (_, yaw_id)) = (open_shop(), invited("yaw"))
+    id = shop.quoted(new_number)
+    move_sign(shop, yaw_id)
+    tab = shop.kwame.open_tab("/alterations/{id}")
+    expect tab.is_visible("Void") and not tab.is_visible("Ask again")
+    tab.visit("/signs/{shop.sign_id}/alter/{id}")
+    expect tab.value("Line 3") == "CALL 024 555 0192"
+
+    move_sign(shop, shop.ama_id)
+    tab.visit("/alterations/{id}")
+    tab.click("Ask again")
+    expect tab.value("Line 3") == "CALL 024 555 7788"
+  })
+}
