@@ -2,11 +2,14 @@
 import calls { Edit }
 import test_tabs { BrowserTab, css }
 import server/scenarios { wait }
+import ./account
 import ./alterations
 import ./main { play }
 import ./people { invited }
 import ./records { SignRecord }
-import ./shop { Shop, new_number, old_wording, open_shop }
+import ./requests
+import ./shop { Shop, new_number, open_shop }
+import ./stale_forms { Away, while_away }
 
 with scenarios, test_tabs
 
@@ -53,5 +56,49 @@ test "an alteration is only asked for again while the sign is its customer's" {
     tab.visit("/alterations/{id}")
     tab.click("Ask again")
     expect tab.value("Line 3") == "CALL 024 555 7788"
+  })
+}
+
+// Yaw takes Ama's name, so that only who he is tells them apart.
+fn shop_with_two_amas() -> (Shop, Text) {
+  (shop, (yaw, yaw_id)) = (open_shop(), invited("yaw"))
+  _ = yaw.send(Server.account.rename(Edit.of("yaw", "ama")))
+  (shop, yaw_id)
+}
+
+fn has_open_work(shop: Shop) -> Bool { not shop.kwame.send(Server.alterations.open()).is_empty() }
+
+test "wherever the painter is when the sign is moved, his first press saves nothing" {
+  set_time_limit(120s)
+  away = each(Away.all)
+  play(() => {
+    (shop, yaw_id) = shop_with_two_amas()
+    tab = shop.kwame.open_tab("/signs/{shop.sign_id}/alter")
+    tab.type("Line 3", "CALL 024 555 7788")
+    while_away(tab, away, () => move_sign(shop, yaw_id))
+
+    // Typing that can't go back in its field is quoted.
+    expect tab.screen().contains("CALL 024 555 7788")
+    tab.click("Go on to the quote")
+    wait(1m)
+    expect not has_open_work(shop)
+  })
+}
+
+test "wherever he is, what \"Ask again\" filled in goes with the old customer, and his typing stays" {
+  set_time_limit(120s)
+  (away, has_typed) = (each(Away.all), each(false, true))
+  play(() => {
+    (shop, yaw_id) = shop_with_two_amas()
+    id = shop.ask(new_number)
+    shop.ama.send(Server.requests.cancel(shop.seen(id), ""))
+    tab = shop.kwame.open_tab("/signs/{shop.sign_id}/alter/{id}")
+    if has_typed { tab.type("Line 2", "FUFU GH₵8") }
+    while_away(tab, away, () => move_sign(shop, yaw_id))
+
+    expect tab.screen().contains("FUFU GH₵8") == has_typed
+    tab.click("Go on to the quote")
+    wait(1m)
+    expect not has_open_work(shop) and not tab.screen().contains("7788")
   })
 }

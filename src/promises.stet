@@ -12,6 +12,7 @@ import ./alterations
 import ./entries { PageVersion }
 import ./quotes { Offer }
 import ./requests { Request }
+import ./signs
 import ./state { State }
 import ./steps { Version }
 
@@ -104,6 +105,27 @@ pub fn asks_for_what_was_typed(
     shown.sign_id == sign_id
       and shown.basis.lines == seen.value
       and reads_as(shown.wanted, request.lines)
+  )
+}
+
+// `earlier` is the data that the form was last drawn from, however long ago.
+pub fn asks_for_the_customer_shown(
+  user: User,
+  earlier: State,
+  edit db: State,
+  edit tx: Tx,
+  sign_id: Text,
+  request: Request,
+) -> ProofOnly<Bool> fails nothing {
+  claim result
+
+  shown = signs.one(user, earlier, sign_id) catch _ { return proof_only(true) }
+  id = requests.ask(user, edit db, edit tx, sign_id, Seen.of(shown.lines), request) catch _ {
+    return proof_only(true)
+  }
+
+  proof_only(
+    db.alterations.get(id) is some(row) and earlier.all_signs().get(sign_id)?.customer_id == row.owner
   )
 }
 

@@ -107,8 +107,8 @@ fn Scene.change(edit self, line: Position, text: Str) {
   }
 }
 
-// Where the person is while a line is changed. For a slow form, the query at `path` replies late.
-table Away     | path: Str {
+// Where the person is while something changes. For a slow form, the query at `path` replies late.
+pub table Away | path: Str {
   watching     | ""
   offline      | ""
   reloading    | ""
@@ -119,31 +119,31 @@ table Away     | path: Str {
   slow_rates   | "prices/rates"
 }
 
-fn Scene.change_while(edit self, away: Away, line: Position, text: Str) {
+pub fn while_away(tab: BrowserTab, away: Away, change: fn()) {
   match away {
     :watching | :reloading => {}
-    :offline => @tab.set_network(:offline)
-    :back => @tab.click("Prices")
+    :offline => tab.set_network(:offline)
+    :back => tab.click("Prices")
     :back_hidden => {
-      @tab.click("Prices")
-      @tab.hide()
+      tab.click("Prices")
+      tab.hide()
     }
     :slow_wording | :slow_offer | :slow_rates => {
-      @tab.click("Money")
-      @tab.set_network(:late_reply(1s), only: away.path, optional: true)
-      @tab.back()
+      tab.click("Money")
+      tab.set_network(:late_reply(1s), only: away.path, optional: true)
+      tab.back()
     }
   }
 
-  @change(line, text)
-  if away is :reloading { @tab.reload() } else { wait(1m) }
-  @tab.set_network(:ok)
+  change()
+  if away is :reloading { tab.reload() } else { wait(1m) }
+  tab.set_network(:ok)
   if away is :back_hidden {
-    @tab.show()
+    tab.show()
     wait(1s)
   }
 
-  if away is :back | :back_hidden { @tab.back() }
+  if away is :back | :back_hidden { tab.back() }
 }
 
 data Spell { typed: Position?, away: Away, changed: Position }
@@ -163,7 +163,7 @@ fn expect_nothing_is_put_back(form: Form, spells: [Spell]) {
         is_overtaken[line] = false
       }
 
-      scene.change_while(spell.away, spell.changed, "THEIRS {round}")
+      while_away(copy scene.tab, spell.away, () => scene.change(spell.changed, "THEIRS {round}"))
       is_overtaken[spell.changed] = true
 
       // Typing that can't go back in its field is quoted.
