@@ -19,6 +19,7 @@ The wording:
 - A line that doesn't change is never charged for, and a patch never costs more than repainting its line.
 
 An alteration:
+- A request is only ever saved for the customer that its form showed.
 - Only a painter sends a quote. It's sent at the shop's rates, and never comes to less than nothing.
 - A quote that has been sent never changes its work or its price, unless it's corrected or quoted again.
 - Only the customer approves, and they approve just the spelling and the price that they were shown.
@@ -58,6 +59,8 @@ Money:
 - A painter can't approve for a customer, even one who is at the counter. So each customer needs an email address.
 - Alterations are numbered across the whole shop, so a customer can tell how many others there have been.
 - Requests and approved quotes are voided along with other quotes. "Ask again" carries their changes over to the new wording.
+- "Ask again" is only offered while the sign belongs to the alteration's customer. Otherwise its link carries nothing over, and a form that it had already filled in keeps just what was typed.
+- If a sign is moved while a request is being typed, the next press saves nothing, and the form keeps the typing and says whose the sign now is. A second press saves it. If the form was left or reloaded meanwhile, the typing is quoted in a notice, and isn't put back.
 - A quote keeps the prices that it was sent with, and doesn't expire. A new shop charges GH₵ 4.00 to paint a letter and GH₵ 1.00 to paint one out.
 - If the wording changes under a request, a correction or a quote that's being typed, or before "Ask again", each line keeps whichever change it had. If both changed a line, it stays as it was typed, and the form points it out. If the sign has gained or lost a line, a change stays only on a line that still reads as it did, and the form quotes any other.
 - Either side can cancel until painting begins. A painter who began by mistake can put the job back.

@@ -48,6 +48,7 @@ For a shop's very first request, those two are checked as it's saved. A new rele
 ### Of today's routes
 These are proved of the routes that exist, so a new route would need proofs of its own.
 - An approval is of the spelling and the quote, with its deposit, that the customer's page was sent, however old that page is. The proof takes it that an alteration which has changed since then has more steps, which follows from the rule about the history.
+- A request is saved for the customer whose sign it was when the form was last drawn, or else it's refused.
 - A request, a correction and a quote each save the lines that the form sent, once they've been tidied of extra spaces and invisible characters. A quote saves the deposit that was sent.
 - A payment, a refund or a move saves the amount and the details that were sent, on the alterations that were named. A reversal saves the entry that was named, and the reason.
 - A quote charges for exactly the letters to be painted and painted out, at the rates that the painter saw, plus their adjustment. share/price_rule.stet has that rule.
@@ -80,6 +81,7 @@ The proofs take on trust the library code that stores the rows and says who is c
 - That a correction of the room saves what was typed, and is allowed whenever the sign and its open work fit.
 - Who may invite people or give out roles, that a sign is recorded only for a customer, the limit on lines, and the limits on open alterations and corrections for a painter.
 - That a half-typed form follows a change to the wording, whether it was open, loading or reached by Back. All that's proved is of the functions which merge them: each line is taken whole, one that the person left alone gets the new wording, and each change is either kept or listed as left over.
+- That a form which has followed a sign to another customer stops its first press, and that "Ask again" carries nothing over to them.
 - That quoting again ticks "Repaint instead" only where the painter chose it, and that a quote from when words were paired from the left can still be finished.
 - Which emails are sent, and that a disabled customer gets none. One that's already being handed to the relay when they're disabled may still go.
 - What the screens show, including the words that are marked, the gaps that dropped words leave, and whether a step was the customer's or the shop's. The order of the words and numbers in the drawings and the tiles, where each gap stands, the bill's line breaks and the header's width are measured in Chromium, which those tests need, and in no other browser. For a number in a list, it's only tested that the page sets its direction.

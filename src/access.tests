@@ -2,7 +2,9 @@ import calls { Seen }
 import server/access_test { Customer }
 import server/scenarios { TestClient, anonymous }
 import server/two_worlds
+import ../share/cash { Details }
 import ./account { joined, signed_in }
+import ./entries { PageVersion }
 import ./main { play }
 import ./painting
 import ./people { invited }
@@ -10,6 +12,7 @@ import ./quotes { Offer }
 import ./records { SignRecord }
 import ./requests
 import ./shop { Shop, chop_bar, new_number, new_price, offer_for, open_shop, request_for }
+import ./steps { Version }
 
 // This fails if a user can see or change what's another's, or use what's only for staff. It finds
 // each export by itself. What the app is meant to share is listed here.
@@ -37,7 +40,14 @@ test "only painters can tell what a customer's email address is" with scenarios 
 
     for outsider in [copy bo, anonymous()] {
       _ = outsider.post_call(Server.records.add(chop_bar("ann@example.com")))
-      _ = outsider.post_call(Server.requests.ask("ann@example.com", Seen.of([]), request_for([])))
+      _ = outsider.post_call(
+        Server.requests.ask(
+          "ann@example.com",
+          Seen.of([]),
+          Seen.of("ann@example.com"),
+          request_for([]),
+        )
+      )
     }
   })
 }
@@ -131,9 +141,8 @@ fn use_the_shop(
   sign_id = painter.send(Server.records.add(record))
   shop = Shop { kwame: painter, ama: customer, ama_id: customer_id, sign_id }
   painter.send(Server.painting.put_back(shop.seen(shop.being_painted(new_price))))
-  (done, voided) = shop.owing_and_spare()
-  shop.move(voided, done, 5)
-  shop.refund(voided, 5)
+  _ = shop.approved(new_price)  // Finishing the next one voids this.
+  (done, dropped) = (shop.finished(new_number), shop.approved(new_price))
 
   id = shop.ask(new_price)
   customer.send(Server.requests.correct(shop.seen(id), request_for([Text(name), "", ""])))
@@ -141,5 +150,20 @@ fn use_the_shop(
 
   offer = Offer { ..offer_for(new_price), adjustment: 5, reason: "{name}'s ladder", deposit: 5 }
   painter.send(shop.quoting(shop.ask(new_price), offer))
-  owner.send(shop.reversing(done, shop.money(done).entries[0].number, "{name}'s slip"))
+
+  // An entry only works once, and the test only has the customer try such a call if no later reply
+  // has their id. So these come last, and don't read the alterations again.
+  (owing, approved) = (shop.shown(done).version, shop.shown(dropped).version)
+  spare = Version { ..approved, steps: approved.steps + 1 }
+  cash = Details { method: :cash }
+  painter.send(Server.entries.pay(page(approved, 0), 30, cash))
+  painter.send(Server.requests.cancel(Seen.of(approved), ""))
+  painter.send(Server.entries.move(page(spare, 1), page(owing, 0), 5))
+  painter.send(Server.entries.refund(page(spare, 2), 5, cash))
+  moved = shop.money(done).entries[0].number
+  owner.send(Server.entries.reverse(page(owing, 1), moved, "{name}'s slip"))
+}
+
+fn page(alteration: Version, entries: Int) -> Seen<PageVersion> {
+  Seen.of(PageVersion { alteration, entries })
 }

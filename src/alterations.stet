@@ -27,6 +27,8 @@ pub data ShownAlteration {
   number: Int,
   sign_id: Text,
   can_see_sign: Bool,  // false once the sign has gone to another customer
+  can_ask_again: Bool,
+  customer_id: Text,
   customer: Text,
   basis: Basis,
   wanted: List<Line>,
@@ -40,11 +42,14 @@ export query one(user: User, db: State, id: Text) -> ShownAlteration {
   found = access.one_alteration(db, user, id)
   saved = found.alteration
   basis = shown_basis(db, user, saved)
+  sign = access.find_sign(db, user, saved.sign_id)
   ShownAlteration {
     version: Version(found),
     number: saved.number,
     sign_id: saved.sign_id,
-    can_see_sign: access.find_sign(db, user, saved.sign_id) is not none,
+    can_see_sign: sign is not none,
+    can_ask_again: saved.stage is :voided | :cancelled and sign?.customer_id == found.customer_id,
+    customer_id: found.customer_id,
     customer: account.name_of(db, found.customer_id),
     basis,
     wanted: if saved.stage.is_open() {

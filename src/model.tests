@@ -187,7 +187,8 @@ fn Day.void_the_rest(edit self, board: Board) {
 fn Day.ask(edit self, by: Person, board: Board, to: Wording) {
   sign = copy @signs[Int(board)]
   seen = Seen.of(@client(:kwame).send(Server.signs.one(sign.id)).lines)
-  call = Server.requests.ask(sign.id, seen, request_for(lines_of(to)))
+  seen_customer = Seen.of(@people[Int(sign.customer)].1)
+  call = Server.requests.ask(sign.id, seen, seen_customer, request_for(lines_of(to)))
   open = @jobs.count(job => job.board == board and job.is_open())
   may_ask = (by == sign.customer or by is :kwame) and not @disabled.has(by)
   if may_ask and to != sign.says and sign.space.fits(to) and open < 5 {

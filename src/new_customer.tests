@@ -6,7 +6,7 @@ import ./account
 import ./alterations
 import ./main { play }
 import ./people { invited }
-import ./records { SignRecord }
+import ./records { LineEntry, SignRecord }
 import ./requests
 import ./shop { Shop, new_number, open_shop }
 import ./stale_forms { Away, while_away }
@@ -82,6 +82,13 @@ test "wherever the painter is when the sign is moved, his first press saves noth
     tab.click("Go on to the quote")
     wait(1m)
     expect not has_open_work(shop)
+
+    // A form that was only drawn again after the move has nothing in it to save.
+    if away is not :watching | :offline and tab.value("Line 3") == "CALL 024 555 0192" { return }
+
+    expect tab.has_text(css("form"), "This sign now belongs to ama")
+    tab.click("Go on to the quote")
+    expect has_open_work(shop)
   })
 }
 
@@ -100,5 +107,31 @@ test "wherever he is, what \"Ask again\" filled in goes with the old customer, a
     tab.click("Go on to the quote")
     wait(1m)
     expect not has_open_work(shop) and not tab.screen().contains("7788")
+  })
+}
+
+test "nothing of the old customer's is left if the sign is reworded as it's moved" {
+  lines: List<Text> = each(["YAW", "CUTS", "CALL 020"], ["YAW", "CUTS"], ["YAW", "", "", "CUTS"])
+  play(() => {
+    (shop, (_, yaw_id)) = (open_shop(), invited("yaw"))
+    id = shop.ask(new_number)
+    _ = shop.finished(["AMA CHOP BAR", "FUFU GH₵9", "CALL 055 555 0192"])
+    tab = shop.kwame.open_tab("/signs/{shop.sign_id}/alter/{id}")
+    expect tab.count(css(".clash")) == 1
+
+    was = shop.kwame.send(Server.records.get(shop.sign_id))
+    entries = List.filled_by(lines.size, i => LineEntry { id: i, text: lines[i] })
+    sold = SignRecord { ..was, customer_id: yaw_id, lines: entries }
+    _ = shop.kwame.send(Server.records.correct(shop.sign_id, Edit.of(was, sold)))
+    wait(15s)
+    expect List.filled_by(lines.size, i => tab.value("Line {i + 1}")) == lines
+    expect tab.count(css(".clash, .left-over")) == 0
+
+    // The two changes stop just one press between them.
+    tab.type("Line 1", "YAW'S")
+    for is_second in [false, true] {
+      tab.click("Go on to the quote")
+      expect has_open_work(shop) == is_second
+    }
   })
 }

@@ -68,7 +68,7 @@ test "finishing rewords the sign and voids its other open alterations, but no ot
 
     old_screen = Seen.of(shop.shown(done).basis.lines)
     expect shop.ama.send(
-      Server.requests.ask(shop.sign_id, old_screen, request_for(new_price))
+      Server.requests.ask(shop.sign_id, old_screen, Seen.of(shop.ama_id), request_for(new_price))
     ) fails e and e.message.contains("wording has just changed")
 
     // Going back to the old wording doesn't bring a quote back to life.

@@ -92,11 +92,12 @@ pub fn asks_for_what_was_typed(
   edit tx: Tx,
   sign_id: Text,
   seen: Seen<List<Line>>,
+  seen_customer: Seen<Text>,
   request: Request,
 ) -> ProofOnly<Bool> fails nothing {
   claim result
 
-  id = requests.ask(user, edit db, edit tx, sign_id, seen, request) catch _ {
+  id = requests.ask(user, edit db, edit tx, sign_id, seen, seen_customer, request) catch _ {
     return proof_only(true)
   }
 
@@ -120,12 +121,14 @@ pub fn asks_for_the_customer_shown(
   claim result
 
   shown = signs.one(user, earlier, sign_id) catch _ { return proof_only(true) }
-  id = requests.ask(user, edit db, edit tx, sign_id, Seen.of(shown.lines), request) catch _ {
+  (seen, seen_customer) = (Seen.of(shown.lines), Seen.of(shown.customer_id))
+  id = requests.ask(user, edit db, edit tx, sign_id, seen, seen_customer, request) catch _ {
     return proof_only(true)
   }
 
   proof_only(
-    db.alterations.get(id) is some(row) and earlier.all_signs().get(sign_id)?.customer_id == row.owner
+    db.alterations.get(id) is some(row)
+      and earlier.all_signs().get(sign_id)?.customer_id == row.owner
   )
 }
 

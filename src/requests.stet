@@ -3,6 +3,7 @@ import calls { Seen }
 import server/backend { Tx, User }
 import ../share/wording { Line, LineText }
 import ./access { Found }
+import ./account
 import ./alteration { Alteration, Basis, Note, max_open, max_steps }
 import ./state { State }
 import ./steps { Version }
@@ -16,10 +17,16 @@ export mutation ask(
   edit tx: Tx,
   sign_id: Text,
   seen: Seen<List<Line>>,
+  seen_customer: Seen<Text>,
   request: Request,
 ) -> Text {
   sign = access.sign(db, user, sign_id)
   access.check_may_ask(db, user, sign_id)
+
+  seen_customer.check_unchanged(
+    sign.customer_id,
+    "This sign now belongs to {account.name_of(db, sign.customer_id)}. Please check it again.",
+  )
 
   // A request from an old screen would put the old words back on the lines that it left alone.
   seen.check_unchanged(sign.lines, "The sign's wording has just changed. Please check it again.")

@@ -45,7 +45,7 @@ test "a stranger can't see an alteration, change it, or ask for one" {
     expect yaw.send(Server.requests.correct(shop.seen(id), request)) fails e
       and e.kind is :not_found
     expect yaw.send(Server.requests.cancel(shop.seen(id), "")) fails e and e.kind is :not_found
-    expect yaw.send(Server.requests.ask(shop.sign_id, lines, request)) fails e
+    expect yaw.send(Server.requests.ask(shop.sign_id, lines, Seen.of(shop.ama_id), request)) fails e
       and e.kind is :not_found
   })
 }

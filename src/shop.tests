@@ -62,8 +62,9 @@ pub fn request_for(lines: [Text]) -> Request {
 
 // Ama asks for a change. This returns the alteration's id.
 pub fn Shop.ask(self, lines: [Text]) -> Text {
-  seen = Seen.of(@ama.send(Server.signs.one(@sign_id)).lines)
-  @ama.send(Server.requests.ask(@sign_id, seen, request_for(lines)))
+  shown = @ama.send(Server.signs.one(@sign_id))
+  (seen, seen_customer) = (Seen.of(shown.lines), Seen.of(shown.customer_id))
+  @ama.send(Server.requests.ask(@sign_id, seen, seen_customer, request_for(lines)))
 }
 
 pub fn Shop.shown(self, id: Str) -> ShownAlteration { @kwame.send(Server.alterations.one(id)) }

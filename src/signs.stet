@@ -11,6 +11,7 @@ pub data ShownSign {
   key id: Text,
   name: Text,
   place: Text,
+  customer_id: Text,
   customer: Text,
   paint: Paint,
   lines: List<Line>,
@@ -18,7 +19,8 @@ pub data ShownSign {
 
 fn shown(db: State, id: Str, saved: Sign) -> ShownSign {
   Sign { customer_id, name, place, paint, lines } = saved
-  ShownSign { id, name, place, customer: account.name_of(db, customer_id), paint, lines }
+  customer = account.name_of(db, customer_id)
+  ShownSign { id, name, place, customer_id, customer, paint, lines }
 }
 
 export query list(user: User, db: State) -> List<ShownSign> {

@@ -24,7 +24,7 @@ test "a customer who takes a painter's name is still marked as the customer" {
     rename(shop.ama, "kwame")
     seen = Seen.of(shop.ama.send(Server.signs.one(shop.sign_id)).lines)
     request = Request { ..request_for(new_number), note: "No charge for this one" }
-    id = shop.ama.send(Server.requests.ask(shop.sign_id, seen, request))
+    id = shop.ama.send(Server.requests.ask(shop.sign_id, seen, Seen.of(shop.ama_id), request))
 
     tab = shop.kwame.open_tab("/alterations/{id}")
     expect tab.texts(css(".latest-note")) == ["Customer kwame: “No charge for this one”"]
@@ -71,7 +71,9 @@ test "every kind of step is marked by who took it, whatever their name or role i
     finished = shop.finished(new_number)
 
     seen = Seen.of(shop.kwame.send(Server.signs.one(shop.sign_id)).lines)
-    id = shop.kwame.send(Server.requests.ask(shop.sign_id, seen, request_for(new_price)))
+    id = shop.kwame.send(
+      Server.requests.ask(shop.sign_id, seen, Seen.of(shop.ama_id), request_for(new_price))
+    )
     shop.ama.send(Server.requests.correct(shop.seen(id), request_for(new_price)))
     shop.kwame.send(shop.quoting(id, Offer { ..offer_for(new_price), note: "Friday?" }))
     expect marks(shop.ama.open_tab("/alterations/{id}"), ".latest-note") == [for_shop]

@@ -26,17 +26,32 @@ pub fn carried(was: [Line], wanted: [Text], now: [Line]) -> Carried {
 // Carries what has been typed over to `base` whenever that changes. A draft would follow its own
 // value, but treats a list as one part. So make the draft from lines that stay still. Take them
 // from the same reply as `base`, since any way in which they differ from it counts as typing.
+//
+// If the draft begins with `suggested` lines, and that becomes none, they're taken out again.
 pub view FollowWording(
   base: [Line],
   edit typed: Draft<List<LineText>>,
-  first_doubts: Doubts = Doubts {},
+  suggested: Carried? = none,
 ) {
   var typed_over: List<Line> = base
-  var doubts = first_doubts
+  var last_suggested = suggested
+  var doubts = suggested?.doubts else Doubts {}
+
+  fn take_out(withdrawn: Carried) {
+    for i, line in withdrawn.lines {
+      if @typed[i].text() != line { continue }
+      @typed[i].set(@typed_over[i].text)
+      @doubts.clashes.retain(clash => clash != i)
+    }
+
+    @doubts.left_over.retain(line => not withdrawn.doubts.left_over.has(line))
+  }
 
   task follow {
-    restart on base
+    restart on base, suggested
 
+    if suggested is none and @last_suggested is some(withdrawn) { take_out(copy withdrawn) }
+    @last_suggested = suggested
     if @typed_over == base { return }
     moved = carried(@typed_over, @typed.map(line => Text(line.text())), base)
     @typed.set(moved.lines)

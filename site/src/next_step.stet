@@ -71,7 +71,7 @@ pub view NextStep(shown: ShownAlteration, is_painter: Bool, money: ShownMoney) {
         :approve => {}  // Its button is under the spelling.
       }
     }
-    if shown.can_see_sign and shown.stage is :voided | :cancelled {
+    if shown.can_ask_again {
       <a class="button primary" href="/signs/{shown.sign_id}/alter/{@id}">"Ask again"</a>
     }
   </div>

@@ -20,46 +20,64 @@ view AskScreen(id: Text) at "/signs/{id}/alter" in Shell {
   live rates = await Server.prices.rates()
   live is_painter = await Server.account.is_painter()
 
-  <AskForm
-    key={id}
-    sign={@sign}
-    start={Carried { lines: as_typed(@sign.lines) }}
-    rates={@rates}
-    is_painter={@is_painter}
-  />
+  <AskForm key={id} sign={@sign} rates={@rates} is_painter={@is_painter}/>
 }
 
-// This starts from the changes that a voided or cancelled alteration asked for.
+// This starts from the changes that a voided or cancelled alteration asked for, unless the sign is
+// someone else's.
 view AskAgainScreen(id: Text, earlier_id: Text) at "/signs/{id}/alter/{earlier_id}" in Shell {
   live sign = await Server.signs.one(id)
   live earlier = await Server.alterations.one(earlier_id)
   live rates = await Server.prices.rates()
   live is_painter = await Server.account.is_painter()
-  live start = carried(@earlier.basis.lines, texts(@earlier.wanted), @sign.lines)
+  live suggested: Carried? = if @earlier.customer_id == @sign.customer_id {
+    carried(@earlier.basis.lines, texts(@earlier.wanted), @sign.lines)
+  } else {
+    none
+  }
 
-  <AskForm key={id} sign={@sign} start={@start} rates={@rates} is_painter={@is_painter}/>
+  <AskForm key={id} sign={@sign} suggested={@suggested} rates={@rates} is_painter={@is_painter}/>
 }
 
-view AskForm(sign: ShownSign, start: Carried, rates: Rates, is_painter: Bool) {
+view AskForm(sign: ShownSign, rates: Rates, is_painter: Bool, suggested: Carried? = none) {
   live decision = calls.deciding_on(sign.lines)
-  var first_lines = start.lines
+  live asked_for = calls.deciding_on(sign.customer_id)
+  var first_lines = suggested?.lines else as_typed(sign.lines)
+
+  // This is in the form's key, so that Back or a reload doesn't put one customer's typing in a form
+  // for the next. It stays still, since a new key would clear the form.
+  var first_customer_id = sign.customer_id
+  var has_changed_hands = false
 
   // allow(unchecked-edit): The call takes what was seen, and refuses if that has changed.
   var draft = Draft.of(Request { lines: @first_lines })
+
+  task notice_a_move {
+    restart on sign.customer_id
+
+    if sign.customer_id != @first_customer_id { @has_changed_hands = true }
+  }
 
   <title>"Change the wording"</title>
   <hgroup><h1>"What should it say?"</h1><p>"{sign.name} · {sign.customer}"</p></hgroup>
   <OtherAlterations sign_id={sign.id}/>
   <form
     edits={edit @draft}
-    key={sign.id}
+    key="{sign.id} {@first_customer_id}"
     on.submit={
-      added = await Server.requests.ask(sign.id, @decision.seen, form)
+      added = await Server.requests.ask(sign.id, @decision.seen, @asked_for.seen, form)
       router.push(if is_painter { "/alterations/{added}/quote" } else { "/alterations/{added}" })
     }
   >
-    <FollowWording base={sign.lines} typed={edit @draft.lines} first_doubts={start.doubts}/>
+    <FollowWording base={sign.lines} typed={edit @draft.lines} suggested={suggested}/>
     <RequestFields request={edit @draft} paint={sign.paint} current={sign.lines} rates={rates}/>
+    if @has_changed_hands {
+      <p class="alert warning" role="status">
+        <span>
+          "This sign now belongs to " <bdi>{sign.customer}</bdi> ", so the request will be theirs."
+        </span>
+      </p>
+    }
     <footer>
       <button class="primary">
         if is_painter { "Go on to the quote" } else { "Ask for a quote" }
