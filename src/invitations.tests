@@ -1,9 +1,10 @@
 // Inviting an address that's already invited.
+import tasks
 import test_tabs { css }
-import server/scenarios { anonymous, checkpoint, wait }
+import server/scenarios { TestClient, anonymous, checkpoint, wait }
 import ./account { mailed_code, signed_in }
 import ./main { play }
-import ./people
+import ./people { invited }
 import ./records
 import ./reset
 import ./roles { Role }
@@ -52,5 +53,76 @@ test "the form shows that refusal, and the same name and role send a new link" w
     new_code = mailed_code("yaw", since)
     expect new_code != first_code
     anonymous().send(Server.reset.set_password(new_code, "a-password"))
+  })
+}
+
+table Address | typed: Str          | mailbox: Str {
+  yaw         | "yaw@example.com"   | "yaw@example.com"
+  capitals    | "YAW@Example.COM"   | "yaw@example.com"
+  efua        | "efua@example.com"  | "efua@example.com"
+  accepted    | "kwame@example.com" | "kwame@example.com"
+}
+
+table Name | typed: Str    | meant: Str {
+  yaw      | "Yaw Barber"  | "Yaw Barber"
+  spaced   | "Yaw Barber " | "Yaw Barber"
+  efua     | "Efua Salon"  | "Efua Salon"
+}
+
+data Attempt { is_by_owner: Bool, name: Name, address: Address, role: Role }
+
+fn every_attempt() -> List<Attempt> {
+  var attempts = List<Attempt>()
+  for address in Address.all {
+    for name in Name.all {
+      for role in Role.all {
+        for is_by_owner in [false, true] {
+          attempts.push(Attempt { is_by_owner, name, address, role })
+        }
+      }
+    }
+  }
+
+  attempts
+}
+
+test "no invitation changes anyone's name or role, and one that's refused sends no email" {
+  set_time_limit(120s)
+  first_role = each(Role.all)
+  play(() => {
+    (owner, (kwame, _)) = (signed_in("admin"), invited("kwame", :painter))
+    owner.send(Server.people.invite("Yaw Barber", "yaw@example.com", first_role))
+    wait(1h)
+    for attempt in every_attempt() {
+      Attempt { is_by_owner, name, address, role } = attempt
+      (before, since) = (owner.send(Server.people.list()), checkpoint())
+      sender = if is_by_owner { copy owner } else { copy kwame }
+      reply = sender.post_call(Server.people.invite(name.typed, address.typed, role))
+      wait(1h)
+      after = owner.send(Server.people.list())
+      expect before.all(person => after.has(person))
+
+      earlier = before.first_where(person => person.email.lower_ascii() == address.mailbox)
+      may_invite = (is_by_owner or role is :customer) and address is not :accepted
+      is_the_same = earlier is not some(was) or (was.name.trim() == name.meant and was.role == role)
+      expect (reply.status() == 200) == (may_invite and is_the_same)
+      expect since.outgoing_calls("MAIL").size == if reply.status() == 200 { 1 } else { 0 }
+      if may_invite and not is_the_same {
+        expect reply.body.contains("That address is already invited, as ")
+      }
+    }
+  })
+}
+
+test "of two people who are invited at one address at once, only one is" {
+  play(() => {
+    (owner, names): (TestClient, List<Text>) = (signed_in("admin"), ["Yaw Barber", "Efua Salon"])
+    replies = simulate(only: [], () => tasks.map_index(2, i => {
+      owner.post_call(Server.people.invite(names[i], "yaw@example.com", :customer))
+    }))
+
+    expect replies.count(reply => reply.status() == 200) == 1
+    expect owner.send(Server.people.list()).filter(it => it.is_invited).map(it => Text(it.name))
+      == [copy names[if replies[0].status() == 200 { 0 } else { 1 }]]
   })
 }

@@ -67,6 +67,11 @@ data Invitation { name: UserName, email: Text, role: Role }
 
 Invitation is backend.Change {
   fn save(self, staff: Staff, edit db: State, edit tx: Tx) {
+    // It gives no role to anyone who was here already, all of whom have names.
+    claim every given in tx.members.new_roles() {
+      (old tx).members.new_roles().has(given) or not (old db).names.has(given.id)
+    }
+
     if @role is not :customer { roles.check_at_least(staff.role, :owner) }
     member = password_reset.invite(edit tx, @email, members.as_staff(staff), database)
     members.set_role(edit tx, member.id, @role.rank(), members.as_staff(staff), database)

@@ -68,6 +68,13 @@ pub State is saved_state.Stored {
       tx.keeps_rule("only a painter sets someone else's name", only_own_name or is_painter)
     proved require kept_names
 
+    renames_nobody_else = names.all_changes(before.names, (member_id, was, now) => {
+      member_id == tx.user_id or was is none or now is none or was == now
+    })
+
+    kept_others_names = tx.keeps_rule("nobody renames someone else", renames_nobody_else)
+    proved require kept_others_names
+
     same_signs = signs.all_changes(before.signs, (_, _, _) => false)
     kept_signs =
       tx.keeps_rule("only a painter keeps the record of a sign", same_signs or is_painter)

@@ -38,6 +38,14 @@ test "only a painter sets someone else's name" {
   expect not is_allowed("yaw", db => db.names.put("ama", "Ama"))
 }
 
+test "nobody renames someone else" {
+  var before = State {}
+  before.names.put("ama", "Ama")
+  expect broken_rule(before, "ama", db => db.names.put("ama", "Efua")) is none
+  expect broken_rule(before, each("kwame", "owner"), db => db.names.put("ama", "Efua"))
+    == "nobody renames someone else"
+}
+
 test "only a painter keeps the record of a sign" {
   expect is_allowed("kwame", db => db.put_sign("sign", amas_sign("BANKU")))
   expect not is_allowed("ama", db => db.put_sign(each("sign", "new"), amas_sign("BANKU")))
