@@ -9,6 +9,7 @@ Who may see and do what:
 - A painter sees every sign and alteration. They record signs, take down requests, quote, paint, cancel, enter money, and invite or disable customers.
 - An owner is a painter who also sets the prices, gives out roles and reverses entries.
 - A disabled customer is never given a sign, whether it's new or moved, and is sent no email about an alteration.
+- An invitation never changes anyone's name or role.
 - A visitor sees nothing until they sign in.
 
 The wording:
@@ -70,6 +71,7 @@ Money:
 - Correcting a sign's name, place or colours voids nothing, and shows on its open alterations. A closed one shows the sign as it was when the change was asked for.
 - A sign can only be recorded for a customer. One who later becomes a painter keeps their signs, and still approves those quotes.
 - A disabled customer's signs and alterations stay, and a painter can still work on them, which includes taking down a request. No late email comes when they're enabled again, even one that was waiting to go when they were disabled.
+- If an address is already invited, whatever its capitals, an invitation with another name or role is refused with "That address is already invited, as Yaw Barber." It sends no email, and the first link still works. The same name and role send a new link. Spaces around the name don't count, but its capitals do.
 - A sign can be removed only if it has never had an alteration, and an invitation only if its customer has no sign or alteration.
 - A customer can't ask for a change to a sign once 20 more of their alterations of it have been cancelled than finished. A painter can still take the request down.
 - A sign has at most 5 open alterations, and one with 50 steps in its history takes no more corrections.

@@ -14,7 +14,8 @@ The proofs are about the server, and the code that it shares with the page. What
 ### Of every change
 `stet prove` shows these for every mutation, which is any call that saves something, including one that's added later. The server also checks them at each change.
 
-Signs and alterations:
+People, signs and alterations:
+- Nobody changes someone else's name.
 - Only a painter records a sign, quotes or paints, and only an owner sets the prices.
 - A sign is never recorded for a disabled customer, or moved to one.
 - Only its customer or a painter changes an alteration, and only the customer corrects it.
@@ -52,6 +53,7 @@ These are proved of the routes that exist, so a new route would need proofs of i
 - A request, a correction and a quote each save the lines that the form sent, once they've been tidied of extra spaces and invisible characters. A quote saves the deposit that was sent.
 - A payment, a refund or a move saves the amount and the details that were sent, on the alterations that were named. A reversal saves the entry that was named, and the reason.
 - A quote charges for exactly the letters to be painted and painted out, at the rates that the painter saw, plus their adjustment. share/price_rule.stet has that rule.
+- An invitation gives no role to anyone who already has a name on record. That every account has one is only tested.
 - The check that each step of an alteration begins with lets through just the people and the stages that NOTES.md gives.
 
 ### Of who sees what
@@ -79,7 +81,7 @@ The proofs take on trust the library code that stores the rows and says who is c
 - That each mutation takes the step that it's named for, and changes nothing else. The rules would count any of the customer's own calls as their approval, and would let finishing change a sign's place too.
 - That no two alterations have the same number, and that open work shows its sign's name, place, colours and room as they're recorded today.
 - That a correction of the room saves what was typed, and is allowed whenever the sign and its open work fit.
-- Who may invite people or give out roles, that a sign is recorded only for a customer, the limit on lines, and the limits on open alterations and corrections for a painter.
+- Who may invite people or give out roles, which repeated invitations are refused, that a sign is recorded only for a customer, the limit on lines, and the limits on open alterations and corrections for a painter.
 - That a half-typed form follows a change to the wording, whether it was open, loading or reached by Back. All that's proved is of the functions which merge them: each line is taken whole, one that the person left alone gets the new wording, and each change is either kept or listed as left over.
 - That a form which has followed a sign to another customer stops its first press, and that "Ask again" carries nothing over to them.
 - That quoting again ticks "Repaint instead" only where the painter chose it, and that a quote from when words were paired from the left can still be finished.

@@ -55,7 +55,7 @@ export query list(staff: Staff) -> List<Person> {
   })
 }
 
-// Adds a member, and mails them a link. Until they've used it, inviting them again sends a new one.
+// Adds a member, and mails them a link. Until they've used it, the same invitation sends a new one.
 // Checking the mail settings needs a port, which a transaction can't use. So this returns `After`,
 // and Invitation's `save` is the transaction.
 export mutation invite(_: Staff, name: UserName, email: Text, role: Role) -> After<Invitation, ()> {
@@ -73,9 +73,21 @@ Invitation is backend.Change {
     }
 
     if @role is not :customer { roles.check_at_least(staff.role, :owner) }
+    check_is_as_invited(db, tx, self)
     member = password_reset.invite(edit tx, @email, members.as_staff(staff), database)
+    if db.names.has(member.id) { return }  // They only get a new link.
     members.set_role(edit tx, member.id, @role.rank(), members.as_staff(staff), database)
-    db.names.put(member.id, @name)
+    db.names.insert(member.id, @name)
+  }
+}
+
+// Another name or role probably means another person, who mustn't be given this one's signs.
+fn check_is_as_invited(db: State, tx: Tx, invitation: Invitation) {
+  member = tx.members.by_name(invitation.email) else return
+  name = account.name_of(db, member.id)
+  is_the_same = name.trim() == invitation.name.trim() and member.role == invitation.role.rank()
+  if member.invited and not is_the_same {
+    fail calls.invalid("That address is already invited, as {name.trim()}.", field: "email")
   }
 }
 
