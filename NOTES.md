@@ -1,7 +1,7 @@
 # Notes
 
 ## Open questions
-- **What if a line's true room is too small for an open alteration?** The ticket has every open alteration carry on, but this one could only be finished by overfilling the line, changing the spelling or undoing the correction. So today the correction is refused, and names the alteration. The painter first quotes it again with shorter wording, or cancels it. If it's being painted, they put it back for that.
+There are none.
 
 ## Rules that always hold
 Who may see and do what:
@@ -41,8 +41,8 @@ Money:
 - Entries are numbered from 1 across the shop, without gaps. They leave an alteration's stage, approval and history alone.
 
 ## Other rules
-- A character is what a reader sees as one, so Ɛ, ₵ and a letter with a tone mark each count once. Capitals and small letters differ.
-- Extra spaces and invisible characters, which come with pasted phone numbers, are dropped.
+- On a sign, a character is what a reader sees as one, so Ɛ, ₵ and a letter with a tone mark each count once. Capitals and small letters differ.
+- Extra spaces and invisible characters, which come with pasted phone numbers, are dropped. That takes a joined emoji apart, and each part then takes room and is charged for.
 - A sign has 1 to 8 lines, each with room for 1 to 60 characters. A line may be blank. An alteration can't add a line or change its room.
 - Each new word takes the place of one old word that's at least as long, in the same order. Old words that are left over are painted out, which counts as a patch. If there's no way to do that, the line is repainted.
 - Of all the ways, the one whose untouched words have the most letters is taken. In a tie, the first new word goes as early in the line as it can, then the second, and so on.
@@ -66,6 +66,7 @@ Money:
 - If the wording changes under a request, a correction or a quote that's being typed, or before "Ask again", each line keeps whichever change it had. If both changed a line, it stays as it was typed, and the form points it out. If the sign has gained or lost a line, a change stays only on a line that still reads as it did, and the form quotes any other.
 - Either side can cancel until painting begins. A painter who began by mistake can put the job back.
 - Correcting a line's text or the number of lines, or moving the sign to another customer, voids its open alterations, and is refused while it's being painted. Earlier alterations stay with the customer that they were for. The form says which corrections void.
+- A room that's too small for an open alteration is refused, and the refusal names the alteration. The painter first quotes it again with shorter wording, or cancels it. If it's being painted, they put it back for that.
 - Any other correction of a line's room voids nothing, adds no step and sends no email, and can be made during painting. A quote can still be approved from a page that was already open. Open alterations are then drawn, corrected and quoted by the new room. A closed one is drawn with the room that its old and new wording each had when they were saved.
 - If a sign changes while its record is being corrected, the form takes in that change, and asks only about a field that both have changed.
 - Correcting a sign's name, place or colours voids nothing, and shows on its open alterations. A closed one shows the sign as it was when the change was asked for.
@@ -81,12 +82,12 @@ Money:
 - A quote may ask for a deposit, from nothing up to its total. The customer sees it where they approve, and the form for quoting again begins with it. A correction takes it away with the rest of the quote.
 - While approved work holds less than its deposit, the refusal to begin, the desk's card and the alteration's page say how much is missing. Its badge says "Awaiting deposit", on its page and in lists, though the desk's columns and the filter by stage count it as "Ready to paint". Work that's put back needs its deposit again.
 - The app only records money. An amount is above zero, in whole pesewas. An alteration *holds* what has come in, less what has gone out.
-- A payment or a refund is in cash or mobile money, with an optional reference of up to 40 characters.
+- A payment or a refund is in cash or mobile money, with an optional reference of up to 40 characters. There, a tone mark that's typed after its letter counts separately.
 - A payment is taken on work that's approved, being painted or finished, and can't take it above its total.
 - *Spare* money is all that a cancelled or void alteration holds, or what any other holds above its approved total. After a correction or a new quote the money stays, and none is spare until there's an approval.
 - Only spare money is refunded or moved. It moves to another alteration of the same customer, which must be able to take a payment of that much.
 - An owner can reverse a payment, a refund or a move once, giving a reason, which the customer sees too. That's a new entry, and can't itself be reversed. It's refused if an alteration would hold less than nothing. It may leave one above its total or below its deposit, and painting that has begun carries on.
-- An entry is refused from a page that didn't show the alteration's latest entries and steps. A move is also refused if the alteration that it goes to has changed since the page listed it. A move can be reversed from the page of either. A change that arrives while an entry's form is open stops its next press, so that it's read first.
+- An entry is refused from a page that didn't show the alteration's latest entries and steps. A change to that alteration which arrives while an entry's form is open stops its next press, so that it's read first. A payment or a step on a move's destination needn't stop the move: it's only refused if the form's list hadn't yet shown that change, or if the money no longer fits. A move can be reversed from the page of either alteration.
 - When a sign changes hands, money stays with the customer who paid it.
 - Each payment or refund emails the customer "Alteration N: receipt R", where R is the entry's number. A move or a reversal sends nothing.
 - A customer *owes* what's left to pay on their finished work, and the top of that work's page says how much, if anything. The Money page shows painters each customer who owes or has spare money, with both amounts, never netted. The largest debt comes first, and ties go by name, whatever its capitals. A customer sees only their own two amounts and links.

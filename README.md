@@ -9,7 +9,7 @@ Arabic words run from right to left, but a number always reads from left to righ
 Open http://127.0.0.1:8081 and sign in as that owner. Invite a customer under People, and record their sign. `stet run` prints the mail that it would send, and needs Node 22.15 or later. Anyone can also join as a customer. Owners give out roles, and can demote or disable each other.
 
 ## What's proved
-The proofs are about the server, and the code that it shares with the page. What a screen shows, and what a form is filled in with and sends, are only tested. REVIEWS.md has the known bugs.
+The proofs are about the server, and the code that it shares with the page. What a screen shows, and what a form is filled in with and sends, are only tested.
 
 ### Of every change
 `stet prove` shows these for every mutation, which is any call that saves something, including one that's added later. The server also checks them at each change.
@@ -90,7 +90,7 @@ The proofs take on trust the library code that stores the rows and says who is c
 - Races, lost replies and crashes.
 
 ## Reading the code
-share/ pairs words, and compares and prices wording, for both the page and the server. In src/, state.stet, alteration_rules.stet, entry_rules.stet and invariants.stet have the rules, access.stet says who may do what, and requests, quotes and painting.stet take an alteration through its steps. entries.stet records its money, and money.stet and balances.stet show that. promises.stet, privacy.stet and books.stet are only proofs. site/src/ has the screens.
+share/ pairs words, and compares and prices wording, for both the page and the server. In src/, state.stet, alteration_rules.stet, entry_rules.stet and invariants.stet have the rules, access.stet says who may do what, and requests, quotes and painting.stet take an alteration through its steps. entries.stet records its money, and money.stet and balances.stet show that. promises.stet, privacy.stet and books.stet are only proofs. site/src/ has the screens, and its reading_order.stet works out which way numbers and gaps run. REVIEWS.md has what reviewers found.
 
 Three of Stet's page parts might have fitted, and were left. extra/diff_view makes its own comparison, where the marks here have to be the patches that are charged for. extra/sortable isn't needed, since a sign's lines can't move. The forms for money aren't in widgets/dialog, which would cover an entry that another painter has just made.
 

@@ -1,5 +1,7 @@
 # Reviews
 
+The bugs below have been fixed, as have the hidden gap, the request that went to a new customer and the invitation that renamed one. The owner has settled that the other points stay as they are.
+
 ## 2027-01-09, a second review, of 9a69b61
 The code is the same as in the review below, so its two bugs stand. No separate bug was found, but its first one is wider than it and README.md say.
 
