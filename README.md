@@ -2,11 +2,21 @@
 
 The alterations desk of a Ghanaian sign shop. A shopkeeper types their new number, price or name, and sees which words can be patched, which lines need repainting, and the price by the letter. The painter adjusts the quote and sends it, and the customer approves the exact spelling. Finishing the work updates the sign, and voids its other quotes. Painters record deposits, payments and refunds, and the Money page shows who owes what. NOTES.md has the rules.
 
-Arabic words run from right to left, but a number always reads from left to right, as it was typed. Two numbers side by side count as one, so after an Arabic word the first is on the left. To keep them apart, put a word or a slash with spaces between them.
-
     ADMIN_EMAIL=you@example.com ADMIN_PASSWORD=a-long-password stet run --watch
 
 Open http://127.0.0.1:8081 and sign in as that owner. Invite a customer under People, and record their sign. `stet run` prints the mail that it would send, and needs Node 22.15 or later. Anyone can also join as a customer. Owners give out roles, and can demote or disable each other.
+
+A new shop charges GH₵ 4.00 to paint a letter and GH₵ 1.00 to paint one out.
+
+## Limits
+- Every customer needs an email address, since a painter can't approve for them, even at the counter. Painters get no notices by email, so they have to watch the desk. If the mail relay refuses an email, only the server's log says so.
+- The gap that a shorter patch or a dropped word leaves isn't remembered, so each word is measured as it reads today. Once FUFU 100 has been patched to FUFU 95, it can't be patched back, and the line is repainted.
+- A look-alike letter, such as a Greek Α in place of a Latin A, is charged as a change. A joined emoji is taken apart, and each part takes room and is charged for.
+- Brackets end a number, so after an Arabic word (024) 555 7788 is drawn in another order, with (024) on the right.
+- Two numbers side by side count as one, so after an Arabic word the first is on the left. To keep them apart, put a word or a slash with spaces between them.
+- The app only records money, and never moves any. A debt can't be let off, so it stays on the Money page until it's paid.
+- The list of alterations is sent to the browser whole, so that page gets slower as the shop's history grows.
+- Alterations are numbered across the whole shop, so a customer can tell how many others there have been.
 
 ## What's proved
 The proofs are about the server, and the code that it shares with the page. What a screen shows, and what a form is filled in with and sends, are only tested.
@@ -90,7 +100,7 @@ The proofs take on trust the library code that stores the rows and says who is c
 - Races, lost replies and crashes.
 
 ## Reading the code
-share/ pairs words, and compares and prices wording, for both the page and the server. In src/, state.stet, alteration_rules.stet, entry_rules.stet and invariants.stet have the rules, access.stet says who may do what, and requests, quotes and painting.stet take an alteration through its steps. entries.stet records its money, and money.stet and balances.stet show that. promises.stet, privacy.stet and books.stet are only proofs. site/src/ has the screens, and its reading_order.stet works out which way numbers and gaps run. REVIEWS.md has what reviewers found.
+share/ pairs words, and compares and prices wording, for both the page and the server. In src/, state.stet, alteration_rules.stet, entry_rules.stet and invariants.stet have the rules, access.stet says who may do what, and requests, quotes and painting.stet take an alteration through its steps. entries.stet records its money, and money.stet and balances.stet show that. promises.stet, privacy.stet and books.stet are only proofs. site/src/ has the screens, and its reading_order.stet works out which way numbers and gaps run.
 
 Three of Stet's page parts might have fitted, and were left. extra/diff_view makes its own comparison, where the marks here have to be the patches that are charged for. extra/sortable isn't needed, since a sign's lines can't move. The forms for money aren't in widgets/dialog, which would cover an entry that another painter has just made.
 
