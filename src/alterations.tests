@@ -4,7 +4,7 @@ import server/scenarios
 import ./main { play }
 import ./quotes { Offer }
 import ./requests
-import ./shop { new_number, new_price, offer_for, old_wording, open_shop }
+import ./shop { new_number, new_price, offer_for, old_wording, open_shop, open_shop_saying }
 
 with scenarios
 
@@ -136,6 +136,16 @@ test "the painter's work sheet spells out what was approved, with any line to cl
     expect tab.texts(css(".fresh .tile")).join("") == "7788" and tab.is_visible("Left blank")
     expect tab.texts(css("#before mark")) == ["BAR", "FUFU", "GH₵9", "0192"]
     expect tab.texts(css(".amount")) == ["GH₵ 3.00", "GH₵ 8.00", "GH₵ 20.00", "GH₵ 31.00"]
+  })
+}
+
+test "a blank line is painted whole, with nothing to paint out" with test_tabs {
+  play(() => {
+    shop = open_shop_saying("")
+    tab = shop.ama.open_tab("/alterations/{shop.quoted(["OPEN DAILY"])}")
+    expect tab.texts(css(".bill p")) == ["Line 1: Repaint the whole line"]
+    expect tab.texts(css(".bill small")) == ["9 letters to paint, 0 to paint out"]
+    expect tab.texts(css(".total .amount")) == ["GH₵ 36.00"]
   })
 }
 

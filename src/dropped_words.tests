@@ -4,6 +4,7 @@ import server/scenarios
 import ./main { play }
 import ./painting
 import ./quotes
+import ./requests
 import ./shop { old_wording, open_shop, open_shop_saying }
 import ./spelling { draw_each, from_left }
 
@@ -79,6 +80,16 @@ test "a line is repainted if its new words can't all find a place" {
   })
 }
 
+test "words that swap places are repainted, with no gap and no choice" {
+  play(() => {
+    shop = open_shop()
+    tab = shop.kwame.open_tab("/alterations/{shop.ask(line_1_reading("AMA BAR CHOP"))}/quote")
+    expect tab.texts(css(".bill p")) == ["Line 1: Repaint the whole line"]
+    expect tab.texts(css(".total .amount")) == ["GH₵ 50.00"]
+    expect tab.count(css(".gap")) == 0 and not tab.screen().contains("Repaint instead")
+  })
+}
+
 // ## The gap that's left
 
 // Where each match is, from the left edge of its drawing, and how wide.
@@ -134,6 +145,25 @@ test "a repainted line has no gap, and the sign's record never has one" {
     shop.kwame.send(Server.painting.finish(shop.seen(id)))
     tab.visit("/signs/{shop.sign_id}")
     expect tab.texts(css(".board p"))[0] == "AMA BAR" and tab.count(css(".gap")) == 0
+  })
+}
+
+test "a cancelled quote still shows its gap, and asking again has the same gap and price" {
+  play(() => {
+    shop = open_shop()
+    id = shop.quoted(["AMA CHOP BAR", "FUFU GH₵9", "024 555 7788"])
+    shop.ama.send(Server.requests.cancel(shop.seen(id), ""))
+    tab = shop.ama.open_tab("/alterations/{id}")
+    expect tab.texts(css(".bill p")) == ["Line 3: Paint out CALL, Patch 0192 → 7788"]
+    expect tab.texts(css(".total .amount")) == ["GH₵ 24.00"]
+    expect tab.count(css("#after .gap")) == 1 and tab.texts(css("#after mark")) == ["7788"]
+    expect tab.texts(css(".gaps")) == ["Leaves a gap in place of CALL."]
+
+    tab.click("Ask again")
+    expect tab.value("Line 3") == "024 555 7788"
+    expect tab.count(css(".preview .gap")) == 1
+    expect tab.attribute(css(".preview .gap"), "data-word") == "CALL"
+    expect tab.texts(css(".total .amount")) == ["GH₵ 24.00"]
   })
 }
 

@@ -56,6 +56,24 @@ test "the form shows that refusal, and the same name and role send a new link" w
   })
 }
 
+test "once an invitation is withdrawn, someone else can be invited at its address" with test_tabs {
+  play(() => {
+    (kwame, _) = invited("kwame", :painter)
+    kwame.send(Server.people.invite("Yaw Barber", "yaw@example.com", :customer))
+    tab = kwame.open_tab("/people")
+    tab.click("Change yaw@example.com")
+    tab.click("Withdraw the invitation")
+    tab.click("Invite someone")
+    tab.type("Their name", "Efua Salon")
+    tab.type("Their email", "yaw@example.com")
+    tab.click("Invite")
+
+    expect tab.texts(css("tbody tr:has(.badge) td"))[..3]
+      == ["Efua Salon Invited", "yaw@example.com", "Customer"]
+    expect not tab.has_text(css("tbody"), "Yaw Barber")
+  })
+}
+
 table Address | typed: Str          | mailbox: Str {
   yaw         | "yaw@example.com"   | "yaw@example.com"
   capitals    | "YAW@Example.COM"   | "yaw@example.com"

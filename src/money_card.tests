@@ -5,8 +5,8 @@ import ./account { signed_in }
 import ./main { play }
 import ./painting
 import ./people { invited }
-import ./quotes
-import ./shop { new_number, open_shop }
+import ./quotes { Offer }
+import ./shop { new_number, offer_for, open_shop }
 
 with scenarios, test_tabs
 
@@ -89,6 +89,30 @@ test "the top of finished work's page says what's left to pay, until that's paid
 
     shop.pay(id, 10)
     expect becomes_true(15s, () => tab.texts(css(".next-step p")) == [done])
+  })
+}
+
+test "work that was given free is never owed for" {
+  play(() => {
+    shop = open_shop()
+    id = shop.ask(new_number)
+    shop.kwame.send(shop.quoting(id, Offer {
+      ..offer_for(new_number),
+      adjustment: -20,
+      reason: "Gift",
+    }))
+
+    ama = shop.ama.open_tab("/alterations/{id}")
+    ama.click("Line 3 is right")
+    ama.click("Approve for GH₵ 0.00")
+
+    tab = shop.kwame.open_tab("/alterations/{id}")
+    for button in ["Start painting", "Mark as finished", "Yes, it's done"] { tab.click(button) }
+    expect tab.texts(css(".next-step p"))
+      == ["The work is done, and the sign's record has been updated."]
+    expect offered(tab).is_empty()
+    tab.visit("/money")
+    expect tab.is_visible("Nobody owes anything, or has spare money.")
   })
 }
 

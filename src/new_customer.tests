@@ -42,6 +42,25 @@ test "a request that's being typed when the sign is moved is stopped once, and s
   })
 }
 
+test "a sign that's moved away and back still stops the first press, and says whose it is" {
+  play(() => {
+    (shop, (_, yaw_id)) = (open_shop(), invited("yaw"))
+    tab = shop.kwame.open_tab("/signs/{shop.sign_id}/alter")
+    tab.type("Line 3", "CALL 024 555 7788")
+    for (name, id) in [("yaw", yaw_id), ("ama", copy shop.ama_id)] {
+      move_sign(shop, id)
+      wait(15s)
+      expect tab.has_text(css("form"), "This sign now belongs to {name}")
+    }
+
+    expect tab.value("Line 3") == "CALL 024 555 7788"
+    tab.click("Go on to the quote")
+    expect not has_open_work(shop)
+    tab.click("Go on to the quote")
+    expect shop.ama.open_tab("/").texts(css(".alterations a")) == ["CALL 024 555 7788"]
+  })
+}
+
 test "an alteration is only asked for again while the sign is its customer's" {
   play(() => {
     (shop, (_, yaw_id)) = (open_shop(), invited("yaw"))

@@ -149,6 +149,35 @@ test "a painter takes down a request, adjusts its quote, and can reopen it as it
   })
 }
 
+test "after a correction, the form has the new wording and none of the last quote's choices"
+    with test_tabs {
+  play(() => {
+    shop = open_shop()
+    id = shop.ask(new_number)
+    offer = Offer {
+      ..offer_for(new_number),
+      repainted: [2],
+      adjustment: 5,
+      reason: "Ladder",
+      deposit: 10,
+    }
+
+    shop.kwame.send(shop.quoting(id, offer))
+    expect shop.shown(id).quote?.total() == some(75.00)
+
+    corrected = request_for(["AMA CHOP BAR", "FUFU GH₵9", "CALL 024 555 7789"])
+    shop.ama.send(Server.requests.correct(shop.seen(id), corrected))
+    tab = shop.kwame.open_tab("/alterations/{id}/quote")
+    expect tab.value("Line 3") == "CALL 024 555 7789"
+    expect not tab.is_checked("Repaint instead, on line 3")
+    for field in ["Extra or discount (GH₵)", "What it's for", "Deposit (GH₵)"] {
+      expect tab.value(field) == ""
+    }
+
+    expect tab.texts(css(".total .amount")) == ["GH₵ 20.00"]
+  })
+}
+
 test "a reason that's too long is refused at its field, and the price stays in view"
     with test_tabs {
   play(() => {

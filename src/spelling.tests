@@ -1,10 +1,10 @@
 // The tiles, as Chromium lays them out.
 import test_tabs { BrowserTab, css }
-import server/scenarios
+import server/scenarios { becomes_true }
 import ./main { play }
 import ./records { LineEntry, SignRecord }
 import ./requests
-import ./shop { Shop, chop_bar, offer_for, open_shop, open_shop_saying }
+import ./shop { Shop, chop_bar, new_price, offer_for, open_shop, open_shop_saying }
 import ./alterations
 
 with scenarios, test_tabs
@@ -119,6 +119,25 @@ test "in a list, an Arabic line doesn't turn round the number on the next" {
     _ = shop.ask(["بسم الله", "FUFU GH₵9", "024 555 7788"])
     expect shop.ama.send(Server.alterations.list())[0].new_wording
       == "بسم الله\u{200e} / 024 555 7788"
+  })
+}
+
+fn rows(tab: BrowserTab) -> List<Text> {
+  tab.texts(css(".row-link")).map(row => row.replace("\u{200e}", ""))
+}
+
+test "a row with an Arabic line is found by the number on its next" {
+  play(() => {
+    shop = open_shop()
+    _ = (shop.ask(["اتصل 024 555", "FUFU GH₵9", "055 777 1234"]), shop.ask(new_price))
+    tab = shop.kwame.open_tab("/alterations")
+    expect rows(tab) == ["FUFU GH₵12", "اتصل 024 555 / 055 777 1234"]
+    expect tab.texts(css(".row-link bdo")) == ["024 555"]
+
+    // The number is at the row's left end, so the Arabic word and the next line are to its right.
+    expect tab.bounding_box(css(".row-link bdo")).x == tab.bounding_boxes(css(".row-link"))[1].x
+    tab.type(css("input[type=search]"), "777 1234")
+    expect becomes_true(2s, () => rows(tab) == ["اتصل 024 555 / 055 777 1234"])
   })
 }
 
