@@ -11,6 +11,8 @@ pub type LineText = Text where it.size <= 600, "That's far too long for a sign."
 
 pub data Line { text: LineText, room: Room } where width(text) <= room
 
+pub fn texts(lines: [Line]) -> List<Text> { lines.map(line => Text(line.text)) }
+
 // How much room a text takes. A letter and its tone marks take the room of one character.
 pub fn width(text: Str) -> Int { unicode.grapheme_count(text) }
 

@@ -1,67 +1,69 @@
-// Keeps a form from putting old words back, when the wording that it began from has changed.
+// Keeps a form for new wording from putting old words back, when someone else changes the wording.
+// To be safe, such a form does all of this:
+//
+//     live decision = calls.deciding_on(@shown.version)   // which its call is given
+//     var followed = Followed(@shown.wanted)
+//     var draft = Draft.of(Request { lines: @followed.first_lines })
+//
+//     <form edits={edit @draft} key={id} …>
+//       <FollowWording latest={@shown.wanted} followed={edit @followed} typed={edit @draft.lines}/>
+//
+// `latest` has to come from the same reply as the decision. Another reply may be older, and the
+// server would then take its old words for the person's own.
 import editing { Draft }
 import ../../share/carry_over
-import ../../share/wording { Line, LineText, tidy }
+import ../../share/wording { Line, LineText, texts, tidy }
 import ./lettering { Wording }
 
-pub data Carried { lines: List<LineText>, doubts: Doubts = Doubts {} }
+pub data Followed {
+  // What the draft is made from. These stay still, because a draft would follow them by itself,
+  // and it treats a list as one part, so that typing on one line would keep every old line.
+  first_lines: List<LineText>,
+  typed_over: List<Line>,  // the wording that the fields are a change to
+  doubts: Doubts = Doubts {},
+}
+
+pub fn Followed.new(latest: [Line]) -> Followed {
+  Followed { first_lines: latest.map(line => line.text), typed_over: latest }
+}
 
 // What the person should look at again. `clashes` has positions, and `left_over` has their words.
 pub data Doubts { clashes: List<Int> = [], left_over: List<Text> = [] }
 
-pub fn as_typed(lines: [Line]) -> List<LineText> { lines.map(line => line.text) }
-pub fn texts(lines: [Line]) -> List<Text> { lines.map(line => Text(line.text)) }
+pub data Carried { lines: List<LineText>, doubts: Doubts }
 
 pub fn carried(was: [Line], wanted: [Text], now: [Line]) -> Carried {
-  suggested = carry_over.onto(texts(was), wanted, texts(now))
+  (before, after) = (texts(was), texts(now))
+  merged = carry_over.onto(before, wanted, after)
   Carried {
-    lines: List.filled_by(now.size, i => LineText.of(suggested[i]) else now[i].text),
+    lines: List.filled_by(now.size, i => LineText.of(merged[i]) else now[i].text),
     doubts: Doubts {
-      clashes: carry_over.clashes(texts(was), wanted, texts(now)),
-      left_over: carry_over.left_over(texts(was), wanted, texts(now)),
+      clashes: carry_over.clashes(before, wanted, after),
+      left_over: carry_over.left_over(before, wanted, after),
     },
   }
 }
 
-// Carries what has been typed over to `base` whenever that changes. A draft would follow its own
-// value, but treats a list as one part. So make the draft from lines that stay still. Take them
-// from the same reply as `base`, since any way in which they differ from it counts as typing.
-//
-// If the draft begins with `suggested` lines, and that becomes none, they're taken out again.
-pub view FollowWording(
-  base: [Line],
-  edit typed: Draft<List<LineText>>,
-  suggested: Carried? = none,
-) {
-  var typed_over: List<Line> = base
-  var last_suggested = suggested
-  var doubts = suggested?.doubts else Doubts {}
+// What the fields hold, whether or not it would fit.
+pub fn in_fields(typed: Draft<List<LineText>>) -> List<Text> {
+  typed.map(line => Text(line.text()))
+}
 
-  fn take_out(withdrawn: Carried) {
-    for i, line in withdrawn.lines {
-      if @typed[i].text() != line { continue }
-      @typed[i].set(@typed_over[i].text)
-      @doubts.clashes.retain(clash => clash != i)
-    }
-
-    @doubts.left_over.retain(line => not withdrawn.doubts.left_over.has(line))
-  }
-
+// Carries what has been typed over to `latest` whenever that changes, and shows the doubts.
+pub view FollowWording(latest: [Line], edit followed: Followed, edit typed: Draft<List<LineText>>) {
   task follow {
-    restart on base, suggested
+    restart on latest
 
-    if suggested is none and @last_suggested is some(withdrawn) { take_out(copy withdrawn) }
-    @last_suggested = suggested
-    if @typed_over == base { return }
-    moved = carried(@typed_over, @typed.map(line => Text(line.text())), base)
+    if @followed.typed_over == latest { return }
+    moved = carried(@followed.typed_over, in_fields(@typed), latest)
     @typed.set(moved.lines)
-    @doubts.clashes.extend(moved.doubts.clashes)
-    @doubts.left_over.extend(moved.doubts.left_over)
-    @typed_over = base
+    @followed.doubts.clashes.extend(moved.doubts.clashes)
+    @followed.doubts.left_over.extend(moved.doubts.left_over)
+    @followed.typed_over = latest
   }
 
-  for i, line in base key i {
-    if not @doubts.clashes.has(i) { continue }
+  for i, line in latest key i {
+    if not @followed.doubts.clashes.has(i) { continue }
     <p class="alert warning clash" role="status">
       <span>
         "Line {i + 1} has been changed to “"
@@ -70,7 +72,7 @@ pub view FollowWording(
       </span>
     </p>
   }
-  for i, line in @doubts.left_over key i {
+  for i, line in @followed.doubts.left_over key i {
     <p class="alert warning left-over" role="status">
       <span>
         "The sign's lines have changed. "

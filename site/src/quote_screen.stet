@@ -6,7 +6,7 @@ import ../../share/pricing { Rates }
 import ../../src/alterations { ShownAlteration }
 import ../../src/prices
 import ../../src/quotes { Offer }
-import ./follow_wording { FollowWording, as_typed }
+import ./follow_wording { FollowWording, Followed, in_fields }
 import ./history { LatestNote, MarkedName }
 import ./layout { Field, Shell }
 import ./wording_fields { LineField, Preview }
@@ -17,12 +17,10 @@ view QuoteScreen(id: Text) at "/alterations/{id}/quote" in Shell {
   live rates = await Server.prices.rates()
   live decision = calls.deciding_on(@shown.version)
   live priced_at = calls.deciding_on(@rates)
-
-  // The offer has lines too, but it's another reply, and may be older than the version that's sent.
-  var first_lines = as_typed(@shown.wanted)
+  var followed = Followed(@shown.wanted)
 
   // allow(unchecked-edit): The call takes the version that was seen.
-  var draft = Draft.of(Offer { ..@offer, lines: @first_lines })
+  var draft = Draft.of(Offer { ..@offer, lines: @followed.first_lines })
 
   <title>"Quote alteration {@shown.number}"</title>
   <hgroup>
@@ -46,7 +44,7 @@ view QuoteScreen(id: Text) at "/alterations/{id}/quote" in Shell {
       router.push("/alterations/{id}")
     }
   >
-    <FollowWording base={@shown.wanted} typed={edit @draft.lines}/>
+    <FollowWording latest={@shown.wanted} followed={edit @followed} typed={edit @draft.lines}/>
     <OfferFields offer={edit @draft} shown={@shown} rates={@rates}/>
     <footer>
       <button class="primary">"Send the quote"</button>
@@ -99,7 +97,7 @@ view OfferFields(edit offer: Draft<Offer>, shown: ShownAlteration, rates: Rates)
     <Preview
       paint={shown.basis.paint}
       current={shown.basis.lines}
-      typed={@offer.lines.map(line => Text(line.text()))}
+      typed={in_fields(@offer.lines)}
       rates={rates}
       total_label="Total"
       repainted={@repainted}

@@ -10,7 +10,8 @@ import ../../src/alterations
 import ../../src/prices
 import ../../src/requests { Request }
 import ../../src/signs { ShownSign }
-import ./follow_wording { Carried, FollowWording, as_typed, carried, texts }
+import ./ask_again { FollowSuggestion }
+import ./follow_wording { Carried, FollowWording, Followed, in_fields }
 import ./layout { Shell }
 import ./other_alterations { OtherAlterations }
 import ./wording_fields { LineField, Preview }
@@ -23,55 +24,44 @@ view AskScreen(id: Text) at "/signs/{id}/alter" in Shell {
   <AskForm key={id} sign={@sign} rates={@rates} is_painter={@is_painter}/>
 }
 
-// This starts from the changes that a voided or cancelled alteration asked for, unless the sign is
-// someone else's.
+// This starts from the changes that a voided or cancelled alteration asked for.
 view AskAgainScreen(id: Text, earlier_id: Text) at "/signs/{id}/alter/{earlier_id}" in Shell {
   live sign = await Server.signs.one(id)
   live earlier = await Server.alterations.one(earlier_id)
   live rates = await Server.prices.rates()
   live is_painter = await Server.account.is_painter()
-  live suggested: Carried? = if @earlier.customer_id == @sign.customer_id {
-    carried(@earlier.basis.lines, texts(@earlier.wanted), @sign.lines)
-  } else {
-    none
-  }
+  live suggested = ask_again.suggestion(@earlier, @sign)
 
   <AskForm key={id} sign={@sign} suggested={@suggested} rates={@rates} is_painter={@is_painter}/>
 }
 
 view AskForm(sign: ShownSign, rates: Rates, is_painter: Bool, suggested: Carried? = none) {
   live decision = calls.deciding_on(sign.lines)
-  live asked_for = calls.deciding_on(sign.customer_id)
-  var first_lines = suggested?.lines else as_typed(sign.lines)
-
-  // This is in the form's key, so that Back or a reload doesn't put one customer's typing in a form
-  // for the next. It stays still, since a new key would clear the form.
-  var first_customer_id = sign.customer_id
-  var has_changed_hands = false
+  live customer = followed_customer(sign.customer_id)
+  var followed = ask_again.filled_in(sign.lines, suggested)
 
   // allow(unchecked-edit): The call takes what was seen, and refuses if that has changed.
-  var draft = Draft.of(Request { lines: @first_lines })
-
-  task notice_a_move {
-    restart on sign.customer_id
-
-    if sign.customer_id != @first_customer_id { @has_changed_hands = true }
-  }
+  var draft = Draft.of(Request { lines: @followed.first_lines })
 
   <title>"Change the wording"</title>
   <hgroup><h1>"What should it say?"</h1><p>"{sign.name} · {sign.customer}"</p></hgroup>
   <OtherAlterations sign_id={sign.id}/>
   <form
     edits={edit @draft}
-    key="{sign.id} {@first_customer_id}"
+    key="{sign.id} {@customer.first_id}"
     on.submit={
-      added = await Server.requests.ask(sign.id, @decision.seen, @asked_for.seen, form)
+      added = await Server.requests.ask(sign.id, @decision.seen, @customer.seen, form)
       router.push(if is_painter { "/alterations/{added}/quote" } else { "/alterations/{added}" })
     }
   >
-    <FollowWording base={sign.lines} typed={edit @draft.lines} suggested={suggested}/>
+    <FollowSuggestion
+      suggested={suggested}
+      latest={sign.lines}
+      followed={edit @followed}
+      typed={edit @draft.lines}
+    />
     <RequestFields request={edit @draft} paint={sign.paint} current={sign.lines} rates={rates}/>
-    if @has_changed_hands {
+    if @customer.has_changed {
       <p class="alert warning" role="status">
         <span>
           "This sign now belongs to " <bdi>{sign.customer}</bdi> ", so the request will be theirs."
@@ -87,14 +77,33 @@ view AskForm(sign: ShownSign, rates: Rates, is_painter: Bool, suggested: Carried
   </form>
 }
 
+// Whose sign a request is for, while its form is open.
+helper followed_customer(id: Text) {
+  live decision = calls.deciding_on(id)
+  pub live seen = @decision.seen
+
+  // This is for the form's key, so that Back or a reload doesn't put one customer's typing in a
+  // form for the next. It stays still, since a new key would clear the form.
+  pub var first_id = id
+
+  // This stays true if the sign is moved back, since that stops a press too.
+  pub var has_changed = false
+
+  task notice_a_move {
+    restart on id
+
+    if id != @first_id { @has_changed = true }
+  }
+}
+
 view CorrectionScreen(id: Text) at "/alterations/{id}/correct" in Shell {
   live shown = await Server.alterations.one(id)
   live rates = await Server.prices.rates()
   live decision = calls.deciding_on(@shown.version)
-  var first_lines = as_typed(@shown.wanted)
+  var followed = Followed(@shown.wanted)
 
   // allow(unchecked-edit): The call takes what was seen, and refuses if that has changed.
-  var draft = Draft.of(Request { lines: @first_lines })
+  var draft = Draft.of(Request { lines: @followed.first_lines })
 
   <title>"Correct alteration {@shown.number}"</title>
   <hgroup>
@@ -109,7 +118,7 @@ view CorrectionScreen(id: Text) at "/alterations/{id}/correct" in Shell {
       router.push("/alterations/{id}")
     }
   >
-    <FollowWording base={@shown.wanted} typed={edit @draft.lines}/>
+    <FollowWording latest={@shown.wanted} followed={edit @followed} typed={edit @draft.lines}/>
     <RequestFields
       request={edit @draft}
       paint={@shown.basis.paint}
@@ -124,7 +133,7 @@ view CorrectionScreen(id: Text) at "/alterations/{id}/correct" in Shell {
 }
 
 view RequestFields(edit request: Draft<Request>, paint: Paint, current: [Line], rates: Rates) {
-  live typed = @request.lines.map(line => Text(line.text()))
+  live typed = in_fields(@request.lines)
 
   <div class="halves">
     <div class="stack">
