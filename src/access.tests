@@ -121,7 +121,7 @@ fn set_up_users(name: Str) -> Customer {
     staff: [copy admin, copy clerk],  // They may see every user's data.
     staff_only: [
       "/_calls/people/*", "/_calls/prices/set_rates", "/_calls/records/*", "/_calls/painting/*",
-      "/_calls/quotes/send", "/_calls/quotes/starting_offer", "/_calls/entries/*",
+      "/_calls/quotes/send", "/_calls/quotes/last_choices", "/_calls/entries/*",
       "/_calls/money/destinations", "/_calls/balances/takings",
     ],
     refused: [(signed_out, "/_calls/account/my_name"), (clerk, only_for_owners)],

@@ -10,7 +10,7 @@ import ./main { play }
 import ./painting
 import ./money
 import ./people { invited }
-import ./quotes { Offer }
+import ./quotes { Choices, Offer }
 import ./records
 import ./requests
 import ./shop { Shop, chop_bar, new_number, new_price, offer_for, open_shop, request_for }
@@ -162,9 +162,9 @@ test "money stays through a correction and a new quote, and none is spare until 
     shop.pay(id, 44)
     shop.ama.send(Server.requests.correct(shop.seen(id), request_for(cheaper)))
     expect_money_waits(shop, id)
-    offer = Offer { ..offer_for(cheaper), deposit: 10 }
-    shop.kwame.send(shop.quoting(id, offer))
-    expect shop.kwame.send(Server.quotes.starting_offer(id)) == offer
+    shop.kwame.send(shop.quoting(id, Offer { ..offer_for(cheaper), deposit: 10 }))
+    expect shop.kwame.send(Server.quotes.last_choices(id)) == Choices { deposit: 10 }
+    expect shop.shown(id).wanted.map(line => Text(line.text)) == cheaper
     expect_money_waits(shop, id)
 
     shop.ama.send(Server.quotes.approve(shop.seen(id)))

@@ -27,9 +27,9 @@ fn same_replies(user: User, one: State, other: State, id: Text) -> ProofOnly<Boo
   record = (outcome(() => records.get(user, one, id)), outcome(() => records.get(user, other, id)))
   alteration =
     (outcome(() => alterations.one(user, one, id)), outcome(() => alterations.one(user, other, id)))
-  offer = (
-    outcome(() => quotes.starting_offer(user, one, id)),
-    outcome(() => quotes.starting_offer(user, other, id)),
+  choices = (
+    outcome(() => quotes.last_choices(user, one, id)),
+    outcome(() => quotes.last_choices(user, other, id)),
   )
   held = (
     outcome(() => money.of_alteration(user, one, id)),
@@ -39,7 +39,7 @@ fn same_replies(user: User, one: State, other: State, id: Text) -> ProofOnly<Boo
     identical(sign.0, sign.1)
       and identical(record.0, record.1)
       and identical(alteration.0, alteration.1)
-      and identical(offer.0, offer.1)
+      and identical(choices.0, choices.1)
       and identical(held.0, held.1)
   )
 }

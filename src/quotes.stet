@@ -19,20 +19,27 @@ pub data Offer {
   note: Note = "",
 }
 
-// What the painter's form begins with: the wording that's wanted, and the last quote's choices.
-export query starting_offer(user: User, db: State, id: Text) -> Offer {
-  last_offer(access.alteration_for(db, user, id, :quote).alteration)
+// What the last quote's painter chose, for the next quote's form to begin with. It has no wording,
+// since a form has to take that from the same reply as the version that it sends.
+pub data Choices {
+  repainted: List<Int> = [],
+  adjustment: Adjustment? = none,
+  reason: Reason = "",
+  deposit: Deposit? = none,
 }
 
-fn last_offer(saved: Alteration) -> Offer {
-  lines = saved.wanted.map(line => line.text)
-  quote = saved.quote else return Offer { lines }
+export query last_choices(user: User, db: State, id: Text) -> Choices {
+  choices_of(access.alteration_for(db, user, id, :quote).alteration)
+}
+
+fn choices_of(saved: Alteration) -> Choices {
+  quote = saved.quote else return Choices {}
 
   repainted = positions(quote.plan)
     .filter(i => quote.repainted.has(i) or is_repaint_that_fits_from_left(quote.plan[i]))
   adjustment = if quote.adjustment == 0 { none } else { some(quote.adjustment) }
   deposit = if quote.deposit == 0 { none } else { some(quote.deposit) }
-  Offer { lines, repainted, adjustment, reason: quote.reason, deposit }
+  Choices { repainted, adjustment, reason: quote.reason, deposit }
 }
 
 // An earlier quote doesn't list the painter's choices. Its words were paired from the left, so a

@@ -105,20 +105,20 @@ test "quoting an earlier quote again, with the form left alone, paints out the d
     each((moving_up(), 18), (quoted_earlier("AMA HOT CHOP BAR", "AMA CHOP BAR", none), 53))
 
   expect sent.quote?.total() == some(total)
-  offer = last_offer(sent)
-  expect offer == offer_for([sent.wanted[0].text])
-  expect compare.plan(sent.basis.lines, sent.wanted, offer.repainted)
+  choices = choices_of(sent)
+  expect choices == Choices {}
+  expect compare.plan(sent.basis.lines, sent.wanted, choices.repainted)
     == [:patch([Patch { position: 1, before: "HOT", after: "" }])]
 }
 
 test "a repaint that the painter chose on an earlier quote is still ticked" {
   sent = quoted_earlier("AMA HOT BAR", each("AMA BAR", "AMA HOT PUB", ""), none)
-  expect last_offer(sent).repainted == [0]
+  expect choices_of(sent).repainted == [0]
 }
 
 test "a repaint that was needed isn't ticked" {
   sent = quoted_earlier("AMA HOT BAR", each("KOFI BAR", "AMA HOT BAR 2"), none)
-  expect last_offer(sent).repainted.is_empty()
+  expect choices_of(sent).repainted.is_empty()
 }
 
 // ## Through the page

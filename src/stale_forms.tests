@@ -28,7 +28,7 @@ test "a correction that's made while the quote form is loading is quoted" {
     shop = open_shop()
     id = shop.ask(new_number)
     tab = shop.kwame.open_tab("/alterations/{id}")
-    tab.set_network(:late_reply(1s), only: "starting_offer")
+    tab.set_network(:late_reply(1s), only: "last_choices")
     tab.click("Prepare the quote")
     correct(shop, id, corrected_number)
     wait(2m)
@@ -115,7 +115,7 @@ pub table Away | path: Str {
   back         | ""
   back_hidden  | ""
   slow_wording | "/one"
-  slow_offer   | "starting_offer"
+  slow_choices | "last_choices"
   slow_rates   | "prices/rates"
 }
 
@@ -128,7 +128,7 @@ pub fn while_away(tab: BrowserTab, away: Away, change: fn()) {
       tab.click("Prices")
       tab.hide()
     }
-    :slow_wording | :slow_offer | :slow_rates => {
+    :slow_wording | :slow_choices | :slow_rates => {
       tab.click("Money")
       tab.set_network(:late_reply(1s), only: away.path, optional: true)
       tab.back()

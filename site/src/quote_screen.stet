@@ -3,9 +3,10 @@ import calls
 import editing { Draft }
 import router
 import ../../share/pricing { Rates }
+import ../../share/wording { LineText }
 import ../../src/alterations { ShownAlteration }
 import ../../src/prices
-import ../../src/quotes { Offer }
+import ../../src/quotes { Choices, Offer }
 import ./follow_wording { FollowWording, Followed, in_fields }
 import ./history { LatestNote, MarkedName }
 import ./layout { Field, Shell }
@@ -13,14 +14,14 @@ import ./wording_fields { LineField, Preview }
 
 view QuoteScreen(id: Text) at "/alterations/{id}/quote" in Shell {
   live shown = await Server.alterations.one(id)
-  live offer = await Server.quotes.starting_offer(id)
+  live choices = await Server.quotes.last_choices(id)
   live rates = await Server.prices.rates()
   live decision = calls.deciding_on(@shown.version)
   live priced_at = calls.deciding_on(@rates)
   var followed = Followed(@shown.wanted)
 
   // allow(unchecked-edit): The call takes the version that was seen.
-  var draft = Draft.of(Offer { ..@offer, lines: @followed.first_lines })
+  var draft = Draft.of(offer_of(@followed.first_lines, @choices))
 
   <title>"Quote alteration {@shown.number}"</title>
   <hgroup>
@@ -51,6 +52,11 @@ view QuoteScreen(id: Text) at "/alterations/{id}/quote" in Shell {
       <button type="button" on.click={router.push("/alterations/{id}")}>"Back"</button>
     </footer>
   </form>
+}
+
+fn offer_of(lines: [LineText], choices: Choices) -> Offer {
+  Choices { repainted, adjustment, reason, deposit } = choices
+  Offer { lines, repainted, adjustment, reason, deposit }
 }
 
 view OfferFields(edit offer: Draft<Offer>, shown: ShownAlteration, rates: Rates) {
