@@ -18,6 +18,12 @@ pub fn width(text: Str) -> Int { unicode.grapheme_count(text) }
 
 pub fn words(text: Str) -> List<Text> { unicode.words(text).map(word => Text(word)) }
 
+pub fn letters_of(word: Str) -> List<Text> {
+  var letters = List<Text>()
+  for letter in unicode.graphemes(word) { letters.push(letter) }
+  letters
+}
+
 // Leaves only what a painter could paint, so that texts which look the same compare as the same.
 pub fn tidy(typed: Str) -> Text {
   visible_words = words(typed).map(word => visible_part(word)).filter(word => not word.is_empty())

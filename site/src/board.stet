@@ -2,7 +2,7 @@
 import ../../share/compare { Side, Work }
 import ../../share/paint { Paint }
 import ../../share/wording { Line, width }
-import ./lettering { InOrder }
+import ./lettering { WordByWord }
 import ./reading_order { runs }
 
 // With a `plan`, this marks the words to patch, the lines to repaint and the gaps that are left.
@@ -18,21 +18,18 @@ pub view Board(paint: Paint, lines: [Line], plan: [Work] = [], side: Side = :aft
 }
 
 view PaintedLine(line: Line, work: Work, side: Side) {
-  live parts = runs(line.text, gaps: if side is :after { work.gaps() } else { [] })
-  live size = letter_size(@parts.map(run => run.text()).join(""), line.room)
+  live in_order = runs(line.text, gaps: if side is :after { work.gaps() } else { [] })
+  live size = letter_size(@in_order.map(run => run.text()).join(""), line.room)
 
   <p style.font-size="{@size}cqw" class.repainted={work is :repaint(_, _)}>
-    for i, run in @parts key i {
-      <InOrder run={run}>
-        for j, piece in run.pieces key j {
-          match piece.place {
-            :word(position) if work.patches_word(side, position) => <mark>{piece.text}</mark>
-            :word(_) | :space => "{piece.text}"
-            :gap => <span class="gap" role="img" aria-label="A gap" data-word={piece.text}></span>
-          }
-        }
-      </InOrder>
-    }
+    <WordByWord line={@in_order}>
+      view word(position, text) {
+        if work.patches_word(side, position) { <mark>{text}</mark> } else { "{text}" }
+      }
+      view gap(dropped) {
+        <span class="gap" role="img" aria-label="A gap" data-word={dropped}></span>
+      }
+    </WordByWord>
   </p>
 }
 

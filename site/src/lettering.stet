@@ -8,11 +8,27 @@ pub view Wording(text: Str) {
 // Set apart, so that an Arabic word can't swap the two ends of an arrow, or turn a list round.
 pub view Word(text: Str) { <bdi dir="ltr"><Wording text={text}/></bdi> }
 
+// For a line whose words and gaps are each drawn in their own way. `word` is given the word's
+// position, and as much of its text as is in one run. `gap` is given the word that was dropped.
+pub view WordByWord(line: [Run], word: view(Int, Text), gap: view(Text) = view(_dropped) {}) {
+  for i, run in line key i {
+    <InOrder run={run}>
+      for j, piece in run.pieces key j {
+        match piece.part {
+          :word(position) => word(position, piece.text)
+          :space => " "
+          :gap => gap(piece.text)
+        }
+      }
+    </InOrder>
+  }
+}
+
 // `children` draws the run's pieces.
-pub view InOrder(run: Run, children: view()) {
-  if run.setting is :free {
-    children()
+view InOrder(run: Run, children: view()) {
+  if run.stands_as is some(direction) {
+    <span class="as-{direction.name}"><bdo dir="ltr">children()</bdo></span>
   } else {
-    <span class="among-{run.setting.name}"><bdo dir="ltr">children()</bdo></span>
+    children()
   }
 }

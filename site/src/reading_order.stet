@@ -1,96 +1,103 @@
-// Splits a line into the stretches whose direction can't be left to the browser. It runs each group
-// of digits from left to right, but after an Arabic word, or if the digits are Arabic, it puts the
+// Decides which way wording runs, wherever that can't be left to the browser. It runs each group of
+// digits from left to right, but after an Arabic word, or if the digits are Arabic, it puts the
 // first group on the right. And it can't tell which way the word in a gap used to run.
 import unicode
 import ../../share/compare { Patch }
 import ../../share/wording { words }
 
+pub type Direction = left_to_right | right_to_left
+
 // `position` counts the line's words, and leaves out its gaps.
-pub type Place = word(position: Int) | space | gap
+pub type LinePart = word(position: Int) | space | gap
 
-// As much of a place as is in one run. A gap's text is the word that was dropped.
-pub data Piece { text: Text, place: Place }
+// As much of a part as is in one run. A gap's text is the word that was dropped.
+pub data Piece { text: Text, part: LinePart }
 
-// Which words a number or a gap has to stand among. Any other text is `free`.
-pub type Setting = free | arabic | latin
-
-pub data Run { setting: Setting, pieces: List<Piece> = [] }
+// A run that has `stands_as` is drawn from left to right, and takes its place among its neighbours
+// as a word of that direction would. Any other is left to the browser.
+pub data Run { stands_as: Direction?, pieces: List<Piece> = [] }
 
 pub fn Run.text(self) -> Text { @pieces.map(piece => copy piece.text).join("") }
 
-// A `link` joins two groups of digits, and a `point` is inside one, as in 2.50 or 9:30.
-type Kind = digit | arabic_digit | plus | link | point | left_to_right | right_to_left | other
-
-// A whole gap counts as one of these.
-data Letter { text: Text, place: Place, kind: Kind }
-
 pub fn runs(line: Str, gaps: [Patch] = []) -> List<Run> {
-  letters = letters_of(line, gaps)
-  var found = List<Run>(), follows_arabic = false, at = 0
-  while at < letters.size {
-    end = max(end_of_number(letters, at), at + 1)
-    setting = setting_of(letters[at..end], follows_arabic, letters[end..])
-    if setting is not :free or found.last()?.setting != :free { found.push(Run { setting }) }
-    for letter in letters[at..end] { found[found.size - 1].add(letter) }
-
-    if setting is :arabic or letters[at].kind is :right_to_left {
-      follows_arabic = true
-    } else if letters[at].kind is :left_to_right {
-      follows_arabic = false
-    }
-
-    at = end
+  tokens = tokens_of(parts_of(line, gaps))
+  units = units_of(tokens)
+  var found = List<Run>()
+  for i, stands_as in standings(units) {
+    joins_last_run = stands_as is none and found.last() is some(last) and last.stands_as is none
+    if not joins_last_run { found.push(Run { stands_as }) }
+    for token in units[i] { found[found.size - 1].add(token) }
   }
 
   found
 }
 
-// `part` is a number, or else one letter.
-fn setting_of(part: [Letter], follows_arabic: Bool, rest: [Letter]) -> Setting {
-  has_gap = part.any(it => it.place is :gap)
-  match part[0].kind {
-    :right_to_left if has_gap => :arabic
-
-    // The Arabic words on each side of a gap still run from right to left.
-    :left_to_right if has_gap => if follows_arabic and begins_in_arabic(rest) {
-      :arabic
-    } else {
-      :latin
-    }
-    :digit | :arabic_digit | :plus => {
-      has_groups = part.size > 1 and part.any(it => it.kind is :plus | :link)
-      is_arabic = follows_arabic or part.any(it => it.kind is :arabic_digit)
-      if is_arabic and (has_groups or has_gap) { :arabic } else { :free }
-    }
-    else => :free
-  }
-}
-
-fn begins_in_arabic(letters: [Letter]) -> Bool {
-  first =
-    letters.first_where(it => it.place is not :gap and it.kind is :left_to_right | :right_to_left)
-  first?.kind == :right_to_left
-}
-
-fn Run.add(edit self, letter: Letter) {
-  if @pieces.last()?.place == letter.place {
-    @pieces[@pieces.size - 1].text.add(letter.text)
+fn Run.add(edit self, token: Token) {
+  if @pieces.last()?.part == token.part {
+    @pieces[@pieces.size - 1].text.add(token.text)
   } else {
-    @pieces.push(Piece { text: letter.text, place: letter.place })
+    @pieces.push(Piece { text: token.text, part: token.part })
   }
+}
+
+// ## Placing the gaps
+
+// The line's words, with each gap where its word stood.
+fn parts_of(line: Str, gaps: [Patch]) -> List<Piece> {
+  var parts = List<Piece>()
+  for position, text in words(line) { parts.push(Piece { text, part: :word(position) }) }
+  for gap in gaps {
+    parts.insert(gap.position, Piece { text: gap.before, part: :gap })
+  }
+
+  parts
+}
+
+// A letter, a space or a whole gap.
+data Token { text: Text, part: LinePart, class: Class }
+
+fn tokens_of(parts: [Piece]) -> List<Token> {
+  var tokens = List<Token>()
+  for i, piece in parts {
+    Piece { text, part } = piece
+    if i > 0 { tokens.push(Token { text: " ", part: :space, class: :link }) }
+    if part is :gap {
+      tokens.push(Token { text, part, class: class_of_word(text) })
+    } else {
+      for letter in unicode.graphemes(text) {
+        tokens.push(Token { text: letter, part, class: class_of_letter(letter) })
+      }
+    }
+  }
+
+  tokens
+}
+
+// ## Finding the numbers
+
+// Each unit is a whole number, with any gaps inside it, or else one token.
+fn units_of(tokens: [Token]) -> List<[Token]> {
+  var units = List<[Token]>(), at = 0
+  while at < tokens.size {
+    end = max(end_of_number(tokens, at), at + 1)
+    units.push(tokens[at..end])
+    at = end
+  }
+
+  units
 }
 
 // Returns `start` if no number begins there. A plus between two digits joins them, so that 1+2
 // isn't taken for 1 and +2.
-fn end_of_number(letters: [Letter], start: Int) -> Int {
+fn end_of_number(tokens: [Token], start: Int) -> Int {
   var end = start
-  for at in start..letters.size {
-    match letters[at].kind {
+  for at in start..tokens.size {
+    match tokens[at].class {
       :digit | :arabic_digit => end = at + 1
-      :link if end > start and letters[at - 1].kind is not :plus | :point => {}
+      :link if end > start and tokens[at - 1].class is not :plus | :point => {}
       :plus if at == end => {}
       :point if at == end and end > start => {}
-      _ if end > start and letters[at].place is :gap => {}
+      _ if end > start and tokens[at].part is :gap => {}
       else => break
     }
   }
@@ -98,51 +105,70 @@ fn end_of_number(letters: [Letter], start: Int) -> Int {
   end
 }
 
-fn letters_of(line: Str, gaps: [Patch]) -> List<Letter> {
-  var places = List<Piece>(), letters = List<Letter>()
-  for position, text in words(line) { places.push(Piece { text, place: :word(position) }) }
-  for gap in gaps {
-    places.insert(gap.position, Piece { text: gap.before, place: :gap })
-  }
+// ## Following the direction
 
-  for i, piece in places {
-    Piece { text, place } = piece
-    if i > 0 {
-      letters.push(Letter { text: " ", place: :space, kind: :link })
+// What each unit has to stand as, or none if the browser would get it right.
+fn standings(units: [[Token]]) -> List<Direction?> {
+  var found = List<Direction?>(), so_far = Direction.left_to_right
+  for i, unit in units {
+    stands_as = match unit[0].class {
+      :digit | :arabic_digit | :plus => standing_of_number(unit, so_far)
+      :letter(own) if unit[0].part is :gap => some(standing_of_gap(own, so_far, units[i + 1..]))
+      else => none
     }
 
-    if place is :gap {
-      letters.push(Letter { text, place, kind: kind_of_word(text) })
-    } else {
-      for letter in unicode.graphemes(text) {
-        letters.push(Letter { text: letter, place, kind: kind_of(letter) })
-      }
-    }
+    found.push(stands_as)
+    so_far = stands_as else unit[0].class.direction() else so_far
   }
 
-  letters
+  found
 }
 
-fn kind_of_word(word: Str) -> Kind {
-  kinds = letters_of(word, []).map(letter => letter.kind)
-  kinds.first_where(kind => kind is :left_to_right | :right_to_left)
-    else kinds.first_where(kind => kind is :digit | :arabic_digit)
+// The browser only goes wrong on a number in several groups, among words that run from the right.
+fn standing_of_number(number: [Token], so_far: Direction) -> Direction? {
+  has_groups = number.size > 1 and number.any(it => it.class is :plus | :link)
+  has_gap = number.any(it => it.part is :gap)
+  is_from_right = so_far is :right_to_left or number.any(it => it.class is :arabic_digit)
+  if is_from_right and (has_groups or has_gap) { :right_to_left } else { none }
+}
+
+// A gap stands as its word did, unless that would turn round the Arabic words on each side of it.
+fn standing_of_gap(own: Direction, so_far: Direction, rest: [[Token]]) -> Direction {
+  next = rest.first_where(unit => unit[0].part is not :gap and unit[0].class is :letter(_))
+  is_amid_arabic =
+    so_far is :right_to_left and next is some(unit) and unit[0].class == :letter(:right_to_left)
+  if is_amid_arabic { :right_to_left } else { own }
+}
+
+// ## Telling characters apart
+
+// A `link` joins two groups of digits, and a `point` is inside one, as in 2.50 or 9:30.
+type Class = letter(Direction) | digit | arabic_digit | plus | link | point | other
+
+fn Class.direction(self) -> Direction? {
+  if self is :letter(direction) { direction } else { none }
+}
+
+fn class_of_word(word: Str) -> Class {
+  classes = wording.letters_of(word).map(letter => class_of_letter(letter))
+  classes.first_where(class => class is :letter(_))
+    else classes.first_where(class => class is :digit | :arabic_digit)
     else :other
 }
 
 // A letter goes by its first character, since any others are marks on that.
-fn kind_of(letter: Str) -> Kind {
+fn class_of_letter(letter: Str) -> Class {
   for first in letter.chars {
     return match first {
       '+' => :plus
       '-' | '\u{2010}' | '\u{2011}' => :link
       '.' | ',' | ':' | '/' | '\u{60c}' | '\u{66b}' | '\u{66c}' => :point
-      '\u{200e}' => :left_to_right     // A list has this mark between two lines.
-      '\u{6f0}'..='\u{6f9}' => :digit  // A browser orders Persian digits as it does ours.
+      '\u{200e}' => :letter(:left_to_right)  // A list has this mark between two lines.
+      '\u{6f0}'..='\u{6f9}' => :digit        // A browser orders Persian digits as it does ours.
       _ if unicode.is_digit(first) => if is_right_to_left(first) { :arabic_digit } else { :digit }
-      _ if is_right_to_left(first) => :right_to_left
+      _ if is_right_to_left(first) => :letter(:right_to_left)
       _ if unicode.is_letter(first) and unicode.category(first) is not :modifier_letter =>
-        :left_to_right
+        :letter(:left_to_right)
       else => :other
     }
   }

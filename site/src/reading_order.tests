@@ -1,5 +1,5 @@
 fn numbers_in(line: Str) -> List<Text> {
-  runs(line).filter(run => run.setting is :arabic).map(run => run.text())
+  runs(line).filter(run => run.stands_as == :right_to_left).map(run => run.text())
 }
 
 test "two numbers side by side are one, unless something else comes between them" {
