@@ -1,6 +1,5 @@
 // What the page shows of alterations.
 import fields
-import unicode
 import server/backend { User }
 import ../share/pricing { Cedis, Quote }
 import ../share/stage { Stage }
@@ -76,13 +75,13 @@ fn shown_step(db: State, step: Step, customer_id: Str) -> ShownStep {
   ShownStep { stage: step.stage, at: step.at, by, note: step.note, total: step.total }
 }
 
-// An alteration in a list. `new_wording` has just the lines that change.
+// An alteration in a list.
 pub data Summary {
   key id: Text,
   number: Int,
   sign: Text,
   customer: Text,
-  new_wording: Text,
+  changed_lines: List<Text>,
   stage: Stage,
   total: Cedis?,
   missing_deposit: Cedis,
@@ -113,7 +112,7 @@ fn summary(db: State, user: User, found: Found) -> Summary {
     number: saved.number,
     sign: shown_basis(db, user, saved).name,
     customer: account.name_of(db, found.customer_id),
-    new_wording: in_one_row(changed_lines(saved.basis.lines, saved.wanted)),
+    changed_lines: changed_lines(saved.basis.lines, saved.wanted),
     stage: saved.stage,
     total: latest.total,
     missing_deposit: funds.missing_deposit(saved, access.held(db, user, found)),
@@ -130,17 +129,4 @@ fn changed_lines(current: [Line], wanted: [Line]) -> List<Text> {
   }
 
   changed
-}
-
-// A left-to-right mark stops an Arabic line from turning round a number that follows it.
-fn in_one_row(lines: [Text]) -> Text {
-  lines.join(if lines.all(line => is_latin(line)) { " / " } else { "\u{200e} / " })
-}
-
-fn is_latin(line: Str) -> Bool {
-  for character in line.chars {
-    if unicode.script(character) is not :latin | :common | :inherited { return false }
-  }
-
-  true
 }

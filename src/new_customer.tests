@@ -38,7 +38,8 @@ test "a request that's being typed when the sign is moved is stopped once, and s
     expect tab.value("Line 3") == "CALL 024 555 7788"
 
     tab.click("Go on to the quote")
-    expect yaw.send(Server.alterations.list()).map(it => copy it.new_wording) == new_number[2..]
+    expect yaw.send(Server.alterations.list()).map(it => copy it.changed_lines)
+      == [["CALL 024 555 7788"]]
   })
 }
 

@@ -13,7 +13,8 @@ test "a customer asks, corrects and cancels, and the sign stays as it is" {
     shop = open_shop()
     id = shop.ask(new_number)
     shop.ama.send(Server.requests.correct(shop.seen(id), request_for(new_price)))
-    expect shop.ama.send(Server.alterations.list()).map(it => copy it.new_wording) == ["FUFU GH₵12"]
+    expect shop.ama.send(Server.alterations.list()).map(it => copy it.changed_lines)
+      == [["FUFU GH₵12"]]
 
     shop.ama.send(Server.requests.cancel(shop.seen(id), "Next month"))
     expect shop.shown(id).stage is :cancelled and shop.sign_says() == old_wording

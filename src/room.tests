@@ -93,7 +93,7 @@ test "a smaller room limits corrections and quotes too, and a change of room isn
     }
 
     shop.kwame.send(shop.quoting(id, offer_for(new_number)))
-    expect shop.ama.send(Server.alterations.list())[0].new_wording == "CALL 024 555 7788"
+    expect shop.ama.send(Server.alterations.list())[0].changed_lines == ["CALL 024 555 7788"]
   })
 }
 

@@ -5,7 +5,6 @@ import ./main { play }
 import ./records { LineEntry, SignRecord }
 import ./requests
 import ./shop { Shop, chop_bar, new_price, offer_for, open_shop, open_shop_saying }
-import ./alterations
 
 with scenarios, test_tabs
 
@@ -117,14 +116,18 @@ test "in a list, an Arabic line doesn't turn round the number on the next" {
   play(() => {
     shop = open_shop()
     _ = shop.ask(["بسم الله", "FUFU GH₵9", "024 555 7788"])
-    expect shop.ama.send(Server.alterations.list())[0].new_wording
-      == "بسم الله\u{200e} / 024 555 7788"
+    for address in ["/", "/alterations", "/signs/{shop.sign_id}", "/signs/{shop.sign_id}/alter"] {
+      for reader in [copy shop.ama, copy shop.kwame] {
+        tab = reader.open_tab(address)
+        tab.resize(2000, 800)
+        expect tab.has_text(css("main"), "بسم الله / 024 555 7788")
+        expect from_left(tab, "main a bdi[dir=ltr]") == ["بسم الله", "024 555 7788"]
+      }
+    }
   })
 }
 
-fn rows(tab: BrowserTab) -> List<Text> {
-  tab.texts(css(".row-link")).map(row => row.replace("\u{200e}", ""))
-}
+fn rows(tab: BrowserTab) -> List<Text> { tab.texts(css(".row-link")) }
 
 test "a row with an Arabic line is found by the number on its next" {
   play(() => {

@@ -3,7 +3,7 @@ import widgets/relative_time { RelativeTime }
 import ../../share/pricing { Cedis, in_cedis }
 import ../../share/stage { Stage }
 import ../../src/alterations { Summary }
-import ./lettering { Wording }
+import ./lettering { InOneRow }
 
 pub view StageBadge(of: Stage, missing_deposit: Cedis) {
   if missing_deposit > 0 {
@@ -18,7 +18,9 @@ pub view AlterationList(rows: [Summary]) {
     for row in rows {
       <li>
         <div>
-          <a class="lettering" href="/alterations/{row.id}"><Wording text={row.new_wording}/></a>
+          <a class="lettering" href="/alterations/{row.id}">
+            <InOneRow lines={row.changed_lines}/>
+          </a>
           <small>
             "No. {row.number} · {row.sign} · " <RelativeTime at={row.updated} is_past={true}/>
           </small>

@@ -1,7 +1,7 @@
 // The work that a quote covers, line by line, and what it comes to.
 import ../../share/compare { Patch, Work }
 import ../../share/pricing { Quote, Rates, in_cedis, letters_covered, letters_painted }
-import ./lettering { Word }
+import ./lettering { SetApart }
 
 pub view Bill(quote: Quote, total_label: Str = "Total") {
   <ul class="list bill">
@@ -60,10 +60,10 @@ view BilledPatch(patch: Patch, previous: Patch?, is_last: Bool) {
   <span class="unbroken">
     if patch.after.is_empty() { "Paint out " } else if not @follows_a_patch { "Patch " }
     <span class="unbroken">
-      <Word text={patch.before}/>
+      <SetApart text={patch.before}/>
       if not patch.after.is_empty() {
         " → "
-        <Word text={patch.after}/>
+        <SetApart text={patch.after}/>
       }
       if not is_last { "," }
     </span>

@@ -4,7 +4,7 @@ import widgets/relative_time { RelativeTime }
 import ../../share/pricing { in_cedis }
 import ../../share/stage { Stage }
 import ../../src/alterations { Summary }
-import ./lettering { Wording }
+import ./lettering { InOneRow }
 
 pub view Desk(open: [Summary]) {
   <title>"The desk"</title>
@@ -45,7 +45,7 @@ view Lane(of: Stage, rows: [Summary]) {
 
 view Ticket(row: Summary) {
   <a class="card ticket" href="/alterations/{row.id}">
-    <strong class="lettering"><Wording text={row.new_wording}/></strong>
+    <strong class="lettering"><InOneRow lines={row.changed_lines}/></strong>
     <span>"{row.sign} · {row.customer}"</span>
     if row.missing_deposit > 0 {
       <span class="warning missing">

@@ -5,7 +5,7 @@ import ../../src/signs
 import ./alteration_list { AlterationList }
 import ./desk { Desk }
 import ./layout { Shell }
-import ./lettering { Wording }
+import ./lettering { InOneRow }
 import ./signs_screen { SignCard }
 
 view HomeScreen() at "/" in Shell {
@@ -26,7 +26,7 @@ view CustomerHome(name: Str, open: [Summary]) {
   </hgroup>
   for row in open if row.stage is :quoted {
     <div class="card row next-step">
-      <p>"Your quote for " <strong><Wording text={row.new_wording}/></strong> " is ready."</p>
+      <p>"Your quote for " <strong><InOneRow lines={row.changed_lines}/></strong> " is ready."</p>
       <a class="button primary" href="/alterations/{row.id}">"Check the spelling"</a>
     </div>
   }

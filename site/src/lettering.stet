@@ -6,7 +6,17 @@ pub view Wording(text: Str) {
 }
 
 // Set apart, so that an Arabic word can't swap the two ends of an arrow, or turn a list round.
-pub view Word(text: Str) { <bdi dir="ltr"><Wording text={text}/></bdi> }
+pub view SetApart(text: Str) { <bdi dir="ltr"><Wording text={text}/></bdi> }
+
+pub const between_lines = " / "
+
+// Several of a sign's lines, as a list shows them.
+pub view InOneRow(lines: [Text]) {
+  for i, line in lines key i {
+    if i > 0 { {between_lines} }
+    <SetApart text={line}/>
+  }
+}
 
 // For a line whose words and gaps are each drawn in their own way. `word` is given the word's
 // position, and as much of its text as is in one run. `gap` is given the word that was dropped.

@@ -1,6 +1,6 @@
 // Only one of a sign's open alterations can be finished, so people are told of the others early.
 import ../../src/alterations
-import ./lettering { Wording }
+import ./lettering { InOneRow }
 
 // `apart_from` is the id of the alteration that's on the screen, if there is one.
 pub view OtherAlterations(sign_id: Str, apart_from: Str = "") {
@@ -14,7 +14,7 @@ pub view OtherAlterations(sign_id: Str, apart_from: Str = "") {
         for i, row in @others {
           if i > 0 { ", " }
           <a href="/alterations/{row.id}">
-            "No. {row.number} (" <Wording text={row.new_wording}/> ")"
+            "No. {row.number} (" <InOneRow lines={row.changed_lines}/> ")"
           </a>
         }
         ". Finishing one voids the rest, so put all the changes that you want in one alteration."

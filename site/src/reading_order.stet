@@ -163,8 +163,7 @@ fn class_of_letter(letter: Str) -> Class {
       '+' => :plus
       '-' | '\u{2010}' | '\u{2011}' => :link
       '.' | ',' | ':' | '/' | '\u{60c}' | '\u{66b}' | '\u{66c}' => :point
-      '\u{200e}' => :letter(:left_to_right)  // A list has this mark between two lines.
-      '\u{6f0}'..='\u{6f9}' => :digit        // A browser orders Persian digits as it does ours.
+      '\u{6f0}'..='\u{6f9}' => :digit  // A browser orders Persian digits as it does ours.
       _ if unicode.is_digit(first) => if is_right_to_left(first) { :arabic_digit } else { :digit }
       _ if is_right_to_left(first) => :letter(:right_to_left)
       _ if unicode.is_letter(first) and unicode.category(first) is not :modifier_letter =>

@@ -15,7 +15,7 @@ test "a number ends with a digit, and begins with one or with its plus" {
 }
 
 test "a number that the browser gets right is left to it" {
-  line = each("CALL +233 24-555", "024 555 اتصل", "اتصل 0245557788", "بس\u{200e} / 024 555", "")
+  line = each("CALL +233 24-555", "024 555 اتصل", "اتصل 0245557788", "بس A / 024 555", "")
   expect numbers_in(line).is_empty()
 }
 

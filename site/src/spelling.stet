@@ -1,7 +1,7 @@
 // A line spelled out in tiles, so that it's read letter by letter and not at a glance.
 import ../../share/compare { Work }
 import ../../share/wording { letters_of }
-import ./lettering { Word, WordByWord }
+import ./lettering { SetApart, WordByWord }
 import ./reading_order { runs }
 
 pub view Spelling(text: Str, work: Work) {
@@ -24,7 +24,7 @@ pub view Spelling(text: Str, work: Work) {
       "Leaves a gap in place of "
       for i, gap in @gaps key i {
         if i > 0 { ", " }
-        <Word text={gap.before}/>
+        <SetApart text={gap.before}/>
       }
       "."
     </p>
