@@ -59,14 +59,13 @@ test "a rival can't tell what a customer is having painted, or for how much" wit
     id = shop.ask(new_number)
     discounted = Offer { ..offer_for(new_price), adjustment: -5, reason: "Old friend" }
     _ = worlds.secretly_either(
-      owner: shop.ama,
+      owner: shop.customer,
       outsiders: [copy yaw, anonymous()],
-      () => shop.kwame.post_call(shop.quoting(id, offer_for(new_number))),
-      () => shop.kwame.post_call(shop.quoting(id, discounted)),
+      () => shop.painter.post_call(shop.quoting(id, offer_for(new_number))),
+      () => shop.painter.post_call(shop.quoting(id, discounted)),
     )
 
-    yaws_sign = shop.kwame.send(Server.records.add(chop_bar(yaw_id)))
-    _ = Shop { ..shop, ama: yaw, ama_id: yaw_id, sign_id: yaws_sign }.approved(new_number)
+    _ = shop.with_sign_for(yaw, yaw_id).approved(new_number)
   })
 }
 
@@ -76,14 +75,13 @@ test "a rival can't tell how much a customer has paid" with scenarios {
     (shop, (yaw, yaw_id)) = (open_shop(), invited("yaw"))
     id = shop.finished(new_number)
     _ = worlds.secretly_either(
-      owner: shop.ama,
+      owner: shop.customer,
       outsiders: [copy yaw, anonymous()],
-      () => shop.kwame.post_call(shop.paying(id, 5)),
-      () => shop.kwame.post_call(shop.paying(id, 20, method: :mobile_money)),
+      () => shop.painter.post_call(shop.paying(id, 5)),
+      () => shop.painter.post_call(shop.paying(id, 20, method: :mobile_money)),
     )
 
-    yaws_sign = shop.kwame.send(Server.records.add(chop_bar(yaw_id)))
-    _ = Shop { ..shop, ama: yaw, ama_id: yaw_id, sign_id: yaws_sign }.owing_and_spare()
+    _ = shop.with_sign_for(yaw, yaw_id).owing_and_spare()
   })
 }
 
@@ -91,12 +89,12 @@ test "a rival can't tell that a sign has been recorded" with scenarios {
   set_time_limit(5m)
   two_worlds.run(play, worlds => {
     (shop, (yaw, yaw_id)) = (open_shop(), invited("yaw"))
-    _ = shop.kwame.send(Server.records.add(chop_bar(yaw_id)))
-    kiosk = SignRecord { ..chop_bar(shop.ama_id), name: "Kiosk" }
+    _ = shop.painter.send(Server.records.add(chop_bar(yaw_id)))
+    kiosk = SignRecord { ..chop_bar(shop.customer_id), name: "Kiosk" }
     _ = worlds.secretly(
-      owner: shop.ama,
+      owner: shop.customer,
       outsiders: [copy yaw, anonymous()],
-      () => shop.kwame.post_call(Server.records.add(kiosk)),
+      () => shop.painter.post_call(Server.records.add(kiosk)),
     )
   })
 }
@@ -139,7 +137,7 @@ fn use_the_shop(
 ) {
   record = SignRecord { ..chop_bar(customer_id), name: "{name}'s sign" }
   sign_id = painter.send(Server.records.add(record))
-  shop = Shop { kwame: painter, ama: customer, ama_id: customer_id, sign_id }
+  shop = Shop { painter, customer, customer_id, sign_id }
   painter.send(Server.painting.put_back(shop.seen(shop.being_painted(new_price))))
   _ = shop.approved(new_price)  // Finishing the next one voids this.
   (done, dropped) = (shop.finished(new_number), shop.approved(new_price))

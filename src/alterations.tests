@@ -14,9 +14,9 @@ test "a quote marks the work on both boards, spells it out, and adds it up" with
     both: List<Text> = ["AMA CHOP BAR", "FUFU GH₵12", "CALL 055 555 77"]
     id = shop.ask(both)
     offer = Offer { ..offer_for(both), adjustment: -6.50, reason: "Old friend", note: "Friday?" }
-    shop.kwame.send(shop.quoting(id, offer))
+    shop.painter.send(shop.quoting(id, offer))
 
-    tab = shop.ama.open_tab("/alterations/{id}")
+    tab = shop.customer.open_tab("/alterations/{id}")
     expect tab.texts(css("#before p")) == old_wording and tab.texts(css("#after p")) == both
     expect tab.texts(css("#before mark")) == ["024", "0192"]
     expect tab.texts(css("#after mark")) == ["055", "77"]
@@ -38,7 +38,7 @@ test "a sign lists its alterations, and each says who did what" with test_tabs {
   play(() => {
     shop = open_shop()
     _ = (shop.quoted(new_price), shop.finished(new_number))
-    tab = shop.ama.open_tab("/signs/{shop.sign_id}")
+    tab = shop.customer.open_tab("/signs/{shop.sign_id}")
     expect tab.texts(css(".board p")) == new_number
     expect tab.texts(css(".alterations a")) == ["CALL 024 555 7788", "FUFU GH₵12"]
     expect tab.texts(css(".alterations .number")) == ["GH₵ 20.00", "GH₵ 44.00"]
@@ -59,10 +59,10 @@ test "a sign lists its alterations, and each says who did what" with test_tabs {
 test "the desk sorts the open work by stage and by wait, and adds up each stage" with test_tabs {
   play(() => {
     shop = open_shop()
-    tab = shop.kwame.open_tab("/")
+    tab = shop.painter.open_tab("/")
     expect tab.texts(css(".tally")) == List.filled(4, Text("None right now"))
 
-    shop.ama.send(Server.requests.cancel(shop.seen(shop.quoted(new_price)), ""))
+    shop.customer.send(Server.requests.cancel(shop.seen(shop.quoted(new_price)), ""))
     _ = (
       shop.ask(new_price),
       shop.quoted(new_price),
@@ -81,7 +81,7 @@ test "a customer's first screen leads to the quote that's waiting for them" with
   play(() => {
     shop = open_shop()
     (_, id) = (shop.approved(new_number), shop.quoted(new_price))
-    tab = shop.ama.open_tab("/")
+    tab = shop.customer.open_tab("/")
     expect tab.texts(css(".next-step p")) == ["Your quote for FUFU GH₵12 is ready."]
     expect tab.texts(css(".alterations .badge")) == ["Awaiting approval", "Ready to paint"]
     expect tab.texts(css(".board p")) == old_wording
@@ -94,7 +94,7 @@ test "the ledger lists everything, and adds up only finished work" with test_tab
   play(() => {
     shop = open_shop()
     _ = (shop.approved(new_price), shop.finished(new_number), shop.ask(old_wording))
-    tab = shop.kwame.open_tab("/alterations")
+    tab = shop.painter.open_tab("/alterations")
     expect tab.is_visible("1 finished so far, worth GH₵ 20.00.")
     expect tab.texts(css(".row-link")) == ["CALL 024 555 0192", "CALL 024 555 7788", "FUFU GH₵12"]
     expect tab.texts(css("tbody .badge")) == ["Needs a quote", "Finished", "Void"]
@@ -107,13 +107,13 @@ test "people are told of the sign's other open alterations, and of no closed one
   play(() => {
     shop = open_shop()
     cancelled = shop.ask(new_number)
-    shop.ama.send(Server.requests.cancel(shop.seen(cancelled), ""))
+    shop.customer.send(Server.requests.cancel(shop.seen(cancelled), ""))
     first = shop.quoted(new_price)
     for id in [cancelled, first] {
-      expect shop.ama.open_tab("/alterations/{id}").count(css(".others")) == 0
+      expect shop.customer.open_tab("/alterations/{id}").count(css(".others")) == 0
     }
 
-    tab = shop.ama.open_tab("/signs/{shop.sign_id}/alter")
+    tab = shop.customer.open_tab("/signs/{shop.sign_id}/alter")
     expect tab.texts(css(".others a")) == ["No. 2 (FUFU GH₵12)"]
     tab.type("Line 3", "CALL 024 555 7788")
     tab.click("Ask for a quote")
@@ -128,7 +128,7 @@ test "the painter's work sheet spells out what was approved, with any line to cl
   play(() => {
     shop = open_shop()
     _ = shop.being_painted(["AMA CHOP", "", "CALL 024 555 7788"])
-    tab = shop.kwame.open_tab("/alterations")
+    tab = shop.painter.open_tab("/alterations")
     expect tab.is_visible("0 finished so far, worth GH₵ 0.00.")
 
     tab.click("AMA CHOP / (blank) / CALL 024 555 7788")
@@ -142,7 +142,7 @@ test "the painter's work sheet spells out what was approved, with any line to cl
 test "a blank line is painted whole, with nothing to paint out" with test_tabs {
   play(() => {
     shop = open_shop_saying("")
-    tab = shop.ama.open_tab("/alterations/{shop.quoted(["OPEN DAILY"])}")
+    tab = shop.customer.open_tab("/alterations/{shop.quoted(["OPEN DAILY"])}")
     expect tab.texts(css(".bill p")) == ["Line 1: Repaint the whole line"]
     expect tab.texts(css(".bill small")) == ["9 letters to paint, 0 to paint out"]
     expect tab.texts(css(".total .amount")) == ["GH₵ 36.00"]
@@ -154,9 +154,9 @@ test "a wait is counted from the last step, and each step has its own time" with
     shop = open_shop()
     (first, _) = (shop.ask(new_price), shop.quoted(new_number))
     scenarios.wait(2h)
-    shop.kwame.send(shop.quoting(first, offer_for(new_price)))
+    shop.painter.send(shop.quoting(first, offer_for(new_price)))
 
-    tab = shop.kwame.open_tab("/")
+    tab = shop.painter.open_tab("/")
     expect tab.texts(css(".ticket strong")) == ["CALL 024 555 7788", "FUFU GH₵12"]
     expect tab.texts(css(".ticket > span")) == ["Chop bar · ama", "Chop bar · ama"]
     expect tab.texts(css(".ticket time")) == ["2 hours ago", "now"]

@@ -22,8 +22,8 @@ fn taken(tab: BrowserTab) -> List<Text> { tab.texts(css(".takings dd")) }
 fn monday() -> time.Date { time.Date.parse("2027-03-01") else panic("it's a date") }
 
 fn shop_for(shop: Shop, name: Str) -> Shop {
-  (ama, ama_id) = invited(name)
-  Shop { ..shop, ama, ama_id, sign_id: shop.kwame.send(Server.records.add(chop_bar(ama_id))) }
+  (customer, customer_id) = invited(name)
+  shop.with_sign_for(customer, customer_id)
 }
 
 test "only finished work is owed for, and the takings keep cash and mobile money apart" {
@@ -31,11 +31,11 @@ test "only finished work is owed for, and the takings keep cash and mobile money
     shop = open_shop()
     id = shop.being_painted(new_number)
     shop.pay(id, 6)
-    shop.kwame.send(shop.paying(id, 4, method: :mobile_money))
-    tab = shop.kwame.open_tab("/money")
+    shop.painter.send(shop.paying(id, 4, method: :mobile_money))
+    tab = shop.painter.open_tab("/money")
     expect tab.is_visible("Nobody owes anything, or has spare money.")
 
-    shop.kwame.send(Server.painting.finish(shop.seen(id)))
+    shop.painter.send(Server.painting.finish(shop.seen(id)))
     tab.reload()
     expect names(tab) == ["ama"] and sums(tab) == ["GH₵ 10.00", "GH₵ 0.00"]
     shop.pay(id, 10)
@@ -48,7 +48,7 @@ test "a debt and spare money aren't netted, and a move isn't takings" {
   play(() => {
     shop = open_shop()
     (number, price) = shop.owing_and_spare()
-    for reader in [copy shop.kwame, copy shop.ama] {
+    for reader in [copy shop.painter, copy shop.customer] {
       page = reader.open_tab("/money")
       expect sums(page) == ["GH₵ 20.00", "GH₵ 30.00"]
       expect links(page) == ["Alteration 1", "Alteration 2"]
@@ -58,7 +58,7 @@ test "a debt and spare money aren't netted, and a move isn't takings" {
 
     shop.move(price, number, 20)
     shop.refund(price, 10)
-    tab = shop.kwame.open_tab("/money")
+    tab = shop.painter.open_tab("/money")
     expect names(tab).is_empty() and taken(tab) == ["GH₵ 20.00", "GH₵ 0.00", "GH₵ 20.00"]
   })
 }
@@ -72,11 +72,11 @@ test "the largest debt comes first, and ties go by name" {
     (settled, _) = abena.owing_and_spare()
     abena.pay(settled, 20)
     _ = esi.finished(new_number)
-    _ = esi.ama.send(Server.account.rename(Edit.of("esi", "Esi")))
+    _ = esi.customer.send(Server.account.rename(Edit.of("esi", "Esi")))
     kofi.pay(kofi.finished(new_number), 11)
     _ = kofi.finished(old_wording)
 
-    tab = shop.kwame.open_tab("/money")
+    tab = shop.painter.open_tab("/money")
     expect names(tab) == ["kofi", "ama", "Esi", "yaw", "abena"]
     expect sums(tab)[..2] == ["GH₵ 29.00", "GH₵ 0.00"]
       and sums(tab)[8..] == ["GH₵ 0.00", "GH₵ 30.00"]
@@ -92,14 +92,14 @@ test "a customer sees only their own amounts, even once their sign has gone to a
   play(() => {
     (shop, (yaw, yaw_id)) = (open_shop(), invited("yaw"))
     shop.pay(shop.approved(new_number), 10)
-    handed_over = Edit.of(chop_bar(shop.ama_id), chop_bar(yaw_id))
-    _ = shop.kwame.send(Server.records.correct(shop.sign_id, handed_over))
+    handed_over = Edit.of(chop_bar(shop.customer_id), chop_bar(yaw_id))
+    _ = shop.painter.send(Server.records.correct(shop.sign_id, handed_over))
 
-    (amas, yaws) = (shop.ama.open_tab("/money"), yaw.open_tab("/money"))
+    (amas, yaws) = (shop.customer.open_tab("/money"), yaw.open_tab("/money"))
     expect sums(amas) == ["GH₵ 0.00", "GH₵ 10.00"] and links(amas) == ["Alteration 1"]
     expect sums(yaws) == ["GH₵ 0.00", "GH₵ 0.00"] and links(yaws).is_empty()
     expect not amas.is_visible("Takings")
-    expect shop.ama.send(Server.balances.takings(monday())) fails e and e.kind is :forbidden
+    expect shop.customer.send(Server.balances.takings(monday())) fails e and e.kind is :forbidden
   })
 }
 
@@ -134,11 +134,11 @@ test "a refund counts on its own day, and a reversed entry on none" {
     wait(24h)
     shop.refund(price, 12, method: :mobile_money)
     days = [monday(), monday().plus_days(1) else panic("it's a date")]
-    expect days.map(day => shop.kwame.send(Server.balances.takings(day)))
+    expect days.map(day => shop.painter.send(Server.balances.takings(day)))
       == [Takings { cash: 30 }, Takings { mobile_money: -12 }]
 
     for number in [2, 1] { signed_in("admin").send(shop.reversing(price, number)) }
-    expect days.all(day => shop.kwame.send(Server.balances.takings(day)) == Takings {})
+    expect days.all(day => shop.painter.send(Server.balances.takings(day)) == Takings {})
   })
 }
 
@@ -148,11 +148,11 @@ test "a reversal changes the day of the mistake, and not its own" {
     id = shop.approved(new_number)
     shop.pay(id, 15)
     wait(24h)
-    expect shop.kwame.send(Server.balances.takings(monday())) == Takings { cash: 15 }
+    expect shop.painter.send(Server.balances.takings(monday())) == Takings { cash: 15 }
 
     signed_in("admin").send(shop.reversing(id, 1))
     for day in [monday(), monday().plus_days(1) else panic("it's a date")] {
-      expect shop.kwame.send(Server.balances.takings(day)) == Takings {}
+      expect shop.painter.send(Server.balances.takings(day)) == Takings {}
     }
   })
 }

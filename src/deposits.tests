@@ -10,20 +10,21 @@ import ./shop { Shop, new_number, offer_for, open_shop }
 
 with scenarios
 
-fn begin(shop: Shop, id: Str) { shop.kwame.send(Server.painting.start(shop.seen(id))) }
+fn begin(shop: Shop, id: Str) { shop.painter.send(Server.painting.start(shop.seen(id))) }
 
 test "a deposit is from nothing up to the total, after any discount" {
   play(() => {
     shop = open_shop()
     (id, offer) = (shop.ask(new_number), offer_for(new_number))
-    expect shop.kwame.send(shop.quoting(id, Offer { ..offer, deposit: 20.01 })) fails e
+    expect shop.painter.send(shop.quoting(id, Offer { ..offer, deposit: 20.01 })) fails e
       and e.message == "A deposit can't be more than the total, GH₵ 20.00."
     discounted = Offer { ..offer, adjustment: -5, reason: "Old friend", deposit: 15.01 }
-    expect shop.kwame.send(shop.quoting(id, discounted)) fails e and e.message.contains("GH₵ 15.00")
+    expect shop.painter.send(shop.quoting(id, discounted)) fails e
+      and e.message.contains("GH₵ 15.00")
 
-    shop.kwame.send(shop.quoting(id, Offer { ..offer, deposit: 20 }))
+    shop.painter.send(shop.quoting(id, Offer { ..offer, deposit: 20 }))
     expect shop.shown(id).quote?.deposit == some(20.00)
-    shop.kwame.send(shop.quoting(id, offer))
+    shop.painter.send(shop.quoting(id, offer))
     expect shop.shown(id).quote?.deposit == some(0.00)
   })
 }
@@ -33,7 +34,7 @@ test "the customer sees the deposit where they approve, and quoting again begins
   play(() => {
     shop = open_shop()
     id = shop.ask(new_number)
-    tab = shop.kwame.open_tab("/alterations/{id}/quote")
+    tab = shop.painter.open_tab("/alterations/{id}/quote")
     expect tab.value("Deposit (GH₵)") == ""
     for (typed, why) in [
       ("-1", "A deposit can't be below zero."),
@@ -48,11 +49,11 @@ test "the customer sees the deposit where they approve, and quoting again begins
     expect tab.texts(css(".deposit .amount")) == ["GH₵ 10.00"]
     tab.click("Send the quote")
 
-    ama = shop.ama.open_tab("/alterations/{id}")
+    ama = shop.customer.open_tab("/alterations/{id}")
     expect ama.texts(css(".amount")) == ["GH₵ 20.00", "GH₵ 20.00", "GH₵ 10.00"]
     expect ama.texts(css(".approval .deposit"))
       == ["Painting begins once a deposit of GH₵ 10.00 is paid."]
-    again = shop.kwame.open_tab("/alterations/{id}/quote", browser: "phone")
+    again = shop.painter.open_tab("/alterations/{id}/quote", browser: "phone")
     expect again.value("Deposit (GH₵)") == "10.00"
   })
 }
@@ -65,7 +66,7 @@ test "painting waits for the deposit, and the refusal and the desk say how much 
     shop.pay(id, 6)
     expect begin(shop, id) fails e
       and e.message == "Painting can't begin yet. GH₵ 4.00 of the deposit is missing."
-    desk = shop.kwame.open_tab("/")
+    desk = shop.painter.open_tab("/")
     expect desk.texts(css(".ticket .missing")) == ["GH₵ 4.00 of the deposit is missing"]
 
     shop.pay(id, 3.99)
@@ -87,13 +88,14 @@ fn badges(shop: Shop, reader: TestClient, id: Str) -> List<Text> {
 test "approved work is badged as awaiting its deposit until all of that is held" with test_tabs {
   play(() => {
     shop = open_shop()
-    (id, reader) = (shop.quoted(new_number, deposit: 10), each(copy shop.ama, copy shop.kwame))
+    (id, reader) =
+      (shop.quoted(new_number, deposit: 10), each(copy shop.customer, copy shop.painter))
     expect badges(shop, reader, id) == List.filled(3, Text("Awaiting approval"))
 
-    shop.ama.send(Server.quotes.approve(shop.seen(id)))
+    shop.customer.send(Server.quotes.approve(shop.seen(id)))
     shop.pay(id, 6)
     expect badges(shop, reader, id) == List.filled(3, Text("Awaiting deposit"))
-    expect shop.ama.open_tab("/").texts(css(".alterations .badge")) == ["Awaiting deposit"]
+    expect shop.customer.open_tab("/").texts(css(".alterations .badge")) == ["Awaiting deposit"]
 
     shop.pay(id, 4)
     expect badges(shop, reader, id) == List.filled(3, Text("Ready to paint"))
@@ -104,7 +106,7 @@ test "the desk and the filter count work that awaits its deposit as ready to pai
   play(() => {
     shop = open_shop()
     _ = (shop.approved(new_number, deposit: 10), shop.quoted(new_number))
-    tab = shop.kwame.open_tab("/")
+    tab = shop.painter.open_tab("/")
     expect tab.texts(css(".lane h2"))
       == ["Needs a quote", "Awaiting approval", "Ready to paint", "Being painted"]
     expect tab.count(css(".lane-approved .ticket")) == 1
@@ -124,13 +126,13 @@ test "work whose deposit is reversed carries on, but can't begin again if it's p
     begin(shop, id)
     signed_in("admin").send(shop.reversing(id, 1, "Wrong customer"))
     if each(true, false) {
-      shop.kwame.send(Server.painting.put_back(shop.seen(id)))
+      shop.painter.send(Server.painting.put_back(shop.seen(id)))
       expect begin(shop, id) fails e and e.message.contains("GH₵ 10.00 of")
       shop.pay(id, 10)
       begin(shop, id)
     }
 
-    shop.kwame.send(Server.painting.finish(shop.seen(id)))
+    shop.painter.send(Server.painting.finish(shop.seen(id)))
   })
 }
 
@@ -140,7 +142,7 @@ test "a start that races with the deposit's reversal only wins by coming first" 
     id = shop.approved(new_number, deposit: 10)
     shop.pay(id, 10)
     racers = [
-      (copy shop.kwame, Server.painting.start(shop.seen(id))),
+      (copy shop.painter, Server.painting.start(shop.seen(id))),
       (signed_in("admin"), shop.reversing(id, 1)),
     ]
     replies = simulate(only: [], () => tasks.map_index(2, i => racers[i].0.post_call(racers[i].1)))

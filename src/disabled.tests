@@ -13,7 +13,7 @@ import ./signs
 with scenarios
 
 fn set_ama_disabled(shop: Shop, is_disabled: Bool) {
-  shop.kwame.send(Server.people.set_disabled(shop.ama_id, is_disabled))
+  shop.painter.send(Server.people.set_disabled(shop.customer_id, is_disabled))
 }
 
 const why = "This customer is disabled. Enable them under People first."
@@ -21,16 +21,16 @@ const why = "This customer is disabled. Enable them under People first."
 test "a disabled customer isn't given a sign, and theirs can still be corrected" {
   play(() => {
     (shop, (_, yaw_id)) = (open_shop(), invited("yaw"))
-    (amas, yaws) = (chop_bar(shop.ama_id), chop_bar(yaw_id))
-    yaws_sign = shop.kwame.send(Server.records.add(yaws))
+    (amas, yaws) = (chop_bar(shop.customer_id), chop_bar(yaw_id))
+    yaws_sign = shop.painter.send(Server.records.add(yaws))
     set_ama_disabled(shop, true)
 
-    expect shop.kwame.send(Server.records.add(amas)) fails e and e.message == why
-    expect shop.kwame.send(Server.records.correct(yaws_sign, Edit.of(yaws, amas))) fails e
+    expect shop.painter.send(Server.records.add(amas)) fails e and e.message == why
+    expect shop.painter.send(Server.records.correct(yaws_sign, Edit.of(yaws, amas))) fails e
       and e.message == why
     moved = SignRecord { ..amas, place: "Madina" }
-    _ = shop.kwame.send(Server.records.correct(shop.sign_id, Edit.of(amas, moved)))
-    expect shop.kwame.send(Server.signs.one(shop.sign_id)).place == "Madina"
+    _ = shop.painter.send(Server.records.correct(shop.sign_id, Edit.of(amas, moved)))
+    expect shop.painter.send(Server.signs.one(shop.sign_id)).place == "Madina"
   })
 }
 
@@ -38,7 +38,7 @@ test "the form says why a disabled customer can't have a sign" with test_tabs {
   play(() => {
     shop = open_shop()
     set_ama_disabled(shop, true)
-    tab = shop.kwame.open_tab("/new-sign")
+    tab = shop.painter.open_tab("/new-sign")
     tab.type("Customer", "ama")
     tab.click("ama (ama@example.com)")
     tab.type("Name of the sign", "Kiosk")
@@ -52,7 +52,7 @@ test "a disabled customer is quoted with no email, then or later, and can approv
     shop = open_shop()
     (id, since) = (shop.ask(new_number), checkpoint())
     set_ama_disabled(shop, true)
-    shop.kwame.send(shop.quoting(id, offer_for(new_number)))
+    shop.painter.send(shop.quoting(id, offer_for(new_number)))
     wait(each(0s, 1h))
     set_ama_disabled(shop, false)
     wait(1h)

@@ -20,7 +20,7 @@ test "a dropped word is painted out, and the words after it are left alone" {
   play(() => {
     shop = open_shop_saying("AMA HOT CHOP BAR")
     id = shop.being_painted(["AMA CHOP BAR"])
-    tab = shop.kwame.open_tab("/alterations/{id}")
+    tab = shop.painter.open_tab("/alterations/{id}")
     expect tab.texts(css(".amount")) == ["GH₵ 3.00", "GH₵ 3.00"]
     expect tab.texts(css(".bill p")) == ["Line 1: Paint out HOT"]
     expect marks(tab) == (["HOT"], [], "") and tab.count(css(".repainted")) == 0
@@ -34,13 +34,13 @@ test "a dropped word is painted out, and the words after it are left alone" {
 test "a painter may repaint instead of painting out, and the form remembers that" {
   play(() => {
     shop = open_shop_saying("AMA HOT CHOP BAR")
-    tab = shop.kwame.open_tab("/alterations/{shop.ask(["AMA CHOP BAR"])}/quote")
+    tab = shop.painter.open_tab("/alterations/{shop.ask(["AMA CHOP BAR"])}/quote")
     expect tab.texts(css(".total .amount")) == ["GH₵ 3.00"]
     tab.click("Repaint instead, on line 1")
     tab.click("Send the quote")
     expect tab.is_visible("Awaiting approval") and tab.texts(css(".total .amount")) == ["GH₵ 53.00"]
 
-    again = shop.kwame.open_tab("{tab.address()}/quote", browser: "phone")
+    again = shop.painter.open_tab("{tab.address()}/quote", browser: "phone")
     expect again.is_checked("Repaint instead, on line 1")
     expect again.texts(css(".total .amount")) == ["GH₵ 53.00"]
   })
@@ -49,7 +49,7 @@ test "a painter may repaint instead of painting out, and the form remembers that
 test "a word that's patched after a dropped one is marked where it stands on each drawing" {
   play(() => {
     shop = open_shop_saying("HOT FUFU 20")
-    tab = shop.ama.open_tab("/signs/{shop.sign_id}/alter")
+    tab = shop.customer.open_tab("/signs/{shop.sign_id}/alter")
     tab.type("Line 1", "FUFU 25")
     expect tab.texts(css(".preview mark")) == ["25"]
     expect tab.texts(css(".total .amount")) == ["GH₵ 13.00"]
@@ -64,7 +64,7 @@ test "a word that's patched after a dropped one is marked where it stands on eac
 test "in a tie, a new word goes as early as it can" {
   play(() => {
     shop = open_shop_saying("CALL 024 055 0192")
-    tab = shop.ama.open_tab("/alterations/{shop.quoted(["CALL 020 0192"])}")
+    tab = shop.customer.open_tab("/alterations/{shop.quoted(["CALL 020 0192"])}")
     expect tab.texts(css(".bill p")) == ["Line 1: Patch 024 → 020, Paint out 055"]
     expect tab.texts(css(".total .amount")) == ["GH₵ 18.00"]
     expect marks(tab) == (["024", "055"], ["020"], "020")
@@ -74,7 +74,7 @@ test "in a tie, a new word goes as early as it can" {
 test "a line is repainted if its new words can't all find a place" {
   play(() => {
     shop = open_shop_saying("BIG AMA CHOP")
-    tab = shop.ama.open_tab("/alterations/{shop.quoted(["KOFI CHOP"])}")
+    tab = shop.customer.open_tab("/alterations/{shop.quoted(["KOFI CHOP"])}")
     expect tab.texts(css(".bill p")) == ["Line 1: Repaint the whole line"]
     expect tab.texts(css(".total .amount")) == ["GH₵ 42.00"]
   })
@@ -83,7 +83,7 @@ test "a line is repainted if its new words can't all find a place" {
 test "words that swap places are repainted, with no gap and no choice" {
   play(() => {
     shop = open_shop()
-    tab = shop.kwame.open_tab("/alterations/{shop.ask(line_1_reading("AMA BAR CHOP"))}/quote")
+    tab = shop.painter.open_tab("/alterations/{shop.ask(line_1_reading("AMA BAR CHOP"))}/quote")
     expect tab.texts(css(".bill p")) == ["Line 1: Repaint the whole line"]
     expect tab.texts(css(".total .amount")) == ["GH₵ 50.00"]
     expect tab.count(css(".gap")) == 0 and not tab.screen().contains("Repaint instead")
@@ -116,7 +116,7 @@ test "a dropped word leaves a gap on the drawing, which the customer is told of"
   play(() => {
     shop = open_shop()
     id = shop.quoted(line_1_reading(wanted))
-    for reader in [copy shop.ama, copy shop.kwame] {
+    for reader in [copy shop.customer, copy shop.painter] {
       tab = reader.open_tab("/alterations/{id}")
       expect has_gaps_for_marks(tab, 1) and tab.texts(css("#after p"))[0] == wanted
       expect tab.texts(css(".spelled-line .gaps")) == ["Leaves a gap in place of {dropped}."]
@@ -130,7 +130,7 @@ test "a repainted line has no gap, and the sign's record never has one" {
   play(() => {
     shop = open_shop()
     id = shop.ask(line_1_reading("AMA BAR"))
-    tab = shop.kwame.open_tab("/alterations/{id}/quote")
+    tab = shop.painter.open_tab("/alterations/{id}/quote")
     expect tab.count(css(".preview .gap")) == 1
     if is_repainted { tab.click("Repaint instead, on line 1") }
     (gaps, total) = if is_repainted { (0, "GH₵ 34.00") } else { (1, "GH₵ 4.00") }
@@ -140,9 +140,9 @@ test "a repainted line has no gap, and the sign's record never has one" {
     expect tab.count(css("#after .gap")) == gaps and tab.count(css(".gaps")) == gaps
     expect tab.texts(css(".total .amount")) == [Text(total)]
 
-    shop.ama.send(Server.quotes.approve(shop.seen(id)))
-    shop.kwame.send(Server.painting.start(shop.seen(id)))
-    shop.kwame.send(Server.painting.finish(shop.seen(id)))
+    shop.customer.send(Server.quotes.approve(shop.seen(id)))
+    shop.painter.send(Server.painting.start(shop.seen(id)))
+    shop.painter.send(Server.painting.finish(shop.seen(id)))
     tab.visit("/signs/{shop.sign_id}")
     expect tab.texts(css(".board p"))[0] == "AMA BAR" and tab.count(css(".gap")) == 0
   })
@@ -152,8 +152,8 @@ test "a cancelled quote still shows its gap, and asking again has the same gap a
   play(() => {
     shop = open_shop()
     id = shop.quoted(["AMA CHOP BAR", "FUFU GH₵9", "024 555 7788"])
-    shop.ama.send(Server.requests.cancel(shop.seen(id), ""))
-    tab = shop.ama.open_tab("/alterations/{id}")
+    shop.customer.send(Server.requests.cancel(shop.seen(id), ""))
+    tab = shop.customer.open_tab("/alterations/{id}")
     expect tab.texts(css(".bill p")) == ["Line 3: Paint out CALL, Patch 0192 → 7788"]
     expect tab.texts(css(".total .amount")) == ["GH₵ 24.00"]
     expect tab.count(css("#after .gap")) == 1 and tab.texts(css("#after mark")) == ["7788"]

@@ -25,7 +25,7 @@ test "a payment is taken once the work is approved, and only up to its total" {
     id = shop.quoted(new_number)
     expect shop.pay(id, 6) fails e and e.message.contains("until the customer approves")
 
-    shop.ama.send(Server.quotes.approve(shop.seen(id)))
+    shop.customer.send(Server.quotes.approve(shop.seen(id)))
     before = shop.shown(id)
     shop.pay(id, 6)
     expect shop.money(id).funds == Funds { held: 6, left_to_pay: 14 }
@@ -39,7 +39,7 @@ test "cancelled or void work takes no payment" {
   play(() => {
     shop = open_shop()
     (cancelled, voided) = (shop.approved(new_price), shop.approved(new_price))
-    shop.ama.send(Server.requests.cancel(shop.seen(cancelled), ""))
+    shop.customer.send(Server.requests.cancel(shop.seen(cancelled), ""))
     _ = shop.finished(new_number)
     for id in [cancelled, voided] {
       expect shop.pay(id, 1) fails e and e.message.contains("nothing to pay")
@@ -64,7 +64,7 @@ test "the server refuses an amount that isn't whole pesewas above zero, or a lon
     shop = open_shop()
     id = shop.approved(new_number)
     details = Details { method: :mobile_money, reference: "₵".repeat(40) }
-    call = shop.kwame.new_call(Server.entries.pay(shop.page(id), 7.77, details))
+    call = shop.painter.new_call(Server.entries.pay(shop.page(id), 7.77, details))
     for amount in ["0", "-1", "0.005", "1.005", "92233720368547758.07"] {
       var forged = copy call
       forged.body = call.body.replace("7.77", amount)
@@ -96,7 +96,7 @@ test "a payment emails its receipt, which is numbered across the shop" {
 test "of two painters who enter one payment at once, one is refused and uses up no number" {
   play(() => {
     shop = open_shop()
-    (painters, id) = ([copy shop.kwame, signed_in("admin")], shop.approved(new_number))
+    (painters, id) = ([copy shop.painter, signed_in("admin")], shop.approved(new_number))
     paying = shop.paying(id, 5)
     replies = simulate(only: [], () => tasks.map_index(2, i => painters[i].post_call(paying)))
     expect replies.count(reply => reply.status() == 200) == 1
@@ -117,9 +117,9 @@ test "a page that missed a step can't enter a payment, but an entry doesn't hold
     (paying, starting) = (shop.paying(id, 5), Server.painting.start(shop.seen(id)))
     shop.pay(id, 1)
     late = shop.paying(id, 5)
-    shop.kwame.send(starting)
+    shop.painter.send(starting)
     for call in [paying, late] {
-      expect shop.kwame.send(call) fails e and e.message.contains("has a new entry or step")
+      expect shop.painter.send(call) fails e and e.message.contains("has a new entry or step")
     }
   })
 }
@@ -134,7 +134,7 @@ test "only spare money is refunded or moved, and only as much as the other can t
     expect shop.refund(price, 1) fails e and e.message == "Alteration 2 has GH₵ 0.00 spare."
     expect shop.move(price, number, 1) fails e and e.message == "Alteration 2 has GH₵ 0.00 spare."
 
-    shop.kwame.send(Server.painting.finish(shop.seen(number)))
+    shop.painter.send(Server.painting.finish(shop.seen(number)))
     expect shop.money(price).funds == Funds { held: 30, spare: 30 }
     expect shop.move(price, number, 25) fails e
       and e.message == "Alteration 1 has GH₵ 20.00 left to pay."
@@ -160,16 +160,16 @@ test "money stays through a correction and a new quote, and none is spare until 
     (id, cheaper): (Text, List<Text>) =
       (shop.approved(new_price), ["AMA CHOP BAR", "FUFU GH₵8", "CALL 024 555 0192"])
     shop.pay(id, 44)
-    shop.ama.send(Server.requests.correct(shop.seen(id), request_for(cheaper)))
+    shop.customer.send(Server.requests.correct(shop.seen(id), request_for(cheaper)))
     expect_money_waits(shop, id)
-    shop.kwame.send(shop.quoting(id, Offer { ..offer_for(cheaper), deposit: 10 }))
-    expect shop.kwame.send(Server.quotes.last_choices(id)) == Choices { deposit: 10 }
+    shop.painter.send(shop.quoting(id, Offer { ..offer_for(cheaper), deposit: 10 }))
+    expect shop.painter.send(Server.quotes.last_choices(id)) == Choices { deposit: 10 }
     expect shop.shown(id).wanted.map(line => Text(line.text)) == cheaper
     expect_money_waits(shop, id)
 
-    shop.ama.send(Server.quotes.approve(shop.seen(id)))
+    shop.customer.send(Server.quotes.approve(shop.seen(id)))
     expect shop.money(id).funds == Funds { held: 44, left_to_pay: 0, spare: 24 }
-    shop.kwame.send(Server.painting.start(shop.seen(id)))
+    shop.painter.send(Server.painting.start(shop.seen(id)))
     expect shop.refund(id, 24.01) fails e and e.message.contains("GH₵ 24.00 spare")
     shop.refund(id, 24)
   })
@@ -187,7 +187,7 @@ test "a move is refused if either alteration has had an entry since it was seen"
     (number, price) = shop.owing_and_spare()
     moving = Server.entries.move(shop.page(price), shop.page(number), 5)
     if each(true, false) { shop.pay(number, 1) } else { shop.refund(price, 1) }
-    expect shop.kwame.send(moving) fails e and e.message.contains("has a new entry or step")
+    expect shop.painter.send(moving) fails e and e.message.contains("has a new entry or step")
   })
 }
 
@@ -196,22 +196,23 @@ test "when a sign changes hands, its money stays with the customer who paid it" 
     (shop, (yaw, yaw_id)) = (open_shop(), invited("yaw"))
     amas = shop.approved(new_number)
     shop.pay(amas, 10)
-    handed_over = Edit.of(chop_bar(shop.ama_id), chop_bar(yaw_id))
-    _ = shop.kwame.send(Server.records.correct(shop.sign_id, handed_over))
-    yaws = Shop { ..shop, ama: yaw, ama_id: yaw_id }.approved(new_number)
+    handed_over = Edit.of(chop_bar(shop.customer_id), chop_bar(yaw_id))
+    _ = shop.painter.send(Server.records.correct(shop.sign_id, handed_over))
+    yaws = Shop { ..shop, customer: yaw, customer_id: yaw_id }.approved(new_number)
 
     expect shop.move(amas, yaws, 10) fails e and e.message.contains("of the same customer")
     expect yaw.send(Server.money.of_alteration(amas)) fails e and e.kind is :not_found
     expect yaw.send(Server.money.of_alteration(yaws)).entries.is_empty()
-    expect shop.ama.send(Server.money.of_alteration(amas)).funds == Funds { held: 10, spare: 10 }
+    expect shop.customer.send(Server.money.of_alteration(amas)).funds
+      == Funds { held: 10, spare: 10 }
     refunding = Server.entries.refund(shop.page(amas), 10, Details { method: :cash })
-    expect shop.ama.send(refunding) fails e and e.kind is :forbidden
+    expect shop.customer.send(refunding) fails e and e.kind is :forbidden
 
     wait(1m)
     since = checkpoint()
-    shop.kwame.send(Server.people.set_disabled(shop.ama_id, true))
-    shop.kwame.send(refunding)
-    shop.kwame.send(Server.people.set_disabled(shop.ama_id, false))
+    shop.painter.send(Server.people.set_disabled(shop.customer_id, true))
+    shop.painter.send(refunding)
+    shop.painter.send(Server.people.set_disabled(shop.customer_id, false))
     wait(1h)
     expect shop.held(amas) == 0 and since.outgoing_calls("MAIL").is_empty()
   })
@@ -224,7 +225,7 @@ test "only an owner reverses an entry, just once, and with a reason" {
     (shop, owner) = (open_shop(), signed_in("admin"))
     (id, other) = (shop.being_painted(new_number), shop.approved(new_price))
     shop.pay(id, 15)
-    expect shop.kwame.send(shop.reversing(id, 1)) fails e and e.kind is :forbidden
+    expect shop.painter.send(shop.reversing(id, 1)) fails e and e.kind is :forbidden
     for blank in ["", " ", "\u{a0}\u{200b}"] {
       expect owner.send(shop.reversing(id, 1, blank)) fails e and e.message.contains("Say why")
     }
@@ -269,7 +270,7 @@ test "a move isn't reversed once its money has gone from the other end" {
     (_, price) = shop.owing_and_spare()
     again = shop.approved(new_price)
     shop.move(price, again, 20)
-    shop.ama.send(Server.requests.cancel(shop.seen(again), ""))
+    shop.customer.send(Server.requests.cancel(shop.seen(again), ""))
     shop.refund(again, 0.01)
     expect owner.send(shop.reversing(price, 2)) fails e
       and e.message == "Alteration 3 would hold less than nothing."
@@ -282,7 +283,7 @@ test "a crash can't move money out of one alteration without putting it in the o
   play(() => {
     shop = open_shop()
     (number, price) = shop.owing_and_spare()
-    kwame = shop.kwame.with_header("idempotency-key", "k1")
+    kwame = shop.painter.with_header("idempotency-key", "k1")
     moving = Server.entries.move(shop.page(price), shop.page(number), 20)
     _ = simulate(() => kwame.post_call(moving))
     expect shop.held(price) + shop.held(number) == 30

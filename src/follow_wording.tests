@@ -12,15 +12,15 @@ with scenarios, test_tabs
 // `now`. This returns that tab, and the form that "Ask again" opens.
 fn after_correction(shop: Shop, wanted: [Text], now: [Text]) -> List<BrowserTab> {
   earlier = shop.ask(wanted)
-  typing = shop.ama.open_tab("/signs/{shop.sign_id}/alter")
+  typing = shop.customer.open_tab("/signs/{shop.sign_id}/alter")
   for i, line in wanted { typing.type("Line {i + 1}", line) }
 
-  was = chop_bar(shop.ama_id)
+  was = chop_bar(shop.customer_id)
   lines = List.filled_by(now.size, i => LineEntry { id: i, text: now[i] })
   corrected = SignRecord { ..was, lines }
-  _ = shop.kwame.send(Server.records.correct(shop.sign_id, Edit.of(was, corrected)))
+  _ = shop.painter.send(Server.records.correct(shop.sign_id, Edit.of(was, corrected)))
   wait(15s)
-  [typing, shop.ama.open_tab("/signs/{shop.sign_id}/alter/{earlier}", browser: "phone")]
+  [typing, shop.customer.open_tab("/signs/{shop.sign_id}/alter/{earlier}", browser: "phone")]
 }
 
 test "a new number is kept when a line is added below it" {

@@ -12,11 +12,11 @@ type Form = request | correction | quote | record | new_sign | prices
 
 fn open(shop: Shop, form: Form) -> BrowserTab {
   match form {
-    :request => shop.ama.open_tab("/signs/{shop.sign_id}/alter")
-    :correction => shop.ama.open_tab("/alterations/{shop.ask(new_number)}/correct")
-    :quote => shop.kwame.open_tab("/alterations/{shop.ask(new_number)}/quote")
-    :record => shop.kwame.open_tab("/signs/{shop.sign_id}/record")
-    :new_sign => shop.kwame.open_tab("/new-sign")
+    :request => shop.customer.open_tab("/signs/{shop.sign_id}/alter")
+    :correction => shop.customer.open_tab("/alterations/{shop.ask(new_number)}/correct")
+    :quote => shop.painter.open_tab("/alterations/{shop.ask(new_number)}/quote")
+    :record => shop.painter.open_tab("/signs/{shop.sign_id}/record")
+    :new_sign => shop.painter.open_tab("/new-sign")
     :prices => signed_in("admin").open_tab("/prices")
   }
 }

@@ -9,7 +9,7 @@ with scenarios, test_tabs
 test "the first link in the header leads back to the first screen" {
   play(() => {
     shop = open_shop()
-    for (person, label) in [(copy shop.kwame, "Desk"), (copy shop.ama, "Your signs")] {
+    for (person, label) in [(copy shop.painter, "Desk"), (copy shop.customer, "Your signs")] {
       tab = person.open_tab("/prices")
       tab.click(label)
       expect tab.address() == "/" and tab.texts(css("nav [aria-current]")) == [Text(label)]
@@ -19,7 +19,7 @@ test "the first link in the header leads back to the first screen" {
 
 test "a painter's header fits a phone, a tablet and a laptop" {
   play(() => {
-    tab = open_shop().kwame.open_tab("/prices")
+    tab = open_shop().painter.open_tab("/prices")
     for width in [390, 768, 769, 991, 992] {
       tab.resize(width, 800)
       expect not tab.overflows_horizontally(css(".shell > header"))
@@ -49,7 +49,7 @@ test "every link on every screen has an address, at every stage" {
       "/new-sign",
       "/people",
     ]
-    for (person, own) in [(copy shop.ama, for_ama), (copy shop.kwame, for_kwame)] {
+    for (person, own) in [(copy shop.customer, for_ama), (copy shop.painter, for_kwame)] {
       for address in for_both + own {
         tab = person.open_tab(address)
         expect tab.count(css("nav a")) > 0 and tab.texts(css("a:not([href])")) == []

@@ -24,9 +24,9 @@ test "a painter takes a deposit and then the rest, and the customer sees each en
   play(() => {
     shop = open_shop()
     id = shop.quoted(new_number, deposit: 10)
-    tab = shop.kwame.open_tab("/alterations/{id}")
+    tab = shop.painter.open_tab("/alterations/{id}")
     expect figures(tab) == "Held GH₵ 0.00" and offered(tab).is_empty()
-    shop.ama.send(Server.quotes.approve(shop.seen(id)))
+    shop.customer.send(Server.quotes.approve(shop.seen(id)))
     expect becomes_true(15s, () => offered(tab) == ["Record a payment"])
 
     type_payment(tab, "6")
@@ -58,7 +58,7 @@ test "a painter takes a deposit and then the rest, and the customer sees each en
     tab.type("Amount (GH₵)", "10")
     tab.click("Save the payment")
 
-    for reader in [copy tab, shop.ama.open_tab("/alterations/{id}")] {
+    for reader in [copy tab, shop.customer.open_tab("/alterations/{id}")] {
       expect figures(reader) == "Held GH₵ 20.00 Left to pay GH₵ 0.00" and offered(reader).is_empty()
       expect listed(reader) == [
         "No. 1 Payment in cash",
@@ -78,12 +78,12 @@ test "the top of finished work's page says what's left to pay, until that's paid
     shop = open_shop()
     id = shop.approved(new_number, deposit: 10)
     shop.pay(id, 10)
-    shop.kwame.send(Server.painting.start(shop.seen(id)))
-    tab = each(copy shop.ama, copy shop.kwame).open_tab("/alterations/{id}")
+    shop.painter.send(Server.painting.start(shop.seen(id)))
+    tab = each(copy shop.customer, copy shop.painter).open_tab("/alterations/{id}")
     expect not tab.has_text(css(".next-step"), "left to pay")
 
     done: Text = "The work is done, and the sign's record has been updated."
-    shop.kwame.send(Server.painting.finish(shop.seen(id)))
+    shop.painter.send(Server.painting.finish(shop.seen(id)))
     tab.reload()
     expect tab.texts(css(".next-step p")) == ["{done} GH₵ 10.00 is left to pay."]
 
@@ -96,17 +96,17 @@ test "work that was given free is never owed for" {
   play(() => {
     shop = open_shop()
     id = shop.ask(new_number)
-    shop.kwame.send(shop.quoting(id, Offer {
+    shop.painter.send(shop.quoting(id, Offer {
       ..offer_for(new_number),
       adjustment: -20,
       reason: "Gift",
     }))
 
-    ama = shop.ama.open_tab("/alterations/{id}")
+    ama = shop.customer.open_tab("/alterations/{id}")
     ama.click("Line 3 is right")
     ama.click("Approve for GH₵ 0.00")
 
-    tab = shop.kwame.open_tab("/alterations/{id}")
+    tab = shop.painter.open_tab("/alterations/{id}")
     for button in ["Start painting", "Mark as finished", "Yes, it's done"] { tab.click(button) }
     expect tab.texts(css(".next-step p"))
       == ["The work is done, and the sign's record has been updated."]
@@ -120,8 +120,8 @@ test "spare money is moved and refunded, and a move shows on both alterations" {
   play(() => {
     shop = open_shop()
     (number, price) = shop.owing_and_spare()
-    expect offered(shop.ama.open_tab("/alterations/{price}")).is_empty()
-    tab = shop.kwame.open_tab("/alterations/{price}")
+    expect offered(shop.customer.open_tab("/alterations/{price}")).is_empty()
+    tab = shop.painter.open_tab("/alterations/{price}")
     expect figures(tab) == "Held GH₵ 30.00 Spare GH₵ 30.00"
     expect offered(tab) == ["Record a refund", "Move spare money"]
 
@@ -157,7 +157,7 @@ test "an owner reverses a payment, and both entries stay listed" {
     shop = open_shop()
     id = shop.being_painted(new_number)
     shop.pay(id, 15)
-    expect offered(shop.kwame.open_tab("/alterations/{id}")) == ["Record a payment"]
+    expect offered(shop.painter.open_tab("/alterations/{id}")) == ["Record a payment"]
 
     tab = signed_in("admin").open_tab("/alterations/{id}")
     tab.click("Reverse entry 1")
@@ -176,7 +176,8 @@ test "a payment that two painters type at once is saved once, whether or not a p
   play(() => {
     (shop, (esi, _)) = (open_shop(), invited("esi", :painter))
     id = shop.approved(new_number)
-    (first, second) = (shop.kwame.open_tab("/alterations/{id}"), esi.open_tab("/alterations/{id}"))
+    (first, second) =
+      (shop.painter.open_tab("/alterations/{id}"), esi.open_tab("/alterations/{id}"))
     type_payment(first, "5")
     type_payment(second, "5")
     if each(true, false) {
@@ -198,7 +199,7 @@ test "a payment whose reply is lost is saved once" {
   play(() => {
     shop = open_shop()
     id = shop.approved(new_number)
-    tab = shop.kwame.open_tab("/alterations/{id}")
+    tab = shop.painter.open_tab("/alterations/{id}")
     type_payment(tab, "5")
     tab.set_network(:lost_reply(1))
     tab.click("Save the payment")
@@ -211,7 +212,7 @@ test "a painter who enters money on their own sign is marked as its customer" {
   play(() => {
     shop = open_shop()
     id = shop.approved(new_number)
-    signed_in("admin").send(Server.people.set_role(shop.ama_id, :painter))
+    signed_in("admin").send(Server.people.set_role(shop.customer_id, :painter))
     ama = signed_in("ama")
     ama.send(shop.paying(id, 5))
     expect ama.open_tab("/alterations/{id}").texts(css(".entries small"))[0] == "Customer ama"

@@ -14,16 +14,16 @@ import ./stale_forms { Away, while_away }
 with scenarios, test_tabs
 
 fn move_sign(shop: Shop, customer_id: Str) {
-  was = shop.kwame.send(Server.records.get(shop.sign_id))
+  was = shop.painter.send(Server.records.get(shop.sign_id))
   moved = SignRecord { ..was, customer_id: Text(customer_id) }
-  _ = shop.kwame.send(Server.records.correct(shop.sign_id, Edit.of(was, moved)))
+  _ = shop.painter.send(Server.records.correct(shop.sign_id, Edit.of(was, moved)))
 }
 
 test "a request that's being typed when the sign is moved is stopped once, and says whose it is" {
   hears_in_time = each(true, false)
   play(() => {
     (shop, (yaw, yaw_id)) = (open_shop(), invited("yaw"))
-    tab = shop.kwame.open_tab("/signs/{shop.sign_id}/alter")
+    tab = shop.painter.open_tab("/signs/{shop.sign_id}/alter")
     tab.type("Line 3", "CALL 024 555 7788")
     if not hears_in_time {
       tab.set_network(:late_request(2s))
@@ -33,7 +33,7 @@ test "a request that's being typed when the sign is moved is stopped once, and s
     move_sign(shop, yaw_id)
     wait(15s)
     if hears_in_time { tab.click("Go on to the quote") }
-    expect shop.kwame.send(Server.alterations.list()).is_empty()
+    expect shop.painter.send(Server.alterations.list()).is_empty()
     expect tab.has_text(css("form"), "This sign now belongs to yaw")
     expect tab.value("Line 3") == "CALL 024 555 7788"
 
@@ -46,9 +46,9 @@ test "a request that's being typed when the sign is moved is stopped once, and s
 test "a sign that's moved away and back still stops the first press, and says whose it is" {
   play(() => {
     (shop, (_, yaw_id)) = (open_shop(), invited("yaw"))
-    tab = shop.kwame.open_tab("/signs/{shop.sign_id}/alter")
+    tab = shop.painter.open_tab("/signs/{shop.sign_id}/alter")
     tab.type("Line 3", "CALL 024 555 7788")
-    for (name, id) in [("yaw", yaw_id), ("ama", copy shop.ama_id)] {
+    for (name, id) in [("yaw", yaw_id), ("ama", copy shop.customer_id)] {
       move_sign(shop, id)
       wait(15s)
       expect tab.has_text(css("form"), "This sign now belongs to {name}")
@@ -58,7 +58,7 @@ test "a sign that's moved away and back still stops the first press, and says wh
     tab.click("Go on to the quote")
     expect not has_open_work(shop)
     tab.click("Go on to the quote")
-    expect shop.ama.open_tab("/").texts(css(".alterations a")) == ["CALL 024 555 7788"]
+    expect shop.customer.open_tab("/").texts(css(".alterations a")) == ["CALL 024 555 7788"]
   })
 }
 
@@ -67,12 +67,12 @@ test "an alteration is only asked for again while the sign is its customer's" {
     (shop, (_, yaw_id)) = (open_shop(), invited("yaw"))
     id = shop.quoted(new_number)
     move_sign(shop, yaw_id)
-    tab = shop.kwame.open_tab("/alterations/{id}")
+    tab = shop.painter.open_tab("/alterations/{id}")
     expect tab.is_visible("Void") and not tab.is_visible("Ask again")
     tab.visit("/signs/{shop.sign_id}/alter/{id}")
     expect tab.value("Line 3") == "CALL 024 555 0192"
 
-    move_sign(shop, shop.ama_id)
+    move_sign(shop, shop.customer_id)
     tab.visit("/alterations/{id}")
     tab.click("Ask again")
     expect tab.value("Line 3") == "CALL 024 555 7788"
@@ -86,14 +86,14 @@ fn shop_with_two_amas() -> (Shop, Text) {
   (shop, yaw_id)
 }
 
-fn has_open_work(shop: Shop) -> Bool { not shop.kwame.send(Server.alterations.open()).is_empty() }
+fn has_open_work(shop: Shop) -> Bool { not shop.painter.send(Server.alterations.open()).is_empty() }
 
 test "wherever the painter is when the sign is moved, his first press saves nothing" {
   set_time_limit(120s)
   away = each(Away.all)
   play(() => {
     (shop, yaw_id) = shop_with_two_amas()
-    tab = shop.kwame.open_tab("/signs/{shop.sign_id}/alter")
+    tab = shop.painter.open_tab("/signs/{shop.sign_id}/alter")
     tab.type("Line 3", "CALL 024 555 7788")
     while_away(tab, away, () => move_sign(shop, yaw_id))
 
@@ -118,8 +118,8 @@ test "wherever he is, what \"Ask again\" filled in goes with the old customer, a
   play(() => {
     (shop, yaw_id) = shop_with_two_amas()
     id = shop.ask(new_number)
-    shop.ama.send(Server.requests.cancel(shop.seen(id), ""))
-    tab = shop.kwame.open_tab("/signs/{shop.sign_id}/alter/{id}")
+    shop.customer.send(Server.requests.cancel(shop.seen(id), ""))
+    tab = shop.painter.open_tab("/signs/{shop.sign_id}/alter/{id}")
     if has_typed { tab.type("Line 2", "FUFU GH₵8") }
     while_away(tab, away, () => move_sign(shop, yaw_id))
 
@@ -136,13 +136,13 @@ test "nothing of the old customer's is left if the sign is reworded as it's move
     (shop, (_, yaw_id)) = (open_shop(), invited("yaw"))
     id = shop.ask(new_number)
     _ = shop.finished(["AMA CHOP BAR", "FUFU GH₵9", "CALL 055 555 0192"])
-    tab = shop.kwame.open_tab("/signs/{shop.sign_id}/alter/{id}")
+    tab = shop.painter.open_tab("/signs/{shop.sign_id}/alter/{id}")
     expect tab.count(css(".clash")) == 1
 
-    was = shop.kwame.send(Server.records.get(shop.sign_id))
+    was = shop.painter.send(Server.records.get(shop.sign_id))
     entries = List.filled_by(lines.size, i => LineEntry { id: i, text: lines[i] })
     sold = SignRecord { ..was, customer_id: yaw_id, lines: entries }
-    _ = shop.kwame.send(Server.records.correct(shop.sign_id, Edit.of(was, sold)))
+    _ = shop.painter.send(Server.records.correct(shop.sign_id, Edit.of(was, sold)))
     wait(15s)
     expect List.filled_by(lines.size, i => tab.value("Line {i + 1}")) == lines
     expect tab.count(css(".clash, .left-over")) == 0

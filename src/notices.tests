@@ -39,8 +39,8 @@ test "a customer is told when a painter cancels, and not when they do" {
     shop = open_shop()
     (first, second) = (shop.ask(new_price), shop.ask(new_number))
     since = checkpoint()
-    shop.kwame.send(Server.requests.cancel(shop.seen(first), ""))
-    shop.ama.send(Server.requests.cancel(shop.seen(second), ""))
+    shop.painter.send(Server.requests.cancel(shop.seen(first), ""))
+    shop.customer.send(Server.requests.cancel(shop.seen(second), ""))
     wait(1m)
     mails = since.outgoing_calls("MAIL ama@example.com")
     expect mails.size == 1

@@ -3,7 +3,6 @@ import server/scenarios
 import ./account { signed_in }
 import ./main { play }
 import ./quotes
-import ./records
 import ./requests
 import ./shop {
   Shop, chop_bar, new_number, new_price, offer_for, old_wording, open_shop, request_for,
@@ -15,19 +14,19 @@ test "work doesn't begin without approval, or finish without beginning" {
   play(() => {
     shop = open_shop()
     for id in [shop.ask(new_number), shop.quoted(new_number)] {
-      expect shop.kwame.send(Server.painting.start(shop.seen(id))) fails e
+      expect shop.painter.send(Server.painting.start(shop.seen(id))) fails e
         and e.message == "The customer hasn't approved the spelling."
     }
 
     seen = shop.seen(shop.approved(new_number))
-    expect shop.kwame.send(Server.painting.finish(seen)) fails e
+    expect shop.painter.send(Server.painting.finish(seen)) fails e
       and e.message == "Painting hasn't begun."
     for call in [
       Server.painting.start(seen),
       Server.painting.put_back(seen),
       Server.painting.finish(seen),
     ] {
-      expect shop.ama.send(call) fails e and e.message == "Only a painter can do that."
+      expect shop.customer.send(call) fails e and e.message == "Only a painter can do that."
     }
   })
 }
@@ -37,13 +36,14 @@ test "nothing changes under the brush, unless the painter puts the work back" {
     shop = open_shop()
     (id, too_late) = (shop.being_painted(new_number), "Painting has already begun.")
     correction = Server.requests.correct(shop.seen(id), request_for(new_price))
-    expect shop.ama.send(correction) fails e and e.message == too_late
-    expect shop.ama.send(Server.requests.cancel(shop.seen(id), "")) fails e
+    expect shop.customer.send(correction) fails e and e.message == too_late
+    expect shop.customer.send(Server.requests.cancel(shop.seen(id), "")) fails e
       and e.message == too_late
-    expect shop.kwame.send(shop.quoting(id, offer_for(new_price))) fails e and e.message == too_late
+    expect shop.painter.send(shop.quoting(id, offer_for(new_price))) fails e
+      and e.message == too_late
 
-    shop.kwame.send(Server.painting.put_back(shop.seen(id)))
-    shop.ama.send(Server.requests.cancel(shop.seen(id), ""))
+    shop.painter.send(Server.painting.put_back(shop.seen(id)))
+    shop.customer.send(Server.requests.cancel(shop.seen(id), ""))
     expect shop.sign_says() == old_wording
   })
 }
@@ -51,7 +51,7 @@ test "nothing changes under the brush, unless the painter puts the work back" {
 test "finishing rewords the sign and voids its other open alterations, but no other sign's" {
   play(() => {
     shop = open_shop()
-    twin = Shop { ..shop, sign_id: shop.kwame.send(Server.records.add(chop_bar(shop.ama_id))) }
+    twin = shop.with_another_sign()
     others = [
       shop.ask(new_price),
       shop.quoted(new_price),
@@ -63,12 +63,17 @@ test "finishing rewords the sign and voids its other open alterations, but no ot
 
     expect shop.sign_says() == new_number and twin.sign_says() == old_wording
     expect others.map(id => shop.shown(id).stage) == [:voided, :voided, :voided, :quoted]
-    expect shop.ama.send(late_approval) fails e
+    expect shop.customer.send(late_approval) fails e
       and e.message == "This alteration is void, since the sign has changed."
 
     old_screen = Seen.of(shop.shown(done).basis.lines)
-    expect shop.ama.send(
-      Server.requests.ask(shop.sign_id, old_screen, Seen.of(shop.ama_id), request_for(new_price))
+    expect shop.customer.send(
+      Server.requests.ask(
+        shop.sign_id,
+        old_screen,
+        Seen.of(shop.customer_id),
+        request_for(new_price),
+      )
     ) fails e and e.message.contains("wording has just changed")
 
     // Going back to the old wording doesn't bring a quote back to life.
@@ -80,8 +85,10 @@ test "finishing rewords the sign and voids its other open alterations, but no ot
 test "of two painters who start on one sign at once, only one does" {
   play(() => {
     shop = open_shop()
-    (painters, ids) =
-      ([copy shop.kwame, signed_in("admin")], [shop.approved(new_number), shop.approved(new_price)])
+    (painters, ids) = (
+      [copy shop.painter, signed_in("admin")],
+      [shop.approved(new_number), shop.approved(new_price)],
+    )
     starts = ids.map(id => Server.painting.start(shop.seen(id)))
     replies = simulate(only: [], () => tasks.map_index(2, i => painters[i].post_call(starts[i])))
     expect replies.count(reply => reply.status() == 200) == 1
@@ -94,8 +101,8 @@ test "an approval that races with a finish ends up void" {
     shop = open_shop()
     (other, id) = (shop.quoted(new_price), shop.being_painted(new_number))
     racers = [
-      (copy shop.ama, Server.quotes.approve(shop.seen(other))),
-      (copy shop.kwame, Server.painting.finish(shop.seen(id))),
+      (copy shop.customer, Server.quotes.approve(shop.seen(other))),
+      (copy shop.painter, Server.painting.finish(shop.seen(id))),
     ]
     _ = simulate(only: [], () => tasks.map_index(2, i => racers[i].0.post_call(racers[i].1)))
     expect shop.shown(other).stage is :voided and shop.sign_says() == new_number
@@ -108,7 +115,7 @@ test "a crash can't reword the sign without voiding the other quote" {
     shop = open_shop()
     (other, id) = (shop.quoted(new_price), shop.being_painted(new_number))
     (kwame, finishing) =
-      (shop.kwame.with_header("idempotency-key", "k1"), Server.painting.finish(shop.seen(id)))
+      (shop.painter.with_header("idempotency-key", "k1"), Server.painting.finish(shop.seen(id)))
     _ = simulate(() => kwame.post_call(finishing))
     expect (shop.sign_says() == new_number) == (shop.shown(other).stage is :voided)
 

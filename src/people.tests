@@ -83,9 +83,9 @@ test "a customer who becomes a painter keeps their sign, and still approves its 
   play(() => {
     shop = open_shop()
     id = shop.quoted(new_number)
-    signed_in("admin").send(Server.people.set_role(shop.ama_id, :painter))
+    signed_in("admin").send(Server.people.set_role(shop.customer_id, :painter))
 
-    kwame = shop.kwame.open_tab("/signs/{shop.sign_id}/record")
+    kwame = shop.painter.open_tab("/signs/{shop.sign_id}/record")
     expect kwame.value("Customer") == "ama (ama@example.com)"
     kwame.type("Where it hangs", "Madina")
     kwame.click("Save the sign")

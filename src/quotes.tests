@@ -18,9 +18,9 @@ test "only a painter quotes, and only the customer approves or corrects" {
   play(() => {
     shop = open_shop()
     id = shop.quoted(new_number)
-    expect shop.ama.send(shop.quoting(id, offer_for(new_number))) fails e
+    expect shop.customer.send(shop.quoting(id, offer_for(new_number))) fails e
       and e.message == "Only a painter can do that."
-    for painter in [copy shop.kwame, signed_in("admin")] {
+    for painter in [copy shop.painter, signed_in("admin")] {
       expect painter.send(Server.quotes.approve(shop.seen(id))) fails e
         and e.message == "Only the customer can approve the spelling."
       expect painter.send(Server.requests.correct(shop.seen(id), request_for(new_price))) fails e
@@ -35,8 +35,8 @@ test "a customer can't approve a spelling or a price that they haven't seen" {
     id = shop.quoted(new_number)
     approval = Server.quotes.approve(shop.seen(id))
     dearer = Offer { ..offer_for(new_number), adjustment: 5, reason: "Ladder" }
-    shop.kwame.send(shop.quoting(id, each(dearer, offer_for(new_price))))
-    expect shop.ama.send(approval) fails e and e.code == "changed_elsewhere"
+    shop.painter.send(shop.quoting(id, each(dearer, offer_for(new_price))))
+    expect shop.customer.send(approval) fails e and e.code == "changed_elsewhere"
     expect shop.shown(id).stage is :quoted
   })
 }
@@ -46,8 +46,8 @@ test "an approval that races with a dearer quote is never taken for that quote" 
     shop = open_shop()
     id = shop.quoted(new_number)
     racers = [
-      (copy shop.ama, Server.quotes.approve(shop.seen(id))),
-      (copy shop.kwame, shop.quoting(id, offer_for(new_price))),
+      (copy shop.customer, Server.quotes.approve(shop.seen(id))),
+      (copy shop.painter, shop.quoting(id, offer_for(new_price))),
     ]
     replies = simulate(only: [], () => tasks.map_index(2, i => racers[i].0.post_call(racers[i].1)))
     expect replies.count(reply => reply.status() == 200) == 1
@@ -67,12 +67,12 @@ test "a new quote takes the approval away, and a correction takes the quote too"
   play(() => {
     shop = open_shop()
     (requoted, corrected) = (shop.approved(new_number), shop.approved(new_number))
-    shop.kwame.send(shop.quoting(requoted, offer_for(new_price)))
+    shop.painter.send(shop.quoting(requoted, offer_for(new_price)))
     expect shop.shown(requoted).stage is :quoted
 
-    shop.ama.send(Server.requests.correct(shop.seen(corrected), request_for(new_price)))
+    shop.customer.send(Server.requests.correct(shop.seen(corrected), request_for(new_price)))
     expect shop.shown(corrected).quote is none
-    expect shop.ama.send(Server.quotes.approve(shop.seen(corrected))) fails e
+    expect shop.customer.send(Server.quotes.approve(shop.seen(corrected))) fails e
       and e.message == "There's no quote to approve yet."
   })
 }
@@ -83,10 +83,10 @@ test "new prices leave a sent quote alone, and stop one that was worked out at t
     (id, dearer) = (shop.quoted(new_number), Rates { paint: 10, cover: 2 })
     _ = signed_in("admin").send(Server.prices.set_rates(Edit.of(pricing.first_rates, dearer)))
     expect shop.shown(id).quote?.total() == some(20.00)
-    expect shop.kwame.send(shop.quoting(id, offer_for(new_number))) fails e
+    expect shop.painter.send(shop.quoting(id, offer_for(new_number))) fails e
       and e.message.contains("prices have just changed")
 
-    shop.kwame.send(Server.quotes.send(shop.seen(id), Seen.of(dearer), offer_for(new_number)))
+    shop.painter.send(Server.quotes.send(shop.seen(id), Seen.of(dearer), offer_for(new_number)))
     expect shop.shown(id).quote?.total() == some(48.00)
   })
 }
@@ -127,7 +127,7 @@ test "a painter takes down a request, adjusts its quote, and can reopen it as it
     with test_tabs {
   play(() => {
     shop = open_shop()
-    tab = shop.kwame.open_tab("/signs/{shop.sign_id}/alter")
+    tab = shop.painter.open_tab("/signs/{shop.sign_id}/alter")
     tab.type("Line 3", "CALL 024 555 7788")
     tab.click("Go on to the quote")
     expect tab.texts(css(".amount")) == ["GH₵ 20.00", "GH₵ 20.00"]
@@ -144,7 +144,7 @@ test "a painter takes down a request, adjusts its quote, and can reopen it as it
     tab.click("Send the quote")
     expect tab.is_visible("Awaiting approval") and tab.texts(css(".amount")) == amounts
 
-    again = shop.kwame.open_tab("{tab.address()}/quote", browser: "phone")
+    again = shop.painter.open_tab("{tab.address()}/quote", browser: "phone")
     expect again.is_checked("Repaint instead, on line 3") and again.texts(css(".amount")) == amounts
   })
 }
@@ -162,12 +162,12 @@ test "after a correction, the form has the new wording and none of the last quot
       deposit: 10,
     }
 
-    shop.kwame.send(shop.quoting(id, offer))
+    shop.painter.send(shop.quoting(id, offer))
     expect shop.shown(id).quote?.total() == some(75.00)
 
     corrected = request_for(["AMA CHOP BAR", "FUFU GH₵9", "CALL 024 555 7789"])
-    shop.ama.send(Server.requests.correct(shop.seen(id), corrected))
-    tab = shop.kwame.open_tab("/alterations/{id}/quote")
+    shop.customer.send(Server.requests.correct(shop.seen(id), corrected))
+    tab = shop.painter.open_tab("/alterations/{id}/quote")
     expect tab.value("Line 3") == "CALL 024 555 7789"
     expect not tab.is_checked("Repaint instead, on line 3")
     for field in ["Extra or discount (GH₵)", "What it's for", "Deposit (GH₵)"] {
@@ -182,7 +182,7 @@ test "a reason that's too long is refused at its field, and the price stays in v
     with test_tabs {
   play(() => {
     shop = open_shop()
-    tab = shop.kwame.open_tab("/alterations/{shop.ask(new_number)}/quote")
+    tab = shop.painter.open_tab("/alterations/{shop.ask(new_number)}/quote")
     tab.type("Extra or discount (GH₵)", "35")
     tab.type(
       "What it's for",

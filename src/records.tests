@@ -12,7 +12,7 @@ test "a sign is seen by its customer and the painters, and by nobody else" {
   play(() => {
     (shop, (yaw, _)) = (open_shop(), invited("yaw"))
     expect shop.sign_says() == ["AMA CHOP BAR", "FUFU GH₵9", "CALL 024 555 0192"]
-    expect shop.ama.send(Server.signs.list()).map(it => copy it.id) == [shop.sign_id]
+    expect shop.customer.send(Server.signs.list()).map(it => copy it.id) == [shop.sign_id]
     expect yaw.send(Server.signs.list()).is_empty()
     expect yaw.send(Server.signs.one(shop.sign_id)) fails e and e.kind is :not_found
   })
@@ -21,11 +21,11 @@ test "a sign is seen by its customer and the painters, and by nobody else" {
 test "a customer can't add, correct or remove a record, even their own" {
   play(() => {
     shop = open_shop()
-    (id, record) = (shop.sign_id, chop_bar(shop.ama_id))
-    expect shop.ama.send(Server.records.add(record)) fails e and e.kind is :forbidden
-    expect shop.ama.send(Server.records.correct(id, Edit.of(record, record))) fails e
+    (id, record) = (shop.sign_id, chop_bar(shop.customer_id))
+    expect shop.customer.send(Server.records.add(record)) fails e and e.kind is :forbidden
+    expect shop.customer.send(Server.records.correct(id, Edit.of(record, record))) fails e
       and e.kind is :forbidden
-    expect shop.ama.send(Server.records.remove(id, Seen.of(record))) fails e
+    expect shop.customer.send(Server.records.remove(id, Seen.of(record))) fails e
       and e.kind is :forbidden
   })
 }
@@ -55,19 +55,19 @@ test "a sign has one to eight lines" {
 test "correcting a line's text voids the open quotes, and correcting its room or the place doesn't" {
   play(() => {
     shop = open_shop()
-    (id, first) = (shop.quoted(new_number), chop_bar(shop.ama_id))
+    (id, first) = (shop.quoted(new_number), chop_bar(shop.customer_id))
     moved = SignRecord { ..first, place: "Madina" }
-    _ = shop.kwame.send(Server.records.correct(shop.sign_id, Edit.of(first, moved)))
+    _ = shop.painter.send(Server.records.correct(shop.sign_id, Edit.of(first, moved)))
     expect shop.shown(id).stage is :quoted
 
     var measured = copy moved
     measured.lines[2].room = 18
-    _ = shop.kwame.send(Server.records.correct(shop.sign_id, Edit.of(moved, measured)))
+    _ = shop.painter.send(Server.records.correct(shop.sign_id, Edit.of(moved, measured)))
     expect shop.shown(id).stage is :quoted
 
     var reworded = copy measured
     reworded.lines[0].text = "AMA CHOP SPOT"
-    _ = shop.kwame.send(Server.records.correct(shop.sign_id, Edit.of(measured, reworded)))
+    _ = shop.painter.send(Server.records.correct(shop.sign_id, Edit.of(measured, reworded)))
     expect shop.shown(id).stage is :voided
   })
 }
@@ -75,23 +75,23 @@ test "correcting a line's text voids the open quotes, and correcting its room or
 test "a sign's new customer doesn't get the old one's alterations" {
   play(() => {
     (shop, (yaw, yaw_id)) = (open_shop(), invited("yaw"))
-    (id, sale) = (shop.approved(new_number), Edit.of(chop_bar(shop.ama_id), chop_bar(yaw_id)))
-    _ = shop.kwame.send(Server.records.correct(shop.sign_id, sale))
+    (id, sale) = (shop.approved(new_number), Edit.of(chop_bar(shop.customer_id), chop_bar(yaw_id)))
+    _ = shop.painter.send(Server.records.correct(shop.sign_id, sale))
     expect yaw.send(Server.alterations.of_sign(shop.sign_id)).is_empty()
-    left_with_ama = shop.ama.send(Server.alterations.one(id))
+    left_with_ama = shop.customer.send(Server.alterations.one(id))
     expect left_with_ama.stage is :voided and not left_with_ama.can_see_sign
-    expect shop.ama.send(Server.signs.list()).is_empty()
+    expect shop.customer.send(Server.signs.list()).is_empty()
   })
 }
 
 test "a sign that's being painted can't be reworded on record, or removed" {
   play(() => {
     shop = open_shop()
-    (_, record) = (shop.being_painted(new_number), chop_bar(shop.ama_id))
+    (_, record) = (shop.being_painted(new_number), chop_bar(shop.customer_id))
     blanked = Edit.of(record, SignRecord { ..record, lines: [LineEntry { id: 0 }] })
-    expect shop.kwame.send(Server.records.correct(shop.sign_id, blanked)) fails e
+    expect shop.painter.send(Server.records.correct(shop.sign_id, blanked)) fails e
       and e.message.contains("is being painted")
-    expect shop.kwame.send(Server.records.remove(shop.sign_id, Seen.of(record))) fails e
+    expect shop.painter.send(Server.records.remove(shop.sign_id, Seen.of(record))) fails e
       and e.message.contains("has had alterations")
   })
 }
@@ -100,7 +100,7 @@ test "a sign that's being painted can't be reworded on record, or removed" {
 
 test "a painter records a sign, and is stopped at a line that doesn't fit" with test_tabs {
   play(() => {
-    tab = open_shop().kwame.open_tab("/signs")
+    tab = open_shop().painter.open_tab("/signs")
     tab.click("Record a sign")
     tab.type("Customer", "ama")
     tab.click("ama (ama@example.com)")
@@ -122,7 +122,7 @@ test "a painter records a sign, and is stopped at a line that doesn't fit" with 
 test "a painter corrects a record, and then removes it" with test_tabs {
   play(() => {
     shop = open_shop()
-    tab = shop.kwame.open_tab("/signs/{shop.sign_id}")
+    tab = shop.painter.open_tab("/signs/{shop.sign_id}")
     tab.click("Correct the record")
     tab.type("Line 1", "AMA'S CHOP BAR")
     tab.click("Save the sign")
@@ -138,11 +138,11 @@ test "a painter corrects a record, and then removes it" with test_tabs {
 test "a corrected name, place and colours reach the desk and the work sheet" with test_tabs {
   play(() => {
     shop = open_shop()
-    (id, first) = (shop.approved(new_number), chop_bar(shop.ama_id))
+    (id, first) = (shop.approved(new_number), chop_bar(shop.customer_id))
     moved = SignRecord { ..first, name: "Kiosk", place: "Madina", paint: :blue }
-    _ = shop.kwame.send(Server.records.correct(shop.sign_id, Edit.of(first, moved)))
+    _ = shop.painter.send(Server.records.correct(shop.sign_id, Edit.of(first, moved)))
 
-    tab = shop.kwame.open_tab("/alterations/{id}")
+    tab = shop.painter.open_tab("/alterations/{id}")
     expect tab.texts(css("h1 + p")) == ["Kiosk · ama · Madina"]
     expect tab.count(css(".board.paint-blue")) == 2
     tab.visit("/")
@@ -162,7 +162,7 @@ test "correcting one line's room doesn't put back the number that was just paint
     with test_tabs {
   play(() => {
     shop = open_shop()
-    tab = shop.kwame.open_tab("/signs/{shop.sign_id}/record")
+    tab = shop.painter.open_tab("/signs/{shop.sign_id}/record")
     tab.type("Room on line 1", "18")
     _ = shop.finished(new_number)
     scenarios.wait(15s)
@@ -181,7 +181,7 @@ test "a correction of a record changes only what the painter touched" with test_
   painted = each(new_price, new_number)
   play(() => {
     shop = open_shop()
-    tab = shop.kwame.open_tab("/signs/{shop.sign_id}/record")
+    tab = shop.painter.open_tab("/signs/{shop.sign_id}/record")
     var expected = List.filled_by(3, i => Line { text: painted[i], room: [16, 12, 20][i] })
     match correction {
       :text(i) => {
@@ -205,6 +205,6 @@ test "a correction of a record changes only what the painter touched" with test_
     _ = shop.finished(painted)
     scenarios.wait(15s)
     insist_on_saving(tab)
-    expect shop.kwame.send(Server.signs.one(shop.sign_id)).lines == expected
+    expect shop.painter.send(Server.signs.one(shop.sign_id)).lines == expected
   })
 }

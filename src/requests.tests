@@ -3,7 +3,6 @@ import server/scenarios { anonymous, kill, start }
 import ./alterations
 import ./main { play }
 import ./people { invited }
-import ./records
 import ./shop { Shop, chop_bar, new_number, new_price, old_wording, open_shop, request_for }
 
 with scenarios
@@ -12,14 +11,15 @@ test "a customer asks, corrects and cancels, and the sign stays as it is" {
   play(() => {
     shop = open_shop()
     id = shop.ask(new_number)
-    shop.ama.send(Server.requests.correct(shop.seen(id), request_for(new_price)))
-    expect shop.ama.send(Server.alterations.list()).map(it => copy it.changed_lines)
+    shop.customer.send(Server.requests.correct(shop.seen(id), request_for(new_price)))
+    expect shop.customer.send(Server.alterations.list()).map(it => copy it.changed_lines)
       == [["FUFU GH₵12"]]
 
-    shop.ama.send(Server.requests.cancel(shop.seen(id), "Next month"))
+    shop.customer.send(Server.requests.cancel(shop.seen(id), "Next month"))
     expect shop.shown(id).stage is :cancelled and shop.sign_says() == old_wording
-    expect shop.ama.send(Server.requests.correct(shop.seen(id), request_for(new_number))) fails e
-      and e.message == "This alteration has been cancelled."
+    expect shop.customer.send(
+      Server.requests.correct(shop.seen(id), request_for(new_number))
+    ) fails e and e.message == "This alteration has been cancelled."
   })
 }
 
@@ -46,20 +46,21 @@ test "a stranger can't see an alteration, change it, or ask for one" {
     expect yaw.send(Server.requests.correct(shop.seen(id), request)) fails e
       and e.kind is :not_found
     expect yaw.send(Server.requests.cancel(shop.seen(id), "")) fails e and e.kind is :not_found
-    expect yaw.send(Server.requests.ask(shop.sign_id, lines, Seen.of(shop.ama_id), request)) fails e
-      and e.kind is :not_found
+    expect yaw.send(
+      Server.requests.ask(shop.sign_id, lines, Seen.of(shop.customer_id), request)
+    ) fails e and e.kind is :not_found
   })
 }
 
 test "a request is saved once, even if it's sent again after a restart" {
   play(() => {
     var shop = open_shop()
-    shop.ama = shop.ama.with_header("idempotency-key", "k1")
+    shop.customer = shop.customer.with_header("idempotency-key", "k1")
     id = shop.ask(new_number)
     kill()
     start([])
     expect shop.ask(new_number) == id
-    expect shop.kwame.send(Server.alterations.list()).size == 1
+    expect shop.painter.send(Server.alterations.list()).size == 1
   })
 }
 
@@ -68,14 +69,14 @@ test "a customer can't pile up requests or corrections without end" {
     shop = open_shop()
     ids = List.filled_by(5, _ => shop.ask(new_number))
     expect shop.ask(new_number) fails e and e.message.contains("already has 5 open")
-    shop.ama.send(Server.requests.cancel(shop.seen(ids[0]), ""))
+    shop.customer.send(Server.requests.cancel(shop.seen(ids[0]), ""))
 
     (id, request) = (shop.ask(new_number), request_for(new_price))
     for _ in 1..50 {
-      shop.ama.send(Server.requests.correct(shop.seen(id), request))
+      shop.customer.send(Server.requests.correct(shop.seen(id), request))
     }
 
-    expect shop.ama.send(Server.requests.correct(shop.seen(id), request)) fails e
+    expect shop.customer.send(Server.requests.correct(shop.seen(id), request)) fails e
       and e.message.contains("too many times")
   })
 }
@@ -84,15 +85,15 @@ test "a customer can't pile up alterations by asking and cancelling" {
   play(() => {
     shop = open_shop()
     for _ in 0..20 {
-      shop.ama.send(Server.requests.cancel(shop.seen(shop.ask(new_number)), ""))
+      shop.customer.send(Server.requests.cancel(shop.seen(shop.ask(new_number)), ""))
     }
 
     expect shop.ask(new_number) fails e and e.message.contains("Ask the painter")
 
     // Her other signs aren't held up, and the painter can still take the request down.
-    twin = Shop { ..shop, sign_id: shop.kwame.send(Server.records.add(chop_bar(shop.ama_id))) }
+    twin = shop.with_another_sign()
     _ = twin.ask(new_number)
-    _ = Shop { ..shop, ama: copy shop.kwame }.ask(new_number)
+    _ = shop.painter.send(shop.asking(request_for(new_number)))
   })
 }
 
@@ -101,11 +102,11 @@ test "a customer who cancels one change for each that's painted is never stopped
     shop = open_shop()
     for round in 0..25 {
       wanted = if round % 2 == 0 { new_number } else { old_wording }
-      shop.ama.send(Server.requests.cancel(shop.seen(shop.ask(new_price)), ""))
+      shop.customer.send(Server.requests.cancel(shop.seen(shop.ask(new_price)), ""))
       _ = (shop.ask(new_price), shop.finished(wanted))
     }
 
-    expect shop.ama.send(Server.alterations.list()).size == 75
+    expect shop.customer.send(Server.alterations.list()).size == 75
   })
 }
 
@@ -114,7 +115,7 @@ test "a customer who cancels one change for each that's painted is never stopped
 test "a customer sees each line's work and the estimate as they type" with test_tabs {
   play(() => {
     shop = open_shop()
-    tab = shop.ama.open_tab("/signs/{shop.sign_id}")
+    tab = shop.customer.open_tab("/signs/{shop.sign_id}")
     tab.click("Change the wording")
     tab.type("Line 3", "CALL 055  555 77 ")
     tab.type("Line 2", "FUFU GH₵120.50")
@@ -136,11 +137,12 @@ test "a customer sees each line's work and the estimate as they type" with test_
 test "a request is made once, whatever the network does" with test_tabs {
   play(() => {
     shop = open_shop()
-    tab = shop.ama.open_tab("/signs/{shop.sign_id}/alter")
+    tab = shop.customer.open_tab("/signs/{shop.sign_id}/alter")
     tab.type("Line 2", "FUFU GH₵12")
     tab.set_network(each(:lost_request(1), :lost_reply(1), :repeat(5s)))
     tab.click("Ask for a quote")
     scenarios.wait(45s)
-    expect shop.ama.send(Server.alterations.list()).size == 1 and tab.is_visible("Alteration 1")
+    expect shop.customer.send(Server.alterations.list()).size == 1
+      and tab.is_visible("Alteration 1")
   })
 }

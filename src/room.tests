@@ -16,7 +16,7 @@ import ./alterations
 with scenarios
 
 fn correcting(shop: Shop, change: fn(edit SignRecord)) -> ExportCall<SignRecord> {
-  was = shop.kwame.send(Server.records.get(shop.sign_id))
+  was = shop.painter.send(Server.records.get(shop.sign_id))
   var now = copy was
   change(edit now)
   Server.records.correct(shop.sign_id, Edit.of(was, now))
@@ -27,10 +27,10 @@ fn measuring(shop: Shop, line: Int, room: Room) -> ExportCall<SignRecord> {
   correcting(shop, record => { record.lines[line - 1].room = room })
 }
 
-fn measure(shop: Shop, line: Int, room: Room) { _ = shop.kwame.send(measuring(shop, line, room)) }
+fn measure(shop: Shop, line: Int, room: Room) { _ = shop.painter.send(measuring(shop, line, room)) }
 
 fn rooms(shop: Shop) -> List<Int> {
-  shop.kwame.send(Server.signs.one(shop.sign_id)).lines.map(line => Int(line.room))
+  shop.painter.send(Server.signs.one(shop.sign_id)).lines.map(line => Int(line.room))
 }
 
 test "approved work keeps its approval and its deposit, and finishing keeps the new room" {
@@ -50,8 +50,8 @@ test "approved work keeps its approval and its deposit, and finishing keeps the 
 
     kill()
     start([])
-    shop.kwame.send(Server.painting.start(shop.seen(id)))
-    shop.kwame.send(Server.painting.finish(shop.seen(id)))
+    shop.painter.send(Server.painting.start(shop.seen(id)))
+    shop.painter.send(Server.painting.finish(shop.seen(id)))
     expect shop.sign_says() == new_number and rooms(shop) == [16, 14, 20]
   })
 }
@@ -61,7 +61,7 @@ test "a request is corrected and quoted by the new room, from a form that was al
   play(() => {
     shop = open_shop()
     id = shop.ask(new_price)
-    ama = shop.ama.open_tab("/alterations/{id}/correct")
+    ama = shop.customer.open_tab("/alterations/{id}/correct")
     ama.type("Line 2", "FUFU GH₵12.50")
     expect ama.is_visible("Too long by 1")
 
@@ -71,7 +71,7 @@ test "a request is corrected and quoted by the new room, from a form that was al
     ama.click("Send the correction")
     expect ama.address() == "/alterations/{id}"
 
-    kwame = shop.kwame.open_tab("/alterations/{id}/quote")
+    kwame = shop.painter.open_tab("/alterations/{id}/quote")
     expect kwame.texts(css(".room")) == ["12 of 16", "13 of 14", "17 of 20"]
     kwame.click("Send the quote")
     expect kwame.is_visible("For the shop kwame quoted GH₵ 56.00")
@@ -88,12 +88,12 @@ test "a smaller room limits corrections and quotes too, and a change of room isn
       (old_wording, "That's what the sign says already. Change a word first."),
     ] {
       correction = Server.requests.correct(shop.seen(id), request_for(lines))
-      expect shop.ama.send(correction) fails e and e.message == why
-      expect shop.kwame.send(shop.quoting(id, offer_for(lines))) fails e and e.message == why
+      expect shop.customer.send(correction) fails e and e.message == why
+      expect shop.painter.send(shop.quoting(id, offer_for(lines))) fails e and e.message == why
     }
 
-    shop.kwame.send(shop.quoting(id, offer_for(new_number)))
-    expect shop.ama.send(Server.alterations.list())[0].changed_lines == ["CALL 024 555 7788"]
+    shop.painter.send(shop.quoting(id, offer_for(new_number)))
+    expect shop.customer.send(Server.alterations.list())[0].changed_lines == ["CALL 024 555 7788"]
   })
 }
 
@@ -101,11 +101,11 @@ test "a quote is approved at the first press, from a page that was already open"
   play(() => {
     shop = open_shop()
     id = shop.quoted(new_number)
-    ama = shop.ama.open_tab("/alterations/{id}")
+    ama = shop.customer.open_tab("/alterations/{id}")
     ama.click("Line 3 is right")
     approve = "Approve for GH₵ 20.00"
 
-    kwame = shop.kwame.open_tab("/signs/{shop.sign_id}/record")
+    kwame = shop.painter.open_tab("/signs/{shop.sign_id}/record")
     expect kwame.has_text(css("hgroup"), "text, the number of lines or the customer voids")
     expect kwame.has_text(css("hgroup"), "the room, name, place or colours voids nothing")
     kwame.type("Room on line 1", "14")
@@ -142,9 +142,9 @@ test "the room can be corrected during painting, though the text can't" {
     }
 
     renaming = correcting(shop, record => { record.lines[0].text = "AMA CHOP SPOT" })
-    expect shop.kwame.send(renaming) fails e and e.message.contains("is being painted")
+    expect shop.painter.send(renaming) fails e and e.message.contains("is being painted")
 
-    shop.kwame.send(Server.painting.finish(shop.seen(ids[0])))
+    shop.painter.send(Server.painting.finish(shop.seen(ids[0])))
     expect shop.shown(ids[1]).stage is :voided
     expect shop.sign_says() == new_number and rooms(shop) == [16, 12, 24]
   })
@@ -158,7 +158,7 @@ test "a correction that changes more than the room still voids, and tells the cu
     (id, extra) = (shop.approved(new_number), each(Extra.all))
     wait(1m)
     since = checkpoint()
-    _ = shop.kwame.send(correcting(shop, record => {
+    _ = shop.painter.send(correcting(shop, record => {
       if extra is not :blank_line { record.lines[1].room = 14 }
       match extra {
         :text => record.lines[0].text = "AMA CHOP SPOT"
@@ -178,7 +178,7 @@ test "closed work stays as it is, and needn't fit the new room" {
   play(() => {
     shop = open_shop()
     ids = [shop.quoted(new_price), shop.finished(new_number), shop.ask(new_price)]
-    shop.ama.send(Server.requests.cancel(shop.seen(ids[2]), ""))
+    shop.customer.send(Server.requests.cancel(shop.seen(ids[2]), ""))
     earlier = ids.map(id => shop.shown(id))
     measure(shop, 2, 9)
     expect ids.map(id => shop.shown(id)) == earlier
@@ -200,7 +200,7 @@ test "a room that open work wouldn't fit is refused, at every stage" {
     }
 
     earlier = shop.shown(id)
-    expect shop.kwame.send(measuring(shop, 2, 9)) fails e and e.message == too_small
+    expect shop.painter.send(measuring(shop, 2, 9)) fails e and e.message == too_small
     expect shop.shown(id) == earlier and rooms(shop) == [16, 12, 20]
     measure(shop, 2, 10)
     expect shop.shown(id).stage == earlier.stage
@@ -211,12 +211,14 @@ test "the form names the work that's in the way, and saves once that's shorter" 
   play(() => {
     shop = open_shop()
     (_, id) = (shop.ask(new_number), shop.approved(new_price))
-    tab = shop.kwame.open_tab("/signs/{shop.sign_id}/record")
+    tab = shop.painter.open_tab("/signs/{shop.sign_id}/record")
     tab.type("Room on line 2", "9")
     tab.click("Save the sign")
     expect tab.is_visible(too_small)
 
-    shop.kwame.send(shop.quoting(id, offer_for(["AMA CHOP BAR", "FUFU ₵12", "CALL 024 555 0192"])))
+    shop.painter.send(shop.quoting(id, offer_for([
+      "AMA CHOP BAR", "FUFU ₵12", "CALL 024 555 0192",
+    ])))
     tab.click("Save the sign")
     expect tab.is_visible("Line 2 uses 9 of 9 characters") and shop.shown(id).stage is :quoted
   })
@@ -229,7 +231,7 @@ test "of a smaller room and longer wording that are sent at once, only one is sa
     (smaller, longer) =
       (measuring(shop, 2, 9), Server.requests.correct(shop.seen(id), request_for(new_price)))
     replies = simulate(only: [], () => tasks.map_index(2, i => {
-      if i == 0 { shop.kwame.post_call(smaller) } else { shop.ama.post_call(longer) }
+      if i == 0 { shop.painter.post_call(smaller) } else { shop.customer.post_call(longer) }
     }))
 
     expect replies.map(reply => reply.status()).sorted() == [200, 400]
@@ -243,7 +245,7 @@ test "a finish that races with a correction of the room undoes neither" {
     id = shop.being_painted(new_number)
     (wider, finishing) = (measuring(shop, 3, 24), Server.painting.finish(shop.seen(id)))
     replies = simulate(only: [], () => tasks.map_index(2, i => {
-      if i == 0 { esi.post_call(wider) } else { shop.kwame.post_call(finishing) }
+      if i == 0 { esi.post_call(wider) } else { shop.painter.post_call(finishing) }
     }))
 
     expect shop.shown(id).stage is :finished and shop.sign_says() == new_number

@@ -15,8 +15,8 @@ import ./requests { Request }
 import ./signs
 import ./steps { Version }
 
-// Kwame is a painter, and Ama is a customer who has one sign.
-pub data Shop { kwame: TestClient, ama: TestClient, ama_id: Text, sign_id: Text }
+// One sign, its customer and a painter. As a shop opens, they're Ama and Kwame.
+pub data Shop { painter: TestClient, customer: TestClient, customer_id: Text, sign_id: Text }
 
 pub fn chop_bar(customer_id: Str) -> SignRecord {
   SignRecord {
@@ -32,20 +32,28 @@ pub fn chop_bar(customer_id: Str) -> SignRecord {
 }
 
 pub fn open_shop() -> Shop {
-  ((kwame, _), (ama, ama_id)) = (invited("kwame", :painter), invited("ama"))
-  sign_id = kwame.send(Server.records.add(chop_bar(ama_id)))
-  Shop { kwame, ama, ama_id, sign_id }
+  ((painter, _), (customer, customer_id)) = (invited("kwame", :painter), invited("ama"))
+  sign_id = painter.send(Server.records.add(chop_bar(customer_id)))
+  Shop { painter, customer, customer_id, sign_id }
 }
 
 // Here Ama's sign has just one line.
 pub fn open_shop_saying(text: Str, room: Room = 20) -> Shop {
-  ((kwame, _), (ama, ama_id)) = (invited("kwame", :painter), invited("ama"))
-  record = SignRecord { ..chop_bar(ama_id), lines: [LineEntry { id: 0, text, room }] }
-  Shop { kwame, ama, ama_id, sign_id: kwame.send(Server.records.add(record)) }
+  ((painter, _), (customer, customer_id)) = (invited("kwame", :painter), invited("ama"))
+  record = SignRecord { ..chop_bar(customer_id), lines: [LineEntry { id: 0, text, room }] }
+  Shop { painter, customer, customer_id, sign_id: painter.send(Server.records.add(record)) }
 }
 
+// The same painter, with a new sign for this customer.
+pub fn Shop.with_sign_for(self, customer: TestClient, customer_id: Str) -> Shop {
+  sign_id = @painter.send(Server.records.add(chop_bar(customer_id)))
+  Shop { painter: @painter, customer, customer_id, sign_id }
+}
+
+pub fn Shop.with_another_sign(self) -> Shop { @with_sign_for(@customer, @customer_id) }
+
 pub fn Shop.sign_says(self) -> List<Text> {
-  @kwame.send(Server.signs.one(@sign_id)).lines.map(line => copy line.text)
+  @painter.send(Server.signs.one(@sign_id)).lines.map(line => copy line.text)
 }
 
 pub const old_wording: List<Text> = ["AMA CHOP BAR", "FUFU GH₵9", "CALL 024 555 0192"]
@@ -60,14 +68,15 @@ pub fn request_for(lines: [Text]) -> Request {
   Request { lines: lines.map(line => LineText(line)) }
 }
 
-// Ama asks for a change. This returns the alteration's id.
-pub fn Shop.ask(self, lines: [Text]) -> Text {
-  shown = @ama.send(Server.signs.one(@sign_id))
-  (seen, seen_customer) = (Seen.of(shown.lines), Seen.of(shown.customer_id))
-  @ama.send(Server.requests.ask(@sign_id, seen, seen_customer, request_for(lines)))
+pub fn Shop.asking(self, request: Request) -> ExportCall<Text> {
+  shown = @customer.send(Server.signs.one(@sign_id))
+  Server.requests.ask(@sign_id, Seen.of(shown.lines), Seen.of(shown.customer_id), request)
 }
 
-pub fn Shop.shown(self, id: Str) -> ShownAlteration { @kwame.send(Server.alterations.one(id)) }
+// The customer asks for a change. This returns the alteration's id.
+pub fn Shop.ask(self, lines: [Text]) -> Text { @customer.send(@asking(request_for(lines))) }
+
+pub fn Shop.shown(self, id: Str) -> ShownAlteration { @painter.send(Server.alterations.one(id)) }
 pub fn Shop.seen(self, id: Str) -> Seen<Version> { Seen.of(@shown(id).version) }
 
 pub fn offer_for(lines: [Text]) -> Offer { Offer { lines: request_for(lines).lines } }
@@ -79,31 +88,31 @@ pub fn Shop.quoting(self, id: Str, offer: Offer) -> ExportCall<()> {
 // Each of these takes a new alteration as far as its name says, and returns its id.
 pub fn Shop.quoted(self, lines: [Text], deposit: Deposit? = none) -> Text {
   id = @ask(lines)
-  @kwame.send(@quoting(id, Offer { ..offer_for(lines), deposit }))
+  @painter.send(@quoting(id, Offer { ..offer_for(lines), deposit }))
   id
 }
 
 pub fn Shop.approved(self, lines: [Text], deposit: Deposit? = none) -> Text {
   id = @quoted(lines, deposit: deposit)
-  @ama.send(Server.quotes.approve(@seen(id)))
+  @customer.send(Server.quotes.approve(@seen(id)))
   id
 }
 
 pub fn Shop.being_painted(self, lines: [Text]) -> Text {
   id = @approved(lines)
-  @kwame.send(Server.painting.start(@seen(id)))
+  @painter.send(Server.painting.start(@seen(id)))
   id
 }
 
 pub fn Shop.finished(self, lines: [Text]) -> Text {
   id = @being_painted(lines)
-  @kwame.send(Server.painting.finish(@seen(id)))
+  @painter.send(Server.painting.finish(@seen(id)))
   id
 }
 
 // ## Money
 
-pub fn Shop.money(self, id: Str) -> ShownMoney { @kwame.send(Server.money.of_alteration(id)) }
+pub fn Shop.money(self, id: Str) -> ShownMoney { @painter.send(Server.money.of_alteration(id)) }
 pub fn Shop.held(self, id: Str) -> Cedis { @money(id).funds.held }
 
 // What the alteration's page would show now.
@@ -115,25 +124,25 @@ pub fn Shop.paying(self, id: Str, amount: Amount, method: Method = :cash) -> Exp
   Server.entries.pay(@page(id), amount, Details { method })
 }
 
-pub fn Shop.pay(self, id: Str, amount: Amount) { @kwame.send(@paying(id, amount)) }
+pub fn Shop.pay(self, id: Str, amount: Amount) { @painter.send(@paying(id, amount)) }
 
 pub fn Shop.refund(self, id: Str, amount: Amount, method: Method = :cash) {
-  @kwame.send(Server.entries.refund(@page(id), amount, Details { method }))
+  @painter.send(Server.entries.refund(@page(id), amount, Details { method }))
 }
 
 pub fn Shop.move(self, from_id: Str, to_id: Str, amount: Amount) {
-  @kwame.send(Server.entries.move(@page(from_id), @page(to_id), amount))
+  @painter.send(Server.entries.move(@page(from_id), @page(to_id), amount))
 }
 
 pub fn Shop.reversing(self, id: Str, number: Int, reason: Str = "A slip") -> ExportCall<()> {
   Server.entries.reverse(@page(id), number, reason)
 }
 
-// Ama pays GH₵ 30 on the price, which is voided when the number is finished unpaid. This returns
-// the number's id, and then the price's.
+// The customer pays GH₵ 30 on the price, which is voided when the number is finished unpaid. This
+// returns the number's id, and then the price's.
 pub fn Shop.owing_and_spare(self) -> (Text, Text) {
   (number, price) = (@being_painted(new_number), @approved(new_price))
   @pay(price, 30)
-  @kwame.send(Server.painting.finish(@seen(number)))
+  @painter.send(Server.painting.finish(@seen(number)))
   (number, price)
 }

@@ -23,8 +23,8 @@ test "a painter finds a sign by a painted word, or by its customer" with scenari
       lines: [LineEntry { id: 0, text: "CUTS" }],
     }
 
-    _ = shop.kwame.send(Server.records.add(barber))
-    tab = shop.kwame.open_tab("/signs")
+    _ = shop.painter.send(Server.records.add(barber))
+    tab = shop.painter.open_tab("/signs")
     names = css(".sign-card strong")
     expect tab.texts(names) == ["Barber", "Chop bar"]
     tab.type("Search signs", "0192")
@@ -40,8 +40,8 @@ test "a sign is drawn in its own colours, and measured in characters" with scena
   play(() => {
     shop = open_shop()
     lines: List<LineEntry> = [LineEntry { id: 0, text: "NYAME YƐ", room: 10 }]
-    kiosk = SignRecord { customer_id: shop.ama_id, name: "Kiosk", paint: :green, lines }
-    tab = shop.ama.open_tab("/signs/{shop.kwame.send(Server.records.add(kiosk))}")
+    kiosk = SignRecord { customer_id: shop.customer_id, name: "Kiosk", paint: :green, lines }
+    tab = shop.customer.open_tab("/signs/{shop.painter.send(Server.records.add(kiosk))}")
     expect tab.texts(css(".paint-green p")) == ["NYAME YƐ"]
     expect tab.attribute(css("meter"), "value") == "8"
       and tab.attribute(css("meter"), "max") == "10"

@@ -21,7 +21,7 @@ test "Arabic is spelled from right to left, and a number from left to right" {
   play(() => {
     shop = open_shop_saying("AMA")
     id = shop.quoted(["بسم الله 024"])
-    for reader in [copy shop.ama, copy shop.kwame] {
+    for reader in [copy shop.customer, copy shop.painter] {
       expect from_left(reader.open_tab("/alterations/{id}"), ".tile")
         == ["0", "2", "4", "ه", "ل", "ل", "ا", "م", "س", "ب"]
     }
@@ -31,7 +31,7 @@ test "Arabic is spelled from right to left, and a number from left to right" {
 test "a line with no Arabic is spelled from left to right" {
   play(() => {
     shop = open_shop_saying("AMA")
-    tab = shop.ama.open_tab("/alterations/{shop.quoted(["CALL 024 555 7788"])}")
+    tab = shop.customer.open_tab("/alterations/{shop.quoted(["CALL 024 555 7788"])}")
     expect from_left(tab, ".tile").join("") == "CALL0245557788"
   })
 }
@@ -67,11 +67,11 @@ test "the tiles run as the drawing does, in any mix of scripts" {
     var shop = open_shop()
     lines = List.filled_by(8, i => LineEntry { id: i, text: "XX XX XX" })
     shop.sign_id =
-      shop.kwame.send(Server.records.add(SignRecord { ..chop_bar(shop.ama_id), lines }))
+      shop.painter.send(Server.records.add(SignRecord { ..chop_bar(shop.customer_id), lines }))
     id = shop.ask(List.filled(8, Text("")))
-    tab = shop.ama.open_tab("/alterations/{id}")
+    tab = shop.customer.open_tab("/alterations/{id}")
     for wording in every_three_words().chunks(8) {
-      shop.kwame.send(shop.quoting(id, offer_for(wording)))
+      shop.painter.send(shop.quoting(id, offer_for(wording)))
       tab.reload()
       for i in 1..=8 {
         drawn = from_left(tab, "#after p:nth-of-type({i}) mark")
@@ -86,7 +86,7 @@ test "the tiles run as the drawing does, in any mix of scripts" {
 test "each arrow on the bill points from the old word to the new" {
   play(() => {
     shop = open_shop_saying("رحمن رحيم 055")
-    tab = shop.ama.open_tab("/alterations/{shop.quoted(["بسم الله 024"])}")
+    tab = shop.customer.open_tab("/alterations/{shop.quoted(["بسم الله 024"])}")
     expect from_left(tab, ".bill bdi") == ["رحمن", "بسم", "رحيم", "الله", "055", "024"]
   })
 }
@@ -94,7 +94,7 @@ test "each arrow on the bill points from the old word to the new" {
 test "on a phone, the bill keeps each patch on one line" {
   play(() => {
     shop = open_shop_saying("CALL 024 555 0192")
-    tab = shop.ama.open_tab("/alterations/{shop.quoted(["CALL 020 777 7788"])}")
+    tab = shop.customer.open_tab("/alterations/{shop.quoted(["CALL 020 777 7788"])}")
     for width in [390, 360, 320] {
       tab.resize(width, 800)
       expect tab.texts(css(".bill bdi")) == ["024", "020", "555", "777", "0192", "7788"]
@@ -106,7 +106,7 @@ test "on a phone, the bill keeps each patch on one line" {
 test "a patch that's too long for a phone's line wraps, and stays on the bill" {
   play(() => {
     shop = open_shop_saying("W".repeat(20))
-    tab = shop.ama.open_tab("/alterations/{shop.quoted(["M".repeat(20)])}")
+    tab = shop.customer.open_tab("/alterations/{shop.quoted(["M".repeat(20)])}")
     tab.resize(390, 800)
     expect not tab.overflows_horizontally(css(".bill p"))
   })
@@ -117,7 +117,7 @@ test "in a list, an Arabic line doesn't turn round the number on the next" {
     shop = open_shop()
     _ = shop.ask(["بسم الله", "FUFU GH₵9", "024 555 7788"])
     for address in ["/", "/alterations", "/signs/{shop.sign_id}", "/signs/{shop.sign_id}/alter"] {
-      for reader in [copy shop.ama, copy shop.kwame] {
+      for reader in [copy shop.customer, copy shop.painter] {
         tab = reader.open_tab(address)
         tab.resize(2000, 800)
         expect tab.has_text(css("main"), "بسم الله / 024 555 7788")
@@ -133,7 +133,7 @@ test "a row with an Arabic line is found by the number on its next" {
   play(() => {
     shop = open_shop()
     _ = (shop.ask(["اتصل 024 555", "FUFU GH₵9", "055 777 1234"]), shop.ask(new_price))
-    tab = shop.kwame.open_tab("/alterations")
+    tab = shop.painter.open_tab("/alterations")
     expect rows(tab) == ["FUFU GH₵12", "اتصل 024 555 / 055 777 1234"]
     expect tab.texts(css(".row-link bdo")) == ["024 555"]
 
@@ -149,7 +149,7 @@ test "a row with an Arabic line is found by the number on its next" {
 test "a phone number after an Arabic word reads from the left" {
   play(() => {
     shop = open_shop_saying("اتصل 024 555 0192", room: 24)
-    tab = shop.ama.open_tab("/alterations/{shop.quoted(["اتصل 024 555 7788"])}")
+    tab = shop.customer.open_tab("/alterations/{shop.quoted(["اتصل 024 555 7788"])}")
     expect tab.texts(css(".bill p")) == ["Line 1: Patch 0192 → 7788"]
     expect tab.texts(css(".total .amount")) == ["GH₵ 20.00"]
     expect tab.texts(css("#after mark")) == ["7788"]
@@ -162,7 +162,7 @@ test "so does one that has hyphens, or a plus" {
   number = each("024-555-7788", "+233 24 555 7788")
   play(() => {
     shop = open_shop_saying("اتصل 024 555 0192", room: 24)
-    tab = shop.ama.open_tab("/alterations/{shop.quoted(["اتصل {number}"])}")
+    tab = shop.customer.open_tab("/alterations/{shop.quoted(["اتصل {number}"])}")
     expect from_left(tab, ".tile").join("") == "{number.replace(" ", "")}لصتا"
   })
 }
@@ -200,11 +200,11 @@ table Setting | before: Str | after: Str | order: Str {
 // line's number on it, and its position in `changes`.
 pub fn draw_each(changes: [(Text, Text)], check: fn(BrowserTab, Int, Int)) {
   var shop = open_shop(), first = 0
-  tab = shop.ama.open_tab("/")
+  tab = shop.customer.open_tab("/")
   for batch in changes.chunks(8) {
     lines = List.filled_by(batch.size, i => LineEntry { id: i, text: batch[i].0, room: 60 })
     shop.sign_id =
-      shop.kwame.send(Server.records.add(SignRecord { ..chop_bar(shop.ama_id), lines }))
+      shop.painter.send(Server.records.add(SignRecord { ..chop_bar(shop.customer_id), lines }))
     tab.visit("/alterations/{shop.quoted(batch.map(change => copy change.1))}")
     for i in 0..batch.size { check(tab, i + 1, first + i) }
     first += batch.size
@@ -232,7 +232,7 @@ test "no screen leaves the order of such a number to the browser" {
   play(() => {
     shop = open_shop_saying("اتصل 024-555-0192")
     cancelled = shop.ask(["اتصل 024-555-1111"])
-    shop.ama.send(Server.requests.cancel(shop.seen(cancelled), ""))
+    shop.customer.send(Server.requests.cancel(shop.seen(cancelled), ""))
     _ = shop.finished(["اتصل 024-555-2222"])
     (id, _) = (shop.quoted(["اتصل 024-555-7788"]), shop.ask(["هاتف:024-555-3333"]))
 
@@ -248,7 +248,7 @@ test "no screen leaves the order of such a number to the browser" {
     ]
     for_ama: List<Text> = ["/alterations/{id}/correct"]
     for_kwame: List<Text> = ["/alterations/{id}/quote", "{sign}/record"]
-    for (person, own) in [(copy shop.ama, for_ama), (copy shop.kwame, for_kwame)] {
+    for (person, own) in [(copy shop.customer, for_ama), (copy shop.painter, for_kwame)] {
       for address in for_both + own {
         tab = person.open_tab(address)
         shown = times_in(tab.texts(css("main")), "024-555")

@@ -12,7 +12,7 @@ with scenarios, test_tabs
 const corrected_number: List<Text> = ["AMA CHOP BAR", "FUFU GH₵9", "CALL 024 555 7789"]
 
 fn correct(shop: Shop, id: Str, lines: [Text]) {
-  shop.ama.send(Server.requests.correct(shop.seen(id), request_for(lines)))
+  shop.customer.send(Server.requests.correct(shop.seen(id), request_for(lines)))
 }
 
 fn press_again_if_stopped(tab: BrowserTab, button: Str) {
@@ -27,7 +27,7 @@ test "a correction that's made while the quote form is loading is quoted" {
   play(() => {
     shop = open_shop()
     id = shop.ask(new_number)
-    tab = shop.kwame.open_tab("/alterations/{id}")
+    tab = shop.painter.open_tab("/alterations/{id}")
     tab.set_network(:late_reply(1s), only: "last_choices")
     tab.click("Prepare the quote")
     correct(shop, id, corrected_number)
@@ -42,7 +42,7 @@ test "a correction is quoted from a form that's reached by Back" {
   play(() => {
     shop = open_shop()
     id = shop.ask(new_number)
-    tab = shop.kwame.open_tab("/alterations/{id}")
+    tab = shop.painter.open_tab("/alterations/{id}")
     tab.click("Prepare the quote")
     tab.click("Prices")
     tab.hide()
@@ -73,7 +73,10 @@ data Scene { shop: Shop, form: Form, id: Text, address: Text, tab: BrowserTab, l
 fn Scene.new(form: Form) -> Scene {
   shop = open_shop()
   id = shop.ask(new_number)
-  if form is :ask_again { shop.ama.send(Server.requests.cancel(shop.seen(id), "")) }
+  if form is :ask_again {
+    shop.customer.send(Server.requests.cancel(shop.seen(id), ""))
+  }
+
   (address, latest): (Text, List<Text>) = match form {
     :request => ("/signs/{shop.sign_id}/alter", old_wording)
     :ask_again => ("/signs/{shop.sign_id}/alter/{id}", old_wording)
@@ -81,7 +84,7 @@ fn Scene.new(form: Form) -> Scene {
     :quote => ("/alterations/{id}/quote", new_number)
   }
 
-  tab = (if form is :quote { copy shop.kwame } else { copy shop.ama }).open_tab(address)
+  tab = (if form is :quote { copy shop.painter } else { copy shop.customer }).open_tab(address)
   Scene { shop, form, id, address, tab, latest }
 }
 
@@ -97,12 +100,12 @@ fn Scene.change(edit self, line: Position, text: Str) {
   @latest[line] = text
   match @form {
     :request | :ask_again => {
-      was = @shop.kwame.send(Server.records.get(@shop.sign_id))
+      was = @shop.painter.send(Server.records.get(@shop.sign_id))
       var now = copy was
       now.lines[line].text = text
-      _ = @shop.kwame.send(Server.records.correct(@shop.sign_id, Edit.of(was, now)))
+      _ = @shop.painter.send(Server.records.correct(@shop.sign_id, Edit.of(was, now)))
     }
-    :correction => @shop.kwame.send(@shop.quoting(@id, offer_for(@latest)))
+    :correction => @shop.painter.send(@shop.quoting(@id, offer_for(@latest)))
     :quote => correct(@shop, @id, @latest)
   }
 }

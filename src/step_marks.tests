@@ -10,7 +10,6 @@ import ./quotes { Offer }
 import ./records { SignRecord }
 import ./requests { Request }
 import ./shop { new_number, new_price, offer_for, open_shop, request_for }
-import ./signs
 
 with scenarios, test_tabs
 
@@ -21,12 +20,11 @@ fn rename(person: TestClient, name: Str) {
 test "a customer who takes a painter's name is still marked as the customer" {
   play(() => {
     shop = open_shop()
-    rename(shop.ama, "kwame")
-    seen = Seen.of(shop.ama.send(Server.signs.one(shop.sign_id)).lines)
+    rename(shop.customer, "kwame")
     request = Request { ..request_for(new_number), note: "No charge for this one" }
-    id = shop.ama.send(Server.requests.ask(shop.sign_id, seen, Seen.of(shop.ama_id), request))
+    id = shop.customer.send(shop.asking(request))
 
-    tab = shop.kwame.open_tab("/alterations/{id}")
+    tab = shop.painter.open_tab("/alterations/{id}")
     expect tab.texts(css(".latest-note")) == ["Customer kwame: “No charge for this one”"]
     tab.click("Prepare the quote")
     expect tab.texts(css(".latest-note")) == ["Customer kwame: “No charge for this one”"]
@@ -34,7 +32,7 @@ test "a customer who takes a painter's name is still marked as the customer" {
     expect tab.texts(css(".history p"))
       == ["Customer kwame asked for the change", "For the shop kwame quoted GH₵ 20.00"]
 
-    rename(shop.ama, "For the shop kwame")
+    rename(shop.customer, "For the shop kwame")
     tab.reload()
     expect tab.texts(css(".history .badge")) == ["Customer", "For the shop"]
   })
@@ -63,30 +61,27 @@ test "every kind of step is marked by who took it, whatever their name or role i
   )
   play(() => {
     (shop, (_, yaw_id)) = (open_shop(), invited("yaw"))
-    for person in [copy shop.ama, copy shop.kwame] { rename(person, name) }
+    for person in [copy shop.customer, copy shop.painter] { rename(person, name) }
 
     (cancelled, withdrawn) = (shop.ask(new_price), shop.ask(new_price))
-    shop.kwame.send(Server.requests.cancel(shop.seen(cancelled), ""))
-    shop.ama.send(Server.requests.cancel(shop.seen(withdrawn), ""))
+    shop.painter.send(Server.requests.cancel(shop.seen(cancelled), ""))
+    shop.customer.send(Server.requests.cancel(shop.seen(withdrawn), ""))
     finished = shop.finished(new_number)
 
-    seen = Seen.of(shop.kwame.send(Server.signs.one(shop.sign_id)).lines)
-    id = shop.kwame.send(
-      Server.requests.ask(shop.sign_id, seen, Seen.of(shop.ama_id), request_for(new_price))
-    )
-    shop.ama.send(Server.requests.correct(shop.seen(id), request_for(new_price)))
-    shop.kwame.send(shop.quoting(id, Offer { ..offer_for(new_price), note: "Friday?" }))
-    expect marks(shop.ama.open_tab("/alterations/{id}"), ".latest-note") == [for_shop]
-    shop.ama.send(Server.quotes.approve(shop.seen(id)))
-    shop.kwame.send(Server.painting.start(shop.seen(id)))
-    shop.kwame.send(Server.painting.put_back(shop.seen(id)))
-    tab = shop.kwame.open_tab("/alterations/{id}/quote")
+    id = shop.painter.send(shop.asking(request_for(new_price)))
+    shop.customer.send(Server.requests.correct(shop.seen(id), request_for(new_price)))
+    shop.painter.send(shop.quoting(id, Offer { ..offer_for(new_price), note: "Friday?" }))
+    expect marks(shop.customer.open_tab("/alterations/{id}"), ".latest-note") == [for_shop]
+    shop.customer.send(Server.quotes.approve(shop.seen(id)))
+    shop.painter.send(Server.painting.start(shop.seen(id)))
+    shop.painter.send(Server.painting.put_back(shop.seen(id)))
+    tab = shop.painter.open_tab("/alterations/{id}/quote")
     expect marks(tab, ".alert.warning") == [customer]
 
-    record = shop.kwame.send(Server.records.get(shop.sign_id))
+    record = shop.painter.send(Server.records.get(shop.sign_id))
     sale = Edit.of(record, SignRecord { ..record, customer_id: yaw_id })
-    _ = shop.kwame.send(Server.records.correct(shop.sign_id, sale))
-    signed_in("admin").send(Server.people.set_role(shop.ama_id, :painter))
+    _ = shop.painter.send(Server.records.correct(shop.sign_id, sale))
+    signed_in("admin").send(Server.people.set_role(shop.customer_id, :painter))
 
     expected: List<(Text, List<Text>)> = [
       (cancelled, [customer, for_shop]),
@@ -106,8 +101,8 @@ test "a painter who prices their own sign is marked as its customer" {
   play(() => {
     shop = open_shop()
     id = shop.ask(new_number)
-    signed_in("admin").send(Server.people.set_role(shop.ama_id, :painter))
+    signed_in("admin").send(Server.people.set_role(shop.customer_id, :painter))
     signed_in("ama").send(shop.quoting(id, offer_for(new_number)))
-    expect marks(shop.kwame.open_tab("/alterations/{id}"), ".history p") == [customer, customer]
+    expect marks(shop.painter.open_tab("/alterations/{id}"), ".history p") == [customer, customer]
   })
 }

@@ -7,7 +7,7 @@ import ./shop { Shop, new_number, new_price, offer_for, open_shop }
 with scenarios
 
 fn both_tabs(shop: Shop, id: Str) -> (BrowserTab, BrowserTab) {
-  (shop.ama.open_tab("/alterations/{id}"), shop.kwame.open_tab("/alterations/{id}"))
+  (shop.customer.open_tab("/alterations/{id}"), shop.painter.open_tab("/alterations/{id}"))
 }
 
 fn comes_to(tab: BrowserTab, text: Str) -> Bool { becomes_true(15s, () => tab.is_visible(text)) }
@@ -65,13 +65,13 @@ test "a quote that changes while it's being read has to be checked afresh" with 
   play(() => {
     shop = open_shop()
     id = shop.quoted(new_price)
-    ama = shop.ama.open_tab("/alterations/{id}")
+    ama = shop.customer.open_tab("/alterations/{id}")
     ama.click("Line 2 is right")
 
     // Ama's approval is slow, and Kwame's new quote overtakes it.
     ama.set_network(:late_request(2s))
     ama.click("Approve for GH₵ 44.00")
-    shop.kwame.send(shop.quoting(id, offer_for([
+    shop.painter.send(shop.quoting(id, offer_for([
       "AMA CHOP BAR", "FUFU GH₵21", "CALL 024 555 0192",
     ])))
     expect comes_to(ama, "FUFU GH₵21")
@@ -138,7 +138,7 @@ test "a customer who is correcting one line gets the painter's fix of another" w
 test "a voided quote is asked for again, on top of the sign's new wording" with test_tabs {
   play(() => {
     shop = open_shop()
-    ama = shop.ama.open_tab("/alterations/{shop.quoted(new_price)}")
+    ama = shop.customer.open_tab("/alterations/{shop.quoted(new_price)}")
     _ = shop.finished(new_number)
     expect comes_to(ama, "Alteration 2 changed the wording.") and offered(ama) == ["Ask again"]
 
@@ -152,7 +152,7 @@ test "a voided quote is asked for again, on top of the sign's new wording" with 
 test "a request that's being typed follows the sign when other work is finished" with test_tabs {
   play(() => {
     shop = open_shop()
-    ama = shop.ama.open_tab("/signs/{shop.sign_id}/alter")
+    ama = shop.customer.open_tab("/signs/{shop.sign_id}/alter")
     ama.type("Line 2", "FUFU GH₵12")
     _ = shop.finished(new_number)
     expect comes_to(ama, "CALL 024 555 7788")
@@ -169,11 +169,11 @@ test "a line that was repainted meanwhile is pointed out, and isn't mixed with t
   play(() => {
     shop = open_shop()
     earlier = shop.ask(["AMA CHOP BAR", "FUFU GH₵9", "CALL 055 555 0192"])
-    typing = shop.ama.open_tab("/signs/{shop.sign_id}/alter")
+    typing = shop.customer.open_tab("/signs/{shop.sign_id}/alter")
     typing.type("Line 3", "CALL 055 555 0192")
     _ = shop.finished(new_number)
 
-    again = shop.ama.open_tab("/signs/{shop.sign_id}/alter/{earlier}")
+    again = shop.customer.open_tab("/signs/{shop.sign_id}/alter/{earlier}")
     warning =
       "Line 3 has been changed to “CALL 024 555 7788” meanwhile. Check that yours is still right."
     for tab in [typing, again] {
