@@ -6,7 +6,6 @@ import ../share/cash { Details }
 import ./account { joined, signed_in }
 import ./entries { PageVersion }
 import ./main { play }
-import ./painting
 import ./people { invited }
 import ./quotes { Offer }
 import ./records { SignRecord }
@@ -138,16 +137,16 @@ fn use_the_shop(
   record = SignRecord { ..chop_bar(customer_id), name: "{name}'s sign" }
   sign_id = painter.send(Server.records.add(record))
   shop = Shop { painter, customer, customer_id, sign_id }
-  painter.send(Server.painting.put_back(shop.seen(shop.being_painted(new_price))))
+  shop.put_back(shop.being_painted(new_price))
   _ = shop.approved(new_price)  // Finishing the next one voids this.
   (done, dropped) = (shop.finished(new_number), shop.approved(new_price))
 
   id = shop.ask(new_price)
-  customer.send(Server.requests.correct(shop.seen(id), request_for([Text(name), "", ""])))
+  shop.correct(id, [Text(name), "", ""])
   customer.send(Server.requests.cancel(shop.seen(id), "{name} has no money"))
 
   offer = Offer { ..offer_for(new_price), adjustment: 5, reason: "{name}'s ladder", deposit: 5 }
-  painter.send(shop.quoting(shop.ask(new_price), offer))
+  shop.quote(shop.ask(new_price), offer)
 
   // An entry only works once, and the test only has the customer try such a call if no later reply
   // has their id. So these come last, and don't read the alterations again.

@@ -3,7 +3,6 @@ import test_tabs { css }
 import server/scenarios
 import ./main { play }
 import ./quotes { Offer }
-import ./requests
 import ./shop { new_number, new_price, offer_for, old_wording, open_shop, open_shop_saying }
 
 with scenarios
@@ -14,7 +13,7 @@ test "a quote marks the work on both boards, spells it out, and adds it up" with
     both: List<Text> = ["AMA CHOP BAR", "FUFU GH₵12", "CALL 055 555 77"]
     id = shop.ask(both)
     offer = Offer { ..offer_for(both), adjustment: -6.50, reason: "Old friend", note: "Friday?" }
-    shop.painter.send(shop.quoting(id, offer))
+    shop.quote(id, offer)
 
     tab = shop.customer.open_tab("/alterations/{id}")
     expect tab.texts(css("#before p")) == old_wording and tab.texts(css("#after p")) == both
@@ -62,7 +61,7 @@ test "the desk sorts the open work by stage and by wait, and adds up each stage"
     tab = shop.painter.open_tab("/")
     expect tab.texts(css(".tally")) == List.filled(4, Text("None right now"))
 
-    shop.customer.send(Server.requests.cancel(shop.seen(shop.quoted(new_price)), ""))
+    shop.cancel(shop.quoted(new_price))
     _ = (
       shop.ask(new_price),
       shop.quoted(new_price),
@@ -107,7 +106,7 @@ test "people are told of the sign's other open alterations, and of no closed one
   play(() => {
     shop = open_shop()
     cancelled = shop.ask(new_number)
-    shop.customer.send(Server.requests.cancel(shop.seen(cancelled), ""))
+    shop.cancel(cancelled)
     first = shop.quoted(new_price)
     for id in [cancelled, first] {
       expect shop.customer.open_tab("/alterations/{id}").count(css(".others")) == 0
@@ -154,7 +153,7 @@ test "a wait is counted from the last step, and each step has its own time" with
     shop = open_shop()
     (first, _) = (shop.ask(new_price), shop.quoted(new_number))
     scenarios.wait(2h)
-    shop.painter.send(shop.quoting(first, offer_for(new_price)))
+    shop.quote(first, offer_for(new_price))
 
     tab = shop.painter.open_tab("/")
     expect tab.texts(css(".ticket strong")) == ["CALL 024 555 7788", "FUFU GH₵12"]

@@ -6,7 +6,6 @@ import ./account { sign_in_by_form, signed_in }
 import ./alteration { Alteration }
 import ./alteration_rules { at, shop_with }
 import ./main { play }
-import ./painting
 import ./people { invited }
 import ./records
 import ./shop { Shop, chop_bar, new_number, old_wording, open_shop }
@@ -35,7 +34,7 @@ test "only finished work is owed for, and the takings keep cash and mobile money
     tab = shop.painter.open_tab("/money")
     expect tab.is_visible("Nobody owes anything, or has spare money.")
 
-    shop.painter.send(Server.painting.finish(shop.seen(id)))
+    shop.finish(id)
     tab.reload()
     expect names(tab) == ["ama"] and sums(tab) == ["GH₵ 10.00", "GH₵ 0.00"]
     shop.pay(id, 10)

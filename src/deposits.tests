@@ -4,27 +4,23 @@ import test_tabs { css }
 import server/scenarios { TestClient }
 import ./account { signed_in }
 import ./main { play }
-import ./painting
 import ./quotes { Offer }
 import ./shop { Shop, new_number, offer_for, open_shop }
 
 with scenarios
 
-fn begin(shop: Shop, id: Str) { shop.painter.send(Server.painting.start(shop.seen(id))) }
-
 test "a deposit is from nothing up to the total, after any discount" {
   play(() => {
     shop = open_shop()
     (id, offer) = (shop.ask(new_number), offer_for(new_number))
-    expect shop.painter.send(shop.quoting(id, Offer { ..offer, deposit: 20.01 })) fails e
+    expect shop.quote(id, Offer { ..offer, deposit: 20.01 }) fails e
       and e.message == "A deposit can't be more than the total, GH₵ 20.00."
     discounted = Offer { ..offer, adjustment: -5, reason: "Old friend", deposit: 15.01 }
-    expect shop.painter.send(shop.quoting(id, discounted)) fails e
-      and e.message.contains("GH₵ 15.00")
+    expect shop.quote(id, discounted) fails e and e.message.contains("GH₵ 15.00")
 
-    shop.painter.send(shop.quoting(id, Offer { ..offer, deposit: 20 }))
+    shop.quote(id, Offer { ..offer, deposit: 20 })
     expect shop.shown(id).quote?.deposit == some(20.00)
-    shop.painter.send(shop.quoting(id, offer))
+    shop.quote(id, offer)
     expect shop.shown(id).quote?.deposit == some(0.00)
   })
 }
@@ -64,17 +60,17 @@ test "painting waits for the deposit, and the refusal and the desk say how much 
     shop = open_shop()
     (id, _) = (shop.approved(new_number, deposit: 10), shop.quoted(new_number, deposit: 7))
     shop.pay(id, 6)
-    expect begin(shop, id) fails e
+    expect shop.start(id) fails e
       and e.message == "Painting can't begin yet. GH₵ 4.00 of the deposit is missing."
     desk = shop.painter.open_tab("/")
     expect desk.texts(css(".ticket .missing")) == ["GH₵ 4.00 of the deposit is missing"]
 
     shop.pay(id, 3.99)
-    expect begin(shop, id) fails e and e.message.contains("GH₵ 0.01 of")
+    expect shop.start(id) fails e and e.message.contains("GH₵ 0.01 of")
     shop.pay(id, 0.01)
     desk.reload()
     expect desk.count(css(".ticket")) == 2 and desk.count(css(".missing")) == 0
-    begin(shop, id)
+    shop.start(id)
   })
 }
 
@@ -92,7 +88,7 @@ test "approved work is badged as awaiting its deposit until all of that is held"
       (shop.quoted(new_number, deposit: 10), each(copy shop.customer, copy shop.painter))
     expect badges(shop, reader, id) == List.filled(3, Text("Awaiting approval"))
 
-    shop.customer.send(Server.quotes.approve(shop.seen(id)))
+    shop.approve(id)
     shop.pay(id, 6)
     expect badges(shop, reader, id) == List.filled(3, Text("Awaiting deposit"))
     expect shop.customer.open_tab("/").texts(css(".alterations .badge")) == ["Awaiting deposit"]
@@ -123,16 +119,16 @@ test "work whose deposit is reversed carries on, but can't begin again if it's p
     shop = open_shop()
     id = shop.approved(new_number, deposit: 10)
     shop.pay(id, 15)
-    begin(shop, id)
+    shop.start(id)
     signed_in("admin").send(shop.reversing(id, 1, "Wrong customer"))
     if each(true, false) {
-      shop.painter.send(Server.painting.put_back(shop.seen(id)))
-      expect begin(shop, id) fails e and e.message.contains("GH₵ 10.00 of")
+      shop.put_back(id)
+      expect shop.start(id) fails e and e.message.contains("GH₵ 10.00 of")
       shop.pay(id, 10)
-      begin(shop, id)
+      shop.start(id)
     }
 
-    shop.painter.send(Server.painting.finish(shop.seen(id)))
+    shop.finish(id)
   })
 }
 
@@ -141,10 +137,7 @@ test "a start that races with the deposit's reversal only wins by coming first" 
     shop = open_shop()
     id = shop.approved(new_number, deposit: 10)
     shop.pay(id, 10)
-    racers = [
-      (copy shop.painter, Server.painting.start(shop.seen(id))),
-      (signed_in("admin"), shop.reversing(id, 1)),
-    ]
+    racers = [(copy shop.painter, shop.starting(id)), (signed_in("admin"), shop.reversing(id, 1))]
     replies = simulate(only: [], () => tasks.map_index(2, i => racers[i].0.post_call(racers[i].1)))
     expect replies.count(reply => reply.status() == 200) == 1
     expect (shop.shown(id).stage is :painting) == (shop.held(id) == 10)

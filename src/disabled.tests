@@ -5,7 +5,6 @@ import server/scenarios { checkpoint, set_peer, wait }
 import ./account { signed_in }
 import ./main { play }
 import ./people { invited }
-import ./quotes
 import ./records { SignRecord }
 import ./shop { Shop, chop_bar, new_number, offer_for, open_shop }
 import ./signs
@@ -52,13 +51,13 @@ test "a disabled customer is quoted with no email, then or later, and can approv
     shop = open_shop()
     (id, since) = (shop.ask(new_number), checkpoint())
     set_ama_disabled(shop, true)
-    shop.painter.send(shop.quoting(id, offer_for(new_number)))
+    shop.quote(id, offer_for(new_number))
     wait(each(0s, 1h))
     set_ama_disabled(shop, false)
     wait(1h)
     expect since.outgoing_calls("MAIL").is_empty()
 
-    signed_in("ama").send(Server.quotes.approve(shop.seen(id)))
+    signed_in("ama").send(shop.approving(id))
     expect shop.shown(id).stage is :approved
   })
 }

@@ -2,9 +2,6 @@
 import test_tabs { BrowserTab, css }
 import server/scenarios
 import ./main { play }
-import ./painting
-import ./quotes
-import ./requests
 import ./shop { old_wording, open_shop, open_shop_saying }
 import ./spelling { draw_each, from_left }
 
@@ -140,9 +137,9 @@ test "a repainted line has no gap, and the sign's record never has one" {
     expect tab.count(css("#after .gap")) == gaps and tab.count(css(".gaps")) == gaps
     expect tab.texts(css(".total .amount")) == [Text(total)]
 
-    shop.customer.send(Server.quotes.approve(shop.seen(id)))
-    shop.painter.send(Server.painting.start(shop.seen(id)))
-    shop.painter.send(Server.painting.finish(shop.seen(id)))
+    shop.approve(id)
+    shop.start(id)
+    shop.finish(id)
     tab.visit("/signs/{shop.sign_id}")
     expect tab.texts(css(".board p"))[0] == "AMA BAR" and tab.count(css(".gap")) == 0
   })
@@ -152,7 +149,7 @@ test "a cancelled quote still shows its gap, and asking again has the same gap a
   play(() => {
     shop = open_shop()
     id = shop.quoted(["AMA CHOP BAR", "FUFU GH₵9", "024 555 7788"])
-    shop.customer.send(Server.requests.cancel(shop.seen(id), ""))
+    shop.cancel(id)
     tab = shop.customer.open_tab("/alterations/{id}")
     expect tab.texts(css(".bill p")) == ["Line 3: Paint out CALL, Patch 0192 → 7788"]
     expect tab.texts(css(".total .amount")) == ["GH₵ 24.00"]

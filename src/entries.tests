@@ -7,12 +7,10 @@ import ./account { signed_in }
 import ./alteration { Alteration }
 import ./alteration_rules { at, shop_with }
 import ./main { play }
-import ./painting
 import ./money
 import ./people { invited }
 import ./quotes { Choices, Offer }
 import ./records
-import ./requests
 import ./shop { Shop, chop_bar, new_number, new_price, offer_for, open_shop, request_for }
 
 with scenarios
@@ -25,7 +23,7 @@ test "a payment is taken once the work is approved, and only up to its total" {
     id = shop.quoted(new_number)
     expect shop.pay(id, 6) fails e and e.message.contains("until the customer approves")
 
-    shop.customer.send(Server.quotes.approve(shop.seen(id)))
+    shop.approve(id)
     before = shop.shown(id)
     shop.pay(id, 6)
     expect shop.money(id).funds == Funds { held: 6, left_to_pay: 14 }
@@ -39,7 +37,7 @@ test "cancelled or void work takes no payment" {
   play(() => {
     shop = open_shop()
     (cancelled, voided) = (shop.approved(new_price), shop.approved(new_price))
-    shop.customer.send(Server.requests.cancel(shop.seen(cancelled), ""))
+    shop.cancel(cancelled)
     _ = shop.finished(new_number)
     for id in [cancelled, voided] {
       expect shop.pay(id, 1) fails e and e.message.contains("nothing to pay")
@@ -114,7 +112,7 @@ test "a page that missed a step can't enter a payment, but an entry doesn't hold
   play(() => {
     shop = open_shop()
     id = shop.approved(new_number)
-    (paying, starting) = (shop.paying(id, 5), Server.painting.start(shop.seen(id)))
+    (paying, starting) = (shop.paying(id, 5), shop.starting(id))
     shop.pay(id, 1)
     late = shop.paying(id, 5)
     shop.painter.send(starting)
@@ -134,7 +132,7 @@ test "only spare money is refunded or moved, and only as much as the other can t
     expect shop.refund(price, 1) fails e and e.message == "Alteration 2 has GH₵ 0.00 spare."
     expect shop.move(price, number, 1) fails e and e.message == "Alteration 2 has GH₵ 0.00 spare."
 
-    shop.painter.send(Server.painting.finish(shop.seen(number)))
+    shop.finish(number)
     expect shop.money(price).funds == Funds { held: 30, spare: 30 }
     expect shop.move(price, number, 25) fails e
       and e.message == "Alteration 1 has GH₵ 20.00 left to pay."
@@ -160,16 +158,16 @@ test "money stays through a correction and a new quote, and none is spare until 
     (id, cheaper): (Text, List<Text>) =
       (shop.approved(new_price), ["AMA CHOP BAR", "FUFU GH₵8", "CALL 024 555 0192"])
     shop.pay(id, 44)
-    shop.customer.send(Server.requests.correct(shop.seen(id), request_for(cheaper)))
+    shop.correct(id, cheaper)
     expect_money_waits(shop, id)
-    shop.painter.send(shop.quoting(id, Offer { ..offer_for(cheaper), deposit: 10 }))
+    shop.quote(id, Offer { ..offer_for(cheaper), deposit: 10 })
     expect shop.painter.send(Server.quotes.last_choices(id)) == Choices { deposit: 10 }
     expect shop.shown(id).wanted.map(line => Text(line.text)) == cheaper
     expect_money_waits(shop, id)
 
-    shop.customer.send(Server.quotes.approve(shop.seen(id)))
+    shop.approve(id)
     expect shop.money(id).funds == Funds { held: 44, left_to_pay: 0, spare: 24 }
-    shop.painter.send(Server.painting.start(shop.seen(id)))
+    shop.start(id)
     expect shop.refund(id, 24.01) fails e and e.message.contains("GH₵ 24.00 spare")
     shop.refund(id, 24)
   })
@@ -270,7 +268,7 @@ test "a move isn't reversed once its money has gone from the other end" {
     (_, price) = shop.owing_and_spare()
     again = shop.approved(new_price)
     shop.move(price, again, 20)
-    shop.customer.send(Server.requests.cancel(shop.seen(again), ""))
+    shop.cancel(again)
     shop.refund(again, 0.01)
     expect owner.send(shop.reversing(price, 2)) fails e
       and e.message == "Alteration 3 would hold less than nothing."

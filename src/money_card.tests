@@ -3,7 +3,6 @@ import test_tabs { BrowserTab, css }
 import server/scenarios { becomes_true }
 import ./account { signed_in }
 import ./main { play }
-import ./painting
 import ./people { invited }
 import ./quotes { Offer }
 import ./shop { new_number, offer_for, open_shop }
@@ -26,7 +25,7 @@ test "a painter takes a deposit and then the rest, and the customer sees each en
     id = shop.quoted(new_number, deposit: 10)
     tab = shop.painter.open_tab("/alterations/{id}")
     expect figures(tab) == "Held GH₵ 0.00" and offered(tab).is_empty()
-    shop.customer.send(Server.quotes.approve(shop.seen(id)))
+    shop.approve(id)
     expect becomes_true(15s, () => offered(tab) == ["Record a payment"])
 
     type_payment(tab, "6")
@@ -78,12 +77,12 @@ test "the top of finished work's page says what's left to pay, until that's paid
     shop = open_shop()
     id = shop.approved(new_number, deposit: 10)
     shop.pay(id, 10)
-    shop.painter.send(Server.painting.start(shop.seen(id)))
+    shop.start(id)
     tab = each(copy shop.customer, copy shop.painter).open_tab("/alterations/{id}")
     expect not tab.has_text(css(".next-step"), "left to pay")
 
     done: Text = "The work is done, and the sign's record has been updated."
-    shop.painter.send(Server.painting.finish(shop.seen(id)))
+    shop.finish(id)
     tab.reload()
     expect tab.texts(css(".next-step p")) == ["{done} GH₵ 10.00 is left to pay."]
 
@@ -96,11 +95,7 @@ test "work that was given free is never owed for" {
   play(() => {
     shop = open_shop()
     id = shop.ask(new_number)
-    shop.painter.send(shop.quoting(id, Offer {
-      ..offer_for(new_number),
-      adjustment: -20,
-      reason: "Gift",
-    }))
+    shop.quote(id, Offer { ..offer_for(new_number), adjustment: -20, reason: "Gift" })
 
     ama = shop.customer.open_tab("/alterations/{id}")
     ama.click("Line 3 is right")

@@ -7,7 +7,6 @@ import ./alterations
 import ./main { play }
 import ./people { invited }
 import ./records { LineEntry, SignRecord }
-import ./requests
 import ./shop { Shop, new_number, open_shop }
 import ./stale_forms { Away, while_away }
 
@@ -118,7 +117,7 @@ test "wherever he is, what \"Ask again\" filled in goes with the old customer, a
   play(() => {
     (shop, yaw_id) = shop_with_two_amas()
     id = shop.ask(new_number)
-    shop.customer.send(Server.requests.cancel(shop.seen(id), ""))
+    shop.cancel(id)
     tab = shop.painter.open_tab("/signs/{shop.sign_id}/alter/{id}")
     if has_typed { tab.type("Line 2", "FUFU GH₵8") }
     while_away(tab, away, () => move_sign(shop, yaw_id))

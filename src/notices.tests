@@ -1,6 +1,5 @@
 import server/scenarios { checkpoint, last_as_reply, wait }
 import ./main { play }
-import ./requests
 import ./shop { new_number, new_price, open_shop }
 
 with scenarios
@@ -39,8 +38,8 @@ test "a customer is told when a painter cancels, and not when they do" {
     shop = open_shop()
     (first, second) = (shop.ask(new_price), shop.ask(new_number))
     since = checkpoint()
-    shop.painter.send(Server.requests.cancel(shop.seen(first), ""))
-    shop.customer.send(Server.requests.cancel(shop.seen(second), ""))
+    shop.painter.send(shop.cancelling(first))
+    shop.cancel(second)
     wait(1m)
     mails = since.outgoing_calls("MAIL ama@example.com")
     expect mails.size == 1

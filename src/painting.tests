@@ -2,7 +2,6 @@ import tasks
 import server/scenarios
 import ./account { signed_in }
 import ./main { play }
-import ./quotes
 import ./requests
 import ./shop {
   Shop, chop_bar, new_number, new_price, offer_for, old_wording, open_shop, request_for,
@@ -14,8 +13,7 @@ test "work doesn't begin without approval, or finish without beginning" {
   play(() => {
     shop = open_shop()
     for id in [shop.ask(new_number), shop.quoted(new_number)] {
-      expect shop.painter.send(Server.painting.start(shop.seen(id))) fails e
-        and e.message == "The customer hasn't approved the spelling."
+      expect shop.start(id) fails e and e.message == "The customer hasn't approved the spelling."
     }
 
     seen = shop.seen(shop.approved(new_number))
@@ -35,15 +33,12 @@ test "nothing changes under the brush, unless the painter puts the work back" {
   play(() => {
     shop = open_shop()
     (id, too_late) = (shop.being_painted(new_number), "Painting has already begun.")
-    correction = Server.requests.correct(shop.seen(id), request_for(new_price))
-    expect shop.customer.send(correction) fails e and e.message == too_late
-    expect shop.customer.send(Server.requests.cancel(shop.seen(id), "")) fails e
-      and e.message == too_late
-    expect shop.painter.send(shop.quoting(id, offer_for(new_price))) fails e
-      and e.message == too_late
+    expect shop.correct(id, new_price) fails e and e.message == too_late
+    expect shop.cancel(id) fails e and e.message == too_late
+    expect shop.quote(id, offer_for(new_price)) fails e and e.message == too_late
 
-    shop.painter.send(Server.painting.put_back(shop.seen(id)))
-    shop.customer.send(Server.requests.cancel(shop.seen(id), ""))
+    shop.put_back(id)
+    shop.cancel(id)
     expect shop.sign_says() == old_wording
   })
 }
@@ -58,7 +53,7 @@ test "finishing rewords the sign and voids its other open alterations, but no ot
       shop.approved(new_price),
       twin.quoted(new_price),
     ]
-    late_approval = Server.quotes.approve(shop.seen(others[1]))
+    late_approval = shop.approving(others[1])
     done = shop.finished(new_number)
 
     expect shop.sign_says() == new_number and twin.sign_says() == old_wording
@@ -89,7 +84,7 @@ test "of two painters who start on one sign at once, only one does" {
       [copy shop.painter, signed_in("admin")],
       [shop.approved(new_number), shop.approved(new_price)],
     )
-    starts = ids.map(id => Server.painting.start(shop.seen(id)))
+    starts = ids.map(id => shop.starting(id))
     replies = simulate(only: [], () => tasks.map_index(2, i => painters[i].post_call(starts[i])))
     expect replies.count(reply => reply.status() == 200) == 1
     expect replies.count(reply => reply.contains("This sign is being painted.")) == 1
@@ -100,10 +95,7 @@ test "an approval that races with a finish ends up void" {
   play(() => {
     shop = open_shop()
     (other, id) = (shop.quoted(new_price), shop.being_painted(new_number))
-    racers = [
-      (copy shop.customer, Server.quotes.approve(shop.seen(other))),
-      (copy shop.painter, Server.painting.finish(shop.seen(id))),
-    ]
+    racers = [(copy shop.customer, shop.approving(other)), (copy shop.painter, shop.finishing(id))]
     _ = simulate(only: [], () => tasks.map_index(2, i => racers[i].0.post_call(racers[i].1)))
     expect shop.shown(other).stage is :voided and shop.sign_says() == new_number
   })
@@ -114,8 +106,7 @@ test "a crash can't reword the sign without voiding the other quote" {
   play(() => {
     shop = open_shop()
     (other, id) = (shop.quoted(new_price), shop.being_painted(new_number))
-    (kwame, finishing) =
-      (shop.painter.with_header("idempotency-key", "k1"), Server.painting.finish(shop.seen(id)))
+    (kwame, finishing) = (shop.painter.with_header("idempotency-key", "k1"), shop.finishing(id))
     _ = simulate(() => kwame.post_call(finishing))
     expect (shop.sign_says() == new_number) == (shop.shown(other).stage is :voided)
 

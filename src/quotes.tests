@@ -9,7 +9,6 @@ import ./account { signed_in }
 import ./alteration_rules { moving_up, quoted_earlier }
 import ./main { play }
 import ./prices
-import ./requests
 import ./shop { new_number, new_price, offer_for, open_shop, request_for }
 
 with scenarios
@@ -21,9 +20,9 @@ test "only a painter quotes, and only the customer approves or corrects" {
     expect shop.customer.send(shop.quoting(id, offer_for(new_number))) fails e
       and e.message == "Only a painter can do that."
     for painter in [copy shop.painter, signed_in("admin")] {
-      expect painter.send(Server.quotes.approve(shop.seen(id))) fails e
+      expect painter.send(shop.approving(id)) fails e
         and e.message == "Only the customer can approve the spelling."
-      expect painter.send(Server.requests.correct(shop.seen(id), request_for(new_price))) fails e
+      expect painter.send(shop.correcting(id, new_price)) fails e
         and e.message == "Only the customer can correct their request."
     }
   })
@@ -33,9 +32,9 @@ test "a customer can't approve a spelling or a price that they haven't seen" {
   play(() => {
     shop = open_shop()
     id = shop.quoted(new_number)
-    approval = Server.quotes.approve(shop.seen(id))
+    approval = shop.approving(id)
     dearer = Offer { ..offer_for(new_number), adjustment: 5, reason: "Ladder" }
-    shop.painter.send(shop.quoting(id, each(dearer, offer_for(new_price))))
+    shop.quote(id, each(dearer, offer_for(new_price)))
     expect shop.customer.send(approval) fails e and e.code == "changed_elsewhere"
     expect shop.shown(id).stage is :quoted
   })
@@ -46,7 +45,7 @@ test "an approval that races with a dearer quote is never taken for that quote" 
     shop = open_shop()
     id = shop.quoted(new_number)
     racers = [
-      (copy shop.customer, Server.quotes.approve(shop.seen(id))),
+      (copy shop.customer, shop.approving(id)),
       (copy shop.painter, shop.quoting(id, offer_for(new_price))),
     ]
     replies = simulate(only: [], () => tasks.map_index(2, i => racers[i].0.post_call(racers[i].1)))
@@ -67,13 +66,12 @@ test "a new quote takes the approval away, and a correction takes the quote too"
   play(() => {
     shop = open_shop()
     (requoted, corrected) = (shop.approved(new_number), shop.approved(new_number))
-    shop.painter.send(shop.quoting(requoted, offer_for(new_price)))
+    shop.quote(requoted, offer_for(new_price))
     expect shop.shown(requoted).stage is :quoted
 
-    shop.customer.send(Server.requests.correct(shop.seen(corrected), request_for(new_price)))
+    shop.correct(corrected, new_price)
     expect shop.shown(corrected).quote is none
-    expect shop.customer.send(Server.quotes.approve(shop.seen(corrected))) fails e
-      and e.message == "There's no quote to approve yet."
+    expect shop.approve(corrected) fails e and e.message == "There's no quote to approve yet."
   })
 }
 
@@ -83,7 +81,7 @@ test "new prices leave a sent quote alone, and stop one that was worked out at t
     (id, dearer) = (shop.quoted(new_number), Rates { paint: 10, cover: 2 })
     _ = signed_in("admin").send(Server.prices.set_rates(Edit.of(pricing.first_rates, dearer)))
     expect shop.shown(id).quote?.total() == some(20.00)
-    expect shop.painter.send(shop.quoting(id, offer_for(new_number))) fails e
+    expect shop.quote(id, offer_for(new_number)) fails e
       and e.message.contains("prices have just changed")
 
     shop.painter.send(Server.quotes.send(shop.seen(id), Seen.of(dearer), offer_for(new_number)))
@@ -162,11 +160,10 @@ test "after a correction, the form has the new wording and none of the last quot
       deposit: 10,
     }
 
-    shop.painter.send(shop.quoting(id, offer))
+    shop.quote(id, offer)
     expect shop.shown(id).quote?.total() == some(75.00)
 
-    corrected = request_for(["AMA CHOP BAR", "FUFU GH₵9", "CALL 024 555 7789"])
-    shop.customer.send(Server.requests.correct(shop.seen(id), corrected))
+    shop.correct(id, ["AMA CHOP BAR", "FUFU GH₵9", "CALL 024 555 7789"])
     tab = shop.painter.open_tab("/alterations/{id}/quote")
     expect tab.value("Line 3") == "CALL 024 555 7789"
     expect not tab.is_checked("Repaint instead, on line 3")

@@ -11,15 +11,14 @@ test "a customer asks, corrects and cancels, and the sign stays as it is" {
   play(() => {
     shop = open_shop()
     id = shop.ask(new_number)
-    shop.customer.send(Server.requests.correct(shop.seen(id), request_for(new_price)))
+    shop.correct(id, new_price)
     expect shop.customer.send(Server.alterations.list()).map(it => copy it.changed_lines)
       == [["FUFU GH₵12"]]
 
     shop.customer.send(Server.requests.cancel(shop.seen(id), "Next month"))
     expect shop.shown(id).stage is :cancelled and shop.sign_says() == old_wording
-    expect shop.customer.send(
-      Server.requests.correct(shop.seen(id), request_for(new_number))
-    ) fails e and e.message == "This alteration has been cancelled."
+    expect shop.customer.send(shop.correcting(id, new_number)) fails e
+      and e.message == "This alteration has been cancelled."
   })
 }
 
@@ -43,9 +42,8 @@ test "a stranger can't see an alteration, change it, or ask for one" {
     expect anonymous().send(Server.alterations.one(id)) fails e and e.kind is :signed_out
     expect yaw.send(Server.alterations.one(id)) fails e and e.kind is :not_found
     expect yaw.send(Server.alterations.of_sign(shop.sign_id)).is_empty()
-    expect yaw.send(Server.requests.correct(shop.seen(id), request)) fails e
-      and e.kind is :not_found
-    expect yaw.send(Server.requests.cancel(shop.seen(id), "")) fails e and e.kind is :not_found
+    expect yaw.send(shop.correcting(id, new_price)) fails e and e.kind is :not_found
+    expect yaw.send(shop.cancelling(id)) fails e and e.kind is :not_found
     expect yaw.send(
       Server.requests.ask(shop.sign_id, lines, Seen.of(shop.customer_id), request)
     ) fails e and e.kind is :not_found
@@ -69,24 +67,18 @@ test "a customer can't pile up requests or corrections without end" {
     shop = open_shop()
     ids = List.filled_by(5, _ => shop.ask(new_number))
     expect shop.ask(new_number) fails e and e.message.contains("already has 5 open")
-    shop.customer.send(Server.requests.cancel(shop.seen(ids[0]), ""))
+    shop.cancel(ids[0])
 
-    (id, request) = (shop.ask(new_number), request_for(new_price))
-    for _ in 1..50 {
-      shop.customer.send(Server.requests.correct(shop.seen(id), request))
-    }
-
-    expect shop.customer.send(Server.requests.correct(shop.seen(id), request)) fails e
-      and e.message.contains("too many times")
+    id = shop.ask(new_number)
+    for _ in 1..50 { shop.correct(id, new_price) }
+    expect shop.correct(id, new_price) fails e and e.message.contains("too many times")
   })
 }
 
 test "a customer can't pile up alterations by asking and cancelling" {
   play(() => {
     shop = open_shop()
-    for _ in 0..20 {
-      shop.customer.send(Server.requests.cancel(shop.seen(shop.ask(new_number)), ""))
-    }
+    for _ in 0..20 { shop.cancel(shop.ask(new_number)) }
 
     expect shop.ask(new_number) fails e and e.message.contains("Ask the painter")
 
@@ -102,7 +94,7 @@ test "a customer who cancels one change for each that's painted is never stopped
     shop = open_shop()
     for round in 0..25 {
       wanted = if round % 2 == 0 { new_number } else { old_wording }
-      shop.customer.send(Server.requests.cancel(shop.seen(shop.ask(new_price)), ""))
+      shop.cancel(shop.ask(new_price))
       _ = (shop.ask(new_price), shop.finished(wanted))
     }
 

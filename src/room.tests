@@ -5,10 +5,8 @@ import test_tabs { css }
 import server/scenarios { becomes_true, checkpoint, kill, last_as_reply, start, wait }
 import ../share/wording { Room }
 import ./main { play }
-import ./painting
 import ./people { invited }
 import ./records { LineEntry, SignRecord }
-import ./requests
 import ./shop { Shop, new_number, new_price, offer_for, old_wording, open_shop, request_for }
 import ./signs
 import ./alterations
@@ -50,8 +48,8 @@ test "approved work keeps its approval and its deposit, and finishing keeps the 
 
     kill()
     start([])
-    shop.painter.send(Server.painting.start(shop.seen(id)))
-    shop.painter.send(Server.painting.finish(shop.seen(id)))
+    shop.start(id)
+    shop.finish(id)
     expect shop.sign_says() == new_number and rooms(shop) == [16, 14, 20]
   })
 }
@@ -87,12 +85,11 @@ test "a smaller room limits corrections and quotes too, and a change of room isn
       (new_price, "Line 2 has 10 characters, and only has room for 9."),
       (old_wording, "That's what the sign says already. Change a word first."),
     ] {
-      correction = Server.requests.correct(shop.seen(id), request_for(lines))
-      expect shop.customer.send(correction) fails e and e.message == why
-      expect shop.painter.send(shop.quoting(id, offer_for(lines))) fails e and e.message == why
+      expect shop.correct(id, lines) fails e and e.message == why
+      expect shop.quote(id, offer_for(lines)) fails e and e.message == why
     }
 
-    shop.painter.send(shop.quoting(id, offer_for(new_number)))
+    shop.quote(id, offer_for(new_number))
     expect shop.customer.send(Server.alterations.list())[0].changed_lines == ["CALL 024 555 7788"]
   })
 }
@@ -144,7 +141,7 @@ test "the room can be corrected during painting, though the text can't" {
     renaming = correcting(shop, record => { record.lines[0].text = "AMA CHOP SPOT" })
     expect shop.painter.send(renaming) fails e and e.message.contains("is being painted")
 
-    shop.painter.send(Server.painting.finish(shop.seen(ids[0])))
+    shop.finish(ids[0])
     expect shop.shown(ids[1]).stage is :voided
     expect shop.sign_says() == new_number and rooms(shop) == [16, 12, 24]
   })
@@ -178,7 +175,7 @@ test "closed work stays as it is, and needn't fit the new room" {
   play(() => {
     shop = open_shop()
     ids = [shop.quoted(new_price), shop.finished(new_number), shop.ask(new_price)]
-    shop.customer.send(Server.requests.cancel(shop.seen(ids[2]), ""))
+    shop.cancel(ids[2])
     earlier = ids.map(id => shop.shown(id))
     measure(shop, 2, 9)
     expect ids.map(id => shop.shown(id)) == earlier
@@ -216,9 +213,7 @@ test "the form names the work that's in the way, and saves once that's shorter" 
     tab.click("Save the sign")
     expect tab.is_visible(too_small)
 
-    shop.painter.send(shop.quoting(id, offer_for([
-      "AMA CHOP BAR", "FUFU ₵12", "CALL 024 555 0192",
-    ])))
+    shop.quote(id, offer_for(["AMA CHOP BAR", "FUFU ₵12", "CALL 024 555 0192"]))
     tab.click("Save the sign")
     expect tab.is_visible("Line 2 uses 9 of 9 characters") and shop.shown(id).stage is :quoted
   })
@@ -228,8 +223,7 @@ test "of a smaller room and longer wording that are sent at once, only one is sa
   play(() => {
     shop = open_shop()
     id = shop.ask(new_number)
-    (smaller, longer) =
-      (measuring(shop, 2, 9), Server.requests.correct(shop.seen(id), request_for(new_price)))
+    (smaller, longer) = (measuring(shop, 2, 9), shop.correcting(id, new_price))
     replies = simulate(only: [], () => tasks.map_index(2, i => {
       if i == 0 { shop.painter.post_call(smaller) } else { shop.customer.post_call(longer) }
     }))
@@ -243,7 +237,7 @@ test "a finish that races with a correction of the room undoes neither" {
   play(() => {
     (shop, (esi, _)) = (open_shop(), invited("esi", :painter))
     id = shop.being_painted(new_number)
-    (wider, finishing) = (measuring(shop, 3, 24), Server.painting.finish(shop.seen(id)))
+    (wider, finishing) = (measuring(shop, 3, 24), shop.finishing(id))
     replies = simulate(only: [], () => tasks.map_index(2, i => {
       if i == 0 { esi.post_call(wider) } else { shop.painter.post_call(finishing) }
     }))

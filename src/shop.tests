@@ -64,6 +64,8 @@ pub const new_number: List<Text> = ["AMA CHOP BAR", "FUFU GH₵9", "CALL 024 555
 // This repaints a line of eight letters with nine, for GH₵ 44.
 pub const new_price: List<Text> = ["AMA CHOP BAR", "FUFU GH₵12", "CALL 024 555 0192"]
 
+// ## Steps
+
 pub fn request_for(lines: [Text]) -> Request {
   Request { lines: lines.map(line => LineText(line)) }
 }
@@ -81,32 +83,53 @@ pub fn Shop.seen(self, id: Str) -> Seen<Version> { Seen.of(@shown(id).version) }
 
 pub fn offer_for(lines: [Text]) -> Offer { Offer { lines: request_for(lines).lines } }
 
+// Each of these makes the call that an up-to-date page would, for anyone to send now or later.
 pub fn Shop.quoting(self, id: Str, offer: Offer) -> ExportCall<()> {
   Server.quotes.send(@seen(id), Seen.of(pricing.first_rates), offer)
 }
 
+pub fn Shop.correcting(self, id: Str, lines: [Text]) -> ExportCall<()> {
+  Server.requests.correct(@seen(id), request_for(lines))
+}
+
+pub fn Shop.cancelling(self, id: Str) -> ExportCall<()> { Server.requests.cancel(@seen(id), "") }
+pub fn Shop.approving(self, id: Str) -> ExportCall<()> { Server.quotes.approve(@seen(id)) }
+pub fn Shop.starting(self, id: Str) -> ExportCall<()> { Server.painting.start(@seen(id)) }
+pub fn Shop.finishing(self, id: Str) -> ExportCall<()> { Server.painting.finish(@seen(id)) }
+
+// The customer takes these steps.
+pub fn Shop.correct(self, id: Str, lines: [Text]) { @customer.send(@correcting(id, lines)) }
+pub fn Shop.cancel(self, id: Str) { @customer.send(@cancelling(id)) }
+pub fn Shop.approve(self, id: Str) { @customer.send(@approving(id)) }
+
+// The painter takes these.
+pub fn Shop.quote(self, id: Str, offer: Offer) { @painter.send(@quoting(id, offer)) }
+pub fn Shop.start(self, id: Str) { @painter.send(@starting(id)) }
+pub fn Shop.put_back(self, id: Str) { @painter.send(Server.painting.put_back(@seen(id))) }
+pub fn Shop.finish(self, id: Str) { @painter.send(@finishing(id)) }
+
 // Each of these takes a new alteration as far as its name says, and returns its id.
 pub fn Shop.quoted(self, lines: [Text], deposit: Deposit? = none) -> Text {
   id = @ask(lines)
-  @painter.send(@quoting(id, Offer { ..offer_for(lines), deposit }))
+  @quote(id, Offer { ..offer_for(lines), deposit })
   id
 }
 
 pub fn Shop.approved(self, lines: [Text], deposit: Deposit? = none) -> Text {
   id = @quoted(lines, deposit: deposit)
-  @customer.send(Server.quotes.approve(@seen(id)))
+  @approve(id)
   id
 }
 
 pub fn Shop.being_painted(self, lines: [Text]) -> Text {
   id = @approved(lines)
-  @painter.send(Server.painting.start(@seen(id)))
+  @start(id)
   id
 }
 
 pub fn Shop.finished(self, lines: [Text]) -> Text {
   id = @being_painted(lines)
-  @painter.send(Server.painting.finish(@seen(id)))
+  @finish(id)
   id
 }
 
@@ -143,6 +166,6 @@ pub fn Shop.reversing(self, id: Str, number: Int, reason: Str = "A slip") -> Exp
 pub fn Shop.owing_and_spare(self) -> (Text, Text) {
   (number, price) = (@being_painted(new_number), @approved(new_price))
   @pay(price, 30)
-  @painter.send(Server.painting.finish(@seen(number)))
+  @finish(number)
   (number, price)
 }

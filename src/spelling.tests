@@ -3,7 +3,6 @@ import test_tabs { BrowserTab, css }
 import server/scenarios { becomes_true }
 import ./main { play }
 import ./records { LineEntry, SignRecord }
-import ./requests
 import ./shop { Shop, chop_bar, new_price, offer_for, open_shop, open_shop_saying }
 
 with scenarios, test_tabs
@@ -71,7 +70,7 @@ test "the tiles run as the drawing does, in any mix of scripts" {
     id = shop.ask(List.filled(8, Text("")))
     tab = shop.customer.open_tab("/alterations/{id}")
     for wording in every_three_words().chunks(8) {
-      shop.painter.send(shop.quoting(id, offer_for(wording)))
+      shop.quote(id, offer_for(wording))
       tab.reload()
       for i in 1..=8 {
         drawn = from_left(tab, "#after p:nth-of-type({i}) mark")
@@ -232,7 +231,7 @@ test "no screen leaves the order of such a number to the browser" {
   play(() => {
     shop = open_shop_saying("اتصل 024-555-0192")
     cancelled = shop.ask(["اتصل 024-555-1111"])
-    shop.customer.send(Server.requests.cancel(shop.seen(cancelled), ""))
+    shop.cancel(cancelled)
     _ = shop.finished(["اتصل 024-555-2222"])
     (id, _) = (shop.quoted(["اتصل 024-555-7788"]), shop.ask(["هاتف:024-555-3333"]))
 

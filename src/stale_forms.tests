@@ -4,16 +4,11 @@ import test_tabs { BrowserTab, css }
 import server/scenarios { wait }
 import ./main { play }
 import ./records
-import ./requests
 import ./shop { Shop, new_number, offer_for, old_wording, open_shop, request_for }
 
 with scenarios, test_tabs
 
 const corrected_number: List<Text> = ["AMA CHOP BAR", "FUFU GH₵9", "CALL 024 555 7789"]
-
-fn correct(shop: Shop, id: Str, lines: [Text]) {
-  shop.customer.send(Server.requests.correct(shop.seen(id), request_for(lines)))
-}
 
 fn press_again_if_stopped(tab: BrowserTab, button: Str) {
   form = tab.address()
@@ -30,7 +25,7 @@ test "a correction that's made while the quote form is loading is quoted" {
     tab = shop.painter.open_tab("/alterations/{id}")
     tab.set_network(:late_reply(1s), only: "last_choices")
     tab.click("Prepare the quote")
-    correct(shop, id, corrected_number)
+    shop.correct(id, corrected_number)
     wait(2m)
     press_again_if_stopped(tab, "Send the quote")
     expect wanted(shop, id) == corrected_number and shop.shown(id).quote?.total() == some(20.00)
@@ -46,7 +41,7 @@ test "a correction is quoted from a form that's reached by Back" {
     tab.click("Prepare the quote")
     tab.click("Prices")
     tab.hide()
-    correct(shop, id, corrected_number)
+    shop.correct(id, corrected_number)
     wait(1m)
     tab.show()
     wait(1s)
@@ -73,9 +68,7 @@ data Scene { shop: Shop, form: Form, id: Text, address: Text, tab: BrowserTab, l
 fn Scene.new(form: Form) -> Scene {
   shop = open_shop()
   id = shop.ask(new_number)
-  if form is :ask_again {
-    shop.customer.send(Server.requests.cancel(shop.seen(id), ""))
-  }
+  if form is :ask_again { shop.cancel(id) }
 
   (address, latest): (Text, List<Text>) = match form {
     :request => ("/signs/{shop.sign_id}/alter", old_wording)
@@ -105,8 +98,8 @@ fn Scene.change(edit self, line: Position, text: Str) {
       now.lines[line].text = text
       _ = @shop.painter.send(Server.records.correct(@shop.sign_id, Edit.of(was, now)))
     }
-    :correction => @shop.painter.send(@shop.quoting(@id, offer_for(@latest)))
-    :quote => correct(@shop, @id, @latest)
+    :correction => @shop.quote(@id, offer_for(@latest))
+    :quote => @shop.correct(@id, @latest)
   }
 }
 

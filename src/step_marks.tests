@@ -4,7 +4,6 @@ import test_tabs { BrowserTab, css }
 import server/scenarios { TestClient }
 import ./account { signed_in }
 import ./main { play }
-import ./painting
 import ./people { invited }
 import ./quotes { Offer }
 import ./records { SignRecord }
@@ -64,17 +63,17 @@ test "every kind of step is marked by who took it, whatever their name or role i
     for person in [copy shop.customer, copy shop.painter] { rename(person, name) }
 
     (cancelled, withdrawn) = (shop.ask(new_price), shop.ask(new_price))
-    shop.painter.send(Server.requests.cancel(shop.seen(cancelled), ""))
-    shop.customer.send(Server.requests.cancel(shop.seen(withdrawn), ""))
+    shop.painter.send(shop.cancelling(cancelled))
+    shop.cancel(withdrawn)
     finished = shop.finished(new_number)
 
     id = shop.painter.send(shop.asking(request_for(new_price)))
-    shop.customer.send(Server.requests.correct(shop.seen(id), request_for(new_price)))
-    shop.painter.send(shop.quoting(id, Offer { ..offer_for(new_price), note: "Friday?" }))
+    shop.correct(id, new_price)
+    shop.quote(id, Offer { ..offer_for(new_price), note: "Friday?" })
     expect marks(shop.customer.open_tab("/alterations/{id}"), ".latest-note") == [for_shop]
-    shop.customer.send(Server.quotes.approve(shop.seen(id)))
-    shop.painter.send(Server.painting.start(shop.seen(id)))
-    shop.painter.send(Server.painting.put_back(shop.seen(id)))
+    shop.approve(id)
+    shop.start(id)
+    shop.put_back(id)
     tab = shop.painter.open_tab("/alterations/{id}/quote")
     expect marks(tab, ".alert.warning") == [customer]
 

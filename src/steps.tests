@@ -71,9 +71,7 @@ test "a quote that changes while it's being read has to be checked afresh" with 
     // Ama's approval is slow, and Kwame's new quote overtakes it.
     ama.set_network(:late_request(2s))
     ama.click("Approve for GH₵ 44.00")
-    shop.painter.send(shop.quoting(id, offer_for([
-      "AMA CHOP BAR", "FUFU GH₵21", "CALL 024 555 0192",
-    ])))
+    shop.quote(id, offer_for(["AMA CHOP BAR", "FUFU GH₵21", "CALL 024 555 0192"]))
     expect comes_to(ama, "FUFU GH₵21")
     expect becomes_true(15s, () => ama.has_text(css("body"), "This alteration has just changed."))
     expect ama.is_disabled("Approve for GH₵ 44.00") and shop.shown(id).stage is :quoted
