@@ -10,8 +10,8 @@ import ./people { invited }
 import ./quotes { Offer }
 import ./records { SignRecord }
 import ./requests
-import ./shop { Shop, chop_bar, new_number, new_price, offer_for, open_shop, request_for }
 import ./steps { Version }
+import ./helpers/shop { Shop, chop_bar, new_number, new_price, offer_for, open_shop, request_for }
 
 // This fails if a user can see or change what's another's, or use what's only for staff. It finds
 // each export by itself. What the app is meant to share is listed here.

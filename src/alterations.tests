@@ -3,7 +3,7 @@ import test_tabs { css }
 import server/scenarios
 import ./main { play }
 import ./quotes { Offer }
-import ./shop { new_number, new_price, offer_for, old_wording, open_shop, open_shop_saying }
+import ./helpers/shop { new_number, new_price, offer_for, old_wording, open_shop, open_shop_saying }
 
 with scenarios
 

@@ -7,8 +7,7 @@ import ./alteration { Alteration }
 import ./alteration_rules { at, shop_with }
 import ./main { play }
 import ./people { invited }
-import ./records
-import ./shop { Shop, chop_bar, new_number, old_wording, open_shop }
+import ./helpers/shop { Shop, new_number, old_wording, open_shop }
 
 with scenarios, test_tabs
 
@@ -91,8 +90,7 @@ test "a customer sees only their own amounts, even once their sign has gone to a
   play(() => {
     (shop, (yaw, yaw_id)) = (open_shop(), invited("yaw"))
     shop.pay(shop.approved(new_number), 10)
-    handed_over = Edit.of(chop_bar(shop.customer_id), chop_bar(yaw_id))
-    _ = shop.painter.send(Server.records.correct(shop.sign_id, handed_over))
+    shop.move_sign(yaw_id)
 
     (amas, yaws) = (shop.customer.open_tab("/money"), yaw.open_tab("/money"))
     expect sums(amas) == ["GH₵ 0.00", "GH₵ 10.00"] and links(amas) == ["Alteration 1"]

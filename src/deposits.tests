@@ -1,11 +1,11 @@
 // A deposit, from the quote that asks for it to the painting that waits for it.
-import tasks
 import test_tabs { css }
 import server/scenarios { TestClient }
 import ./account { signed_in }
 import ./main { play }
 import ./quotes { Offer }
-import ./shop { Shop, new_number, offer_for, open_shop }
+import ./helpers/races { race }
+import ./helpers/shop { Shop, new_number, offer_for, open_shop }
 
 with scenarios
 
@@ -137,8 +137,7 @@ test "a start that races with the deposit's reversal only wins by coming first" 
     shop = open_shop()
     id = shop.approved(new_number, deposit: 10)
     shop.pay(id, 10)
-    racers = [(copy shop.painter, shop.starting(id)), (signed_in("admin"), shop.reversing(id, 1))]
-    replies = simulate(only: [], () => tasks.map_index(2, i => racers[i].0.post_call(racers[i].1)))
+    replies = race(shop.painter, shop.starting(id), signed_in("admin"), shop.reversing(id, 1))
     expect replies.count(reply => reply.status() == 200) == 1
     expect (shop.shown(id).stage is :painting) == (shop.held(id) == 10)
   })

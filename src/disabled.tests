@@ -1,13 +1,12 @@
 // A customer who can't sign in is sent nothing and given nothing, and keeps what they had.
-import calls { Edit }
+import calls
 import test_tabs
 import server/scenarios { checkpoint, set_peer, wait }
 import ./account { signed_in }
 import ./main { play }
 import ./people { invited }
-import ./records { SignRecord }
-import ./shop { Shop, chop_bar, new_number, offer_for, open_shop }
 import ./signs
+import ./helpers/shop { Shop, new_number, offer_for, open_shop }
 
 with scenarios
 
@@ -19,16 +18,13 @@ const why = "This customer is disabled. Enable them under People first."
 
 test "a disabled customer isn't given a sign, and theirs can still be corrected" {
   play(() => {
-    (shop, (_, yaw_id)) = (open_shop(), invited("yaw"))
-    (amas, yaws) = (chop_bar(shop.customer_id), chop_bar(yaw_id))
-    yaws_sign = shop.painter.send(Server.records.add(yaws))
+    (shop, (yaw, yaw_id)) = (open_shop(), invited("yaw"))
+    yaws = shop.with_sign_for(yaw, yaw_id)
     set_ama_disabled(shop, true)
 
-    expect shop.painter.send(Server.records.add(amas)) fails e and e.message == why
-    expect shop.painter.send(Server.records.correct(yaws_sign, Edit.of(yaws, amas))) fails e
-      and e.message == why
-    moved = SignRecord { ..amas, place: "Madina" }
-    _ = shop.painter.send(Server.records.correct(shop.sign_id, Edit.of(amas, moved)))
+    expect shop.with_another_sign() fails e and e.message == why
+    expect yaws.move_sign(shop.customer_id) fails e and e.message == why
+    shop.correct_record(record => { record.place = "Madina" })
     expect shop.painter.send(Server.signs.one(shop.sign_id)).place == "Madina"
   })
 }

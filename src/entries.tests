@@ -1,5 +1,4 @@
-import calls { Edit }
-import tasks
+import calls
 import server/backend { fake_user }
 import server/scenarios { checkpoint, kill, last_as_reply, start, wait }
 import ../share/stage { Stage }
@@ -10,8 +9,8 @@ import ./main { play }
 import ./money
 import ./people { invited }
 import ./quotes { Choices, Offer }
-import ./records
-import ./shop { Shop, chop_bar, new_number, new_price, offer_for, open_shop, request_for }
+import ./helpers/races { race }
+import ./helpers/shop { Shop, new_number, new_price, offer_for, open_shop }
 
 with scenarios
 
@@ -94,9 +93,9 @@ test "a payment emails its receipt, which is numbered across the shop" {
 test "of two painters who enter one payment at once, one is refused and uses up no number" {
   play(() => {
     shop = open_shop()
-    (painters, id) = ([copy shop.painter, signed_in("admin")], shop.approved(new_number))
+    id = shop.approved(new_number)
     paying = shop.paying(id, 5)
-    replies = simulate(only: [], () => tasks.map_index(2, i => painters[i].post_call(paying)))
+    replies = race(shop.painter, paying, signed_in("admin"), paying)
     expect replies.count(reply => reply.status() == 200) == 1
     expect replies.count(reply => reply.contains("has a new entry or step")) == 1
 
@@ -194,8 +193,7 @@ test "when a sign changes hands, its money stays with the customer who paid it" 
     (shop, (yaw, yaw_id)) = (open_shop(), invited("yaw"))
     amas = shop.approved(new_number)
     shop.pay(amas, 10)
-    handed_over = Edit.of(chop_bar(shop.customer_id), chop_bar(yaw_id))
-    _ = shop.painter.send(Server.records.correct(shop.sign_id, handed_over))
+    shop.move_sign(yaw_id)
     yaws = Shop { ..shop, customer: yaw, customer_id: yaw_id }.approved(new_number)
 
     expect shop.move(amas, yaws, 10) fails e and e.message.contains("of the same customer")

@@ -1,10 +1,8 @@
 // What becomes of a customer's change when a painter corrects the sign's record under it.
-import calls { Edit }
 import test_tabs { BrowserTab, css }
 import server/scenarios { wait }
 import ./main { play }
-import ./records { LineEntry, SignRecord }
-import ./shop { Shop, chop_bar, new_number, old_wording, open_shop }
+import ./helpers/shop { Shop, lines_saying, new_number, old_wording, open_shop }
 
 with scenarios, test_tabs
 
@@ -15,10 +13,7 @@ fn after_correction(shop: Shop, wanted: [Text], now: [Text]) -> List<BrowserTab>
   typing = shop.customer.open_tab("/signs/{shop.sign_id}/alter")
   for i, line in wanted { typing.type("Line {i + 1}", line) }
 
-  was = chop_bar(shop.customer_id)
-  lines = List.filled_by(now.size, i => LineEntry { id: i, text: now[i] })
-  corrected = SignRecord { ..was, lines }
-  _ = shop.painter.send(Server.records.correct(shop.sign_id, Edit.of(was, corrected)))
+  shop.correct_record(record => { record.lines = lines_saying(now) })
   wait(15s)
   [typing, shop.customer.open_tab("/signs/{shop.sign_id}/alter/{earlier}", browser: "phone")]
 }

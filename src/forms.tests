@@ -4,7 +4,7 @@ import test_tabs { BrowserTab, css }
 import server/scenarios
 import ./account { signed_in }
 import ./main { play }
-import ./shop { Shop, new_number, open_shop }
+import ./helpers/shop { Shop, new_number, open_shop }
 
 with scenarios, test_tabs
 

@@ -1,5 +1,4 @@
 // Inviting an address that's already invited.
-import tasks
 import test_tabs { css }
 import server/scenarios { TestClient, anonymous, checkpoint, wait }
 import ./account { mailed_code, signed_in }
@@ -8,8 +7,9 @@ import ./people { invited }
 import ./records
 import ./reset
 import ./roles { Role }
-import ./shop { chop_bar }
 import ./signs
+import ./helpers/races { race }
+import ./helpers/shop { chop_bar }
 
 with scenarios
 
@@ -135,10 +135,8 @@ test "no invitation changes anyone's name or role, and one that's refused sends 
 test "of two people who are invited at one address at once, only one is" {
   play(() => {
     (owner, names): (TestClient, List<Text>) = (signed_in("admin"), ["Yaw Barber", "Efua Salon"])
-    replies = simulate(only: [], () => tasks.map_index(2, i => {
-      owner.post_call(Server.people.invite(names[i], "yaw@example.com", :customer))
-    }))
-
+    invitations = names.map(name => Server.people.invite(name, "yaw@example.com", :customer))
+    replies = race(owner, invitations[0], owner, invitations[1])
     expect replies.count(reply => reply.status() == 200) == 1
     expect owner.send(Server.people.list()).filter(it => it.is_invited).map(it => Text(it.name))
       == [copy names[if replies[0].status() == 200 { 0 } else { 1 }]]

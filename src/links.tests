@@ -2,7 +2,7 @@
 import test_tabs { css }
 import server/scenarios
 import ./main { play }
-import ./shop { new_number, new_price, old_wording, open_shop }
+import ./helpers/shop { new_number, new_price, old_wording, open_shop }
 
 with scenarios, test_tabs
 

@@ -21,9 +21,9 @@ import ./prices
 import ./quotes { Offer }
 import ./records { SignRecord }
 import ./requests
-import ./shop { chop_bar, new_number, new_price, offer_for, old_wording, request_for }
 import ./signs
 import ./steps { Version }
+import ./helpers/shop { chop_bar, new_number, new_price, offer_for, old_wording, request_for }
 
 type Person = ama | yaw | kwame
 type Board = chop_bar | kiosk

@@ -5,7 +5,7 @@ import ./account { signed_in }
 import ./main { play }
 import ./people { invited }
 import ./quotes { Offer }
-import ./shop { new_number, offer_for, open_shop }
+import ./helpers/shop { new_number, offer_for, open_shop }
 
 with scenarios, test_tabs
 

@@ -1,22 +1,15 @@
 // What becomes of one customer's request when the sign is moved to another.
 import calls { Edit }
-import test_tabs { BrowserTab, css }
+import test_tabs { css }
 import server/scenarios { wait }
 import ./account
 import ./alterations
 import ./main { play }
 import ./people { invited }
-import ./records { LineEntry, SignRecord }
-import ./shop { Shop, new_number, open_shop }
 import ./stale_forms { Away, while_away }
+import ./helpers/shop { Shop, lines_saying, new_number, open_shop }
 
 with scenarios, test_tabs
-
-fn move_sign(shop: Shop, customer_id: Str) {
-  was = shop.painter.send(Server.records.get(shop.sign_id))
-  moved = SignRecord { ..was, customer_id: Text(customer_id) }
-  _ = shop.painter.send(Server.records.correct(shop.sign_id, Edit.of(was, moved)))
-}
 
 test "a request that's being typed when the sign is moved is stopped once, and says whose it is" {
   hears_in_time = each(true, false)
@@ -29,7 +22,7 @@ test "a request that's being typed when the sign is moved is stopped once, and s
       tab.click("Go on to the quote")
     }
 
-    move_sign(shop, yaw_id)
+    shop.move_sign(yaw_id)
     wait(15s)
     if hears_in_time { tab.click("Go on to the quote") }
     expect shop.painter.send(Server.alterations.list()).is_empty()
@@ -48,7 +41,7 @@ test "a sign that's moved away and back still stops the first press, and says wh
     tab = shop.painter.open_tab("/signs/{shop.sign_id}/alter")
     tab.type("Line 3", "CALL 024 555 7788")
     for (name, id) in [("yaw", yaw_id), ("ama", copy shop.customer_id)] {
-      move_sign(shop, id)
+      shop.move_sign(id)
       wait(15s)
       expect tab.has_text(css("form"), "This sign now belongs to {name}")
     }
@@ -65,13 +58,13 @@ test "an alteration is only asked for again while the sign is its customer's" {
   play(() => {
     (shop, (_, yaw_id)) = (open_shop(), invited("yaw"))
     id = shop.quoted(new_number)
-    move_sign(shop, yaw_id)
+    shop.move_sign(yaw_id)
     tab = shop.painter.open_tab("/alterations/{id}")
     expect tab.is_visible("Void") and not tab.is_visible("Ask again")
     tab.visit("/signs/{shop.sign_id}/alter/{id}")
     expect tab.value("Line 3") == "CALL 024 555 0192"
 
-    move_sign(shop, shop.customer_id)
+    shop.move_sign(shop.customer_id)
     tab.visit("/alterations/{id}")
     tab.click("Ask again")
     expect tab.value("Line 3") == "CALL 024 555 7788"
@@ -94,7 +87,7 @@ test "wherever the painter is when the sign is moved, his first press saves noth
     (shop, yaw_id) = shop_with_two_amas()
     tab = shop.painter.open_tab("/signs/{shop.sign_id}/alter")
     tab.type("Line 3", "CALL 024 555 7788")
-    while_away(tab, away, () => move_sign(shop, yaw_id))
+    while_away(tab, away, () => shop.move_sign(yaw_id))
 
     // Typing that can't go back in its field is quoted.
     expect tab.screen().contains("CALL 024 555 7788")
@@ -120,7 +113,7 @@ test "wherever he is, what \"Ask again\" filled in goes with the old customer, a
     shop.cancel(id)
     tab = shop.painter.open_tab("/signs/{shop.sign_id}/alter/{id}")
     if has_typed { tab.type("Line 2", "FUFU GH₵8") }
-    while_away(tab, away, () => move_sign(shop, yaw_id))
+    while_away(tab, away, () => shop.move_sign(yaw_id))
 
     expect tab.screen().contains("FUFU GH₵8") == has_typed
     tab.click("Go on to the quote")
@@ -138,10 +131,11 @@ test "nothing of the old customer's is left if the sign is reworded as it's move
     tab = shop.painter.open_tab("/signs/{shop.sign_id}/alter/{id}")
     expect tab.count(css(".clash")) == 1
 
-    was = shop.painter.send(Server.records.get(shop.sign_id))
-    entries = List.filled_by(lines.size, i => LineEntry { id: i, text: lines[i] })
-    sold = SignRecord { ..was, customer_id: yaw_id, lines: entries }
-    _ = shop.painter.send(Server.records.correct(shop.sign_id, Edit.of(was, sold)))
+    shop.correct_record(record => {
+      record.customer_id = copy yaw_id
+      record.lines = lines_saying(lines)
+    })
+
     wait(15s)
     expect List.filled_by(lines.size, i => tab.value("Line {i + 1}")) == lines
     expect tab.count(css(".clash, .left-over")) == 0

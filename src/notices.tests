@@ -1,6 +1,6 @@
 import server/scenarios { checkpoint, last_as_reply, wait }
 import ./main { play }
-import ./shop { new_number, new_price, open_shop }
+import ./helpers/shop { new_number, new_price, open_shop }
 
 with scenarios
 

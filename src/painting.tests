@@ -1,11 +1,9 @@
-import tasks
 import server/scenarios
 import ./account { signed_in }
 import ./main { play }
 import ./requests
-import ./shop {
-  Shop, chop_bar, new_number, new_price, offer_for, old_wording, open_shop, request_for,
-}
+import ./helpers/races { race }
+import ./helpers/shop { new_number, new_price, offer_for, old_wording, open_shop, request_for }
 
 with scenarios
 
@@ -80,12 +78,8 @@ test "finishing rewords the sign and voids its other open alterations, but no ot
 test "of two painters who start on one sign at once, only one does" {
   play(() => {
     shop = open_shop()
-    (painters, ids) = (
-      [copy shop.painter, signed_in("admin")],
-      [shop.approved(new_number), shop.approved(new_price)],
-    )
-    starts = ids.map(id => shop.starting(id))
-    replies = simulate(only: [], () => tasks.map_index(2, i => painters[i].post_call(starts[i])))
+    (number, price) = (shop.approved(new_number), shop.approved(new_price))
+    replies = race(shop.painter, shop.starting(number), signed_in("admin"), shop.starting(price))
     expect replies.count(reply => reply.status() == 200) == 1
     expect replies.count(reply => reply.contains("This sign is being painted.")) == 1
   })
@@ -95,8 +89,7 @@ test "an approval that races with a finish ends up void" {
   play(() => {
     shop = open_shop()
     (other, id) = (shop.quoted(new_price), shop.being_painted(new_number))
-    racers = [(copy shop.customer, shop.approving(other)), (copy shop.painter, shop.finishing(id))]
-    _ = simulate(only: [], () => tasks.map_index(2, i => racers[i].0.post_call(racers[i].1)))
+    _ = race(shop.customer, shop.approving(other), shop.painter, shop.finishing(id))
     expect shop.shown(other).stage is :voided and shop.sign_says() == new_number
   })
 }

@@ -1,4 +1,4 @@
-import test_tabs { open_tab }
+import test_tabs
 import server/scenarios { TestClient, anonymous, checkpoint }
 import ./account { mailed_code, signed_in }
 import ./main { play }
@@ -6,7 +6,7 @@ import ./people
 import ./records
 import ./reset
 import ./roles { Role }
-import ./shop { chop_bar, new_number, open_shop }
+import ./helpers/shop { chop_bar, new_number, open_shop }
 
 // Returns someone whom the owner has invited, and their account's id.
 pub fn invited(name: Str, role: Role = :customer) -> (TestClient, Text) {

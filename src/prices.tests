@@ -2,7 +2,7 @@ import test_tabs { css }
 import server/scenarios
 import ./account { signed_in }
 import ./main { play }
-import ./shop { new_number, open_shop }
+import ./helpers/shop { new_number, open_shop }
 
 with scenarios
 

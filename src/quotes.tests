@@ -1,5 +1,4 @@
 import calls { Edit }
-import tasks
 import test_tabs { css }
 import server/scenarios
 import ../share/compare { Patch }
@@ -9,7 +8,8 @@ import ./account { signed_in }
 import ./alteration_rules { moving_up, quoted_earlier }
 import ./main { play }
 import ./prices
-import ./shop { new_number, new_price, offer_for, open_shop, request_for }
+import ./helpers/races { race }
+import ./helpers/shop { new_number, new_price, offer_for, open_shop }
 
 with scenarios
 
@@ -44,11 +44,8 @@ test "an approval that races with a dearer quote is never taken for that quote" 
   play(() => {
     shop = open_shop()
     id = shop.quoted(new_number)
-    racers = [
-      (copy shop.customer, shop.approving(id)),
-      (copy shop.painter, shop.quoting(id, offer_for(new_price))),
-    ]
-    replies = simulate(only: [], () => tasks.map_index(2, i => racers[i].0.post_call(racers[i].1)))
+    dearer = shop.quoting(id, offer_for(new_price))
+    replies = race(shop.customer, shop.approving(id), shop.painter, dearer)
     expect replies.count(reply => reply.status() == 200) == 1
 
     shown = shop.shown(id)

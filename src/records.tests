@@ -3,8 +3,8 @@ import server/scenarios
 import ./alterations
 import ./main { play }
 import ./people { invited }
-import ./shop { chop_bar, new_number, new_price, open_shop }
 import ./signs
+import ./helpers/shop { chop_bar, lines_saying, new_number, new_price, open_shop }
 
 with scenarios
 
@@ -55,19 +55,12 @@ test "a sign has one to eight lines" {
 test "correcting a line's text voids the open quotes, and correcting its room or the place doesn't" {
   play(() => {
     shop = open_shop()
-    (id, first) = (shop.quoted(new_number), chop_bar(shop.customer_id))
-    moved = SignRecord { ..first, place: "Madina" }
-    _ = shop.painter.send(Server.records.correct(shop.sign_id, Edit.of(first, moved)))
+    id = shop.quoted(new_number)
+    shop.correct_record(record => { record.place = "Madina" })
     expect shop.shown(id).stage is :quoted
-
-    var measured = copy moved
-    measured.lines[2].room = 18
-    _ = shop.painter.send(Server.records.correct(shop.sign_id, Edit.of(moved, measured)))
+    shop.correct_record(record => { record.lines[2].room = 18 })
     expect shop.shown(id).stage is :quoted
-
-    var reworded = copy measured
-    reworded.lines[0].text = "AMA CHOP SPOT"
-    _ = shop.painter.send(Server.records.correct(shop.sign_id, Edit.of(measured, reworded)))
+    shop.correct_record(record => { record.lines[0].text = "AMA CHOP SPOT" })
     expect shop.shown(id).stage is :voided
   })
 }
@@ -75,8 +68,8 @@ test "correcting a line's text voids the open quotes, and correcting its room or
 test "a sign's new customer doesn't get the old one's alterations" {
   play(() => {
     (shop, (yaw, yaw_id)) = (open_shop(), invited("yaw"))
-    (id, sale) = (shop.approved(new_number), Edit.of(chop_bar(shop.customer_id), chop_bar(yaw_id)))
-    _ = shop.painter.send(Server.records.correct(shop.sign_id, sale))
+    id = shop.approved(new_number)
+    shop.move_sign(yaw_id)
     expect yaw.send(Server.alterations.of_sign(shop.sign_id)).is_empty()
     left_with_ama = shop.customer.send(Server.alterations.one(id))
     expect left_with_ama.stage is :voided and not left_with_ama.can_see_sign
@@ -88,8 +81,7 @@ test "a sign that's being painted can't be reworded on record, or removed" {
   play(() => {
     shop = open_shop()
     (_, record) = (shop.being_painted(new_number), chop_bar(shop.customer_id))
-    blanked = Edit.of(record, SignRecord { ..record, lines: [LineEntry { id: 0 }] })
-    expect shop.painter.send(Server.records.correct(shop.sign_id, blanked)) fails e
+    expect shop.correct_record(it => { it.lines = lines_saying([""]) }) fails e
       and e.message.contains("is being painted")
     expect shop.painter.send(Server.records.remove(shop.sign_id, Seen.of(record))) fails e
       and e.message.contains("has had alterations")
@@ -138,9 +130,12 @@ test "a painter corrects a record, and then removes it" with test_tabs {
 test "a corrected name, place and colours reach the desk and the work sheet" with test_tabs {
   play(() => {
     shop = open_shop()
-    (id, first) = (shop.approved(new_number), chop_bar(shop.customer_id))
-    moved = SignRecord { ..first, name: "Kiosk", place: "Madina", paint: :blue }
-    _ = shop.painter.send(Server.records.correct(shop.sign_id, Edit.of(first, moved)))
+    id = shop.approved(new_number)
+    shop.correct_record(record => {
+      record.name = "Kiosk"
+      record.place = "Madina"
+      record.paint = :blue
+    })
 
     tab = shop.painter.open_tab("/alterations/{id}")
     expect tab.texts(css("h1 + p")) == ["Kiosk · ama · Madina"]

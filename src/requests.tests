@@ -3,7 +3,7 @@ import server/scenarios { anonymous, kill, start }
 import ./alterations
 import ./main { play }
 import ./people { invited }
-import ./shop { Shop, chop_bar, new_number, new_price, old_wording, open_shop, request_for }
+import ./helpers/shop { new_number, new_price, old_wording, open_shop, request_for }
 
 with scenarios
 

@@ -1,28 +1,21 @@
 // Correcting a line's room while the sign has open work.
-import calls { Edit, ExportCall }
-import tasks
+import calls { ExportCall }
 import test_tabs { css }
 import server/scenarios { becomes_true, checkpoint, kill, last_as_reply, start, wait }
 import ../share/wording { Room }
+import ./alterations
 import ./main { play }
 import ./people { invited }
 import ./records { LineEntry, SignRecord }
-import ./shop { Shop, new_number, new_price, offer_for, old_wording, open_shop, request_for }
 import ./signs
-import ./alterations
+import ./helpers/races { race }
+import ./helpers/shop { Shop, new_number, new_price, offer_for, old_wording, open_shop }
 
 with scenarios
 
-fn correcting(shop: Shop, change: fn(edit SignRecord)) -> ExportCall<SignRecord> {
-  was = shop.painter.send(Server.records.get(shop.sign_id))
-  var now = copy was
-  change(edit now)
-  Server.records.correct(shop.sign_id, Edit.of(was, now))
-}
-
 // `line` counts from 1.
 fn measuring(shop: Shop, line: Int, room: Room) -> ExportCall<SignRecord> {
-  correcting(shop, record => { record.lines[line - 1].room = room })
+  shop.correcting_record(record => { record.lines[line - 1].room = room })
 }
 
 fn measure(shop: Shop, line: Int, room: Room) { _ = shop.painter.send(measuring(shop, line, room)) }
@@ -138,7 +131,7 @@ test "the room can be corrected during painting, though the text can't" {
       expect shop.shown(id) == expected
     }
 
-    renaming = correcting(shop, record => { record.lines[0].text = "AMA CHOP SPOT" })
+    renaming = shop.correcting_record(record => { record.lines[0].text = "AMA CHOP SPOT" })
     expect shop.painter.send(renaming) fails e and e.message.contains("is being painted")
 
     shop.finish(ids[0])
@@ -155,14 +148,14 @@ test "a correction that changes more than the room still voids, and tells the cu
     (id, extra) = (shop.approved(new_number), each(Extra.all))
     wait(1m)
     since = checkpoint()
-    _ = shop.painter.send(correcting(shop, record => {
+    shop.correct_record(record => {
       if extra is not :blank_line { record.lines[1].room = 14 }
       match extra {
         :text => record.lines[0].text = "AMA CHOP SPOT"
         :blank_line => record.lines.push(LineEntry { id: 3 })
         :customer => record.customer_id = copy yaw_id
       }
-    }))
+    })
 
     wait(1m)
     mails = since.outgoing_calls("MAIL ama@example.com")
@@ -224,10 +217,7 @@ test "of a smaller room and longer wording that are sent at once, only one is sa
     shop = open_shop()
     id = shop.ask(new_number)
     (smaller, longer) = (measuring(shop, 2, 9), shop.correcting(id, new_price))
-    replies = simulate(only: [], () => tasks.map_index(2, i => {
-      if i == 0 { shop.painter.post_call(smaller) } else { shop.customer.post_call(longer) }
-    }))
-
+    replies = race(shop.painter, smaller, shop.customer, longer)
     expect replies.map(reply => reply.status()).sorted() == [200, 400]
     expect (rooms(shop)[1] == 9) == (shop.shown(id).wanted[1].text == "FUFU GH₵9")
   })
@@ -237,11 +227,7 @@ test "a finish that races with a correction of the room undoes neither" {
   play(() => {
     (shop, (esi, _)) = (open_shop(), invited("esi", :painter))
     id = shop.being_painted(new_number)
-    (wider, finishing) = (measuring(shop, 3, 24), shop.finishing(id))
-    replies = simulate(only: [], () => tasks.map_index(2, i => {
-      if i == 0 { esi.post_call(wider) } else { shop.painter.post_call(finishing) }
-    }))
-
+    replies = race(esi, measuring(shop, 3, 24), shop.painter, shop.finishing(id))
     expect shop.shown(id).stage is :finished and shop.sign_says() == new_number
     expect rooms(shop)[2] == if replies[0].status() == 200 { 24 } else { 20 }
   })

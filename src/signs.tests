@@ -4,7 +4,7 @@ import ./account { join_by_form }
 import ./main { play }
 import ./people { invited }
 import ./records { LineEntry, SignRecord }
-import ./shop { open_shop }
+import ./helpers/shop { open_shop }
 
 test "someone who has just joined is told how a sign gets here" with scenarios, test_tabs {
   play(() => {

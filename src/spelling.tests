@@ -3,7 +3,7 @@ import test_tabs { BrowserTab, css }
 import server/scenarios { becomes_true }
 import ./main { play }
 import ./records { LineEntry, SignRecord }
-import ./shop { Shop, chop_bar, new_price, offer_for, open_shop, open_shop_saying }
+import ./helpers/shop { chop_bar, new_price, offer_for, open_shop, open_shop_saying }
 
 with scenarios, test_tabs
 

@@ -1,10 +1,8 @@
 // A form for new wording is drawn from replies that may be late, or kept from an earlier visit.
-import calls { Edit }
 import test_tabs { BrowserTab, css }
 import server/scenarios { wait }
 import ./main { play }
-import ./records
-import ./shop { Shop, new_number, offer_for, old_wording, open_shop, request_for }
+import ./helpers/shop { Shop, new_number, offer_for, old_wording, open_shop }
 
 with scenarios, test_tabs
 
@@ -92,12 +90,7 @@ type Position = Int where 0 <= it < 3
 fn Scene.change(edit self, line: Position, text: Str) {
   @latest[line] = text
   match @form {
-    :request | :ask_again => {
-      was = @shop.painter.send(Server.records.get(@shop.sign_id))
-      var now = copy was
-      now.lines[line].text = text
-      _ = @shop.painter.send(Server.records.correct(@shop.sign_id, Edit.of(was, now)))
-    }
+    :request | :ask_again => @shop.correct_record(record => { record.lines[line].text = text })
     :correction => @shop.quote(@id, offer_for(@latest))
     :quote => @shop.correct(@id, @latest)
   }

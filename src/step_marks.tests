@@ -1,14 +1,13 @@
 // Whether each step was the customer's or the shop's, whatever anyone is called.
-import calls { Edit, Seen }
+import calls { Edit }
 import test_tabs { BrowserTab, css }
 import server/scenarios { TestClient }
 import ./account { signed_in }
 import ./main { play }
 import ./people { invited }
 import ./quotes { Offer }
-import ./records { SignRecord }
 import ./requests { Request }
-import ./shop { new_number, new_price, offer_for, open_shop, request_for }
+import ./helpers/shop { new_number, new_price, offer_for, open_shop, request_for }
 
 with scenarios, test_tabs
 
@@ -77,9 +76,7 @@ test "every kind of step is marked by who took it, whatever their name or role i
     tab = shop.painter.open_tab("/alterations/{id}/quote")
     expect marks(tab, ".alert.warning") == [customer]
 
-    record = shop.painter.send(Server.records.get(shop.sign_id))
-    sale = Edit.of(record, SignRecord { ..record, customer_id: yaw_id })
-    _ = shop.painter.send(Server.records.correct(shop.sign_id, sale))
+    shop.move_sign(yaw_id)
     signed_in("admin").send(Server.people.set_role(shop.customer_id, :painter))
 
     expected: List<(Text, List<Text>)> = [

@@ -2,7 +2,7 @@
 import test_tabs { BrowserTab, css }
 import server/scenarios { becomes_true }
 import ./main { play }
-import ./shop { Shop, new_number, new_price, offer_for, open_shop }
+import ./helpers/shop { Shop, new_number, new_price, offer_for, open_shop }
 
 with scenarios
 

@@ -1,19 +1,19 @@
 // The people and the sign that most scenes begin with.
-import calls { ExportCall, Seen }
+import calls { Edit, ExportCall, Seen }
 import server/scenarios { TestClient }
-import ../share/cash { Amount, Details, Method }
-import ../share/pricing { Cedis, Deposit }
-import ../share/wording { LineText, Room }
-import ./alterations { ShownAlteration }
-import ./entries { PageVersion }
-import ./money { ShownMoney }
-import ./painting
-import ./people { invited }
-import ./quotes { Offer }
-import ./records { LineEntry, SignRecord }
-import ./requests { Request }
-import ./signs
-import ./steps { Version }
+import ../../share/cash { Amount, Details, Method }
+import ../../share/pricing { Cedis, Deposit }
+import ../../share/wording { LineText, Room }
+import ../alterations { ShownAlteration }
+import ../entries { PageVersion }
+import ../money { ShownMoney }
+import ../painting
+import ../people { invited }
+import ../quotes { Offer }
+import ../records { LineEntry, SignRecord }
+import ../requests { Request }
+import ../signs
+import ../steps { Version }
 
 // One sign, its customer and a painter. As a shop opens, they're Ama and Kwame.
 pub data Shop { painter: TestClient, customer: TestClient, customer_id: Text, sign_id: Text }
@@ -40,7 +40,7 @@ pub fn open_shop() -> Shop {
 // Here Ama's sign has just one line.
 pub fn open_shop_saying(text: Str, room: Room = 20) -> Shop {
   ((painter, _), (customer, customer_id)) = (invited("kwame", :painter), invited("ama"))
-  record = SignRecord { ..chop_bar(customer_id), lines: [LineEntry { id: 0, text, room }] }
+  record = SignRecord { ..chop_bar(customer_id), lines: lines_saying([Text(text)], room: room) }
   Shop { painter, customer, customer_id, sign_id: painter.send(Server.records.add(record)) }
 }
 
@@ -63,6 +63,29 @@ pub const new_number: List<Text> = ["AMA CHOP BAR", "FUFU GH₵9", "CALL 024 555
 
 // This repaints a line of eight letters with nine, for GH₵ 44.
 pub const new_price: List<Text> = ["AMA CHOP BAR", "FUFU GH₵12", "CALL 024 555 0192"]
+
+// ## The sign's record
+
+pub fn lines_saying(texts: [Text], room: Room = 20) -> List<LineEntry> {
+  List.filled_by(texts.size, i => LineEntry { id: i, text: texts[i], room })
+}
+
+// The call that a form which was opened just now would make.
+pub fn Shop.correcting_record(self, change: fn(edit SignRecord)) -> ExportCall<SignRecord> {
+  was = @painter.send(Server.records.get(@sign_id))
+  var now = copy was
+  change(edit now)
+  Server.records.correct(@sign_id, Edit.of(was, now))
+}
+
+pub fn Shop.correct_record(self, change: fn(edit SignRecord)) {
+  _ = @painter.send(@correcting_record(change))
+}
+
+// This leaves `customer` as the one who had the sign.
+pub fn Shop.move_sign(self, to_id: Str) {
+  @correct_record(record => { record.customer_id = Text(to_id) })
+}
 
 // ## Steps
 
