@@ -1,31 +1,12 @@
 // Like state.tests, these break each rule on purpose.
 import server/private_rows { Private }
-import ../share/compare { Patch, Work }
 import ../share/stage { Stage }
-import ../share/wording { Room }
-import ./alteration { Basis, Step }
+import ../share/wording
+import ./alteration
 import ./entry { Holding }
-import ./state { amas_sign, broken_rule, saying, shop_with_one_sign }
-
-// Ama's change from "FUFU 20" to `text`.
-pub fn at(stage: Stage, text: Str = "FUFU 25") -> Alteration {
-  basis = Basis { name: "Chop bar", place: "", paint: :yellow, lines: saying("FUFU 20") }
-  priced = Quote { plan: compare.plan(basis.lines, saying(text), []), rates: pricing.first_rates }
-  quote = if stage is :requested { none } else { some(priced) }
-  is_billed = stage is :finished
-  Alteration { number: 1, sign_id: "sign", basis, wanted: saying(text), stage, quote, is_billed }
-}
-
-pub fn shop_with(saved: Alteration) -> State {
-  var db = shop_with_one_sign()
-  db.alterations.insert("1", Private("ama", saved))
-  db
-}
-
-pub fn with_step(now: Alteration, by_id: Str) -> Alteration {
-  total = now.quote.map(quote => quote.total())
-  step = Step { stage: now.stage, at: Moment.epoch(), by_id, total }
-  Alteration { ..now, history: now.history + [step] }
+import ./helpers/rows {
+  amas_sign, at, broken_rule, moving_up, quoted, saying, shop_with, shop_with_one_sign, with_room,
+  with_step,
 }
 
 fn refusal_as_given(user_id: Str, was: Alteration, now: Alteration, id: Str = "1") -> Text? {
@@ -102,12 +83,6 @@ test "new wording has just the sign's lines and their room" {
     == "new wording has just the sign's lines and their room"
 }
 
-pub fn quoted(change: fn(edit Quote)) -> Alteration {
-  var sent = at(:quoted)
-  if edit sent.quote is some(quote) { change(edit quote) }
-  sent
-}
-
 test "a quote is sent at the shop's rates, with a reason for any other amount" {
   rule = "a quote is sent at the shop's rates, with a reason for any other amount"
   was = at(each(:requested, :quoted, :approved))
@@ -129,23 +104,6 @@ test "a deposit isn't more than its quote's total" {
 test "a quote that was sent at older rates can still be approved" {
   sent = quoted(quote => { quote.rates.paint = 3 })
   expect refusal("ama", sent, Alteration { ..sent, stage: :approved }) is none
-}
-
-// A quote from when words were paired from the left. With no patches, it repaints the line.
-pub fn quoted_earlier(before: Str, after: Str, patches: List<Patch>?) -> Alteration {
-  work: Work = if patches is some(found) { :patch(found) } else { :repaint(before, after) }
-  var sent = quoted(quote => { quote.plan = [work] })
-  (sent.basis.lines, sent.wanted) = (saying(before), saying(after))
-  sent
-}
-
-pub fn moving_up() -> Alteration {
-  patches: List<Patch> = [
-    Patch { position: 1, before: "HOT", after: "BAR" },
-    Patch { position: 2, before: "BAR", after: "" },
-  ]
-
-  quoted_earlier("AMA HOT BAR", "AMA BAR", patches)
 }
 
 test "a quote whose words were paired from the left can be finished, but not sent afresh" {
@@ -217,10 +175,6 @@ test "finishing puts the new wording on the sign" {
   shop = shop_with(at(:painting))
   expect broken_rule(shop, "kwame", db => finish(edit db, "FUFU 25")) is none
   expect broken_rule(shop, "kwame", db => finish(edit db, each("FUFU 20", "FUFU 26"))) == rule
-}
-
-pub fn with_room(text: Str, room: Room) -> Sign {
-  Sign { ..amas_sign(text), lines: [Line { text, room }] }
 }
 
 test "new wording goes by the room that's on record now" {

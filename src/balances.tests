@@ -4,9 +4,9 @@ import server/backend { fake_user }
 import server/scenarios { kill, start, wait }
 import ./account { sign_in_by_form, signed_in }
 import ./alteration { Alteration }
-import ./alteration_rules { at, shop_with }
 import ./main { play }
 import ./people { invited }
+import ./helpers/rows { at, shop_with }
 import ./helpers/shop { Shop, new_number, old_wording, open_shop }
 
 with scenarios, test_tabs

@@ -2,8 +2,8 @@
 import test_tabs { BrowserTab, css }
 import server/scenarios
 import ./main { play }
-import ./spelling { draw_each, from_left }
 import ./helpers/shop { old_wording, open_shop, open_shop_saying }
+import ./helpers/tabs { draw_each, from_left }
 
 with scenarios, test_tabs
 

@@ -4,12 +4,12 @@ import server/scenarios { checkpoint, kill, last_as_reply, start, wait }
 import ../share/stage { Stage }
 import ./account { signed_in }
 import ./alteration { Alteration }
-import ./alteration_rules { at, shop_with }
 import ./main { play }
 import ./money
 import ./people { invited }
 import ./quotes { Choices, Offer }
 import ./helpers/races { race }
+import ./helpers/rows { at, shop_with }
 import ./helpers/shop { Shop, new_number, new_price, offer_for, open_shop }
 
 with scenarios

@@ -2,13 +2,12 @@
 import server/private_rows { Private }
 import ../share/cash { Amount, Details, Kind }
 import ../share/stage { Stage }
-import ./alteration_rules { at, quoted, shop_with, with_step }
 import ./entry { Held, Holding }
-import ./state { amas_sign, broken_rule }
+import ./helpers/rows { amas_sign, at, broken_rule, quoted, shop_with, with_step }
 
 const in_cash = Details { method: :cash }
 
-pub fn entry_of(kind: Kind, amount: Amount, from_id: Text?, to_id: Text?) -> Entry {
+fn entry_of(kind: Kind, amount: Amount, from_id: Text?, to_id: Text?) -> Entry {
   Entry { kind, amount, from_id, to_id, at: Moment.epoch(), by_id: "owner" }
 }
 

@@ -1,7 +1,6 @@
 // No mutation could save these, so only these tests would notice if `is_valid` were weakened.
 import ../share/stage { Stage }
-import ./alteration_rules { at, shop_with, with_room }
-import ./state { amas_sign }
+import ./helpers/rows { amas_sign, at, shop_with, with_room }
 
 test "a release doesn't start if an open alteration is out of step with its sign" {
   stage: Stage = each(:requested, :quoted, :approved, :painting)

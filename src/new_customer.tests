@@ -6,8 +6,8 @@ import ./account
 import ./alterations
 import ./main { play }
 import ./people { invited }
-import ./stale_forms { Away, while_away }
 import ./helpers/shop { Shop, lines_saying, new_number, open_shop }
+import ./helpers/tabs { Away, while_away }
 
 with scenarios, test_tabs
 

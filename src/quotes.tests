@@ -5,10 +5,10 @@ import ../share/compare { Patch }
 import ../share/pricing { Cedis }
 import ../share/stage { Stage }
 import ./account { signed_in }
-import ./alteration_rules { moving_up, quoted_earlier }
 import ./main { play }
 import ./prices
 import ./helpers/races { race }
+import ./helpers/rows { at, moving_up, quoted_earlier }
 import ./helpers/shop { new_number, new_price, offer_for, open_shop }
 
 with scenarios

@@ -4,17 +4,9 @@ import server/scenarios { becomes_true }
 import ./main { play }
 import ./records { LineEntry, SignRecord }
 import ./helpers/shop { chop_bar, new_price, offer_for, open_shop, open_shop_saying }
+import ./helpers/tabs { draw_each, from_left }
 
 with scenarios, test_tabs
-
-// The text of each match, from the leftmost to the rightmost.
-pub fn from_left(tab: BrowserTab, selector: Str) -> List<Text> {
-  (texts, boxes) = (tab.texts(css(selector)), tab.bounding_boxes(css(selector)))
-  List
-    .filled_by(texts.size, i => Int(i))
-    .sorted_by(i => boxes[i].x.to_int_clamped(0, 9_999))
-    .map(i => copy texts[i])
-}
 
 test "Arabic is spelled from right to left, and a number from left to right" {
   play(() => {
@@ -193,21 +185,6 @@ table Setting | before: Str | after: Str | order: Str {
   joined      | "بس:"       | "،لم"      | "مل،#:سب"
   then_latin  | "بس "       | " AB"      | "#سبAB"
   mixed       | "بس AB "    | ""         | "سبAB#"
-}
-
-// Quotes each change from an old line to a new one, eight to a sign. `check` is given the page, the
-// line's number on it, and its position in `changes`.
-pub fn draw_each(changes: [(Text, Text)], check: fn(BrowserTab, Int, Int)) {
-  var shop = open_shop(), first = 0
-  tab = shop.customer.open_tab("/")
-  for batch in changes.chunks(8) {
-    lines = List.filled_by(batch.size, i => LineEntry { id: i, text: batch[i].0, room: 60 })
-    shop.sign_id =
-      shop.painter.send(Server.records.add(SignRecord { ..chop_bar(shop.customer_id), lines }))
-    tab.visit("/alterations/{shop.quoted(batch.map(change => copy change.1))}")
-    for i in 0..batch.size { check(tab, i + 1, first + i) }
-    first += batch.size
-  }
 }
 
 test "any number reads as it was typed, and the words around it keep their places" {

@@ -3,6 +3,7 @@ import test_tabs { BrowserTab, css }
 import server/scenarios { wait }
 import ./main { play }
 import ./helpers/shop { Shop, new_number, offer_for, old_wording, open_shop }
+import ./helpers/tabs { Away, while_away }
 
 with scenarios, test_tabs
 
@@ -94,45 +95,6 @@ fn Scene.change(edit self, line: Position, text: Str) {
     :correction => @shop.quote(@id, offer_for(@latest))
     :quote => @shop.correct(@id, @latest)
   }
-}
-
-// Where the person is while something changes. For a slow form, the query at `path` replies late.
-pub table Away | path: Str {
-  watching     | ""
-  offline      | ""
-  reloading    | ""
-  back         | ""
-  back_hidden  | ""
-  slow_wording | "/one"
-  slow_choices | "last_choices"
-  slow_rates   | "prices/rates"
-}
-
-pub fn while_away(tab: BrowserTab, away: Away, change: fn()) {
-  match away {
-    :watching | :reloading => {}
-    :offline => tab.set_network(:offline)
-    :back => tab.click("Prices")
-    :back_hidden => {
-      tab.click("Prices")
-      tab.hide()
-    }
-    :slow_wording | :slow_choices | :slow_rates => {
-      tab.click("Money")
-      tab.set_network(:late_reply(1s), only: away.path, optional: true)
-      tab.back()
-    }
-  }
-
-  change()
-  if away is :reloading { tab.reload() } else { wait(1m) }
-  tab.set_network(:ok)
-  if away is :back_hidden {
-    tab.show()
-    wait(1s)
-  }
-
-  if away is :back | :back_hidden { tab.back() }
 }
 
 data Spell { typed: Position?, away: Away, changed: Position }

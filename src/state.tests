@@ -1,36 +1,12 @@
 // These tests break each rule in `State.rules` on purpose. The mutations never do, so nothing else
 // would notice if a rule were weakened or removed.
-import ../share/wording { Line }
+import ./helpers/rows { amas_sign, broken_rule, shop_with_one_sign }
 
-pub fn saying(text: Str) -> List<Line> { [Line { text, room: 20 }] }
-
-pub fn amas_sign(text: Str) -> Sign {
-  Sign { customer_id: "ama", name: "Chop bar", place: "", paint: :yellow, lines: saying(text) }
-}
-
-table role_of(user_id: Str) -> Role {
-  "owner" => :owner
-  "kwame" => :painter
-  else    => :customer
-}
-
-pub fn shop_with_one_sign() -> State {
-  var db = State {}
-  db.add_sign("sign", amas_sign("FUFU 20"))
-  db
-}
+// Only this module can build a State.
+pub fn empty_shop() -> State { State {} }
 
 fn is_allowed(user_id: Str, make_edit: fn(edit State)) -> Bool {
   broken_rule(shop_with_one_sign(), user_id, make_edit) is none
-}
-
-// The first rule that `user_id` would break by making this edit.
-pub fn broken_rule(before: State, user_id: Str, make_edit: fn(edit State)) -> Text? {
-  var after = copy before
-  var tx = saved_state.fake_tx(user_id, Moment.epoch(), role_of(user_id).rank())
-  make_edit(edit after)
-  saved_state.run_rules(before, after, edit tx)
-  tx.broken_rule.map(rule => "{rule.text()}")
 }
 
 test "only a painter sets someone else's name" {

@@ -2,15 +2,10 @@
 import test_tabs { BrowserTab, css }
 import server/scenarios { becomes_true }
 import ./main { play }
-import ./helpers/shop { Shop, new_number, new_price, offer_for, open_shop }
+import ./helpers/shop { new_number, new_price, offer_for, open_shop }
+import ./helpers/tabs { both_tabs, comes_to }
 
 with scenarios
-
-fn both_tabs(shop: Shop, id: Str) -> (BrowserTab, BrowserTab) {
-  (shop.customer.open_tab("/alterations/{id}"), shop.painter.open_tab("/alterations/{id}"))
-}
-
-fn comes_to(tab: BrowserTab, text: Str) -> Bool { becomes_true(15s, () => tab.is_visible(text)) }
 
 fn offered(tab: BrowserTab) -> List<Text> { tab.texts(css("main button, main .button")) }
 
