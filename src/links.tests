@@ -2,6 +2,7 @@
 import test_tabs { css }
 import server/scenarios
 import ./main { play }
+import ./helpers/screens { Screen }
 import ./helpers/shop { new_number, new_price, old_wording, open_shop }
 
 with scenarios, test_tabs
@@ -35,25 +36,17 @@ test "every link on every screen has an address, at every stage" {
     (requested, quoted) = (shop.ask(new_price), shop.quoted(new_price))
     (approved, painted) = (shop.approved(new_price), shop.being_painted(old_wording))
 
-    sign: Text = "/signs/{shop.sign_id}"
-    var for_both: List<Text> = ["/", "/signs", "/alterations", "/money", "/prices", "/account"]
-    for_both.extend([copy sign, "{sign}/alter", "{sign}/alter/{voided}"])
-    for id in [voided, finished, copy requested, quoted, approved, painted] {
-      for_both.push("/alterations/{id}")
-    }
+    for screen in Screen.all {
+      ids: List<Text> = match screen {
+        :alteration => [voided, finished, requested, quoted, approved, painted]
+        :ask_again => [voided]
+        else => [requested]
+      }
 
-    for_ama: List<Text> = ["/alterations/{requested}/correct"]
-    for_kwame: List<Text> = [
-      "/alterations/{requested}/quote",
-      "{sign}/record",
-      "/new-sign",
-      "/people",
-    ]
-    for (person, own) in [(copy shop.customer, for_ama), (copy shop.painter, for_kwame)] {
-      for address in for_both + own {
-        tab = person.open_tab(address)
-        expect tab.count(css("nav a")) > 0 and tab.texts(css("a:not([href])")) == []
-        tab.close()
+      for id in ids {
+        screen.visit(shop, id, tab => {
+          expect tab.count(css("nav a")) > 0 and tab.texts(css("a:not([href])")) == []
+        })
       }
     }
   })

@@ -3,6 +3,7 @@ import test_tabs { BrowserTab, css }
 import server/scenarios { becomes_true }
 import ./main { play }
 import ./records { LineEntry, SignRecord }
+import ./helpers/screens { Screen }
 import ./helpers/shop { chop_bar, new_price, offer_for, open_shop, open_shop_saying }
 import ./helpers/tabs { draw_each, from_left }
 
@@ -212,27 +213,13 @@ test "no screen leaves the order of such a number to the browser" {
     _ = shop.finished(["اتصل 024-555-2222"])
     (id, _) = (shop.quoted(["اتصل 024-555-7788"]), shop.ask(["هاتف:024-555-3333"]))
 
-    sign: Text = "/signs/{shop.sign_id}"
-    for_both: List<Text> = [
-      "/",
-      "/signs",
-      "/alterations",
-      "/alterations/{id}",
-      copy sign,
-      "{sign}/alter",
-      "{sign}/alter/{cancelled}",
-    ]
-    for_ama: List<Text> = ["/alterations/{id}/correct"]
-    for_kwame: List<Text> = ["/alterations/{id}/quote", "{sign}/record"]
-    for (person, own) in [(copy shop.customer, for_ama), (copy shop.painter, for_kwame)] {
-      for address in for_both + own {
-        tab = person.open_tab(address)
+    for screen in Screen.all {
+      screen.visit(shop, if screen is :ask_again { cancelled } else { id }, tab => {
         shown = times_in(tab.texts(css("main")), "024-555")
         in_order = tab.texts(css("bdo[dir=ltr]"))
           + tab.texts(css("bdi[dir=ltr]")).filter(word => word.starts_with("024"))
-        expect shown > 0 and times_in(in_order, "024-555") == shown
-        tab.close()
-      }
+        expect (shown > 0) == screen.shows_wording and times_in(in_order, "024-555") == shown
+      })
     }
   })
 }

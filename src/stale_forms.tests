@@ -2,6 +2,7 @@
 import test_tabs { BrowserTab, css }
 import server/scenarios { wait }
 import ./main { play }
+import ./helpers/screens { Form }
 import ./helpers/shop { Shop, new_number, offer_for, old_wording, open_shop }
 import ./helpers/tabs { Away, while_away }
 
@@ -54,30 +55,23 @@ test "a correction is quoted from a form that's reached by Back" {
 
 // ## Any form, however it's reached
 
-table Form   | button: Str {
-  request    | "Ask for a quote"
-  ask_again  | "Ask for a quote"
-  correction | "Send the correction"
-  quote      | "Send the quote"
-}
+type WordingForm = Form where it.is_for_new_wording
 
 // A form that's open in `tab`, and the wording that it's a change to.
-data Scene { shop: Shop, form: Form, id: Text, address: Text, tab: BrowserTab, latest: List<Text> }
+data Scene {
+  shop: Shop,
+  form: WordingForm,
+  id: Text,
+  address: Text,
+  tab: BrowserTab,
+  latest: List<Text>,
+}
 
-fn Scene.new(form: Form) -> Scene {
+fn Scene.new(form: WordingForm) -> Scene {
   shop = open_shop()
-  id = shop.ask(new_number)
-  if form is :ask_again { shop.cancel(id) }
-
-  (address, latest): (Text, List<Text>) = match form {
-    :request => ("/signs/{shop.sign_id}/alter", old_wording)
-    :ask_again => ("/signs/{shop.sign_id}/alter/{id}", old_wording)
-    :correction => ("/alterations/{id}/correct", new_number)
-    :quote => ("/alterations/{id}/quote", new_number)
-  }
-
-  tab = (if form is :quote { copy shop.painter } else { copy shop.customer }).open_tab(address)
-  Scene { shop, form, id, address, tab, latest }
+  (tab, id) = form.open(shop)
+  latest = if form is :request | :ask_again { old_wording } else { new_number }
+  Scene { shop, form, id, address: form.screen.address(shop, id), tab, latest }
 }
 
 // What the fields hold, and the warnings about lines that both have changed.
@@ -94,13 +88,14 @@ fn Scene.change(edit self, line: Position, text: Str) {
     :request | :ask_again => @shop.correct_record(record => { record.lines[line].text = text })
     :correction => @shop.quote(@id, offer_for(@latest))
     :quote => @shop.correct(@id, @latest)
+    :record | :new_sign | :prices => panic("these aren't for new wording")
   }
 }
 
 data Spell { typed: Position?, away: Away, changed: Position }
 type Spells = List<Spell> where 1 <= it.size <= 3
 
-fn expect_nothing_is_put_back(form: Form, spells: [Spell]) {
+fn expect_nothing_is_put_back(form: WordingForm, spells: [Spell]) {
   play(() => {
     var scene = Scene(form)
 
@@ -136,11 +131,12 @@ fn expect_nothing_is_put_back(form: Form, spells: [Spell]) {
 test "a line that's left alone takes the latest wording, and one that both change is pointed out" {
   set_time_limit(5m)
   typed: Position? = each(none, some(0), some(1))
-  expect_nothing_is_put_back(each(Form.all), [Spell { typed, away: each(Away.all), changed: 1 }])
+  form = each(Form.all.filter(it => it.is_for_new_wording))
+  expect_nothing_is_put_back(form, [Spell { typed, away: each(Away.all), changed: 1 }])
 }
 
 test "no run of typing, changes and absences has a form put old wording back" (
-  form: Form,
+  form: WordingForm,
   spells: Spells,
 ) {
   set_time_limit(5m)
