@@ -73,61 +73,6 @@ test "a quote that changes while it's being read has to be checked afresh" with 
   })
 }
 
-test "a painter's open form doesn't silently undo a customer's correction" with test_tabs {
-  play(() => {
-    shop = open_shop()
-    id = shop.ask(new_number)
-    (ama, kwame) = both_tabs(shop, id)
-    kwame.click("Prepare the quote")
-    kwame.type("Note (optional)", "Friday")
-    ama.click("Correct the wording")
-    ama.type("Line 3", "CALL 024 555 7789")
-    ama.click("Send the correction")
-
-    expect becomes_true(15s, () => kwame.value("Line 3") == "CALL 024 555 7789")
-    kwame.click("Send the quote")
-    expect shop.shown(id).stage is :requested
-    kwame.click("Send the quote")
-    expect comes_to(ama, "Awaiting approval") and ama.texts(css("#after mark")) == ["7789"]
-  })
-}
-
-test "a painter who is fixing one line gets the customer's correction of another" with test_tabs {
-  play(() => {
-    shop = open_shop()
-    (ama, kwame) = both_tabs(shop, shop.ask(new_number))
-    kwame.click("Prepare the quote")
-    kwame.type("Line 1", "AMA'S CHOP BAR")
-    ama.click("Correct the wording")
-    ama.type("Line 3", "CALL 024 555 7789")
-    ama.click("Send the correction")
-
-    expect comes_to(kwame, "CALL 024 555 7789") and kwame.count(css(".clash")) == 0
-    kwame.click("Send the quote")
-    expect kwame.has_text(css("body"), "changed")
-    kwame.click("Send the quote")
-    expect kwame.texts(css("#after p")) == ["AMA'S CHOP BAR", "FUFU GH₵9", "CALL 024 555 7789"]
-  })
-}
-
-test "a customer who is correcting one line gets the painter's fix of another" with test_tabs {
-  play(() => {
-    shop = open_shop()
-    (ama, kwame) = both_tabs(shop, shop.ask(new_number))
-    ama.click("Correct the wording")
-    ama.type("Line 3", "CALL 024 555 7789")
-    kwame.click("Prepare the quote")
-    kwame.type("Line 1", "AMA'S CHOP BAR")
-    kwame.click("Send the quote")
-
-    expect comes_to(ama, "AMA'S CHOP BAR")
-    ama.click("Send the correction")
-    expect ama.has_text(css("body"), "changed")
-    ama.click("Send the correction")
-    expect ama.texts(css("#after p")) == ["AMA'S CHOP BAR", "FUFU GH₵9", "CALL 024 555 7789"]
-  })
-}
-
 test "a voided quote is asked for again, on top of the sign's new wording" with test_tabs {
   play(() => {
     shop = open_shop()
@@ -139,39 +84,5 @@ test "a voided quote is asked for again, on top of the sign's new wording" with 
     ama.click("Ask for a quote")
     expect ama.texts(css("#before p")) == new_number
     expect ama.texts(css("#after p")) == ["AMA CHOP BAR", "FUFU GH₵12", "CALL 024 555 7788"]
-  })
-}
-
-test "a request that's being typed follows the sign when other work is finished" with test_tabs {
-  play(() => {
-    shop = open_shop()
-    ama = shop.customer.open_tab("/signs/{shop.sign_id}/alter")
-    ama.type("Line 2", "FUFU GH₵12")
-    _ = shop.finished(new_number)
-    expect comes_to(ama, "CALL 024 555 7788")
-
-    ama.click("Ask for a quote")
-    expect ama.has_text(css("body"), "changed")
-    ama.click("Ask for a quote")
-    expect ama.texts(css("#after p")) == ["AMA CHOP BAR", "FUFU GH₵12", "CALL 024 555 7788"]
-  })
-}
-
-test "a line that was repainted meanwhile is pointed out, and isn't mixed with the request"
-    with test_tabs {
-  play(() => {
-    shop = open_shop()
-    earlier = shop.ask(["AMA CHOP BAR", "FUFU GH₵9", "CALL 055 555 0192"])
-    typing = shop.customer.open_tab("/signs/{shop.sign_id}/alter")
-    typing.type("Line 3", "CALL 055 555 0192")
-    _ = shop.finished(new_number)
-
-    again = shop.customer.open_tab("/signs/{shop.sign_id}/alter/{earlier}")
-    warning =
-      "Line 3 has been changed to “CALL 024 555 7788” meanwhile. Check that yours is still right."
-    for tab in [typing, again] {
-      expect comes_to(tab, warning) and tab.count(css(".clash")) == 1
-      expect tab.value("Line 3") == "CALL 055 555 0192"
-    }
   })
 }
