@@ -4,7 +4,10 @@ import ../share/stage { Stage }
 import ../share/wording
 import ./alteration
 import ./entry { Holding }
-import ./helpers/rows { amas_sign, at, broken_rule, moving_up, quoted, saying, shop_with, shop_with_one_sign, with_room, with_step }
+import ./helpers/rows {
+  amas_sign, at, broken_rule, moving_up, quoted, saying, shop_with, shop_with_one_sign, with_room,
+  with_step,
+}
 
 fn refusal_as_given(user_id: Str, was: Alteration, now: Alteration, id: Str = "1") -> Text? {
   broken_rule(shop_with(was), user_id, db => db.alterations.put(id, Private("ama", now)))
