@@ -9,6 +9,51 @@ import ./roles { Role }
 import ./sign { Sign }
 import ./state { State }
 
+// No alteration is deleted or given to someone else, and a closed one is left as it is.
+pub fn check_permanence(before: State, after: State, edit tx: Tx) {
+  is_final = after.alterations.all_changes(before.alterations, (_, was, now) => {
+    was is not some(row) or (inside(row).stage.is_open() and now?.owner == row.owner)
+  })
+
+  kept_final =
+    tx.keeps_rule("an alteration stays its customer's, and a closed one never changes", is_final)
+  proved require kept_final
+}
+
+// What a quote has to be when it's sent, and that a request has none.
+pub fn check_quotes(before: State, after: State, edit tx: Tx) {
+  is_fair = each_change(before, after, (was, now, _) => {
+    has_fair_quote(now) or (now.stage is not :quoted and has_same_terms(was, now))
+  })
+
+  kept_fair =
+    tx.keeps_rule("a quote is for the work that its wording needs, and isn't below zero", is_fair)
+  proved require kept_fair
+
+  is_within_total = each_change(before, after, (_, now, _) => {
+    now.stage is not :quoted or (now.quote is some(quote) and quote.deposit <= quote.total())
+  })
+
+  kept_within_total = tx.keeps_rule("a deposit isn't more than its quote's total", is_within_total)
+  proved require kept_within_total
+
+  is_unquoted =
+    each_change(before, after, (_, now, _) => now.stage is not :requested or now.quote is none)
+  kept_unquoted = tx.keeps_rule("a request has no quote", is_unquoted)
+  proved require kept_unquoted
+
+  is_by_the_book = each_change(before, after, (_, now, _) => {
+    now.stage is not :quoted or (now.quote is some(quote) and is_priced_at(quote, after.rates))
+  })
+
+  kept_by_the_book = tx.keeps_rule(
+    "a quote is sent at the shop's rates, with a reason for any other amount",
+    is_by_the_book,
+  )
+  proved require kept_by_the_book
+}
+
+// Who may take which step.
 pub fn check_people(before: State, after: State, edit tx: Tx) {
   by_painter = tx.role >= Role.painter.rank()
     or each_change(before, after, (was, now, _) => not needs_painter(was, now))
@@ -35,93 +80,8 @@ pub fn check_people(before: State, after: State, edit tx: Tx) {
   proved require kept_by_customer
 }
 
-pub fn check_stages(before: State, after: State, edit tx: Tx) {
-  is_settled = each_change(before, after, (was, now, _) => {
-    (was is none or has_same_basis(was, now))
-      and (now.stage is :requested | :quoted or has_same_terms(was, now))
-  })
-
-  kept_settled = tx.keeps_rule("only a correction or a quote changes what's asked for", is_settled)
-  proved require kept_settled
-
-  was_begun = each_change(before, after, (was, now, _) => {
-    now.stage is not :finished or was?.stage == :painting
-  })
-
-  kept_begun = tx.keeps_rule("only work that has begun is finished", was_begun)
-  proved require kept_begun
-
-  is_left_to_paint = each_change(before, after, (was, now, _) => {
-    was?.stage != :painting or now.stage is :painting | :approved | :finished
-  })
-
-  tx.guard_rule("work that has begun can only be finished or put back", is_left_to_paint)
-
-  is_void_for_cause = each_change(before, after, (_, now, _) => {
-    is_outdated =
-      is_reworded(before.all_signs().get(now.sign_id), after.all_signs().get(now.sign_id))
-    now.stage is :finished or (now.stage is :voided) == is_outdated
-  })
-
-  tx.guard_rule("an alteration is voided just when its sign changes under it", is_void_for_cause)
-
-  // These two proofs need what's true of all the rows.
-  if not tx.skips_proof {
-    proved require if invariants.is_valid(before) { is_left_to_paint }
-    proved require if invariants.is_valid(before) { is_void_for_cause }
-  }
-}
-
+// Where an alteration's wording starts from, and when that and its quote may change.
 pub fn check_terms(before: State, after: State, edit tx: Tx) {
-  is_final = after.alterations.all_changes(before.alterations, (_, was, now) => {
-    was is not some(row) or (inside(row).stage.is_open() and now?.owner == row.owner)
-  })
-
-  kept_final =
-    tx.keeps_rule("an alteration stays its customer's, and a closed one never changes", is_final)
-  proved require kept_final
-
-  is_fair = each_change(before, after, (was, now, _) => {
-    has_fair_quote(now) or (now.stage is not :quoted and has_same_terms(was, now))
-  })
-
-  kept_fair =
-    tx.keeps_rule("a quote is for the work that its wording needs, and isn't below zero", is_fair)
-  proved require kept_fair
-
-  is_within_total = each_change(before, after, (_, now, _) => {
-    now.stage is not :quoted or (now.quote is some(quote) and quote.deposit <= quote.total())
-  })
-
-  kept_within_total = tx.keeps_rule("a deposit isn't more than its quote's total", is_within_total)
-  proved require kept_within_total
-
-  has_room = each_change(before, after, (was, now, _) => {
-    has_same_terms(was, now)
-      or (after.all_signs().get(now.sign_id) is some(sign)
-        and has_same_room(sign.lines, now.wanted))
-  })
-
-  kept_room = tx.keeps_rule("new wording has just the sign's lines and their room", has_room)
-  proved require kept_room
-
-  is_unquoted =
-    each_change(before, after, (_, now, _) => now.stage is not :requested or now.quote is none)
-  kept_unquoted = tx.keeps_rule("a request has no quote", is_unquoted)
-  proved require kept_unquoted
-
-  is_by_the_book = each_change(before, after, (_, now, _) => {
-    now.stage is not :quoted or (now.quote is some(quote) and is_priced_at(quote, after.rates))
-  })
-
-  kept_by_the_book = tx.keeps_rule(
-    "a quote is sent at the shop's rates, with a reason for any other amount",
-    is_by_the_book,
-  )
-  proved require kept_by_the_book
-}
-
-pub fn check_signs(before: State, after: State, edit tx: Tx) {
   is_current = each_change(before, after, (was, now, customer_id) => {
     has_same_basis(was, now)
       or (after.all_signs().get(now.sign_id) is some(sign)
@@ -133,39 +93,26 @@ pub fn check_signs(before: State, after: State, edit tx: Tx) {
     tx.keeps_rule("an alteration starts from what its customer's sign says", is_current)
   proved require kept_current
 
-  is_alone = each_change(before, after, (_, now, _) => {
-    now.stage is not :painting or after.alterations.count_by(it => it.painting, now.sign_id) <= 1
+  is_frozen = each_change(before, after, (was, now, _) => {
+    (was is none or has_same_basis(was, now))
+      and (now.stage is :requested | :quoted or has_same_terms(was, now))
   })
 
-  kept_alone = tx.keeps_rule("a sign has one alteration being painted at a time", is_alone)
-  proved require kept_alone
-
-  is_recorded = each_change(before, after, (_, now, _) => {
-    now.stage is not :finished
-      or (after.all_signs().get(now.sign_id) is some(sign)
-        and reads_the_same(sign.lines, now.wanted))
-  })
-
-  kept_recorded = tx.keeps_rule("finishing puts the new wording on the sign", is_recorded)
-  proved require kept_recorded
-
-  none_left_open = after.all_signs().all_changes(before.all_signs(), (id, was, now) => {
-    not is_reworded(was, now) or after.alterations.count_by(it => it.open, id) == 0
-  })
-
-  kept_none_left_open =
-    tx.keeps_rule("a change of wording leaves no alteration open", none_left_open)
-  proved require kept_none_left_open
-
-  is_on_record = after.all_signs().all_changes(before.all_signs(), (id, _, now) => {
-    now is not none or after.alterations.count_by(it => it.sign, id) == 0
-  })
-
-  kept_on_record = tx.keeps_rule("a sign that has had an alteration isn't removed", is_on_record)
-  proved require kept_on_record
+  kept_frozen = tx.keeps_rule("only a correction or a quote changes what's asked for", is_frozen)
+  proved require kept_frozen
 }
 
+// New wording has the sign's room, and correcting that room disturbs nothing.
 pub fn check_room(before: State, after: State, edit tx: Tx) {
+  has_room = each_change(before, after, (was, now, _) => {
+    has_same_terms(was, now)
+      or (after.all_signs().get(now.sign_id) is some(sign)
+        and has_same_room(sign.lines, now.wanted))
+  })
+
+  kept_room = tx.keeps_rule("new wording has just the sign's lines and their room", has_room)
+  proved require kept_room
+
   is_left_alone = each_change(before, after, (_, now, _) => {
     if now.stage is not :finished { return true }
     (some(was), some(sign)) =
@@ -185,6 +132,74 @@ pub fn check_room(before: State, after: State, edit tx: Tx) {
   kept_harmless =
     tx.keeps_rule("correcting only the room changes no alteration or money", is_harmless)
   proved require kept_harmless
+}
+
+// From the start of painting to its finish.
+pub fn check_painting(before: State, after: State, edit tx: Tx) {
+  is_alone = each_change(before, after, (_, now, _) => {
+    now.stage is not :painting or after.alterations.count_by(it => it.painting, now.sign_id) <= 1
+  })
+
+  kept_alone = tx.keeps_rule("a sign has one alteration being painted at a time", is_alone)
+  proved require kept_alone
+
+  was_begun = each_change(before, after, (was, now, _) => {
+    now.stage is not :finished or was?.stage == :painting
+  })
+
+  kept_begun = tx.keeps_rule("only work that has begun is finished", was_begun)
+  proved require kept_begun
+
+  is_left_to_paint = each_change(before, after, (was, now, _) => {
+    was?.stage != :painting or now.stage is :painting | :approved | :finished
+  })
+
+  tx.guard_rule("work that has begun can only be finished or put back", is_left_to_paint)
+
+  // This proof needs what's true of all the rows.
+  if not tx.skips_proof {
+    proved require if invariants.is_valid(before) { is_left_to_paint }
+  }
+
+  is_recorded = each_change(before, after, (_, now, _) => {
+    now.stage is not :finished
+      or (after.all_signs().get(now.sign_id) is some(sign)
+        and reads_the_same(sign.lines, now.wanted))
+  })
+
+  kept_recorded = tx.keeps_rule("finishing puts the new wording on the sign", is_recorded)
+  proved require kept_recorded
+}
+
+// What rewording, moving or removing a sign means for its alterations.
+pub fn check_sign_changes(before: State, after: State, edit tx: Tx) {
+  none_left_open = after.all_signs().all_changes(before.all_signs(), (id, was, now) => {
+    not is_reworded(was, now) or after.alterations.count_by(it => it.open, id) == 0
+  })
+
+  kept_none_left_open =
+    tx.keeps_rule("a change of wording leaves no alteration open", none_left_open)
+  proved require kept_none_left_open
+
+  is_on_record = after.all_signs().all_changes(before.all_signs(), (id, _, now) => {
+    now is not none or after.alterations.count_by(it => it.sign, id) == 0
+  })
+
+  kept_on_record = tx.keeps_rule("a sign that has had an alteration isn't removed", is_on_record)
+  proved require kept_on_record
+
+  is_void_for_cause = each_change(before, after, (_, now, _) => {
+    is_outdated =
+      is_reworded(before.all_signs().get(now.sign_id), after.all_signs().get(now.sign_id))
+    now.stage is :finished or (now.stage is :voided) == is_outdated
+  })
+
+  tx.guard_rule("an alteration is voided just when its sign changes under it", is_void_for_cause)
+
+  // This proof needs what's true of all the rows.
+  if not tx.skips_proof {
+    proved require if invariants.is_valid(before) { is_void_for_cause }
+  }
 }
 
 // An out-of-date screen is known only by its count of steps, so a change that added none would have

@@ -1,4 +1,4 @@
-// Like state.tests, these break each rule on purpose.
+// Like shop_rules.tests, these break each rule on purpose.
 import server/private_rows { Private }
 import ../share/stage { Stage }
 import ../share/wording

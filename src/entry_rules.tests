@@ -1,4 +1,4 @@
-// Like state.tests, these break each rule on purpose. Each alteration's total is GH₵ 10.
+// Like shop_rules.tests, these break each rule on purpose. Each alteration's total is GH₵ 10.
 import server/private_rows { Private }
 import ../share/cash { Amount, Details, Kind }
 import ../share/stage { Stage }

@@ -12,6 +12,7 @@ import ./entry { Entry, EntryIndexes, Holding }
 import ./entry_rules
 import ./invariants
 import ./roles { Role }
+import ./shop_rules
 import ./sign { Sign, SignIndexes }
 
 // A form shows the message that follows each `where`.
@@ -60,44 +61,21 @@ pub State is saved_state.Stored {
   // This runs after every change, whichever mutation, job or sign-up made it. If a rule is broken,
   // nothing is saved. Each `proved require` has `stet prove` show that no mutation breaks it.
   fn rules(before: State, after: State, edit tx: saved_state.Tx) {
-    State { names, signs, alterations: _, rates, entries: _, holdings: _ } = after
-    is_painter = tx.role >= Role.painter.rank()
+    // A new table won't compile until it's listed here, so that it isn't left without rules.
+    State { names: _, signs: _, alterations: _, rates: _, entries: _, holdings: _ } = after
 
-    only_own_name = names.all_changes(before.names, (member_id, _, _) => member_id == tx.user_id)
-    kept_names =
-      tx.keeps_rule("only a painter sets someone else's name", only_own_name or is_painter)
-    proved require kept_names
-
-    renames_nobody_else = names.all_changes(before.names, (member_id, was, now) => {
-      member_id == tx.user_id or was is none or now is none or was == now
-    })
-
-    kept_others_names = tx.keeps_rule("nobody renames someone else", renames_nobody_else)
-    proved require kept_others_names
-
-    same_signs = signs.all_changes(before.signs, (_, _, _) => false)
-    kept_signs =
-      tx.keeps_rule("only a painter keeps the record of a sign", same_signs or is_painter)
-    proved require kept_signs
-
-    to_enabled = signs.all_changes(before.signs, (_, was, now) => {
-      now is not some(sign)
-        or was?.customer_id == sign.customer_id
-        or tx.members.get(sign.customer_id)?.disabled != true
-    })
-
-    kept_enabled = tx.keeps_rule("a disabled customer isn't given a sign", to_enabled)
-    proved require kept_enabled
-
-    is_owner = tx.role >= Role.owner.rank()
-    kept_rates = tx.keeps_rule("only an owner sets the prices", rates == before.rates or is_owner)
-    proved require kept_rates
-
-    alteration_rules.check_terms(before, after, edit tx)
+    // Only the first broken rule is reported, and many of the tests' edits break several. So the
+    // tests depend on this order, and on the order inside each of these.
+    shop_rules.check_names(before, after, edit tx)
+    shop_rules.check_signs(before, after, edit tx)
+    shop_rules.check_prices(before, after, edit tx)
+    alteration_rules.check_permanence(before, after, edit tx)
+    alteration_rules.check_quotes(before, after, edit tx)
     alteration_rules.check_people(before, after, edit tx)
-    alteration_rules.check_signs(before, after, edit tx)
+    alteration_rules.check_terms(before, after, edit tx)
     alteration_rules.check_room(before, after, edit tx)
-    alteration_rules.check_stages(before, after, edit tx)
+    alteration_rules.check_painting(before, after, edit tx)
+    alteration_rules.check_sign_changes(before, after, edit tx)
     alteration_rules.check_history(before, after, edit tx)
     alteration_rules.check_growth(before, after, edit tx)
     entry_rules.check_record(before, after, edit tx)
