@@ -41,10 +41,9 @@ export query list(user: User, db: State) -> List<Balance> {
 }
 
 fn share_of(db: State, user: User, found: Found) -> (Text, Share)? {
-  now = Funds(found.alteration, access.held(db, user, found))
-  owes: Cedis = if found.alteration.stage is :finished { now.left_to_pay else 0 } else { 0 }
-  if owes == 0 and now.spare == 0 { return none }
-  (found.customer_id, Share { alteration: Link(found), owes, spare: now.spare })
+  Funds { owes, spare, .. } = Funds(found.alteration, access.held(db, user, found))
+  if owes == 0 and spare == 0 { return none }
+  (found.customer_id, Share { alteration: Link(found), owes, spare })
 }
 
 pub data Takings { cash: Cedis = 0, mobile_money: Cedis = 0 }

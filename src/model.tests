@@ -517,7 +517,8 @@ fn Day.expect_money(self) {
     expect shown.entries.map(made => made.number) == numbers.filter(n => @records[n - 1].is_on(at))
     expect shown.entries.sum(made => made.change) == @held(at)
     missing = job.deposit - @held(at)
-    expect shown.missing_deposit == if job.stage is :approved and missing > 0 { missing } else { 0 }
+    expect shown.funds.missing_deposit
+      == if job.stage is :approved and missing > 0 { missing } else { 0 }
   }
 
   today = time.Date.parse("2027-03-01") else panic("it's a date")

@@ -23,14 +23,12 @@ pub data ShownEntry {
   by: Taker,
 }
 
-pub data ShownMoney { funds: Funds, missing_deposit: Cedis, entries: List<ShownEntry> }
+pub data ShownMoney { funds: Funds, entries: List<ShownEntry> }
 
 export query of_alteration(user: User, db: State, id: Text) -> ShownMoney {
   found = access.one_alteration(db, user, id)
-  held = access.held(db, user, found)
   ShownMoney {
-    funds: Funds(found.alteration, held),
-    missing_deposit: funds.missing_deposit(found.alteration, held),
+    funds: Funds(found.alteration, access.held(db, user, found)),
     entries: access.entries_of(db, user, found)
       .map(((number, saved)) => shown_entry(db, user, found, number, saved)),
   }

@@ -38,9 +38,9 @@ view AlterationScreen(id: Text) at "/alterations/{id}" in Shell {
         if not @basis.place.is_blank() { " · {@basis.place}" }
       </p>
     </hgroup>
-    <StageBadge of={@shown.stage} missing_deposit={@money.missing_deposit}/>
+    <StageBadge of={@shown.stage} missing_deposit={@money.funds.missing_deposit}/>
   </header>
-  <NextStep shown={@shown} is_painter={@is_painter} money={@money}/>
+  <NextStep shown={@shown} is_painter={@is_painter} funds={@money.funds}/>
   if @shown.stage.is_open() {
     <LatestNote steps={@shown.history}/>
     <OtherAlterations sign_id={@shown.sign_id} apart_from={id}/>

@@ -4,7 +4,7 @@ import widgets/dialog
 import ../../share/pricing { in_cedis }
 import ../../share/stage { Stage }
 import ../../src/alterations { ShownAlteration }
-import ../../src/money { ShownMoney }
+import ../../src/funds { Funds }
 import ../../src/painting
 import ../../src/requests
 import ../../src/steps { Version }
@@ -23,7 +23,7 @@ table standing(now_at: Stage, is_painter: Bool) -> Str {
   :voided    | _     => "The sign has changed since this was asked for, so it's void, and there's nothing to pay."
 }
 
-pub view NextStep(shown: ShownAlteration, is_painter: Bool, money: ShownMoney) {
+pub view NextStep(shown: ShownAlteration, is_painter: Bool, funds: Funds) {
   live id = shown.version.id
   live decision = calls.deciding_on(shown.version)
 
@@ -41,14 +41,12 @@ pub view NextStep(shown: ShownAlteration, is_painter: Bool, money: ShownMoney) {
 
   <div class="card row next-step">
     <p role="status">
-      if money.missing_deposit > 0 {
-        "This is approved, but painting waits for the deposit. {in_cedis(money.missing_deposit)} is missing."
+      if funds.missing_deposit > 0 {
+        "This is approved, but painting waits for the deposit. {in_cedis(funds.missing_deposit)} is missing."
       } else {
         {standing(shown.stage, @acts_as_painter)}
       }
-      if shown.stage is :finished and money.funds.left_to_pay is some(left) and left > 0 {
-        " {in_cedis(left)} is left to pay."
-      }
+      if funds.owes > 0 { " {in_cedis(funds.owes)} is left to pay." }
     </p>
     for action in shown.actions {
       match action {
