@@ -14,7 +14,7 @@ pub const max_open = 5
 pub const max_steps = 50
 pub const max_cancelled = 20  // and one more for each that's finished
 
-// An entry in an alteration's history. `total` is its quote's at that time.
+// One change in an alteration's history. `total` is its quote's at that time.
 pub data Step { stage: Stage, at: Moment, by_id: Text, note: Text = "", total: Cedis? = none }
 
 // The sign as it was when the change was asked for.

@@ -89,7 +89,7 @@ test "a customer's first screen leads to the quote that's waiting for them" with
   })
 }
 
-test "the ledger lists everything, and adds up only finished work" with test_tabs {
+test "the Alterations page lists everything, and adds up only finished work" with test_tabs {
   play(() => {
     shop = open_shop()
     _ = (shop.approved(new_price), shop.finished(new_number), shop.ask(old_wording))

@@ -12,21 +12,21 @@ import ./state { State }
 import ./steps
 
 // `id` isn't saved. It lets the form take in a change to one line while another is being corrected.
-pub data LineEntry { key id: Int, text: LineText = "", room: Room = 20 }
+pub data RecordLine { key id: Int, text: LineText = "", room: Room = 20 }
 
 pub data SignRecord {
   customer_id: Text?,
   name: SignName,
   place: Place = "",
   paint: Paint = :yellow,
-  lines: List<LineEntry> = [LineEntry { id: 0 }, LineEntry { id: 1 }, LineEntry { id: 2 }],
+  lines: List<RecordLine> = [RecordLine { id: 0 }, RecordLine { id: 1 }, RecordLine { id: 2 }],
 }
 
 fn SignRecord.new(saved: Sign) -> SignRecord {
   Sign { customer_id, name, place, paint, lines } = saved
-  entries =
-    List.filled_by(lines.size, i => LineEntry { id: i, text: lines[i].text, room: lines[i].room })
-  SignRecord { customer_id, name, place, paint, lines: entries }
+  listed =
+    List.filled_by(lines.size, i => RecordLine { id: i, text: lines[i].text, room: lines[i].room })
+  SignRecord { customer_id, name, place, paint, lines: listed }
 }
 
 export query get(user: User, db: State, id: Text) -> SignRecord {
@@ -127,14 +127,14 @@ fn to_sign(record: SignRecord) -> Sign {
   Sign { customer_id, name: record.name, place: record.place, paint: record.paint, lines }
 }
 
-fn to_lines(entries: [LineEntry]) -> List<Line> {
-  if not (1 <= entries.size <= max_lines) {
+fn to_lines(listed: [RecordLine]) -> List<Line> {
+  if not (1 <= listed.size <= max_lines) {
     fail calls.invalid("A sign has 1 to {max_lines} lines.")
   }
 
   var lines = List<Line>()
-  for i, entry in entries {
-    LineEntry { id: _, text, room } = entry
+  for i, typed in listed {
+    RecordLine { id: _, text, room } = typed
     line = wording.fitted(text, room)
       else fail calls.invalid(wording.why_it_does_not_fit(i, text, room), field: "lines[{i}].text")
     lines.push(line)

@@ -40,15 +40,15 @@ test "a sign has to belong to a customer" {
 }
 
 test "a line may fill its room, but not go over it" {
-  expect to_lines([LineEntry { id: 0, text: " YƐ  YIE ", room: 6 }])
+  expect to_lines([RecordLine { id: 0, text: " YƐ  YIE ", room: 6 }])
     == [Line { text: "YƐ YIE", room: 6 }]
-  expect to_lines([LineEntry { id: 0, text: "YƐ YIE", room: 5 }]) fails e
+  expect to_lines([RecordLine { id: 0, text: "YƐ YIE", room: 5 }]) fails e
     and e.message == "Line 1 has 6 characters, and only has room for 5."
 }
 
 test "a sign has one to eight lines" {
-  expect to_lines(List.filled(8, LineEntry { id: 0 })).size == 8
-  expect to_lines(List.filled(each(0, 9), LineEntry { id: 0 })) fails e
+  expect to_lines(List.filled(8, RecordLine { id: 0 })).size == 8
+  expect to_lines(List.filled(each(0, 9), RecordLine { id: 0 })) fails e
     and e.message == "A sign has 1 to 8 lines."
 }
 

@@ -6,7 +6,7 @@ import ../share/wording { Room }
 import ./alterations
 import ./main { play }
 import ./people { invited }
-import ./records { LineEntry, SignRecord }
+import ./records { RecordLine, SignRecord }
 import ./signs
 import ./helpers/races { race }
 import ./helpers/shop { Shop, new_number, new_price, offer_for, old_wording, open_shop }
@@ -152,7 +152,7 @@ test "a correction that changes more than the room still voids, and tells the cu
       if extra is not :blank_line { record.lines[1].room = 14 }
       match extra {
         :text => record.lines[0].text = "AMA CHOP SPOT"
-        :blank_line => record.lines.push(LineEntry { id: 3 })
+        :blank_line => record.lines.push(RecordLine { id: 3 })
         :customer => record.customer_id = copy yaw_id
       }
     })

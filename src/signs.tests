@@ -3,7 +3,7 @@ import server/scenarios { becomes_true }
 import ./account { join_by_form }
 import ./main { play }
 import ./people { invited }
-import ./records { LineEntry, SignRecord }
+import ./records { RecordLine, SignRecord }
 import ./helpers/shop { open_shop }
 
 test "someone who has just joined is told how a sign gets here" with scenarios, test_tabs {
@@ -20,7 +20,7 @@ test "a painter finds a sign by a painted word, or by its customer" with scenari
     barber = SignRecord {
       customer_id: yaw_id,
       name: "Barber",
-      lines: [LineEntry { id: 0, text: "CUTS" }],
+      lines: [RecordLine { id: 0, text: "CUTS" }],
     }
 
     _ = shop.painter.send(Server.records.add(barber))
@@ -39,7 +39,7 @@ test "a painter finds a sign by a painted word, or by its customer" with scenari
 test "a sign is drawn in its own colours, and measured in characters" with scenarios, test_tabs {
   play(() => {
     shop = open_shop()
-    lines: List<LineEntry> = [LineEntry { id: 0, text: "NYAME YƐ", room: 10 }]
+    lines: List<RecordLine> = [RecordLine { id: 0, text: "NYAME YƐ", room: 10 }]
     kiosk = SignRecord { customer_id: shop.customer_id, name: "Kiosk", paint: :green, lines }
     tab = shop.customer.open_tab("/signs/{shop.painter.send(Server.records.add(kiosk))}")
     expect tab.texts(css(".paint-green p")) == ["NYAME YƐ"]

@@ -4,9 +4,9 @@ import calls { CallError }
 import site
 import ./layout { Layout }
 import ./account_screen
+import ./all_alterations_screen
 import ./alteration_screen
 import ./home_screen
-import ./ledger_screen
 import ./money_screen
 import ./people_screen
 import ./prices_screen

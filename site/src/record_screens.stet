@@ -8,7 +8,7 @@ import widgets/dialog
 import ../../share/paint { Paint }
 import ../../share/wording { Line, max_lines }
 import ../../src/people { Person }
-import ../../src/records { LineEntry, SignRecord }
+import ../../src/records { RecordLine, SignRecord }
 import ./board { Board }
 import ./layout { Field, Shell }
 
@@ -104,29 +104,29 @@ view RecordFields(edit record: Draft<SignRecord>, everyone: [Person]) {
           for choice in Paint.all { <option value={choice.name}>{choice.label}</option> }
         </select>
       </label>
-      <LineEntries entries={edit @record.lines}/>
+      <RecordLines lines={edit @record.lines}/>
     </div>
     <div class="preview">
       <Board
         paint={@record.paint.value() else :yellow}
-        lines={@record.lines.filter_map(entry => preview(try entry.value()))}
+        lines={@record.lines.filter_map(line => preview(try line.value()))}
       />
     </div>
   </div>
 }
 
-fn preview(entry: LineEntry) -> Line? { wording.fitted(entry.text, entry.room) }
+fn preview(line: RecordLine) -> Line? { wording.fitted(line.text, line.room) }
 
-view LineEntries(edit entries: Draft<List<LineEntry>>) {
+view RecordLines(edit lines: Draft<List<RecordLine>>) {
   <p class="muted">
     "Copy each line exactly. Its room is how many characters it could hold, counting spaces."
   </p>
-  for i, _ in @entries key i {
-    <div class="line-entry">
+  for i, _ in @lines key i {
+    <div class="record-line">
       <Field
         label="Line {i + 1}"
         class="lettering"
-        value={edit @entries[i].text}
+        value={edit @lines[i].text}
         autocomplete="off"
         spellcheck="false"
       />
@@ -134,7 +134,7 @@ view LineEntries(edit entries: Draft<List<LineEntry>>) {
         label="Room"
         aria-label="Room on line {i + 1}"
         inputmode="numeric"
-        value={edit @entries[i].room}
+        value={edit @lines[i].room}
       />
     </div>
   }
@@ -142,12 +142,12 @@ view LineEntries(edit entries: Draft<List<LineEntry>>) {
     <button
       type="button"
       class="small"
-      disabled={@entries.size >= max_lines}
-      on.click={@entries.add().id.set(Random.below(1 << 50))}
+      disabled={@lines.size >= max_lines}
+      on.click={@lines.add().id.set(Random.below(1 << 50))}
     >
       "Add a line"
     </button>
-    <button type="button" class="small" disabled={@entries.size <= 1} on.click={_ = @entries.pop()}>
+    <button type="button" class="small" disabled={@lines.size <= 1} on.click={_ = @lines.pop()}>
       "Remove the last line"
     </button>
   </div>

@@ -10,7 +10,7 @@ import ../money { ShownMoney }
 import ../painting
 import ../people { invited }
 import ../quotes { Offer }
-import ../records { LineEntry, SignRecord }
+import ../records { RecordLine, SignRecord }
 import ../requests { Request }
 import ../signs
 import ../steps { Version }
@@ -24,9 +24,9 @@ pub fn chop_bar(customer_id: Str) -> SignRecord {
     name: "Chop bar",
     place: "Kaneshie Market",
     lines: [
-      LineEntry { id: 0, text: "AMA CHOP BAR", room: 16 },
-      LineEntry { id: 1, text: "FUFU GH₵9", room: 12 },
-      LineEntry { id: 2, text: "CALL 024 555 0192", room: 20 },
+      RecordLine { id: 0, text: "AMA CHOP BAR", room: 16 },
+      RecordLine { id: 1, text: "FUFU GH₵9", room: 12 },
+      RecordLine { id: 2, text: "CALL 024 555 0192", room: 20 },
     ],
   }
 }
@@ -66,8 +66,8 @@ pub const new_price: List<Text> = ["AMA CHOP BAR", "FUFU GH₵12", "CALL 024 555
 
 // ## The sign's record
 
-pub fn lines_saying(texts: [Text], room: Room = 20) -> List<LineEntry> {
-  List.filled_by(texts.size, i => LineEntry { id: i, text: texts[i], room })
+pub fn lines_saying(texts: [Text], room: Room = 20) -> List<RecordLine> {
+  List.filled_by(texts.size, i => RecordLine { id: i, text: texts[i], room })
 }
 
 // The call that a form which was opened just now would make.

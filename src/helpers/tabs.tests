@@ -1,7 +1,7 @@
 // Opening, leaving and measuring the page.
 import test_tabs { BrowserTab, css }
 import server/scenarios { becomes_true, wait }
-import ../records { LineEntry, SignRecord }
+import ../records { RecordLine, SignRecord }
 import ./shop { Shop, chop_bar, open_shop }
 
 // The alteration's page, for its customer and then for the painter.
@@ -67,7 +67,7 @@ pub fn draw_each(changes: [(Text, Text)], check: fn(BrowserTab, Int, Int)) {
   var shop = open_shop(), first = 0
   tab = shop.customer.open_tab("/")
   for batch in changes.chunks(8) {
-    lines = List.filled_by(batch.size, i => LineEntry { id: i, text: batch[i].0, room: 60 })
+    lines = List.filled_by(batch.size, i => RecordLine { id: i, text: batch[i].0, room: 60 })
     shop.sign_id =
       shop.painter.send(Server.records.add(SignRecord { ..chop_bar(shop.customer_id), lines }))
     tab.visit("/alterations/{shop.quoted(batch.map(change => copy change.1))}")

@@ -15,7 +15,7 @@ data Row { new_wording: Text, summary: Summary }
 
 Row is fields.Fields
 
-view LedgerScreen() at "/alterations" in Shell {
+view AllAlterationsScreen() at "/alterations" in Shell {
   live listed = await Server.alterations.list()
   live is_painter = await Server.account.is_painter()
   live rows =
