@@ -110,6 +110,11 @@ pub fn hides_an_entry(
 
   (mine, mine_now) = (access.entries_of(before, user, found), access.entries_of(db, user, found))
   prove identical(mine, mine_now)
+  shown = (
+    outcome(() => money.of_alteration(user, before, asked_id)),
+    outcome(() => money.of_alteration(user, db, asked_id)),
+  )
+  prove identical(shown.0, shown.1)
   same_replies(user, before, db, asked_id)
 }
 
