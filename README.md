@@ -1,12 +1,25 @@
 # Just Change the Number
 
-The alterations desk of a Ghanaian sign shop. A shopkeeper types their new number, price or name, and sees which words can be patched, which lines need repainting, and the price by the letter. The painter adjusts the quote and sends it, and the customer approves the exact spelling. Finishing the work updates the sign, and voids its other quotes. Painters record deposits, payments and refunds, and the Money page shows who owes what. NOTES.md has the rules.
+This web app is the alterations desk of a Ghanaian sign shop. A shopkeeper types a new phone number, price or name for their hand-painted sign. The app shows which words can be patched, which lines need repainting, and the price by the letter. The painter adjusts the quote and sends it, and the customer approves the exact spelling before work begins. Finishing the work updates the sign's record, and voids its other quotes. Painters also record deposits, payments and refunds, and can see who owes what. NOTES.md has the rules in full.
 
-    ADMIN_EMAIL=you@example.com ADMIN_PASSWORD=a-long-password stet run --watch
+## Trying it
+You need Stet, and Node 22.15 or later. Start the server from this folder:
 
-Open http://127.0.0.1:8081 and sign in as that owner. Invite a customer under People, and record their sign. `stet run` prints the mail that it would send, and needs Node 22.15 or later. Anyone can also join as a customer. Owners give out roles, and can demote or disable each other.
+    ADMIN_EMAIL=you@example.com ADMIN_PASSWORD=a-long-password stet run
 
-A new shop charges GH₵ 4.00 to paint a letter and GH₵ 1.00 to paint one out.
+It saves in the folder data/, and prints each email in place of sending it. A new shop charges GH₵ 4.00 to paint a letter and GH₵ 1.00 to paint one out. These steps take one new phone number from request to payment.
+
+1. Open http://127.0.0.1:8080 and sign in with that address and password. You're the owner, who is also a painter.
+2. Under People, press "Invite someone", and invite Ama at ama@example.com as a customer.
+3. Under Signs, press "Record a sign". Choose Ama as the customer, and name the sign Chop bar. Type `AMA CHOP BAR`, `FUFU GH₵9` and `CALL 024 555 0192` as its three lines, and press "Save the sign".
+4. The server has printed Ama's invitation. Open its link in a private window, choose a password, and sign in as ama@example.com.
+5. As Ama, open Chop bar and press "Change the wording". Change line 3 to `CALL 024 555 7788`. The estimate is **GH₵ 20.00**, which is for painting out four digits and painting four new ones. Press "Ask for a quote".
+6. As the owner, open the request on the Desk. Press "Prepare the quote", and then "Send the quote".
+7. As Ama, tick "Line 3 is right", and press "Approve for GH₵ 20.00".
+8. As the owner, press "Start painting", "Mark as finished" and "Yes, it's done". The sign now has its new number, and the page says "GH₵ 20.00 is left to pay."
+9. Press "Record a payment", type 20, and press "Save the payment". The server prints Ama's receipt, and the Money page shows GH₵ 20.00 in today's takings.
+
+Anyone can also join as a customer by themselves. Owners give out roles under People, and can demote or disable each other.
 
 ## Limits
 - Every customer needs an email address, since a painter can't approve for them, even at the counter. Painters get no notices by email, so they have to watch the desk. If the mail relay refuses an email, only the server's log says so.
@@ -19,88 +32,35 @@ A new shop charges GH₵ 4.00 to paint a letter and GH₵ 1.00 to paint one out.
 - Alterations are numbered across the whole shop, so a customer can tell how many others there have been.
 
 ## What's proved
-The proofs are about the server, and the code that it shares with the page. What a screen shows, and what a form is filled in with and sends, are only tested.
+`stet prove` shows the following for all inputs. The proofs are about the server and the code that it shares with the page, and they trust the library code that stores the rows and says who is calling.
 
-### Of every change
-`stet prove` shows these for every mutation, which is any call that saves something, including one that's added later. The server also checks them at each change.
+These are proved of every call that saves something, including one that's added later:
+- **Roles.** Only a painter records a sign, quotes, paints or enters money. Only an owner sets the prices or reverses an entry. Nobody renames someone else, and a disabled customer isn't given a sign.
+- **Approval.** Nothing is painted until its own customer has approved it and its deposit is held. The wording and the quote can't change while that approval stands.
+- **Open work.** It's always a change to what its sign says now, and fits the room that it has now. A sign has one alteration being painted at a time. Those are checked for a shop's very first request, and when a new release starts, and proved from then on.
+- **Finishing.** It puts the approved wording on the sign. Other work is voided just when the sign's wording or customer changes.
+- **The history.** Each change to an alteration adds one true step. No step or entry is ever edited, and a closed alteration never changes.
+- **Money.** Together, a customer's alterations hold exactly their payments less their refunds, leaving out those reversed. A payment can't take work above its approved total, and only spare money is refunded or moved. That no alteration holds less than nothing is checked at every entry.
 
-People, signs and alterations:
-- Nobody changes someone else's name.
-- Only a painter records a sign, quotes or paints, and only an owner sets the prices.
-- A sign is never recorded for a disabled customer, or moved to one.
-- Only its customer or a painter changes an alteration, and only the customer corrects it.
-- Nothing is painted until its own customer has approved it, and the wording and the quote can't change while that approval stands. Only a correction or a new quote ever changes them.
-- Each change to an alteration adds one step to its history, with the true stage, person, time and total. Earlier steps never change.
-- An alteration starts from what its sign says, and can't add a line or give one more room. Its wording fits the room that's on record when it's saved.
-- A quote is sent at the shop's rates, has work for just the lines that change, gives a reason for any other amount, and isn't below zero. Its deposit is no more than its total.
-- A sign has only one alteration being painted at a time. That work can only be finished or put back, and no other work can be finished.
-- Finishing puts the approved wording on the sign, and leaves the sign's room as it is.
-- When a sign's text, its number of lines or its customer changes, its other open alterations are voided. Nothing is voided otherwise.
-- Correcting only the room changes no saved alteration, and nothing that one holds.
-- A closed alteration never changes. No alteration is deleted, and nor is a sign that has had one.
-- A customer can't add an alteration to a sign that's at its limit of open or cancelled ones. Once a history is at its limit of steps, they can only approve a quote or cancel. That the limits are NOTES.md's, and that the right rows are counted, is only tested.
-
-Money, where an *entry* is a payment, a refund, a move or a reversal:
-- Painting never begins until the deposit that the customer approved is held.
-- No entry is edited or deleted. Each has the next number, and its true person and time, and changes no alteration. Only a painter makes one, and only an owner a reversal.
-- Only an entry changes what an alteration holds, by exactly its amount, and only on its own customer's alterations. That none holds less than nothing is checked at every entry.
-- A payment or a move goes only to work that has been approved, up to its total, and never to work that was finished before the app recorded money. A refund or a move takes only spare money.
-- Finishing marks the work as having to be paid for. That it then shows as owed is only tested.
-- A reversal is the exact opposite of one payment, refund or move that hadn't been reversed, and has a reason.
-
-It's also proved that a customer's alterations together hold exactly their payments less their refunds, leaving out those reversed, and that entries' numbers have no gaps. That's true before the first entry, and every mutation keeps it so. The server doesn't add the rows up again, at a change or at a start.
-
-Two more things are proved to stay true, and some of the proofs above rest on them:
-- Each open alteration is a change to what its customer's sign says now, and fits the room that the sign has now.
-- No sign has two alterations being painted.
-
-For a shop's very first request, those two are checked as it's saved. A new release checks them on the rows that it starts with, and doesn't start if they're false.
-
-### Of today's routes
-These are proved of the routes that exist, so a new route would need proofs of its own.
-- An approval is of the spelling and the quote, with its deposit, that the customer's page was sent, however old that page is. The proof takes it that an alteration which has changed since then has more steps, which follows from the rule about the history.
-- A request is saved for the customer whose sign it was when the form was last drawn, or else it's refused.
-- A request, a correction and a quote each save the lines that the form sent, once they've been tidied of extra spaces and invisible characters. A quote saves the deposit that was sent.
-- A payment, a refund or a move saves the amount and the details that were sent, on the alterations that were named. A reversal saves the entry that was named, and the reason.
-- A quote charges for exactly the letters to be painted and painted out, at the rates that the painter saw, plus their adjustment. share/price_rule.stet has that rule.
-- An invitation gives no role to anyone who already has a name on record. That every account has one is only tested.
-- The check that each step of an alteration begins with lets through just the people and the stages that NOTES.md gives.
-
-### Of who sees what
-- A route can only read a sign, an alteration, an entry or what's held through a function in src/access.stet, and those give one only to its customer or a painter. That covers any route that's added later, but not new code in src/state.stet, what src/alteration.stet or src/entry.stet puts in an index, or a copy that a route has saved elsewhere.
-- The five queries for one sign, one alteration or its money give a customer the same reply, or the same refusal, whether or not another customer's row exists, and whatever it holds.
-
-This doesn't hide everything. Any route could count the rows by their customer, sign, stage, alteration or day, and the number of an alteration or an entry shows how many the shop has had.
-
-### Of the wording
-- A line can be patched just when each new word can take the place of an old one that's at least as long, in order. A line that could be patched is repainted just when the painter asks.
-- A line's patches leave exactly its new words, in order. None is longer than the word that it covers, or the same as it.
-- No other way of pairing the words is cheaper, and that includes pairing them from the left. In a tie, each new word takes the earliest place that loses nothing.
-- A patch never costs more than a repaint, and an unchanged line costs nothing.
-- A line is found too long just when its tidied text has more characters than its room, or over 600 bytes.
-
-The proofs take on trust the library code that stores the rows and says who is calling.
+These are proved of the routes that exist today:
+- **What's saved.** An approval is of the spelling and the quote that the customer's page was sent. A request is for the customer that its form was sent. Requests, corrections, quotes and entries save the wording and the amounts that were sent, once the wording has been tidied.
+- **The price.** A quote charges for exactly the letters to be painted and painted out, at the rates that the painter saw, plus their adjustment. A line's patches leave exactly its new words, none is longer than the word that it covers, and no other pairing of the words is cheaper.
+- **Privacy.** The functions by which a route reads a sign, an alteration or its money give it only to its customer or a painter. The five queries for just one of those give a customer the same reply whatever another customer's row holds. None of that hides how many rows there are.
 
 ## What's only tested
-- Counting characters, splitting words and tidying text, which the proofs rely on, and writing out an amount.
-- That what should be allowed succeeds, and that lists leave nothing out. src/model.tests compares the server with a plain model of the shop, on generated days.
-- That lists, and mutations' refusals, give away nothing about another customer, and that only painters see email addresses.
-- That an out-of-date screen is refused, for any entry, and any step but an approval.
-- The sums that are shown: what's left to pay, spare or missing from a deposit, who owes what and in which order, and a day's takings, which only painters get.
-- That work which was finished before the app recorded money owes nothing.
-- That each mutation takes the step that it's named for, and changes nothing else. The rules would count any of the customer's own calls as their approval, and would let finishing change a sign's place too.
-- That no two alterations have the same number, and that open work shows its sign's name, place, colours and room as they're recorded today.
-- That a correction of the room saves what was typed, and is allowed whenever the sign and its open work fit.
-- Who may invite people or give out roles, which repeated invitations are refused, that a sign is recorded only for a customer, the limit on lines, and the limits on open alterations and corrections for a painter.
-- That a half-typed form follows a change to the wording, whether it was open, loading or reached by Back. All that's proved is of the functions which merge them: each line is taken whole, one that the person left alone gets the new wording, and each change is either kept or listed as left over.
-- That a form which has followed a sign to another customer stops its first press, and that "Ask again" carries nothing over to them.
-- That quoting again ticks "Repaint instead" only where the painter chose it, and that a quote from when words were paired from the left can still be finished.
-- Which emails are sent, and that a disabled customer gets none. One that's already being handed to the relay when they're disabled may still go.
-- What the screens show, including the words that are marked, the gaps that dropped words leave, and whether a step was the customer's or the shop's. The order of the words and numbers in the drawings and the tiles, where each gap stands, the bill's line breaks and the header's width are measured in Chromium, which those tests need, and in no other browser. For a number in a list, it's only tested that the page sets its direction.
-- Races, lost replies and crashes.
+`stet test` checks the rest by examples, by generated inputs and by simulation.
+- Everything that a screen shows is only tested, and so is what a form is filled in with and sends. That includes a half-typed form following someone else's change. The order of words and numbers is measured in Chromium, which those tests need, and in no other browser.
+- The proofs would pass a server that refused too much. src/model.tests plays generated days against a plain model of the shop, to test that what's allowed succeeds, that each call takes just the step that it's named for, and that lists leave nothing out.
+- Counting characters, splitting words and tidying text are only tested, though the proofs of the price rely on them.
+- The sums that are shown are only tested. They are what's owed, spare or missing from a deposit, and a day's takings.
+- It's only tested that lists and refusals give away nothing about another customer, and that only painters see email addresses.
+- Refusing an out-of-date screen is only tested, apart from the approval and the request above. So are the exact limits on lines, open alterations and corrections, and who may invite people or give out roles.
+- Emails, races, lost replies and crashes are only tested. An email that's already being handed to the relay may still go to a customer who has just been disabled.
 
 ## Reading the code
-share/ pairs words, and compares and prices wording, for both the page and the server. In src/, state.stet, alteration_rules.stet, entry_rules.stet and invariants.stet have the rules, access.stet says who may do what, and requests, quotes and painting.stet take an alteration through its steps. entries.stet records its money, and money.stet and balances.stet show that. promises.stet, privacy.stet and books.stet are only proofs. site/src/ has the screens, and its reading_order.stet works out which way numbers and gaps run.
+The folder share/ pairs words, and compares and prices wording, for both the page and the server. The folder site/src/ has the screens, and src/ has the server.
+
+In src/, state.stet lists the rules that every change has to pass, and access.stet says who may do what. The files requests.stet, quotes.stet and painting.stet take an alteration through its steps, and entries.stet records its money. The files promises.stet, privacy.stet and books.stet are only proofs. AGENTS.md says what to keep in mind when you change any of it.
 
 Three of Stet's page parts might have fitted, and were left. extra/diff_view makes its own comparison, where the marks here have to be the patches that are charged for. extra/sortable isn't needed, since a sign's lines can't move. The forms for money aren't in widgets/dialog, which would cover an entry that another painter has just made.
 
