@@ -3,7 +3,7 @@
 //
 //     live decision = calls.deciding_on(@shown.version)   // which its call is given
 //     var followed = Followed(@shown.wanted)
-//     var draft = Draft.of(Request { lines: @followed.first_lines })
+//     var draft = Draft.of(request_of(@followed.first_lines))
 //
 //     <form edits={edit @draft} key={id} …>
 //       <FollowWording latest={@shown.wanted} followed={edit @followed} typed={edit @draft.lines}/>

@@ -4,7 +4,7 @@ import editing { Draft }
 import router
 import ../../share/paint { Paint }
 import ../../share/pricing { Rates }
-import ../../share/wording { Line }
+import ../../share/wording { Line, LineText }
 import ../../src/account
 import ../../src/alterations
 import ../../src/prices
@@ -41,7 +41,7 @@ view AskForm(sign: ShownSign, rates: Rates, is_painter: Bool, suggested: Carried
   var followed = ask_again.filled_in(sign.lines, suggested)
 
   // allow(unchecked-edit): The call takes what was seen, and refuses if that has changed.
-  var draft = Draft.of(Request { lines: @followed.first_lines })
+  var draft = Draft.of(request_of(@followed.first_lines))
 
   <title>"Change the wording"</title>
   <hgroup><h1>"What should it say?"</h1><p>"{sign.name} · {sign.customer}"</p></hgroup>
@@ -103,7 +103,7 @@ view CorrectionScreen(id: Text) at "/alterations/{id}/correct" in Shell {
   var followed = Followed(@shown.wanted)
 
   // allow(unchecked-edit): The call takes what was seen, and refuses if that has changed.
-  var draft = Draft.of(Request { lines: @followed.first_lines })
+  var draft = Draft.of(request_of(@followed.first_lines))
 
   <title>"Correct alteration {@shown.number}"</title>
   <hgroup>
@@ -131,6 +131,9 @@ view CorrectionScreen(id: Text) at "/alterations/{id}/correct" in Shell {
     </footer>
   </form>
 }
+
+// If this is written inside `Draft.of`, Stet 56 warns that its JavaScript failed its own check.
+fn request_of(lines: [LineText]) -> Request { Request { lines } }
 
 view RequestFields(edit request: Draft<Request>, paint: Paint, current: [Line], rates: Rates) {
   live typed = in_fields(@request.lines)
